@@ -1,0 +1,43 @@
+import scan { ParseError }
+import ./selector { Attribute }
+
+fn outline(text: Str) -> Text {
+  parse(text)[0].steps.map(step => "{step.link.name} {step.source}").join(", ")
+}
+
+// Returns the text with a mark where the parser gave up.
+fn marked(text: Str) -> Text {
+  _ = parse(text) catch error { return "{text[..error.offset]}▸{text[error.offset..]}" }
+  "accepted"
+}
+
+test "steps run from right to left, and each has the link that leads to it" {
+  expect outline("nav.menu > li a.on") == "same .on, same a, ancestor li, parent .menu, same nav"
+  expect outline(" h1+p~*  ") == "same *, earlier p, previous h1"
+}
+
+test "a comment isn't a space" {
+  expect outline("a/* x */.b") == "same .b, same a"
+  expect outline("a/* x */ .b") == "same .b, ancestor a"
+}
+
+test "a list is split at its commas, and a rule's body is left out" {
+  expect parse(`a , [title="x, {y"] b { color: red }`).map(it => it.source)
+    == ["a", `[title="x, {y"] b`]
+}
+
+test "an attribute can have an operator, a value and a flag" {
+  wanted = Attribute { name: "href", operator: :suffix, value: ".pdf", ignores_case: true }
+  expect parse("[ href $= '.pdf' i ]")[0].steps[0].test == :fact(:attribute(wanted))
+}
+
+test "a mistake is reported where it is" {
+  for wanted in [
+    "▸", "a >▸", "▸> a", "a > ▸> b", "a,▸", "a,▸,b", ".▸2col", "#▸", ".▸ a", "[a]▸b", "a▸)", "a▸;",
+    "[a=▸1]", "[a=b▸.c]", "[a▸", "[a=▸'b]", "a/**/▸b", "▸@media print", "é▸!",
+  ] {
+    expect marked(wanted.replace("▸", "")) == wanted
+  }
+}
+
+test "no text makes the parser panic" (text: Text) { _ = marked(text) }
