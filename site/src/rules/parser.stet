@@ -1,42 +1,80 @@
 // Turns the text of a selector into steps, or says what's wrong with it and where.
 import scan { ParseError, Scanner }
-import ./selector { Attribute, Link, Operator, Selector, Step, Test }
+import ./selector { Attribute, Column, Doubt, Link, Operator, Selector, Step, Test }
 import ./tokens { read_name, read_string, skip_comments, skip_gap, starts_name }
+
+part parser_pseudo
+
+// The brackets that a selector is in, which limit what it may contain.
+data Context { is_nested: Bool = false, is_in_has: Bool = false }
 
 // Reads selectors that are separated by commas. People paste whole rules, so a `{` ends the list.
 pub fn parse(text: Str) -> List<Selector> fails ParseError {
   var input = scan.new(text)
-  selectors = read_list(edit input)
+  selectors = read_list(edit input, Context {}) catch TooDeep(_) {
+    fail input.error("These brackets are nested too deeply for this page.")
+  }
+
   if input.peek() is not none | some('{') { fail unexpected(input) }
   selectors
 }
 
-fn read_list(edit input: Scanner) -> List<Selector> {
+// The selectors of :has() are relative, which means that each may begin with a combinator.
+fn read_list(edit input: Scanner, context: Context, is_relative: Bool = false) -> List<Selector>
+    fails ParseError | TooDeep {
+  max_depth 32
+
   var selectors = List<Selector>()
   loop {
-    selectors.push(read_selector(edit input))
+    _ = skip_gap(edit input)
+    start = input.offset()
+    steps = read_steps(edit input, context, is_relative)
+    source = input.text[start..steps[steps.size - 1].end()]
+    selectors.push(Selector {
+      source,
+      steps: if is_relative { steps } else { from_the_right(steps) },
+    })
+
     if not input.eat(",") { return selectors }
   }
 }
 
-fn read_selector(edit input: Scanner) -> Selector {
-  _ = skip_gap(edit input)
-  start = input.offset()
+// Returns the steps as they're written, each with the combinator on its left.
+fn read_steps(edit input: Scanner, context: Context, is_relative: Bool) -> List<Step> {
   var steps = List<Step>()
+  var link = if is_relative { read_symbol(edit input) else Link.ancestor } else { Link.same }
   loop {
-    steps.append(read_compound(edit input))
-    source = copy input.text_since(start)
-    link = read_combinator(edit input) else return Selector { source, steps: steps.reversed() }
-
-    // Coming from the right, a combinator is crossed on the way to the part on its left.
-    steps[steps.size - 1].link = link
+    var compound = read_compound(edit input, context)
+    compound[0].link = link
+    steps.extend(compound)
+    link = read_combinator(edit input) else return steps
+    if compound.any(step => step.is_pseudo_element()) {
+      fail input.error("A pseudo-element has to be at the end of its selector.")
+    }
   }
+}
+
+// Coming from the right, a combinator is crossed on the way to the part on its left.
+fn from_the_right(written: [Step]) -> List<Step> {
+  var steps = List<Step>(), link = Link.same
+  for step in reverse written {
+    steps.push(Step { ..step, link })
+    link = step.link
+  }
+
+  steps
 }
 
 // Returns none at the end of the selector.
 fn read_combinator(edit input: Scanner) -> Link? {
   has_space = skip_gap(edit input)
   if input.peek() is none | some(',' | ')' | '{') { return none }
+  if read_symbol(edit input) is some(link) { return link }
+  if not has_space { fail unexpected(input) }
+  :ancestor
+}
+
+fn read_symbol(edit input: Scanner) -> Link? {
   for link in [Link.parent, Link.previous, Link.earlier] {
     if input.eat(link.symbol) {
       _ = skip_gap(edit input)
@@ -44,19 +82,15 @@ fn read_combinator(edit input: Scanner) -> Link? {
     }
   }
 
-  if not has_space { fail unexpected(input) }
-  :ancestor
+  none
 }
 
 // Reads the parts that describe one element, such as `a.active[href]`.
-fn read_compound(edit input: Scanner) -> List<Step> {
+fn read_compound(edit input: Scanner, context: Context) -> List<Step> {
   var steps = List<Step>()
-  while read_part(edit input) is some(step) {
-    if not steps.is_empty() and step.test is :fact(:anything | :tag(_)) {
-      fail input.error_at(
-        step.start,
-        "A tag name or * has to come before an element’s other parts.",
-      )
+  while read_part(edit input, context) is some(step) {
+    if misplacement(step, steps, context) is some(message) {
+      fail input.error_at(step.start, message)
     }
 
     steps.push(step)
@@ -67,40 +101,85 @@ fn read_compound(edit input: Scanner) -> List<Step> {
   steps
 }
 
-fn read_part(edit input: Scanner) -> Step? {
+fn misplacement(step: Step, before: [Step], context: Context) -> Text? {
+  if not before.is_empty() and step.test is :fact(:anything | :tag(_)) {
+    return "A tag name or * has to come before an element’s other parts."
+  }
+
+  if context.is_nested and step.is_pseudo_element() {
+    return "A pseudo-element can’t go inside brackets."
+  }
+
+  if not step.source.starts_with(":") and before.any(other => other.is_pseudo_element()) {
+    return "This has to come before the pseudo-element."
+  }
+
+  none
+}
+
+fn read_part(edit input: Scanner, context: Context) -> Step? {
   start = input.offset()
-  test = try read_test(edit input)
-  Step { test, source: input.text_since(start), start }
+  (test, arguments) = if input.eat(":") {
+    read_pseudo(edit input, context)
+  } else {
+    (try read_test(edit input), List<Selector>())
+  }
+
+  Step { test, arguments, source: input.text_since(start), start }
 }
 
 fn read_test(edit input: Scanner) -> Test? {
   if input.eat("#") { return :fact(:id(read_name(edit input, "an ID"))) }
   if input.eat(".") { return :fact(:class(read_name(edit input, "a class name"))) }
   if input.eat("[") { return read_attribute(edit input) }
+  if input.eat("&") { return :undecided(Doubt { reason: :nesting, column: none }) }
+
+  test = read_tag(edit input)
+  if not eat_namespace_bar(edit input) { return test }
+  tag = read_tag(edit input) else fail input.error("Expected a tag name here.")
+  in_namespace(if tag is :fact(:anything) { none } else { Column.types })
+}
+
+fn read_tag(edit input: Scanner) -> Test? {
   if input.eat("*") { return :fact(:anything) }
   if not starts_name(input.rest) { return none }
   :fact(:tag(read_name(edit input, "a tag name")))
 }
 
+fn eat_namespace_bar(edit input: Scanner) -> Bool {
+  not input.rest.starts_with("|=") and input.eat("|")
+}
+
+fn in_namespace(column: Column?) -> Test { :undecided(Doubt { reason: :namespace, column }) }
+
 fn read_attribute(edit input: Scanner) -> Test {
   _ = skip_gap(edit input)
-  var attribute = Attribute { name: read_name(edit input, "an attribute’s name") }
-  _ = skip_gap(edit input)
-  for operator in Operator.all {
-    if operator != :present and input.eat(operator.symbol) {
-      attribute.operator = operator
-      attribute.value = read_value(edit input)
-      attribute.ignores_case = read_case_flag(edit input)
-      break
-    }
+  var has_namespace = input.eat("*|") or eat_namespace_bar(edit input)
+  name = read_name(edit input, "an attribute’s name")
+  if not has_namespace and eat_namespace_bar(edit input) {
+    has_namespace = true
+    _ = read_name(edit input, "an attribute’s name")
   }
 
+  attribute = read_comparison(edit input, name)
   _ = skip_gap(edit input)
   if not input.eat("]") {
     fail input.error("Expected ] here. A value with spaces or punctuation needs quotes.")
   }
 
-  :fact(:attribute(attribute))
+  if has_namespace { in_namespace(:classes) } else { :fact(:attribute(attribute)) }
+}
+
+fn read_comparison(edit input: Scanner, name: Str) -> Attribute {
+  _ = skip_gap(edit input)
+  for operator in Operator.all {
+    if operator != :present and input.eat(operator.symbol) {
+      value = read_value(edit input)
+      return Attribute { name, operator, value, ignores_case: read_case_flag(edit input) }
+    }
+  }
+
+  Attribute { name }
 }
 
 fn read_value(edit input: Scanner) -> Text {

@@ -40,4 +40,38 @@ test "a mistake is reported where it is" {
   }
 }
 
+test "the steps inside :has() run from left to right" {
+  inner = parse("a:has(> b.c d, e)")[0].steps[0].arguments
+  expect inner[0].steps.map(step => "{step.link.name} {step.source}")
+    == ["parent b", "same .c", "ancestor d"]
+  expect inner.map(it => it.source) == ["> b.c d", "e"]
+  expect inner[1].steps[0].link == :ancestor
+}
+
+fn doubt_about(text: Str) -> Text {
+  :undecided(doubt) = parse(text)[0].steps[0].test else return "none"
+  doubt.reason.name
+}
+
+test "whatever markup can't decide is kept, with the reason" {
+  expect doubt_about(each(":hover", ":HOVER", ":checked", ":visited")) == "state"
+  expect doubt_about(each("::before", ":before", "::part(a)", "::slotted(b)")) == "pseudo_element"
+  expect doubt_about(each(`:lang("a)", b)`, ":required", ":host(.a)")) == "unsupported"
+  expect doubt_about(each(":hovr", "::hover", ":contains(a(b))", ":root()", ":not")) == "unknown"
+  expect doubt_about(each("svg|a", "*|*", "|a", "[xlink|href]", "[*|a=b]")) == "namespace"
+  expect doubt_about("&") == "nesting"
+  expect doubt_about(each("[lang|=en]", ":First-Child", ":is()")) == "none"
+}
+
+test "a pseudo-class or pseudo-element in the wrong place is reported" {
+  for wanted in [
+    "a:▸ hover", "a::before ▸b", "a::before▸.b", ":not(▸::before)", ":not(▸)", ":not(a▸",
+    ":has(:is(:has(▸a)))", ":nth-child(▸x)", ":nth-of-type(1 ▸of a)", ":lang(en▸", ":is(▸> a)",
+  ] {
+    expect marked(wanted.replace("▸", "")) == wanted
+  }
+
+  expect parse(":not(".repeat(500)) fails ParseError { .. }
+}
+
 test "no text makes the parser panic" (text: Text) { _ = marked(text) }

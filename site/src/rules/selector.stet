@@ -1,13 +1,26 @@
 // A selector, taken apart into the steps by which it's matched.
+import ./position { Position }
 
-// The steps are in the order that they're taken, which is from right to left.
+// The steps are in the order that they're taken, which is from right to left. Only inside :has()
+// do they run from left to right, since that starts from the element on its left.
 pub data Selector { source: Text, steps: List<Step> }
 
 // A step follows `link` from the element that the step before it accepted, and applies `test` to
 // what it finds. `source` is the test as it was written, at the offset `start` in the whole text.
-pub data Step { link: Link = :same, test: Test, source: Text, start: Size }
+// `arguments` are the selectors in its brackets, as in `:not(a, b)`.
+pub data Step {
+  link: Link = :same,
+  test: Test,
+  arguments: List<Selector> = [],
+  source: Text,
+  start: Size,
+}
 
 pub fn Step.end(self) -> Int { @start + @source.size }
+
+pub fn Step.is_pseudo_element(self) -> Bool {
+  @source.starts_with("::") or @test is :undecided(Doubt { reason: :pseudo_element, .. })
+}
 
 pub table Link | symbol: Str {
   same         | ""
@@ -17,10 +30,38 @@ pub table Link | symbol: Str {
   earlier      | "~"
 }
 
-pub type Test = fact(Fact)
+// `any_of` is :is(), and `weightless` is :where(). `position_among` is :nth-child(… of …).
+pub type Test =
+  | fact(Fact)
+  | any_of
+  | weightless
+  | none_of
+  | has
+  | position_among(Position)
+  | undecided(Doubt)
 
 // A question about an element that the markup alone can answer.
-pub type Fact = anything | tag(Text) | id(Text) | class(Text) | attribute(Attribute)
+pub type Fact =
+  | anything
+  | tag(Text)
+  | id(Text)
+  | class(Text)
+  | attribute(Attribute)
+  | position(Position)
+  | only_child
+  | only_of_type
+  | root
+  | empty
+  | any_link
+  | disabled
+  | enabled
+
+// A part that can't be decided from markup. It still adds to a column of the specificity.
+pub data Doubt { reason: Reason, name: Text = "", column: Column? }
+pub type Reason = state | pseudo_element | unsupported | unknown | namespace | nesting
+
+// The three parts of a specificity, from the heaviest to the lightest.
+pub type Column = ids | classes | types
 
 // `ignores_case` is none if the selector has no `i` or `s` flag, and HTML's own rule then applies.
 pub data Attribute {

@@ -1,0 +1,86 @@
+// Reads what follows a colon.
+part of parser
+
+import ./position { Position, read_formula }
+import ./pseudo
+
+// Returns the test, and the selectors in its brackets.
+fn read_pseudo(edit input: Scanner, context: Context) -> (Test, List<Selector>) {
+  is_element = input.eat(":")
+  name = read_name(edit input, "a name after the colon").lower_ascii()
+  if not input.eat("(") {
+    test = if is_element {
+      pseudo.element_test(name, has_brackets: false)
+    } else {
+      pseudo.class_test(name)
+    }
+
+    return (test, [])
+  }
+
+  inner = Context { ..context, is_nested: true }
+  found = if is_element {
+    (pseudo.element_test(name, has_brackets: true), read_undecided(edit input, name, inner))
+  } else {
+    read_function(edit input, name, inner)
+  }
+
+  _ = skip_gap(edit input)
+  if not input.eat(")") { fail input.error("Expected ) here.") }
+  found
+}
+
+fn read_function(edit input: Scanner, name: Str, context: Context) -> (Test, List<Selector>) {
+  match name {
+    "is" => (:any_of, read_choices(edit input, context))
+    "where" => (:weightless, read_choices(edit input, context))
+    "not" => (:none_of, read_list(edit input, context))
+    "has" if context.is_in_has => fail input.error("One :has() can’t go inside another.")
+    "has" =>
+      (:has, read_list(edit input, Context { ..context, is_in_has: true }, is_relative: true))
+    "nth-child" | "nth-last-child" | "nth-of-type" | "nth-last-of-type" =>
+      read_position(edit input, name, context)
+    else => (pseudo.function_test(name), read_undecided(edit input, name, context))
+  }
+}
+
+// A browser quietly skips a broken choice in :is() or :where(). It's reported here like any other
+// mistake, since it may be the very thing that the author is looking for.
+fn read_choices(edit input: Scanner, context: Context) -> List<Selector> {
+  _ = skip_gap(edit input)
+  if input.peek() == ')' { [] } else { read_list(edit input, context) }
+}
+
+fn read_position(edit input: Scanner, name: Str, context: Context) -> (Test, List<Selector>) {
+  formula = read_formula(edit input)
+  wanted = Position { formula, from_end: name.contains("last"), of_type: name.ends_with("type") }
+  if skip_gap(edit input) and not wanted.of_type and starts_name(input.rest) {
+    start = input.offset()
+    if read_name(edit input, "“of”").lower_ascii() != "of" {
+      fail input.error_at(start, "Expected “of” or ) here.")
+    }
+
+    return (:position_among(wanted), read_list(edit input, context))
+  }
+
+  (:fact(:position(wanted)), [])
+}
+
+// A few undecided parts hold selectors, which count toward specificity. The rest are passed over.
+fn read_undecided(edit input: Scanner, name: Str, context: Context) -> List<Selector> {
+  if name is "host" | "host-context" | "slotted" { return read_list(edit input, context) }
+
+  var depth = 0
+  while input.peek() is some(char) and (char != ')' or depth > 0) {
+    if read_string(edit input) is not none { continue }
+    _ = input.next()
+    match char {
+      '(' => depth += 1
+      ')' => depth -= 1
+      '\\' => _ = input.next()
+      else => {}
+    }
+  }
+
+  []
+}
