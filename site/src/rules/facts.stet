@@ -1,0 +1,96 @@
+// Answers the tests that markup alone can decide.
+import ./document { Document, Element, words_of }
+import ./position { Position }
+import ./selector { Attribute, Fact }
+
+// HTML has selectors ignore the case of these attributes' values.
+const caseless_attributes = words_of("""
+  accept accept-charset align alink axis bgcolor charset checked clear codetype color compact
+  declare defer dir direction disabled enctype face frame hreflang http-equiv lang language link
+  media method multiple nohref noresize noshade nowrap readonly rel rev rules scope scrolling
+  selected shape target text type valign valuetype vlink
+  """)
+
+const controls = words_of("button fieldset input optgroup option select textarea")
+
+pub fn holds(document: Document, fact: Fact, at: Size) -> Bool {
+  node = document.nodes[at]
+  element = node.element
+  match fact {
+    :anything => true
+    :tag(name) => if element.is_html {
+      element.tag == name.lower_ascii()
+    } else {
+      element.tag == name
+    }
+    :id(name) => element.attribute("id") == name
+    :class(name) => element.classes().has(name)
+    :attribute(wanted) => has_attribute(element, wanted)
+    :position(wanted) =>
+      wanted.formula.picks(place_among(peers(document, at, wanted.of_type), at, wanted))
+    :only_child => peers(document, at, of_type: false).size == 1
+    :only_of_type => peers(document, at, of_type: true).size == 1
+    :root => node.parent is none
+    :empty => node.children.is_empty() and element.text.is_empty()
+    :any_link => is_link(element)
+    :disabled => is_control(element) and is_disabled(document, at)
+    :enabled => is_control(element) and not is_disabled(document, at)
+  }
+}
+
+pub fn has_attribute(element: Element, wanted: Attribute) -> Bool {
+  found = element.attribute(wanted.name) else return false
+  ignores_case = wanted.ignores_case
+    else (element.is_html and caseless_attributes.has(wanted.name.lower_ascii()))
+  value = if ignores_case { found.lower_ascii() } else { found }
+  part = if ignores_case { wanted.value.lower_ascii() } else { wanted.value }
+  match wanted.operator {
+    :present => true
+    :equals => value == part
+    :word => words_of(value).has(part)
+    :language => value == part or value.starts_with("{part}-")
+    :prefix => not part.is_empty() and value.starts_with(part)
+    :suffix => not part.is_empty() and value.ends_with(part)
+    :substring => not part.is_empty() and value.contains(part)
+  }
+}
+
+// The siblings that an element is counted among, including itself.
+pub fn peers(document: Document, at: Size, of_type: Bool) -> List<Size> {
+  if not of_type { return document.family(at) }
+  tag = document.element(at).tag
+  document.family(at).filter(other => document.element(other).tag == tag)
+}
+
+pub fn place_among(counted: [Size], at: Size, position: Position) -> Size {
+  1 + counted.count(other => if position.from_end { other > at } else { other < at })
+}
+
+fn is_link(element: Element) -> Bool {
+  has_address =
+    element.attributes.has("href") or (not element.is_html and element.attributes.has("xlink:href"))
+  has_address and (element.tag == "a" or element.is_named("area"))
+}
+
+pub fn is_control(element: Element) -> Bool { element.is_html and controls.has(element.tag) }
+
+// A control is disabled by its own attribute, or by a group that it's in.
+fn is_disabled(document: Document, at: Size) -> Bool {
+  element = document.element(at)
+  if element.attributes.has("disabled") { return true }
+  if element.tag == "optgroup" { return false }
+
+  group_tag = if element.tag == "option" { "optgroup" } else { "fieldset" }
+  ancestors = document.follow(:ancestor, at)
+  ancestors.any(ancestor => {
+    group = document.nodes[ancestor]
+    if not group.element.is_named(group_tag) or not group.element.attributes.has("disabled") {
+      return false
+    }
+
+    // What's in a fieldset's first legend stays enabled.
+    legend = group.children.first_where(child => document.element(child).is_named("legend"))
+      else return true
+    not ancestors.has(legend)
+  })
+}
