@@ -26,8 +26,7 @@ pub fn holds(document: Document, fact: Fact, at: Size) -> Bool {
     :id(name) => element.attribute("id") == name
     :class(name) => element.classes().has(name)
     :attribute(wanted) => has_attribute(element, wanted)
-    :position(wanted) =>
-      wanted.formula.picks(place_among(peers(document, at, wanted.of_type), at, wanted))
+    :position(wanted) => wanted.formula.picks(1 + passed_over(document, at, wanted).size)
     :only_child => peers(document, at, of_type: false).size == 1
     :only_of_type => peers(document, at, of_type: true).size == 1
     :root => node.parent is none
@@ -62,8 +61,10 @@ pub fn peers(document: Document, at: Size, of_type: Bool) -> List<Size> {
   document.family(at).filter(other => document.element(other).tag == tag)
 }
 
-pub fn place_among(counted: [Size], at: Size, position: Position) -> Size {
-  1 + counted.count(other => if position.from_end { other > at } else { other < at })
+// The siblings that are counted before an element is, from whichever end the counting starts.
+pub fn passed_over(document: Document, at: Size, position: Position) -> List<Size> {
+  peers(document, at, position.of_type)
+    .filter(other => if position.from_end { other > at } else { other < at })
 }
 
 fn is_link(element: Element) -> Bool {
