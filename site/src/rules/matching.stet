@@ -2,12 +2,36 @@
 // element, so nothing is ever tried twice, however many routes lead to it.
 import ./document { Document }
 import ./facts
+import ./meaning {
+  World, agrees, any_selects, are_decidable, is_decidable, passes, reaches, selects,
+}
 import ./position { Position }
 import ./selector { Link, Selector, Step, Test }
 import ./verdict { Verdict, both, decided, either, opposite }
 
+// However the undecided parts turn out, each yes and each no among these results is right. And a
+// result is only left open if the step has such a part.
+pub spec fn is_sound(document: Document, step: Step, results: [Verdict]) -> Bool {
+  are_right = every world: World {
+    every at, verdict in results { agrees(verdict, passes(document, step, world, at)) }
+  }
+
+  results.size == document.nodes.size
+    and are_right
+    and (is_settled(results) or not is_decidable(step))
+}
+
+pub spec fn is_settled(verdicts: [Verdict]) -> Bool {
+  every verdict in verdicts { verdict != :undecided }
+}
+
 // Says whether each element passes a step's own test, wherever its link leads.
 pub fn test_each(document: Document, step: Step) -> List<Verdict> {
+  claim is_sound(document, step, result)
+  claim if step.test is :undecided(_) {
+    every verdict in result { verdict == :undecided }
+  }
+
   inner = match_any(document, step.arguments, is_relative: step.test == :has)
   List.filled_by(document.nodes.size, at => test_one(document, step.test, inner, at))
 }
@@ -35,8 +59,25 @@ pub fn match_any(
   selectors: [Selector],
   is_relative: Bool = false,
 ) -> List<Verdict> {
+  claim result.size == document.nodes.size
+  claim every world: World {
+    every at, verdict in result {
+      agrees(verdict, any_selects(document, selectors, is_relative, world, at))
+    }
+  }
+
+  claim if are_decidable(selectors) { is_settled(result) }
+
   var best = List.filled(document.nodes.size, Verdict.no)
-  for selector in selectors {
+  for index, selector in selectors {
+    invariant best.size == document.nodes.size
+    invariant if are_decidable(selectors) { is_settled(best) }
+    invariant every world: World {
+      every at, verdict in best {
+        agrees(verdict, any_selects(document, selectors[..index], is_relative, world, at))
+      }
+    }
+
     found = take_steps(document, selector.steps, test_steps(document, selector.steps), is_relative)
     best = List.filled_by(best.size, at => either(best[at], found[at]))
   }
@@ -45,6 +86,9 @@ pub fn match_any(
 }
 
 pub fn test_steps(document: Document, steps: [Step]) -> List<List<Verdict>> {
+  claim result.size == steps.size
+  claim every index, step in steps { is_sound(document, step, result[index]) }
+
   var results = List<List<Verdict>>()
   for step in steps { results.push(test_each(document, step)) }
   results
@@ -58,8 +102,27 @@ pub fn take_steps(
   results: [List<Verdict>],
   is_relative: Bool = false,
 ) -> List<Verdict> {
+  proved require results.size == steps.size
+  proved require every index, step in steps { is_sound(document, step, results[index]) }
+  claim result.size == document.nodes.size
+  claim every world: World {
+    every at, verdict in result {
+      agrees(verdict, selects(document, steps, is_relative, world, at))
+    }
+  }
+
+  claim if every step in steps { is_decidable(step) } { is_settled(result) }
+
   var onward = List.filled(document.nodes.size, Verdict.yes)
   for index, step in reverse steps {
+    invariant onward.size == document.nodes.size
+    invariant if every each in steps { is_decidable(each) } { is_settled(onward) }
+    invariant every world: World {
+      every at, verdict in onward {
+        agrees(verdict, selects(document, steps[index..], is_relative, world, at))
+      }
+    }
+
     accepted = List.filled_by(onward.size, at => both(results[index][at], onward[at]))
     onward = if is_relative {
       look_ahead(document, step.link, accepted)
@@ -71,12 +134,39 @@ pub fn take_steps(
   onward
 }
 
+// One relative that says yes is enough, and a rejection takes a no from every one of them.
+spec fn is_best(
+  document: Document,
+  link: Link,
+  is_relative: Bool,
+  verdicts: [Verdict],
+  at: Size,
+  best: Verdict,
+) -> Bool {
+  one_accepts = any other, verdict in verdicts {
+    reaches(document, link, is_relative, at, other) and verdict == :yes
+  }
+
+  one_may_accept = any other, verdict in verdicts {
+    reaches(document, link, is_relative, at, other) and verdict != :no
+  }
+
+  (best == :yes) == one_accepts and (best != :no) == one_may_accept
+}
+
 // Gives each element the best verdict among those that the link leads to from it.
 fn look_back(document: Document, link: Link, verdicts: [Verdict]) -> List<Verdict> {
+  require verdicts.size == document.nodes.size
+  claim result.size == verdicts.size
+  claim every at, verdict in result { is_best(document, link, false, verdicts, at, verdict) }
+
   List.filled_by(verdicts.size, at => best_relative(document, link, verdicts, at))
 }
 
 fn best_relative(document: Document, link: Link, verdicts: [Verdict], at: Size) -> Verdict {
+  require at < verdicts.size and verdicts.size == document.nodes.size
+  claim is_best(document, link, false, verdicts, at, result)
+
   relatives = document.follow(link, at)
   if relatives.any(other => verdicts[other] == :yes) { return :yes }
   if relatives.all(other => verdicts[other] == :no) { :no } else { :undecided }
@@ -85,10 +175,28 @@ fn best_relative(document: Document, link: Link, verdicts: [Verdict], at: Size) 
 // The same for :has(), whose links point the other way: to children, descendants and later
 // siblings.
 fn look_ahead(document: Document, link: Link, verdicts: [Verdict]) -> List<Verdict> {
+  require verdicts.size == document.nodes.size
+  claim result.size == verdicts.size
+  claim every at, verdict in result { is_best(document, link, true, verdicts, at, verdict) }
+
   var best = List.filled(verdicts.size, Verdict.no)
   for other, verdict in verdicts {
-    for at in document.follow(link, other) { best[at] = either(best[at], verdict) }
+    invariant best.size == verdicts.size
+    invariant every at, found in best {
+      is_best(document, link, true, verdicts[..other], at, found)
+    }
+
+    raise(edit best, document.follow(link, other), verdict)
   }
 
   best
+}
+
+fn raise(edit best: List<Verdict>, places: [Size], verdict: Verdict) {
+  claim best.size == (old best).size
+  claim every at, was in old best {
+    best[at] == if places.has(at) { either(was, verdict) } else { was }
+  }
+
+  for at in places { best[at] = either(best[at], verdict) }
 }
