@@ -22,6 +22,22 @@ pub fn Step.is_pseudo_element(self) -> Bool {
   @source.starts_with("::") or @test is :undecided(Doubt { reason: :pseudo_element, .. })
 }
 
+// A run of steps that all test the same element, by their indexes. `link` is what leads to it.
+pub data Compound { link: Link, indexes: List<Size> }
+
+pub fn Selector.compounds(self) -> List<Compound> {
+  var compounds = List<Compound>()
+  for index, step in @steps {
+    if index == 0 or step.link != :same {
+      compounds.push(Compound { link: step.link, indexes: [] })
+    }
+
+    compounds[compounds.size - 1].indexes.push(index)
+  }
+
+  compounds
+}
+
 pub table Link | symbol: Str {
   same         | ""
   parent       | ">"
