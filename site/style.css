@@ -12,7 +12,11 @@
   --types: light-dark(#6740c4, #c9b5ff);
 }
 
-body { background: light-dark(#f5f3ee, #0e1118); }
+html, body { background: light-dark(#f5f3ee, #0e1118); }
+
+h2 { margin: 0; font-size: 1.3rem; }
+
+.panel { min-width: 0; border: 1px solid var(--border); border-radius: 0.9rem; background: var(--card); }
 
 code {
   padding: 0;

@@ -1,4 +1,6 @@
+import ./state/bench
 import ./views/blueprint { Blueprint }
+import ./views/scoreboard { Scoreboard }
 
 view Page() {
   <main>
@@ -7,5 +9,6 @@ view Page() {
       <p>"See the exact step at which a style rule stops matching."</p>
     </header>
     <Blueprint/>
+    if bench.selector is some(selector) { <Scoreboard selector={selector}/> }
   </main>
 }

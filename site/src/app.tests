@@ -35,3 +35,11 @@ test "a list is shown one selector at a time, even if the chosen one is deleted"
   tab.type("Selector", "h1")
   expect tab.texts(css(".part code")) == ["h1"]
 }
+
+test "each undecided part is named once, even inside brackets" {
+  tab = open_tab("/")
+  tab.type("Selector", "a:hover :not(:lang(en), :hover)::after, b, i:hovr")
+  expect tab.texts(css(".doubt code")) == [":hover", ":lang(en)", "::after", "i:hovr"]
+  tab.click(role(:tab, "b"))
+  expect tab.texts(css(".doubt b")) == ["i:hovr has an unknown part."]
+}

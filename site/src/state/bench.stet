@@ -6,6 +6,7 @@ import ../rules/selector { Selector }
 pub type Parsed = blank | broken(ParseError) | list(List<Selector>)
 
 pub var text = "nav.menu > li a.active"
+pub var rival = ""
 var wanted_index = 0
 
 pub live parsed = read(@text)
@@ -21,5 +22,7 @@ pub fn read(source: Str) -> Parsed {
 }
 
 pub fn set_text(source: Str) { @text = source }
+
+pub fn set_rival(source: Str) { @rival = source }
 
 pub fn choose(position: Int) { @wanted_index = position }

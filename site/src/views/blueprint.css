@@ -31,3 +31,6 @@
   text-wrap: balance;
   overflow-wrap: anywhere;
 }
+
+.doubt { margin: 0; padding: 0.4rem 0.75rem; border-radius: 0.4rem; background: #ffc65c1c; }
+.doubt b { color: var(--warning); }

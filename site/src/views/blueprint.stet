@@ -1,10 +1,12 @@
 // The panel at the top, where a selector is typed and drawn.
 import widgets/tabs
 import ../rules/reading
+import ../rules/remarks
 import ../rules/selector { Selector }
 import ../state/bench
 import ./diagram { Diagram }
 import ./mistake { Mistake }
+import ./scoreboard { ScoreLink }
 
 pub view Blueprint() {
   <section class="blueprint dark" aria-label="The selector and its parts">
@@ -19,6 +21,7 @@ pub view Blueprint() {
         value={bench.text}
         on.input={bench.set_text(value)}
       />
+      if bench.selector is some(selector) { <ScoreLink selector={selector}/> }
     </div>
     if bench.parsed is :broken(error) {
       <Mistake text={bench.text} error={error}/>
@@ -53,5 +56,20 @@ view Drawing(selector: Selector) {
   <div class="drawing">
     <p class="sentence">{reading.sentence(selector)}</p>
     <Diagram selector={selector}/>
+    <Doubts selector={selector}/>
   </div>
+}
+
+view Doubts(selector: Selector) {
+  for index, doubt in remarks.doubts(selector) key index {
+    <p class="doubt"><b><code>{doubt.source}</code>" is undecided."</b>" {doubt.words}"</p>
+  }
+  for index, other in bench.selectors
+      if index != bench.index and remarks.has_unknown_part(other)
+      key index {
+    <p class="doubt">
+      <b><code>{other.source}</code>" has an unknown part."</b>
+      " If a browser rejects that selector, it drops every other in the list too."
+    </p>
+  }
 }

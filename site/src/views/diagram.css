@@ -51,5 +51,5 @@ code { font-size: 1.3rem; font-weight: 600; }
 .part .caption { width: 6rem; min-width: 100%; overflow-wrap: anywhere; }
 .part .caption::before { content: ""; display: block; width: 1px; height: 0.6rem; margin: 0 auto 0.2rem; background: var(--hue); }
 
-.combinator { flex: none; width: 5rem; padding-top: 2rem; color: var(--faint); }
+.combinator { flex: none; width: 5rem; padding: 2.1rem 0.5rem 0; color: var(--faint); }
 .combinator code { color: #fff; }

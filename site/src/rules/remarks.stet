@@ -1,0 +1,85 @@
+// What a reader should be told about a selector, beyond its reading and its score.
+import ./selector { Column, Reason, Selector, Step }
+import ./specificity { Specificity, compare }
+
+pub data Remark { source: Text, words: Text }
+
+// Names every undecided part, however deep in brackets it is.
+pub fn doubts(selector: Selector) -> List<Remark> {
+  remarks_on(selector, step => {
+    :undecided(doubt) = step.test else return none
+    why_undecided(doubt.reason)
+  })
+}
+
+pub table why_undecided(reason: Reason) -> Text {
+  :state          => "It depends on the state of the live page, which markup doesn’t record."
+  :pseudo_element => "It styles a part of the element, and markup can’t say whether that part is drawn."
+  :unsupported    => "It’s real CSS, but this page doesn’t test it."
+  :unknown        => "This page doesn’t know it, so check the spelling. A browser that doesn’t know it drops the whole rule, unless it’s inside :is() or :where()."
+  :namespace      => "This page doesn’t test namespaces."
+  :nesting        => "It stands for the enclosing rule’s selector, so write that in its place."
+}
+
+// One unknown part can spoil a whole list, so the other selectors in it need a warning too.
+pub fn has_unknown_part(selector: Selector) -> Bool {
+  all_steps(selector).any(step => step.test is :undecided(doubt) and doubt.reason == :unknown)
+}
+
+// Explains the parts whose score isn't simply one point.
+pub fn on_score(selector: Selector) -> List<Remark> { remarks_on(selector, scoring_rule) }
+
+fn scoring_rule(step: Step) -> Text? {
+  match step.test {
+    :fact(:anything) => "counts for nothing."
+    :fact(:attribute(wanted)) if wanted.name == "id" =>
+      "is an attribute test, so it isn’t worth an ID."
+    :weightless => "counts for nothing, whatever is inside it."
+    :any_of | :none_of | :has => "counts as the most specific selector inside it."
+    :position_among(_) => "counts once, plus the most specific selector after “of”."
+    :undecided(doubt) if doubt.reason == :nesting =>
+      "adds the enclosing rule’s score, which isn’t counted here."
+    :undecided(doubt) if doubt.reason == :unknown =>
+      "is unknown to this page, so its point is a guess."
+    else => none
+  }
+}
+
+fn remarks_on(selector: Selector, words_for: fn(Step) -> Text?) -> List<Remark> {
+  var remarks = List<Remark>()
+  for step in all_steps(selector).sorted_by(step => step.start) {
+    remark = Remark { source: step.source, words: words_for(step) else continue }
+    if not remarks.has(remark) { remarks.push(remark) }
+  }
+
+  remarks
+}
+
+fn all_steps(selector: Selector) -> List<Step> {
+  selector.steps + selector.steps.flat_map(step => step.arguments.flat_map(all_steps))
+}
+
+pub table column_name(column: Column) -> Str {
+  :ids     => "IDs"
+  :classes => "classes"
+  :types   => "types"
+}
+
+// Says which of two rules prevails on an element that both match, and why.
+pub fn contest(yours: Specificity, rival: Specificity) -> Text {
+  match compare(yours, rival) {
+    :wins(column) => "Yours wins {margin(column, yours, rival)}"
+    :loses(column) => "The rival wins {margin(column, rival, yours)}"
+    :ties => "It’s a tie, so the rule that comes later in the style sheets wins."
+  }
+}
+
+fn margin(column: Column, winner: Specificity, loser: Specificity) -> Text {
+  reason = match column {
+    :ids => "No number of classes outweighs an ID."
+    :classes => "The IDs are level, and no number of types outweighs a class."
+    :types => "The IDs and the classes are level."
+  }
+
+  "on {column_name(column)}, {winner.count(column)} to {loser.count(column)}. {reason}"
+}
