@@ -31,3 +31,9 @@ code {
 [data-column="ids"] { --hue: var(--ids); }
 [data-column="classes"] { --hue: var(--classes); }
 [data-column="types"] { --hue: var(--types); }
+
+[data-standing] { --tone: var(--muted-foreground); --tone-soft: transparent; }
+[data-standing="candidate"] { --tone: var(--primary-text); --tone-soft: var(--selected); }
+[data-standing="match"] { --tone: var(--success); --tone-soft: var(--success-soft); }
+[data-standing="undecided"] { --tone: var(--warning); --tone-soft: var(--warning-soft); }
+[data-standing="just-out"] { --tone: var(--destructive); --tone-soft: var(--destructive-soft); }

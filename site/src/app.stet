@@ -1,5 +1,6 @@
 import ./state/bench
 import ./views/blueprint { Blueprint }
+import ./views/sample_panel { SamplePanel }
 import ./views/scoreboard { Scoreboard }
 
 view Page() {
@@ -9,6 +10,7 @@ view Page() {
       <p>"See the exact step at which a style rule stops matching."</p>
     </header>
     <Blueprint/>
+    <SamplePanel/>
     if bench.selector is some(selector) { <Scoreboard selector={selector}/> }
   </main>
 }

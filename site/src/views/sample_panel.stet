@@ -1,0 +1,99 @@
+// The sample, as a tree of elements with their verdicts or as text to edit.
+import extra/tree_view
+import extra/viewers/trees
+import widgets/tabs
+import ../rules/document { Document, Element }
+import ../rules/labels
+import ../state/sample
+import ../state/tour
+
+table Side | label: Str {
+  elements | "Elements"
+  source   | "Edit markup"
+}
+
+pub view SamplePanel() {
+  var side = Side.elements
+
+  <section class="panel" aria-label="Sample">
+    <header>
+      <tabs.Tabs
+        id="sample"
+        aria-label="How the sample is shown"
+        items={Side.all}
+        selected={@side}
+        on.select={@side = value}
+      >
+        view label(choice) { {choice.label} }
+      </tabs.Tabs>
+      if tour.walk is some(walk) {
+        <p class="tally" role="status">{labels.tally(walk, tour.taken)}</p>
+      }
+    </header>
+    <tabs.Panel id="sample" class="contents">
+      if @side == :source {
+        <sample.Editor/>
+      } else if sample.tree is some(tree) {
+        <Elements tree={tree}/>
+      } else {
+        <div class="empty">
+          <p>"Add a scrap of HTML to see which of its elements match."</p>
+          <button
+            class="primary"
+            on.click={
+              @side = :source
+              Window.focus("markup")
+            }
+          >
+            "Add markup"
+          </button>
+        </div>
+      }
+    </tabs.Panel>
+  </section>
+}
+
+view Elements(tree: Document) {
+  live outline = outline_of(tree)
+  live rows = tree_view.tree(@outline, selects_branches: true)
+
+  <tree_view.Rows class="elements" tree={@rows} label="Elements of the sample">
+    view row(it) {
+      // The outline is in the document's order, so a row's position is its element's index.
+      node = tree.nodes.get(it.position) else return
+      standing = tour.walk.map(walk => labels.standing(walk, it.position, tour.taken))
+
+      <tree_view.TreeRow class="element" tree={@rows} row={it} data-standing={standing?.tone}>
+        <StartTag element={node.element}/>
+        if standing is some(known) { <span class="standing">{known.words}</span> }
+      </tree_view.TreeRow>
+    }
+  </tree_view.Rows>
+}
+
+fn outline_of(tree: Document) -> trees.Tree {
+  trees.from_records(
+    List.filled_by(tree.nodes.size, at => at),
+    at => trees.Item { id: "{at}", label: tree.element(at).tag, starts_open: true },
+    at => tree.nodes[at].parent.map(parent => "{parent}"),
+  )
+}
+
+view StartTag(element: Element) {
+  <span class="start-tag">
+    <code>
+      <span data-column="types">"<{element.tag}"</span>
+      for name, value in element.attributes {
+        <span data-column={if name == "id" { "ids" } else { "classes" }}>
+          if value.is_empty() { " {name}" } else { " {name}=\"{labels.shortened(value)}\"" }
+        </span>
+      }
+      <span data-column="types">">"</span>
+    </code>
+    if element.is_implied {
+      <i>"added by the browser"</i>
+    } else {
+      <small>{labels.shortened(element.text.trim())}</small>
+    }
+  </span>
+}

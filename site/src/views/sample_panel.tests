@@ -1,0 +1,33 @@
+import test_tabs { css }
+import ../visits { open_with, set_markup }
+
+with test_tabs
+
+test "each element shows whether it matches, or the step that rejected it" {
+  tab = open_with("nav > :is(.on, b:hover)", `<nav><a class="on"></a><b></b></nav><a class="on">`)
+  expect tab.texts(css(".standing"))[3..]
+    == ["out at step 1", "matches", "undecided", "out at step 2"]
+  expect tab.texts(css(".tally")) == ["1 of 7 matches, 1 undecided"]
+
+  set_markup(tab, "no tags")
+  tab.click("Add markup")
+  expect tab.is_focused("Sample markup") and tab.count(css(".tally")) == 0
+}
+
+test "markup is repaired as a browser repairs it" {
+  tab = open_with("tbody td", "<td>1<td><p><div>")
+  expect tab.texts(css(".start-tag code")).join("")
+    == "<html><head><body><table><tbody><tr><td><td><p><div>"
+  expect tab.count(css(".start-tag i")) == 6
+  expect tab.texts(css(".tally")) == ["2 of 10 match"]
+  tab.type("Selector", "p div")
+  expect tab.texts(css(".tally")) == ["0 of 10 match"]
+}
+
+test "a whole page keeps its head and the attributes of its frame" {
+  tab = open_with(
+    ".dark > head:has(title) + #top > p",
+    `<html class="dark"><title>Hi</title><body id="top"><p>`,
+  )
+  expect tab.texts(css("[data-standing=match] code")) == ["<p>"]
+}

@@ -1,0 +1,15 @@
+// Steps that many page tests share.
+import test_tabs { BrowserTab, open_tab, role }
+
+pub fn open_with(selector: Str, markup: Str) -> BrowserTab {
+  tab = open_tab("/")
+  tab.type("Selector", selector)
+  set_markup(tab, markup)
+  tab
+}
+
+pub fn set_markup(tab: BrowserTab, markup: Str) {
+  tab.click(role(:tab, "Edit markup"))
+  tab.type("Sample markup", markup)
+  tab.click(role(:tab, "Elements"))
+}
