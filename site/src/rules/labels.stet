@@ -1,4 +1,5 @@
 // The short words that say where an element stands, and how many are left.
+import ./reading
 import ./walk { Walk }
 
 // `tone` chooses the colors.
@@ -20,6 +21,24 @@ pub fn tally(walk: Walk, taken: Size) -> Text {
   verb = if taken < walk.steps.size { "still in" } else if sure == 1 { "matches" } else { "match" }
   counted = "{sure} of {walk.stages[taken].size} {verb}"
   if unsure == 0 { counted } else { "{counted}, {unsure} undecided" }
+}
+
+// Says what the latest step asked, and what came of it.
+pub fn narration(walk: Walk, taken: Size) -> Text {
+  if taken == 0 {
+    return "Every element starts as a candidate. Matching runs from right to left."
+  }
+
+  dropped = walk.count(taken, :no) - walk.count(taken - 1, :no)
+  outcome = if dropped == 1 {
+    "1 drops out"
+  } else if dropped == 0 {
+    "None drop out"
+  } else {
+    "{dropped} drop out"
+  }
+
+  "Step {taken} of {walk.steps.size} needs {reading.need(walk.steps[taken - 1], is_first: taken == 1)}. {outcome}."
 }
 
 // An attribute can be as long as a whole picture.

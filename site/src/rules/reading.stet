@@ -14,6 +14,21 @@ pub table link_words(link: Link) -> Str {
   :earlier  => "somewhere after"
 }
 
+pub table relative(link: Link) -> Str {
+  :same     => "element"
+  :parent   => "parent"
+  :ancestor => "ancestor"
+  :previous => "previous sibling"
+  :earlier  => "earlier sibling"
+}
+
+// What a step looks for, in words that can follow "needs".
+pub fn need(step: Step, is_first: Bool) -> Text {
+  if step.link == :same and not is_first { return "it to be one that {condition(step)}" }
+  article = if step.link is :parent | :previous { "a" } else { "an" }
+  "{article} {relative(step.link)} that {condition(step)}"
+}
+
 // The same links seen from the other end, as :has() sees them.
 table forward_words(link: Link) -> Str {
   :same     => "is"

@@ -4,9 +4,11 @@ import ../rules/reading
 import ../rules/remarks
 import ../rules/selector { Selector }
 import ../state/bench
+import ../state/tour
 import ./diagram { Diagram }
 import ./mistake { Mistake }
 import ./scoreboard { ScoreLink }
+import ./stepper { Stepper }
 
 pub view Blueprint() {
   <section class="blueprint dark" aria-label="The selector and its parts">
@@ -56,6 +58,7 @@ view Drawing(selector: Selector) {
   <div class="drawing">
     <p class="sentence">{reading.sentence(selector)}</p>
     <Diagram selector={selector}/>
+    if tour.walk is some(walk) { <Stepper walk={walk}/> }
     <Doubts selector={selector}/>
   </div>
 }

@@ -53,3 +53,36 @@ code { font-size: 1.3rem; font-weight: 600; }
 
 .combinator { flex: none; width: 5rem; padding: 2.1rem 0.5rem 0; color: var(--faint); }
 .combinator code { color: #fff; }
+
+.start { display: flex; flex: none; flex-direction: column; width: 5rem; margin-inline-start: 0.5rem; padding: 2rem 0.5rem calc(0.85rem + 1px); border-radius: 0.5rem; text-align: center; }
+.number { margin-bottom: 0.2rem; color: var(--faint); font-size: 0.72rem; }
+
+.part, .start { transition: opacity 0.25s, background-color 0.25s; }
+.part:disabled { opacity: 1; cursor: default; }
+.part:hover:enabled, .start:hover { background: #ffffff12; }
+.part[aria-current], .start[aria-current] { background: #ffffff1c; box-shadow: inset 0 0 0 1px #ffffff70; }
+[aria-current] .number { color: #fff; font-weight: 700; }
+.waiting { opacity: 0.5; }
+.waiting .survivors { visibility: hidden; }
+
+.survivors { display: grid; gap: 0.15rem; width: 0; min-width: 100%; margin-top: auto; padding-top: 0.2rem; }
+.bar { display: flex; flex-direction: column; justify-content: end; height: 1.75rem; border-bottom: 1px solid var(--line); }
+.bar span { min-height: 2px; }
+.sure { background: #8fb0ff; }
+.unsure { background: repeating-linear-gradient(135deg, var(--warning) 0 3px, transparent 3px 5px); }
+
+.left { font-size: 0.78rem; font-weight: 600; }
+.left b { color: var(--warning); white-space: nowrap; }
+.none-left .left { color: var(--destructive); }
+
+/* On a phone the selector runs down the screen, so the steps climb it. */
+@media (width < 48rem) {
+  .diagram { flex-direction: column; }
+  .parts { flex-wrap: wrap; }
+  .part { flex-basis: 0; }
+  .part code { max-width: 16rem; font-size: 1.05rem; }
+  .bar { height: 1rem; }
+  .combinator { flex-direction: row; justify-content: center; gap: 0.5rem; width: auto; padding: 0.1rem; }
+  .combinator :global(svg) { rotate: 90deg; }
+  .start { align-self: center; width: 8rem; margin: 0.4rem 0 0; padding: 0.3rem 0.5rem; }
+}
