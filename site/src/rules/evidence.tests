@@ -1,0 +1,36 @@
+import ./matching { test_each }
+import ./parser { parse }
+import ./samples { document_of }
+
+// Returns what a selector's last part finds in the first <p>.
+fn found_by(text: Str) -> Text {
+  sample = document_of(`<div><h2></h2><p id="a" class="b c" lang="en"> </p><p></p><p></p></div>`)
+  step = parse(text)[0].steps[0]
+  finding(sample, step, 2, test_each(sample, step)[2])
+}
+
+test "a failed test says what the element has instead" {
+  expect found_by("li") == "is a <p>"
+  expect found_by("#A") == "has the ID “a”"
+  expect found_by(".a") == "has only the classes “b” and “c”"
+  expect found_by("[lang=fr]") == "has lang set to “en”"
+  expect found_by("[href]") == "has no href attribute"
+  expect found_by(":empty") == "contains white space, which counts"
+  expect found_by(":enabled") == "isn’t a form control"
+}
+
+test "a place is given as the test counted it" {
+  expect found_by(":first-child") == "comes 2nd of 4 children"
+  expect found_by(":last-of-type") == "comes 3rd from the end of 3 <p> children"
+  expect found_by(":only-of-type") == "is one of 3 <p> children"
+  expect found_by(":nth-child(2 of p)") == "comes 1st among the siblings that count"
+}
+
+test "brackets are explained by what's in them" {
+  expect found_by(":is(h1, h2, p.x)") == "is a <p> and has only the classes “b” and “c”"
+  expect found_by(":where(ul > p)") == "fails “ul > p” at “ul”"
+  expect found_by(":not(.a, .b, :hover)") == "matches “.b”, which is ruled out"
+  expect found_by(":has(b, + p)") == "has a match for “+ p”"
+  expect found_by(":has(b, > i)") == "has no match for “b” or “> i”"
+  expect found_by(":not(:hover)") == "may or may not pass, as markup can’t settle this"
+}
