@@ -2,6 +2,7 @@ import widgets/shortcuts
 import ./state/bench
 import ./state/tour
 import ./views/blueprint { Blueprint }
+import ./views/inspector { Inspector }
 import ./views/sample_panel { SamplePanel }
 import ./views/scoreboard { Scoreboard }
 
@@ -22,7 +23,7 @@ view Page() {
       <p>"See the exact step at which a style rule stops matching."</p>
     </header>
     <Blueprint/>
-    <SamplePanel/>
+    <div class="trial"><SamplePanel/><Inspector/></div>
     if bench.selector is some(selector) { <Scoreboard selector={selector}/> }
   </main>
 }

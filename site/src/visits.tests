@@ -1,5 +1,5 @@
 // Steps that many page tests share.
-import test_tabs { BrowserTab, open_tab, role }
+import test_tabs { BrowserTab, css, open_tab, role }
 
 pub fn open_with(selector: Str, markup: Str) -> BrowserTab {
   tab = open_tab("/")
@@ -13,3 +13,5 @@ pub fn set_markup(tab: BrowserTab, markup: Str) {
   tab.type("Sample markup", markup)
   tab.click(role(:tab, "Elements"))
 }
+
+pub fn pick(tab: BrowserTab, start_tag: Str) { tab.click(css(".start-tag code", text: start_tag)) }

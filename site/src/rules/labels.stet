@@ -1,6 +1,9 @@
 // The short words that say where an element stands, and how many are left.
+import ./document { Document, Element }
+import ./english { listed }
 import ./reading
-import ./walk { Walk }
+import ./selector { Link }
+import ./walk { Leg, Walk }
 
 // `tone` chooses the colors.
 pub data Standing { tone: Text, words: Text }
@@ -38,7 +41,46 @@ pub fn narration(walk: Walk, taken: Size) -> Text {
     "{dropped} drop out"
   }
 
-  "Step {taken} of {walk.steps.size} needs {reading.need(walk.steps[taken - 1], is_first: taken == 1)}. {outcome}."
+  "Step {taken} of {walk.steps.size} needs {reading.need(walk.steps[..taken])}. {outcome}."
+}
+
+// The reason for an element's standing, in a sentence.
+pub fn summary(walk: Walk, at: Size, taken: Size) -> Text {
+  if walk.rejection(at, taken) is some(index) {
+    return "That step needs {reading.need(walk.steps[..index + 1])}."
+  }
+
+  if walk.stages[taken][at] != :yes {
+    return "No step has rejected it, but it depends on a part that’s undecided."
+  }
+
+  if taken == 0 { return "No step has been taken yet." }
+  if taken < walk.steps.size { "It has passed every step so far." } else { "It passes every step." }
+}
+
+// Says where a step looked, as in "Tried all 4 ancestors of a.active:".
+pub fn search(document: Document, link: Link, leg: Leg) -> Text {
+  origins = if leg.origins.size > 2 {
+    "those {leg.origins.size}"
+  } else {
+    listed(leg.origins.map(at => name_of(document.element(at))))
+  }
+
+  relative = reading.relative(link)
+  match leg.attempts.size {
+    0 => "There’s no {relative} of {origins} to try."
+    1 => "Tried the {relative} of {origins}:"
+    2 => "Tried both {relative}s of {origins}:"
+    else => "Tried all {leg.attempts.size} {relative}s of {origins}:"
+  }
+}
+
+// Names an element as a browser's tools do, as in `a#home.active`.
+pub fn name_of(element: Element) -> Text {
+  id = if element.attribute("id") is some(name) { "#{name}" } else { "" }
+  classes = element.classes().map(name => ".{name}")
+  shown = if classes.size > 3 { "{classes[..3].join("")}…" } else { classes.join("") }
+  shortened("{element.tag}{id}{shown}")
 }
 
 // An attribute can be as long as a whole picture.

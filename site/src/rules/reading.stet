@@ -22,11 +22,16 @@ pub table relative(link: Link) -> Str {
   :earlier  => "earlier sibling"
 }
 
-// What a step looks for, in words that can follow "needs".
-pub fn need(step: Step, is_first: Bool) -> Text {
-  if step.link == :same and not is_first { return "it to be one that {condition(step)}" }
-  article = if step.link is :parent | :previous { "a" } else { "an" }
-  "{article} {relative(step.link)} that {condition(step)}"
+// What the last of these steps looks for, in words that can follow "needs".
+pub fn need(steps: [Step]) -> Text {
+  step = steps[steps.size - 1]
+  link = steps.last_where(taken => taken.link != :same)?.link else Link.same
+  article = if link is :parent | :previous { "a" } else { "an" }
+  also = if step.link == :same and steps.size > 1 { "also " } else { "" }
+  "{article} {relative(link)} that {also}{condition(step)}".replace(
+    "that also is ",
+    "that is also ",
+  )
 }
 
 // The same links seen from the other end, as :has() sees them.

@@ -6,6 +6,27 @@ import ../rules/document { Document }
 pub var text = ""
 pub live tree: Document? = markup.read(@text)
 
+// The tags up to the picked element's own. While an edit leaves those as they are, the pick stays,
+// so that someone can mend an attribute and watch the verdict change.
+var tags_to_pick = List<Text>()
+
+pub live picked: Size? = if not @tags_to_pick.is_empty()
+    and first_tags(@tags_to_pick.size) == @tags_to_pick {
+  @tags_to_pick.size - 1
+} else {
+  none
+}
+
+pub fn pick(at: Size) { @tags_to_pick = first_tags(at + 1) }
+
+fn first_tags(count: Size) -> List<Text> {
+  if @tree is some(tree) and count <= tree.nodes.size {
+    tree.nodes[..count].map(node => node.element.tag)
+  } else {
+    []
+  }
+}
+
 // The editor is here because only a var's own file can tie a field to it.
 pub view Editor() {
   <code_view.CodeField

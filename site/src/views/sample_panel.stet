@@ -55,7 +55,9 @@ pub view SamplePanel() {
 
 view Elements(tree: Document) {
   live outline = outline_of(tree)
-  live rows = tree_view.tree(@outline, selects_branches: true)
+  live picked_id = sample.picked.map(at => "{at}")
+  live rows =
+    tree_view.tree(@outline, selected: @picked_id, selects_branches: true, on.select: pick(value))
 
   <tree_view.Rows class="elements" tree={@rows} label="Elements of the sample">
     view row(it) {
@@ -69,6 +71,13 @@ view Elements(tree: Document) {
       </tree_view.TreeRow>
     }
   </tree_view.Rows>
+}
+
+fn pick(id: Str) {
+  sample.pick(id.to_int() else panic("a row's id is its element's index"))
+
+  // On a narrow screen the inspector is below the tree, and out of sight.
+  if Window.matches_media("(width < 56rem)") { Window.scroll_into_view("inspector") }
 }
 
 fn outline_of(tree: Document) -> trees.Tree {
