@@ -7,10 +7,6 @@ main {
   padding: 1rem clamp(0.6rem, 2.5vw, 2rem) 3rem;
 }
 
-header { display: flex; flex-wrap: wrap; align-items: baseline; gap: 0.1rem 1rem; }
-h1 { margin: 0; font-size: 1.75rem; }
-header p { flex: 1 1 16rem; margin: 0; color: var(--muted-foreground); }
-
 .trial { display: grid; grid-template-columns: repeat(2, minmax(0, 1fr)); gap: 1rem; }
 
 @media (width < 56rem) {

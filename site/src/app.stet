@@ -1,8 +1,10 @@
 import widgets/shortcuts
+import widgets/toasts
 import ./state/bench
 import ./state/tour
 import ./views/blueprint { Blueprint }
 import ./views/inspector { Inspector }
+import ./views/masthead { Masthead }
 import ./views/sample_panel { SamplePanel }
 import ./views/scoreboard { Scoreboard }
 
@@ -18,12 +20,10 @@ view Page() {
   <main
     on.keydown={if @listener.press(event, moves) is some(move) { tour.go_to(tour.taken + move) }}
   >
-    <header>
-      <h1>"Selector Taken Apart"</h1>
-      <p>"See the exact step at which a style rule stops matching."</p>
-    </header>
+    <Masthead/>
     <Blueprint/>
     <div class="trial"><SamplePanel/><Inspector/></div>
     if bench.selector is some(selector) { <Scoreboard selector={selector}/> }
+    <toasts.ToastList/>
   </main>
 }

@@ -5,7 +5,7 @@ import ../rules/selector { Selector }
 
 pub type Parsed = blank | broken(ParseError) | list(List<Selector>)
 
-pub var text = "nav.menu > li a.active"
+pub var text = ""
 pub var rival = ""
 var wanted_index = 0
 

@@ -17,7 +17,14 @@ pub live picked: Size? = if not @tags_to_pick.is_empty()
   none
 }
 
-pub fn pick(at: Size) { @tags_to_pick = first_tags(at + 1) }
+pub fn pick(at: Size?) {
+  @tags_to_pick = if at is some(index) { first_tags(index + 1) } else { [] }
+}
+
+pub fn set_text(scrap: Str) {
+  @text = scrap
+  pick(none)
+}
 
 fn first_tags(count: Size) -> List<Text> {
   if @tree is some(tree) and count <= tree.nodes.size {

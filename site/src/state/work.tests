@@ -1,0 +1,50 @@
+import test_tabs { css, open_tab }
+import ../visits { open_with }
+
+with test_tabs
+
+test "each example opens on the element that it's about" {
+  tab = open_tab("/")
+  expect tab.texts(css("#inspector h2")) == ["a.active out at step 4"]
+
+  var headings = List<Text>()
+  for example in examples.all[1..] {
+    tab.click("Examples")
+    tab.click(example.title)
+    headings.append(tab.texts(css("#inspector h2")))
+  }
+
+  expect headings == [
+    "td.price out at step 4", "p out at step 1", "h2 out at step 3", "a.deep matches",
+    "button.button.large.pay matches", "a undecided",
+  ]
+  expect not tab.is_visible("Undo")
+}
+
+test "work outlasts a reload, and can be brought back after an example replaces it" {
+  tab = open_with("b", "<b></b><b>")
+  tab.reload()
+  tab.click("Examples")
+  tab.click("One space too many")
+  tab.click("Undo")
+  expect tab.value("Selector") == "b" and tab.texts(css(".tally")) == ["2 of 5 match"]
+}
+
+test "a link opens the same work elsewhere, and doesn't undo later edits" {
+  tab = open_with(".thé", `<b class="thé">`)
+  tab.click("Copy link")
+  (_, fragment) = (tab.copied() else "").cut('#')
+
+  friend = open_tab("/#{fragment else ""}", browser: "friend")
+  friend.reload()
+  expect friend.value("Selector") == ".thé" and friend.texts(css(".tally")) == ["1 of 4 matches"]
+  friend.type("Selector", "i")
+  friend.reload()
+  expect friend.value("Selector") == "i"
+}
+
+test "a damaged link is reported" {
+  tab = open_tab("/#work=e30")
+  expect tab.is_visible("That link is damaged, so it couldn’t be opened.")
+  expect tab.value("Selector") == examples.all[0].selector
+}
