@@ -9,6 +9,7 @@ import ../rules/verdict { Verdict }
 import ../rules/walk { Leg, Walk }
 import ../state/sample
 import ../state/tour
+import ./advice { Repairs }
 
 // Beyond this many, a step's failed attempts are only listed on request.
 const attempts_shown = 8
@@ -39,6 +40,7 @@ view Report(tree: Document, walk: Walk, at: Size) {
     <h2><code>{labels.name_of(tree.element(at))}</code>" "<span>{standing.words}</span></h2>
     <p class="summary">{labels.summary(walk, at, tour.taken)}</p>
   </header>
+  if walk.rejection(at, tour.taken) is not none { <Repairs tree={tree} walk={walk} at={at}/> }
   <ol>
     for index, leg in walk.trail(tree, at, tour.taken) key index {
       <Stage tree={tree} step={walk.steps[index]} number={index + 1} leg={leg}/>

@@ -40,3 +40,13 @@ test "the pick outlasts an edit to its attributes, but not its removal" {
   set_markup(tab, "<p>")
   expect tab.count(css("#inspector h2")) == 0
 }
+
+test "a repair does what it promises" {
+  tab = open_with("nav > a:hover", "<nav><p><a>")
+  pick(tab, "<a>")
+  expect tab.has_text(css(".advice"), "nav a:hover would leave it undecided.")
+  tab.type("Selector", "nav > a")
+  expect tab.has_text(css(".advice"), "nav a would match it.")
+  tab.click("Use nav a")
+  expect tab.value("Selector") == "nav a" and tab.texts(css("#inspector h2")) == ["a matches"]
+}

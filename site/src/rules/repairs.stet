@@ -1,0 +1,49 @@
+// Finds small changes to a selector after which a rejected element is no longer rejected.
+import ./document { Document }
+import ./matching { match_any }
+import ./parser { parse }
+import ./slips { Edit }
+import ./verdict { Verdict }
+import ./walk { Walk }
+
+// `text` is the whole list after the change, and `source` is the selector in it that changed.
+pub data Repair { key text: Text, source: Text, reason: Text, verdict: Verdict }
+
+// `walk` is that of the selector at `index` in the list `text`.
+pub fn find(document: Document, text: Str, index: Size, walk: Walk, at: Size) -> List<Repair> {
+  var repairs = List<Repair>(), tried = Set<Text>()
+  for change in guesses(document, text, walk, at) {
+    changed = "{text[..change.start]}{change.replacement}{text[change.end..]}"
+    if tried.has(changed) { continue }
+    tried.add(changed)
+
+    selectors = parse(changed) catch _ { continue }
+    selector = selectors.get(index) else continue
+    verdict = match_any(document, [selector])[at]
+    if verdict != :no {
+      repairs.push(Repair {
+        text: changed,
+        source: selector.source,
+        reason: change.reason,
+        verdict,
+      })
+    }
+  }
+
+  repairs
+}
+
+fn guesses(document: Document, text: Str, walk: Walk, at: Size) -> List<Edit> {
+  failed = walk.rejection(at, walk.steps.size) else return []
+  attempts = walk.trail(document, at, failed + 1)[failed].attempts
+  var edits = attempts.flat_map(
+    attempt => slips.within(text, walk.steps[failed], document.element(attempt.at))
+  )
+
+  // An earlier combinator may have led the search astray, so all of them are suspects.
+  for index in reverse 1..=failed {
+    edits.append(slips.between(walk.steps[index], walk.steps[index - 1]))
+  }
+
+  edits
+}
