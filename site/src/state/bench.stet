@@ -12,6 +12,8 @@ var wanted_index = 0
 pub live parsed = read(@text)
 pub live selectors = if @parsed is :list(found) { found } else { List<Selector>() }
 
+pub live rivals = read(@rival)
+
 // A list is shown one selector at a time.
 pub live index = if @wanted_index < @selectors.size { @wanted_index } else { 0 }
 pub live selector: Selector? = @selectors.get(@index)

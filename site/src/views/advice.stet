@@ -1,7 +1,10 @@
 // What the author could do about the picked element's verdict.
 import icons { Icon }
 import ../rules/document { Document }
+import ../rules/matching { match_any }
+import ../rules/remarks
 import ../rules/repairs
+import ../rules/specificity { score }
 import ../rules/walk { Walk }
 import ../state/bench
 
@@ -23,6 +26,51 @@ pub view Repairs(tree: Document, walk: Walk, at: Size) {
       >
         "Use"
       </button>
+    </div>
+  }
+}
+
+// A rule applies if any selector in its list matches, so one rejection isn't the whole story.
+pub view OtherSelectors(tree: Document, at: Size) {
+  for index, other in bench.selectors if index != bench.index key index {
+    verdict = match_any(tree, [other])[at]
+    if verdict == :no { continue }
+
+    <div class="advice">
+      <Icon name={icons.list}/>
+      <p>
+        <code>{other.source}</code>
+        if verdict == :yes {
+          ", in the same list, does match it."
+        } else {
+          ", in the same list, is undecided."
+        }
+      </p>
+    </div>
+  }
+}
+
+// A match isn't enough if a more specific rule matches too.
+pub view Rivals(tree: Document, at: Size) {
+  yours = bench.selector else return
+  :list(rivals) = bench.rivals else return
+
+  for index, rival in rivals key index {
+    verdict = match_any(tree, [rival])[at]
+
+    <div class="advice">
+      <Icon name={icons.scale}/>
+      <p>
+        "The rival "<code>{rival.source}</code>
+        match verdict {
+          :yes => " matches it too."
+          :no => " doesn’t match it, so it can’t override yours here."
+          :undecided => " is undecided here. If it does match:"
+        }
+        if verdict != :no {
+          <small>{remarks.contest(score(yours), score(rival))}</small>
+        }
+      </p>
     </div>
   }
 }

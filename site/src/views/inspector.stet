@@ -9,7 +9,7 @@ import ../rules/verdict { Verdict }
 import ../rules/walk { Leg, Walk }
 import ../state/sample
 import ../state/tour
-import ./advice { Repairs }
+import ./advice { OtherSelectors, Repairs, Rivals }
 
 // Beyond this many, a step's failed attempts are only listed on request.
 const attempts_shown = 8
@@ -40,7 +40,12 @@ view Report(tree: Document, walk: Walk, at: Size) {
     <h2><code>{labels.name_of(tree.element(at))}</code>" "<span>{standing.words}</span></h2>
     <p class="summary">{labels.summary(walk, at, tour.taken)}</p>
   </header>
-  if walk.rejection(at, tour.taken) is not none { <Repairs tree={tree} walk={walk} at={at}/> }
+  if walk.rejection(at, tour.taken) is not none {
+    <Repairs tree={tree} walk={walk} at={at}/>
+    <OtherSelectors tree={tree} at={at}/>
+  } else if tour.taken == walk.steps.size and walk.stages[tour.taken][at] == :yes {
+    <Rivals tree={tree} at={at}/>
+  }
   <ol>
     for index, leg in walk.trail(tree, at, tour.taken) key index {
       <Stage tree={tree} step={walk.steps[index]} number={index + 1} leg={leg}/>

@@ -50,3 +50,18 @@ test "a repair does what it promises" {
   tab.click("Use nav a")
   expect tab.value("Selector") == "nav a" and tab.texts(css("#inspector h2")) == ["a matches"]
 }
+
+test "a rival only competes for an element that it matches" {
+  tab = open_with("a", `<nav id="top"><a>`)
+  pick(tab, "<a>")
+  tab.type("Rival", "#top a")
+  expect tab.has_text(css(".advice"), "The rival wins on IDs, 1 to 0.")
+  tab.type("Rival", "#top a:hover")
+  expect tab.has_text(css(".advice"), "is undecided here.")
+  tab.type("Rival", "#top")
+  expect tab.texts(css(".advice"))
+    == ["The rival #top doesn’t match it, so it can’t override yours here."]
+
+  tab.type("Selector", "b, i, nav a")
+  expect tab.texts(css(".advice")) == ["nav a, in the same list, does match it."]
+}

@@ -6,8 +6,6 @@ import ../state/bench
 import ./mistake { Mistake }
 
 pub view Scoreboard(selector: Selector) {
-  live rivals = bench.read(bench.rival)
-
   <section id="specificity" class="panel" aria-label="Specificity">
     <hgroup>
       <h2>"Specificity"</h2>
@@ -32,7 +30,7 @@ pub view Scoreboard(selector: Selector) {
             on.input={bench.set_rival(value)}
           />
         </label>
-        match @rivals {
+        match bench.rivals {
           :blank => <p class="vacant">
             "If your selector matches and still has no effect, another rule may be winning."
           </p>
