@@ -14,7 +14,7 @@
 
 html, body { background: light-dark(#f5f3ee, #0e1118); }
 
-h2 { margin: 0; font-size: 1.3rem; }
+h2 { margin: 0; font-family: var(--font-heading); font-size: 1.4rem; }
 
 .panel { min-width: 0; border: 1px solid var(--border); border-radius: 0.9rem; background: var(--card); }
 

@@ -32,6 +32,10 @@ pub fn narration(walk: Walk, taken: Size) -> Text {
     return "Every element starts as a candidate. Matching runs from right to left."
   }
 
+  if walk.stages[..taken].find_where(stage => stage.all(verdict => verdict == :no)) is some(last) {
+    return "Nothing reaches step {taken}. Step {last} rejected all that was left."
+  }
+
   dropped = walk.count(taken, :no) - walk.count(taken - 1, :no)
   outcome = if dropped == 1 {
     "1 drops out"

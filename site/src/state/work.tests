@@ -6,6 +6,9 @@ with test_tabs
 test "each example opens on the element that it's about" {
   tab = open_tab("/")
   expect tab.texts(css("#inspector h2")) == ["a.active out at step 4"]
+  expect tab.texts(css(".instead")) == ["But ul has no classes."]
+  expect tab.texts(css(".narration"))
+    == ["Nothing reaches step 5. Step 4 rejected all that was left."]
 
   var headings = List<Text>()
   for example in examples.all[1..] {

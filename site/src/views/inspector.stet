@@ -34,11 +34,19 @@ pub view Inspector() {
 }
 
 view Report(tree: Document, walk: Walk, at: Size) {
+  live legs = walk.trail(tree, at, tour.taken)
+
   standing = labels.standing(walk, at, tour.taken)
 
   <header data-standing={standing.tone}>
     <h2><code>{labels.name_of(tree.element(at))}</code>" "<span>{standing.words}</span></h2>
     <p class="summary">{labels.summary(walk, at, tour.taken)}</p>
+    if walk.rejection(at, tour.taken) is some(index) and @legs[index].attempts is [only] {
+      <p class="summary instead">
+        "But "<code>{labels.name_of(tree.element(only.at))}</code>
+        " {evidence.finding(tree, walk.steps[index], only.at, only.verdict)}."
+      </p>
+    }
   </header>
   if walk.rejection(at, tour.taken) is not none {
     <Repairs tree={tree} walk={walk} at={at}/>
@@ -47,7 +55,7 @@ view Report(tree: Document, walk: Walk, at: Size) {
     <Rivals tree={tree} at={at}/>
   }
   <ol>
-    for index, leg in walk.trail(tree, at, tour.taken) key index {
+    for index, leg in @legs key index {
       <Stage tree={tree} step={walk.steps[index]} number={index + 1} leg={leg}/>
     }
   </ol>

@@ -22,10 +22,20 @@ header :global([role="tablist"]) { margin: 0; border: 0; box-shadow: none; }
 .start-tag code span { color: var(--hue); transition: color 0.25s; }
 .start-tag i { color: var(--muted-foreground); font-size: 0.78rem; }
 
-.standing { flex: none; margin-inline-start: 0.5rem; color: var(--tone); font-size: 0.78rem; font-weight: 600; }
+.track { display: flex; flex: none; gap: 2px; margin-inline-start: 0.5rem; }
+.track span { width: 0.4rem; height: 0.75rem; border-radius: 2px; background: var(--accent); transition: background-color 0.25s; }
+.track [data-verdict="yes"] { background: var(--success-mark); }
+.track [data-verdict="undecided"] { background: var(--warning-mark); }
+.track [data-verdict="no"] { background: color-mix(in srgb, var(--destructive) 60%, transparent); }
+
+@media (width < 30rem) {
+  .track { display: none; }
+}
+
+.standing { flex: none; min-width: 5rem; text-align: end; margin-inline-start: 0.5rem; color: var(--tone); font-size: 0.78rem; font-weight: 600; }
 
 .element[data-standing] { background: var(--tone-soft); }
-.element[data-standing="out"] code span { color: var(--muted-foreground); }
+.element[data-standing="out"] code span { color: color-mix(in srgb, var(--hue) 30%, var(--muted-foreground)); }
 .element[data-standing="out"] .standing { font-weight: 400; }
 .element:hover { box-shadow: inset 0 0 0 1px var(--input); }
 .element[aria-selected="true"] { box-shadow: inset 0 0 0 2px var(--primary); }

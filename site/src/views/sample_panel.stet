@@ -4,8 +4,12 @@ import extra/viewers/trees
 import widgets/tabs
 import ../rules/document { Document, Element }
 import ../rules/labels
+import ../rules/walk { Walk }
 import ../state/sample
 import ../state/tour
+
+// A longer track would leave no room for the element's tag.
+const longest_track = 16
 
 table Side | label: Str {
   elements | "Elements"
@@ -67,6 +71,7 @@ view Elements(tree: Document) {
 
       <tree_view.TreeRow class="element" tree={@rows} row={it} data-standing={standing?.tone}>
         <StartTag element={node.element}/>
+        if tour.walk is some(walk) { <Track walk={walk} at={it.position}/> }
         if standing is some(known) { <span class="standing">{known.words}</span> }
       </tree_view.TreeRow>
     }
@@ -103,6 +108,18 @@ view StartTag(element: Element) {
       <i>"added by the browser"</i>
     } else {
       <small>{labels.shortened(element.text.trim())}</small>
+    }
+  </span>
+}
+
+// A pip for each step, from right to left as in the diagram, shows how far an element got.
+view Track(walk: Walk, at: Size) {
+  if walk.steps.size > longest_track { return }
+
+  <span class="track" aria-hidden="true">
+    for number in reverse 1..=walk.steps.size {
+      is_reached = number <= tour.taken and walk.stages[number - 1][at] != :no
+      <span data-verdict={if is_reached { walk.stages[number][at].name }}></span>
     }
   </span>
 }

@@ -9,6 +9,10 @@ test "each element shows whether it matches, or the step that rejected it" {
     == ["out at step 1", "matches", "undecided", "out at step 2"]
   expect tab.texts(css(".tally")) == ["1 of 7 matches, 1 undecided"]
 
+  expect ["yes", "undecided", "no"].map(name => tab.count(css("[data-verdict={name}]")))
+    == [3, 2, 5]
+  expect tab.count(css(".track :first-child[data-verdict=no]")) == 1
+
   set_markup(tab, "no tags")
   tab.click("Add markup")
   expect tab.is_focused("Sample markup") and tab.count(css(".tally")) == 0
