@@ -43,3 +43,11 @@ test "each undecided part is named once, even inside brackets" {
   tab.click(role(:tab, "b"))
   expect tab.texts(css(".doubt b")) == ["i:hovr has an unknown part."]
 }
+
+test "a long selector fits a phone" {
+  tab = open_tab("/")
+  tab.resize(360, 740)
+  tab.type("Selector", "{".a-rather-long-class-name".repeat(4)} > [data-{"x".repeat(60)}], b")
+  expect not tab.overflows_horizontally(css("html"))
+  expect not tab.overflows_horizontally(css(".diagram"))
+}

@@ -36,7 +36,7 @@ pub const all: List<Example> = [
   Example {
     title: "First, but not the first child",
     selector: "article p:first-child",
-    subject: "p",
+    subject: "<p>",
     markup: """
       <article>
         <h2>Brewing</h2>
@@ -48,7 +48,7 @@ pub const all: List<Example> = [
   Example {
     title: "One space too many",
     selector: ".card .featured > h2",
-    subject: "h2",
+    subject: "<h2>",
     markup: """
       <div class="card featured"><h2>First flush</h2></div>
       <div class="card"><h2>Breakfast blend</h2></div>
@@ -88,7 +88,7 @@ pub const all: List<Example> = [
   Example {
     title: "It depends on the pointer",
     selector: ".card:has(img):hover a:not(.sold)",
-    subject: "a",
+    subject: "<a>",
     markup: """
       <div class="card"><img src="pot.jpg"><a href="/pot">Teapot</a></div>
       <div class="card"><img src="cup.jpg"><a class="sold">Cup</a></div>

@@ -11,7 +11,7 @@ import ./walk { Walk }
 
 // `verdict` is the element's answer to the step's test.
 pub fn finding(document: Document, step: Step, at: Size, verdict: Verdict) -> Text {
-  if verdict == :undecided { return "may or may not pass, as markup can’t settle this" }
+  if verdict == :undecided { return "may or may not pass" }
   has_passed = verdict == :yes
   match step.test {
     :fact(fact) => about_fact(document, fact, at, has_passed)

@@ -32,5 +32,5 @@ test "brackets are explained by what's in them" {
   expect found_by(":not(.a, .b, :hover)") == "matches “.b”, which is ruled out"
   expect found_by(":has(b, + p)") == "has a match for “+ p”"
   expect found_by(":has(b, > i)") == "has no match for “b” or “> i”"
-  expect found_by(":not(:hover)") == "may or may not pass, as markup can’t settle this"
+  expect found_by(":not(:hover)") == "may or may not pass"
 }

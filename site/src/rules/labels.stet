@@ -21,8 +21,12 @@ pub fn standing(walk: Walk, at: Size, taken: Size) -> Standing {
 
 pub fn tally(walk: Walk, taken: Size) -> Text {
   (sure, unsure) = (walk.count(taken, :yes), walk.count(taken, :undecided))
-  verb = if taken < walk.steps.size { "still in" } else if sure == 1 { "matches" } else { "match" }
-  counted = "{sure} of {walk.stages[taken].size} {verb}"
+  total = walk.stages[taken].size
+  if taken < walk.steps.size {
+    return "{sure + unsure} of {total} still in{if unsure > 0 { " ({unsure} undecided)" } else { "" }}"
+  }
+
+  counted = "{sure} of {total} {if sure == 1 { "matches" } else { "match" }}"
   if unsure == 0 { counted } else { "{counted}, {unsure} undecided" }
 }
 
@@ -79,11 +83,13 @@ pub fn search(document: Document, link: Link, leg: Leg) -> Text {
   }
 }
 
-// Names an element as a browser's tools do, as in `a#home.active`.
+// Names an element as a browser's tools do, as in `a#home.active`. A bare tag gets angle
+// brackets, since it could be mistaken for a word.
 pub fn name_of(element: Element) -> Text {
   id = if element.attribute("id") is some(name) { "#{name}" } else { "" }
   classes = element.classes().map(name => ".{name}")
   shown = if classes.size > 3 { "{classes[..3].join("")}…" } else { classes.join("") }
+  if id.is_empty() and shown.is_empty() { return "<{element.tag}>" }
   shortened("{element.tag}{id}{shown}")
 }
 

@@ -77,7 +77,7 @@ fn noun(selector: Selector, compound: Compound) -> Text {
 pub fn condition(step: Step) -> Text {
   match step.test {
     :fact(fact) => fact_words(fact)
-    :any_of | :weightless => "is {choices(step.arguments, "or")}"
+    :any_of | :weightless => alternatives(step.arguments)
     :none_of => denial(step.arguments)
     :has => step.arguments.map(describe_relative).join(", or else ")
     :position_among(wanted) =>
@@ -95,6 +95,17 @@ fn choices(selectors: [Selector], last_word: Str) -> Text {
   })
 
   listed(phrases, last_word)
+}
+
+fn alternatives(selectors: [Selector]) -> Text {
+  are_conditions = selectors.all(
+    selector => selector.steps is [only]
+      and only.arguments.is_empty()
+      and only.test is not :fact(:tag(_))
+  )
+  if selectors.is_empty() or not are_conditions { return "is {choices(selectors, "or")}" }
+  words = listed(selectors.map(selector => condition(selector.steps[0])), last_word: "or")
+  if selectors.size == 1 { words } else { "either {words}" }
 }
 
 fn denial(selectors: [Selector]) -> Text {

@@ -22,6 +22,7 @@ test "a formula is spelled out as places" {
 test "brackets are read with what's in them" {
   expect read_part(":not(.a)") == "doesn’t have the class “a”"
   expect read_part(":not(p, b.c)") == "is neither a <p> nor (a <b> that has the class “c”)"
+  expect read_part(":where(.a, :empty)") == "either has the class “a” or is empty"
   expect read_part(":is(h1, h2, p)") == "is an <h1>, an <h2> or a <p>"
   expect read_part(":has(> p b, + hr)")
     == "directly contains a <p>, which contains a <b>, or else is right before an <hr>"

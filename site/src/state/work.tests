@@ -6,7 +6,7 @@ with test_tabs
 test "each example opens on the element that it's about" {
   tab = open_tab("/")
   expect tab.texts(css("#inspector h2")) == ["a.active out at step 4"]
-  expect tab.texts(css(".instead")) == ["But ul has no classes."]
+  expect tab.texts(css(".instead")) == ["But <ul> has no classes."]
   expect tab.texts(css(".narration"))
     == ["Nothing reaches step 5. Step 4 rejected all that was left."]
 
@@ -18,8 +18,8 @@ test "each example opens on the element that it's about" {
   }
 
   expect headings == [
-    "td.price out at step 4", "p out at step 1", "h2 out at step 3", "a.deep matches",
-    "button.button.large.pay matches", "a undecided",
+    "td.price out at step 4", "<p> out at step 1", "<h2> out at step 3", "a.deep matches",
+    "button.button.large.pay matches", "<a> undecided",
   ]
   expect not tab.is_visible("Undo")
 }

@@ -1,4 +1,5 @@
-.diagram { display: flex; justify-content: safe center; overflow-x: auto; padding-bottom: 0.25rem; }
+/* A long selector wraps as text does, so that no step is ever out of sight. */
+.diagram { display: flex; flex-wrap: wrap; justify-content: center; row-gap: 0.6rem; }
 
 .compound {
   display: grid;
@@ -20,7 +21,7 @@
   white-space: nowrap;
 }
 
-.parts { display: flex; justify-content: center; gap: 0.15rem; }
+.parts { display: flex; flex-wrap: wrap; justify-content: center; gap: 0.15rem; }
 
 .part, .combinator { display: flex; flex-direction: column; align-items: center; gap: 0; text-align: center; }
 
@@ -33,6 +34,8 @@
 }
 
 code { font-size: 1.3rem; font-weight: 600; }
+.crowded { --caption-width: 4.25rem; }
+.crowded code { font-size: 1rem; }
 
 .part code {
   width: max-content;
@@ -48,7 +51,7 @@ code { font-size: 1.3rem; font-weight: 600; }
 .caption { font-size: 0.82rem; font-weight: 400; line-height: 1.3; white-space: normal; }
 
 /* A caption takes its width from the part above it, and hangs from that by a leader line. */
-.part .caption { width: 6rem; min-width: 100%; overflow-wrap: anywhere; }
+.part .caption { width: var(--caption-width, 6rem); min-width: 100%; overflow-wrap: anywhere; }
 .part .caption::before { content: ""; display: block; width: 1px; height: 0.6rem; margin: 0 auto 0.2rem; background: var(--hue); }
 
 .combinator { flex: none; width: 5rem; padding: 2.1rem 0.5rem 0; color: var(--faint); }
@@ -72,13 +75,12 @@ code { font-size: 1.3rem; font-weight: 600; }
 .unsure { background: repeating-linear-gradient(135deg, var(--warning) 0 3px, transparent 3px 5px); }
 
 .left { font-size: 0.78rem; font-weight: 600; }
-.left b { color: var(--warning); white-space: nowrap; }
+.left b { color: var(--warning); }
 .none-left .left { color: var(--destructive); }
 
 /* On a phone the selector runs down the screen, so the steps climb it. */
 @media (width < 48rem) {
-  .diagram { flex-direction: column; }
-  .parts { flex-wrap: wrap; }
+  .diagram { flex-flow: column; row-gap: 0; }
   .part { flex-basis: 0; }
   .part code { max-width: 16rem; font-size: 1.05rem; }
   .bar { height: 1rem; }

@@ -6,7 +6,7 @@ import ../rules/specificity { column_of }
 import ../state/tour
 
 pub view Diagram(selector: Selector) {
-  <div class="diagram">
+  <div class="diagram" class.crowded={selector.steps.size > 6}>
     for number, compound in reverse selector.compounds() key number {
       <div class="compound" class.subject={number == 0}>
         <span class="role">{role_of(compound.link)}</span>

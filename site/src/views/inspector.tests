@@ -6,30 +6,30 @@ with test_tabs
 test "a rejected element shows the test that it failed, and every ancestor that was tried" {
   tab = open_with("main .menu a", `<main><nav class="menus"><div><div><div><div><div><div><a>`)
   pick(tab, "<a>")
-  expect tab.texts(css("#inspector h2")) == ["a out at step 2"]
+  expect tab.texts(css("#inspector h2")) == ["<a> out at step 2"]
   expect tab.texts(css(".summary")) == ["That step needs an ancestor that has the class “menu”."]
-  expect tab.texts(css(".fatal .search")) == ["Tried all 10 ancestors of a:"]
+  expect tab.texts(css(".fatal .search")) == ["Tried all 10 ancestors of <a>:"]
   tab.click("Show 2 more that failed")
   expect tab.texts(css(".fatal .attempt > span"))[6..] == [
     "nav.menus has only the class “menus”",
-    "main has no classes",
-    "body has no classes",
-    "html has no classes",
+    "<main> has no classes",
+    "<body> has no classes",
+    "<html> has no classes",
   ]
 
   tab.click(css(".part code", text: "a"))
-  expect tab.texts(css("#inspector h2")) == ["a still in"] and tab.count(css(".fatal")) == 0
+  expect tab.texts(css("#inspector h2")) == ["<a> still in"] and tab.count(css(".fatal")) == 0
 }
 
 test "an element that depends on state is never said to match" {
   tab = open_with("li:hover > a", "<ul><li><a>")
   pick(tab, "<a>")
-  expect tab.texts(css("#inspector h2")) == ["a undecided"]
+  expect tab.texts(css("#inspector h2")) == ["<a> undecided"]
   expect tab.count(role(:img, "Undecided")) == 1 and tab.count(role(:img, "Passed")) == 2
   expect tab.count(css("[data-standing=match]")) == 0
 
   tab.type("Selector", "b + a")
-  expect tab.texts(css(".fatal .search")) == ["There’s no previous sibling of a to try."]
+  expect tab.texts(css(".fatal .search")) == ["There’s no previous sibling of <a> to try."]
 }
 
 test "the pick outlasts an edit to its attributes, but not its removal" {
@@ -48,7 +48,7 @@ test "a repair does what it promises" {
   tab.type("Selector", "nav > a")
   expect tab.has_text(css(".advice"), "nav a would match it.")
   tab.click("Use nav a")
-  expect tab.value("Selector") == "nav a" and tab.texts(css("#inspector h2")) == ["a matches"]
+  expect tab.value("Selector") == "nav a" and tab.texts(css("#inspector h2")) == ["<a> matches"]
 }
 
 test "a rival only competes for an element that it matches" {

@@ -47,4 +47,6 @@ test "playing takes the steps by itself, until something else is done" {
   tab.type("Selector", "nav a:hover")
   expect tally(tab) == "0 of 8 match, 2 undecided" and tab.is_visible("Play the steps")
   expect tab.texts(css(".left")) == ["2 undecided", "3 undecided", "8 undecided", "8 left"]
+  tab.click("Back")
+  expect tally(tab) == "3 of 8 still in (3 undecided)"
 }
