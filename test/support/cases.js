@@ -57,6 +57,10 @@ export const corners = [
     [":disabled", ":enabled"],
   ],
   [
+    "<fieldset disabled><select><option></select></fieldset><select disabled><optgroup><option>",
+    [":disabled", ":enabled"],
+  ],
+  [
     "<html class=a><meta charset=utf-8><title>T</title><body id=b><template><p></template><p>",
     [".a > #b > *", "head > :last-child", ":empty", "p", "body:first-child", ":is()"],
   ],

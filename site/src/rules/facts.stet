@@ -79,19 +79,23 @@ pub fn is_control(element: Element) -> Bool { element.is_html and controls.has(e
 fn is_disabled(document: Document, at: Size) -> Bool {
   element = document.element(at)
   if element.attributes.has("disabled") { return true }
-  if element.tag == "optgroup" { return false }
 
-  group_tag = if element.tag == "option" { "optgroup" } else { "fieldset" }
   ancestors = document.follow(:ancestor, at)
   ancestors.any(ancestor => {
-    group = document.nodes[ancestor]
-    if not group.element.is_named(group_tag) or not group.element.attributes.has("disabled") {
-      return false
+    group = document.element(ancestor)
+    if element.tag is "option" | "optgroup" {
+      return group.tag is "optgroup" | "select" and is_disabled(document, ancestor)
     }
 
-    // What's in a fieldset's first legend stays enabled.
-    legend = group.children.first_where(child => document.element(child).is_named("legend"))
-      else return true
-    not ancestors.has(legend)
+    group.is_named("fieldset")
+      and group.attributes.has("disabled")
+      and not is_in_legend(document, ancestor, ancestors)
   })
+}
+
+// What's in a fieldset's first legend stays enabled.
+fn is_in_legend(document: Document, fieldset: Size, ancestors: [Size]) -> Bool {
+  children = document.nodes[fieldset].children
+  legend = children.first_where(child => document.element(child).is_named("legend"))
+  legend is some(found) and ancestors.has(found)
 }

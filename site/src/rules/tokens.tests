@@ -22,6 +22,10 @@ test "a name can't look like a number" {
   expect name_in(each("2col", "-2", "-", "")) fails scan.ParseError { .. }
 }
 
+test "a name can't end halfway through an escape" {
+  expect name_in(`md\`) fails scan.ParseError { offset: 3, .. }
+}
+
 test "a string ends at the quote that it began with" {
   expect string_in(`"it's"]`) == "it's"
   expect string_in(`'it\'s']`) == "it's"
