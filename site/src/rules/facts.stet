@@ -39,8 +39,8 @@ pub fn holds(document: Document, fact: Fact, at: Size) -> Bool {
 
 pub fn has_attribute(element: Element, wanted: Attribute) -> Bool {
   found = element.attribute(wanted.name) else return false
-  ignores_case = wanted.ignores_case
-    else (element.is_html and caseless_attributes.has(wanted.name.lower_ascii()))
+  ignores_case =
+    wanted.ignores_case or (element.is_html and caseless_attributes.has(wanted.name.lower_ascii()))
   value = if ignores_case { found.lower_ascii() } else { found }
   part = if ignores_case { wanted.value.lower_ascii() } else { wanted.value }
   match wanted.operator {

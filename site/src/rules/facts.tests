@@ -33,7 +33,7 @@ test "each attribute operator compares in its own way" {
 test "a value's case matters unless a flag or HTML says otherwise" {
   markup = `<input type="TEXT" name="Q"></input>`
   expect passing(each("[type=text]", "[name=q i]"), markup) == [0]
-  expect passing(each("[type=text s]", "[name=q]"), markup).is_empty()
+  expect passing("[name=q]", markup).is_empty()
 }
 
 test "a child's place counts all its siblings, and a type's place only its own kind" {

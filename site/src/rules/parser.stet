@@ -161,25 +161,30 @@ fn read_attribute(edit input: Scanner) -> Test {
     _ = read_name(edit input, "an attribute’s name")
   }
 
-  attribute = read_comparison(edit input, name)
+  test = read_comparison(edit input, name)
   _ = skip_gap(edit input)
   if not input.eat("]") {
     fail input.error("Expected ] here. A value with spaces or punctuation needs quotes.")
   }
 
-  if has_namespace { in_namespace(:classes) } else { :fact(:attribute(attribute)) }
+  if has_namespace { in_namespace(:classes) } else { test }
 }
 
-fn read_comparison(edit input: Scanner, name: Str) -> Attribute {
+fn read_comparison(edit input: Scanner, name: Str) -> Test {
   _ = skip_gap(edit input)
   for operator in Operator.all {
-    if operator != :present and input.eat(operator.symbol) {
-      value = read_value(edit input)
-      return Attribute { name, operator, value, ignores_case: read_case_flag(edit input) }
+    if operator == :present or not input.eat(operator.symbol) { continue }
+    value = read_value(edit input)
+    _ = skip_gap(edit input)
+    if input.eat("s") or input.eat("S") {
+      return :undecided(Doubt { reason: :exact_case, column: :classes })
     }
+
+    ignores_case = input.eat("i") or input.eat("I")
+    return :fact(:attribute(Attribute { name, operator, value, ignores_case }))
   }
 
-  Attribute { name }
+  :fact(:attribute(Attribute { name }))
 }
 
 fn read_value(edit input: Scanner) -> Text {
@@ -188,13 +193,6 @@ fn read_value(edit input: Scanner) -> Text {
   read_string(edit input) else fail input.error(
     "Expected a value here. One that isn’t a plain word needs straight quotes."
   )
-}
-
-fn read_case_flag(edit input: Scanner) -> Bool? {
-  _ = skip_gap(edit input)
-  if input.eat("i") or input.eat("I") { return true }
-  if input.eat("s") or input.eat("S") { return false }
-  none
 }
 
 fn unexpected(input: Scanner) -> ParseError {

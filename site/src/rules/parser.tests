@@ -59,6 +59,7 @@ test "whatever markup can't decide is kept, with the reason" {
   expect doubt_about(each(`:lang("a)", b)`, ":required", ":host(.a)")) == "unsupported"
   expect doubt_about(each(":hovr", "::hover", ":contains(a(b))", ":root()", ":not")) == "unknown"
   expect doubt_about(each("svg|a", "*|*", "|a", "[xlink|href]", "[*|a=b]")) == "namespace"
+  expect doubt_about("[type=text s]") == "exact_case"
   expect doubt_about("&") == "nesting"
   expect doubt_about(each("[lang|=en]", ":First-Child", ":is()")) == "none"
 }

@@ -149,8 +149,7 @@ fn comparison_words(wanted: Attribute) -> Text {
     :substring => " containing {value}"
   }
 
-  ignores_case = wanted.ignores_case else return words
-  if ignores_case { "{words} (in any case)" } else { "{words} (in that exact case)" }
+  if wanted.ignores_case { "{words} (in any case)" } else { words }
 }
 
 fn position_words(wanted: Position) -> Text {
@@ -186,6 +185,6 @@ fn doubt_words(doubt: Doubt, source: Str) -> Text {
       pseudo.states.first_where(state => state.0 == doubt.name)?.1 else panic("a state is listed")
     :pseudo_element => "has a {source} part to style"
     :nesting => "matches the enclosing rule"
-    :unsupported | :unknown | :namespace => "passes {source}"
+    :unsupported | :unknown | :namespace | :exact_case => "passes {source}"
   }
 }

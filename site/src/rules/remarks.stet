@@ -18,6 +18,7 @@ pub table why_undecided(reason: Reason) -> Text {
   :unsupported    => "It’s real CSS, but this page doesn’t test it."
   :unknown        => "This page doesn’t know it, so check the spelling. A browser that doesn’t know it drops the whole rule, unless it’s inside :is() or :where()."
   :namespace      => "This page doesn’t test namespaces."
+  :exact_case     => "Some browsers, Chromium among them, drop a rule that has the flag s."
   :nesting        => "It stands for the enclosing rule’s selector, so write that in its place."
 }
 

@@ -74,17 +74,17 @@ pub type Fact =
 
 // A part that can't be decided from markup. It still adds to a column of the specificity.
 pub data Doubt { reason: Reason, name: Text = "", column: Column? }
-pub type Reason = state | pseudo_element | unsupported | unknown | namespace | nesting
+pub type Reason = state | pseudo_element | unsupported | unknown | namespace | nesting | exact_case
 
 // The three parts of a specificity, from the heaviest to the lightest.
 pub type Column = ids | classes | types
 
-// `ignores_case` is none if the selector has no `i` or `s` flag, and HTML's own rule then applies.
+// `ignores_case` is the flag `i`.
 pub data Attribute {
   name: Text,
   operator: Operator = :present,
   value: Text = "",
-  ignores_case: Bool? = none,
+  ignores_case: Bool = false,
 }
 
 pub table Operator | symbol: Str {

@@ -38,7 +38,7 @@ pub fn within(text: Str, step: Step, element: Element) -> List<Edit> {
         "“child” counts all the siblings, and “of-type” only those with the same tag.",
       ),
     ]
-    :attribute(wanted) if wanted.ignores_case is none => [
+    :attribute(wanted) if not wanted.ignores_case => [
       Edit {
         start: step.end() - 1,
         end: step.end(),
