@@ -51,3 +51,8 @@ test "a long selector fits a phone" {
   expect not tab.overflows_horizontally(css("html"))
   expect not tab.overflows_horizontally(css(".diagram"))
 }
+
+test "clicking and typing at random breaks nothing" {
+  set_time_limit(120s)
+  open_tab("/").run_random_steps(60)
+}

@@ -51,3 +51,13 @@ test "a damaged link is reported" {
   expect tab.is_visible("That link is damaged, so it couldn’t be opened.")
   expect tab.value("Selector") == examples.all[0].selector
 }
+
+test "a branch that was closed in one sample doesn't hide the next one's elements" {
+  tab = open_tab("/")
+  tab.press_in(css("[role=tree]"), "home")
+  tab.press("left")
+  expect tab.count(css(".element")) == 1
+  tab.click("Examples")
+  tab.click("One space too many")
+  expect tab.count(css(".element")) == 7
+}

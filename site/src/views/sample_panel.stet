@@ -38,7 +38,7 @@ pub view SamplePanel() {
       if @side == :source {
         <sample.Editor/>
       } else if sample.tree is some(tree) {
-        <Elements tree={tree}/>
+        <Elements tree={tree} key={sample.text}/>
       } else {
         <div class="empty">
           <p>"Add a scrap of HTML to see which of its elements match."</p>

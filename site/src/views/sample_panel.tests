@@ -35,3 +35,12 @@ test "a whole page keeps its head and the attributes of its frame" {
   )
   expect tab.texts(css("[data-standing=match] code")) == ["<p>"]
 }
+
+test "nothing in the sample is drawn or run" {
+  tab = open_with(
+    "img",
+    `<img src="x" onerror="document.title = 'ran'"><script>document.title = 'ran'</script>`,
+  )
+  expect tab.texts(css(".tally")) == ["1 of 5 matches"]
+  expect tab.count(css("img")) == 0 and tab.title() == "Selector Taken Apart"
+}
