@@ -27,11 +27,13 @@ pub fn need(steps: [Step]) -> Text {
   step = steps[steps.size - 1]
   link = steps.last_where(taken => taken.link != :same)?.link else Link.same
   article = if link is :parent | :previous { "a" } else { "an" }
-  also = if step.link == :same and steps.size > 1 { "also " } else { "" }
-  "{article} {relative(link)} that {also}{condition(step)}".replace(
-    "that also is ",
-    "that is also ",
-  )
+  is_further_test = step.link == :same and steps.size > 1
+  words = if is_further_test { with_also(condition(step)) } else { condition(step) }
+  "{article} {relative(link)} that {words}"
+}
+
+fn with_also(words: Str) -> Text {
+  if words.strip_prefix("is ") is some(rest) { "is also {rest}" } else { "also {words}" }
 }
 
 // The same links seen from the other end, as :has() sees them.

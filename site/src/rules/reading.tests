@@ -28,3 +28,13 @@ test "brackets are read with what's in them" {
     == "directly contains a <p>, which contains a <b>, or else is right before an <hr>"
   expect read_part("[href$='.pdf' i]") == "has the attribute href ending with “.pdf” (in any case)"
 }
+
+test "a step's need names the relative that it tests" {
+  steps = parse("nav.menu > .a.b")[0].steps
+  expect [1, 2, 3, 4].map(taken => need(steps[..taken])) == [
+    "an element that has the class “b”",
+    "an element that also has the class “a”",
+    "a parent that has the class “menu”",
+    "a parent that is also a <nav>",
+  ]
+}

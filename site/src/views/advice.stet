@@ -57,17 +57,19 @@ pub view Rivals(tree: Document, at: Size) {
 
   for index, rival in rivals key index {
     verdict = match_any(tree, [rival])[at]
+    styles_a_part = rival.steps.any(step => step.is_pseudo_element())
 
     <div class="advice">
       <Icon name={icons.scale}/>
       <p>
         "The rival "<code>{rival.source}</code>
         match verdict {
+          _ if styles_a_part => " styles a pseudo-element, so it doesn’t compete with yours."
           :yes => " matches it too."
           :no => " doesn’t match it, so it can’t override yours here."
           :undecided => " is undecided here. If it does match:"
         }
-        if verdict != :no {
+        if verdict != :no and not styles_a_part {
           <small>{remarks.contest(score(yours), score(rival))}</small>
         }
       </p>

@@ -24,9 +24,11 @@
   font-variant-ligatures: none;
 }
 
+.choice { max-width: min(32rem, 55vw); overflow: hidden; text-overflow: ellipsis; }
+
 .sentence {
   margin: 0;
-  font: 1.15rem / 1.4 var(--font-heading);
+  font: clamp(1rem, 2.5vw, 1.15rem) / 1.4 var(--font-heading);
   text-align: center;
   text-wrap: balance;
   overflow-wrap: anywhere;

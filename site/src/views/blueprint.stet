@@ -49,7 +49,9 @@ view SelectorTabs() {
     on.select={bench.choose(value)}
   >
     view label(index) {
-      if bench.selectors.get(index) is some(selector) { <code>{selector.source}</code> }
+      if bench.selectors.get(index) is some(selector) {
+        <code class="choice">{selector.source}</code>
+      }
     }
   </tabs.Tabs>
 }

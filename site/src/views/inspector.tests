@@ -58,6 +58,8 @@ test "a rival only competes for an element that it matches" {
   expect tab.has_text(css(".advice"), "The rival wins on IDs, 1 to 0.")
   tab.type("Rival", "#top a:hover")
   expect tab.has_text(css(".advice"), "is undecided here.")
+  tab.type("Rival", "#top a::after")
+  expect tab.has_text(css(".advice"), "doesn’t compete") and tab.count(css(".advice small")) == 0
   tab.type("Rival", "#top")
   expect tab.texts(css(".advice"))
     == ["The rival #top doesn’t match it, so it can’t override yours here."]

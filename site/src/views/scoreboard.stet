@@ -10,7 +10,7 @@ pub view Scoreboard(selector: Selector) {
     <hgroup>
       <h2>"Specificity"</h2>
       <p>
-        "When two rules set the same property, their columns are compared from the left, and the first difference decides. Only !important, inline styles and cascade layers come before it."
+        "When two rules set the same property, their columns are compared from the left, and the first difference decides. Inline styles, cascade layers and !important are settled before that."
       </p>
     </hgroup>
     <div class="sides">
