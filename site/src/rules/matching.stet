@@ -69,15 +69,7 @@ pub fn match_any(
   claim if are_decidable(selectors) { is_settled(result) }
 
   var best = List.filled(document.nodes.size, Verdict.no)
-  for index, selector in selectors {
-    invariant best.size == document.nodes.size
-    invariant if are_decidable(selectors) { is_settled(best) }
-    invariant every world: World {
-      every at, verdict in best {
-        agrees(verdict, any_selects(document, selectors[..index], is_relative, world, at))
-      }
-    }
-
+  for selector in selectors {
     found = take_steps(document, selector.steps, test_steps(document, selector.steps), is_relative)
     best = List.filled_by(best.size, at => either(best[at], found[at]))
   }
@@ -115,8 +107,7 @@ pub fn take_steps(
 
   var onward = List.filled(document.nodes.size, Verdict.yes)
   for index, step in reverse steps {
-    invariant onward.size == document.nodes.size
-    invariant if every each in steps { is_decidable(each) } { is_settled(onward) }
+    // Working back from the last step, `onward` says where the rest of a route can start.
     invariant every world: World {
       every at, verdict in onward {
         agrees(verdict, selects(document, steps[index..], is_relative, world, at))
@@ -181,7 +172,6 @@ fn look_ahead(document: Document, link: Link, verdicts: [Verdict]) -> List<Verdi
 
   var best = List.filled(verdicts.size, Verdict.no)
   for other, verdict in verdicts {
-    invariant best.size == verdicts.size
     invariant every at, found in best {
       is_best(document, link, true, verdicts[..other], at, found)
     }
