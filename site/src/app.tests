@@ -14,6 +14,8 @@ test "a selector's parts are drawn as they're written, each with its reading" {
     "right after",
     "is an <a>",
   ]
+  expect tab.texts(css(".role")).map(words => words.lower_ascii())
+    == ["its parent", "previous sibling", "gets the style"]
   expect tab.texts(css(".part[data-column=types] code")) == ["p", "a"]
 }
 

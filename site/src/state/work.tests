@@ -35,6 +35,7 @@ test "work outlasts a reload, and can be brought back after an example replaces 
 
 test "a link opens the same work elsewhere, and doesn't undo later edits" {
   tab = open_with(".thé", `<b class="thé">`)
+  tab.type("Rival", "#x")
   tab.click("Copy link")
   (_, fragment) = (tab.copied() else "").cut('#')
 
@@ -43,7 +44,7 @@ test "a link opens the same work elsewhere, and doesn't undo later edits" {
   expect friend.value("Selector") == ".thé" and friend.texts(css(".tally")) == ["1 of 4 matches"]
   friend.type("Selector", "i")
   friend.reload()
-  expect friend.value("Selector") == "i"
+  expect friend.value("Selector") == "i" and friend.value("Rival") == "#x"
 }
 
 test "a damaged link is reported" {
