@@ -1,6 +1,6 @@
 // What a reader should be told about a selector, beyond its reading and its score.
 import ./selector { Column, Reason, Selector, Step }
-import ./specificity { Specificity, compare }
+import ./specificity { Specificity, compare, outweighs }
 
 pub data Remark { source: Text, words: Text }
 
@@ -68,6 +68,9 @@ pub table column_name(column: Column) -> Str {
 
 // Says which of two rules prevails on an element that both match, and why.
 pub fn contest(yours: Specificity, rival: Specificity) -> Text {
+  claim result.starts_with("Yours wins") == outweighs(yours, rival)
+  claim result.starts_with("The rival wins") == outweighs(rival, yours)
+
   match compare(yours, rival) {
     :wins(column) => "Yours wins {margin(column, yours, rival)}"
     :loses(column) => "The rival wins {margin(column, rival, yours)}"

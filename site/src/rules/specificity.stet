@@ -26,12 +26,31 @@ pub fn compare(mine: Specificity, theirs: Specificity) -> Outcome {
   claim if mine.ids > theirs.ids { result == :wins(:ids) }
   claim if mine.ids == theirs.ids and mine.classes < theirs.classes { result == :loses(:classes) }
 
+  // The column that's named is the first that differs, and the winner has more in it.
+  claim every column: Column {
+    (result == :wins(column)) == wins_on(column, mine, theirs)
+      and (result == :loses(column)) == wins_on(column, theirs, mine)
+  }
+
   for column in Column.all {
     if mine.count(column) > theirs.count(column) { return :wins(column) }
     if mine.count(column) < theirs.count(column) { return :loses(column) }
   }
 
   :ties
+}
+
+pub spec fn wins_on(column: Column, winner: Specificity, loser: Specificity) -> Bool {
+  match column {
+    :ids => winner.ids > loser.ids
+    :classes => winner.ids == loser.ids and winner.classes > loser.classes
+    :types =>
+      winner.ids == loser.ids and winner.classes == loser.classes and winner.types > loser.types
+  }
+}
+
+pub spec fn outweighs(a: Specificity, b: Specificity) -> Bool {
+  (a.ids, a.classes, a.types) > (b.ids, b.classes, b.types)
 }
 
 // One unit of a score, with the part of the selector that earned it.
@@ -66,6 +85,9 @@ pub fn points_of(selector: Selector) -> List<Point> {
 
 // Of the selectors in a pair of brackets only the most specific counts, whichever one matches.
 fn heaviest(selectors: [Selector]) -> List<Point> {
+  claim every selector in selectors { not outweighs(total(points_of(selector)), total(result)) }
+  claim result.is_empty() or any selector in selectors { result == points_of(selector) }
+
   var best = List<Point>()
   for selector in selectors {
     points = points_of(selector)

@@ -37,3 +37,11 @@ test "points are listed as they're written" {
   points = points_of(parse("ul:has(> li.on, b) a")[0])
   expect points.map(point => point.source) == ["ul", "li", ".on", "a"]
 }
+
+test "the heaviest choice counts wherever it stands, and the first of two that tie" {
+  expect score_of(each(":is(.a b, .c, i u s)", ":is(.c, .a b, i u s)", ":is(i u s, .c, .a b)"))
+      .label()
+    == "0-1-1"
+  expect points_of(parse(":not(*, .a, .b)")[0]).map(point => point.source) == [".a"]
+  expect score_of(each(":is()", ":is(*)")).label() == "0-0-0"
+}
