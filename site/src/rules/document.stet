@@ -37,6 +37,35 @@ pub data Node { element: Element, parent: Size?, previous: Size?, children: List
 pub type Document { pub readonly nodes: List<Node> }
   // Links only point backward, so every walk along them comes to an end.
   claim every at, node in @nodes { is_before(node.parent, at) and is_before(node.previous, at) }
+  // There's one root, which comes first.
+  claim every at, node in @nodes { (node.parent is none) == (at == 0) }
+  // The parents alone settle the other links, so the three can't disagree.
+  claim every at, node in @nodes { are_children(@nodes, at, node.children) }
+  claim every at, node in @nodes { is_last_child(@nodes, node.parent, at, node.previous) }
+
+// Whether these are just the nodes that have that parent, each once and in order.
+spec fn are_children(nodes: [Node], parent: Size, children: [Size]) -> Bool {
+  are_its_own = every child in children { child < nodes.size and nodes[child].parent == parent }
+  are_all = every at, node in nodes {
+    if node.parent == parent { children.has(at) }
+  }
+
+  are_its_own and are_all and is_ascending(children)
+}
+
+// Whether `last` is the last child of that parent among the nodes before `end`.
+spec fn is_last_child(nodes: [Node], parent: Size?, end: Size, last: Size?) -> Bool {
+  is_child = if last is some(at) { at < nodes.size and nodes[at].parent == parent } else { true }
+  is_child and every at, node in nodes {
+    if at < end and node.parent == parent { last is some(latest) and at <= latest }
+  }
+}
+
+pub spec fn is_ascending(places: [Size]) -> Bool {
+  every later in 0..places.size {
+    every earlier in 0..later { places[earlier] < places[later] }
+  }
+}
 
 spec fn is_before(other: Size?, at: Int) -> Bool {
   if other is some(index) { index < at } else { true }
@@ -46,8 +75,15 @@ pub fn Document.new() -> Document { Document { nodes: [] } }
 
 pub fn Document.element(self, at: Size) -> read Element { @nodes[at].element }
 
-// Adds an element as the last child of `parent`, and returns its index.
+// Adds an element as the last child of `parent`, and returns its index. Only the first has none.
 pub fn Document.add(edit self, take element: Element, parent: Size?) -> Size {
+  require (parent is none) == @nodes.is_empty()
+  claim result == (old @nodes).size and @nodes.size == result + 1
+  claim @nodes[result].parent == parent and identical(@nodes[result].element, old element)
+  claim every at, was in old @nodes {
+    @nodes[at].parent == was.parent and identical(@nodes[at].element, was.element)
+  }
+
   at = @nodes.size
   previous = @nodes.find_last_where(node => node.parent == parent)
   if parent is some(index) { @nodes[index].children.push(at) }
@@ -57,8 +93,15 @@ pub fn Document.add(edit self, take element: Element, parent: Size?) -> Size {
 
 // The children of an element's parent, which include the element itself.
 pub fn Document.family(self, at: Size) -> List<Size> {
+  claim every other: Size { result.has(other) == @share_a_parent(at, other) }
+  claim is_ascending(result)
+
   parent = @nodes[at].parent else return [at]
   @nodes[parent].children
+}
+
+pub spec fn Document.share_a_parent(self, a: Size, b: Size) -> Bool {
+  a < @nodes.size and b < @nodes.size and @nodes[a].parent == @nodes[b].parent
 }
 
 // What each combinator means.
@@ -84,6 +127,17 @@ pub spec fn Document.comes_after(self, later: Size, earlier: Size) -> Bool {
 
   node = @nodes.get(later) else return false
   node.previous is some(previous) and (previous == earlier or @comes_after(previous, earlier))
+}
+
+// `~` follows the `previous` links, and so reaches just the earlier children of the same parent.
+pub proof fn siblings_share_a_parent(document: Document, later: Size, earlier: Size) {
+  decreases later
+  claim document.comes_after(later, earlier)
+    == (earlier < later and document.share_a_parent(later, earlier))
+
+  if document.nodes.get(later)?.previous is some(previous) {
+    siblings_share_a_parent(document, previous, earlier)
+  }
 }
 
 // Returns every element that the link leads to, with the nearest first.

@@ -1,5 +1,5 @@
 // Answers the tests that markup alone can decide.
-import ./document { Document, Element, words_of }
+import ./document { Document, Element, is_ascending, words_of }
 import ./position { Position }
 import ./selector { Attribute, Fact }
 
@@ -56,13 +56,29 @@ pub fn has_attribute(element: Element, wanted: Attribute) -> Bool {
 
 // The siblings that an element is counted among, including itself.
 pub fn peers(document: Document, at: Size, of_type: Bool) -> List<Size> {
+  claim every other: Size { result.has(other) == is_peer(document, at, other, of_type) }
+  claim is_ascending(result)
+
   if not of_type { return document.family(at) }
   tag = document.element(at).tag
   document.family(at).filter(other => document.element(other).tag == tag)
 }
 
+pub spec fn is_peer(document: Document, at: Size, other: Size, of_type: Bool) -> Bool {
+  document.share_a_parent(at, other)
+    and (not of_type or document.nodes[other].element.tag == document.nodes[at].element.tag)
+}
+
 // The siblings that are counted before an element is, from whichever end the counting starts.
 pub fn passed_over(document: Document, at: Size, position: Position) -> List<Size> {
+  claim every other: Size {
+    is_on_the_way = if position.from_end { other > at } else { other < at }
+    result.has(other) == (is_on_the_way and is_peer(document, at, other, position.of_type))
+  }
+
+  // So none is counted twice.
+  claim is_ascending(result)
+
   peers(document, at, position.of_type)
     .filter(other => if position.from_end { other > at } else { other < at })
 }
