@@ -10,6 +10,8 @@ pub data Position { formula: Formula, from_end: Bool = false, of_type: Bool = fa
 pub const first = Formula { stride: 0, offset: 1 }
 
 pub fn Formula.picks(self, place: Size) -> Bool {
+  claim result == any n: Int { n >= 0 and @stride * n + @offset == place }
+
   distance = place - Int(@offset)
   if @stride == 0 { return distance == 0 }
   distance % @stride == 0 and distance / @stride >= 0
