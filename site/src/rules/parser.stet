@@ -1,6 +1,7 @@
 // Turns the text of a selector into steps, or says what's wrong with it and where.
 import scan { ParseError, Scanner }
 import ./selector { Attribute, Column, Doubt, Link, Operator, Selector, Step, Test }
+import ./specificity { column_of }
 import ./tokens { read_name, read_string, skip_comments, skip_gap, starts_name }
 
 part parser_pseudo
@@ -93,12 +94,19 @@ fn read_compound(edit input: Scanner, context: Context) -> List<Step> {
       fail input.error_at(step.start, message)
     }
 
-    steps.push(step)
+    is_on_a_part = steps.any(before => before.is_pseudo_element())
+    steps.push(if is_on_a_part { after_pseudo_element(step) } else { step })
     skip_comments(edit input)
   }
 
   if steps.is_empty() { fail unexpected(input) }
   steps
+}
+
+// What follows a pseudo-element tests that and not its element, and only some such pairs are valid.
+fn after_pseudo_element(step: Step) -> Step {
+  test = Test.undecided(Doubt { reason: :after_pseudo_element, column: column_of(step.test) })
+  Step { ..step, test, arguments: if step.test == :weightless { [] } else { step.arguments } }
 }
 
 fn misplacement(step: Step, before: [Step], context: Context) -> Text? {
@@ -132,12 +140,15 @@ fn read_test(edit input: Scanner) -> Test? {
   if input.eat("#") { return :fact(:id(read_name(edit input, "an ID"))) }
   if input.eat(".") { return :fact(:class(read_name(edit input, "a class name"))) }
   if input.eat("[") { return read_attribute(edit input) }
-  if input.eat("&") { return :undecided(Doubt { reason: :nesting, column: none }) }
+  if input.eat("&") {
+    return :undecided(Doubt { reason: :nesting, column: none, is_valid: true })
+  }
 
   test = read_tag(edit input)
   if not eat_namespace_bar(edit input) { return test }
   tag = read_tag(edit input) else fail input.error("Expected a tag name here.")
-  in_namespace(if tag is :fact(:anything) { none } else { Column.types })
+  column = if tag is :fact(:anything) { none } else { Column.types }
+  in_namespace(column, has_prefix: test is some(:fact(:tag(_))))
 }
 
 fn read_tag(edit input: Scanner) -> Test? {
@@ -150,16 +161,17 @@ fn eat_namespace_bar(edit input: Scanner) -> Bool {
   not input.rest.starts_with("|=") and input.eat("|")
 }
 
-fn in_namespace(column: Column?) -> Test { :undecided(Doubt { reason: :namespace, column }) }
+// A prefix is only valid if the style sheet declares it.
+fn in_namespace(column: Column?, has_prefix: Bool) -> Test {
+  :undecided(Doubt { reason: :namespace, column, is_valid: not has_prefix })
+}
 
 fn read_attribute(edit input: Scanner) -> Test {
   _ = skip_gap(edit input)
-  var has_namespace = input.eat("*|") or eat_namespace_bar(edit input)
+  starts_with_bar = input.eat("*|") or eat_namespace_bar(edit input)
   name = read_name(edit input, "an attribute’s name")
-  if not has_namespace and eat_namespace_bar(edit input) {
-    has_namespace = true
-    _ = read_name(edit input, "an attribute’s name")
-  }
+  has_prefix = not starts_with_bar and eat_namespace_bar(edit input)
+  if has_prefix { _ = read_name(edit input, "an attribute’s name") }
 
   test = read_comparison(edit input, name)
   _ = skip_gap(edit input)
@@ -167,7 +179,8 @@ fn read_attribute(edit input: Scanner) -> Test {
     fail input.error("Expected ] here. A value with spaces or punctuation needs quotes.")
   }
 
-  if has_namespace { in_namespace(:classes) } else { test }
+  if test is :undecided(_) { return test }
+  if starts_with_bar or has_prefix { in_namespace(:classes, has_prefix) } else { test }
 }
 
 fn read_comparison(edit input: Scanner, name: Str) -> Test {

@@ -64,6 +64,39 @@ test "whatever markup can't decide is kept, with the reason" {
   expect doubt_about(each("[lang|=en]", ":First-Child", ":is()")) == "none"
 }
 
+fn is_known_valid(text: Str) -> Bool {
+  :undecided(doubt) = parse(text)[0].steps[0].test else panic("the last part has to be undecided")
+  doubt.is_valid
+}
+
+test "an undecided part is only taken to be valid if browsers are known to accept it" {
+  expect is_known_valid(
+    each(":hover", ":required", "::before", ":after", "&", "*|a", "|a", "[*|a]")
+  )
+  expect is_known_valid(each(":lang( en-GB )", ":dir(rtl)", "::part(a)"))
+  expect not is_known_valid(
+    each(
+      ":hovr",
+      "::hover",
+      ":part(a)",
+      "::lang(a)",
+      ":playing",
+      "[a=b s]",
+      "svg|a",
+      "[x|a]",
+      "[*|a=b s]",
+    )
+  )
+  expect not is_known_valid(
+    each(":lang()", ":lang(en, fr)", ":lang('en')", ":host(a b)", "::slotted(a b)")
+  )
+  expect not is_known_valid(each("::before:hover", "::before::after"))
+}
+
+test "what follows a pseudo-element isn't tested on its element" {
+  expect doubt_about(each("::part(a):disabled", ":before:is(a)")) == "after_pseudo_element"
+}
+
 test "a pseudo-class or pseudo-element in the wrong place is reported" {
   for wanted in [
     "a:▸ hover", "a::before ▸b", "a::before▸.b", ":not(▸::before)", ":not(▸)", ":not(a▸",

@@ -9,18 +9,14 @@ fn read_pseudo(edit input: Scanner, context: Context) -> (Test, List<Selector>) 
   is_element = input.eat(":")
   name = read_name(edit input, "a name after the colon").lower_ascii()
   if not input.eat("(") {
-    test = if is_element {
-      pseudo.element_test(name, has_brackets: false)
-    } else {
-      pseudo.class_test(name)
-    }
+    test = if is_element { pseudo.element_test(name, :absent) } else { pseudo.class_test(name) }
 
     return (test, [])
   }
 
   inner = Context { ..context, is_nested: true }
   found = if is_element {
-    (pseudo.element_test(name, has_brackets: true), read_undecided(edit input, name, inner))
+    (pseudo.element_test(name, brackets_of(input.rest)), read_undecided(edit input, name, inner))
   } else {
     read_function(edit input, name, inner)
   }
@@ -40,7 +36,10 @@ fn read_function(edit input: Scanner, name: Str, context: Context) -> (Test, Lis
       (:has, read_list(edit input, Context { ..context, is_in_has: true }, is_relative: true))
     "nth-child" | "nth-last-child" | "nth-of-type" | "nth-last-of-type" =>
       read_position(edit input, name, context)
-    else => (pseudo.function_test(name), read_undecided(edit input, name, context))
+    else => (
+      pseudo.function_test(name, brackets_of(input.rest)),
+      read_undecided(edit input, name, context),
+    )
   }
 }
 
@@ -64,6 +63,16 @@ fn read_position(edit input: Scanner, name: Str, context: Context) -> (Test, Lis
   }
 
   (:fact(:position(wanted)), [])
+}
+
+// `rest` is the text after the opening bracket.
+fn brackets_of(rest: Str) -> pseudo.Brackets {
+  var input = scan.new(rest)
+  _ = skip_gap(edit input)
+  if not starts_name(input.rest) { return :other }
+  _ = input.eat_chars_while(tokens.continues_name)
+  _ = skip_gap(edit input)
+  if input.peek() == ')' { :one_name } else { :other }
 }
 
 // A few undecided parts hold selectors, which count toward specificity. The rest are passed over.

@@ -1,6 +1,6 @@
 // What each name after a colon means. A name that isn't decided here is always left undecided.
 import ./position { Position, first }
-import ./selector { Doubt, Reason, Test }
+import ./selector { Column, Doubt, Reason, Test }
 
 // Each of these depends on something that markup doesn't record. The words follow "it".
 pub const states: List<(Text, Text)> = [
@@ -44,6 +44,15 @@ const new_elements =
 
 const element_functions = "cue highlight part slotted"
 
+// Some browsers don't know these yet, and refuse a selector that has one.
+const patchy = "details-content open paused picture-in-picture playing"
+
+// These are valid with one name in their brackets. Whatever else is in brackets goes unchecked.
+const functions_of_a_name = "dir highlight lang part state"
+
+// What's in the brackets after an undecided name.
+pub type Brackets = absent | one_name | other
+
 fn is_among(name: Str, names: Str) -> Bool { names.words().any(word => word == name) }
 
 table decided_class(name: Str) -> Test? {
@@ -64,30 +73,32 @@ table decided_class(name: Str) -> Test? {
 // The test for `:name`.
 pub fn class_test(name: Str) -> Test {
   if decided_class(name) is some(test) { return test }
-  if is_among(name, old_elements) { return element_test(name, has_brackets: false) }
+  if is_among(name, old_elements) { return element_test(name, :absent) }
   is_state = states.any(state => state.0 == name)
   reason = if is_state { Reason.state } else { unsupported_if_among(name, unsupported_classes) }
-  :undecided(Doubt { reason, name, column: :classes })
+  undecided(reason, name, :absent, :classes)
 }
 
 // The test for a `:name(…)` that the parser has no rule for.
-pub fn function_test(name: Str) -> Test {
-  :undecided(Doubt {
-    reason: unsupported_if_among(name, unsupported_functions),
-    name,
-    column: :classes,
-  })
+pub fn function_test(name: Str, brackets: Brackets) -> Test {
+  undecided(unsupported_if_among(name, unsupported_functions), name, brackets, :classes)
 }
 
 // The test for `::name` or `::name(…)`.
-pub fn element_test(name: Str, has_brackets: Bool) -> Test {
-  is_known =
-    is_among(name, if has_brackets { element_functions } else { "{old_elements} {new_elements}" })
-  :undecided(Doubt {
-    reason: if is_known { :pseudo_element } else { :unknown },
-    name,
-    column: :types,
-  })
+pub fn element_test(name: Str, brackets: Brackets) -> Test {
+  known = if brackets == :absent { "{old_elements} {new_elements}" } else { element_functions }
+  undecided(if is_among(name, known) { :pseudo_element } else { :unknown }, name, brackets, :types)
+}
+
+fn undecided(reason: Reason, name: Str, brackets: Brackets, column: Column) -> Test {
+  is_well_formed = match brackets {
+    :absent => true
+    :one_name => is_among(name, functions_of_a_name)
+    :other => false
+  }
+
+  is_valid = reason != :unknown and is_well_formed and not is_among(name, patchy)
+  :undecided(Doubt { reason, name, column, is_valid })
 }
 
 fn unsupported_if_among(name: Str, names: Str) -> Reason {

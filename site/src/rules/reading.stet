@@ -186,6 +186,7 @@ fn doubt_words(doubt: Doubt, source: Str) -> Text {
     :state =>
       pseudo.states.first_where(state => state.0 == doubt.name)?.1 else panic("a state is listed")
     :pseudo_element => "has a {source} part to style"
+    :after_pseudo_element => "passes {source} on that part"
     :nesting => "matches the enclosing rule"
     :unsupported | :unknown | :namespace | :exact_case => "passes {source}"
   }

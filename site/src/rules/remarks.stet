@@ -13,13 +13,14 @@ pub fn doubts(selector: Selector) -> List<Remark> {
 }
 
 pub table why_undecided(reason: Reason) -> Text {
-  :state          => "It depends on the state of the live page, which markup doesn’t record."
-  :pseudo_element => "It styles a part of the element, and markup can’t say whether that part is drawn."
-  :unsupported    => "It’s real CSS, but this page doesn’t test it."
-  :unknown        => "This page doesn’t know it, so check the spelling. A browser that doesn’t know it drops the whole rule, unless it’s inside :is() or :where()."
-  :namespace      => "This page doesn’t test namespaces."
-  :exact_case     => "Some browsers, Chromium among them, drop a rule that has the flag s."
-  :nesting        => "It stands for the enclosing rule’s selector, so write that in its place."
+  :state                => "It depends on the state of the live page, which markup doesn’t record."
+  :pseudo_element       => "It styles a part of the element, and markup can’t say whether that part is drawn."
+  :after_pseudo_element => "It applies to the pseudo-element before it, which isn’t in the markup."
+  :unsupported          => "It’s real CSS, but this page doesn’t test it."
+  :unknown              => "This page doesn’t know it, so check the spelling. A browser that doesn’t know it drops the whole rule, unless it’s inside :is() or :where()."
+  :namespace            => "This page doesn’t test namespaces."
+  :exact_case           => "Some browsers, Chromium among them, drop a rule that has the flag s."
+  :nesting              => "It stands for the enclosing rule’s selector, so write that in its place."
 }
 
 // One unknown part can spoil a whole list, so the other selectors in it need a warning too.

@@ -21,6 +21,7 @@ test "the examples in the Selectors standard have the scores that it gives" {
 test "an undecided part still counts" {
   expect score_of("a:hover::before").label() == "0-1-2"
   expect score_of("p:first-line").label() == "0-0-2"
+  expect score_of("::part(a):hover:where(#b):is(.c)").label() == "0-2-1"
   expect score_of("svg|a *|* [x|y]").label() == "0-1-1"
   expect score_of(":host(#a) ::slotted(.b)").label() == "1-2-1"
 }

@@ -29,7 +29,7 @@ pub fn starts_name(text: Str) -> Bool {
   first is 'a'..='z' | 'A'..='Z' | '_' | '\\' or first >= 128
 }
 
-fn continues_name(char: Char) -> Bool {
+pub fn continues_name(char: Char) -> Bool {
   char is 'a'..='z' | 'A'..='Z' | '0'..='9' | '_' | '-' or Int(char) >= 128
 }
 
