@@ -6,8 +6,9 @@ import ./meaning {
   World, agrees, any_selects, are_decidable, is_decidable, passes, reaches, selects,
 }
 import ./position { Position }
+import ./refusal { may_be_refused }
 import ./selector { Link, Selector, Step, Test }
-import ./verdict { Verdict, both, decided, either, opposite }
+import ./verdict { Verdict, both, ceiling, decided, either, opposite }
 
 // However the undecided parts turn out, each yes and each no among these results is right. And a
 // result is only left open if the step has such a part.
@@ -33,7 +34,8 @@ pub fn test_each(document: Document, step: Step) -> List<Verdict> {
   }
 
   inner = match_any(document, step.arguments, is_relative: step.test == :has)
-  List.filled_by(document.nodes.size, at => test_one(document, step.test, inner, at))
+  best = ceiling(may_be_refused(step))
+  List.filled_by(document.nodes.size, at => both(best, test_one(document, step.test, inner, at)))
 }
 
 // `inner` says which elements match a selector in the test's brackets.

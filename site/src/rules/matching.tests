@@ -54,3 +54,20 @@ test "a place can be counted among some of the siblings" {
   expect verdicts(":nth-child(2 of .a)", markup) == "----Y"
   expect verdicts(each(":nth-last-child(2 of .a)", ".a:nth-child(2)"), markup) == "--Y--"
 }
+
+const link = `<nav><a href="/a"></a></nav>`
+
+test "a part that a browser may refuse spoils the brackets that it's in" {
+  expect verdicts(
+    each("a:not(p:contains(x))", "a:not(svg|p.x)", "a:nth-child(1 of a, :lang())"),
+    link,
+  ) == "-?"
+  expect verdicts("nav:has(a, :bogus)", link) == "?-"
+  expect verdicts(each("a:not(p:hover)", "a:not(p:lang(en))"), link) == "-Y"
+}
+
+test ":is() and :where() only lose the choice that's refused" {
+  expect verdicts(each("a:is(a, :bogus)", "a:not(:where(p:bogus))"), link) == "-Y"
+  expect verdicts(":is(a:not(p:bogus))", link) == "-?"
+  expect verdicts(":not(:is(a:not(p:bogus)))", link) == "Y?"
+}

@@ -1,13 +1,24 @@
-// What a selector means on a live page, where every part is either true or false. None of this
-// runs. It's the yardstick that the matcher is proved against.
+// What a selector means on a live page, where each part is true, false or refused by the browser.
+// None of this runs. It's the yardstick that the matcher is proved against.
 import ./document { Document }
 import ./facts
 import ./selector { Link, Selector, Step }
 import ./verdict { Verdict }
 
-// One way in which all the undecided parts could turn out. Each pair is the offset of such a part,
-// and an element that it's true of.
-pub type World = Set<(Size, Size)>
+// One way in which all the undecided parts could turn out. A part is known by its offset. `truths`
+// pairs it with each element that it's true of, and `refused` has those that the browser won't read.
+pub data World { truths: Set<(Size, Size)>, refused: List<Size> }
+
+// A refusal spreads outward through brackets, until :is() or :where() skips the choice that it's in.
+pub spec fn is_refused(step: Step, world: World) -> Bool {
+  is_invalid = step.test is :undecided(doubt) and not doubt.is_valid and world.refused.has(step.start)
+  is_invalid or (step.test is not :any_of | :weightless and is_dropped(step.arguments, world))
+}
+
+// One refused part spoils a whole list.
+pub spec fn is_dropped(selectors: [Selector], world: World) -> Bool {
+  any selector in selectors { any step in selector.steps { is_refused(step, world) } }
+}
 
 // A verdict may leave a question open, but it may not contradict the truth.
 pub spec fn agrees(verdict: Verdict, truth: Bool) -> Bool {
@@ -50,12 +61,13 @@ pub spec fn any_selects(
 }
 
 pub spec fn passes(document: Document, step: Step, world: World, at: Size) -> Bool {
+  if is_refused(step, world) { return false }
   is_listed = any_selects(document, step.arguments, step.test == :has, world, at)
   match step.test {
     :fact(fact) => facts.holds(document, fact, at)
     :any_of | :weightless | :has => is_listed
     :none_of => not is_listed
-    :undecided(_) => world.has((step.start, at))
+    :undecided(_) => world.truths.has((step.start, at))
     :position_among(position) => {
       passed = facts.passed_over(document, at, position)
       is_listed

@@ -6,6 +6,11 @@ pub fn decided(is_true: Bool) -> Verdict {
   if is_true { :yes } else { :no }
 }
 
+// The best that can be said of something that a browser may throw away.
+pub fn ceiling(is_at_risk: Bool) -> Verdict {
+  if is_at_risk { :undecided } else { :yes }
+}
+
 pub table both(a: Verdict, b: Verdict) -> Verdict {
   :no  | _    => :no
   _    | :no  => :no
