@@ -43,7 +43,7 @@ test "each undecided part is named once, even inside brackets" {
   tab.type("Selector", "a:hover :not(:lang(en), :hover)::after, b, i:hovr")
   expect tab.texts(css(".doubt code")) == [":hover", ":lang(en)", "::after", "i:hovr"]
   tab.click(role(:tab, "b"))
-  expect tab.texts(css(".doubt b")) == ["i:hovr has an unknown part."]
+  expect tab.texts(css(".doubt b")) == ["i:hovr may be invalid."]
 }
 
 test "a long selector fits a phone" {

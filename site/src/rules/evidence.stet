@@ -44,7 +44,7 @@ fn about_failed_choices(document: Document, step: Step, at: Size) -> Text {
 }
 
 fn about_failed_choice(document: Document, choice: Selector, at: Size) -> Text {
-  index = Walk(document, choice.steps).rejection(at, choice.steps.size)
+  index = Walk(document, [choice]).rejection(at, choice.steps.size)
     else panic("the choice failed at some step")
   step = choice.steps[index]
   is_about_itself = choice.steps[..index + 1].all(taken => taken.link == :same)

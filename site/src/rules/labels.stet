@@ -58,6 +58,10 @@ pub fn summary(walk: Walk, at: Size, taken: Size) -> Text {
     return "That step needs {reading.need(walk.steps[..index + 1])}."
   }
 
+  if walk.is_at_risk and taken == walk.steps.size {
+    return "No step has rejected it, but a browser may drop the whole rule."
+  }
+
   if walk.stages[taken][at] != :yes {
     return "No step has rejected it, but it depends on a part that’s undecided."
   }

@@ -3,10 +3,10 @@
 import ./document { Document }
 import ./facts
 import ./meaning {
-  World, agrees, any_selects, are_decidable, is_decidable, passes, reaches, selects,
+  World, agrees, any_selects, applies, are_decidable, is_decidable, passes, reaches, selects,
 }
 import ./position { Position }
-import ./refusal { may_be_refused }
+import ./refusal { may_be_dropped, may_be_refused }
 import ./selector { Link, Selector, Step, Test }
 import ./verdict { Verdict, both, ceiling, decided, either, opposite }
 
@@ -56,6 +56,23 @@ fn has_place(document: Document, position: Position, counts: [Verdict], at: Size
   decided(position.formula.picks(1 + passed.count(other => counts[other] == :yes)))
 }
 
+// The verdicts for one of a rule's selectors, which stands or falls with the rest of its list.
+pub fn match_in_rule(document: Document, selectors: [Selector], index: Size) -> List<Verdict> {
+  claim result.size == document.nodes.size
+  claim every world: World {
+    every at, verdict in result {
+      agrees(verdict, applies(document, selectors, index, world, at))
+    }
+  }
+
+  claim if are_decidable(selectors) { is_settled(result) }
+
+  steps = selectors[index].steps
+  best = ceiling(may_be_dropped(selectors))
+  take_steps(document, steps, test_steps(document, steps)).map(verdict => both(best, verdict))
+}
+
+// The verdicts for the choices in a pair of brackets.
 pub fn match_any(
   document: Document,
   selectors: [Selector],

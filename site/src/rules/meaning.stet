@@ -6,18 +6,23 @@ import ./selector { Link, Selector, Step }
 import ./verdict { Verdict }
 
 // One way in which all the undecided parts could turn out. A part is known by its offset. `truths`
-// pairs it with each element that it's true of, and `refused` has those that the browser won't read.
+// pairs it with each element that it's true of, and `refused` has those that the browser won't
+// read.
 pub data World { truths: Set<(Size, Size)>, refused: List<Size> }
 
-// A refusal spreads outward through brackets, until :is() or :where() skips the choice that it's in.
+// A refusal spreads outward through brackets, until :is() or :where() skips the choice that it's
+// in.
 pub spec fn is_refused(step: Step, world: World) -> Bool {
-  is_invalid = step.test is :undecided(doubt) and not doubt.is_valid and world.refused.has(step.start)
+  is_invalid =
+    step.test is :undecided(doubt) and not doubt.is_valid and world.refused.has(step.start)
   is_invalid or (step.test is not :any_of | :weightless and is_dropped(step.arguments, world))
 }
 
 // One refused part spoils a whole list.
 pub spec fn is_dropped(selectors: [Selector], world: World) -> Bool {
-  any selector in selectors { any step in selector.steps { is_refused(step, world) } }
+  any selector in selectors {
+    any step in selector.steps { is_refused(step, world) }
+  }
 }
 
 // A verdict may leave a question open, but it may not contradict the truth.
@@ -33,6 +38,18 @@ pub spec fn reaches(
   to: Size,
 ) -> Bool {
   if is_relative { document.leads(link, to, from) } else { document.leads(link, from, to) }
+}
+
+// Whether the rule with these selectors styles an element, by way of the one at `index`.
+pub spec fn applies(
+  document: Document,
+  selectors: [Selector],
+  index: Size,
+  world: World,
+  at: Size,
+) -> Bool {
+  selector = selectors.get(index) else return false
+  not is_dropped(selectors, world) and selects(document, selector.steps, false, world, at)
 }
 
 pub spec fn selects(

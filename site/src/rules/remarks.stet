@@ -4,11 +4,15 @@ import ./specificity { Specificity, compare, outweighs }
 
 pub data Remark { source: Text, words: Text }
 
+const refusal_warning =
+  "A browser that refuses it drops the whole rule, or just that choice inside :is() or :where()."
+
 // Names every undecided part, however deep in brackets it is.
 pub fn doubts(selector: Selector) -> List<Remark> {
   remarks_on(selector, step => {
     :undecided(doubt) = step.test else return none
-    why_undecided(doubt.reason)
+    words = why_undecided(doubt.reason)
+    if doubt.is_valid { words } else { "{words} {refusal_warning}" }
   })
 }
 
@@ -17,15 +21,10 @@ pub table why_undecided(reason: Reason) -> Text {
   :pseudo_element       => "It styles a part of the element, and markup can’t say whether that part is drawn."
   :after_pseudo_element => "It applies to the pseudo-element before it, which isn’t in the markup."
   :unsupported          => "It’s real CSS, but this page doesn’t test it."
-  :unknown              => "This page doesn’t know it, so check the spelling. A browser that doesn’t know it drops the whole rule, unless it’s inside :is() or :where()."
+  :unknown              => "This page doesn’t know it, so check the spelling."
   :namespace            => "This page doesn’t test namespaces."
-  :exact_case           => "Some browsers, Chromium among them, drop a rule that has the flag s."
+  :exact_case           => "Some browsers, Chromium among them, don’t know the flag s."
   :nesting              => "It stands for the enclosing rule’s selector, so write that in its place."
-}
-
-// One unknown part can spoil a whole list, so the other selectors in it need a warning too.
-pub fn has_unknown_part(selector: Selector) -> Bool {
-  all_steps(selector).any(step => step.test is :undecided(doubt) and doubt.reason == :unknown)
 }
 
 // Explains the parts whose score isn't simply one point.

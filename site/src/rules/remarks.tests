@@ -1,3 +1,11 @@
+import ./parser { parse }
+
+test "only a part that may be refused is said to put the rule at risk" {
+  found = doubts(parse("svg|a:hover:lang(en):lang():playing:hovr[a=b s]")[0])
+  expect found.filter(it => it.words.ends_with(refusal_warning)).map(it => it.source)
+    == ["svg|a", ":lang()", ":playing", ":hovr", "[a=b s]"]
+}
+
 test "a contest names the winner, the column and both counts" {
   low = Specificity { ids: 1, classes: 2, types: 3 }
   for (high, words) in [

@@ -1,6 +1,6 @@
 // Finds small changes to a selector after which a rejected element is no longer rejected.
 import ./document { Document }
-import ./matching { match_any }
+import ./matching { match_in_rule }
 import ./parser { parse }
 import ./slips { Edit }
 import ./verdict { Verdict }
@@ -19,7 +19,7 @@ pub fn find(document: Document, text: Str, index: Size, walk: Walk, at: Size) ->
 
     selectors = parse(changed) catch _ { continue }
     selector = selectors.get(index) else continue
-    verdict = match_any(document, [selector])[at]
+    verdict = match_in_rule(document, selectors, index)[at]
     if verdict != :no {
       repairs.push(Repair {
         text: changed,

@@ -7,7 +7,7 @@ fn repaired(text: Str) -> List<Text> {
   )
   selectors = parse(text)
   index = selectors.size - 1
-  find(sample, text, index, Walk(sample, selectors[index].steps), 4).map(repair => repair.text)
+  find(sample, text, index, Walk(sample, selectors, index), 4).map(repair => repair.text)
 }
 
 test "a wrong combinator is repaired" {

@@ -75,7 +75,16 @@ pub type Fact =
 // A part that can't be decided from markup. It still adds to a column of the specificity.
 // `is_valid` is true only if browsers are known to accept the part as it's written.
 pub data Doubt { reason: Reason, name: Text = "", column: Column?, is_valid: Bool = false }
-pub type Reason = state | pseudo_element | after_pseudo_element | unsupported | unknown | namespace | nesting | exact_case
+
+pub type Reason =
+  | state
+  | pseudo_element
+  | after_pseudo_element
+  | unsupported
+  | unknown
+  | namespace
+  | nesting
+  | exact_case
 
 // The three parts of a specificity, from the heaviest to the lightest.
 pub type Column = ids | classes | types

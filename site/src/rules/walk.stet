@@ -1,25 +1,48 @@
 // Takes a selector's steps one at a time, to find where each element drops out.
 import ./document { Document }
 import ./matching { is_settled, take_steps, test_steps }
-import ./meaning { World, agrees, is_decidable, selects }
-import ./selector { Step }
-import ./verdict { Verdict }
+import ./meaning { World, agrees, applies, is_decidable, selects }
+import ./refusal { may_be_dropped }
+import ./selector { Selector, Step }
+import ./verdict { Verdict, both, ceiling }
 
 // `stages[n]` has every element's verdict once n steps have been taken, and `results[n]` has every
-// element's answer to the test in `steps[n]`.
-pub data Walk { steps: List<Step>, stages: List<List<Verdict>>, results: List<List<Verdict>> }
+// element's answer to the test in `steps[n]`. `is_at_risk` says that a browser may drop the rule.
+pub data Walk {
+  steps: List<Step>,
+  stages: List<List<Verdict>>,
+  results: List<List<Verdict>>,
+  is_at_risk: Bool,
+}
 
-pub fn Walk.new(document: Document, steps: [Step]) -> Walk {
-  claim result.stages.size == steps.size + 1
-  claim every taken, stage in result.stages { is_right(document, steps[..taken], stage) }
+// Walks through the selector at `index` in a rule's list.
+pub fn Walk.new(document: Document, selectors: [Selector], index: Size = 0) -> Walk {
+  require index < selectors.size
+  claim result.steps == selectors[index].steps and result.stages.size == result.steps.size + 1
+  claim every taken, stage in result.stages {
+    if taken < result.steps.size { is_right(document, result.steps[..taken], stage) }
+  }
 
+  claim if not result.is_at_risk {
+    is_right(document, result.steps, result.stages[result.steps.size])
+  }
+
+  claim every world: World {
+    every at, verdict in result.stages[result.steps.size] {
+      agrees(verdict, applies(document, selectors, index, world, at))
+    }
+  }
+
+  steps = selectors[index].steps
   results = test_steps(document, steps)
   var stages = List<List<Verdict>>()
-  for taken in 0..=steps.size {
+  for taken in 0..steps.size {
     stages.push(take_steps(document, steps[..taken], results[..taken]))
   }
 
-  Walk { steps, stages, results }
+  is_at_risk = may_be_dropped(selectors)
+  stages.push(take_steps(document, steps, results).map(found => both(ceiling(is_at_risk), found)))
+  Walk { steps, stages, results, is_at_risk }
 }
 
 spec fn is_right(document: Document, steps: [Step], stage: [Verdict]) -> Bool {

@@ -6,7 +6,7 @@ import ./selector { Link }
 const menu = `<div><nav class="on"><ul><a></a></ul><a></a></nav><a></a></div>`
 
 test "each step narrows the candidates" {
-  walk = Walk(document_of(menu), parse("nav.on > a")[0].steps)
+  walk = Walk(document_of(menu), parse("nav.on > a"))
   expect [0, 1, 2, 3].map(taken => walk.count(taken, :yes)) == [6, 3, 1, 1]
   expect [2, 3, 4, 5].map(at => walk.rejection(at, 3)) == [0, 1, none, 1]
   expect walk.rejection(3, 1) is none
@@ -14,7 +14,7 @@ test "each step narrows the candidates" {
 
 test "a trail lists every ancestor that was tried, and ends at the rejection" {
   sample = document_of(menu)
-  legs = Walk(sample, parse("div p a")[0].steps).trail(sample, 3, 3)
+  legs = Walk(sample, parse("div p a")).trail(sample, 3, 3)
   expect legs.map(leg => leg.attempts.map(attempt => attempt.at)) == [[3], [2, 1, 0]]
 }
 
@@ -40,7 +40,7 @@ test "a trail ends at the step where the stages reject its element" (
 
   for (link, tag, tail) in parts { text.add("{link.symbol}:is({tag.name}){spelling(tail)}") }
 
-  walk = Walk(sample, parse(text)[0].steps)
+  walk = Walk(sample, parse(text))
   for at in 0..sample.nodes.size {
     legs = walk.trail(sample, at, walk.steps.size)
     dead_end = legs.find_where(leg => leg.attempts.all(attempt => attempt.verdict == :no))

@@ -6,8 +6,8 @@ import ./sample
 // How many steps have been taken, or none to show how it all ends.
 var stop: Size? = none
 
-pub live walk: Walk? = if bench.selector is some(selector) and sample.tree is some(tree) {
-  Walk(tree, selector.steps)
+pub live walk: Walk? = if bench.selector is not none and sample.tree is some(tree) {
+  Walk(tree, bench.selectors, bench.index)
 } else {
   none
 }

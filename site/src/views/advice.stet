@@ -1,7 +1,7 @@
 // What the author could do about the picked element's verdict.
 import icons { Icon }
 import ../rules/document { Document }
-import ../rules/matching { match_any }
+import ../rules/matching { match_in_rule }
 import ../rules/remarks
 import ../rules/repairs
 import ../rules/specificity { score }
@@ -33,7 +33,7 @@ pub view Repairs(tree: Document, walk: Walk, at: Size) {
 // A rule applies if any selector in its list matches, so one rejection isn't the whole story.
 pub view OtherSelectors(tree: Document, at: Size) {
   for index, other in bench.selectors if index != bench.index key index {
-    verdict = match_any(tree, [other])[at]
+    verdict = match_in_rule(tree, bench.selectors, index)[at]
     if verdict == :no { continue }
 
     <div class="advice">
@@ -56,7 +56,7 @@ pub view Rivals(tree: Document, at: Size) {
   :list(rivals) = bench.rivals else return
 
   for index, rival in rivals key index {
-    verdict = match_any(tree, [rival])[at]
+    verdict = match_in_rule(tree, rivals, index)[at]
     styles_a_part = rival.steps.any(step => step.is_pseudo_element())
 
     <div class="advice">

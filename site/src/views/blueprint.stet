@@ -1,6 +1,7 @@
 // The panel at the top, where a selector is typed and drawn.
 import widgets/tabs
 import ../rules/reading
+import ../rules/refusal { may_be_dropped }
 import ../rules/remarks
 import ../rules/selector { Selector }
 import ../state/bench
@@ -70,10 +71,10 @@ view Doubts(selector: Selector) {
     <p class="doubt"><b><code>{doubt.source}</code>" is undecided."</b>" {doubt.words}"</p>
   }
   for index, other in bench.selectors
-      if index != bench.index and remarks.has_unknown_part(other)
+      if index != bench.index and may_be_dropped([other])
       key index {
     <p class="doubt">
-      <b><code>{other.source}</code>" has an unknown part."</b>
+      <b><code>{other.source}</code>" may be invalid."</b>
       " If a browser rejects that selector, it drops every other in the list too."
     </p>
   }

@@ -67,3 +67,22 @@ test "a rival only competes for an element that it matches" {
   tab.type("Selector", "b, i, nav a")
   expect tab.texts(css(".advice")) == ["nav a, in the same list, does match it."]
 }
+
+test "nothing is said to match by a rule that a browser may drop" {
+  tab = open_with("a, [href=x s]", `<nav><p><a href="/a">A</a></nav>`)
+  pick(tab, `<a href="/a">`)
+  expect tab.texts(css("#inspector h2")) == ["<a> undecided"]
+  expect tab.texts(css(".tally")) == ["0 of 6 match, 1 undecided"]
+  expect tab.texts(css(".summary"))
+    == ["No step has rejected it, but a browser may drop the whole rule."]
+  expect tab.texts(css(".doubt b")) == ["[href=x s] may be invalid."]
+
+  tab.type("Selector", "nav > a, p a, b:bogus")
+  expect tab.has_text(css("#inspector"), "nav a would leave it undecided.")
+  expect tab.has_text(css("#inspector"), "p a, in the same list, is undecided.")
+
+  tab.type("Selector", "a, :is(:bogus), b:hover")
+  expect tab.texts(css("#inspector h2")) == ["<a> matches"] and tab.count(css(".doubt")) == 0
+  tab.type("Rival", "nav a, b:bogus")
+  expect tab.has_text(css("#inspector"), "The rival nav a is undecided here.")
+}
