@@ -1,5 +1,6 @@
 // Matches a selector against every element at once. Each list of verdicts here has one for each
 // element, so nothing is ever tried twice, however many routes lead to it.
+import ./bounds { Slant, clears, passes_the_decidable }
 import ./document { Document }
 import ./facts
 import ./meaning {
@@ -11,14 +12,21 @@ import ./selector { Link, Selector, Step, Test }
 import ./verdict { Verdict, both, ceiling, decided, either, opposite }
 
 // However the undecided parts turn out, each yes and each no among these results is right. And a
-// result is only left open if the step has such a part.
+// result is only left open if the step has such a part, and its two readings differ.
 pub spec fn is_sound(document: Document, step: Step, results: [Verdict]) -> Bool {
   are_right = every world: World {
     every at, verdict in results { agrees(verdict, passes(document, step, world, at)) }
   }
 
+  are_exact = every slant: Slant {
+    every at, verdict in results {
+      clears(verdict, slant) == bounds.passes(document, step, slant, at)
+    }
+  }
+
   results.size == document.nodes.size
     and are_right
+    and are_exact
     and (is_settled(results) or not is_decidable(step))
 }
 
@@ -65,6 +73,14 @@ pub fn match_in_rule(document: Document, selectors: [Selector], index: Size) -> 
     }
   }
 
+  claim every slant: Slant {
+    every at, verdict in result {
+      clears(verdict, slant)
+        == (bounds.selects(document, selectors[index].steps, false, slant, at)
+          and (slant == :lenient or not may_be_dropped(selectors)))
+    }
+  }
+
   claim if are_decidable(selectors) { is_settled(result) }
 
   steps = selectors[index].steps
@@ -82,6 +98,12 @@ pub fn match_any(
   claim every world: World {
     every at, verdict in result {
       agrees(verdict, any_selects(document, selectors, is_relative, world, at))
+    }
+  }
+
+  claim every slant: Slant {
+    every at, verdict in result {
+      clears(verdict, slant) == bounds.any_selects(document, selectors, is_relative, slant, at)
     }
   }
 
@@ -122,6 +144,19 @@ pub fn take_steps(
     }
   }
 
+  claim every slant: Slant {
+    every at, verdict in result {
+      clears(verdict, slant) == bounds.selects(document, steps, is_relative, slant, at)
+    }
+  }
+
+  // An undecided part never shelters an element that fails some other step.
+  claim every world: World {
+    every at, verdict in result {
+      is_relative or verdict == :no or passes_the_decidable(document, steps, world, at)
+    }
+  }
+
   claim if every step in steps { is_decidable(step) } { is_settled(result) }
 
   var onward = List.filled(document.nodes.size, Verdict.yes)
@@ -130,6 +165,18 @@ pub fn take_steps(
     invariant every world: World {
       every at, verdict in onward {
         agrees(verdict, selects(document, steps[index..], is_relative, world, at))
+      }
+    }
+
+    invariant every slant: Slant {
+      every at, verdict in onward {
+        clears(verdict, slant) == bounds.selects(document, steps[index..], is_relative, slant, at)
+      }
+    }
+
+    invariant every world: World {
+      every at, verdict in onward {
+        is_relative or verdict == :no or passes_the_decidable(document, steps[index..], world, at)
       }
     }
 

@@ -1,37 +1,51 @@
 // Takes a selector's steps one at a time, to find where each element drops out.
+import ./bounds { passes_the_decidable }
 import ./document { Document }
-import ./matching { is_settled, take_steps, test_steps }
-import ./meaning { World, agrees, applies, is_decidable, selects }
+import ./matching { is_settled, is_sound, take_steps, test_steps }
+import ./meaning { World, agrees, applies, are_decidable, is_decidable, is_dropped, selects }
 import ./refusal { may_be_dropped }
 import ./selector { Selector, Step }
 import ./verdict { Verdict, both, ceiling }
 
-// `stages[n]` has every element's verdict once n steps have been taken, and `results[n]` has every
-// element's answer to the test in `steps[n]`. `is_at_risk` says that a browser may drop the rule.
-pub data Walk {
-  steps: List<Step>,
-  stages: List<List<Verdict>>,
-  results: List<List<Verdict>>,
-  is_at_risk: Bool,
+// A walk through the selector at `index` in a rule's list. `stages[n]` has every element's verdict
+// once n steps have been taken, and `results[n]` has every element's answer to the test in
+// `steps[n]`. `is_at_risk` says that a browser may drop the rule.
+pub type Walk {
+  pub readonly document: Document,
+  pub readonly selectors: List<Selector>,
+  pub readonly index: Size,
+  pub readonly steps: List<Step>,
+  pub readonly stages: List<List<Verdict>>,
+  pub readonly results: List<List<Verdict>>,
+  pub readonly is_at_risk: Bool,
 }
-
-// Walks through the selector at `index` in a rule's list.
-pub fn Walk.new(document: Document, selectors: [Selector], index: Size = 0) -> Walk {
-  require index < selectors.size
-  claim result.steps == selectors[index].steps and result.stages.size == result.steps.size + 1
-  claim every taken, stage in result.stages {
-    if taken < result.steps.size { is_right(document, result.steps[..taken], stage) }
+  claim @index < @selectors.size and @steps == @selectors[@index].steps
+  claim @is_at_risk == any world: World { is_dropped(@selectors, world) }
+  claim @results.size == @steps.size and @stages.size == @steps.size + 1
+  claim every index, step in @steps { is_sound(@document, step, @results[index]) }
+  claim every taken, stage in @stages { is_right(@document, @steps[..taken], stage) }
+  claim every taken, stage in @stages {
+    is_exact(@document, @steps[..taken], @is_at_risk and taken == @steps.size, stage)
   }
-
-  claim if not result.is_at_risk {
-    is_right(document, result.steps, result.stages[result.steps.size])
-  }
-
   claim every world: World {
-    every at, verdict in result.stages[result.steps.size] {
-      agrees(verdict, applies(document, selectors, index, world, at))
+    every at, verdict in @stages[@steps.size] {
+      agrees(verdict, applies(@document, @selectors, @index, world, at))
     }
   }
+
+pub fn Walk.new(document: Document, selectors: [Selector], index: Size = 0) -> Walk {
+  claim identical(result.document, document)
+    and result.selectors == selectors
+    and result.index == index
+
+  // Nothing is undecided before an undecided part is reached, unless the whole rule is in doubt.
+  claim every taken, stage in result.stages {
+    is_settled(stage)
+      or (taken == result.steps.size and result.is_at_risk)
+      or any step in result.steps[..taken] { not is_decidable(step) }
+  }
+
+  claim if are_decidable(selectors) { not result.is_at_risk }
 
   steps = selectors[index].steps
   results = test_steps(document, steps)
@@ -42,7 +56,7 @@ pub fn Walk.new(document: Document, selectors: [Selector], index: Size = 0) -> W
 
   is_at_risk = may_be_dropped(selectors)
   stages.push(take_steps(document, steps, results).map(found => both(ceiling(is_at_risk), found)))
-  Walk { steps, stages, results, is_at_risk }
+  Walk { document, selectors, index, steps, stages, results, is_at_risk }
 }
 
 spec fn is_right(document: Document, steps: [Step], stage: [Verdict]) -> Bool {
@@ -50,7 +64,21 @@ spec fn is_right(document: Document, steps: [Step], stage: [Verdict]) -> Bool {
     every at, verdict in stage { agrees(verdict, selects(document, steps, false, world, at)) }
   }
 
-  never_lies and (is_settled(stage) or any step in steps { not is_decidable(step) })
+  rejects_failures = every world: World {
+    every at, verdict in stage {
+      verdict == :no or passes_the_decidable(document, steps, world, at)
+    }
+  }
+
+  stage.size == document.nodes.size and never_lies and rejects_failures
+}
+
+spec fn is_exact(document: Document, steps: [Step], is_at_risk: Bool, stage: [Verdict]) -> Bool {
+  every at, verdict in stage {
+    (verdict != :no) == bounds.selects(document, steps, false, :lenient, at)
+      and (verdict == :yes)
+        == (bounds.selects(document, steps, false, :strict, at) and not is_at_risk)
+  }
 }
 
 // An element that one step rejects can't be matched by taking the rest.

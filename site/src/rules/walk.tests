@@ -12,6 +12,15 @@ test "each step narrows the candidates" {
   expect walk.rejection(3, 1) is none
 }
 
+test "past an undecided step, the step that an element fails is still blamed" {
+  walk = Walk(
+    document_of(menu),
+    parse(each("nav > a:hover", "nav > a:bogus", "nav > a:not(:focus), :bogus")),
+  )
+  expect [2, 3, 4, 5].map(at => walk.rejection(at, 3)) == [1, 2, none, 2]
+  expect [0, 1, 2, 3].map(taken => walk.count(taken, :undecided)) == [0, 6, 3, 1]
+}
+
 test "a trail lists every ancestor that was tried, and ends at the rejection" {
   sample = document_of(menu)
   legs = Walk(sample, parse("div p a")).trail(sample, 3, 3)

@@ -1,0 +1,83 @@
+// Just when a verdict has to be yes, and when no. meaning.stet only rules out a wrong verdict, and
+// so would let everything be left undecided. None of this runs.
+import ./document { Document }
+import ./facts
+import ./meaning { World, is_decidable, is_refused, reaches }
+import ./selector { Selector, Step }
+import ./verdict { Verdict }
+
+// A lenient reading settles every doubt in the element's favor, and a strict one against it.
+pub type Slant = lenient | strict
+
+// A yes is what passes even the strict reading, and a no is what fails even the lenient one.
+pub spec fn clears(verdict: Verdict, slant: Slant) -> Bool {
+  if slant == :lenient { verdict != :no } else { verdict == :yes }
+}
+
+pub spec fn selects(
+  document: Document,
+  steps: [Step],
+  is_relative: Bool,
+  slant: Slant,
+  at: Size,
+) -> Bool {
+  if steps.is_empty() { return true }
+  any other in 0..document.nodes.size {
+    reaches(document, steps[0].link, is_relative, at, other)
+      and passes(document, steps[0], slant, other)
+      and selects(document, steps[1..], is_relative, slant, other)
+  }
+}
+
+pub spec fn any_selects(
+  document: Document,
+  selectors: [Selector],
+  is_relative: Bool,
+  slant: Slant,
+  at: Size,
+) -> Bool {
+  any selector in selectors { selects(document, selector.steps, is_relative, slant, at) }
+}
+
+pub spec fn passes(document: Document, step: Step, slant: Slant, at: Size) -> Bool {
+  if slant == :strict and any world: World { is_refused(step, world) } { return false }
+  is_listed = any_selects(document, step.arguments, step.test == :has, slant, at)
+  match step.test {
+    :fact(fact) => facts.holds(document, fact, at)
+    :any_of | :weightless | :has => is_listed
+    :none_of => {
+      reversed = if slant == :lenient { Slant.strict } else { Slant.lenient }
+      not any_selects(document, step.arguments, false, reversed, at)
+    }
+    :undecided(_) => slant == :lenient
+    :position_among(position) => {
+      passed = facts.passed_over(document, at, position)
+      is_in_doubt = any other in passed {
+        any_selects(document, step.arguments, false, :lenient, other)
+          != any_selects(document, step.arguments, false, :strict, other)
+      }
+
+      if is_in_doubt { return is_listed and slant == :lenient }
+      is_listed
+        and position.formula.picks(
+          1 + passed.count(other => any_selects(document, step.arguments, false, :strict, other))
+        )
+    }
+  }
+}
+
+// Whether some route gets through all the steps that have no undecided part, ignoring the tests of
+// the others.
+pub spec fn passes_the_decidable(
+  document: Document,
+  steps: [Step],
+  world: World,
+  at: Size,
+) -> Bool {
+  if steps.is_empty() { return true }
+  any other in 0..document.nodes.size {
+    document.leads(steps[0].link, at, other)
+      and (not is_decidable(steps[0]) or meaning.passes(document, steps[0], world, other))
+      and passes_the_decidable(document, steps[1..], world, other)
+  }
+}
