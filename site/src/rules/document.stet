@@ -162,6 +162,40 @@ pub fn Document.follow(self, link: Link, from: Size) -> List<Size> {
   found
 }
 
+// The same from several elements. A relative that they share is only listed once.
+pub fn Document.follow_all(self, link: Link, origins: [Size]) -> List<Size> {
+  claim every to: Size {
+    result.has(to) == any from in origins { @leads(link, from, to) }
+  }
+
+  claim every later, to in result {
+    every earlier in 0..later { result[earlier] != to }
+  }
+
+  var seen = Set<Size>(), found = List<Size>()
+  for index, origin in origins {
+    invariant every to: Size { seen.has(to) == found.has(to) }
+    invariant every to: Size {
+      found.has(to) == any from in origins[..index] { @leads(link, from, to) }
+    }
+
+    spec before = found
+    relatives = @follow(link, origin)
+    for number, relative in relatives {
+      invariant every to: Size { seen.has(to) == found.has(to) }
+      invariant every to: Size {
+        found.has(to) == (before.has(to) or relatives[..number].has(to))
+      }
+
+      if seen.has(relative) { continue }
+      seen.add(relative)
+      found.push(relative)
+    }
+  }
+
+  found
+}
+
 fn Node.neighbor(self, link: Link) -> Size? {
   if link is :parent | :ancestor { @parent } else { @previous }
 }

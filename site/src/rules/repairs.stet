@@ -35,7 +35,7 @@ pub fn find(document: Document, text: Str, index: Size, walk: Walk, at: Size) ->
 
 fn guesses(document: Document, text: Str, walk: Walk, at: Size) -> List<Edit> {
   failed = walk.rejection(at, walk.steps.size) else return []
-  attempts = walk.trail(document, at, failed + 1)[failed].attempts
+  attempts = walk.trail(at, failed + 1)[failed].attempts
   var edits = attempts.flat_map(
     attempt => slips.within(text, walk.steps[failed], document.element(attempt.at))
   )

@@ -7,6 +7,8 @@ import ./refusal { may_be_dropped }
 import ./selector { Selector, Step }
 import ./verdict { Verdict, both, ceiling }
 
+part walk_trail
+
 // A walk through the selector at `index` in a rule's list. `stages[n]` has every element's verdict
 // once n steps have been taken, and `results[n]` has every element's answer to the test in
 // `steps[n]`. `is_at_risk` says that a browser may drop the rule.
@@ -120,29 +122,4 @@ pub fn Walk.rejection(self, at: Size, taken: Size) -> Size? {
 
 pub fn Walk.count(self, taken: Size, verdict: Verdict) -> Size {
   @stages[taken].count(found => found == verdict)
-}
-
-// One element that a step's test was applied to.
-pub data Attempt { key at: Size, verdict: Verdict }
-
-// What one step did. It followed its link from each of `origins`, and tested all that it found.
-pub data Leg { origins: List<Size>, attempts: List<Attempt> }
-
-// Retraces the first `taken` steps for one element. It ends early at a step that rejects it.
-pub fn Walk.trail(self, document: Document, start: Size, taken: Size) -> List<Leg> {
-  var legs = List<Leg>(), origins: List<Size> = [start]
-  for index, step in @steps[..taken] {
-    if origins.is_empty() { break }
-    var seen = Set<Size>(), attempts = List<Attempt>()
-    for at in origins.flat_map(origin => document.follow(step.link, origin)) {
-      if seen.has(at) { continue }
-      seen.add(at)
-      attempts.push(Attempt { at, verdict: @results[index][at] })
-    }
-
-    legs.push(Leg { origins, attempts })
-    origins = attempts.filter(attempt => attempt.verdict != :no).map(attempt => attempt.at)
-  }
-
-  legs
 }

@@ -23,7 +23,7 @@ test "past an undecided step, the step that an element fails is still blamed" {
 
 test "a trail lists every ancestor that was tried, and ends at the rejection" {
   sample = document_of(menu)
-  legs = Walk(sample, parse("div p a")).trail(sample, 3, 3)
+  legs = Walk(sample, parse("div p a")).trail(3, 3)
   expect legs.map(leg => leg.attempts.map(attempt => attempt.at)) == [[3], [2, 1, 0]]
 }
 
@@ -51,7 +51,7 @@ test "a trail ends at the step where the stages reject its element" (
 
   walk = Walk(sample, parse(text))
   for at in 0..sample.nodes.size {
-    legs = walk.trail(sample, at, walk.steps.size)
+    legs = walk.trail(at, walk.steps.size)
     dead_end = legs.find_where(leg => leg.attempts.all(attempt => attempt.verdict == :no))
     expect dead_end == walk.rejection(at, walk.steps.size)
     expect (dead_end is none) == (walk.stages[walk.steps.size][at] != :no)

@@ -34,7 +34,7 @@ pub view Inspector() {
 }
 
 view Report(tree: Document, walk: Walk, at: Size) {
-  live legs = walk.trail(tree, at, tour.taken)
+  live legs = walk.trail(at, tour.taken)
 
   standing = labels.standing(walk, at, tour.taken)
 
@@ -69,7 +69,7 @@ view Stage(tree: Document, step: Step, number: Size, leg: Leg) {
     leg.attempts[min(attempts_shown, leg.attempts.size)..].count(attempt => attempt.verdict == :no)
   }
 
-  <li class.fatal={leg.attempts.all(attempt => attempt.verdict == :no)}>
+  <li class.fatal={leg.is_dead_end()}>
     <span class="number">{number}</span>
     <code class="test" data-column={column_of(step.test)?.name else "none"}>{step.source}</code>
     <div class="attempts">
