@@ -81,3 +81,18 @@ pub spec fn passes_the_decidable(
       and passes_the_decidable(document, steps[1..], world, other)
   }
 }
+
+pub proof fn fewer_steps_select_more(document: Document, steps: [Step], taken: Size, at: Size) {
+  require taken <= steps.size
+  claim if selects(document, steps, false, :lenient, at) { selects(document, steps[..taken], false, :lenient, at) }
+
+  if taken > 0 {
+    prove every other in 0..document.nodes.size {
+      if selects(document, steps[1..], false, :lenient, other) {
+        selects(document, steps[..taken][1..], false, :lenient, other)
+      }
+    } by {
+      fewer_steps_select_more(document, steps[1..], taken - 1, other)
+    }
+  }
+}

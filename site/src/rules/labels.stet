@@ -1,14 +1,36 @@
 // The short words that say where an element stands, and how many are left.
 import ./document { Document, Element }
 import ./english { listed }
+import ./meaning { World, applies }
 import ./reading
 import ./selector { Link }
-import ./walk { Leg, Walk }
+import ./walk { Leg, Walk, rejection_is_final }
 
 // `tone` chooses the colors.
 pub data Standing { tone: Text, words: Text }
 
 pub fn standing(walk: Walk, at: Size, taken: Size) -> Standing {
+  require at < walk.document.nodes.size and taken <= walk.steps.size
+  claim (result.words == "matches") == is_match(walk, at, taken)
+  claim (result.tone == "match") == is_match(walk, at, taken)
+  claim (result.words == "undecided") == (walk.stages[taken][at] == :undecided)
+  claim result.words.starts_with("out") == (walk.stages[taken][at] == :no)
+  claim if walk.rejection(at, taken) is some(index) { result.words == "out at step {index + 1}" }
+
+  // Nobody is told "matches" of an element that might go unstyled, or "out" of one that might not.
+  claim every world: World {
+    is_styled = applies(walk.document, walk.selectors, walk.index, world, at)
+    if is_styled { not result.words.starts_with("out") } else { result.words != "matches" }
+  }
+
+  prove every world: World {
+    if applies(walk.document, walk.selectors, walk.index, world, at) {
+      walk.stages[taken][at] != :no
+    }
+  } by {
+    rejection_is_final(walk.document, walk.steps, taken, world, at)
+  }
+
   if walk.rejection(at, taken) is some(index) {
     tone = if index + 1 == taken { "just-out" } else { "out" }
     return Standing { tone, words: "out at step {index + 1}" }
@@ -19,7 +41,16 @@ pub fn standing(walk: Walk, at: Size, taken: Size) -> Standing {
   Standing { tone: "match", words: "matches" }
 }
 
+spec fn is_match(walk: Walk, at: Size, taken: Size) -> Bool {
+  taken == walk.steps.size and walk.stages[taken].get(at) == :yes
+}
+
 pub fn tally(walk: Walk, taken: Size) -> Text {
+  // An undecided element is never counted among the matches.
+  claim if taken == walk.steps.size {
+    result.starts_with("{walk.stages[taken].count_of(:yes)} of {walk.document.nodes.size} match")
+  }
+
   (sure, unsure) = (walk.count(taken, :yes), walk.count(taken, :undecided))
   total = walk.stages[taken].size
   if taken < walk.steps.size {
@@ -54,6 +85,10 @@ pub fn narration(walk: Walk, taken: Size) -> Text {
 
 // The reason for an element's standing, in a sentence.
 pub fn summary(walk: Walk, at: Size, taken: Size) -> Text {
+  claim (result == "It passes every step.") == (taken > 0 and is_match(walk, at, taken))
+  claim result.starts_with("That step needs") == (walk.stages[taken][at] == :no)
+  claim result.starts_with("No step has rejected it") == (walk.stages[taken][at] == :undecided)
+
   if walk.rejection(at, taken) is some(index) {
     return "That step needs {reading.need(walk.steps[..index + 1])}."
   }

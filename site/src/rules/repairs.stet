@@ -16,21 +16,26 @@ pub fn find(document: Document, text: Str, index: Size, walk: Walk, at: Size) ->
     changed = "{text[..change.start]}{change.replacement}{text[change.end..]}"
     if tried.has(changed) { continue }
     tried.add(changed)
-
-    selectors = parse(changed) catch _ { continue }
-    selector = selectors.get(index) else continue
-    verdict = match_in_rule(document, selectors, index)[at]
-    if verdict != :no {
-      repairs.push(Repair {
-        text: changed,
-        source: selector.source,
-        reason: change.reason,
-        verdict,
-      })
-    }
+    if check(document, changed, index, at, change.reason) is some(repair) { repairs.push(repair) }
   }
 
   repairs
+}
+
+// Returns none if the changed text doesn't help.
+fn check(document: Document, text: Str, index: Size, at: Size, reason: Str) -> Repair? {
+  // A repair promises just what the matcher says of the text that it would put in the field.
+  claim if result is some(repair) {
+    repair.text == text
+      and repair.verdict != :no
+      and repair.verdict == match_in_rule(document, parse(text), index)[at]
+  }
+
+  selectors = parse(text) catch _ { return none }
+  selector = try selectors.get(index)
+  verdict = match_in_rule(document, selectors, index)[at]
+  if verdict == :no { return none }
+  Repair { text, source: selector.source, reason, verdict }
 }
 
 fn guesses(document: Document, text: Str, walk: Walk, at: Size) -> List<Edit> {

@@ -109,17 +109,26 @@ pub proof fn rejection_is_final(
 
 // The index of the step that rejected the element, if it's among the first `taken`.
 pub fn Walk.rejection(self, at: Size, taken: Size) -> Size? {
-  require taken < @stages.size
+  require taken < @stages.size and at < @document.nodes.size
+  claim never panics
   claim every count in 1..=(result else taken) { @stages[count][at] != :no }
   claim if result is some(index) { index < taken and @stages[index + 1][at] == :no }
 
+  // An element that's out never comes back.
+  claim (result is not none) == (@stages[taken][at] == :no)
+
   for index in 0..taken {
-    if @stages[index + 1][at] == :no { return index }
+    if @stages[index + 1][at] == :no {
+      proof bounds.fewer_steps_select_more(@document, @steps[..taken], index + 1, at)
+      return index
+    }
   }
 
   none
 }
 
 pub fn Walk.count(self, taken: Size, verdict: Verdict) -> Size {
+  claim result == @stages[taken].count_of(verdict)
+
   @stages[taken].count(found => found == verdict)
 }
