@@ -9,7 +9,7 @@ const attributes = [
   "class=a", "class=a", "class='a b'", "class=A", "class=md:x", "id=x", "href=/a.pdf", "disabled",
   "type=TEXT", "lang=en-GB", "title='Tea pot'", "title",
 ];
-const parts = [
+const simpleParts = [
   ".a", ".a", ".b", ".A", ".md\\:x", ".\\61 ", "#x", "[title]", "[title='']", "[title~=pot]",
   "[title^=tea]", "[title^=tea i]", "[title*='a p']", "[HREF$='.pdf']", "[type=text]", "[lang|=en]",
   ":root", ":empty", ":any-link", ":disabled", ":enabled", ":first-child", ":last-child",
@@ -18,23 +18,38 @@ const parts = [
 ];
 const combinators = [" ", " ", " > ", "+", " ~ "];
 
-function part(depth) {
-  if (depth === 0 || below(3) > 0) return oneOf(parts);
+// A part is one step. If it has brackets, `choices` are the selectors in them.
+function part(depth, simple) {
+  if (depth === 0 || below(3) > 0) return { text: oneOf(simple) };
   const opening = oneOf([
     ":is(", ":where(", ":not(", ":not(", ":nth-child(even of ", ":nth-last-child(1 of ",
     ":has(", ":has(> ", ":has(+ ", ":has(~ ",
   ]);
   const inner = opening.startsWith(":has") ? 0 : depth - 1;
-  return `${opening}${several(1, 2, () => selector(inner)).join(", ")})`;
+  const choices = several(1, 2, () => selector(inner, simple));
+  return { text: `${opening}${choices.map(choice => choice.text).join(", ")})`, opening, choices };
 }
 
-function compound(depth) {
+// `lead` is the combinator on a part's left.
+function compound(lead, depth, simple) {
   const tag = oneOf(["", "", "*", "DIV", oneOf(tags)]);
-  return tag + several(tag ? 0 : 1, tag ? 1 : 2, () => part(depth)).join("");
+  const rest = several(tag ? 0 : 1, tag ? 1 : 2, () => part(depth, simple));
+  return (tag ? [{ text: tag }, ...rest] : rest).map((it, at) => ({ ...it, lead: at ? "" : lead }));
 }
 
-export function selector(depth = 2) {
-  return compound(depth) + several(0, depth, () => oneOf(combinators) + compound(depth)).join("");
+export function selector(depth, simple = simpleParts) {
+  const parts = [
+    ...compound("", depth, simple),
+    ...several(0, depth, () => compound(oneOf(combinators), depth, simple)).flat(),
+  ];
+  return { text: parts.map(it => it.lead + it.text).join(""), parts };
+}
+
+// A selector that's thick with undecided parts. `others` is the rest of its list.
+export function doubtfulSelector(depth) {
+  const simple = [".a", ":not(#x)", ":first-child", ":hover", ":lang(en)", ":bogus", "[title=x s]"];
+  const others = oneOf(["", "", "", ", :hover", ", :is(:bogus)", ", :not(:bogus)", ", [href=x s]"]);
+  return { ...selector(depth, simple), others };
 }
 
 export function markup(depth = 2) {

@@ -1,5 +1,6 @@
 // Types each case into the page, and compares what it shows with what the browser itself matches.
-import { corners, markup, selector } from "./cases.js";
+import { corners, doubtfulSelector, markup, selector } from "./cases.js";
+import { isRefused, standings } from "./oracle.js";
 
 const frame = document.querySelector("iframe");
 const all = query => [...frame.contentDocument.querySelectorAll(query)];
@@ -19,28 +20,35 @@ async function openTab(label) {
   await pause();
 }
 
-// Returns the elements that the browser makes of the markup.
+// Returns the page that the browser makes of the markup.
 async function setMarkup(text) {
   await openTab("Edit markup");
   await type("markup", text);
   await openTab("Elements");
-  const parsed = new DOMParser().parseFromString(`<!doctype html>${text}`, "text/html");
-  return [...parsed.querySelectorAll("*")];
+  return new DOMParser().parseFromString(`<!doctype html>${text}`, "text/html");
 }
 
 async function compare(text, selectors) {
   // The page puts a table around a stray cell, and the browser has to be given the same.
-  const elements = await setMarkup(text.startsWith("<td") ? `<table>${text}` : text);
-  for (const query of selectors) {
+  const page = await setMarkup(text.startsWith("<td") ? `<table>${text}` : text);
+  const elements = [...page.querySelectorAll("*")];
+  for (const first of selectors) {
+    const query = first.text + (first.others ?? "");
     await type("selector", query);
-    const shown = all(".standing").map(row => row.textContent.replace(/^out at .*/, "rejected"));
-    const wanted = elements.map(element => (element.matches(query) ? "matches" : "rejected"));
-    const mayDoubt = /:hover|:lang/.test(query);
-    const agrees = (word, at) => word === shown[at] || (mayDoubt && shown[at] === "undecided");
-    if (shown.length !== wanted.length || !wanted.every(agrees)) {
-      failures.push(`${query}\n  on ${text}\n  shows ${shown}\n  wants ${wanted}`);
-    }
-    for (const word of shown) seen[word] += 1;
+    const shown = all(".standing").map(row => row.textContent);
+    const fail = wanted => failures.push(`${query}\n  on ${text}\n  shows ${shown}\n  wants ${wanted}`);
+
+    // No verdict may contradict what the browser really does with the rule.
+    const verdicts = shown.map(words => words.replace(/^out at .*/, "rejected"));
+    const applies = element => !isRefused(query) && element.matches(first.text);
+    const real = elements.map(element => (applies(element) ? "matches" : "rejected"));
+    const agrees = (word, at) => word === real[at] || (first.parts && word === "undecided");
+    if (verdicts.length !== real.length || !verdicts.every(agrees)) fail(real);
+    for (const word of verdicts) seen[word] += 1;
+
+    // If its parts are known, so are the undecided elements and the steps to blame.
+    const exact = first.parts && standings(first, query, page);
+    if (exact && `${exact}` !== `${shown}`) fail(exact);
 
     // A view that panics is left blank, so this catches an explanation that can't be given.
     all(".element").at(-1).click();
@@ -51,9 +59,13 @@ async function compare(text, selectors) {
 
 async function run() {
   while (all(".element").length === 0) await pause();
-  for (const [text, selectors] of corners) await compare(text, selectors);
-  for (let round = 0; round < 40; round += 1) {
-    await compare(markup(), Array.from({ length: 15 }, (_, index) => selector(index % 3)));
+  for (const [text, selectors] of corners) {
+    await compare(text, selectors.map(query => ({ text: query })));
+  }
+  for (const make of [selector, doubtfulSelector]) {
+    for (let round = 0; round < 40; round += 1) {
+      await compare(markup(), Array.from({ length: 15 }, (_, index) => make(index % 3)));
+    }
   }
 }
 
