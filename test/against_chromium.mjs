@@ -42,8 +42,11 @@ const browser = spawn(chromium, [
   ...(process.getuid?.() === 0 ? ["--no-sandbox"] : []),
   `--user-data-dir=${profile}`,
   `http://127.0.0.1:${server.address().port}/harness.html`,
-], { stdio: "ignore" });
-const exited = once(browser, "exit");
+], { stdio: ["ignore", "ignore", "pipe"] });
+
+// Its helpers can go on writing to the profile after it exits. The pipe only closes when they've gone.
+browser.stderr.resume();
+const exited = once(browser, "close");
 exited.then(() => report.resolve({ failures: ["Chromium stopped early."] }));
 setTimeout(() => report.resolve({ failures: ["No report came in time."] }), 240_000);
 
