@@ -80,3 +80,30 @@ export const corners = [
     [".a > #b > *", "head > :last-child", ":empty", "p", "body:first-child", ":is()"],
   ],
 ];
+
+// Every undecided name that the page knows.
+const pseudoNames = `hover active focus focus-visible focus-within link visited target checked
+  indeterminate valid invalid user-valid user-invalid in-range out-of-range placeholder-shown autofill
+  open popover-open modal fullscreen picture-in-picture playing paused defined default host optional
+  read-only read-write required scope dir host-context lang state after before first-letter first-line
+  backdrop cue details-content file-selector-button marker placeholder selection highlight part
+  slotted`.split(/\s+/);
+const endings = ["", "()", "(a)", "(a b)", "(a, b)", "('a')", "(1)", ":hover", ":root", "::after"];
+export const spellings = [":", "::"].flatMap(colons =>
+  pseudoNames.flatMap(name => endings.map(ending => colons + name + ending)));
+
+const crumbs = [..." \t\\-+|*&.#:,>()[]='0nais", "/**/", "OF", "99999999999", "\\6e "];
+const fussy = [
+  ":nth-child(2n-1 of a)", ":nth-child(-n + 2)", ":nth-of-type(n-1)", "[*|a~='b' i]", "[a=b]", "*|a",
+  ":lang(en)", "a::part(b)", ":has(> a, :not(b))", "#a.-b", "& > a", ":is(a, b)",
+];
+
+// A selector with a typo or two, which may or may not leave it valid.
+export function mistyped() {
+  let text = oneOf(fussy);
+  several(1, 2, () => {
+    const at = below(text.length);
+    text = text.slice(0, at) + oneOf(crumbs) + text.slice(at + below(3));
+  });
+  return text;
+}

@@ -1,12 +1,12 @@
 // Types each case into the page, and compares what it shows with what the browser itself matches.
-import { corners, doubtfulSelector, markup, selector } from "./cases.js";
+import { corners, doubtfulSelector, markup, mistyped, selector, spellings } from "./cases.js";
 import { isRefused, standings } from "./oracle.js";
 
 const frame = document.querySelector("iframe");
 const all = query => [...frame.contentDocument.querySelectorAll(query)];
-const pause = () => new Promise(resolve => setTimeout(resolve));
+const pause = () => scheduler.postTask(() => {});
 const failures = [];
-const seen = { matches: 0, rejected: 0, undecided: 0 };
+const seen = { matches: 0, rejected: 0, undecided: 0, dropped: 0 };
 
 async function type(id, text) {
   const [field] = all(`#${id}`);
@@ -57,6 +57,14 @@ async function compare(text, selectors) {
   }
 }
 
+// `*` would match everything, but not in a list that the browser drops.
+async function checkDropped(text) {
+  if (!isRefused(`*, ${text}`)) return;
+  seen.dropped += 1;
+  await type("selector", `*, ${text}`);
+  if (all("[data-standing=match]").length > 0) failures.push(`*, ${text}\n  is dropped, but matches`);
+}
+
 async function run() {
   while (all(".element").length === 0) await pause();
   for (const [text, selectors] of corners) {
@@ -67,6 +75,9 @@ async function run() {
       await compare(markup(), Array.from({ length: 15 }, (_, index) => make(index % 3)));
     }
   }
+
+  await setMarkup("<a>");
+  for (const text of [...spellings, ...Array.from({ length: 600 }, mistyped)]) await checkDropped(text);
 }
 
 await run().catch(error => failures.push(error.stack));

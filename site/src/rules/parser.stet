@@ -110,7 +110,10 @@ fn after_pseudo_element(step: Step) -> Step {
 }
 
 fn misplacement(step: Step, before: [Step], context: Context) -> Text? {
-  if not before.is_empty() and step.test is :fact(:anything | :tag(_)) {
+  has_namespace = step.test is :undecided(Doubt { reason: :namespace, .. })
+  is_tag =
+    step.test is :fact(:anything | :tag(_)) or (has_namespace and not step.source.starts_with("["))
+  if is_tag and not before.is_empty() {
     return "A tag name or * has to come before an element’s other parts."
   }
 

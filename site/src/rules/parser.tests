@@ -40,6 +40,21 @@ test "a mistake is reported where it is" {
   }
 }
 
+test "what looks harmless, but makes Chromium drop the rule, is reported" {
+  for wanted in [
+    "#a▸|b",
+    "a▸*|b",
+    "&▸|a",
+    ":nth-child(1 ▸OF a)",
+    ":nth-child(2n-▸99999999999)",
+    "a\\▸\nb",
+  ] {
+    expect marked(wanted.replace("▸", "")) == wanted
+  }
+
+  expect marked("*|a[*|b]") == "accepted"
+}
+
 test "the steps inside :has() run from left to right" {
   inner = parse("a:has(> b.c d, e)")[0].steps[0].arguments
   expect inner[0].steps.map(step => "{step.link.name} {step.source}")

@@ -55,8 +55,10 @@ fn read_position(edit input: Scanner, name: Str, context: Context) -> (Test, Lis
   wanted = Position { formula, from_end: name.contains("last"), of_type: name.ends_with("type") }
   if skip_gap(edit input) and not wanted.of_type and starts_name(input.rest) {
     start = input.offset()
-    if read_name(edit input, "“of”").lower_ascii() != "of" {
-      fail input.error_at(start, "Expected “of” or ) here.")
+    word = read_name(edit input, "“of”")
+    if word.lower_ascii() != "of" { fail input.error_at(start, "Expected “of” or ) here.") }
+    if word != "of" {
+      fail input.error_at(start, "Chromium drops the rule unless “of” is in lower case.")
     }
 
     return (:position_among(wanted), read_list(edit input, context))

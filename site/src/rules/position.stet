@@ -33,7 +33,12 @@ pub fn read_formula(edit input: Scanner) -> Formula {
   _ = skip_gap(edit input)
   offset_sign = read_sign(edit input) else return Formula { stride, offset: 0 }
   _ = skip_gap(edit input)
+  start = input.offset()
   offset = read_number(edit input) else fail input.error("Expected a number here.")
+  if offset_sign < 0 and offset == i32.max_value() {
+    fail input.error_at(start, "A browser may drop a rule that subtracts this much.")
+  }
+
   Formula { stride, offset: offset_sign * offset }
 }
 

@@ -47,7 +47,10 @@ pub fn read_name(edit input: Scanner, wanted: Str) -> Text {
   loop {
     name.add(input.eat_chars_while(continues_name))
     if not input.eat("\\") { return name }
-    if input.is_at_end() { fail input.error("A backslash needs a character after it.") }
+    if input.peek() is none | some('\n' | '\r' | '\u{c}') {
+      fail input.error("A backslash needs a character after it.")
+    }
+
     name.push_char(read_escape(edit input))
   }
 }
