@@ -3,17 +3,15 @@
 import browser
 import html
 import ./rules/document { Document, Element }
+import ./rules/frame { Branch, Piece, pieces_of, start_tags }
 
 // Returns none if the scrap has no tags.
 pub fn read(scrap: Str) -> Document? {
-  tags = html.tokens(scrap).filter_map(token => if token is :start(tag) { tag } else { none })
-  source = surroundings((try tags.first()).name) + scrap
-  body = parse_html("<!doctype html>{source}")
-  page = frame("html", tags, [
-    :element(frame("head", tags, head_of(source, body))),
-    :element(frame("body", tags, body)),
-  ])
+  tags = start_tags(pieces_of(scrap))
 
+  // A real page loses its byte order mark before it's parsed.
+  page =
+    page_of(surroundings((try tags.first()).name) + (scrap.strip_prefix("\u{feff}") else scrap))
   var tree = Document()
   add(edit tree, page, none, Set.of(tags.map(tag => tag.name)))
   tree
@@ -25,34 +23,59 @@ table surroundings(first_tag: Str) -> Text {
   else => ""
 }
 
-// The parser only gives what's in the body, so the elements around that are rebuilt here.
-fn frame(name: Str, tags: [html.Tag], children: [ParsedNode]) -> ParsedElement {
-  attributes = tags.first_where(tag => tag.name == name)?.attributes else []
-  ParsedElement { tag: name, attributes: Map.of(attributes, pair => pair), children }
-}
-
-// If the body is opened first, what belongs in the head turns up at the start of it.
-fn head_of(source: Str, body: [ParsedNode]) -> List<ParsedNode> {
-  everything = parse_html("<!doctype html><body>{source}").filter(node => node is :element(_))
-  everything[..max(0, everything.size - body.count(node => node is :element(_)))]
-}
-
-fn add(edit tree: Document, parsed: ParsedElement, parent: Size?, written: Set<Text>) {
-  is_in_html = if parent is some(index) { holds_html(tree.element(index)) } else { true }
-  element = Element {
-    tag: parsed.tag,
-    attributes: parsed.attributes,
-    text: parsed.children
-      .filter_map(node => if node is :text(text) { text } else { none })
-      .join(""),
-    is_html: is_in_html and parsed.tag is not "svg" | "math",
-    is_implied: not written.has(parsed.tag.lower_ascii()),
+fn page_of(source: Str) -> Branch {
+  pieces = pieces_of(source)
+  frameset = frameset_of(source, pieces)
+  probe = parse_with_stand_ins(source[..(frameset?.end else source.size)])
+  body = if frameset is some(piece) {
+    Branch(start_tags([piece])[0]).element
+  } else {
+    frame.outer_element(:body, probe)
   }
 
-  at = tree.add(element, parent)
-  for child in parsed.children {
-    if child is :element(inner) { add(edit tree, inner, at, written) }
+  var root = Branch {
+    element: frame.outer_element(:html, probe),
+    children: [frame.head_of(pieces), filled(body, parse_html("<!doctype html>{source}"))],
   }
+
+  if frameset is some(piece) { frame.finish_frameset(edit root, source[piece.end..]) }
+  root
+}
+
+fn parse_with_stand_ins(source: Str) -> Branch {
+  filled(Element { tag: "body" }, parse_html("<!doctype html><body>{frame.with_stand_ins(source)}"))
+}
+
+// A <frameset> takes the body's place, unless too much has come before it. A <frame> is ignored
+// anywhere else, so adding one gets the browser to say which happened.
+fn frameset_of(source: Str, pieces: [Piece]) -> Piece? {
+  first = try pieces.first_where(
+    piece => piece.token is :start(html.Tag { name: "frameset", foreign: false, .. })
+  )
+  probe = parse_html("<!doctype html>{source[..first.end]}<frame>")
+  if probe is [:element(only)] and only.tag == "frame" { first } else { none }
+}
+
+fn filled(element: Element, contents: [ParsedNode]) -> Branch {
+  var branch = Branch { element }
+  for node in contents {
+    match node {
+      :text(text) => branch.element.text.add(text)
+      :element(parsed) => {
+        is_html = holds_html(element) and parsed.tag is not "svg" | "math"
+        child = Element { tag: parsed.tag, attributes: parsed.attributes, is_html }
+        branch.children.push(filled(child, parsed.children))
+      }
+    }
+  }
+
+  branch
+}
+
+fn add(edit tree: Document, branch: Branch, parent: Size?, written: Set<Text>) {
+  is_implied = not written.has(branch.element.tag.lower_ascii())
+  at = tree.add(Element { ..branch.element, is_implied }, parent)
+  for child in branch.children { add(edit tree, child, at, written) }
 }
 
 fn holds_html(element: Element) -> Bool {

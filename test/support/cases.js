@@ -61,6 +61,23 @@ export function markup(depth = 2) {
   }).join("");
 }
 
+const openings = [
+  "<html lang=a>", "<html lang=b id=c>", "<head>", "<head id=h>", "</head>", "<title>a<p></title>",
+  "<meta name=a>", "<link>", "<base>", "<basefont>", "<bgsound>", "<style></style>", "<style>a</style>",
+  "<script>'<body id=s>'</script>", "<noframes><p></noframes>", "<noscript>", "<noscript>",
+  "</noscript>", "<template>", "</template>", "<template><p></template>", " ", "<!-- -->", "</p>",
+];
+const contents = [
+  "<body class=a>", "<body class=b id=c>", "</body>", "</html>", "</br>", "<img>", "<p>", " text",
+  "<svg>", "</svg>", "<table>", "<select>", "<frameset rows=1>", "<frame>", "</frameset>",
+];
+
+// A jumble of the tags that decide what goes in <html>, <head> and <body>.
+export function wholePage() {
+  const pieces = several(1, 9, () => oneOf(below(4) > 0 ? openings : contents));
+  return `${pieces.join("")}<link id=last>`;
+}
+
 // Corners that random cases are unlikely to reach, as markup and the selectors to try on it.
 export const corners = [
   [
@@ -79,6 +96,15 @@ export const corners = [
     "<html class=a><meta charset=utf-8><title>T</title><body id=b><template><p></template><p>",
     [".a > #b > *", "head > :last-child", ":empty", "p", "body:first-child", ":is()"],
   ],
+  ...[
+    "<head><title>a</title><noscript><img src=x></noscript></head><body><p>",
+    "<body class=a><BODY/id=b><p title='<body lang=a>'>",
+    "<table><td><body id=a></td><body id=b>",
+    "<noscript><head><link>",
+    "<svg><html id=a><title><p></title><html lang=a><script>'<body id=b>'</script>",
+    "<template><svg></template><script>'<p>'</script><link>",
+    "<frameset><template></frameset><noframes>a</noframes><html lang=a>",
+  ].map(page => [page, [":empty"]]),
 ];
 
 // Every undecided name that the page knows.

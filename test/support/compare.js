@@ -1,5 +1,7 @@
 // Types each case into the page, and compares what it shows with what the browser itself matches.
-import { corners, doubtfulSelector, markup, mistyped, selector, spellings } from "./cases.js";
+import {
+  corners, doubtfulSelector, markup, mistyped, selector, spellings, wholePage,
+} from "./cases.js";
 import { isRefused, standings } from "./oracle.js";
 
 const frame = document.querySelector("iframe");
@@ -20,12 +22,22 @@ async function openTab(label) {
   await pause();
 }
 
-// Returns the page that the browser makes of the markup.
+// Returns the page that the browser makes of the markup, and checks that the tree shows the same.
 async function setMarkup(text) {
   await openTab("Edit markup");
   await type("markup", text);
   await openTab("Elements");
-  return new DOMParser().parseFromString(`<!doctype html>${text}`, "text/html");
+  const page = new DOMParser().parseFromString(`<!doctype html>${text}`, "text/html");
+  const shown = all(".element").map(row => row.ariaLevel + row.querySelector("code").textContent);
+  const wanted = outline(page.documentElement, 1);
+  if (`${shown}` !== `${wanted}`) failures.push(`${text}\n  shows ${shown}\n  wants ${wanted}`);
+  return page;
+}
+
+function outline(element, level) {
+  const attributes = [...element.attributes].map(it => ` ${it.name}${it.value && `="${it.value}"`}`);
+  const inside = [...element.children].flatMap(child => outline(child, level + 1));
+  return [`${level}<${element.localName}${attributes.join("")}>`, ...inside];
 }
 
 async function compare(text, selectors) {
@@ -75,6 +87,8 @@ async function run() {
       await compare(markup(), Array.from({ length: 15 }, (_, index) => make(index % 3)));
     }
   }
+
+  for (let round = 0; round < 200; round += 1) await compare(wholePage(), [{ text: ":empty" }]);
 
   await setMarkup("<a>");
   for (const text of [...spellings, ...Array.from({ length: 600 }, mistyped)]) await checkDropped(text);

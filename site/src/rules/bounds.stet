@@ -84,7 +84,9 @@ pub spec fn passes_the_decidable(
 
 pub proof fn fewer_steps_select_more(document: Document, steps: [Step], taken: Size, at: Size) {
   require taken <= steps.size
-  claim if selects(document, steps, false, :lenient, at) { selects(document, steps[..taken], false, :lenient, at) }
+  claim if selects(document, steps, false, :lenient, at) {
+    selects(document, steps[..taken], false, :lenient, at)
+  }
 
   if taken > 0 {
     prove every other in 0..document.nodes.size {

@@ -36,6 +36,19 @@ test "a whole page keeps its head and the attributes of its frame" {
   expect tab.texts(css("[data-standing=match] code")) == ["<p>"]
 }
 
+test "the head and the body are rebuilt as the browser has them" {
+  tab = open_with(
+    "title + noscript",
+    "<head><title>a</title><noscript><img src=x></noscript></head><body><p>",
+  )
+  expect tab.texts(css("[data-standing=match] code")) == ["<noscript>"]
+  tab.type("Selector", ".a#b > p")
+  set_markup(tab, "<body class=a><body id=b class=c><p>")
+  expect tab.texts(css("[data-standing=match] code")) == ["<p>"]
+  set_markup(tab, "\u{feff}<title></title><frameset><frame>")
+  expect tab.texts(css(".start-tag code")).join("") == "<html><head><title><frameset><frame>"
+}
+
 test "nothing in the sample is drawn or run" {
   tab = open_with(
     "img",
