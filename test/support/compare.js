@@ -62,10 +62,15 @@ async function compare(text, selectors) {
     const exact = first.parts && standings(first, query, page);
     if (exact && `${exact}` !== `${shown}`) fail(exact);
 
-    // A view that panics is left blank, so this catches an explanation that can't be given.
+    // A view that panics is left blank, so this also catches a step that can't be explained.
     all(".element").at(-1).click();
     await pause();
-    if (all("#inspector li").length === 0) failures.push(`${query}\n  isn't explained on ${text}`);
+    const legs = all("#inspector li").map(leg => leg.classList.contains("fatal"));
+    const blamed = Number(shown.at(-1).match(/\d+/) ?? 0);
+    const length = blamed || (first.parts ?? all(".part")).length;
+    if (legs.length !== length || legs.indexOf(true) !== blamed - 1) {
+      failures.push(`${query}\n  isn't explained on ${text}`);
+    }
   }
 }
 

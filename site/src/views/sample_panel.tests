@@ -49,6 +49,18 @@ test "the head and the body are rebuilt as the browser has them" {
   expect tab.texts(css(".start-tag code")).join("") == "<html><head><title><frameset><frame>"
 }
 
+test "names in SVG have to be in their exact case, unlike those of the HTML inside it" {
+  tab = open_with("*", `<svg viewBox="0"><foreignObject><p lang="en">`)
+  for (selector, count) in [
+    ("[viewBox] > foreignObject > P[LANG]", 1),
+    ("[viewbox]", 0),
+    ("foreignobject", 0),
+  ] {
+    tab.type("Selector", selector)
+    expect tab.count(css("[data-standing=match]")) == count
+  }
+}
+
 test "nothing in the sample is drawn or run" {
   tab = open_with(
     "img",
