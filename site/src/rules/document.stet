@@ -173,16 +173,12 @@ pub fn Document.follow_all(self, link: Link, origins: [Size]) -> List<Size> {
   }
 
   var seen = Set<Size>(), found = List<Size>()
-  for index, origin in origins {
+  for origin in origins {
     invariant every to: Size { seen.has(to) == found.has(to) }
-    invariant every to: Size {
-      found.has(to) == any from in origins[..index] { @leads(link, from, to) }
-    }
 
     spec before = found
     relatives = @follow(link, origin)
     for number, relative in relatives {
-      invariant every to: Size { seen.has(to) == found.has(to) }
       invariant every to: Size {
         found.has(to) == (before.has(to) or relatives[..number].has(to))
       }

@@ -174,6 +174,7 @@ pub fn take_steps(
       }
     }
 
+    // Whatever hasn't been rejected has a route through the decidable steps that remain.
     invariant every world: World {
       every at, verdict in onward {
         is_relative or verdict == :no or passes_the_decidable(document, steps[index..], world, at)

@@ -35,14 +35,11 @@ pub fn Walk.trail(self, start: Size, taken: Size) -> List<Leg> {
 
   var legs = List<Leg>(), origins: List<Size> = [start]
   for index in 0..taken {
+    // The stages were worked out backward and the trail runs forward, and this ties them together.
     invariant every end in index..=taken {
       bounds.selects(@document, @steps[..end], false, :lenient, start)
         == @goes_on(origins, index, end)
     }
-
-    invariant every number, leg in legs { leg.is_dead_end() == (@stages[number + 1][start] == :no) }
-    invariant every count in 1..index { @stages[count][start] != :no }
-    invariant origins.is_empty() == (@stages[index][start] == :no)
 
     if origins.is_empty() { break }
     leg = @leg(index, origins)
@@ -52,7 +49,6 @@ pub fn Walk.trail(self, start: Size, taken: Size) -> List<Leg> {
     }
 
     prove @goes_on(origins, index + 1, index + 1) == not origins.is_empty()
-    prove origins.is_empty() == (@stages[index + 1][start] == :no)
     legs.push(leg)
   }
 
