@@ -21,27 +21,41 @@ Your work outlasts a reload, and goes when the tab is closed. **Copy link** puts
 
 ## The rules that it keeps
 
-**Specificity is compared column by column.** It's proved that the first column to differ decides, that no number of classes or types outweighs an ID, and that points never carry into another column. Which points a selector earns is only tested, partly against the standard's own examples.
+**Specificity is compared column by column.** It's proved that the first column to differ decides and is the one that's named, that no number of classes or types outweighs an ID, and that points never carry into another column. "Yours wins" and "The rival wins" are said just when they're so, and the choice that's picked from a pair of brackets is outweighed by no other. Which points each part earns, and collecting them, are only tested, partly against the standard's own examples.
 
-**A descendant step tries every ancestor.** It's proved that the step reaches all of an element's ancestors and nothing else, and rejects the element only if every one of them fails. The same holds for `~` and earlier siblings.
+**A descendant step tries every ancestor.** It's proved that the step reaches all of an element's ancestors and nothing else, and rejects the element only if every one of them fails. The same holds for `~` and earlier siblings. The inspector's trail has each such relative once, with its verdict, and ends at the step that's blamed.
 
-**An undecided part is never treated as matching.** A verdict is yes, no or undecided. It's proved that:
+**The tree agrees with itself.** It's proved that an element's children and previous sibling are just those that the parents imply, in order. So `+`, `~` and the `nth` tests see the same siblings. It's also proved which siblings a place is counted past, and that a formula such as `3n-1` picks just its places. That there's only one root is checked at run time, as each element is added.
 
-- after any number of steps, each yes and each no is right however the undecided parts turn out, including those inside `:not()`, `:is()`, `:where()`, `:has()` and `:nth-child(… of …)`;
-- a selector with no undecided part leaves nothing undecided;
-- the step that's blamed is the first whose verdict is no, and an element that fails the steps so far can't match the whole selector.
+**An undecided part is never treated as matching.** A verdict is yes, no or undecided. An undecided part may turn out true or false of each element. Unless browsers are known to accept it, it may also be refused, which drops the whole rule, or just its own choice in `:is()` or `:where()`. It's proved that:
 
-"Right" is defined in [meaning.stet](site/src/rules/meaning.stet). These proofs start from a parsed selector and a built tree, and cover the calls that return.
+- after the last step, a yes means that the selector styles the element and a no that it doesn't, however the undecided parts turn out. That includes those in brackets, and in the list's other selectors. Before the last step, the same holds of the steps so far;
+- an element is rejected just when it fails with every doubt settled in its favor, and matches just when it passes with every doubt settled against it. So one that fails some other step is still rejected. Each doubt is settled by itself, so `:hover:not(:hover)` stays undecided;
+- a rule with no undecided part leaves nothing undecided;
+- the step that's blamed is the first whose verdict is no, and an element that's out never comes back;
+- the words beside an element are "matches" just for a yes after the last step, "undecided" just for an undecided, and "out at step N" for the step that's blamed. The final tally counts only the yeses as matches, and a repair's verdict is the matcher's own for the repaired text.
 
-**Only tested:** parsing, including which parts count as undecided; building the tree; the single tests, such as whether an element has a class or is a third child, which the proofs take on trust; the list of relatives that were tried; the English; the repairs, though each is run through the matcher before it's offered; and all that's drawn. [One script](test/against_chromium.mjs) types about 600 selectors into the built page, and compares its verdicts with Chromium's own.
+**Where the proofs stop.** [meaning.stet](site/src/rules/meaning.stet) and [bounds.stet](site/src/rules/bounds.stet) define what the matcher is proved against. The proofs start from a parsed selector and a tree, end at the values that the views draw, and cover the calls that return.
+
+**Only tested:**
+
+- parsing, including which parts count as undecided, and which of those browsers are known to accept;
+- turning markup into the tree;
+- the single tests, such as whether an element has a class or is disabled, which the proofs take on trust;
+- the rest of the English, including the advice on repairs, rivals and the list's other selectors;
+- finding the repairs, what the page remembers, and all that's drawn.
+
+[One script](test/against_chromium.mjs) checks the built page against Chromium. It compares the verdicts and blamed steps of about 1,200 selectors, and the trees of about 290 samples. It also types over 1,000 lists that Chromium drops, and checks that none shows a match.
 
 ## What it decides
 
 - **Decided:** tags, IDs, classes, attributes, the four combinators, the brackets above, the `nth`, `first`, `last` and `only` families, `:root`, `:empty`, `:any-link`, `:disabled` and `:enabled`.
-- **Undecided, and named as such:** states such as `:hover` and `:checked`, pseudo-elements, namespaces, `&`, the attribute flag `s`, and every other pseudo-class. An element that fails some other step is still rejected.
-- The sample is taken to be a whole page in standards mode, with scripting off. The browser's own parser reads it, so it gains `<html>`, `<body>` or `<tbody>` as a real page would. A scrap that starts with a row or a cell gets a table around it.
+- **Undecided, and named as such:** states such as `:hover` and `:checked`, pseudo-elements and whatever follows one, namespaces, `&`, the attribute flag `s`, and every other pseudo-class. An element that fails some other step is still rejected.
+- **May be refused:** unknown names, names that some browsers lack, such as `:playing`, the flag `s`, a namespace's prefix, whatever follows a pseudo-element, and any undecided part with brackets, except for one name in `:lang()`, `:dir()`, `:state()`, `::part()` or `::highlight()`. Outside `:is()` and `:where()`, such a part leaves its whole list undecided at best, and every tab warns of it.
+- The sample is taken to be a whole page in standards mode, with scripting off. The browser's own parser reads it, so it gains `<html>`, `<body>` or `<tbody>` as a real page would. A scrap that starts with a row or a cell gets a table around it. That parser only hands over the body's contents, so [frame.stet](site/src/rules/frame.stet) rebuilds the rest.
 - Names in SVG and MathML have to be in their exact case, as the standard says. Chromium is more lenient.
 - A malformed choice in `:is()` or `:where()` is reported as a mistake, where a browser would skip it.
+- So are a capital `OF` in `:nth-child()`, and a formula that subtracts 2,147,483,647 or more, since Chromium can drop the rule for those.
 - Of a pasted style sheet, only the first rule's selectors are read.
 
 ## The code
