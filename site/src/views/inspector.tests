@@ -86,3 +86,14 @@ test "nothing is said to match by a rule that a browser may drop" {
   tab.type("Rival", "nav a, b:bogus")
   expect tab.has_text(css("#inspector"), "The rival nav a is undecided here.")
 }
+
+test "a list competes with the heaviest of its selectors that match" {
+  tab = open_with("a, #top a", `<nav id="top"><a class="x">`)
+  pick(tab, `<a class="x">`)
+  tab.type("Rival", ".x")
+  expect tab.has_text(css(".advice"), "Yours wins on IDs, 1 to 0.")
+  tab.type("Selector", "a, #top, #top a::after")
+  expect tab.has_text(css(".advice"), "The rival wins on classes, 1 to 0.")
+  tab.type("Selector", "a, a:hover")
+  expect tab.has_text(css(".advice"), "The winner is undecided.")
+}

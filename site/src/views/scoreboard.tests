@@ -25,3 +25,13 @@ test "each selector in a rival list is compared, and the deciding column is mark
   tab.type("Rival", "#a >")
   expect tab.count(css(".outcome")) == 0 and tab.count(css(".rival .mistake")) == 1
 }
+
+test "no winner is named if an undecided part could change it" {
+  tab = open_tab("/")
+  tab.type("Rival", ".x")
+  for selector in ["& a", ":is(a, #b:hovr)"] {
+    tab.type("Selector", selector)
+    expect tab.has_text(css(".outcome"), "The winner is undecided.")
+    expect tab.count(css(".deciding")) == 0
+  }
+}
