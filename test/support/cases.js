@@ -52,6 +52,16 @@ export function doubtfulSelector(depth) {
   return { ...selector(depth, simple), others };
 }
 
+// Most of the selectors in a contest match the last element of this.
+export const arena = "<div id=x class=a title></div><div id=x class=a title>".repeat(2);
+
+// The selectors of a rule that competes for that element.
+export function contestant(hasDoubts) {
+  const doubts = hasDoubts ? ["&", ":hover", ":is(*, #x:bogus)", ":is(div, [title=x s])"] : [];
+  const simple = [".a", "#x", "[title]", ":last-child", ":nth-of-type(2)", ...doubts];
+  return several(1, 3, () => selector(below(2), simple).text);
+}
+
 export function markup(depth = 2) {
   return several(1, 2, () => {
     const tag = oneOf(tags);

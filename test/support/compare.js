@@ -1,6 +1,7 @@
 // Types each case into the page, and compares what it shows with what the browser itself matches.
+import { applies, outcome, worlds } from "./cascade.js";
 import {
-  corners, doubtfulSelector, markup, mistyped, selector, spellings, wholePage,
+  arena, contestant, corners, doubtfulSelector, markup, mistyped, selector, spellings, wholePage,
 } from "./cases.js";
 import { isRefused, standings } from "./oracle.js";
 
@@ -8,10 +9,10 @@ const frame = document.querySelector("iframe");
 const all = query => [...frame.contentDocument.querySelectorAll(query)];
 const pause = () => scheduler.postTask(() => {});
 const failures = [];
-const seen = { matches: 0, rejected: 0, undecided: 0, dropped: 0 };
+const seen = { matches: 0, rejected: 0, undecided: 0, dropped: 0, contests: 0 };
 
-async function type(id, text) {
-  const [field] = all(`#${id}`);
+async function type(query, text) {
+  const [field] = all(query);
   field.value = text;
   field.dispatchEvent(new InputEvent("input", { bubbles: true }));
   await pause();
@@ -25,7 +26,7 @@ async function openTab(label) {
 // Returns the page that the browser makes of the markup, and checks that the tree shows the same.
 async function setMarkup(text) {
   await openTab("Edit markup");
-  await type("markup", text);
+  await type("#markup", text);
   await openTab("Elements");
   const page = new DOMParser().parseFromString(`<!doctype html>${text}`, "text/html");
   const shown = all(".element").map(row => row.ariaLevel + row.querySelector("code").textContent);
@@ -46,7 +47,7 @@ async function compare(text, selectors) {
   const elements = [...page.querySelectorAll("*")];
   for (const first of selectors) {
     const query = first.text + (first.others ?? "");
-    await type("selector", query);
+    await type("#selector", query);
     const shown = all(".standing").map(row => row.textContent);
     const fail = wanted => failures.push(`${query}\n  on ${text}\n  shows ${shown}\n  wants ${wanted}`);
 
@@ -78,8 +79,28 @@ async function compare(text, selectors) {
 async function checkDropped(text) {
   if (!isRefused(`*, ${text}`)) return;
   seen.dropped += 1;
-  await type("selector", `*, ${text}`);
+  await type("#selector", `*, ${text}`);
   if (all("[data-standing=match]").length > 0) failures.push(`*, ${text}\n  is dropped, but matches`);
+}
+
+// A winner that's named has to win however the undecided parts turn out, and without such parts one
+// has to be named.
+async function checkContest(hasDoubts) {
+  const rivals = contestant(hasDoubts);
+  const [yours, rival] = [contestant(hasDoubts).join(", "), rivals.join(", ")];
+  await type("#selector", yours);
+  await type(".rival input", rival);
+  if (all("#inspector [data-standing=match]").length === 0) return;
+
+  const rows = all(".advice").map(row => row.textContent);
+  for (const settle of worlds) {
+    const wanted = outcome(settle(yours), settle(rival));
+    const isRight = row => row.includes(wanted) || (hasDoubts && row.includes("winner is undecided"));
+    if (rivals.some((choice, at) => applies(settle(choice)) && !isRight(rows[at]))) {
+      return failures.push(`${yours}\n  against ${rival}\n  shows ${rows}\n  wants ${wanted}`);
+    }
+  }
+  seen.contests += 1;
 }
 
 async function run() {
@@ -97,6 +118,10 @@ async function run() {
 
   await setMarkup("<a>");
   for (const text of [...spellings, ...Array.from({ length: 600 }, mistyped)]) await checkDropped(text);
+
+  await setMarkup(arena);
+  all(".element").at(-1).click();
+  for (let round = 0; round < 400; round += 1) await checkContest(round % 2 === 1);
 }
 
 await run().catch(error => failures.push(error.stack));
