@@ -1,5 +1,7 @@
 // What a reader should be told about a selector, beyond its reading and its score.
+import ./refusal { may_be_dropped }
 import ./selector { Column, Reason, Selector, Step }
+import ./spans { Span }
 import ./specificity { Specificity, compare, outweighs }
 
 pub data Remark { source: Text, words: Text }
@@ -36,6 +38,8 @@ fn scoring_rule(step: Step) -> Text? {
     :fact(:attribute(wanted)) if wanted.name == "id" =>
       "is an attribute test, so it isn’t worth an ID."
     :weightless => "counts for nothing, whatever is inside it."
+    :any_of if may_be_dropped(step.arguments) =>
+      "counts as the most specific selector inside it that the browser accepts."
     :any_of | :none_of | :has => "counts as the most specific selector inside it."
     :position_among(_) => "counts once, plus the most specific selector after “of”."
     :undecided(doubt) if doubt.reason == :nesting =>
@@ -67,10 +71,35 @@ pub table column_name(column: Column) -> Str {
 }
 
 // Says which of two rules prevails on an element that both match, and why.
-pub fn contest(yours: Specificity, rival: Specificity) -> Text {
-  claim result.starts_with("Yours wins") == outweighs(yours, rival)
-  claim result.starts_with("The rival wins") == outweighs(rival, yours)
+pub fn contest(yours: Span, rival: Span) -> Text {
+  // Whatever the two scores turn out to be, nobody is told the wrong outcome.
+  claim every mine: Specificity {
+    every theirs: Specificity {
+      if yours.allows(mine) and rival.allows(theirs) {
+        result.starts_with("The winner is undecided") or tells(result, mine, theirs)
+      }
+    }
+  }
 
+  claim result.starts_with("The winner is undecided")
+    == not ((yours.is_exact() and rival.is_exact())
+      or yours.always_beats(rival)
+      or rival.always_beats(yours))
+
+  if yours.is_exact() and rival.is_exact() { return exact_contest(yours.least, rival.least) }
+  scores = "Yours scores {yours.label()}, and the rival {rival.label()}."
+  if yours.always_beats(rival) { return "Yours wins in any case. {scores}" }
+  if rival.always_beats(yours) { return "The rival wins in any case. {scores}" }
+  "The winner is undecided. {scores}"
+}
+
+spec fn tells(words: Str, yours: Specificity, rival: Specificity) -> Bool {
+  words.starts_with("Yours wins") == outweighs(yours, rival)
+    and words.starts_with("The rival wins") == outweighs(rival, yours)
+    and words.starts_with("It’s a tie") == (yours == rival)
+}
+
+fn exact_contest(yours: Specificity, rival: Specificity) -> Text {
   match compare(yours, rival) {
     :wins(column) => "Yours wins {margin(column, yours, rival)}"
     :loses(column) => "The rival wins {margin(column, rival, yours)}"

@@ -16,7 +16,15 @@ test "a contest names the winner, the column and both counts" {
     ),
     (Specificity { ..low, types: 5 }, "on types, 5 to 3. The IDs and the classes are level."),
   ] {
-    expect contest(high, low) == "Yours wins {words}"
-    expect contest(low, high) == "The rival wins {words}"
+    expect contest(Span.exactly(high), Span.exactly(low)) == "Yours wins {words}"
+    expect contest(Span.exactly(low), Span.exactly(high)) == "The rival wins {words}"
   }
+}
+
+test "an open score still decides a contest if all of it is on one side" {
+  open = Span { least: Specificity { classes: 1 }, most: none }
+  expect contest(open, Span.exactly(Specificity { types: 2 }))
+    == "Yours wins in any case. Yours scores at least 0-1-0, and the rival 0-0-2."
+  expect contest(Span.exactly(open.least), open)
+    == "The winner is undecided. Yours scores 0-1-0, and the rival at least 0-1-0."
 }

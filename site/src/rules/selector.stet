@@ -22,6 +22,8 @@ pub fn Step.is_pseudo_element(self) -> Bool {
   @source.starts_with("::") or @test is :undecided(Doubt { reason: :pseudo_element, .. })
 }
 
+pub fn Selector.styles_a_part(self) -> Bool { @steps.any(step => step.is_pseudo_element()) }
+
 // A run of steps that all test the same element, by their indexes. `link` is what leads to it.
 pub data Compound { link: Link, indexes: List<Size> }
 

@@ -4,7 +4,7 @@ import ../rules/document { Document }
 import ../rules/matching { match_in_rule }
 import ../rules/remarks
 import ../rules/repairs
-import ../rules/specificity { score }
+import ../rules/spans { span_of, span_of_rule }
 import ../rules/walk { Walk }
 import ../state/bench
 
@@ -54,10 +54,15 @@ pub view OtherSelectors(tree: Document, at: Size) {
 pub view Rivals(tree: Document, at: Size) {
   yours = bench.selector else return
   :list(rivals) = bench.rivals else return
+  mine = span_of_rule(tree, bench.selectors, at)
+  rival_rule = span_of_rule(tree, rivals, at)
 
   for index, rival in rivals key index {
     verdict = match_in_rule(tree, rivals, index)[at]
-    styles_a_part = rival.steps.any(step => step.is_pseudo_element())
+    styles_a_part = rival.styles_a_part()
+
+    // The contest takes this selector to match, even if it's undecided.
+    theirs = rival_rule.joined_by(span_of(rival))
 
     <div class="advice">
       <Icon name={icons.scale}/>
@@ -70,7 +75,10 @@ pub view Rivals(tree: Document, at: Size) {
           :undecided => " is undecided here. If it does match:"
         }
         if verdict != :no and not styles_a_part {
-          <small>{remarks.contest(score(yours), score(rival))}</small>
+          <small>{remarks.contest(mine, theirs)}</small>
+          if mine != span_of(yours) or theirs != span_of(rival) {
+            <small>"A list counts as the heaviest of its selectors that match."</small>
+          }
         }
       </p>
     </div>

@@ -1,6 +1,7 @@
 // Shows where a selector's specificity comes from, and how it fares against a rival's.
 import ../rules/remarks
 import ../rules/selector { Column, Selector }
+import ../rules/spans { span_of }
 import ../rules/specificity { compare, points_of, score, total }
 import ../state/bench
 import ./mistake { Mistake }
@@ -47,14 +48,16 @@ pub view Scoreboard(selector: Selector) {
 }
 
 view Contest(yours: Selector, rival: Selector, is_named: Bool) {
-  deciding: Column? = match compare(score(yours), score(rival)) {
+  (mine, theirs) = (span_of(yours), span_of(rival))
+  deciding: Column? = match compare(mine.least, theirs.least) {
+    _ if not (mine.is_exact() and theirs.is_exact()) => none
     :wins(column) | :loses(column) => column
     :ties => none
   }
 
   if is_named { <code>{rival.source}</code> }
   <Score selector={rival} deciding={deciding}/>
-  <p class="outcome">{remarks.contest(score(yours), score(rival))}</p>
+  <p class="outcome">{remarks.contest(mine, theirs)}</p>
 }
 
 view Score(selector: Selector, deciding: Column? = none) {
