@@ -61,6 +61,16 @@ test "names in SVG have to be in their exact case, unlike those of the HTML insi
   }
 }
 
+test "an attribute in a namespace isn't matched by its plain name" {
+  tab = open_with(`[xlink\:href]`, `<svg><use xlink:href="#icon"/></svg><p xlink:href>`)
+  expect tab.texts(css("[data-standing=match] code")) == ["<p xlink:href>"]
+}
+
+test "a MathML element isn't taken for the link or control of the same name" {
+  tab = open_with(":is(:any-link, :enabled)", "<math><a href=x></a><annotation-xml><button>")
+  expect tab.texts(css(".tally")) == ["0 of 7 match"]
+}
+
 test "nothing in the sample is drawn or run" {
   tab = open_with(
     "img",
