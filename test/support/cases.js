@@ -88,6 +88,24 @@ export function wholePage() {
   return `${pieces.join("")}<link id=last>`;
 }
 
+const foreignTags = [
+  "svg", "math", "g", "desc", "foreignObject", "mi", "mtext", "mglyph", "malignmark",
+  "annotation-xml", "annotation-xml encoding=TEXT/html", "annotation-xml encoding=application/xhtml+xml",
+];
+const prefixed = `xlink:actuate xlink:arcrole xlink:href xlink:role xlink:show xlink:title xlink:type
+  xlink:other xml:base xml:lang xml:space xmlns xmlns:xlink xmlns:other`.split(/\s+/);
+const telltales = "<a href></a><a xlink:href></a><button></button>";
+
+// Elements whose namespace changes what they match, inside every pair of tags that could set it.
+export const namespaceCases = ["svg", "math"].flatMap(root => [
+  [
+    `<p ${prefixed.join(" ")}><${root} ${prefixed.join(" ")}>`,
+    prefixed.map(name => `[${CSS.escape(name)}]`),
+  ],
+  ...foreignTags.flatMap(outer => foreignTags.map(inner =>
+    [`<${root}><${outer}><${inner}>${telltales}`, [":is(:any-link, :enabled)"]])),
+]);
+
 // Corners that random cases are unlikely to reach, as markup and the selectors to try on it.
 export const corners = [
   [

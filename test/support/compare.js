@@ -1,7 +1,8 @@
 // Types each case into the page, and compares what it shows with what the browser itself matches.
 import { applies, outcome, worlds } from "./cascade.js";
 import {
-  arena, contestant, corners, doubtfulSelector, markup, mistyped, selector, spellings, wholePage,
+  arena, contestant, corners, doubtfulSelector, markup, mistyped, namespaceCases, selector,
+  spellings, wholePage,
 } from "./cases.js";
 import { isRefused, standings } from "./oracle.js";
 
@@ -105,7 +106,7 @@ async function checkContest(hasDoubts) {
 
 async function run() {
   while (all(".element").length === 0) await pause();
-  for (const [text, selectors] of corners) {
+  for (const [text, selectors] of [...corners, ...namespaceCases]) {
     await compare(text, selectors.map(query => ({ text: query })));
   }
   for (const make of [selector, doubtfulSelector]) {
