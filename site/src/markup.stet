@@ -2,7 +2,7 @@
 // a real page. The result is plain data: nothing in it is drawn, loaded or run.
 import browser
 import html
-import ./rules/document { Document, Element }
+import ./rules/document { Document, Element, Namespace }
 import ./rules/frame { Branch, Piece, pieces_of, start_tags }
 
 // Returns none if the scrap has no tags.
@@ -62,8 +62,8 @@ fn filled(element: Element, contents: [ParsedNode]) -> Branch {
     match node {
       :text(text) => branch.element.text.add(text)
       :element(parsed) => {
-        is_html = holds_html(element) and parsed.tag is not "svg" | "math"
-        child = Element { tag: parsed.tag, attributes: parsed.attributes, is_html }
+        namespace = namespace_in(element, parsed.tag)
+        child = Element { tag: parsed.tag, attributes: parsed.attributes, namespace }
         branch.children.push(filled(child, parsed.children))
       }
     }
@@ -78,6 +78,20 @@ fn add(edit tree: Document, branch: Branch, parent: Size?, written: Set<Text>) {
   for child in branch.children { add(edit tree, child, at, written) }
 }
 
-fn holds_html(element: Element) -> Bool {
-  element.is_html or html.is_integration_tag(element.tag.lower_ascii())
+// The browser doesn't say which namespace it gave an element, so this follows its rules.
+fn namespace_in(parent: Element, tag: Str) -> Namespace {
+  if is_read_as_html(parent, tag) { Namespace.from_name(tag) else :html } else { parent.namespace }
+}
+
+fn is_read_as_html(parent: Element, tag: Str) -> Bool {
+  match parent.namespace {
+    :html => true
+    :svg => parent.tag is "desc" | "foreignObject" | "title"
+    :math if parent.tag == "annotation-xml" => {
+      encoding = (parent.attribute("encoding") else "").lower_ascii()
+      tag == "svg" or encoding is "text/html" | "application/xhtml+xml"
+    }
+    :math =>
+      parent.tag is "mi" | "mn" | "mo" | "ms" | "mtext" and tag is not "malignmark" | "mglyph"
+  }
 }

@@ -2,18 +2,35 @@
 import ./selector { Link }
 import ./tokens { spaces }
 
+// In SVG and MathML, HTML's parser puts these attributes in a namespace.
+const namespaced_attributes = words_of("""
+  xlink:actuate xlink:arcrole xlink:href xlink:role xlink:show xlink:title xlink:type xml:lang
+  xml:space xmlns xmlns:xlink
+  """)
+
+pub type Namespace = html | svg | math
+
 pub data Element {
   tag: Text,
+  namespace: Namespace = :html,
   attributes: Map<Text, Text> = Map(),
   text: Text = "",           // the text that's directly inside it
-  is_html: Bool = true,      // false in SVG and MathML, where the case of a name matters
   is_implied: Bool = false,  // true if the browser added it to what was written
 }
 
-pub fn Element.is_named(self, name: Str) -> Bool { @is_html and @tag == name }
+// Elsewhere, the case of a name matters.
+pub fn Element.is_html(self) -> Bool { @namespace == :html }
 
+pub fn Element.is_named(self, name: Str) -> Bool { @is_html() and @tag == name }
+
+// The attribute that a selector with no namespace finds by this name.
 pub fn Element.attribute(self, name: Str) -> Text? {
-  if @is_html { @attributes.get(name.lower_ascii()) } else { @attributes.get(name) }
+  if @has_in_namespace(name) { return none }
+  if @is_html() { @attributes.get(name.lower_ascii()) } else { @attributes.get(name) }
+}
+
+pub fn Element.has_in_namespace(self, name: Str) -> Bool {
+  not @is_html() and namespaced_attributes.has(name) and @attributes.has(name)
 }
 
 pub fn Element.classes(self) -> List<Text> { words_of(@attribute("class") else "") }

@@ -84,6 +84,7 @@ fn about_fact(document: Document, fact: Fact, at: Size, has_passed: Bool) -> Tex
       "is one of {siblings(document, at, of_type: fact == :only_of_type)}"
     :root => if has_passed { "is the root" } else { "isn’t the root, which is <html>" }
     :empty => about_contents(document, at)
+    :any_link if element.namespace == :math => "is MathML, and so isn’t a link"
     :any_link => if has_passed { "is a link" } else { "isn’t an <a> or an <area> with an href" }
     :disabled | :enabled if not facts.is_control(element) => "isn’t a form control"
     :disabled | :enabled => if has_passed == (fact == :disabled) {
@@ -104,6 +105,10 @@ fn about_classes(element: Element) -> Text {
 }
 
 fn about_attribute(element: Element, name: Str) -> Text {
+  if element.has_in_namespace(name) {
+    return "has {name} in a namespace, where a plain name doesn’t find it"
+  }
+
   value = element.attribute(name) else return "has no {name} attribute"
   "has {name} set to {quoted(shortened(value))}"
 }

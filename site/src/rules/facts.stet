@@ -18,7 +18,7 @@ pub fn holds(document: Document, fact: Fact, at: Size) -> Bool {
   element = node.element
   match fact {
     :anything => true
-    :tag(name) => if element.is_html {
+    :tag(name) => if element.is_html() {
       element.tag == name.lower_ascii()
     } else {
       element.tag == name
@@ -39,8 +39,8 @@ pub fn holds(document: Document, fact: Fact, at: Size) -> Bool {
 
 pub fn has_attribute(element: Element, wanted: Attribute) -> Bool {
   found = element.attribute(wanted.name) else return false
-  ignores_case =
-    wanted.ignores_case or (element.is_html and caseless_attributes.has(wanted.name.lower_ascii()))
+  ignores_case = wanted.ignores_case
+    or (element.is_html() and caseless_attributes.has(wanted.name.lower_ascii()))
   value = if ignores_case { found.lower_ascii() } else { found }
   part = if ignores_case { wanted.value.lower_ascii() } else { wanted.value }
   match wanted.operator {
@@ -84,12 +84,15 @@ pub fn passed_over(document: Document, at: Size, position: Position) -> List<Siz
 }
 
 fn is_link(element: Element) -> Bool {
-  has_address =
-    element.attributes.has("href") or (not element.is_html and element.attributes.has("xlink:href"))
-  has_address and (element.tag == "a" or element.is_named("area"))
+  match element.namespace {
+    :html => element.tag is "a" | "area" and element.attributes.has("href")
+    :svg => element.tag == "a"
+      and (element.attributes.has("href") or element.has_in_namespace("xlink:href"))
+    :math => false
+  }
 }
 
-pub fn is_control(element: Element) -> Bool { element.is_html and controls.has(element.tag) }
+pub fn is_control(element: Element) -> Bool { element.is_html() and controls.has(element.tag) }
 
 // A control is disabled by its own attribute, or by a group that it's in.
 fn is_disabled(document: Document, at: Size) -> Bool {

@@ -64,6 +64,9 @@ test "names in SVG have to be in their exact case, unlike those of the HTML insi
 test "an attribute in a namespace isn't matched by its plain name" {
   tab = open_with(`[xlink\:href]`, `<svg><use xlink:href="#icon"/></svg><p xlink:href>`)
   expect tab.texts(css("[data-standing=match] code")) == ["<p xlink:href>"]
+  visits.pick(tab, `<use xlink:href="#icon">`)
+  expect tab.texts(css(".instead"))
+    == ["But <use> has xlink:href in a namespace, where a plain name doesn’t find it."]
 }
 
 test "a MathML element isn't taken for the link or control of the same name" {
