@@ -60,3 +60,13 @@ test "a disabled fieldset disables its controls, except in its legend" {
   expect passing(":disabled", markup) == [0, 4]
   expect passing(":enabled", markup) == [2]
 }
+
+test "an option is only disabled by its own group and its own select" {
+  expect passing(":disabled", "<select disabled><datalist><option>") == [0]
+  expect passing(":disabled", "<optgroup disabled><optgroup><option>") == [0]
+}
+
+// Outside a <select>, groups nest if their optional end tags are left out.
+test "nested groups are answered promptly" {
+  expect passing(":disabled", "<optgroup>".repeat(60)).is_empty()
+}
