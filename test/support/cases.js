@@ -88,6 +88,14 @@ export function wholePage() {
   return `${pieces.join("")}<link id=last>`;
 }
 
+const controlTags = "select select optgroup optgroup option option datalist fieldset legend button";
+
+// Controls inside each other. A <div> stops one from closing the one before it.
+export function nestedControls() {
+  const tag = () => `<${oneOf(controlTags.split(" "))}${oneOf(["", "", " disabled"])}>`;
+  return several(3, 6, () => tag() + oneOf(["", "<div>"])).join("");
+}
+
 const foreignTags = [
   "svg", "math", "g", "desc", "foreignObject", "mi", "mtext", "mglyph", "malignmark",
   "annotation-xml", "annotation-xml encoding=TEXT/html", "annotation-xml encoding=application/xhtml+xml",

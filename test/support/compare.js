@@ -1,8 +1,8 @@
 // Types each case into the page, and compares what it shows with what the browser itself matches.
 import { applies, outcome, worlds } from "./cascade.js";
 import {
-  arena, contestant, corners, doubtfulSelector, markup, mistyped, namespaceCases, selector,
-  spellings, wholePage,
+  arena, contestant, corners, doubtfulSelector, markup, mistyped, namespaceCases, nestedControls,
+  selector, spellings, wholePage,
 } from "./cases.js";
 import { isRefused, standings } from "./oracle.js";
 
@@ -123,6 +123,8 @@ async function run() {
   await setMarkup(arena);
   all(".element").at(-1).click();
   for (let round = 0; round < 400; round += 1) await checkContest(round % 2 === 1);
+
+  for (let round = 0; round < 300; round += 1) await compare(nestedControls(), [{ text: ":disabled" }]);
 }
 
 await run().catch(error => failures.push(error.stack));
