@@ -100,16 +100,24 @@ fn is_disabled(document: Document, at: Size) -> Bool {
   if element.attributes.has("disabled") { return true }
 
   ancestors = document.follow(:ancestor, at)
+  if element.tag is "option" | "optgroup" {
+    nearest =
+      ancestors.first_where(other => holds_options(document.element(other))) else return false
+    return (element.tag, document.element(nearest).tag) is ("option", "optgroup") | (_, "select")
+      and is_disabled(document, nearest)
+  }
+
   ancestors.any(ancestor => {
     group = document.element(ancestor)
-    if element.tag is "option" | "optgroup" {
-      return group.tag is "optgroup" | "select" and is_disabled(document, ancestor)
-    }
-
     group.is_named("fieldset")
       and group.attributes.has("disabled")
       and not is_in_legend(document, ancestor, ancestors)
   })
+}
+
+// An option or a group belongs only to the nearest of these around it.
+fn holds_options(element: Element) -> Bool {
+  element.is_html() and element.tag is "datalist" | "optgroup" | "option" | "select"
 }
 
 // What's in a fieldset's first legend stays enabled.
