@@ -48,6 +48,8 @@ test "what looks harmless, but makes Chromium drop the rule, is reported" {
     ":nth-child(1 ▸OF a)",
     ":nth-child(2n-▸99999999999)",
     "a\\▸\nb",
+    "a, ▸--> b",
+    "a, [b=▸'\u{c}']",
   ] {
     expect marked(wanted.replace("▸", "")) == wanted
   }
@@ -77,6 +79,12 @@ test "whatever markup can't decide is kept, with the reason" {
   expect doubt_about("[type=text s]") == "exact_case"
   expect doubt_about("&") == "nesting"
   expect doubt_about(each("[lang|=en]", ":First-Child", ":is()")) == "none"
+}
+
+test "a formula that's too large for Chromium is left undecided" {
+  expect doubt_about(each(":nth-child(-n+9999999999)", ":nth-child(1073741824n+1 of a)"))
+    == "huge_number"
+  expect doubt_about(":nth-child(-n+1073741823)") == "none"
 }
 
 fn is_known_valid(text: Str) -> Bool {
