@@ -169,3 +169,21 @@ export function mistyped() {
   });
   return text;
 }
+
+// A field can't hold a line break, so those two characters are left out.
+const characters = Array.from({ length: 128 }, (_, code) => String.fromCharCode(code));
+const tokens = [
+  ...characters.filter(character => !/[\n\rb-zB-Z1-9]/.test(character)),
+  ..."<!-- --> -- || ~= |= ^= $= *= @a #a #1 1a 1% 1.5 1e1 u+1 url(a) a()".split(" "),
+];
+const slots = ["_ a", "a _", "a_b", "._a", "#_a", "[_a]", "[a_b]", "[a=_]", "[a='_']", "[a=b _]"];
+
+// Every kind of CSS token in every kind of place. :not() makes most of the valid ones match.
+export const strayTokens = slots.flatMap(slot =>
+  tokens.map(token => `:not(${slot.replace("_", () => token)})`));
+
+// Formulas with numbers on both sides of each limit that a browser might have.
+export const largeFormulas = [15, 16, 24, 30, 31, 32, 53]
+  .flatMap(bits => [-1n, 0n, 1n].map(near => 2n ** BigInt(bits) + near))
+  .flatMap(size => [`-n+${size}`, `n-${size}`, `${size}n+1`, `-${size}n+1`])
+  .flatMap(formula => [`:nth-last-of-type(${formula})`, `:not(:nth-child(${formula} of a))`]);

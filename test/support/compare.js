@@ -1,8 +1,8 @@
 // Types each case into the page, and compares what it shows with what the browser itself matches.
 import { applies, outcome, worlds } from "./cascade.js";
 import {
-  arena, contestant, corners, doubtfulSelector, markup, mistyped, namespaceCases, nestedControls,
-  selector, spellings, wholePage,
+  arena, contestant, corners, doubtfulSelector, largeFormulas, markup, mistyped, namespaceCases,
+  nestedControls, selector, spellings, strayTokens, wholePage,
 } from "./cases.js";
 import { isRefused, standings } from "./oracle.js";
 
@@ -84,6 +84,15 @@ async function checkDropped(text) {
   if (all("[data-standing=match]").length > 0) failures.push(`*, ${text}\n  is dropped, but matches`);
 }
 
+// The page may call such a selector a mistake or leave it undecided, but mustn't get it wrong.
+async function checkUnusual(text, page) {
+  await type("#selector", text);
+  const styled = isRefused(text) ? [] : [...page.querySelectorAll(text)];
+  const elements = page.querySelectorAll("*");
+  const isWrong = (row, at) => row.textContent.startsWith(styled.includes(elements[at]) ? "out" : "matches");
+  if (all(".standing").some(isWrong)) failures.push(`${JSON.stringify(text)} gets a wrong verdict`);
+}
+
 // A winner that's named has to win however the undecided parts turn out, and without such parts one
 // has to be named.
 async function checkContest(hasDoubts) {
@@ -117,8 +126,9 @@ async function run() {
 
   for (let round = 0; round < 200; round += 1) await compare(wholePage(), [{ text: ":empty" }]);
 
-  await setMarkup("<a>");
+  const page = await setMarkup("<a>");
   for (const text of [...spellings, ...Array.from({ length: 600 }, mistyped)]) await checkDropped(text);
+  for (const text of [...strayTokens, ...largeFormulas]) await checkUnusual(text, page);
 
   await setMarkup(arena);
   all(".element").at(-1).click();
