@@ -1,7 +1,7 @@
 // Reads what follows a colon.
 part of parser
 
-import ./position { Position, read_formula }
+import ./position { Formula, Position, read_formula }
 import ./pseudo
 
 // Returns the test, and the selectors in its brackets.
@@ -61,10 +61,15 @@ fn read_position(edit input: Scanner, name: Str, context: Context) -> (Test, Lis
       fail input.error_at(start, "Chromium drops the rule unless “of” is in lower case.")
     }
 
-    return (:position_among(wanted), read_list(edit input, context))
+    return (unless_huge(formula, :position_among(wanted)), read_list(edit input, context))
   }
 
-  (:fact(:position(wanted)), [])
+  (unless_huge(formula, :fact(:position(wanted))), [])
+}
+
+fn unless_huge(formula: Formula, test: Test) -> Test {
+  if not formula.is_huge() { return test }
+  :undecided(Doubt { reason: :huge_number, column: :classes, is_valid: true })
 }
 
 // `rest` is the text after the opening bracket.

@@ -17,6 +17,11 @@ pub fn Formula.picks(self, place: Size) -> Bool {
   distance % @stride == 0 and distance / @stride >= 0
 }
 
+// Chromium picks no place at all for a formula with a number outside this range.
+pub fn Formula.is_huge(self) -> Bool {
+  [@stride, @offset].any(number => number is not -1_073_741_824..=1_073_741_823)
+}
+
 pub fn read_formula(edit input: Scanner) -> Formula {
   _ = skip_gap(edit input)
   if eat_any_case(edit input, "odd") { return Formula { stride: 2, offset: 1 } }

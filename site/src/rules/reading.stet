@@ -188,6 +188,6 @@ fn doubt_words(doubt: Doubt, source: Str) -> Text {
     :pseudo_element => "has a {source} part to style"
     :after_pseudo_element => "passes {source} on that part"
     :nesting => "matches the enclosing rule"
-    :unsupported | :unknown | :namespace | :exact_case => "passes {source}"
+    :unsupported | :unknown | :namespace | :exact_case | :huge_number => "passes {source}"
   }
 }

@@ -87,6 +87,7 @@ pub type Reason =
   | namespace
   | nesting
   | exact_case
+  | huge_number
 
 // The three parts of a specificity, from the heaviest to the lightest.
 pub type Column = ids | classes | types

@@ -24,7 +24,8 @@ pub fn skip_gap(edit input: Scanner) -> Bool {
 }
 
 pub fn starts_name(text: Str) -> Bool {
-  if text.starts_with("--") { return true }
+  // CSS reads the end of an HTML comment as a token of its own.
+  if text.starts_with("--") { return not text.starts_with("-->") }
   first = (text.strip_prefix("-") else text).bytes.first() else return false
   first is 'a'..='z' | 'A'..='Z' | '_' | '\\' or first >= 128
 }
@@ -72,7 +73,7 @@ pub fn read_string(edit input: Scanner) -> Text? {
   _ = input.next()
 
   var text = ""
-  while input.next() is some(char) and char != '\n' {
+  while input.next() is some(char) and char is not '\n' | '\r' | '\u{c}' {
     if char == quote { return text }
     if char != '\\' {
       text.push_char(char)
