@@ -49,6 +49,16 @@ test "the head and the body are rebuilt as the browser has them" {
   expect tab.texts(css(".start-tag code")).join("") == "<html><head><title><frameset><frame>"
 }
 
+test "a tag that's quoted in an attribute of <body> is left as it's written" {
+  tab = open_with(`[title="the <html lang> tag"]`, `<body title="the <html lang> tag">`)
+  expect tab.texts(css("[data-standing=match] code")) == [`<body title="the <html lang> tag">`]
+}
+
+test "a scrap of columns gets a table around it" {
+  tab = open_with("col", "<col><col>")
+  expect tab.texts(css(".tally")) == ["2 of 7 match"]
+}
+
 test "names in SVG have to be in their exact case, unlike those of the HTML inside it" {
   tab = open_with("*", `<svg viewBox="0"><foreignObject><p lang="en">`)
   for (selector, count) in [
