@@ -88,6 +88,20 @@ export function wholePage() {
   return `${pieces.join("")}<link id=last>`;
 }
 
+// The tags of the page's frame, in each place inside another tag where they're only text.
+export const quotedTags = ["html", "head", "body", "meta", "link", "p"].flatMap(host =>
+  ["<html lang=a", "<BODY/id=b"].flatMap(tag =>
+    [`title="${tag}>"`, `title=${tag}`, tag].map(inside => `<${host} ${inside}><i>`)));
+
+// All of today's HTML elements.
+export const elementNames = `a abbr address area article aside audio b base bdi bdo blockquote body br
+  button canvas caption cite code col colgroup data datalist dd del details dfn dialog div dl dt em
+  embed fieldset figcaption figure footer form h1 h2 h3 h4 h5 h6 head header hgroup hr html i iframe
+  img input ins kbd label legend li link main map mark math menu meta meter nav noscript object ol
+  optgroup option output p picture pre progress q rp rt ruby s samp script search section select
+  selectedcontent slot small source span strong style sub summary sup svg table tbody td template
+  textarea tfoot th thead time title tr track u ul var video wbr`.split(/\s+/);
+
 const controlTags = "select select optgroup optgroup option option datalist fieldset legend button";
 
 // Controls inside each other. A <div> stops one from closing the one before it.

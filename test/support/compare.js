@@ -1,8 +1,8 @@
 // Types each case into the page, and compares what it shows with what the browser itself matches.
 import { applies, outcome, worlds } from "./cascade.js";
 import {
-  arena, contestant, corners, doubtfulSelector, largeFormulas, markup, mistyped, namespaceCases,
-  nestedControls, selector, spellings, strayTokens, wholePage,
+  arena, contestant, corners, doubtfulSelector, elementNames, largeFormulas, markup, mistyped,
+  namespaceCases, nestedControls, quotedTags, selector, spellings, strayTokens, wholePage,
 } from "./cases.js";
 import { isRefused, standings } from "./oracle.js";
 
@@ -24,11 +24,15 @@ async function openTab(label) {
   await pause();
 }
 
-// Returns the page that the browser makes of the markup, and checks that the tree shows the same.
-async function setMarkup(text) {
+async function paste(text) {
   await openTab("Edit markup");
   await type("#markup", text);
   await openTab("Elements");
+}
+
+// Returns the page that the browser makes of the markup, and checks that the tree shows the same.
+async function setMarkup(text) {
+  await paste(text);
   const page = new DOMParser().parseFromString(`<!doctype html>${text}`, "text/html");
   const shown = all(".element").map(row => row.ariaLevel + row.querySelector("code").textContent);
   const wanted = outline(page.documentElement, 1);
@@ -74,6 +78,13 @@ async function compare(text, selectors) {
       failures.push(`${query}\n  isn't explained on ${text}`);
     }
   }
+}
+
+// A scrap can be cut from anywhere in a page, so any element may start it.
+async function checkKept(name) {
+  await paste(`<${name} id=first>`);
+  await type("#selector", `${name}#first`);
+  if (all(".element[data-standing=match]").length !== 1) failures.push(`a leading <${name}> is lost`);
 }
 
 // `*` would match everything, but not in a list that the browser drops.
@@ -125,6 +136,8 @@ async function run() {
   }
 
   for (let round = 0; round < 200; round += 1) await compare(wholePage(), [{ text: ":empty" }]);
+  for (const name of elementNames) await checkKept(name);
+  for (const text of quotedTags) await setMarkup(text);
 
   const page = await setMarkup("<a>");
   for (const text of [...spellings, ...Array.from({ length: 600 }, mistyped)]) await checkDropped(text);
