@@ -19,7 +19,8 @@ pub fn read(scrap: Str) -> Document? {
 
 // Outside a table, the parser would throw these tags away.
 table surroundings(first_tag: Str) -> Text {
-  "tr" or "td" or "th" or "thead" or "tbody" or "tfoot" or "caption" or "colgroup" => "<table>"
+  "tr" or "td" or "th" or "thead" or "tbody" or "tfoot" => "<table>"
+  "caption" or "colgroup" or "col" => "<table>"
   else => ""
 }
 
@@ -30,11 +31,11 @@ fn page_of(source: Str) -> Branch {
   body = if frameset is some(piece) {
     Branch(start_tags([piece])[0]).element
   } else {
-    frame.outer_element(:body, probe)
+    frame.outer_element(:body, source, probe)
   }
 
   var root = Branch {
-    element: frame.outer_element(:html, probe),
+    element: frame.outer_element(:html, source, probe),
     children: [frame.head_of(pieces), filled(body, parse_html("<!doctype html>{source}"))],
   }
 

@@ -63,21 +63,29 @@ fn has_name(tag: [u8], name: Str) -> Bool {
 }
 
 // A repeated <html> or <body> adds the attributes that the element doesn't have yet. `probe` is
-// what the browser made of `with_stand_ins`.
-pub fn outer_element(outer: Outer, probe: Branch) -> Element {
-  var attributes = Map<Text, Text>()
-  for found in stand_ins(outer, probe).sorted_by(found => found.attribute(mark)?.to_int() else 0) {
-    for name, value in found.attributes {
-      if name != mark and not attributes.has(name) { attributes[name] = value }
+// what the browser made of `with_stand_ins`. It only says which tags count, since the swap also
+// changes any value that quotes one.
+pub fn outer_element(outer: Outer, source: Str, probe: Branch) -> Element {
+  counted = Set.of(stand_ins(outer, probe))
+  var attributes = Map<Text, Text>(), number = 0
+  for offset, byte in source.bytes {
+    if byte != '<' { continue }
+    number += 1
+    if counted.has("{number}") and html.tokenizer(source[offset..]).first() is some(:start(tag)) {
+      for (name, value) in tag.attributes { _ = attributes.get_or_insert(name, value) }
     }
   }
 
   Element { tag: outer.name, attributes }
 }
 
-fn stand_ins(outer: Outer, branch: Branch) -> List<Element> {
+// Returns their numbers. A mark that doesn't come first was swapped in inside some other tag.
+fn stand_ins(outer: Outer, branch: Branch) -> List<Text> {
   element = branch.element
-  if element.is_named(outer.stand_in) and element.attributes.has(mark) { return [element] }
+  if element.is_named(outer.stand_in) and element.attributes.keys().first() == mark {
+    return element.attributes.values()[..1]
+  }
+
   branch.children.flat_map(child => stand_ins(outer, child))
 }
 
