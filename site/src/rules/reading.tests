@@ -38,3 +38,14 @@ test "a step's need names the relative that it tests" {
     "a parent that is also a <nav>",
   ]
 }
+
+test "a reading shows where :has() ends" {
+  expect read("div:has(.sale):hover")
+    == "Selects a <div> that contains (an element that has the class “sale”) and is under the pointer."
+  expect read("div:has(.sale:hover)")
+    == "Selects a <div> that contains (an element that has the class “sale” and is under the pointer)."
+}
+
+test "a denial covers the whole of a state" {
+  expect read_part(":not(:defined)") == "isn’t built in or defined by a script"
+}
