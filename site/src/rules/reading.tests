@@ -49,3 +49,22 @@ test "a reading shows where :has() ends" {
 test "a denial covers the whole of a state" {
   expect read_part(":not(:defined)") == "isn’t built in or defined by a script"
 }
+
+test "moving a closing bracket always changes the reading" {
+  opening = each(":is(", ":not(", ":has(", ":has(> ", ":has(+ ", ":nth-child(2 of ")
+  inside = each("b", ".b", "b.c", "b i", "b > .c", "b, i", "b, .c", ".b, .c", ":has(b)", ":not(.b)")
+  next = each(".z", ":hover", ":not(.z)")
+
+  // One :has() can't hold another, and :is() with one choice means the same either way.
+  if opening.starts_with(":has") and inside.starts_with(":has") { return }
+  if opening == ":is(" and not inside.has(',') { return }
+  expect read("a{opening}{inside}){next}") != read("a{opening}{inside}{next})")
+}
+
+// A denial only changes the first verb, so there mustn't be a second, or another negative.
+test "the words for each state can be denied" {
+  for (_, words) in pseudo.states {
+    later = words.words().list()[1..]
+    expect not later.any(word => word is "is" | "has" | "was" | "not" | "neither")
+  }
+}
