@@ -13,7 +13,7 @@ pub const states: List<(Text, Text)> = [
   ("visited", "is a visited link"),
   ("target", "is the target of the page’s address"),
   ("checked", "is checked"),
-  ("indeterminate", "is neither checked nor unchecked"),
+  ("indeterminate", "is in an indeterminate state"),
   ("valid", "has a valid value"),
   ("invalid", "has an invalid value"),
   ("user-valid", "was given a valid value"),
@@ -29,7 +29,7 @@ pub const states: List<(Text, Text)> = [
   ("picture-in-picture", "is playing in a floating window"),
   ("playing", "is playing"),
   ("paused", "is paused"),
-  ("defined", "is built in or has been defined by a script"),
+  ("defined", "is built in or defined by a script"),
 ]
 
 // These are real CSS, but this page doesn't work them out.

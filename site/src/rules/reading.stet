@@ -57,9 +57,19 @@ fn describe(selector: Selector) -> Text {
 }
 
 fn describe_relative(selector: Selector) -> Text {
-  selector.compounds()
-    .map(compound => "{forward_words(compound.link)} {noun(selector, compound)}")
-    .join(", which ")
+  compounds = selector.compounds()
+  var phrase = noun(selector, compounds[0])
+  for compound in compounds[1..] {
+    phrase.add(", which {forward_words(compound.link)} {noun(selector, compound)}")
+  }
+
+  "{forward_words(compounds[0].link)} {enclosed(selector, phrase)}"
+}
+
+// Parentheses show where the phrase for a longer selector ends.
+fn enclosed(selector: Selector, phrase: Str) -> Text {
+  is_short = selector.steps is [only] and only.test is :fact(:tag(_) | :anything)
+  if is_short { phrase } else { "({phrase})" }
 }
 
 fn noun(selector: Selector, compound: Compound) -> Text {
@@ -81,22 +91,16 @@ pub fn condition(step: Step) -> Text {
     :fact(fact) => fact_words(fact)
     :any_of | :weightless => alternatives(step.arguments)
     :none_of => denial(step.arguments)
-    :has => step.arguments.map(describe_relative).join(", or else ")
+    :has => one_of(step.arguments.map(describe_relative))
     :position_among(wanted) =>
       "{position_words(wanted)}, counting only {choices(step.arguments, "or")}"
     :undecided(doubt) => doubt_words(doubt, step.source)
   }
 }
 
-// Parentheses show where each of the longer choices ends.
 fn choices(selectors: [Selector], last_word: Str) -> Text {
   if selectors.is_empty() { return "in an empty list" }
-  phrases = selectors.map(selector => {
-    is_short = selector.steps is [only] and only.test is :fact(:tag(_))
-    if is_short { describe(selector) } else { "({describe(selector)})" }
-  })
-
-  listed(phrases, last_word)
+  listed(selectors.map(selector => enclosed(selector, describe(selector))), last_word)
 }
 
 fn alternatives(selectors: [Selector]) -> Text {
@@ -106,8 +110,12 @@ fn alternatives(selectors: [Selector]) -> Text {
       and only.test is not :fact(:tag(_))
   )
   if selectors.is_empty() or not are_conditions { return "is {choices(selectors, "or")}" }
-  words = listed(selectors.map(selector => condition(selector.steps[0])), last_word: "or")
-  if selectors.size == 1 { words } else { "either {words}" }
+  one_of(selectors.map(selector => condition(selector.steps[0])))
+}
+
+fn one_of(conditions: [Text]) -> Text {
+  words = listed(conditions, last_word: "or")
+  if conditions.size == 1 { words } else { "either {words}" }
 }
 
 fn denial(selectors: [Selector]) -> Text {

@@ -25,7 +25,7 @@ test "brackets are read with what's in them" {
   expect read_part(":where(.a, :empty)") == "either has the class “a” or is empty"
   expect read_part(":is(h1, h2, p)") == "is an <h1>, an <h2> or a <p>"
   expect read_part(":has(> p b, + hr)")
-    == "directly contains a <p>, which contains a <b>, or else is right before an <hr>"
+    == "either directly contains (a <p>, which contains a <b>) or is right before an <hr>"
   expect read_part("[href$='.pdf' i]") == "has the attribute href ending with “.pdf” (in any case)"
 }
 
