@@ -1,4 +1,4 @@
-import test_tabs { css, open_tab }
+import test_tabs { css, open_tab, wait }
 import ../visits { open_with }
 
 with test_tabs
@@ -31,6 +31,18 @@ test "work outlasts a reload, and can be brought back after an example replaces 
   tab.click("One space too many")
   tab.click("Undo")
   expect tab.value("Selector") == "b" and tab.texts(css(".tally")) == ["2 of 5 match"]
+}
+
+test "work can be brought back after studying an example, without losing edits to that" {
+  tab = open_with("b", "<b>")
+  tab.click("Examples")
+  tab.click("One space too many")
+  tab.type("Selector", ".card h2")
+  wait(1m)
+  tab.click("Undo")
+  expect tab.value("Selector") == "b"
+  tab.click("Undo")
+  expect tab.value("Selector") == ".card h2"
 }
 
 test "a link opens the same work elsewhere, and doesn't undo later edits" {
