@@ -1,5 +1,5 @@
 import test_tabs { css, open_tab, wait }
-import ../visits { open_with }
+import ../visits { open_with, set_markup }
 
 with test_tabs
 
@@ -43,6 +43,36 @@ test "work can be brought back after studying an example, without losing edits t
   expect tab.value("Selector") == "b"
   tab.click("Undo")
   expect tab.value("Selector") == ".card h2"
+}
+
+type Replacer = example | link | undo
+
+test "whatever replaces the work, all of it can be brought back later" {
+  set_time_limit(120s)
+  replacer = each(Replacer.example, Replacer.link, Replacer.undo)
+  tab = open_with("i", "<i>")
+  if replacer == :undo {
+    tab.click("Examples")
+    tab.click("One space too many")
+  }
+
+  tab.type("Selector", "b")
+  tab.type("Rival", "#x")
+  set_markup(tab, "<b></b><b>")
+  match replacer {
+    :example => {
+      tab.click("Examples")
+      tab.click("One space too many")
+    }
+    :link => tab.visit("/#{link_prefix}{codec.base64(json.encode(work_of(examples.all[1])))}")
+    :undo => tab.click("Undo")
+  }
+
+  wait(10m)
+  expect tab.value("Selector") != "b"
+  tab.click("Undo")
+  expect tab.value("Selector") == "b" and tab.value("Rival") == "#x"
+  expect tab.texts(css(".tally")) == ["2 of 5 match"]
 }
 
 test "a link opens the same work elsewhere, and doesn't undo later edits" {
