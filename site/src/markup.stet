@@ -21,7 +21,7 @@ pub fn read(scrap: Str) -> Document? {
 table surroundings(first_tag: Str) -> Text {
   "tr" or "td" or "th" or "thead" or "tbody" or "tfoot" => "<table>"
   "caption" or "colgroup" or "col" => "<table>"
-  else => ""
+  else                             => ""
 }
 
 fn page_of(source: Str) -> Branch {

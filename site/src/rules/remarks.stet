@@ -26,7 +26,7 @@ pub table why_undecided(reason: Reason) -> Text {
   :unknown              => "This page doesn’t know it, so check the spelling."
   :namespace            => "This page doesn’t test namespaces."
   :exact_case           => "Some browsers, Chromium among them, don’t know the flag s."
-  :huge_number => "Browsers disagree about numbers this large, and Chromium matches nothing."
+  :huge_number          => "Browsers disagree about numbers this large, and Chromium matches nothing."
   :nesting              => "It stands for the enclosing rule’s selector, so write that in its place."
 }
 

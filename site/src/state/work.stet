@@ -23,7 +23,7 @@ live current = Work { selector: bench.text, rival: bench.rival, markup: sample.t
 live saved = storage.slot<Work?>("work", none, area: :tab)
 
 task keep {
-  if @saved.value is some(work) { open(work) } else { show(examples.all[0]) }
+  if @saved.value is some(work) { open(work) } else { open_example(examples.all[0]) }
   loop {
     kept = copy @current
     await until @current != kept
@@ -36,7 +36,6 @@ task follow_link {
 
   encoded = router.fragment().strip_prefix(link_prefix) else return
   if decode(encoded) is some(work) {
-    offer_undo(@current)
     open(work)
   } else {
     toasts.show("That link is damaged, so it couldn’t be opened.", kind: :error)
@@ -64,30 +63,30 @@ pub action copy_link() {
 }
 
 pub fn open_example(example: Example) {
-  offer_undo(@current)
-  show(example)
-}
-
-action offer_undo(replaced: Work) {
-  overlap if running
-
-  if examples.all.any(example => work_of(example) == replaced) { return }
-  if await toasts.show_with_button("Your selector and markup were replaced.", "Undo") {
-    open(replaced)
-  }
+  open(work_of(example))
+  tree = sample.tree else return
+  sample.pick(tree.nodes.find_where(node => labels.name_of(node.element) == example.subject))
 }
 
 fn work_of(example: Example) -> Work {
   Work { selector: example.selector, rival: example.rival, markup: example.markup }
 }
 
-fn show(example: Example) {
-  open(work_of(example))
-  tree = sample.tree else return
-  sample.pick(tree.nodes.find_where(node => labels.name_of(node.element) == example.subject))
+fn Work.is_worth_keeping(self) -> Bool {
+  is_blank = @selector.is_blank() and @rival.is_blank() and @markup.is_blank()
+  not is_blank and not examples.all.any(example => work_of(example) == self)
+}
+
+// The toast has the only copy, so it stays until it's dismissed.
+action offer_undo(replaced: Work) {
+  overlap if running
+
+  notice = "Your selector and markup were replaced."
+  if await toasts.show_with_button(notice, "Undo", duration: 0s) { open(replaced) }
 }
 
 fn open(work: Work) {
+  if @current != work and @current.is_worth_keeping() { offer_undo(@current) }
   bench.set_text(work.selector)
   bench.set_rival(work.rival)
   bench.choose(0)
