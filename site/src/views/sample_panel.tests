@@ -92,3 +92,9 @@ test "nothing in the sample is drawn or run" {
   expect tab.texts(css(".tally")) == ["1 of 5 matches"]
   expect tab.count(css("img")) == 0 and tab.title() == "Selector Taken Apart"
 }
+
+test "a deeply nested element's tag can still be read" {
+  tab = open_with("a", "{"<div>".repeat(12)}<a>")
+  tab.resize(390, 800)
+  expect tab.bounding_boxes(css(".start-tag")).all(box => box.width >= 80.0)
+}
