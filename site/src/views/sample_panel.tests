@@ -93,8 +93,15 @@ test "nothing in the sample is drawn or run" {
   expect tab.count(css("img")) == 0 and tab.title() == "Selector Taken Apart"
 }
 
-test "a deeply nested element's tag can still be read" {
-  tab = open_with("a", "{"<div>".repeat(12)}<a>")
-  tab.resize(390, 800)
-  expect tab.bounding_boxes(css(".start-tag")).all(box => box.width >= 80.0)
+test "every tag can be read, at any depth, on any screen and beside the longest track" {
+  set_time_limit(120s)
+  tab = open_with("* ".repeat(longest_track), "<div>".repeat(40))
+  for width in [360, 390, 500, 768, 900, 1280] {
+    tab.resize(width, 800)
+    for end in ["home", "end"] {
+      tab.press_in(css("[role=tree]"), end)
+      narrowest = tab.bounding_boxes(css(".start-tag")).map(box => box.width).min()
+      expect narrowest is some(room) and room >= 80.0
+    }
+  }
 }
