@@ -16,6 +16,12 @@ header :global([role="tablist"]) { margin: 0; border: 0; box-shadow: none; }
 .contents { --code-min-height: 22rem; --code-max-height: 32rem; flex: 1; margin: 0; padding: 0.5rem; }
 .elements { max-height: 32rem; border: 0; background: none; }
 
+/* A deep tree is indented by less, which leaves room for each tag, its track and its verdict. */
+.element :global(.tree-arrow) {
+  --spare: calc(100% - 13rem - var(--pips) * 0.53rem);
+  padding-inline-start: calc(0.25rem + var(--depth) * min(1rem, var(--spare) / var(--levels)));
+}
+
 .element { transition: background-color 0.25s; }
 .start-tag { flex: 1; min-width: 0; overflow: hidden; text-overflow: ellipsis; white-space: nowrap; }
 .start-tag code { margin-inline-end: 0.5rem; font-size: 0.8rem; }
@@ -29,6 +35,7 @@ header :global([role="tablist"]) { margin: 0; border: 0; box-shadow: none; }
 .track [data-verdict="no"] { background: color-mix(in srgb, var(--destructive) 60%, transparent); }
 
 @media (width < 30rem) {
+  .element { --pips: 0; }
   .track { display: none; }
 }
 

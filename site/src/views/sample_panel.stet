@@ -62,8 +62,16 @@ view Elements(tree: Document) {
   live picked_id = sample.picked.map(at => "{at}")
   live rows =
     tree_view.tree(@outline, selected: @picked_id, selects_branches: true, on.select: pick(value))
+  live levels = levels_of(tree)
+  live pips = if tour.step_count > longest_track { 0 } else { tour.step_count }
 
-  <tree_view.Rows class="elements" tree={@rows} label="Elements of the sample">
+  <tree_view.Rows
+    class="elements"
+    tree={@rows}
+    label="Elements of the sample"
+    style.--levels={@levels}
+    style.--pips={@pips}
+  >
     view row(it) {
       // The outline is in the document's order, so a row's position is its element's index.
       node = tree.nodes.get(it.position) else return
@@ -91,6 +99,15 @@ fn outline_of(tree: Document) -> trees.Tree {
     at => trees.Item { id: "{at}", label: tree.element(at).tag, starts_open: true },
     at => tree.nodes[at].parent.map(parent => "{parent}"),
   )
+}
+
+fn levels_of(tree: Document) -> Int {
+  var levels = List<Int>()
+  for node in tree.nodes {
+    levels.push(if node.parent is some(at) { levels[at] + 1 } else { 1 })
+  }
+
+  levels.max() else panic("a sample has a root")
 }
 
 view StartTag(element: Element) {
