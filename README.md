@@ -4,6 +4,14 @@ A web page for finding out why a style rule doesn't apply. It breaks a CSS selec
 
 It's written in Stet, whose pages are experimental. It has only been tried in Chromium.
 
+## Open questions
+
+- **Should the sample be read with scripting on?** It's off. So a tracking `<img>` in the head's `<noscript>` becomes the body's first child, and `x-input:not(:disabled)` matches `<x-input disabled>`, which a script could make a real control. The other way is to leave such verdicts undecided.
+- **Should `<template shadowrootmode>` count as a child?** It does here, though a real page turns it into a shadow root. So the element after it fails `:first-child`.
+- **Should a name in SVG or MathML match in any case?** `clippath` is rejected, as the standard says, but Chromium matches it.
+- **Should the page say when it ignores part of what's pasted?** It's silent about every rule after the first, nested ones included, and about rows that the browser drops because a `<style>` or a `<div>` comes before them.
+- **Should Undo outlast a reload?** Only the work that's in the fields does.
+
 ## Using it
 
 1. Paste a selector, a list of them or a whole rule. Or pick one of the **Examples**.
@@ -12,7 +20,7 @@ It's written in Stet, whose pages are experimental. It has only been tried in Ch
 4. Click an element to see the test that it failed, and every relative that was tried. If the cause is one common slip, such as a stray `>` or a misspelled class, the page offers the repair.
 5. If it matches and still has no effect, paste the other rule as the **Rival**.
 
-Your work outlasts a reload, and goes when the tab is closed. **Copy link** puts all of it in a link.
+Your work outlasts a reload, and goes when the tab is closed. **Copy link** puts all of it in a link. Whenever it's replaced by an example, a link or **Undo**, an **Undo** stays until you dismiss it.
 
     stet run --watch                   # serves the page, and needs Node 22.15 or later
     stet prove --thorough              # proves the claims
@@ -21,7 +29,9 @@ Your work outlasts a reload, and goes when the tab is closed. **Copy link** puts
 
 ## The rules that it keeps
 
-**Specificity is compared column by column.** It's proved that the first column to differ decides and is the one that's named, that no number of classes or types outweighs an ID, and that points never carry into another column. "Yours wins" and "The rival wins" are said just when they're so, and the choice that's picked from a pair of brackets is outweighed by no other. Which points each part earns, and collecting them, are only tested, partly against the standard's own examples.
+**Specificity is compared column by column.** It's proved that the first column to differ decides and is the one that's named, that no number of classes or types outweighs an ID, and that points never carry into another column. The choice that's picked from a pair of brackets is outweighed by no other. Which points each part earns, and collecting them, are only tested.
+
+**A winner is only named if it's certain.** A score is left open by `&`, by an unknown part with brackets, and by a choice that `:is()` may skip, so a contest is between two spans of scores. It's proved that a win, a loss or a tie is only announced if it holds for every score in both spans, and that the winner is called undecided just when a span is open and neither lies wholly above the other. The scoreboard compares single selectors. The inspector compares whole rules, where a list counts as the heaviest of its selectors that match. It's proved that a list's span overlooks no selector that might style the element, and relies on none that might not. Working out one selector's span is only tested, and so is a list's span being no wider than it has to be.
 
 **A descendant step tries every ancestor.** It's proved that the step reaches all of an element's ancestors and nothing else, and rejects the element only if every one of them fails. The same holds for `~` and earlier siblings. The inspector's trail has each such relative once, with its verdict, and ends at the step that's blamed.
 
@@ -30,7 +40,7 @@ Your work outlasts a reload, and goes when the tab is closed. **Copy link** puts
 **An undecided part is never treated as matching.** A verdict is yes, no or undecided. An undecided part may turn out true or false of each element. Unless browsers are known to accept it, it may also be refused, which drops the whole rule, or just its own choice in `:is()` or `:where()`. It's proved that:
 
 - after the last step, a yes means that the selector styles the element and a no that it doesn't, however the undecided parts turn out. That includes those in brackets, and in the list's other selectors. Before the last step, the same holds of the steps so far;
-- an element is rejected just when it fails with every doubt settled in its favor, and matches just when it passes with every doubt settled against it. So one that fails some other step is still rejected. Each doubt is settled by itself, so `:hover:not(:hover)` stays undecided;
+- an element is rejected just when it fails with every doubt settled in its favor, and matches just when it passes with every doubt settled against it. So one that fails some other step is still rejected. Each doubt is settled by itself, so `:hover:not(:hover)` stays undecided. So does any place that's counted past an undecided sibling, even `:nth-child(9 of :hover)` on a second child;
 - a rule with no undecided part leaves nothing undecided;
 - the step that's blamed is the first whose verdict is no, and an element that's out never comes back;
 - the words beside an element are "matches" just for a yes after the last step, "undecided" just for an undecided, and "out at step N" for the step that's blamed. The final tally counts only the yeses as matches, and a repair's verdict is the matcher's own for the repaired text.
@@ -45,17 +55,19 @@ Your work outlasts a reload, and goes when the tab is closed. **Copy link** puts
 - the rest of the English, including the advice on repairs, rivals and the list's other selectors;
 - finding the repairs, what the page remembers, and all that's drawn.
 
-[One script](test/against_chromium.mjs) checks the built page against Chromium. It compares the verdicts and blamed steps of about 1,200 selectors, and the trees of about 290 samples. It also types over 1,000 lists that Chromium drops, and checks that none shows a match.
+[One script](test/against_chromium.mjs) checks the built page against Chromium. It compares the verdicts and blamed steps of about 1,200 selectors, the trees of about 900 samples, and the winners of over 200 contests. It also types over 1,000 lists that Chromium drops, and checks that none shows a match, and as many selectors with a stray token or a huge number.
 
 ## What it decides
 
 - **Decided:** tags, IDs, classes, attributes, the four combinators, the brackets above, the `nth`, `first`, `last` and `only` families, `:root`, `:empty`, `:any-link`, `:disabled` and `:enabled`.
-- **Undecided, and named as such:** states such as `:hover` and `:checked`, pseudo-elements and whatever follows one, namespaces, `&`, the attribute flag `s`, and every other pseudo-class. An element that fails some other step is still rejected.
+- **Undecided, and named as such:** states such as `:hover` and `:checked`, pseudo-elements and whatever follows one, namespaces, `&`, the attribute flag `s`, a formula with a number beyond about a billion, and every other pseudo-class. An element that fails some other step is still rejected.
 - **May be refused:** unknown names, names that some browsers lack, such as `:playing`, the flag `s`, a namespace's prefix, whatever follows a pseudo-element, and any undecided part with brackets, except for one name in `:lang()`, `:dir()`, `:state()`, `::part()` or `::highlight()`. Outside `:is()` and `:where()`, such a part leaves its whole list undecided at best, and every tab warns of it.
-- The sample is taken to be a whole page in standards mode, with scripting off. The browser's own parser reads it, so it gains `<html>`, `<body>` or `<tbody>` as a real page would. A scrap that starts with a row or a cell gets a table around it. That parser only hands over the body's contents, so [frame.stet](site/src/rules/frame.stet) rebuilds the rest.
-- Names in SVG and MathML have to be in their exact case, as the standard says. Chromium is more lenient.
+- The sample is taken to be a whole page in standards mode, with scripting off. The browser's own parser reads it, so it gains `<html>`, `<body>` or `<tbody>` as a real page would. A scrap that starts with a row, a column or a cell gets a table around it. That parser only hands over the body's contents, so [frame.stet](site/src/rules/frame.stet) rebuilds the rest.
+- Names in SVG and MathML have to be in their exact case, as the standard says. Chromium is more lenient. Attributes such as `xlink:href` and `xmlns` are in a namespace there, so a plain name doesn't find them.
+- "Added by the browser" goes by a tag's name, so an added `<tbody>` isn't marked if another one was written.
 - A malformed choice in `:is()` or `:where()` is reported as a mistake, where a browser would skip it.
 - So are a capital `OF` in `:nth-child()`, and a formula that subtracts 2,147,483,647 or more, since Chromium can drop the rule for those.
+- So are a few odd spellings that browsers accept, such as a comment inside a part (`./**/a`), an escape in a formula or a flag, and a null character.
 - Of a pasted style sheet, only the first rule's selectors are read.
 
 ## The code
