@@ -90,7 +90,9 @@ pub fn summary(walk: Walk, at: Size, taken: Size) -> Text {
   claim result.starts_with("No step has rejected it") == (walk.stages[taken][at] == :undecided)
 
   if walk.rejection(at, taken) is some(index) {
-    return "That step needs {reading.need(walk.steps[..index + 1])}."
+    words = "That step needs {reading.need(walk.steps[..index + 1])}."
+    prove not words.starts_with("No step has rejected it")
+    return words
   }
 
   if walk.is_at_risk and taken == walk.steps.size {

@@ -22,6 +22,8 @@ pub spec fn Span.reaches(self, actual: Specificity) -> Bool {
 }
 
 pub fn Span.always_beats(self, other: Span) -> Bool {
+  claim result == not other.reaches(@least)
+
   other.most is some(most) and compare(@least, most) is :wins(_)
 }
 
