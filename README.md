@@ -55,7 +55,7 @@ Your work outlasts a reload, and goes when the tab is closed. **Copy link** puts
 - the rest of the English, including the advice on repairs, rivals and the list's other selectors;
 - finding the repairs, what the page remembers, and all that's drawn.
 
-[One script](test/against_chromium.mjs) checks the built page against Chromium. It compares the verdicts and blamed steps of about 1,200 selectors, the trees of about 900 samples, and the winners of over 200 contests. It also types over 1,000 lists that Chromium drops, and checks that none shows a match, and as many selectors with a stray token or a huge number.
+[Two scripts](test) check the built page against Chromium. They compare the verdicts and blamed steps of about 1,200 selectors, the trees of about 900 samples, and the winners of over 200 contests. They also check that no wrong verdict is shown for over 1,000 lists that Chromium drops, or for as many selectors with a stray token or a huge number.
 
 ## What it decides
 

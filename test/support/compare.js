@@ -124,20 +124,12 @@ async function checkContest(hasDoubts) {
   seen.contests += 1;
 }
 
-async function run() {
-  while (all(".element").length === 0) await pause();
-  for (const [text, selectors] of [...corners, ...namespaceCases]) {
-    await compare(text, selectors.map(query => ({ text: query })));
-  }
+async function trySelectors() {
   for (const make of [selector, doubtfulSelector]) {
     for (let round = 0; round < 40; round += 1) {
       await compare(markup(), Array.from({ length: 15 }, (_, index) => make(index % 3)));
     }
   }
-
-  for (let round = 0; round < 200; round += 1) await compare(wholePage(), [{ text: ":empty" }]);
-  for (const name of elementNames) await checkKept(name);
-  for (const text of quotedTags) await setMarkup(text);
 
   const page = await setMarkup("<a>");
   for (const text of [...spellings, ...Array.from({ length: 600 }, mistyped)]) await checkDropped(text);
@@ -146,8 +138,25 @@ async function run() {
   await setMarkup(arena);
   all(".element").at(-1).click();
   for (let round = 0; round < 400; round += 1) await checkContest(round % 2 === 1);
+  if (seen.contests < 200) failures.push(`Only ${seen.contests} contests were held and came out right.`);
+}
 
+async function trySamples() {
+  for (const [text, selectors] of [...corners, ...namespaceCases]) {
+    await compare(text, selectors.map(query => ({ text: query })));
+  }
+
+  for (let round = 0; round < 200; round += 1) await compare(wholePage(), [{ text: ":empty" }]);
   for (let round = 0; round < 300; round += 1) await compare(nestedControls(), [{ text: ":disabled" }]);
+  for (const name of elementNames) await checkKept(name);
+  for (const text of quotedTags) await setMarkup(text);
+}
+
+const suites = { "#selectors": trySelectors, "#samples": trySamples };
+
+async function run() {
+  while (all(".element").length === 0) await pause();
+  await suites[location.hash]();
 }
 
 await run().catch(error => failures.push(error.stack));

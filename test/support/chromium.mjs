@@ -1,0 +1,61 @@
+// Opens the built page in Chromium, where compare.js checks its verdicts against the
+// browser's own selector engine.
+import { spawn, spawnSync } from "node:child_process";
+import { existsSync, mkdtempSync, readFileSync, rmSync, writeFileSync } from "node:fs";
+import { createServer } from "node:http";
+import { tmpdir } from "node:os";
+import { extname, join } from "node:path";
+import { once } from "node:events";
+import { json } from "node:stream/consumers";
+
+const { CHROME_PATH, SITE, SKIP_FILE } = process.env;
+const types = { ".html": "text/html", ".js": "text/javascript", ".css": "text/css" };
+const harness = `<!doctype html><meta charset="utf-8">
+  <iframe src="/" width="1280" height="2000"></iframe>
+  <script type="module" src="/support/compare.js"></script>`;
+
+// Runs one of the suites in compare.js, and exits with its result.
+export async function runSuite(suite) {
+  const chromium = [CHROME_PATH, "chromium", "chromium-browser", "google-chrome"]
+    .find(name => name && spawnSync(name, ["--version"]).status === 0);
+  if (!chromium) {
+    writeFileSync(SKIP_FILE, "Chromium wasn't found.");
+    process.exit(0);
+  }
+
+  const report = Promise.withResolvers();
+  const server = createServer(async (request, response) => {
+    const path = request.url === "/" ? "/index.html" : request.url;
+    if (path === "/report") report.resolve(await json(request));
+    response.setHeader("content-type", types[extname(path)] ?? "text/plain");
+    if (path === "/harness.html") return response.end(harness);
+
+    const file = join(path.startsWith("/support/") ? "test" : SITE, path);
+    if (existsSync(file)) response.end(readFileSync(file));
+    else response.writeHead(404).end();
+  }).listen(0, "127.0.0.1");
+  await once(server, "listening");
+
+  // Chromium can't start its sandbox as root, and it only loads this project's own files.
+  const profile = mkdtempSync(join(tmpdir(), "selector-"));
+  const browser = spawn(chromium, [
+    "--headless",
+    ...(process.getuid?.() === 0 ? ["--no-sandbox"] : []),
+    `--user-data-dir=${profile}`,
+    `http://127.0.0.1:${server.address().port}/harness.html#${suite}`,
+  ], { stdio: ["ignore", "ignore", "pipe"] });
+
+  // Its helpers can go on writing to the profile after it exits. The pipe only closes when they've
+  // gone.
+  browser.stderr.resume();
+  const exited = once(browser, "close");
+  exited.then(() => report.resolve({ failures: ["Chromium stopped early."] }));
+  setTimeout(() => report.resolve({ failures: ["No report came in time."] }), 240_000);
+
+  const { summary = "", failures } = await report.promise;
+  browser.kill();
+  await exited;
+  rmSync(profile, { recursive: true, force: true, maxRetries: 10 });
+  console.log([summary, ...failures].join("\n"));
+  process.exit(failures.length === 0 ? 0 : 1);
+}
