@@ -88,6 +88,22 @@ export function wholePage() {
   return `${pieces.join("")}<link id=last>`;
 }
 
+const noscriptTags = [
+  "<noscript>", "<noscript>", "<NOSCRIPT/id=n>", "</noscript>", "</noscript>", "</NoScript >",
+  "<noscript><img></noscript>", "<noscript></noscript>", "<noscript title='</noscript>'>",
+];
+const noscriptNeighbors = [
+  "<noembed>", "</noembed>", "<noframes>", "</noframes>", "<textarea>", "</textarea>", "<!--", "-->",
+  "<p><b></p>", "<div><svg></div>", "<svg><desc>", "</desc>", "<noscripts>",
+  "<meta name='<noscript>'>", "<i title='<noscript></noscript>'>", "<i <noscript>", "<i<noscript>",
+];
+
+// A jumble of <noscript> tags, and of all that changes where they go or whether they're tags at all.
+export function noscriptPage() {
+  const kinds = [noscriptTags, noscriptTags, noscriptNeighbors, noscriptNeighbors, openings, contents];
+  return `<html>${several(2, 9, () => oneOf(oneOf(kinds))).join("")}<link id=last>`;
+}
+
 // The tags of the page's frame, in each place inside another tag where they're only text.
 export const quotedTags = ["html", "head", "body", "meta", "link", "p"].flatMap(host =>
   ["<html lang=a", "<BODY/id=b"].flatMap(tag =>

@@ -2,8 +2,10 @@
 import { applies, outcome, worlds } from "./cascade.js";
 import {
   arena, contestant, corners, doubtfulSelector, elementNames, largeFormulas, markup, mistyped,
-  namespaceCases, nestedControls, quotedTags, selector, spellings, strayTokens, wholePage,
+  namespaceCases, nestedControls, noscriptPage, quotedTags, selector, spellings, strayTokens,
+  wholePage,
 } from "./cases.js";
+import { livePage } from "./live_page.js";
 import { isRefused, standings } from "./oracle.js";
 
 const frame = document.querySelector("iframe");
@@ -33,7 +35,7 @@ async function paste(text) {
 // Returns the page that the browser makes of the markup, and checks that the tree shows the same.
 async function setMarkup(text) {
   await paste(text);
-  const page = new DOMParser().parseFromString(`<!doctype html>${text}`, "text/html");
+  const page = livePage(text);
   const shown = all(".element").map(row => row.ariaLevel + row.querySelector("code").textContent);
   const wanted = outline(page.documentElement, 1);
   if (`${shown}` !== `${wanted}`) failures.push(`${text}\n  shows ${shown}\n  wants ${wanted}`);
@@ -152,7 +154,11 @@ async function trySamples() {
   for (const text of quotedTags) await setMarkup(text);
 }
 
-const suites = { "#selectors": trySelectors, "#samples": trySamples };
+async function tryTrees() {
+  for (let round = 0; round < 400; round += 1) await compare(noscriptPage(), [{ text: ":empty" }]);
+}
+
+const suites = { "#selectors": trySelectors, "#samples": trySamples, "#trees": tryTrees };
 
 async function run() {
   while (all(".element").length === 0) await pause();
