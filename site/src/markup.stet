@@ -1,9 +1,10 @@
 // Reads a scrap of HTML with the browser's own parser, so that it's repaired just as it would be on
 // a real page. The result is plain data: nothing in it is drawn, loaded or run.
 import browser
-import html
 import ./rules/document { Document, Element, Namespace }
 import ./rules/frame { Branch, Piece, pieces_of, start_tags }
+import ./rules/noscript
+import ./rules/stand_ins { Swap, kept }
 
 // Returns none if the scrap has no tags.
 pub fn read(scrap: Str) -> Document? {
@@ -26,35 +27,65 @@ table surroundings(first_tag: Str) -> Text {
 
 fn page_of(source: Str) -> Branch {
   pieces = pieces_of(source)
-  frameset = frameset_of(source, pieces)
-  probe = parse_with_stand_ins(source[..(frameset?.end else source.size)])
-  body = if frameset is some(piece) {
+  head = frame.head_of(pieces)
+  noscripts = find_noscripts(source, head)
+  scripting = noscripts.swaps(source)
+  frameset = frameset_of(source, pieces, scripting)
+
+  outer = frame.outer_swaps(source)
+  before_frames = source[..(frameset?.end else source.size)]
+  counted = kept(outer, parse(before_frames, scripting + outer, opening: "<body>"))
+
+  // Among frames, a <noscript> is ignored.
+  var body = parse(source, scripting.filter(swap => swap.at < before_frames.size))
+  noscripts.restore(edit body, source)
+  start = if frameset is some(piece) {
     Branch(start_tags([piece])[0]).element
   } else {
-    frame.outer_element(:body, source, probe)
+    frame.outer_element("body", source, counted)
   }
 
+  body.element = Element { ..start, text: body.element.text }
   var root = Branch {
-    element: frame.outer_element(:html, source, probe),
-    children: [frame.head_of(pieces), filled(body, parse_html("<!doctype html>{source}"))],
+    element: frame.outer_element("html", source, counted),
+    children: [head, body],
   }
 
   if frameset is some(piece) { frame.finish_frameset(edit root, source[piece.end..]) }
   root
 }
 
-fn parse_with_stand_ins(source: Str) -> Branch {
-  filled(Element { tag: "body" }, parse_html("<!doctype html><body>{frame.with_stand_ins(source)}"))
+// Returns the body. An `opening` of <body> makes it take in what would have gone in the head.
+fn parse(source: Str, swaps: [Swap], opening: Str = "") -> Branch {
+  contents = parse_html("<!doctype html>{opening}{stand_ins.apply(source, swaps)}")
+  filled(Element { tag: "body" }, contents)
+}
+
+// A probe is right up to the first wrong guess, so each round settles at least one more suspect.
+fn find_noscripts(source: Str, head: Branch) -> noscript.Guess {
+  var guess = noscript.first_guess(source, head)
+  for _ in 0..guess.suspects.size {
+    swaps = guess.trial_swaps(source)
+    if guess.correct(kept(swaps, parse(source, swaps))) { break }
+  }
+
+  guess
 }
 
 // A <frameset> takes the body's place, unless too much has come before it. A <frame> is ignored
 // anywhere else, so adding one gets the browser to say which happened.
-fn frameset_of(source: Str, pieces: [Piece]) -> Piece? {
-  first = try pieces.first_where(
-    piece => piece.token is :start(html.Tag { name: "frameset", foreign: false, .. })
-  )
-  probe = parse_html("<!doctype html>{source[..first.end]}<frame>")
-  if probe is [:element(only)] and only.tag == "frame" { first } else { none }
+fn frameset_of(source: Str, pieces: [Piece], scripting: [Swap]) -> Piece? {
+  for piece in pieces {
+    :start(tag) = piece.token else continue
+    if tag.name != "frameset" { continue }
+    probe = parse(stand_ins.apply(source[..piece.end], scripting) + "<frame>", [])
+    if probe.children is [only] and only.element.tag == "frame" { return piece }
+
+    // The tokenizer can be wrong that an <svg> is still open, which is why those were tried too.
+    if not tag.foreign { break }
+  }
+
+  none
 }
 
 fn filled(element: Element, contents: [ParsedNode]) -> Branch {

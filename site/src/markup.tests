@@ -1,17 +1,36 @@
-import test_tabs { css }
-import ./visits { open_with }
+import test_tabs { BrowserTab, css, open_tab }
+import ./visits { set_markup }
 
 with test_tabs
 
-fn tally(selector: Str, scrap: Str) -> Text { open_with(selector, scrap).texts(css(".tally"))[0] }
+fn tally(tab: BrowserTab, selector: Str, scrap: Str) -> Text {
+  tab.type("Selector", selector)
+  set_markup(tab, scrap)
+  tab.texts(css(".tally"))[0]
+}
 
 test "all that's inside a <noscript> is text, in the head or the body" {
+  tab = open_tab("/")
   page = `<head><noscript><img src="p.gif"></noscript><link rel="icon"></head><body><header></header></body>`
-  expect tally("body > header:first-child", page) == "1 of 6 matches"
-  expect tally("head > link", page) == "1 of 6 matches"
-  expect tally("img", page) == "0 of 6 match"
+  expect tally(tab, "body > header:first-child", page) == "1 of 6 matches"
+  expect tally(tab, "head > link", page) == "1 of 6 matches"
+  expect tally(tab, "img", page) == "0 of 6 match"
 
   figure = `<figure><img><noscript><img src="a.png"></noscript></figure>`
-  expect tally("figure img", figure) == "1 of 6 matches"
-  expect tally("noscript:empty", figure) == "0 of 6 match"
+  expect tally(tab, "figure img", figure) == "1 of 6 matches"
+  expect tally(tab, "noscript:empty", figure) == "0 of 6 match"
+}
+
+test "the tags after an unclosed <svg> are read as a browser reads them" {
+  tab = open_tab("/")
+  for scrap in [
+    "<div><svg></div><noscript></noembed><img></noscript><p>",
+    "<div><svg></div><noembed><noscript></noscript><img></noembed><p>",
+  ] {
+    expect tally(tab, "body > p:nth-child(3)", scrap) == "1 of 7 matches"
+  }
+
+  expect tally(tab, "g > a", "<svg><noscript><g></noembed><a>") == "1 of 7 matches"
+  expect tally(tab, "html > frameset", "<div><svg></div><noscript><img></noscript><frameset>")
+    == "1 of 3 matches"
 }

@@ -1,19 +1,35 @@
-// Rebuilds <html>, <head> and <body> by the rules of HTML's parser, with scripting off. The browser
+// Rebuilds <html>, <head> and <body> by the rules of HTML's parser, with scripting on. The browser
 // only hands over what's in the body.
 import html { Tag, Token }
+import html/scan
 import ./document { Element }
+import ./stand_ins { Swap, lookalikes }
 import ./tokens { spaces }
 
 // A token, and the offset at which it ends.
-pub data Piece { token: Token, end: Int }
+pub data Piece { token: Token, end: Int, is_in_template: Bool }
 
 // Leaves out what's inside a <template>, which isn't part of the page.
 pub fn pieces_of(source: Str) -> List<Piece> {
+  var pieces = all_pieces(source)
+  pieces.retain(piece => not piece.is_in_template)
+  pieces
+}
+
+pub fn all_pieces(source: Str) -> List<Piece> {
   var input = html.tokenizer(source), kept = List<Piece>(), start = 0, depth = 0
   while input.next() is some(token) {
-    if depth == 0 { kept.push(Piece { token, end: start + input.position }) }
+    is_in_template = depth > 0
+    kept.push(Piece { token, end: start + input.position, is_in_template })
     match token {
       :start(tag) if tag.name == "template" and not tag.foreign => depth += 1
+      :start(tag) if tag.name == "noscript" and not tag.foreign => {
+        // The tokenizer has scripting off, and would read on as markup.
+        from = start + input.position
+        start = scan.raw_text_end(source, from, "noscript")
+        kept.push(Piece { token: :text(source[from..start]), end: start, is_in_template })
+        input = html.tokenizer(source[start..])
+      }
       :end("template") if depth > 0 => {
         depth -= 1
 
@@ -32,61 +48,23 @@ pub fn start_tags(pieces: [Piece]) -> List<Tag> {
   pieces.filter_map(piece => if piece.token is :start(tag) { tag } else { none })
 }
 
-// Which <html> and <body> tags count depends on all that's open around them, so the browser is
-// asked. Each is swapped for a tag that it reads in the same way but leaves in the tree, and
-// numbered.
-pub table Outer | stand_in: Str {
-  html          | "link"
-  body          | "meta"
+// The browser reads each stand-in in the same way as its tag, but leaves it in the tree.
+pub fn outer_swaps(source: Str) -> List<Swap> {
+  lookalikes(source, ["html", "body"])
+    .map(swap => Swap { ..swap, stand_in: if swap.name == "html" { "link" } else { "meta" } })
 }
 
-const mark = "stands-in-at"
-
-pub fn with_stand_ins(source: Str) -> Text {
-  var text = ""
-  for index, part in source.split('<').list() {
-    if index > 0 { text.push('<') }
-    if index > 0 and Outer.all.first_where(outer => has_name(part, outer.name)) is some(outer) {
-      text.add("{outer.stand_in} {mark}={index} {part[outer.name.size..]}")
-    } else {
-      text.add(part)
-    }
-  }
-
-  text
-}
-
-// A tag that ends with its name has no attributes, and so doesn't matter.
-fn has_name(tag: [u8], name: Str) -> Bool {
-  next = tag.get(name.size) else return false
-  tag[..name.size].equals_no_case_ascii(name) and (next == '/' or spaces.has(next))
-}
-
-// A repeated <html> or <body> adds the attributes that the element doesn't have yet. `probe` is
-// what the browser made of `with_stand_ins`. It only says which tags count, since the swap also
-// changes any value that quotes one.
-pub fn outer_element(outer: Outer, source: Str, probe: Branch) -> Element {
-  counted = Set.of(stand_ins(outer, probe))
-  var attributes = Map<Text, Text>(), number = 0
-  for offset, byte in source.bytes {
-    if byte != '<' { continue }
-    number += 1
-    if counted.has("{number}") and html.tokenizer(source[offset..]).first() is some(:start(tag)) {
+// A repeated <html> or <body> adds the attributes that the element doesn't have yet. They're read
+// from `source`, since a swap also changes any value that quotes a tag.
+pub fn outer_element(outer: Str, source: Str, counted: [Swap]) -> Element {
+  var attributes = Map<Text, Text>()
+  for swap in counted {
+    if swap.name == outer and html.tokenizer(source[swap.at..]).first() is some(:start(tag)) {
       for (name, value) in tag.attributes { _ = attributes.get_or_insert(name, value) }
     }
   }
 
-  Element { tag: outer.name, attributes }
-}
-
-// Returns their numbers. A mark that doesn't come first was swapped in inside some other tag.
-fn stand_ins(outer: Outer, branch: Branch) -> List<Text> {
-  element = branch.element
-  if element.is_named(outer.stand_in) and element.attributes.keys().first() == mark {
-    return element.attributes.values()[..1]
-  }
-
-  branch.children.flat_map(child => stand_ins(outer, child))
+  Element { tag: outer, attributes }
 }
 
 // `rest` follows the start tag of the page's <frameset>. From there on, most tags are ignored.
@@ -122,7 +100,7 @@ pub fn Branch.new(tag: Tag) -> Branch {
 }
 
 // Where the parser has got to. The standard calls these insertion modes.
-type Place = before_head | in_head | in_noscript | after_head | in_body
+type Place = before_head | in_head | after_head | in_body
 
 // `is_in_raw_text` is true between the tags of an element such as <title>.
 type Reader { head: Branch, place: Place = :before_head, is_in_raw_text: Bool = false }
@@ -142,10 +120,6 @@ pub fn head_of(pieces: [Piece]) -> Branch {
   reader.head
 }
 
-fn Reader.parent(self) -> edit Branch {
-  if @place == :in_noscript { @head.children[@head.children.size - 1] } else { @head }
-}
-
 fn Reader.start(edit self, tag: Tag) {
   if tag.name == "html" { return }
   if @place == :before_head {
@@ -154,47 +128,32 @@ fn Reader.start(edit self, tag: Tag) {
   }
 
   match tag.name {
-    // The standard ignores a second <head>, but in Chromium it closes a <noscript>.
-    "head" => if @place == :in_noscript { @place = :in_head }
-    "noscript" if @place == :in_noscript => {}
-    "noscript" if @place == :in_head => {
-      @head.children.push(Branch(tag))
-      @place = :in_noscript
-    }
-    "basefont" | "bgsound" | "link" | "meta" | "noframes" | "style" =>
-      @parent().children.push(Branch(tag))
-    "base" | "script" | "template" | "title" => {
-      if @place == :in_noscript { @place = :in_head }
-      @head.children.push(Branch(tag))
-    }
+    "head" => {}
+    "noscript" if @place == :in_head => @head.children.push(Branch(tag))
+    "base" | "basefont" | "bgsound" | "link" | "meta" | "noframes" | "script" | "style" | "template"
+      | "title" => @head.children.push(Branch(tag))
     else => @place = :in_body
   }
 
-  @is_in_raw_text = tag.name is "noframes" | "script" | "style" | "title"
+  @is_in_raw_text = tag.name is "noframes" | "noscript" | "script" | "style" | "title"
 }
 
 fn Reader.end(edit self, name: Str) {
   @is_in_raw_text = false
-  @place = place_after_end(@place, name)
-}
-
-table place_after_end(place: Place, name: Str) -> Place {
-  _            | "br"             => :in_body
-  :in_noscript | "noscript"       => :in_head
-  :in_noscript | _                => :in_noscript
-  _            | "head"           => :after_head
-  _            | "body" or "html" => :in_body
-  _            | _                => place
+  match name {
+    "head" => @place = :after_head
+    "body" | "br" | "html" => @place = :in_body
+    else => {}
+  }
 }
 
 fn Reader.add_text(edit self, text: Str) {
   if @is_in_raw_text {
-    edit siblings = @parent().children
-    siblings[siblings.size - 1].element.text.add(text)
+    @head.children[@head.children.size - 1].element.text.add(text)
     return
   }
 
   blank = text.bytes.skip(0, spaces)
-  if @place is :in_head | :in_noscript { @parent().element.text.add(text[..blank]) }
+  if @place == :in_head { @head.element.text.add(text[..blank]) }
   if blank < text.size { @place = :in_body }
 }

@@ -8,8 +8,8 @@ test head_in {
   "<p><meta>"                            => "head()"
   " <title>a</title> b<meta>"            => "head( title(a))"
   "<head></head> <link><noscript><meta>" => "head(link())"
-  "<head><title>a</title><noscript><img src=x></noscript><link>" => "head(title(a)noscript())"
-  "<noscript><style>a</style></head><link></noscript><meta>" => "head(noscript(style(a)link())meta())"
-  "<noscript><title></title><link>"      => "head(noscript()title()link())"
+  "<head><title>a</title><noscript><img src=x></noscript><link>" => "head(title(a)noscript(<img src=x>)link())"
+  "<noscript><style>a</style></head><link></noscript><meta>" => "head(noscript(<style>a</style></head><link>)meta())"
+  "<noscript><title></title><link>"      => "head(noscript(<title></title><link>))"
   "<template><template></template><p></template><base>" => "head(template()base())"
 }
