@@ -1,4 +1,5 @@
 import test_tabs { css, open_tab, role }
+import ./visits
 
 with test_tabs
 
@@ -57,4 +58,24 @@ test "a long selector fits a phone" {
 test "clicking and typing at random breaks nothing" {
   set_time_limit(120s)
   open_tab("/").run_random_steps(60)
+}
+
+test "either field says which selectors were read, if it holds another rule too" {
+  tab = visits.open_with(
+    `.card { .title { color: red } }`,
+    `<div class="card"><h2 class="titel"></h2></div>`,
+  )
+  expect tab.texts(css(".tally")) == ["1 of 5 matches"]
+
+  notice =
+    "Only .card was read. This field also holds a later or a nested rule, which was left out."
+  expect tab.texts(css(".blueprint .notice")) == [notice]
+  for (field, beside) in [("Selector", ".blueprint .notice"), ("Rival", ".rival .notice")] {
+    tab.type(field, `.card { padding: 0 } .card > h2 { color: red }`)
+    expect tab.texts(css(beside)) == [notice]
+    tab.type(field, `a, b > i { } p { }`)
+    expect tab.has_text(css(beside), "Only a, b > i was read.")
+    tab.type(field, `.card { content: "{"; } /* } x { */`)
+    expect tab.count(css(".notice")) == 0
+  }
 }
