@@ -27,6 +27,9 @@ code {
   overflow-wrap: anywhere;
 }
 
+.notice { margin: 0; padding: 0.4rem 0.75rem; border-radius: 0.4rem; background: var(--warning-soft); }
+.notice code { font-weight: 700; }
+
 [data-column] { --hue: light-dark(#566074, #c6d0e4); }
 [data-column="ids"] { --hue: var(--ids); }
 [data-column="classes"] { --hue: var(--classes); }

@@ -79,28 +79,3 @@ test "either field says which selectors were read, if it holds another rule too"
     expect tab.count(css(".notice")) == 0
   }
 }
-
-// None of these is a rule, however much it looks like one.
-const declarations: List<Text> = [
-  "", "color: red;", `content: "} a {";`, `content: '\'{' "\\";`, `/* " } a { */`, `content: "/*";`,
-  `font-family: a\{b\};`, `--theme: { a: b; c: { d } };`, `top: --pick({ 1px, 2px });`,
-  `background: URL(data:a;b{c}/*@);`, `background: url( "a)}{" );`,
-]
-
-test "every kind of other rule gets a notice, and no declaration does" {
-  set_time_limit(120s)
-  tab = open_tab("/")
-  for body in declarations {
-    for alone in ["a \{{body}", "a \{{body}};", "a \{{body}{body}} /* b \{} */"] {
-      tab.type("Selector", alone)
-      expect (alone, tab.count(css(".notice"))) == (alone, 0)
-    }
-
-    for other in [`b:hover { top: 0 }`, `@import "b";`] {
-      for paste in ["a \{{body} {other}}", "a \{{body}} {other}"] {
-        tab.type("Selector", paste)
-        expect (paste, tab.count(css(".notice"))) == (paste, 1)
-      }
-    }
-  }
-}

@@ -8,6 +8,7 @@ import ../state/bench
 import ../state/tour
 import ./diagram { Diagram }
 import ./mistake { Mistake }
+import ./notices { UnreadRules }
 import ./scoreboard { ScoreLink }
 import ./stepper { Stepper }
 
@@ -29,6 +30,7 @@ pub view Blueprint() {
     if bench.parsed is :broken(error) {
       <Mistake text={bench.text} error={error}/>
     } else if bench.selector is some(selector) {
+      <UnreadRules text={bench.text} selectors={bench.selectors}/>
       if bench.selectors.size > 1 {
         <SelectorTabs/>
         <tabs.Panel id="selectors"><Drawing selector={selector}/></tabs.Panel>

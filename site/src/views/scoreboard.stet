@@ -5,6 +5,7 @@ import ../rules/spans { span_of }
 import ../rules/specificity { compare, points_of, score, total }
 import ../state/bench
 import ./mistake { Mistake }
+import ./notices { UnreadRules }
 
 pub view Scoreboard(selector: Selector) {
   <section id="specificity" class="panel" aria-label="Specificity">
@@ -37,6 +38,7 @@ pub view Scoreboard(selector: Selector) {
           </p>
           :broken(error) => <Mistake text={bench.rival} error={error}/>
           :list(selectors) => {
+            <UnreadRules text={bench.rival} selectors={selectors}/>
             for index, rival in selectors key index {
               <Contest yours={selector} rival={rival} is_named={selectors.size > 1}/>
             }
