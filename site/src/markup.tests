@@ -34,3 +34,20 @@ test "the tags after an unclosed <svg> are read as a browser reads them" {
   expect tally(tab, "html > frameset", "<div><svg></div><noscript><img></noscript><frameset>")
     == "1 of 3 matches"
 }
+
+test "a notice names the parts of a table that are thrown away" {
+  tab = open_tab("/")
+  for scrap in [
+    "<div><tr><td>1</td></tr></div>",
+    `<style>td{color:red}</style><tr><td>1</td></tr>`,
+  ] {
+    expect tally(tab, "*", scrap) == "4 of 4 match"
+    expect tab.texts(css(".notice"))
+      == ["The browser threw away each <tr> and <td> that has no <table> around it."]
+  }
+
+  expect tally(tab, "table td", "<tr><td>1</td></tr>") == "1 of 7 matches"
+  expect tab.count(css(".notice")) == 0
+  set_markup(tab, "<div><!-- <tr> --><template><tr></tr></template></div>")
+  expect tab.count(css(".notice")) == 0
+}
