@@ -104,6 +104,18 @@ export function noscriptPage() {
   return `<html>${several(2, 9, () => oneOf(oneOf(kinds))).join("")}<link id=last>`;
 }
 
+export const tableParts = "caption col colgroup tbody td tfoot th thead tr".split(" ").map(it => `<${it}>`);
+const tableNeighbors = [
+  "<table>", "<table>", "</table>", "</table>", "<div>", "<style></style>", "<select>", "<svg>", "<desc>",
+  "</div>", "<template>", "</template>", "<!-- <tr> -->", "<i title='<td>'>", "<script>'<th>'</script>",
+  "<noscript><col></noscript>", "<track>",
+];
+
+// The tags of a jumble with parts of tables, in and out of their places.
+export function strayParts() {
+  return ["<html>", ...several(2, 9, () => oneOf(below(3) > 0 ? tableNeighbors : tableParts))];
+}
+
 // The tags of the page's frame, in each place inside another tag where they're only text.
 export const quotedTags = ["html", "head", "body", "meta", "link", "p"].flatMap(host =>
   ["<html lang=a", "<BODY/id=b"].flatMap(tag =>

@@ -2,8 +2,8 @@
 import { applies, outcome, worlds } from "./cascade.js";
 import {
   arena, contestant, corners, doubtfulSelector, elementNames, largeFormulas, markup, mistyped,
-  namespaceCases, nestedControls, noscriptPage, quotedTags, selector, spellings, strayTokens,
-  wholePage,
+  namespaceCases, nestedControls, noscriptPage, quotedTags, selector, spellings, strayParts,
+  strayTokens, tableParts, wholePage,
 } from "./cases.js";
 import { livePage } from "./live_page.js";
 import { isRefused, standings } from "./oracle.js";
@@ -89,6 +89,18 @@ async function checkKept(name) {
   if (all(".element[data-standing=match]").length !== 1) failures.push(`a leading <${name}> is lost`);
 }
 
+// A part is lost for want of a table if it isn't on the page, but would be with a <table> before it.
+async function checkLostParts(tags) {
+  const isLost = (tag, at) => {
+    const isKept = lead => livePage(tags.with(at, lead + tag.replace(">", " id=it>")).join("")).getElementById("it");
+    return tableParts.includes(tag) && !isKept("") && isKept("<table>");
+  };
+  const wanted = [...new Set(tags.filter(isLost))];
+  await setMarkup(tags.join(""));
+  const named = all(".notice").flatMap(notice => notice.textContent.match(/<(?!table)\w+>/g));
+  if (`${named}` !== `${wanted}`) failures.push(`${tags.join("")}\n  names ${named}\n  wants ${wanted}`);
+}
+
 // `*` would match everything, but not in a list that the browser drops.
 async function checkDropped(text) {
   if (!isRefused(`*, ${text}`)) return;
@@ -156,6 +168,7 @@ async function trySamples() {
 
 async function tryTrees() {
   for (let round = 0; round < 400; round += 1) await compare(noscriptPage(), [{ text: ":empty" }]);
+  for (let round = 0; round < 200; round += 1) await checkLostParts(strayParts());
 }
 
 const suites = { "#selectors": trySelectors, "#samples": trySamples, "#trees": tryTrees };
