@@ -1,40 +1,41 @@
 // Reads a scrap of HTML with the browser's own parser, so that it's repaired just as it would be on
 // a real page. The result is plain data: nothing in it is drawn, loaded or run.
 import browser
-import ./rules/document { Document, Element, Namespace }
+import ./rules/document { Document, Element, Namespace, words_of }
 import ./rules/frame { Branch, Piece, pieces_of, start_tags }
 import ./rules/noscript
-import ./rules/stand_ins { Swap, kept }
+import ./rules/stand_ins { Swap, kept, lookalikes }
+
+// Outside a table, the parser throws these tags away.
+const table_parts = words_of("caption col colgroup tbody td tfoot th thead tr")
+
+// `lost_parts` names the tags that were thrown away for want of a table, each once.
+pub data Sample { tree: Document, lost_parts: List<Text> }
 
 // Returns none if the scrap has no tags.
-pub fn read(scrap: Str) -> Document? {
+pub fn read(scrap: Str) -> Sample? {
   tags = start_tags(pieces_of(scrap))
+  surroundings: Text = if table_parts.has((try tags.first()).name) { "<table>" } else { "" }
 
   // A real page loses its byte order mark before it's parsed.
-  page =
-    page_of(surroundings((try tags.first()).name) + (scrap.strip_prefix("\u{feff}") else scrap))
+  (page, lost_parts) = page_of(surroundings + (scrap.strip_prefix("\u{feff}") else scrap))
   var tree = Document()
   add(edit tree, page, none, Set.of(tags.map(tag => tag.name)))
-  tree
+  Sample { tree, lost_parts }
 }
 
-// Outside a table, the parser would throw these tags away.
-table surroundings(first_tag: Str) -> Text {
-  "tr" or "td" or "th" or "thead" or "tbody" or "tfoot" => "<table>"
-  "caption" or "colgroup" or "col" => "<table>"
-  else                             => ""
-}
-
-fn page_of(source: Str) -> Branch {
+// Returns the root, and the parts of tables that were lost.
+fn page_of(source: Str) -> (Branch, List<Text>) {
   pieces = pieces_of(source)
   head = frame.head_of(pieces)
   noscripts = find_noscripts(source, head)
   scripting = noscripts.swaps(source)
   frameset = frameset_of(source, pieces, scripting)
 
-  outer = frame.outer_swaps(source)
+  (outer, parts) = (frame.outer_swaps(source), lookalikes(source, table_parts))
   before_frames = source[..(frameset?.end else source.size)]
-  counted = kept(outer, parse(before_frames, scripting + outer, opening: "<body>"))
+  probe = parse(before_frames, scripting + outer + parts, opening: "<body>")
+  counted = kept(outer, probe)
 
   // Among frames, a <noscript> is ignored.
   var body = parse(source, scripting.filter(swap => swap.at < before_frames.size))
@@ -52,7 +53,17 @@ fn page_of(source: Str) -> Branch {
   }
 
   if frameset is some(piece) { frame.finish_frameset(edit root, source[piece.end..]) }
-  root
+  (root, lost_among(parts, probe, before_frames, scripting))
+}
+
+// A part that's missing from the probe may never have been a tag of the page. If it was, a <link>
+// in its place is kept.
+fn lost_among(parts: [Swap], probe: Branch, source: Str, scripting: [Swap]) -> List<Text> {
+  placed = Set.of(kept(parts, probe))
+  links = parts.filter(part => not placed.has(part)).map(part => Swap { ..part, stand_in: "link" })
+  if links.is_empty() { return [] }
+  lost = kept(links, parse(source, scripting + links, opening: "<body>"))
+  Set.of(lost.map(part => part.name)).keys()
 }
 
 // Returns the body. An `opening` of <body> makes it take in what would have gone in the head.

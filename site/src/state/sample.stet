@@ -4,7 +4,9 @@ import ../markup
 import ../rules/document { Document }
 
 pub var text = ""
-pub live tree: Document? = markup.read(@text)
+live parsed = markup.read(@text)
+pub live tree: Document? = @parsed?.tree
+pub live lost_parts: List<Text> = @parsed?.lost_parts else []
 
 // The tags up to the picked element's own. While an edit leaves those as they are, the pick stays,
 // so that someone can mend an attribute and watch the verdict change.

@@ -7,6 +7,7 @@ import ../rules/labels
 import ../rules/walk { Walk }
 import ../state/sample
 import ../state/tour
+import ./notices { LostParts }
 
 // A longer track would leave no room for the element's tag.
 const longest_track = 16
@@ -38,6 +39,7 @@ pub view SamplePanel() {
       if @side == :source {
         <sample.Editor/>
       } else if sample.tree is some(tree) {
+        <LostParts names={sample.lost_parts}/>
         <Elements tree={tree} key={sample.text}/>
       } else {
         <div class="empty">
