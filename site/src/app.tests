@@ -79,3 +79,21 @@ test "either field says which selectors were read, if it holds another rule too"
     expect tab.count(css(".notice")) == 0
   }
 }
+
+test "a mistake inside one of the sample's classes is answered with that class, escaped" {
+  tab = visits.open_with("*", `<div class="w-1.5 w-1/2 w-[10px] 2xl:p-4"></div>`)
+  for (name, escaped) in [
+    ("w-1.5", `.w-1\.5`),
+    ("w-1/2", `.w-1\/2`),
+    ("w-[10px]", `.w-\[10px\]`),
+    ("2xl:p-4", `.\32 xl\:p-4`),
+  ] {
+    advice = "Write {escaped} for the markup’s class “{name}”."
+    tab.type("Selector", ".{name}")
+    expect tab.texts(css(".blueprint .mistake p")) == [advice] and tab.count(css(".standing")) == 0
+    tab.type("Selector", escaped)
+    expect tab.texts(css(".tally")) == ["1 of 4 matches"]
+    tab.type("Rival", ".{name}")
+    expect tab.texts(css(".rival .mistake p")) == [advice]
+  }
+}
