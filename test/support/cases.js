@@ -229,3 +229,7 @@ export const largeFormulas = [15, 16, 24, 30, 31, 32, 53]
   .flatMap(bits => [-1n, 0n, 1n].map(near => 2n ** BigInt(bits) + near))
   .flatMap(size => [`-n+${size}`, `n-${size}`, `${size}n+1`, `-${size}n+1`])
   .flatMap(formula => [`:nth-last-of-type(${formula})`, `:not(:nth-child(${formula} of a))`]);
+
+// Class names with each kind of token at their start, in their middle and at their end.
+export const oddClasses = ["_a", "-_", "a_1", "a_b_c", "a_"].flatMap(slot =>
+  tokens.filter(token => /^[!-~]/.test(token)).map(token => slot.replaceAll("_", () => token)));

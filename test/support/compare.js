@@ -2,8 +2,8 @@
 import { applies, outcome, worlds } from "./cascade.js";
 import {
   arena, contestant, corners, doubtfulSelector, elementNames, largeFormulas, markup, mistyped,
-  namespaceCases, nestedControls, noscriptPage, quotedTags, selector, spellings, strayParts,
-  strayTokens, tableParts, wholePage,
+  namespaceCases, nestedControls, noscriptPage, oddClasses, quotedTags, selector, spellings,
+  strayParts, strayTokens, tableParts, wholePage,
 } from "./cases.js";
 import { livePage } from "./live_page.js";
 import { isRefused, standings } from "./oracle.js";
@@ -12,7 +12,7 @@ const frame = document.querySelector("iframe");
 const all = query => [...frame.contentDocument.querySelectorAll(query)];
 const pause = () => scheduler.postTask(() => {});
 const failures = [];
-const seen = { matches: 0, rejected: 0, undecided: 0, dropped: 0, contests: 0 };
+const seen = { matches: 0, rejected: 0, undecided: 0, dropped: 0, contests: 0, escapes: 0 };
 
 async function type(query, text) {
   const [field] = all(query);
@@ -118,6 +118,18 @@ async function checkUnusual(text, page) {
   if (all(".standing").some(isWrong)) failures.push(`${JSON.stringify(text)} gets a wrong verdict`);
 }
 
+// If a class is a mistake as it stands, the advice has to spell it as the browser would.
+async function checkEscapes() {
+  await paste(`<p class="${oddClasses.join(" ").replaceAll("&", "&amp;").replaceAll('"', "&quot;")}">`);
+  for (const name of oddClasses) {
+    await type("#selector", `body > p.${name}`);
+    const advice = all(".blueprint .mistake p")[0]?.textContent;
+    if (advice?.includes(`Write .${CSS.escape(name)} for`)) seen.escapes += 1;
+    else if (advice) failures.push(`.${name}\n  gets ${advice}`);
+  }
+  if (seen.escapes < 150) failures.push(`Only ${seen.escapes} classes were escaped.`);
+}
+
 // A winner that's named has to win however the undecided parts turn out, and without such parts one
 // has to be named.
 async function checkContest(hasDoubts) {
@@ -164,6 +176,7 @@ async function trySamples() {
   for (let round = 0; round < 300; round += 1) await compare(nestedControls(), [{ text: ":disabled" }]);
   for (const name of elementNames) await checkKept(name);
   for (const text of quotedTags) await setMarkup(text);
+  await checkEscapes();
 }
 
 async function tryTrees() {
