@@ -70,6 +70,7 @@ Your work outlasts a reload, and goes when the tab is closed. **Copy link** puts
 - A malformed choice in `:is()` or `:where()` is reported as a mistake, where a browser would skip it.
 - So are a capital `OF` in `:nth-child()`, and a formula that subtracts 2,147,483,647 or more, since Chromium can drop the rule for those.
 - So are a few odd spellings that browsers accept, such as a comment inside a part (`./**/a`), an escape in a formula or a flag, and a null character.
+- If a mistake lies inside one of the sample's classes, written without some or all of its escapes, the advice is that whole name escaped, such as `.w-1\.5`. It's still a mistake, with no verdicts.
 - Of a pasted style sheet, only the first rule's own selectors are read. If Selector or Rival also holds a later or a nested rule, a notice beside that field says so, and says which selectors were read. An at-rule counts, and so does a later selector with no block. Braces in a string, a comment or a property's value aren't a rule.
 
 ## The code

@@ -57,7 +57,7 @@ pub fn read_name(edit input: Scanner, wanted: Str) -> Text {
 }
 
 // Reads what follows a backslash, which is a character or its number in hexadecimal.
-fn read_escape(edit input: Scanner) -> Char {
+pub fn read_escape(edit input: Scanner) -> Char {
   digits = copy input.rest.first_bytes(min(6, input.rest.bytes.skip(0, hex_digits)))
   code = digits.parse_digits(16) else return input.next() else replacement
   _ = input.eat(digits)

@@ -1,4 +1,8 @@
 import scan { ParseError }
+import ../rules/english { quoted }
+import ../rules/tokens { escape_name }
+import ../rules/unescaped
+import ../state/sample
 
 // Says why a selector can't be read, and marks the character where that became clear.
 pub view Mistake(text: Str, error: ParseError) {
@@ -7,6 +11,10 @@ pub view Mistake(text: Str, error: ParseError) {
 
   <div class="mistake" role="alert">
     <code>{text[..error.offset]}<mark>{rest[..marked]}</mark>{rest[marked..].first_bytes(60)}</code>
-    <p>{error.message}</p>
+    if sample.tree is some(tree) and unescaped.class_around(text, error, tree) is some(name) {
+      <p>"Write "<code>".{escape_name(name)}"</code>" for the markup’s class {quoted(name)}."</p>
+    } else {
+      <p>{error.message}</p>
+    }
   </div>
 }
