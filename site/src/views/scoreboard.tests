@@ -1,4 +1,5 @@
 import test_tabs { css, open_tab }
+import ../visits
 
 with test_tabs
 
@@ -34,4 +35,21 @@ test "no winner is named if an undecided part could change it" {
     expect tab.has_text(css(".outcome"), "The winner is undecided.")
     expect tab.count(css(".deciding")) == 0
   }
+}
+
+test "with a list, the panel says that it only compares the two selectors shown" {
+  tab = visits.open_with(
+    "a, #site .nav-link",
+    `<header id="site"><nav class="navbar"><a class="nav-link">x</a></nav></header>`,
+  )
+  tab.type("Rival", ".navbar .nav-link")
+  visits.pick(tab, `<a class="nav-link">`)
+  expect tab.has_text(css(".advice"), "Yours wins on IDs")
+  expect tab.texts(css(".scope")) == [
+    "This compares only a with the rival .navbar .nav-link, the two selectors shown. Another in the list may change the outcome.",
+  ]
+
+  tab.type("Selector", "a")
+  expect tab.has_text(css(".outcome"), "The rival wins on classes")
+    and tab.count(css(".scope")) == 0
 }
