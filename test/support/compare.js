@@ -130,13 +130,24 @@ async function checkEscapes() {
   if (seen.escapes < 150) failures.push(`Only ${seen.escapes} classes were escaped.`);
 }
 
+// An outcome on the scoreboard is either about the whole rules, or says which two selectors it's about.
+function checkScope(mine, rivals) {
+  const scopes = all(".scope").map(scope => scope.textContent);
+  const pairs = mine.length + rivals.length > 2 ? rivals.map(it => `only ${mine[0]} with the rival ${it},`) : [];
+  if (scopes.length !== pairs.length || !pairs.every((pair, at) => scopes[at].includes(pair))) {
+    failures.push(`${mine}\n  against ${rivals}\n  says ${scopes}\n  wants ${pairs}`);
+  }
+}
+
 // A winner that's named has to win however the undecided parts turn out, and without such parts one
 // has to be named.
 async function checkContest(hasDoubts) {
   const rivals = contestant(hasDoubts);
-  const [yours, rival] = [contestant(hasDoubts).join(", "), rivals.join(", ")];
+  const mine = contestant(hasDoubts);
+  const [yours, rival] = [mine.join(", "), rivals.join(", ")];
   await type("#selector", yours);
   await type(".rival input", rival);
+  checkScope(mine, rivals);
   if (all("#inspector [data-standing=match]").length === 0) return;
 
   const rows = all(".advice").map(row => row.textContent);
