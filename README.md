@@ -31,7 +31,7 @@ Your work outlasts a reload, and goes when the tab is closed. **Copy link** puts
 
 **Specificity is compared column by column.** It's proved that the first column to differ decides and is the one that's named, that no number of classes or types outweighs an ID, and that points never carry into another column. The choice that's picked from a pair of brackets is outweighed by no other. Which points each part earns, and collecting them, are only tested.
 
-**A winner is only named if it's certain.** A score is left open by `&`, by an unknown part with brackets, and by a choice that `:is()` may skip, so a contest is between two spans of scores. It's proved that a win, a loss or a tie is only announced if it holds for every score in both spans, and that the winner is called undecided just when a span is open and neither lies wholly above the other. The scoreboard compares single selectors. The inspector compares whole rules, where a list counts as the heaviest of its selectors that match. It's proved that a list's span overlooks no selector that might style the element, and relies on none that might not. Working out one selector's span is only tested, and so is a list's span being no wider than it has to be.
+**A winner is only named if it's certain.** A score is left open by `&`, by an unknown part with brackets, and by a choice that `:is()` may skip, so a contest is between two spans of scores. It's proved that a win, a loss or a tie is only announced if it holds for every score in both spans, and that the winner is called undecided just when a span is open and neither lies wholly above the other. The scoreboard compares single selectors, and says so if either side is a list. The inspector compares whole rules, where a list counts as the heaviest of its selectors that match. It's proved that a list's span overlooks no selector that might style the element, and relies on none that might not. Working out one selector's span is only tested, and so is a list's span being no wider than it has to be.
 
 **A descendant step tries every ancestor.** It's proved that the step reaches all of an element's ancestors and nothing else, and rejects the element only if every one of them fails. The same holds for `~` and earlier siblings. The inspector's trail has each such relative once, with its verdict, and ends at the step that's blamed.
 

@@ -33,7 +33,7 @@ dd { margin: 0; }
 
 .remark, .vacant { color: var(--muted-foreground); }
 .remark code { color: var(--foreground); }
-.outcome { font-weight: 600; }
+.outcome, .scope code { font-weight: 600; }
 
 .vacant {
   display: grid;

@@ -41,6 +41,9 @@ pub view Scoreboard(selector: Selector) {
             <UnreadRules text={bench.rival} selectors={selectors}/>
             for index, rival in selectors key index {
               <Contest yours={selector} rival={rival} is_named={selectors.size > 1}/>
+              if bench.selectors.size > 1 or selectors.size > 1 {
+                <Scope yours={selector} rival={rival}/>
+              }
             }
           }
         }
@@ -60,6 +63,14 @@ view Contest(yours: Selector, rival: Selector, is_named: Bool) {
   if is_named { <code>{rival.source}</code> }
   <Score selector={rival} deciding={deciding}/>
   <p class="outcome">{remarks.contest(mine, theirs)}</p>
+}
+
+// A list counts as the heaviest of its selectors that match, which needn't be either of these.
+view Scope(yours: Selector, rival: Selector) {
+  <p class="scope">
+    "This compares only "<code>{yours.source}</code>" with the rival "<code>{rival.source}</code>
+    ", the two selectors shown. Another in the list may change the outcome."
+  </p>
 }
 
 view Score(selector: Selector, deciding: Column? = none) {
