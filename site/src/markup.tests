@@ -51,3 +51,12 @@ test "a notice names the parts of a table that are thrown away" {
   set_markup(tab, "<div><!-- <tr> --><template><tr></tr></template></div>")
   expect tab.count(css(".notice")) == 0
 }
+
+test "a template that becomes a shadow root is no part of the tree, and any other stays" {
+  tab = open_tab("/")
+  root = `<template shadowrootmode="open"></template>`
+  expect tally(tab, "h2:first-child", "<x-card>{root}<h2></h2></x-card>") == "1 of 5 matches"
+  expect tally(tab, "h2:first-child", "<x-card><template></template><h2></h2></x-card>")
+    == "0 of 6 match"
+  expect tally(tab, "li:first-child", "<ul>{root}<li></li></ul>") == "0 of 6 match"
+}
