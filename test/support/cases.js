@@ -130,6 +130,29 @@ export const elementNames = `a abbr address area article aside audio b base bdi 
   selectedcontent slot small source span strong style sub summary sup svg table tbody td template
   textarea tfoot th thead time title tr track u ul var video wbr`.split(/\s+/);
 
+// Names on both sides of the rule for a custom element's.
+export const hyphenatedNames = `x-input X-Input x- x-é x.y-z x-y:z x-@ x_y annotation-xml color-profile
+  font-face font-face-format font-face-name font-face-src font-face-uri font-faces missing-glyph`.split(/\s+/);
+
+const declared = (mode, id) => `<template shadowrootmode=${mode} id=${id}><p></template>`;
+
+// Every element is offered two shadow roots.
+export const shadowHosts = [...elementNames, ...hyphenatedNames]
+  .map(name => `<html><${name}>${declared("open", 1)}${declared("open", 2)}`);
+
+const shadowNeighbors = [
+  "<div>", "<div>", "<x-y>", "<p>", "<body>", "</div>", "</p>", "</body>", "<b><div>", "</b>", "<a>", "<i>",
+  "</i>", "<table>", "<td>", "<svg>", "<desc>", "text", "<noscript></noscript>",
+  `<hr title="${declared("open", 0)}">`,
+];
+
+// A jumble of templates and their hosts, some of them misnested.
+export function shadowPage() {
+  const mode = () => oneOf(["open", "open", "CLOSED", "''", "'open '"]);
+  const piece = (_, at) => (below(3) > 0 ? oneOf(shadowNeighbors) : declared(mode(), at));
+  return `<html>${several(3, 10, piece).join("")}`;
+}
+
 const controlTags = "select select optgroup optgroup option option datalist fieldset legend button";
 
 // Controls inside each other. A <div> stops one from closing the one before it.

@@ -2,8 +2,8 @@
 import { applies, outcome, worlds } from "./cascade.js";
 import {
   arena, contestant, corners, doubtfulSelector, elementNames, largeFormulas, markup, mistyped,
-  namespaceCases, nestedControls, noscriptPage, oddClasses, quotedTags, selector, spellings,
-  strayParts, strayTokens, tableParts, wholePage,
+  namespaceCases, nestedControls, noscriptPage, oddClasses, quotedTags, selector, shadowHosts,
+  shadowPage, spellings, strayParts, strayTokens, tableParts, wholePage,
 } from "./cases.js";
 import { livePage } from "./live_page.js";
 import { isRefused, standings } from "./oracle.js";
@@ -193,6 +193,7 @@ async function trySamples() {
 async function tryTrees() {
   for (let round = 0; round < 400; round += 1) await compare(noscriptPage(), [{ text: ":empty" }]);
   for (let round = 0; round < 200; round += 1) await checkLostParts(strayParts());
+  for (const text of [...shadowHosts, ...Array.from({ length: 300 }, shadowPage)]) await setMarkup(text);
 }
 
 const suites = { "#selectors": trySelectors, "#samples": trySamples, "#trees": tryTrees };
