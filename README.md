@@ -64,6 +64,7 @@ Your work outlasts a reload, and goes when the tab is closed. **Copy link** puts
 - **May be refused:** unknown names, names that some browsers lack, such as `:playing`, the flag `s`, a namespace's prefix, whatever follows a pseudo-element, and any undecided part with brackets, except for one name in `:lang()`, `:dir()`, `:state()`, `::part()` or `::highlight()`. Outside `:is()` and `:where()`, such a part leaves its whole list undecided at best, and every tab warns of it.
 - The sample is taken to be a whole page in standards mode, and the tree is the one that a browser with scripting on would build, before any script runs. Nothing in it is run or loaded. The browser's own parser reads it, so it gains `<html>`, `<body>` or `<tbody>` as a real page would. The one exception is that a scrap that starts with a row, a column or a cell gets a table around it. That parser only hands over the body's contents, so [frame.stet](site/src/rules/frame.stet) rebuilds the rest.
 - All that's inside a `<noscript>` is text, in the head or the body.
+- A `<template shadowrootmode>` that a browser turns into a shadow root is no part of the tree. Every other template stays, such as a host's second, or one in a `<ul>`.
 - If a row, a cell or another part of a table is thrown away for want of a `<table>`, a notice above the tree names its tag.
 - Names in SVG and MathML have to be in their exact case, as the standard says. Chromium is more lenient. Attributes such as `xlink:href` and `xmlns` are in a namespace there, so a plain name doesn't find them.
 - "Added by the browser" goes by a tag's name, so an added `<tbody>` isn't marked if another one was written.

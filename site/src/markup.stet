@@ -4,6 +4,7 @@ import browser
 import ./rules/document { Document, Element, Namespace, words_of }
 import ./rules/frame { Branch, Piece, pieces_of, start_tags }
 import ./rules/noscript
+import ./rules/shadow
 import ./rules/stand_ins { Swap, kept, lookalikes }
 
 // Outside a table, the parser throws these tags away.
@@ -38,7 +39,8 @@ fn page_of(source: Str) -> (Branch, List<Text>) {
   counted = kept(outer, probe)
 
   // Among frames, a <noscript> is ignored.
-  var body = parse(source, scripting.filter(swap => swap.at < before_frames.size))
+  var body =
+    parse_without_shadow_roots(source, scripting.filter(swap => swap.at < before_frames.size))
   noscripts.restore(edit body, source)
   start = if frameset is some(piece) {
     Branch(start_tags([piece])[0]).element
@@ -70,6 +72,33 @@ fn lost_among(parts: [Swap], probe: Branch, source: Str, scripting: [Swap]) -> L
 fn parse(source: Str, swaps: [Swap], opening: Str = "") -> Branch {
   contents = parse_html("<!doctype html>{opening}{stand_ins.apply(source, swaps)}")
   filled(Element { tag: "body" }, contents)
+}
+
+fn parse_without_shadow_roots(source: Str, scripting: [Swap]) -> Branch {
+  if not source.lower_ascii().contains("shadowrootmode") { return parse(source, scripting) }
+
+  templates = lookalikes(source, ["template"])
+  roots = Set.of(shadow_roots(parse(source, scripting + templates), source, scripting))
+  var body = parse(source, scripting + templates.filter(swap => roots.has(swap.at)))
+  shadow.remove_roots(edit body, roots)
+  body
+}
+
+// Returns their marks. A host takes the first offer that was read as its own child.
+fn shadow_roots(probe: Branch, source: Str, scripting: [Swap]) -> List<Int> {
+  inner = probe.children.flat_map(child => shadow_roots(child, source, scripting))
+  if not shadow.can_host(probe.element) { return inner }
+
+  moved =
+    shadow.wrapped_offers(probe).first_where(at => is_in_a_host(source.first_bytes(at), scripting))
+  if (moved else shadow.offers(probe).first()) is some(at) { inner + [at] } else { inner }
+}
+
+// Whether a template that comes next would be read as a host's child.
+fn is_in_a_host(before: Str, scripting: [Swap]) -> Bool {
+  template = Swap { at: before.size, name: "template", stand_in: "template" }
+  swaps = scripting.filter(swap => swap.at < before.size) + [template]
+  shadow.has_root(parse("{before}<template shadowrootmode=open>", swaps))
 }
 
 // A probe is right up to the first wrong guess, so each round settles at least one more suspect.

@@ -8,6 +8,12 @@ const namespaced_attributes = words_of("""
   xml:space xmlns xmlns:xlink
   """)
 
+// SVG and MathML had these names first, so no custom element can.
+const reserved_names = words_of("""
+  annotation-xml color-profile font-face font-face-format font-face-name font-face-src font-face-uri
+  missing-glyph
+  """)
+
 pub type Namespace = html | svg | math
 
 pub data Element {
@@ -22,6 +28,9 @@ pub data Element {
 pub fn Element.is_html(self) -> Bool { @namespace == :html }
 
 pub fn Element.is_named(self, name: Str) -> Bool { @is_html() and @tag == name }
+
+// Whether a script could define an element of this name.
+pub fn Element.is_custom(self) -> Bool { @is_html() and @tag.has('-') and not reserved_names.has(@tag) }
 
 // The attribute that a selector with no namespace finds by this name.
 pub fn Element.attribute(self, name: Str) -> Text? {
