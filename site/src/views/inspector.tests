@@ -97,3 +97,16 @@ test "a list competes with the heaviest of its selectors that match" {
   tab.type("Selector", "a, a:hover")
   expect tab.has_text(css(".advice"), "The winner is undecided.")
 }
+
+test "only a script could say whether a custom element is disabled" {
+  tab = open_with(":not(:disabled)", "<x-input disabled></x-input><input disabled><input>")
+  expect tab.texts(css(".standing"))[3..] == ["undecided", "out at step 1", "matches"]
+  expect tab.count(css(".doubt")) == 0
+  pick(tab, "<x-input disabled>")
+  expect tab.texts(css("#inspector .reason")) == [
+    "A script could make the custom element <x-input> a form control, so :disabled and :enabled are undecided on it.",
+  ]
+
+  tab.type("Selector", "input:disabled")
+  expect tab.texts(css(".standing"))[3..] == ["out at step 2", "matches", "out at step 1"]
+}
