@@ -30,7 +30,9 @@ pub fn Element.is_html(self) -> Bool { @namespace == :html }
 pub fn Element.is_named(self, name: Str) -> Bool { @is_html() and @tag == name }
 
 // Whether a script could define an element of this name.
-pub fn Element.is_custom(self) -> Bool { @is_html() and @tag.has('-') and not reserved_names.has(@tag) }
+pub fn Element.is_custom(self) -> Bool {
+  @is_html() and @tag.has('-') and not reserved_names.has(@tag)
+}
 
 // The attribute that a selector with no namespace finds by this name.
 pub fn Element.attribute(self, name: Str) -> Text? {

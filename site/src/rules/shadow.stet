@@ -3,8 +3,9 @@ import ./document { Element, words_of }
 import ./frame { Branch }
 import ./stand_ins { mark_of }
 
-const built_in_hosts =
-  words_of("article aside blockquote body div footer h1 h2 h3 h4 h5 h6 header main nav p section span")
+const built_in_hosts = words_of(
+  "article aside blockquote body div footer h1 h2 h3 h4 h5 h6 header main nav p section span"
+)
 
 const formatting_tags = words_of("a b big code em font i nobr s small strike strong tt u")
 
