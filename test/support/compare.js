@@ -1,9 +1,9 @@
 // Types each case into the page, and compares what it shows with what the browser itself matches.
 import { applies, outcome, worlds } from "./cascade.js";
 import {
-  arena, contestant, corners, doubtfulSelector, elementNames, largeFormulas, markup, mistyped,
-  namespaceCases, nestedControls, noscriptPage, oddClasses, quotedTags, selector, shadowHosts,
-  shadowPage, spellings, strayParts, strayTokens, tableParts, wholePage,
+  arena, contestant, corners, doubtfulSelector, elementNames, hyphenatedNames, largeFormulas, markup,
+  mistyped, namespaceCases, nestedControls, noscriptPage, oddClasses, quotedTags, selector,
+  shadowHosts, shadowPage, spellings, strayParts, strayTokens, tableParts, wholePage,
 } from "./cases.js";
 import { livePage } from "./live_page.js";
 import { isRefused, standings } from "./oracle.js";
@@ -118,6 +118,29 @@ async function checkUnusual(text, page) {
   if (all(".standing").some(isWrong)) failures.push(`${JSON.stringify(text)} gets a wrong verdict`);
 }
 
+// An element is undecided just if a script that makes it a control would change what it matches.
+async function checkScriptedControl(name) {
+  const text = `<${name}></${name}><${name} disabled></${name}><svg><${name}>`;
+  const stage = document.body.appendChild(document.createElement("iframe")).contentWindow;
+  stage.document.body.innerHTML = text;
+  const controls = () => [...stage.document.querySelectorAll("*")].map(it => it.matches(":disabled, :enabled"));
+  const before = controls();
+  class Control extends stage.HTMLElement { static formAssociated = true; }
+  try {
+    stage.customElements.define(name.toLowerCase(), Control);
+  } catch (error) {
+    if (error.name !== "SyntaxError") throw error;
+  }
+
+  const wanted = controls().map((is, at) => is !== before[at]);
+  await paste(text);
+  for (const query of [":disabled", ":enabled", ":not(:disabled)"]) {
+    await type("#selector", query);
+    const shown = all(".standing").map(row => row.textContent === "undecided");
+    if (`${shown}` !== `${wanted}`) failures.push(`${query}\n  on ${text}\n  leaves open ${shown}\n  wants ${wanted}`);
+  }
+}
+
 // If a class is a mistake as it stands, the advice has to spell it as the browser would.
 async function checkEscapes() {
   await paste(`<p class="${oddClasses.join(" ").replaceAll("&", "&amp;").replaceAll('"', "&quot;")}">`);
@@ -187,6 +210,7 @@ async function trySamples() {
   for (let round = 0; round < 300; round += 1) await compare(nestedControls(), [{ text: ":disabled" }]);
   for (const name of elementNames) await checkKept(name);
   for (const text of quotedTags) await setMarkup(text);
+  for (const name of [...hyphenatedNames, "div", "button"]) await checkScriptedControl(name);
   await checkEscapes();
 }
 

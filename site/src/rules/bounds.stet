@@ -2,7 +2,7 @@
 // so would let everything be left undecided. None of this runs.
 import ./document { Document }
 import ./facts
-import ./meaning { World, is_decidable, is_refused, reaches }
+import ./meaning { World, awaits_a_script, is_decidable_on, is_refused, reaches }
 import ./selector { Selector, Step }
 import ./verdict { Verdict }
 
@@ -43,6 +43,7 @@ pub spec fn passes(document: Document, step: Step, slant: Slant, at: Size) -> Bo
   if slant == :strict and any world: World { is_refused(step, world) } { return false }
   is_listed = any_selects(document, step.arguments, step.test == :has, slant, at)
   match step.test {
+    _ if awaits_a_script(document, step.test, at) => slant == :lenient
     :fact(fact) => facts.holds(document, fact, at)
     :any_of | :weightless | :has => is_listed
     :none_of => {
@@ -77,7 +78,8 @@ pub spec fn passes_the_decidable(
   if steps.is_empty() { return true }
   any other in 0..document.nodes.size {
     document.leads(steps[0].link, at, other)
-      and (not is_decidable(steps[0]) or meaning.passes(document, steps[0], world, other))
+      and (not is_decidable_on(document, steps[0], other)
+        or meaning.passes(document, steps[0], world, other))
       and passes_the_decidable(document, steps[1..], world, other)
   }
 }

@@ -4,7 +4,8 @@ import ./bounds { Slant, clears, passes_the_decidable }
 import ./document { Document }
 import ./facts
 import ./meaning {
-  World, agrees, any_selects, applies, are_decidable, is_decidable, passes, reaches, selects,
+  World, agrees, any_selects, applies, are_decidable_in, is_decidable_in, is_decidable_on, passes,
+  reaches, selects,
 }
 import ./position { Position }
 import ./refusal { may_be_dropped, may_be_refused }
@@ -24,10 +25,9 @@ pub spec fn is_sound(document: Document, step: Step, results: [Verdict]) -> Bool
     }
   }
 
-  results.size == document.nodes.size
-    and are_right
-    and are_exact
-    and (is_settled(results) or not is_decidable(step))
+  results.size == document.nodes.size and are_right and are_exact and every at, verdict in results {
+    verdict != :undecided or not is_decidable_on(document, step, at)
+  }
 }
 
 pub spec fn is_settled(verdicts: [Verdict]) -> Bool {
@@ -81,7 +81,7 @@ pub fn match_in_rule(document: Document, selectors: [Selector], index: Size) -> 
     }
   }
 
-  claim if are_decidable(selectors) { is_settled(result) }
+  claim if are_decidable_in(document, selectors) { is_settled(result) }
 
   steps = selectors[index].steps
   best = ceiling(may_be_dropped(selectors))
@@ -107,7 +107,7 @@ pub fn match_any(
     }
   }
 
-  claim if are_decidable(selectors) { is_settled(result) }
+  claim if are_decidable_in(document, selectors) { is_settled(result) }
 
   var best = List.filled(document.nodes.size, Verdict.no)
   for selector in selectors {
@@ -157,7 +157,7 @@ pub fn take_steps(
     }
   }
 
-  claim if every step in steps { is_decidable(step) } { is_settled(result) }
+  claim if every step in steps { is_decidable_in(document, step) } { is_settled(result) }
 
   var onward = List.filled(document.nodes.size, Verdict.yes)
   for index, step in reverse steps {

@@ -2,7 +2,7 @@
 // None of this runs. It's the yardstick that the matcher is proved against.
 import ./document { Document }
 import ./facts
-import ./selector { Link, Selector, Step }
+import ./selector { Link, Selector, Step, Test }
 import ./verdict { Verdict }
 
 // One way in which all the undecided parts could turn out. A part is known by its offset. `truths`
@@ -81,6 +81,7 @@ pub spec fn passes(document: Document, step: Step, world: World, at: Size) -> Bo
   if is_refused(step, world) { return false }
   is_listed = any_selects(document, step.arguments, step.test == :has, world, at)
   match step.test {
+    _ if awaits_a_script(document, step.test, at) => world.truths.has((step.start, at))
     :fact(fact) => facts.holds(document, fact, at)
     :any_of | :weightless | :has => is_listed
     :none_of => not is_listed
@@ -95,7 +96,31 @@ pub spec fn passes(document: Document, step: Step, world: World, at: Size) -> Bo
   }
 }
 
-// Whether a step has no undecided part, even in its brackets.
+// A script can make any custom element a form control.
+pub spec fn awaits_a_script(document: Document, test: Test, at: Size) -> Bool {
+  test is :fact(:disabled | :enabled)
+    and document.nodes.get(at) is some(node)
+    and node.element.is_custom()
+}
+
+// Whether a step has no part that's undecided on this element, nor, in its brackets, on any.
+pub spec fn is_decidable_on(document: Document, step: Step, at: Size) -> Bool {
+  is_decidable(step)
+    and not awaits_a_script(document, step.test, at)
+    and are_decidable_in(document, step.arguments)
+}
+
+pub spec fn is_decidable_in(document: Document, step: Step) -> Bool {
+  every at: Size { is_decidable_on(document, step, at) }
+}
+
+pub spec fn are_decidable_in(document: Document, selectors: [Selector]) -> Bool {
+  every selector in selectors {
+    every step in selector.steps { is_decidable_in(document, step) }
+  }
+}
+
+// Whether a step has no part that's undecided on every page, even in its brackets.
 pub spec fn is_decidable(step: Step) -> Bool {
   step.test is not :undecided(_) and are_decidable(step.arguments)
 }

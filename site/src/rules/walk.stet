@@ -2,7 +2,7 @@
 import ./bounds { passes_the_decidable }
 import ./document { Document }
 import ./matching { is_settled, is_sound, take_steps, test_steps }
-import ./meaning { World, agrees, applies, are_decidable, is_decidable, is_dropped, selects }
+import ./meaning { World, agrees, applies, are_decidable, is_decidable_in, is_dropped, selects }
 import ./refusal { may_be_dropped }
 import ./selector { Selector, Step }
 import ./verdict { Verdict, both, ceiling }
@@ -44,7 +44,7 @@ pub fn Walk.new(document: Document, selectors: [Selector], index: Size = 0) -> W
   claim every taken, stage in result.stages {
     is_settled(stage)
       or (taken == result.steps.size and result.is_at_risk)
-      or any step in result.steps[..taken] { not is_decidable(step) }
+      or any step in result.steps[..taken] { not is_decidable_in(document, step) }
   }
 
   claim if are_decidable(selectors) { not result.is_at_risk }
