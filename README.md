@@ -41,7 +41,7 @@ Your work outlasts a reload, and goes when the tab is closed. **Copy link** puts
 
 - after the last step, a yes means that the selector styles the element and a no that it doesn't, however the undecided parts turn out. That includes those in brackets, and in the list's other selectors. Before the last step, the same holds of the steps so far;
 - an element is rejected just when it fails with every doubt settled in its favor, and matches just when it passes with every doubt settled against it. So one that fails some other step is still rejected. Each doubt is settled by itself, so `:hover:not(:hover)` stays undecided. So does any place that's counted past an undecided sibling, even `:nth-child(9 of :hover)` on a second child;
-- a rule with no undecided part leaves nothing undecided;
+- a rule with no undecided part leaves nothing undecided. `:disabled` and `:enabled` only count as such parts on a custom element, and never as ones that may be refused;
 - the step that's blamed is the first whose verdict is no, and an element that's out never comes back;
 - the words beside an element are "matches" just for a yes after the last step, "undecided" just for an undecided, and "out at step N" for the step that's blamed. The final tally counts only the yeses as matches, and a repair's verdict is the matcher's own for the repaired text.
 
@@ -51,7 +51,7 @@ Your work outlasts a reload, and goes when the tab is closed. **Copy link** puts
 
 - parsing, including which parts count as undecided, and which of those browsers are known to accept;
 - turning markup into the tree;
-- the single tests, such as whether an element has a class or is disabled, which the proofs take on trust;
+- the single tests, such as whether an element has a class, is disabled or is a custom element, which the proofs take on trust;
 - the rest of the English, including the advice on repairs, rivals and the list's other selectors;
 - finding the repairs, what the page remembers, and all that's drawn.
 
@@ -61,6 +61,7 @@ Your work outlasts a reload, and goes when the tab is closed. **Copy link** puts
 
 - **Decided:** tags, IDs, classes, attributes, the four combinators, the brackets above, the `nth`, `first`, `last` and `only` families, `:root`, `:empty`, `:any-link`, `:disabled` and `:enabled`.
 - **Undecided, and named as such:** states such as `:hover` and `:checked`, pseudo-elements and whatever follows one, namespaces, `&`, the attribute flag `s`, a formula with a number beyond about a billion, and every other pseudo-class. An element that fails some other step is still rejected.
+- **Undecided on a custom element:** `:disabled` and `:enabled`, since a script could make it a form control. The inspector says so, and they never put the rule at risk of being dropped.
 - **May be refused:** unknown names, names that some browsers lack, such as `:playing`, the flag `s`, a namespace's prefix, whatever follows a pseudo-element, and any undecided part with brackets, except for one name in `:lang()`, `:dir()`, `:state()`, `::part()` or `::highlight()`. Outside `:is()` and `:where()`, such a part leaves its whole list undecided at best, and every tab warns of it.
 - The sample is taken to be a whole page in standards mode, and the tree is the one that a browser with scripting on would build, before any script runs. Nothing in it is run or loaded. The browser's own parser reads it, so it gains `<html>`, `<body>` or `<tbody>` as a real page would. The one exception is that a scrap that starts with a row, a column or a cell gets a table around it. That parser only hands over the body's contents, so [frame.stet](site/src/rules/frame.stet) rebuilds the rest.
 - All that's inside a `<noscript>` is text, in the head or the body.

@@ -37,6 +37,11 @@ pub fn holds(document: Document, fact: Fact, at: Size) -> Bool {
   }
 }
 
+// Where this is true, markup alone can't decide the test after all.
+pub fn needs_a_script(document: Document, fact: Fact, at: Size) -> Bool {
+  fact is :disabled | :enabled and document.element(at).is_custom()
+}
+
 pub fn has_attribute(element: Element, wanted: Attribute) -> Bool {
   found = element.attribute(wanted.name) else return false
   ignores_case = wanted.ignores_case

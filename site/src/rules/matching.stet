@@ -49,6 +49,7 @@ pub fn test_each(document: Document, step: Step) -> List<Verdict> {
 // `inner` says which elements match a selector in the test's brackets.
 fn test_one(document: Document, test: Test, inner: [Verdict], at: Size) -> Verdict {
   match test {
+    :fact(fact) if facts.needs_a_script(document, fact, at) => :undecided
     :fact(fact) => decided(facts.holds(document, fact, at))
     :any_of | :weightless | :has => inner[at]
     :none_of => opposite(inner[at])

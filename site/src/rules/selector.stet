@@ -58,7 +58,8 @@ pub type Test =
   | position_among(Position)
   | undecided(Doubt)
 
-// A question about an element that the markup alone can answer.
+// A question about an element that the markup alone can answer, apart from whether a custom element
+// is disabled or enabled.
 pub type Fact =
   | anything
   | tag(Text)

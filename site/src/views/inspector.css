@@ -23,7 +23,7 @@ li {
 li + li { border-top: 1px solid var(--border); }
 .fatal { border-color: transparent; border-radius: 0.5rem; box-shadow: inset 0 0 0 1px var(--destructive); }
 
-.number, .search { color: var(--muted-foreground); }
+.number, .search, .reason { color: var(--muted-foreground); }
 .test { color: var(--hue); font-weight: 700; }
 
 .attempts { display: grid; justify-items: start; gap: 0.15rem; }

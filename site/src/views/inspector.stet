@@ -3,6 +3,7 @@ import icons { Icon }
 import ../rules/document { Document }
 import ../rules/evidence
 import ../rules/labels
+import ../rules/scripted
 import ../rules/selector { Step }
 import ../rules/specificity { column_of }
 import ../rules/verdict { Verdict }
@@ -69,6 +70,9 @@ view Stage(tree: Document, step: Step, number: Size, leg: Leg) {
     leg.attempts[min(attempts_shown, leg.attempts.size)..].count(attempt => attempt.verdict == :no)
   }
 
+  live open =
+    leg.attempts.filter(attempt => attempt.verdict == :undecided).map(attempt => attempt.at)
+
   <li class.fatal={leg.is_dead_end()}>
     <span class="number">{number}</span>
     <code class="test" data-column={column_of(step.test)?.name else "none"}>{step.source}</code>
@@ -89,6 +93,7 @@ view Stage(tree: Document, step: Step, number: Size, leg: Leg) {
       if @hidden > 0 {
         <button class="link" on.click={@shows_all = true}>"Show {@hidden} more that failed"</button>
       }
+      if scripted.reason(tree, step, @open) is some(reason) { <p class="reason">{reason}</p> }
     </div>
   </li>
 }
