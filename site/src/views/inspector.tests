@@ -110,3 +110,13 @@ test "only a script could say whether a custom element is disabled" {
   tab.type("Selector", "input:disabled")
   expect tab.texts(css(".standing"))[3..] == ["out at step 2", "matches", "out at step 1"]
 }
+
+test "a long address shows how it ends" {
+  tab = open_with(`a[href$=".pdf"]`, "<a href='/{"a".repeat(200)}.pdf?download=1'>")
+  tab.click(css(".element[aria-level='3']"))
+  expect tab.texts(css("#inspector h2")) == ["<a> out at step 1"]
+  for place in [".instead", ".attempt"] {
+    expect tab.has_text(css(place), "has href set to “/aaa")
+    expect tab.has_text(css(place), "aaa.pdf?download=1”")
+  }
+}
