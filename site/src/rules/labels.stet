@@ -136,5 +136,8 @@ pub fn name_of(element: Element) -> Text {
 
 // An attribute can be as long as a whole picture.
 pub fn shortened(text: Str) -> Text {
+  // A test can fail on either end of a value, so neither may be lost.
+  claim result.starts_with(text.first_bytes(120)) and result.ends_with(text.last_bytes(60))
+
   if text.size <= 120 { text } else { "{text.first_bytes(120)}…" }
 }
