@@ -45,6 +45,8 @@ Your work outlasts a reload, and goes when the tab is closed. **Copy link** puts
 - the step that's blamed is the first whose verdict is no, and an element that's out never comes back;
 - the words beside an element are "matches" just for a yes after the last step, "undecided" just for an undecided, and "out at step N" for the step that's blamed. The final tally counts only the yeses as matches, and a repair's verdict is the matcher's own for the repaired text.
 
+**A long value keeps both its ends.** It's proved that shortening a value keeps the characters in its first 120 bytes and its last 60.
+
 **Where the proofs stop.** [meaning.stet](site/src/rules/meaning.stet) and [bounds.stet](site/src/rules/bounds.stet) define what the matcher is proved against. The proofs start from a parsed selector and a tree, end at the values that the views draw, and cover the calls that return.
 
 **Only tested:**

@@ -138,6 +138,7 @@ pub fn name_of(element: Element) -> Text {
 pub fn shortened(text: Str) -> Text {
   // A test can fail on either end of a value, so neither may be lost.
   claim result.starts_with(text.first_bytes(120)) and result.ends_with(text.last_bytes(60))
+  claim result.size <= 180 + "…".size
 
-  if text.size <= 120 { text } else { "{text.first_bytes(120)}…" }
+  if text.size <= 180 { text } else { "{text.first_bytes(120)}…{text.last_bytes(60)}" }
 }
