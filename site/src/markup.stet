@@ -39,8 +39,11 @@ fn page_of(source: Str) -> (Branch, List<Text>) {
   counted = kept(outer, probe)
 
   // Among frames, a <noscript> is ignored.
-  var body =
-    parse_without_shadow_roots(source, scripting.filter(swap => swap.at < before_frames.size))
+  var body = parse_without_shadow_roots(
+    source,
+    pieces,
+    scripting.filter(swap => swap.at < before_frames.size),
+  )
   noscripts.restore(edit body, source)
   start = if frameset is some(piece) {
     Branch(start_tags([piece])[0]).element
@@ -74,10 +77,10 @@ fn parse(source: Str, swaps: [Swap], opening: Str = "") -> Branch {
   filled(Element { tag: "body" }, contents)
 }
 
-fn parse_without_shadow_roots(source: Str, scripting: [Swap]) -> Branch {
-  if not source.lower_ascii().contains("shadowrootmode") { return parse(source, scripting) }
+fn parse_without_shadow_roots(source: Str, pieces: [Piece], scripting: [Swap]) -> Branch {
+  templates = shadow.candidates(source, pieces)
+  if templates.is_empty() { return parse(source, scripting) }
 
-  templates = lookalikes(source, ["template"])
   roots = Set.of(shadow_roots(parse(source, scripting + templates), source, scripting))
   var body = parse(source, scripting + templates.filter(swap => roots.has(swap.at)))
   shadow.remove_roots(edit body, roots)

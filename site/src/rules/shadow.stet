@@ -1,13 +1,24 @@
 // Which templates a real page turns into shadow roots. The parser that the browser lends keeps all.
 import ./document { Element, words_of }
-import ./frame { Branch }
-import ./stand_ins { mark_of }
+import ./frame { Branch, Piece }
+import ./stand_ins { Swap, lookalikes, mark_of }
 
 const built_in_hosts = words_of(
   "article aside blockquote body div footer h1 h2 h3 h4 h5 h6 header main nav p section span"
 )
 
 const formatting_tags = words_of("a b big code em font i nobr s small strike strong tt u")
+
+// Leaves out any that comes straight after a tag such as <a>, which would be slow to rule out
+// later.
+pub fn candidates(source: Str, pieces: [Piece]) -> List<Swap> {
+  templates = lookalikes(source, ["template"])
+  if templates.is_empty() or not source.lower_ascii().contains("shadowrootmode") { return [] }
+
+  formatting = pieces.filter(piece => piece.token is :start(tag) and formatting_tags.has(tag.name))
+  ends = Set.of(formatting.map(piece => piece.end))
+  templates.filter(swap => not ends.has(source[..swap.at].trim_end().size))
+}
 
 pub fn can_host(element: Element) -> Bool {
   element.is_custom() or (element.is_html() and built_in_hosts.has(element.tag))
