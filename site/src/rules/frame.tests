@@ -11,5 +11,6 @@ test head_in {
   "<head><title>a</title><noscript><img src=x></noscript><link>" => "head(title(a)noscript(<img src=x>)link())"
   "<noscript><style>a</style></head><link></noscript><meta>" => "head(noscript(<style>a</style></head><link>)meta())"
   "<noscript><title></title><link>"      => "head(noscript(<title></title><link>))"
+  "<template></template>\u{feff}<link>"  => "head(template())"
   "<template><template></template><p></template><base>" => "head(template()base())"
 }
