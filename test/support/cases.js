@@ -88,6 +88,9 @@ export function wholePage() {
   return `${pieces.join("")}<link id=last>`;
 }
 
+// A byte order mark is text, after whatever a page may open with.
+export const strayMarks = openings.map(opening => `<html>${opening}\ufeff<link>`);
+
 const noscriptTags = [
   "<noscript>", "<noscript>", "<NOSCRIPT/id=n>", "</noscript>", "</noscript>", "</NoScript >",
   "<noscript><img></noscript>", "<noscript></noscript>", "<noscript title='</noscript>'>",

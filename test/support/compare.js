@@ -3,7 +3,7 @@ import { applies, outcome, worlds } from "./cascade.js";
 import {
   arena, contestant, corners, doubtfulSelector, elementNames, hyphenatedNames, largeFormulas, markup,
   mistyped, namespaceCases, nestedControls, noscriptPage, oddClasses, quotedTags, selector,
-  shadowHosts, shadowPage, spellings, strayParts, strayTokens, tableParts, wholePage,
+  shadowHosts, shadowPage, spellings, strayMarks, strayParts, strayTokens, tableParts, wholePage,
 } from "./cases.js";
 import { livePage } from "./live_page.js";
 import { isRefused, standings } from "./oracle.js";
@@ -217,7 +217,8 @@ async function trySamples() {
 async function tryTrees() {
   for (let round = 0; round < 400; round += 1) await compare(noscriptPage(), [{ text: ":empty" }]);
   for (let round = 0; round < 200; round += 1) await checkLostParts(strayParts());
-  for (const text of [...shadowHosts, ...Array.from({ length: 300 }, shadowPage)]) await setMarkup(text);
+  for (let round = 0; round < 300; round += 1) await setMarkup(shadowPage());
+  for (const text of [...shadowHosts, ...strayMarks]) await setMarkup(text);
 }
 
 const suites = { "#selectors": trySelectors, "#samples": trySamples, "#trees": tryTrees };
