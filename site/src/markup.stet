@@ -19,7 +19,8 @@ pub fn read(scrap: Str) -> Sample? {
   surroundings: Text = if table_parts.has((try tags.first()).name) { "<table>" } else { "" }
 
   // A real page loses its byte order mark before it's parsed.
-  (page, lost_parts) = page_of(surroundings + (scrap.strip_prefix("\u{feff}") else scrap))
+  (page, lost_parts) =
+    page_of(surroundings + (scrap.strip_prefix(frame.byte_order_mark) else scrap))
   var tree = Document()
   add(edit tree, page, none, Set.of(tags.map(tag => tag.name)))
   Sample { tree, lost_parts }

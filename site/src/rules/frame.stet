@@ -6,6 +6,8 @@ import ./document { Element }
 import ./stand_ins { Swap, lookalikes }
 import ./tokens { spaces }
 
+pub const byte_order_mark = "\u{feff}"
+
 // A token, and the offset at which it ends.
 pub data Piece { token: Token, end: Int, is_in_template: Bool }
 
@@ -20,6 +22,16 @@ pub fn all_pieces(source: Str) -> List<Piece> {
   var input = html.tokenizer(source), kept = List<Piece>(), start = 0, depth = 0
   while input.next() is some(token) {
     is_in_template = depth > 0
+
+    // The tokenizer skips a byte order mark where it starts, but inside a page that's text.
+    if (kept.last()?.end else 0) == start and source[start..].starts_with(byte_order_mark) {
+      kept.push(Piece {
+        token: :text(byte_order_mark),
+        end: start + byte_order_mark.size,
+        is_in_template,
+      })
+    }
+
     kept.push(Piece { token, end: start + input.position, is_in_template })
     match token {
       :start(tag) if tag.name == "template" and not tag.foreign => depth += 1
