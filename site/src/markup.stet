@@ -40,11 +40,8 @@ fn page_of(source: Str) -> (Branch, List<Text>) {
   counted = kept(outer, probe)
 
   // Among frames, a <noscript> is ignored.
-  var body = parse_without_shadow_roots(
-    source,
-    pieces,
-    scripting.filter(swap => swap.at < before_frames.size),
-  )
+  in_force = scripting.filter(swap => swap.at < before_frames.size)
+  var body = parse_without_shadow_roots(source, pieces, in_force)
   noscripts.restore(edit body, source)
   start = if frameset is some(piece) {
     Branch(start_tags([piece])[0]).element

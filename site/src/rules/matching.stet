@@ -25,9 +25,11 @@ pub spec fn is_sound(document: Document, step: Step, results: [Verdict]) -> Bool
     }
   }
 
-  results.size == document.nodes.size and are_right and are_exact and every at, verdict in results {
+  are_decided = every at, verdict in results {
     verdict != :undecided or not is_decidable_on(document, step, at)
   }
+
+  results.size == document.nodes.size and are_right and are_exact and are_decided
 }
 
 pub spec fn is_settled(verdicts: [Verdict]) -> Bool {

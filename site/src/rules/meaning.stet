@@ -120,7 +120,7 @@ pub spec fn are_decidable_in(document: Document, selectors: [Selector]) -> Bool 
   }
 }
 
-// Whether a step has no part that's undecided on every page, even in its brackets.
+// Whether a step has no part that's undecided whatever the sample, even in its brackets.
 pub spec fn is_decidable(step: Step) -> Bool {
   step.test is not :undecided(_) and are_decidable(step.arguments)
 }
