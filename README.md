@@ -6,11 +6,7 @@ It's written in Stet, whose pages are experimental. It has only been tried in Ch
 
 ## Open questions
 
-- **Should the sample be read with scripting on?** It's off. So a tracking `<img>` in the head's `<noscript>` becomes the body's first child, and `x-input:not(:disabled)` matches `<x-input disabled>`, which a script could make a real control. The other way is to leave such verdicts undecided.
-- **Should `<template shadowrootmode>` count as a child?** It does here, though a real page turns it into a shadow root. So the element after it fails `:first-child`.
-- **Should a name in SVG or MathML match in any case?** `clippath` is rejected, as the standard says, but Chromium matches it.
-- **Should the page say when it ignores part of what's pasted?** It's silent about every rule after the first, nested ones included, and about rows that the browser drops because a `<style>` or a `<div>` comes before them.
-- **Should Undo outlast a reload?** Only the work that's in the fields does.
+- **Should `:disabled` be undecided on `<button is="x-button">` too?** It's decided, as on any button, since no script can change whether such an element is a control. Here a custom element is one with a hyphen in its tag's name.
 
 ## Using it
 
@@ -20,7 +16,7 @@ It's written in Stet, whose pages are experimental. It has only been tried in Ch
 4. Click an element to see the test that it failed, and every relative that was tried. If the cause is one common slip, such as a stray `>` or a misspelled class, the page offers the repair.
 5. If it matches and still has no effect, paste the other rule as the **Rival**.
 
-Your work outlasts a reload, and goes when the tab is closed. **Copy link** puts all of it in a link. Whenever it's replaced by an example, a link or **Undo**, an **Undo** stays until you dismiss it.
+Your work outlasts a reload, and goes when the tab is closed. **Copy link** puts all of it in a link. Whenever it's replaced by an example, a link or **Undo**, an **Undo** stays until you dismiss it or reload.
 
     stet run --watch                   # serves the page, and needs Node 22.15 or later
     stet prove --thorough              # proves the claims
@@ -45,7 +41,7 @@ Your work outlasts a reload, and goes when the tab is closed. **Copy link** puts
 - the step that's blamed is the first whose verdict is no, and an element that's out never comes back;
 - the words beside an element are "matches" just for a yes after the last step, "undecided" just for an undecided, and "out at step N" for the step that's blamed. The final tally counts only the yeses as matches, and a repair's verdict is the matcher's own for the repaired text.
 
-**A long value keeps both its ends.** It's proved that shortening a value keeps the characters in its first 120 bytes and its last 60.
+**A long value keeps both its ends.** It's proved that shortening a value keeps the characters in its first 120 bytes and its last 60. That the inspector shows them is only tested.
 
 **Where the proofs stop.** [meaning.stet](site/src/rules/meaning.stet) and [bounds.stet](site/src/rules/bounds.stet) define what the matcher is proved against. The proofs start from a parsed selector and a tree, end at the values that the views draw, and cover the calls that return.
 
@@ -53,11 +49,12 @@ Your work outlasts a reload, and goes when the tab is closed. **Copy link** puts
 
 - parsing, including which parts count as undecided, and which of those browsers are known to accept;
 - turning markup into the tree;
+- noticing the rules and the parts of tables that are left out, and tracing a mistake to a class;
 - the single tests, such as whether an element has a class, is disabled or is a custom element, which the proofs take on trust;
 - the rest of the English, including the advice on repairs, rivals and the list's other selectors;
 - finding the repairs, what the page remembers, and all that's drawn.
 
-[Two scripts](test) check the built page against Chromium. They compare the verdicts and blamed steps of about 1,200 selectors, the trees of about 900 samples, and the winners of over 200 contests. They also check that no wrong verdict is shown for over 1,000 lists that Chromium drops, or for as many selectors with a stray token or a huge number.
+[Three scripts](test) check the built page against Chromium. They compare the verdicts and blamed steps of about 1,200 selectors, the trees of about 2,000 samples with those of a live page, and the winners of over 200 contests. They also check that no wrong verdict is shown for over 1,000 lists that Chromium drops, or for as many selectors with a stray token or a huge number.
 
 ## What it decides
 
@@ -69,17 +66,18 @@ Your work outlasts a reload, and goes when the tab is closed. **Copy link** puts
 - All that's inside a `<noscript>` is text, in the head or the body.
 - A `<template shadowrootmode>` that a browser turns into a shadow root is no part of the tree. Every other template stays, such as a host's second, or one in a `<ul>`.
 - If a row, a cell or another part of a table is thrown away for want of a `<table>`, a notice above the tree names its tag.
-- Names in SVG and MathML have to be in their exact case, as the standard says. Chromium is more lenient. Attributes such as `xlink:href` and `xmlns` are in a namespace there, so a plain name doesn't find them.
+- Names in SVG and MathML have to be in their exact case, as the standard says. So `clippath` is rejected, though Chromium matches it. Attributes such as `xlink:href` and `xmlns` are in a namespace there, so a plain name doesn't find them.
 - "Added by the browser" goes by a tag's name, so an added `<tbody>` isn't marked if another one was written.
 - A malformed choice in `:is()` or `:where()` is reported as a mistake, where a browser would skip it.
 - So are a capital `OF` in `:nth-child()`, and a formula that subtracts 2,147,483,647 or more, since Chromium can drop the rule for those.
 - So are a few odd spellings that browsers accept, such as a comment inside a part (`./**/a`), an escape in a formula or a flag, and a null character.
 - If a mistake lies inside one of the sample's classes, written without some or all of its escapes, the advice is that whole name escaped, such as `.w-1\.5`. It's still a mistake, with no verdicts.
 - Of a pasted style sheet, only the first rule's own selectors are read. If Selector or Rival also holds a later or a nested rule, a notice beside that field says so, and says which selectors were read. An at-rule counts, and so does a later selector with no block. Braces in a string, a comment or a property's value aren't a rule.
+- Undo doesn't outlast a reload. Only the work that's in the fields does.
 
 ## The code
 
-In site/src, rules/ has the parser, the matcher and the wording, with no vars or views. state/ has what the page remembers, and views/ draws it.
+In site/src, rules/ has the parser, the matcher and the wording, with no vars or views. state/ has what the page remembers, and views/ draws it. markup.stet reads the sample. The parser that it borrows has scripting off and attaches no shadow roots, so it swaps some tags for [stand-ins](site/src/rules/stand_ins.stet) to learn what a live page would do.
 
 It uses Stet's look, tree_view, code_view, tabs, menus, toasts, shortcuts and icons. It leaves out:
 
