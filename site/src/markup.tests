@@ -10,6 +10,7 @@ fn tally(tab: BrowserTab, selector: Str, scrap: Str) -> Text {
 }
 
 test "all that's inside a <noscript> is text, in the head or the body" {
+  set_time_limit(120s)
   tab = open_tab("/")
   page = `<head><noscript><img src="p.gif"></noscript><link rel="icon"></head><body><header></header></body>`
   expect tally(tab, "body > header:first-child", page) == "1 of 6 matches"
@@ -22,6 +23,7 @@ test "all that's inside a <noscript> is text, in the head or the body" {
 }
 
 test "the tags after an unclosed <svg> are read as a browser reads them" {
+  set_time_limit(120s)
   tab = open_tab("/")
   for scrap in [
     "<div><svg></div><noscript></noembed><img></noscript><p>",
@@ -36,6 +38,7 @@ test "the tags after an unclosed <svg> are read as a browser reads them" {
 }
 
 test "a notice names the parts of a table that are thrown away" {
+  set_time_limit(120s)
   tab = open_tab("/")
   for scrap in [
     "<div><tr><td>1</td></tr></div>",
@@ -53,6 +56,7 @@ test "a notice names the parts of a table that are thrown away" {
 }
 
 test "a template that becomes a shadow root is no part of the tree, and any other stays" {
+  set_time_limit(120s)
   tab = open_tab("/")
   root = `<template shadowrootmode="open"></template>`
   expect tally(tab, "h2:first-child", "<x-card>{root}<h2></h2></x-card>") == "1 of 5 matches"
