@@ -6,7 +6,8 @@ It's written in Stet, whose pages are experimental. It has only been tried in Ch
 
 ## Open questions
 
-- **Should `:disabled` be undecided on `<button is="x-button">` too?** It's decided, as on any button, since no script can change whether such an element is a control. Here a custom element is one with a hyphen in its tag's name.
+- **Is a nested rule "the same rule" as yours, if only its text is the same?** It's taken to be, since that's what an author who copies one out of his sheet has. So `.title { … }` in Selector is found inside `.card { … }`, and then only styles a title in a card. If the sheet has several copies, each is yours.
+- **Should a logical property be taken to be in horizontal text?** It isn't, since the writing mode may be inherited. So `margin-inline-start` leaves `margin-top` undecided, as well as `margin-left`.
 
 ## Using it
 
@@ -60,7 +61,7 @@ Your work outlasts a reload, and goes when the tab is closed. **Copy link** puts
 
 - **Decided:** tags, IDs, classes, attributes, the four combinators, the brackets above, the `nth`, `first`, `last` and `only` families, `:root`, `:empty`, `:any-link`, `:disabled` and `:enabled`.
 - **Undecided, and named as such:** states such as `:hover` and `:checked`, pseudo-elements and whatever follows one, namespaces, `&`, the attribute flag `s`, a formula with a number beyond about a billion, and every other pseudo-class. An element that fails some other step is still rejected.
-- **Undecided on a custom element:** `:disabled` and `:enabled`, since a script could make it a form control. The inspector says so, and they never put the rule at risk of being dropped.
+- **Undecided on a custom element:** `:disabled` and `:enabled`, since a script could make it a form control. The inspector says so, and they never put the rule at risk of being dropped. A custom element is one with a hyphen in its tag's name. So both stay decided on `<button is="x-button">`, as on any button, since no script can change whether that's a control.
 - **May be refused:** unknown names, names that some browsers lack, such as `:playing`, the flag `s`, a namespace's prefix, whatever follows a pseudo-element, and any undecided part with brackets, except for one name in `:lang()`, `:dir()`, `:state()`, `::part()` or `::highlight()`. Outside `:is()` and `:where()`, such a part leaves its whole list undecided at best, and every tab warns of it.
 - The sample is taken to be a whole page in standards mode, and the tree is the one that a browser with scripting on would build, before any script runs. Nothing in it is run or loaded. The browser's own parser reads it, so it gains `<html>`, `<body>` or `<tbody>` as a real page would. The one exception is that a scrap that starts with a row, a column or a cell gets a table around it. That parser only hands over the body's contents, so [frame.stet](site/src/rules/frame.stet) rebuilds the rest.
 - All that's inside a `<noscript>` is text, in the head or the body.
@@ -72,8 +73,18 @@ Your work outlasts a reload, and goes when the tab is closed. **Copy link** puts
 - So are a capital `OF` in `:nth-child()`, and a formula that subtracts 2,147,483,647 or more, since Chromium can drop the rule for those.
 - So are a few odd spellings that browsers accept, such as a comment inside a part (`./**/a`), an escape in a formula or a flag, and a null character.
 - If a mistake lies inside one of the sample's classes, written without some or all of its escapes, the advice is that whole name escaped, such as `.w-1\.5`. It's still a mistake, with no verdicts.
-- Of a pasted style sheet, only the first rule's own selectors are read. If Selector or Rival also holds a later or a nested rule, a notice beside that field says so, and says which selectors were read. An at-rule counts, and so does a later selector with no block. Braces in a string, a comment or a property's value aren't a rule.
+- In Selector and Rival, only the first rule is read, without the rules nested in it. If either also holds a later or a nested rule, a notice beside that field says so, and says which selectors were read. An at-rule counts, and so does a later selector with no block. Braces in a string, a comment or a property's value aren't a rule.
 - Undo doesn't outlast a reload. Only the work that's in the fields does.
+
+## Which declaration wins
+
+- **What takes part:** the rules in **Style sheet**, then those of the sample's `<style>` elements in order, and the picked element's `style` attribute. Rival doesn't, and nor does a selector that styles a pseudo-element. Names and values aren't checked, and inherited styles and the browser's own aren't counted.
+- **Yours** is a whole rule in Selector. If the sheets have the same rule, apart from comments, a last semicolon and white space that changes nothing, that one is yours and keeps its place. Otherwise yours comes last, and the page says so.
+- **The first of these to differ decides,** and is the reason given: `!important`, the `style` attribute, the layer, specificity, and which comes later. A later layer beats an earlier one, and rules outside a layer beat both. Among important declarations that's reversed.
+- **A shorthand competes for each longhand that it sets.** `all` sets everything but `direction`, `unicode-bidi` and custom properties. An old name, such as `word-wrap` or `-webkit-transform`, competes as the property that Chromium takes it for.
+- **In a sheet, `&` is decided.** It stands for `:is()` of the enclosing rule's selectors, or for the root if there's no such rule.
+- **A declaration is undecided** if its rule is, or if it's under `@media`, `@supports`, `@container` or a `<style>`'s `media`. So is a logical property against a physical one that it could stand for, and the other way round. If one could beat the best certain declaration, that one only applies "unless". One that would lose anyway is an ordinary loser.
+- **Nothing is loaded.** A notice beside the winners lists each `@import` and linked sheet, each rule with a mistake in its selector, and any other at-rule that holds style rules, with where it is. The rest is still read.
 
 ## The code
 
