@@ -1,0 +1,121 @@
+// Finds the punctuation in a style sheet, passing over any that's in a string, a comment, an escape
+// or brackets. It recovers from a mistake just where a browser does.
+import ./tokens { spaces }
+
+const name_bytes = ascii_set_where(byte => byte is 'a'..='z' | 'A'..='Z' | '0'..='9' | '_' | '-')
+const comma = ascii_set(",")
+
+// A stretch of text that ends at `end`. It's spoiled if a bracket, a string or an address in it isn't
+// closed properly, and so may have swallowed what came next.
+pub data Run { end: Size, is_spoiled: Bool = false }
+
+// Runs up to the first of `stops` that's outside all brackets, or else to the end.
+pub fn run_until(text: Str, start: Size, stops: AsciiSet) -> Run {
+  var at = start, closers = List<u8>(), is_spoiled = false
+  while at < text.size and not (closers.is_empty() and stops.has(text[at])) {
+    byte = text[at]
+    match byte {
+      '(' => closers.push(')')
+      '[' => closers.push(']')
+      '{' => closers.push('}')
+      ')' | ']' | '}' => if closers.last() == byte { _ = closers.pop() } else { is_spoiled = true }
+      else => {}
+    }
+
+    token = token_at(text, at)
+    is_spoiled = is_spoiled or token.is_spoiled
+    at = token.end
+  }
+
+  Run { end: at, is_spoiled: is_spoiled or not closers.is_empty() }
+}
+
+// A token is a comment, a string, a name, an address with no quotes, or else one character.
+pub fn token_at(text: Str, at: Size) -> Run {
+  if starts_comment(text, at) {
+    inside = text[at + 2..].bytes.find_bytes("*/")
+      else return Run { end: text.size, is_spoiled: true }
+    return Run { end: at + inside + 4 }
+  }
+
+  if text[at] is '"' | '\'' { return string_at(text, at) }
+  end = name_end(text, at)
+  if end == at + 3 and text.bytes.get(end) == '(' and text[at..end].equals_no_case_ascii("url") {
+    start = text.bytes.skip(end + 1, spaces)
+    if text.bytes.get(start) is not some('"' | '\'') { return address_at(text, start) }
+  }
+
+  Run { end: max(end, at + 1) }
+}
+
+pub fn starts_comment(text: Str, at: Size) -> Bool {
+  text.bytes.get(at) == '/' and text.bytes.get(at + 1) == '*'
+}
+
+pub fn is_gap(text: Str, at: Size) -> Bool { spaces.has(text[at]) or starts_comment(text, at) }
+
+fn name_end(text: Str, start: Size) -> Size {
+  var at = start
+  while text.bytes.get(at) is some(byte) and (name_bytes.has(byte) or byte == '\\' or byte >= 128) {
+    at = min(at + if byte == '\\' { 2 } else { 1 }, text.size)
+  }
+
+  at
+}
+
+// A line break ends a string that was left open.
+fn string_at(text: Str, start: Size) -> Run {
+  var at = start + 1
+  while text.bytes.get(at) is some(byte) and byte is not '\n' | '\r' | '\u{c}' {
+    if byte == text[start] { return Run { end: at + 1 } }
+    at += if byte == '\\' { 2 } else { 1 }
+  }
+
+  Run { end: min(at, text.size), is_spoiled: true }
+}
+
+fn address_at(text: Str, start: Size) -> Run {
+  var at = start, is_spoiled = false
+  while text.bytes.get(at) is some(byte) {
+    if byte == ')' { return Run { end: at + 1, is_spoiled } }
+    if spaces.has(byte) {
+      at = text.bytes.skip(at, spaces)
+      is_spoiled = is_spoiled or text.bytes.get(at) != ')'
+    } else {
+      is_spoiled = is_spoiled or byte is '(' | '"' | '\''
+      at += if byte == '\\' { 2 } else { 1 }
+    }
+  }
+
+  Run { end: text.size, is_spoiled: true }
+}
+
+pub fn split_at_commas(text: Str) -> List<Text> {
+  var parts = List<Text>(), start = 0
+  while start <= text.size {
+    end = run_until(text, start, comma).end
+    parts.push(text[start..end])
+    start = end + 1
+  }
+
+  parts
+}
+
+// Puts one space for each run of comments and white space, and none at either end.
+pub fn tidied(text: Str) -> Text {
+  var tidy = "", at = 0, is_after_gap = false
+  while at < text.size {
+    end = token_at(text, at).end
+    if is_gap(text, at) {
+      is_after_gap = not tidy.is_empty()
+    } else {
+      if is_after_gap { tidy.push(' ') }
+      tidy.add(text[at..end])
+      is_after_gap = false
+    }
+
+    at = end
+  }
+
+  tidy
+}
