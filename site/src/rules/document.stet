@@ -220,6 +220,26 @@ pub fn Document.follow_all(self, link: Link, origins: [Size]) -> List<Size> {
   found
 }
 
+// The other way round: every element from which the link leads to one of `targets`, in order.
+pub fn Document.followers(self, link: Link, targets: [Size]) -> List<Size> {
+  require link != :same
+  claim every from: Size {
+    result.has(from) == any to in targets { @leads(link, from, to) }
+  }
+
+  // An element is marked if whatever has it as a neighbor is a follower.
+  var is_marked = List.filled(@nodes.size, false), found = List<Size>()
+  for target in targets { is_marked[target] = true }
+  for at, node in @nodes {
+    if node.neighbor(link) is some(next) and is_marked[next] {
+      found.push(at)
+      if link is :ancestor | :earlier { is_marked[at] = true }
+    }
+  }
+
+  found
+}
+
 fn Node.neighbor(self, link: Link) -> Size? {
   if link is :parent | :ancestor { @parent } else { @previous }
 }

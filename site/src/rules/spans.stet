@@ -1,7 +1,7 @@
 // The scores that a selector may have in a browser, which undecided parts can leave open.
 import ./document { Document }
-import ./matching { match_in_rule }
 import ./meaning { World, applies }
+import ./one_element { verdict_on }
 import ./refusal { may_be_dropped }
 import ./selector { Selector, Step }
 import ./specificity { Specificity, compare, outweighs, score }
@@ -91,7 +91,7 @@ pub fn span_of_rule(document: Document, selectors: [Selector], at: Size) -> Span
   var span = Span.exactly(Specificity {})
   for index, selector in selectors {
     if selector.styles_a_part() { continue }
-    match match_in_rule(document, selectors, index)[at] {
+    match verdict_on(document, selectors, index, at) {
       :yes => span = span.joined_by(span_of(selector))
       :undecided => span = span.joined_by(Span { ..span_of(selector), least: Specificity {} })
       :no => {}
