@@ -18,6 +18,13 @@ pub fn doubts(selector: Selector) -> List<Remark> {
   })
 }
 
+// The parts that a browser may refuse, each once.
+pub fn risks(selectors: [Selector]) -> List<Text> {
+  steps = selectors.flat_map(all_steps)
+    .filter(step => step.test is :undecided(doubt) and not doubt.is_valid)
+  Set.of(steps.map(step => step.source)).keys()
+}
+
 pub table why_undecided(reason: Reason) -> Text {
   :state                => "It depends on the state of the live page, which markup doesn’t record."
   :pseudo_element       => "It styles a part of the element, and markup can’t say whether that part is drawn."

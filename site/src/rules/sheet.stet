@@ -1,0 +1,276 @@
+// Gathers the rules of all the style sheets in order, and notes each thing that's left out.
+import scan { LineIndex }
+import ./components { split_at_commas, tidied }
+import ./document { words_of }
+import ./labels { shortened }
+import ./layers { Register, Tier }
+import ./nesting
+import ./refusal { may_be_dropped }
+import ./remarks
+import ./selector { Selector }
+import ./syntax { AtRule, Declaration, Flaw, Item, split_name }
+
+// The blocks of these describe something other than an element's style.
+const descriptions = words_of("""
+  color-profile counter-style font-face font-feature-values font-palette-values function page
+  position-try property view-transition viewport -ms-viewport
+  """)
+
+// `style` is one of the sample's <style> elements, counting from 1.
+pub type Source = field | style(number: Int) | markup | attribute | selector
+
+pub data Place { source: Source, line: Int? = none }
+
+pub fn Place.label(self) -> Text {
+  match (@source, @line) {
+    (:field, some(line)) => "line {line}"
+    (:style(number), some(line)) => "line {line} of <style> {number}"
+    (:markup, some(line)) => "line {line} of the markup"
+    (:field, none) => "Style sheet"
+    (:style(number), none) => "<style> {number}"
+    (:markup, none) => "the markup"
+    (:attribute, _) => "the style attribute"
+    (:selector, _) => "Selector"
+  }
+}
+
+// One style sheet, of which nothing applies unless `conditions` hold.
+pub data Input { source: Source, text: Text, conditions: List<Text> = [] }
+
+// A declaration, with its offset in all the sheets together.
+pub data Setting { declaration: Declaration, order: Int, place: Place }
+
+// An at-rule inside a rule makes another Rule with the same `id`, which is the rule's offset.
+// `written` has its selector as it's written, and then those of the rules around it.
+pub data Rule {
+  id: Int,
+  written: List<Text>,
+  selectors: List<Selector>,
+  conditions: List<Text> = [],
+  layer: List<Tier> = [],
+  settings: List<Setting> = [],
+}
+
+pub data Omission { place: Place, excerpt: Text, reason: Text }
+
+// A style rule as it's written, whether or not it takes part.
+pub data Original { id: Int, place: Place, selector: Text, items: List<Item>, is_left_out: Bool }
+
+// `size` is beyond every offset.
+pub data Sheet {
+  rules: List<Rule> = [],
+  originals: List<Original> = [],
+  omissions: List<Omission> = [],
+  size: Int = 0,
+}
+
+pub fn read(inputs: [Input]) -> Sheet {
+  var sheet = Sheet {}, register = Register()
+  for input in inputs {
+    items = syntax.read_sheet(input.text)
+    file = File { source: input.source, lines: LineIndex(input.text), start: sheet.size }
+    conditions = input.conditions + default_namespaces(items)
+    scope = Scope { conditions, layer_conditions: input.conditions }
+    sheet.add(items, file, scope, edit register)
+    sheet.size += input.text.size
+  }
+
+  sheet
+}
+
+// A default namespace changes what every selector in its sheet matches.
+fn default_namespaces(items: [Item]) -> List<Text> {
+  items.filter_map(item => {
+    :at_rule(rule) = item.kind else return none
+    has_prefix = split_name(rule.prelude) is some((_, rest)) and not rest.starts_with("(")
+    if rule.name == "namespace" and not has_prefix { rule.heading() } else { none }
+  })
+}
+
+data File { source: Source, lines: LineIndex, start: Int }
+
+fn File.place(self, item: Item) -> Place {
+  Place { source: @source, line: @lines.line_at(item.start) }
+}
+
+// All that's around a block. `layer_conditions` are those on which a mention of a layer counts.
+data Scope {
+  rule: Rule? = none,
+  conditions: List<Text> = [],
+  layer: List<Tier> = [],
+  layer_conditions: List<Text> = [],
+  is_left_out: Bool = false,
+}
+
+fn Scope.given(self, conditions: [Text]) -> Scope {
+  Scope {
+    ..self,
+    conditions: @conditions + conditions,
+    layer_conditions: @layer_conditions + conditions,
+  }
+}
+
+fn Sheet.add(edit self, items: [Item], file: File, scope: Scope, edit register: Register) {
+  var settings = List<Setting>(), is_at_the_top = true
+  for item in items {
+    place = file.place(item)
+    match item.kind {
+      :declaration(declaration) =>
+        settings.push(Setting { declaration, order: file.start + item.start, place })
+      :rule(selector, inner) => {
+        id = file.start + item.start
+        within = @enter_rule(id, selector, place, scope)
+        @originals.push(Original {
+          id,
+          place,
+          selector,
+          items: inner,
+          is_left_out: within.is_left_out,
+        })
+
+        @add(inner, file, within, edit register)
+      }
+      :at_rule(rule) if rule.name == "import" => {
+        @omit(scope, place, rule.heading(), "Nothing is loaded.")
+        mention_imported_layer(rule, is_at_the_top, scope, edit register)
+      }
+      :at_rule(rule) => if @enter_at_rule(rule, place, scope, edit register) is some(within) {
+        @add(rule.items else [], file, within, edit register)
+      }
+      :unreadable(text, flaw) => @omit(scope, place, text.trim(), flaw_words(flaw))
+    }
+
+    is_at_the_top = is_at_the_top
+      and item.kind is :at_rule(AtRule { name: "charset" | "import" | "layer", items: none, .. })
+  }
+
+  if scope.rule is some(rule) and not scope.is_left_out and not settings.is_empty() {
+    @rules.push(Rule { ..rule, conditions: scope.conditions, layer: scope.layer, settings })
+  }
+}
+
+// What's inside something that was left out needs no notice of its own.
+fn Sheet.omit(edit self, scope: Scope, place: Place, text: Str, reason: Str) {
+  if not scope.is_left_out {
+    @omissions.push(Omission { place, excerpt: shortened(text), reason })
+  }
+}
+
+pub table flaw_words(flaw: Flaw) -> Str {
+  :unclosed  => "A bracket, a quote or a comment in it is unmatched, and may swallow what follows."
+  :malformed => "It’s neither a declaration nor a whole rule."
+  :too_deep  => "It’s nested too deeply for this page."
+}
+
+pub fn mistake_words(message: Str) -> Text { "Its selector has a mistake. {message}" }
+
+fn Sheet.enter_rule(edit self, id: Int, text: Str, place: Place, scope: Scope) -> Scope {
+  if scope.is_left_out { return scope }
+  written = tidied(text)
+  selectors = nesting.resolve(text, scope.rule?.selectors) catch error {
+    @omit(scope, place, written, mistake_words(error.message))
+    return Scope { ..scope.given([written]), is_left_out: true }
+  }
+
+  // If a browser drops a rule, all that's nested in it goes too.
+  risks = if may_be_dropped(selectors) { remarks.risks(selectors) } else { [] }
+  rule = Rule { id, written: [written] + (scope.rule?.written else []), selectors }
+  Scope { ..scope.given(risks), rule }
+}
+
+// Returns none if it has no block that could hold a style rule.
+fn Sheet.enter_at_rule(
+  edit self,
+  rule: AtRule,
+  place: Place,
+  scope: Scope,
+  edit register: Register,
+) -> Scope? {
+  heading = rule.heading()
+  names = if rule.name == "layer" { layer_names(rule) } else { none }
+  if rule.items is none {
+    // Chromium ignores a list of layers inside a style rule, and the standard allows it.
+    conditions = scope.layer_conditions + if scope.rule is none { [] } else { [heading] }
+    for dotted in names else [] { _ = register.mention(scope.layer, dotted, conditions) }
+    if rule.name == "layer" and names is none { @omit(scope, place, heading, bad_layer_words) }
+    return none
+  }
+
+  items = try rule.items
+  if names is some([dotted]) {
+    return Scope { ..scope, layer: register.mention(scope.layer, dotted, scope.layer_conditions) }
+  }
+
+  if rule.name is "media" | "supports" { return scope.given([heading]) }
+
+  // A layer has the same place for every element, so a container's size doesn't change it.
+  if rule.name == "container" {
+    return Scope { ..scope, conditions: scope.conditions + [heading] }
+  }
+
+  if items.is_empty() or only_describes(rule.name, items) { return none }
+  reason = if rule.name == "layer" {
+    bad_layer_words
+  } else {
+    "This page doesn’t read what’s inside it."
+  }
+
+  @omit(scope, place, heading, reason)
+  Scope { ..scope.given([heading]), is_left_out: true }
+}
+
+const bad_layer_words = "It doesn’t name its layer as a browser requires."
+
+fn layer_names(rule: AtRule) -> List<List<Text>>? {
+  if rule.prelude.is_empty() and rule.items is not none { return [[""]] }
+  layers.read_names(rule.prelude)
+}
+
+// An @import takes its layer's place in the order, loaded or not. But it may have conditions of its
+// own, and a browser ignores one that comes late, unless it was pasted from the top of another
+// file.
+fn mention_imported_layer(
+  rule: AtRule,
+  is_at_the_top: Bool,
+  scope: Scope,
+  edit register: Register,
+) {
+  var at: Size = 0
+  while at < rule.prelude.size {
+    end = components.token_at(rule.prelude, at).end
+    if rule.prelude[at..end].equals_no_case_ascii("layer")
+        and rule.prelude[end..].strip_prefix("(") is some(inside)
+        and inside.cut(')') is (name, some(rest))
+        and layers.read_names(name) is some([dotted]) {
+      is_sure = is_at_the_top and scope.rule is none and tidied(rest).is_empty()
+      conditions = scope.layer_conditions + if is_sure { [] } else { [rule.heading()] }
+      _ = register.mention(scope.layer, dotted, conditions)
+      return
+    }
+
+    at = end
+  }
+}
+
+// A brace that's missing can leave style rules inside @keyframes or @font-face.
+fn only_describes(name: Str, items: [Item]) -> Bool {
+  if descriptions.has(name) { return not items.any(may_hold_a_rule) }
+  name.ends_with("keyframes") and items.all(item => match item.kind {
+    :rule(selector, inner) => is_keyframe(selector) and not inner.any(may_hold_a_rule)
+    else => not may_hold_a_rule(item)
+  })
+}
+
+fn may_hold_a_rule(item: Item) -> Bool {
+  match item.kind {
+    :declaration(_) | :unreadable(_, :malformed) => false
+    :at_rule(rule) => rule.items is some(inner) and inner.any(may_hold_a_rule)
+    else => true
+  }
+}
+
+fn is_keyframe(selector: Str) -> Bool {
+  split_at_commas(selector)
+    .map(part => tidied(part).lower_ascii())
+    .all(part => part is "from" | "to" or part.ends_with("%"))
+}

@@ -1,0 +1,121 @@
+import ./verdict { Verdict }
+
+fn sheet_of(lines: [Text]) -> Sheet { read([Input { source: :field, text: lines.join("\n") }]) }
+
+// A line for each declaration, in order.
+fn listing(sheet: Sheet) -> List<Text> {
+  var lines = List<(Int, Text)>()
+  for rule in sheet.rules {
+    layer: List<Text> = if rule.layer.is_empty() { [] } else { [layers.label(rule.layer)] }
+    around = [rule.selectors.map(selector => selector.source).join(", ")] + layer + rule.conditions
+    for setting in rule.settings {
+      words = "{setting.place.label()}: {around.join(" / ")} / {setting.declaration.text()}"
+      lines.push((setting.order, words))
+    }
+  }
+
+  lines.sorted().map(line => line.1)
+}
+
+fn left_out(text: Str) -> Text {
+  sheet_of([text]).omissions.map(found => found.excerpt).join(" | ")
+}
+
+test "each declaration knows its line, its layer and its conditions" {
+  sheet = read([
+    Input {
+      source: :field,
+      text: "@layer x \{ a, b \{\ntop: 0; i \{ top: 1 }\n@media  print \{ top: 2 }\ntop: 3 } }",
+    },
+    Input {
+      source: :style(1),
+      text: `@layer x.y { @container (a) { b { top: 4 } } }`,
+      conditions: ["m"],
+    },
+  ])
+
+  expect listing(sheet) == [
+    "line 2: a, b / x / top: 0",
+    "line 2: :is(a, b) i / x / top: 1",
+    "line 3: a, b / x / @media print / top: 2",
+    "line 4: a, b / x / top: 3",
+    "line 1 of <style> 1: b / x.y / m / @container (a) / top: 4",
+  ]
+}
+
+test "a nested rule is at risk with the rule around it" {
+  expect listing(sheet_of([`a, :bogus { b { top: 0 } }`]))
+    == ["line 1: :is(a, :bogus) b / :bogus / top: 0"]
+}
+
+test "a default namespace leaves its sheet undecided, and a prefix doesn't" {
+  expect sheet_of([`@namespace url(x);`, `a { top: 0 }`]).rules[0].conditions
+    == ["@namespace url(x)"]
+  expect sheet_of([`@namespace p url(x);`, `a { top: 0 }`]).rules[0].conditions.is_empty()
+}
+
+test left_out {
+  `@import "x.css"; a..b { i..j { } }`             => `@import "x.css" | a..b`
+  `@scope (a) { b { top: 0 } } a { @starting-style { top: 0 } }` => "@scope (a) | @starting-style"
+  `@media print { a { &-b { top: 0 } } }`          => "&-b"
+  `@layer a, b { i { top: 0 } } @layer a b;`       => "@layer a, b | @layer a b"
+  `@charset "x" a { top: 0 }`                      => `@charset "x" a`
+  `a { top 0 } b`                                  => "top 0 | b"
+  `@charset "x"; @font-face { src: url(a) } @page { @top-left { a: b } }` => ""
+  `@-webkit-keyframes k { FROM, 5.5% { top: 0 } }` => ""
+  `@keyframes k { to { top: 0 } a { top: 0 }`      => "@keyframes k"
+  `@font-face { src: url(a); a { top: 0 }`         => "@font-face"
+}
+
+// Whether the layer y comes after x, when something else may mention it first.
+fn is_y_later(opening: Str) -> Verdict {
+  rules = sheet_of([opening, `@layer x { a { top: 0 } } @layer y { a { top: 0 } }`]).rules
+  layers.is_later(rules[1].layer, rules[0].layer)
+}
+
+test is_y_later {
+  `@layer x.y;`                    => :yes
+  `@layer y, x;`                   => :no
+  `b { @layer y { } }`             => :no
+  `@container (a) { @layer y; }`   => :no
+  `@import url(layer) LAYER(y);`   => :no
+  `@import "layer(y)";`            => :yes
+  `@import "a" layer(y) print;`    => :undecided
+  `b { } @import "a" layer(y);`    => :undecided
+  `@supports (a: b) { @layer y; }` => :undecided
+  `b:bogus { @layer y { } }`       => :undecided
+  `@scope (b) { @layer y; }`       => :undecided
+}
+
+const scraps: List<Text> = [
+  "\{",
+  "}",
+  "(",
+  ")",
+  "[",
+  ";",
+  ":",
+  "b",
+  "'",
+  "\"",
+  "/*",
+  "url(",
+  "\\",
+  "@x",
+  "@import",
+  "@layer ",
+  "@media print \{",
+  "@scope \{",
+  "@keyframes k \{",
+  "@font-face \{",
+  "to \{",
+  "a \{",
+  "top: 0",
+  "\n",
+]
+
+test "whatever comes before a rule, it's read or there's a notice" (picks: List<u8>) {
+  sheet = sheet_of([picks.map(pick => scraps[Int(pick) % scraps.size]).join(""), `.it { left: 0 }`])
+  is_read = sheet.rules.any(rule => rule.settings.any(it => it.declaration.property == "left"))
+  expect is_read or not sheet.omissions.is_empty()
+}
