@@ -1,0 +1,90 @@
+// Finds the style sheets that the sample holds or links to.
+import html
+import scan { LineIndex }
+import ./document { Document, Element, words_of }
+import ./frame { Branch }
+import ./labels { shortened }
+import ./sheet { Input, Omission, Place }
+
+pub data Embedded { inputs: List<Input> = [], omissions: List<Omission> = [] }
+
+// `markup` is the text that the document was made from.
+pub fn find(document: Document, markup: Str) -> Embedded {
+  var found = Embedded {}, number = 0, first_title: Text? = none
+  for node in document.nodes {
+    element = node.element
+    if is_linked_sheet(element) {
+      found.omissions.push(omission(element, Place { source: :markup }, "Nothing is loaded."))
+    } else if is_style(element) {
+      number += 1
+      if (element.attribute("type") else "").lower_ascii() is not "" | "text/css" {
+        reason = "A browser doesn’t read that type as CSS."
+        found.omissions.push(omission(element, Place { source: :style(number) }, reason))
+        continue
+      }
+    } else {
+      continue
+    }
+
+    // Sheets with different titles are alternatives, of which the first is the default.
+    var conditions = condition(element, "media")
+    if element.attribute("title") is some(title) and not title.is_empty() {
+      first_title = first_title else title
+      if first_title != title { conditions.append(condition(element, "title")) }
+    }
+
+    if is_style(element) {
+      found.inputs.push(Input { source: :style(number), text: element.text, conditions })
+    }
+  }
+
+  found.omissions.append(outside_the_tree(markup))
+  found
+}
+
+fn is_style(element: Element) -> Bool { element.tag == "style" and element.namespace != :math }
+
+fn is_linked_sheet(element: Element) -> Bool {
+  element.is_named("link")
+    and words_of((element.attribute("rel") else "").lower_ascii()).has("stylesheet")
+}
+
+fn condition(element: Element, name: Str) -> List<Text> {
+  value = (element.attribute(name) else "").trim()
+  if value.is_empty() { [] } else { ["<style {name}=\"{value}\">"] }
+}
+
+fn omission(element: Element, place: Place, reason: Str) -> Omission {
+  attributes = element.attributes.map((name, value) => " {name}=\"{value}\"")
+  Omission { place, excerpt: shortened("<{element.tag}{attributes.join("")}>"), reason }
+}
+
+// The tree has nothing from inside a template, a shadow root or a <noscript>.
+fn outside_the_tree(markup: Str) -> List<Omission> {
+  lower = markup.lower_ascii()
+  if not lower.contains("<template") and not lower.contains("<noscript") { return [] }
+
+  lines = LineIndex(markup)
+  var omissions = List<Omission>(), is_in_noscript = false, start: Int = 0
+  for piece in frame.all_pieces(markup) {
+    (tokens, holder) = match piece.token {
+      :text(text) if is_in_noscript => (html.tokens(text), "<noscript>")
+      :start(_) if piece.is_in_template => (List.filled(1, piece.token), "<template>")
+      else => (List<html.Token>(), "")
+    }
+
+    for token in tokens {
+      :start(tag) = token else continue
+      element = Branch(tag).element
+      if is_style(element) or is_linked_sheet(element) {
+        place = Place { source: :markup, line: lines.line_at(start) }
+        omissions.push(omission(element, place, "It’s inside a {holder}."))
+      }
+    }
+
+    is_in_noscript = piece.token is :start(tag) and tag.name == "noscript" and not tag.foreign
+    start = piece.end
+  }
+
+  omissions
+}
