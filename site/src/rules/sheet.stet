@@ -54,7 +54,17 @@ pub data Rule {
 pub data Omission { place: Place, excerpt: Text, reason: Text }
 
 // A style rule as it's written, whether or not it takes part.
-pub data Original { id: Int, place: Place, selector: Text, items: List<Item>, is_left_out: Bool }
+pub data Original {
+  id: Int,
+  place: Place,
+  selector: Text,
+  outline: Text,
+  items: List<Item>,
+  is_left_out: Bool,
+}
+
+// Selectors can only be the same if their outlines are, which is quick to find out.
+pub fn outline_of(selector: Str) -> Text { tidied(selector).replace(" ", "") }
 
 // `size` is beyond every offset.
 pub data Sheet {
@@ -124,6 +134,7 @@ fn Sheet.add(edit self, items: [Item], file: File, scope: Scope, edit register: 
           id,
           place,
           selector,
+          outline: outline_of(selector),
           items: inner,
           is_left_out: within.is_left_out,
         })
@@ -156,7 +167,27 @@ fn Sheet.omit(edit self, scope: Scope, place: Place, text: Str, reason: Str) {
   }
 }
 
-pub table flaw_words(flaw: Flaw) -> Str {
+// Reads a block that's in no sheet, and so has no nested rules. `start` is added to each offset.
+pub fn own_settings(items: [Item], place: Place, start: Int) -> (List<Setting>, List<Omission>) {
+  var settings = List<Setting>(), omissions = List<Omission>()
+  for item in items {
+    (text, reason) = match item.kind {
+      :declaration(declaration) => {
+        settings.push(Setting { declaration, order: start + item.start, place })
+        continue
+      }
+      :rule(selector, _) => (tidied(selector), "A nested rule is only read in a style sheet.")
+      :at_rule(rule) => (rule.heading(), "An at-rule is only read in a style sheet.")
+      :unreadable(written, flaw) => (Text(written.trim()), flaw_words(flaw))
+    }
+
+    omissions.push(Omission { place, excerpt: shortened(text), reason })
+  }
+
+  (settings, omissions)
+}
+
+table flaw_words(flaw: Flaw) -> Str {
   :unclosed  => "A bracket, a quote or a comment in it is unmatched, and may swallow what follows."
   :malformed => "It’s neither a declaration nor a whole rule."
   :too_deep  => "It’s nested too deeply for this page."
