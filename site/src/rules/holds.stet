@@ -101,9 +101,11 @@ fn parts_in(document: Document, step: Step, reached: [Size]) -> List<Text> {
     :undecided(_) => return [step.source]
     :fact(fact) if reached.any(at => facts.needs_a_script(document, fact, at)) =>
       return [step.source]
-    :position_among(position) =>
-      Set.of(reached + reached.flat_map(at => facts.passed_over(document, at, position))).keys()
-    else => reached
+    :position_among(position) => {
+      siblings = reached.flat_map(at => facts.passed_over(document, at, position))
+      Set.of(siblings + reached).keys()
+    }
+    else => Set.of(reached).keys()
   }
 
   step.arguments.flat_map(choice => parts_met(document, choice.steps, step.test == :has, asked))

@@ -1,0 +1,131 @@
+// Puts the outcome of each contest into words.
+import ./cascade { Cascade, Entry, Row }
+import ./contest { Bid, Ground, Loss }
+import ./english { listed }
+import ./layers
+import ./remarks { column_name }
+import ./selector { Column }
+import ./yours { Yours }
+
+// More names than this make too long a heading.
+const most_names = 4
+
+pub fn entry_at(cascade: Cascade, row: Row, index: Size) -> read Entry {
+  cascade.entries[row.entrants[index].entry]
+}
+
+// Returns a heading, and the longhands if it doesn't already say which they are.
+pub fn title(cascade: Cascade, row: Row) -> (Text, Text) {
+  if row.longhands == ["all"] { return ("all", "Whatever else it sets") }
+  if row.longhands is [only] { return (only, "") }
+
+  setters = row.entrants.filter(entrant => entrant.is_direct).map(entrant => entrant.entry)
+  narrowest = setters.min_by(index => {
+    longhands = cascade.entries[index].longhands
+    (longhands == ["all"], longhands.size)
+  }) else panic("something sets each longhand")
+  entry = cascade.entries[narrowest]
+  name = entry.setting.declaration.property
+  if entry.longhands.size == row.longhands.size { return (name, "") }
+  if row.longhands.size <= most_names { return (row.longhands.join(", "), "") }
+  ("part of {name}", row.longhands.join(", "))
+}
+
+// The selector, and those of the rules that it's nested in.
+pub fn selector_of(cascade: Cascade, entry: Entry) -> Text {
+  cascade.holds[entry.hold].rule.written.join(" in ")
+}
+
+// Where a declaration is from, as in "line 3, @layer base".
+pub fn origin(cascade: Cascade, entry: Entry) -> Text {
+  layer = cascade.holds[entry.hold].rule.layer
+  place = entry.setting.place.label()
+  if layer.is_empty() { place } else { "{place}, @layer {layers.label(layer)}" }
+}
+
+pub fn dependence(cascade: Cascade, row: Row, threat: Size) -> Text {
+  var doubts = cascade.holds[entry_at(cascade, row, threat).hold].doubts
+  if row.contest.best is some(best) {
+    (mine, theirs) = (row.contest.bids[threat], row.contest.bids[best])
+    conditions = Set.of(layers.order_doubts(mine.layer, theirs.layer)).keys()
+    if not conditions.is_empty() {
+      doubts.push("the order of the layers, which {listed(conditions, last_word: "or")} can change")
+    }
+  }
+
+  if not row.entrants[threat].is_direct { doubts.push("the text’s direction and writing mode") }
+  "Depends on {listed(doubts)}."
+}
+
+pub fn reason(cascade: Cascade, row: Row, loss: Loss) -> Text {
+  best = row.contest.best else panic("a loser loses to the best")
+  (winner, loser) = (row.contest.bids[best], row.contest.bids[loss.index])
+  entrant = row.entrants[loss.index]
+  words = why(loss.grounds, winner, loser)
+  if not entrant.is_direct { return "{words} That’s if it stands for the same property at all." }
+
+  entry = cascade.entries[entrant.entry]
+  if entry.longhands.all(longhand => entry.lost.has(longhand)) { return words }
+  "{words} It loses only {listed(entry.lost)}."
+}
+
+fn why(grounds: [Ground], winner: Bid, loser: Bid) -> Text {
+  scores = "{winner.span.label()} against {loser.span.label()}"
+  [ground] = grounds else {
+    names = listed(grounds.map(ground => Text(name_of(ground))), last_word: "or")
+    return "Loses on {names}, depending on what’s undecided: {scores}."
+  }
+
+  column: Column = match ground {
+    :importance => return "Loses to !important."
+    :attribute => return "Loses to the style attribute."
+    :layer => return "Loses on its layer: {layer_rule(winner, loser)}."
+    :order => return "Loses to the later declaration."
+    :ids => :ids
+    :classes => :classes
+    :types => :types
+  }
+
+  if not (winner.span.is_exact() and loser.span.is_exact()) {
+    return "Loses on {column_name(column)}: {scores}."
+  }
+
+  (more, fewer) = (winner.span.least.count(column), loser.span.least.count(column))
+  "Loses on {column_name(column)}, {more} to {fewer}: {scores}."
+}
+
+fn name_of(ground: Ground) -> Str {
+  if ground == :ids { "IDs" } else { ground.name }
+}
+
+fn layer_rule(winner: Bid, loser: Bid) -> Str {
+  shared = min(winner.layer.size, loser.layer.size)
+  is_inside =
+    winner.layer[..shared].map(tier => tier.first) == loser.layer[..shared].map(tier => tier.first)
+  match (winner.is_important, is_inside) {
+    (false, false) => "a later layer beats an earlier one"
+    (false, true) => "rules outside a layer beat those inside it"
+    (true, false) => "among important declarations, an earlier layer beats a later one"
+    (true, true) => "among important declarations, rules inside a layer beat those outside it"
+  }
+}
+
+// Says where your rule stands, if Selector holds one.
+pub fn about_yours(cascade: Cascade, yours: Yours) -> Text? {
+  if yours.added is none and yours.copies.is_empty() { return none }
+  places = Set.of(yours.copies.map(original => original.place.label())).keys()
+  place: Text = if yours.added is not none {
+    "Yours isn’t in the style sheets, so it’s taken to come last."
+  } else if places.size > most_names {
+    "Yours is at {places[..most_names].join(", ")} and elsewhere."
+  } else {
+    "Yours is at {listed(places)}."
+  }
+
+  if cascade.entries.any(entry => entry.is_yours) { return place }
+  if yours.added is none and yours.copies.all(original => original.is_left_out) {
+    return "{place} That part of the sheet was left out."
+  }
+
+  "{place} It sets nothing on this element."
+}
