@@ -7,6 +7,7 @@ import ./views/inspector { Inspector }
 import ./views/masthead { Masthead }
 import ./views/sample_panel { SamplePanel }
 import ./views/scoreboard { Scoreboard }
+import ./views/sheet_panel { SheetPanel }
 
 // Each id is how far its key moves through the steps.
 const moves = [
@@ -22,7 +23,10 @@ view Page() {
   >
     <Masthead/>
     <Blueprint/>
-    <div class="trial"><SamplePanel/><Inspector/></div>
+    <div class="trial">
+      <div><SamplePanel/><SheetPanel/></div>
+      <div><Inspector/></div>
+    </div>
     if bench.selector is some(selector) { <Scoreboard selector={selector}/> }
     <toasts.ToastList/>
   </main>

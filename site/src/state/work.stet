@@ -9,15 +9,21 @@ import ../examples { Example }
 import ../rules/labels
 import ./bench
 import ./sample
+import ./styles
 import ./tour
 
-data Work { selector: Text, rival: Text, markup: Text }
+data Work { selector: Text, rival: Text, markup: Text, sheet: Text = "" }
 Work is Json
 
 // A link holds its work in the fragment, which a browser never sends to the host.
 const link_prefix = "work="
 
-live current = Work { selector: bench.text, rival: bench.rival, markup: sample.text }
+live current = Work {
+  selector: bench.text,
+  rival: bench.rival,
+  markup: sample.text,
+  sheet: styles.text,
+}
 
 // Each tab keeps its own work, so two can be compared side by side.
 live saved = storage.slot<Work?>("work", none, area: :tab)
@@ -56,7 +62,10 @@ pub action copy_link() {
   (page, _) = router.url.cut('#')
   link = "{window.origin}{page}#{link_prefix}{codec.base64(json.encode(@current))}"
   if await Clipboard.write(link) {
-    toasts.show("Copied a link to these selectors and this markup.", kind: :success)
+    toasts.show(
+      "Copied a link to these selectors, this markup and this style sheet.",
+      kind: :success,
+    )
   } else {
     toasts.show("This browser wouldn’t copy the link.", kind: :error)
   }
@@ -69,11 +78,16 @@ pub fn open_example(example: Example) {
 }
 
 fn work_of(example: Example) -> Work {
-  Work { selector: example.selector, rival: example.rival, markup: example.markup }
+  Work {
+    selector: example.selector,
+    rival: example.rival,
+    markup: example.markup,
+    sheet: example.sheet,
+  }
 }
 
 fn Work.is_worth_keeping(self) -> Bool {
-  is_blank = @selector.is_blank() and @rival.is_blank() and @markup.is_blank()
+  is_blank = @selector.is_blank() and @rival.is_blank() and @markup.is_blank() and @sheet.is_blank()
   not is_blank and not examples.all.any(example => work_of(example) == self)
 }
 
@@ -81,7 +95,7 @@ fn Work.is_worth_keeping(self) -> Bool {
 action offer_undo(replaced: Work) {
   overlap if running
 
-  notice = "Your selector and markup were replaced."
+  notice = "Your selector, markup and style sheet were replaced."
   if await toasts.show_with_button(notice, "Undo", duration: 0s) { open(replaced) }
 }
 
@@ -91,5 +105,6 @@ fn open(work: Work) {
   bench.set_rival(work.rival)
   bench.choose(0)
   sample.set_text(work.markup)
+  styles.set_text(work.sheet)
   tour.finish()
 }

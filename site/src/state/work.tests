@@ -104,3 +104,32 @@ test "a branch that was closed in one sample doesn't hide the next one's element
   tab.click("One space too many")
   expect tab.count(css(".element")) == 7
 }
+
+test "the sheet outlasts a reload, and goes with a link and with Undo" {
+  set_time_limit(120s)
+  text = "a \{\n  content: 'é' }"
+  tab = open_tab("/")
+  tab.type("Rival", "")
+  tab.type("Selector", "")
+  set_markup(tab, "")
+  tab.type("Style sheet", text)
+  tab.reload()
+  expect tab.value("Style sheet") == text
+
+  tab.click("Copy link")
+  (_, fragment) = (tab.copied() else "").cut('#')
+  expect open_tab("/#{fragment else ""}", browser: "friend").value("Style sheet") == text
+
+  tab.click("Examples")
+  tab.click("One space too many")
+  expect tab.value("Style sheet") == ""
+  tab.click("Undo")
+  expect tab.value("Style sheet") == text
+}
+
+test "a link from before there were sheets opens with an empty one" {
+  tab = open_tab("/")
+  tab.type("Style sheet", "a \{ top: 0 }")
+  tab.visit("/#{link_prefix}{codec.base64(`{"selector":"b","rival":"","markup":"<b>"}`)}")
+  expect tab.value("Selector") == "b" and tab.value("Style sheet") == ""
+}
