@@ -8,6 +8,7 @@ import ./views/masthead { Masthead }
 import ./views/sample_panel { SamplePanel }
 import ./views/scoreboard { Scoreboard }
 import ./views/sheet_panel { SheetPanel }
+import ./views/winners { Winners }
 
 // Each id is how far its key moves through the steps.
 const moves = [
@@ -25,7 +26,7 @@ view Page() {
     <Blueprint/>
     <div class="trial">
       <div><SamplePanel/><SheetPanel/></div>
-      <div><Inspector/></div>
+      <div><Inspector/><Winners/></div>
     </div>
     if bench.selector is some(selector) { <Scoreboard selector={selector}/> }
     <toasts.ToastList/>

@@ -1,0 +1,36 @@
+.panel { overflow: hidden; }
+p { margin: 0; overflow-wrap: anywhere; }
+header, .property, .caveat, .nothing, .left-out { padding: 0.7rem clamp(0.7rem, 2vw, 1.1rem); }
+.property, .caveat, .nothing { border-top: 1px solid var(--border); }
+h2 code { font-size: 1.05rem; }
+.caveat, .origin, .from { color: var(--muted-foreground); font-size: 0.85rem; }
+.panel > button { margin: 0 clamp(0.7rem, 2vw, 1.1rem) 0.7rem; }
+
+.left-out { background: var(--warning-soft); }
+.left-out ul { margin: 0.25rem 0 0; padding-inline-start: 1.1rem; }
+.left-out small { display: block; color: inherit; }
+
+.property { display: grid; grid-template-columns: minmax(0, 1fr); gap: 0.3rem; }
+.property button { justify-self: start; }
+h3 { margin: 0; font-size: 0.95rem; }
+.unless { padding-inline: 0.5rem; color: var(--warning); font-weight: 600; }
+
+.contender {
+  display: grid;
+  grid-template-columns: 3.9rem minmax(0, 1fr);
+  align-items: baseline;
+  padding: 0.35rem 0.5rem;
+  border-radius: 0.4rem;
+  background: var(--tone-soft);
+}
+
+[data-role="winner"] { --tone: var(--success); --tone-soft: var(--success-soft); }
+[data-role="favorite"] { --tone: var(--primary-text); --tone-soft: var(--selected); }
+[data-role="threat"] { --tone: var(--warning); --tone-soft: var(--warning-soft); }
+[data-role="loser"] { --tone: var(--destructive); --tone-soft: transparent; }
+
+.role-label { color: var(--tone); font-size: 0.78rem; }
+.declaration { font-weight: 700; }
+[data-role="loser"] .declaration { font-weight: 400; }
+.from code { margin-inline-end: 0.25rem; color: var(--foreground); }
+.why { font-size: 0.9rem; }

@@ -1,0 +1,151 @@
+// Shows which declaration wins each property of the picked element, and why the others lose.
+import ../rules/cascade { Cascade, Entry, Row }
+import ../rules/labels { name_of, shortened }
+import ../rules/rulings { entry_at }
+import ../state/sample
+import ../state/styles
+
+// A long list is drawn this many at a time, so that a large sheet doesn't slow the page.
+const rows_at_a_time = 40
+const items_at_a_time = 8
+
+pub view Winners() {
+  <section class="panel" id="winners" aria-label="Which declaration wins">
+    if sample.tree is some(tree) and sample.picked is some(at) and styles.outcome is some(outcome) {
+      <header>
+        <h2>"What wins on "<code>{name_of(tree.element(at))}</code></h2>
+        if rulings.about_yours(outcome, styles.yours) is some(words) {
+          <p class="about-yours">{words}</p>
+        }
+      </header>
+      <LeftOut/>
+      <Properties outcome={outcome} key={at}/>
+    } else {
+      <header>
+        <h2>"What wins"</h2>
+        <p>"Click an element to see which declaration wins each of its properties."</p>
+      </header>
+      <LeftOut/>
+    }
+    <p class="caveat">
+      "Values aren’t checked. Inherited styles and the browser’s own aren’t counted."
+    </p>
+  </section>
+}
+
+view LeftOut() {
+  var shown = items_at_a_time
+
+  omissions = styles.omissions
+
+  if omissions.is_empty() { return }
+
+  <div class="left-out" role="status">
+    <b>"Left out, so it could change what wins"</b>
+    <ul>
+      for index, omission in omissions[..min(@shown, omissions.size)] key index {
+        <li>
+          <code>{omission.excerpt}</code>" "<span class="origin">{omission.place.label()}</span>
+          <small>{omission.reason}</small>
+        </li>
+      }
+    </ul>
+    <More shown={edit @shown} total={omissions.size} noun="left out"/>
+  </div>
+}
+
+view Properties(outcome: Cascade) {
+  var shown = rows_at_a_time
+
+  if outcome.rows.is_empty() {
+    <p class="nothing">"Nothing that was read sets a property on it."</p>
+  }
+  for row in outcome.rows[..min(@shown, outcome.rows.size)] key row.longhands[0] {
+    <Property outcome={outcome} row={row}/>
+  }
+  <More shown={edit @shown} total={outcome.rows.size} noun="properties"/>
+}
+
+view Property(outcome: Cascade, row: Row) {
+  var threats_shown = items_at_a_time
+  var losers_shown = items_at_a_time
+
+  contest = row.contest
+  (heading, longhands) = rulings.title(outcome, row)
+
+  <article class="property">
+    <h3>
+      <code>{heading}</code>
+      if contest.winner() is none { " "<span class="badge warning">"undecided"</span> }
+    </h3>
+    if not longhands.is_empty() { <small class="longhands">{longhands}</small> }
+    if contest.best is some(best) {
+      <Contender
+        outcome={outcome}
+        entry={entry_at(outcome, row, best)}
+        role={if contest.winner() == best { :winner } else { :favorite }}
+      />
+    }
+    if not contest.threats.is_empty() {
+      <p class="unless">
+        if contest.best is none { "Nothing is sure to set it, but these may:" } else { "unless" }
+      </p>
+    }
+    for number, threat in contest.threats
+        if number < @threats_shown or entry_at(outcome, row, threat).is_yours
+        key number {
+      <Contender
+        outcome={outcome}
+        entry={entry_at(outcome, row, threat)}
+        role={:threat}
+        remark={rulings.dependence(outcome, row, threat)}
+      />
+    }
+    <More shown={edit @threats_shown} total={contest.threats.size} noun="that could win"/>
+    for number, loss in contest.losses
+        if number < @losers_shown or entry_at(outcome, row, loss.index).is_yours
+        key number {
+      <Contender
+        outcome={outcome}
+        entry={entry_at(outcome, row, loss.index)}
+        role={:loser}
+        remark={rulings.reason(outcome, row, loss)}
+      />
+    }
+    <More shown={edit @losers_shown} total={contest.losses.size} noun="that lose"/>
+  </article>
+}
+
+table Role | label: Str {
+  winner   | "Wins"
+  favorite | "Applies"
+  threat   | "May win"
+  loser    | "Loses"
+}
+
+view Contender(outcome: Cascade, entry: Entry, role: Role, remark: Str = "") {
+  selector = rulings.selector_of(outcome, entry)
+
+  <div class="contender" data-role={role.name}>
+    <b class="role-label">{role.label}</b>
+    <div>
+      <p>
+        <code class="declaration">{shortened(entry.setting.declaration.text())}</code>
+        if entry.is_yours { " "<span class="badge primary">"yours"</span> }
+      </p>
+      <p class="from">
+        if not selector.is_empty() { <code>{shortened(selector)}</code>" " }
+        <span class="origin">{rulings.origin(outcome, entry)}</span>
+      </p>
+      if not remark.is_empty() { <p class="why">{remark}</p> }
+    </div>
+  </div>
+}
+
+view More(edit shown: Int, total: Size, noun: Str) {
+  if @shown < total {
+    <button class="link" on.click={@shown *= 5}>
+      "Show more of the {total.with_commas()} {noun}"
+    </button>
+  }
+}

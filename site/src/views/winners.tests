@@ -1,0 +1,226 @@
+import test_tabs { BrowserTab, css, open_tab }
+import ../visits { open_with, pick, set_markup }
+
+with test_tabs
+
+const link = `<a class="nav-link active" href="/">`
+const markup = `<nav id="site" class="navbar">` + link + "Home</a></nav>"
+
+fn open_sheet(lines: [Text], selector: Str = "") -> BrowserTab {
+  tab = open_with(selector, markup)
+  set_sheet(tab, lines)
+  pick(tab, link)
+  tab
+}
+
+fn set_sheet(tab: BrowserTab, lines: [Text]) { tab.type("Style sheet", lines.join("\n")) }
+
+// Every line of every property, from top to bottom.
+fn shown(tab: BrowserTab) -> Text {
+  tab.texts(css(".property :is(h3, .longhands, .role-label, p)")).join(" | ")
+}
+
+fn winners(tab: BrowserTab) -> List<Text> { tab.texts(css("[data-role=winner] .declaration")) }
+
+fn reasons(tab: BrowserTab) -> List<Text> { tab.texts(css("[data-role=loser] .why")) }
+
+test "yours loses one property to !important, and wins another on IDs" {
+  tab = open_sheet(
+    [`.nav-link { color: white !important; padding: 8px }`, `#site a.active { margin: 0 }`],
+    selector: `#site .nav-link { color: red; padding: 0 }`,
+  )
+
+  expect shown(tab)
+    == [
+      "color",
+      "Wins | color: white !important | .nav-link line 1",
+      "Loses | color: red yours | #site .nav-link Selector | Loses to !important.",
+      "padding",
+      "Wins | padding: 0 yours | #site .nav-link Selector",
+      "Loses | padding: 8px | .nav-link line 1 | Loses on IDs, 1 to 0: 1-1-0 against 0-1-0.",
+      "margin",
+      "Wins | margin: 0 | #site a.active line 2",
+    ].join(" | ")
+  expect tab.is_visible(
+    "Values aren’t checked. Inherited styles and the browser’s own aren’t counted."
+  )
+}
+
+test "the style attribute beats any rule that's no more important" {
+  tab = open_sheet([`#site a { color: red }`])
+  set_markup(tab, markup.replace("href", `style="color: gray" href`))
+  expect shown(tab).starts_with("color | Wins | color: gray | the style attribute | Loses")
+  expect reasons(tab) == ["Loses to the style attribute."]
+  set_sheet(tab, [`#site a { color: red !important }`])
+  expect winners(tab) == ["color: red !important"] and reasons(tab) == ["Loses to !important."]
+  set_markup(tab, markup.replace("href", `style="color: gray !important" href`))
+  expect winners(tab) == ["color: gray !important"]
+  expect reasons(tab) == ["Loses to the style attribute."]
+}
+
+test "yours keeps its place in the sheet, or else comes last" {
+  tab = open_sheet(
+    [`.active { color: red }`, `.nav-link { color: blue }`],
+    selector: `.active{color:red}`,
+  )
+  expect shown(tab)
+    == [
+      "color",
+      "Wins | color: blue | .nav-link line 2",
+      "Loses | color: red yours | .active line 1 | Loses to the later declaration.",
+    ].join(" | ")
+  expect tab.texts(css(".about-yours")) == ["Yours is at line 1."]
+
+  set_sheet(tab, [`.nav-link { color: blue }`])
+  expect winners(tab) == ["color: red"]
+  expect tab.texts(css(".about-yours"))
+    == ["Yours isn’t in the style sheets, so it’s taken to come last."]
+
+  tab.type("Selector", "")
+  set_markup(tab, `<style>.active { color: green }</style>` + markup)
+  pick(tab, link)
+  expect shown(tab).starts_with("color | Wins | color: green | .active line 1 of <style> 1 | Loses")
+  expect reasons(tab) == ["Loses to the later declaration."] and tab.count(css(".about-yours")) == 0
+}
+
+test "layers come before specificity, and are reversed by !important" {
+  lines: List<Text> = [
+    `@layer base, theme;`,
+    `@layer theme { a { color: blue } }`,
+    `@layer base { #site a { color: red } }`,
+  ]
+
+  tab = open_sheet(lines)
+  expect shown(tab).starts_with("color | Wins | color: blue | a line 2, @layer theme | Loses")
+  expect reasons(tab) == ["Loses on its layer: a later layer beats an earlier one."]
+  more = lines + [`* { color: green }`]
+  set_sheet(tab, more)
+  expect winners(tab) == ["color: green"]
+  expect reasons(tab)[0] == "Loses on its layer: rules outside a layer beat those inside it."
+  var important = more.join("\n")
+  for name in ["blue", "red", "green"] { important = important.replace(name, "{name} !important") }
+  set_sheet(tab, [important])
+  expect winners(tab) == ["color: red !important"]
+  expect reasons(tab) == [
+    "Loses on its layer: among important declarations, an earlier layer beats a later one.",
+    "Loses on its layer: among important declarations, rules inside a layer beat those outside it.",
+  ]
+}
+
+test "a shorthand competes for each longhand" {
+  lines: List<Text> = [
+    `.nav-link { background-color: red; margin-top: 4px }`,
+    `#site a { background: none }`,
+    `a { margin: 0 }`,
+  ]
+
+  tab = open_sheet(lines)
+  expect tab.texts(css(".property h3")) == [
+    "background-color",
+    "part of background",
+    "margin-right, margin-bottom, margin-left",
+    "margin-top",
+  ]
+  expect winners(tab) == ["background: none", "background: none", "margin: 0", "margin-top: 4px"]
+  expect reasons(tab) == [
+    "Loses on IDs, 1 to 0: 1-0-1 against 0-1-0.",
+    "Loses on classes, 1 to 0: 0-1-0 against 0-0-1. It loses only margin-top.",
+  ]
+
+  set_sheet(tab, lines + [`#site a { margin-inline-start: 1px }`])
+  expect shown(tab).contains(
+    [
+      "margin-right, margin-bottom, margin-left undecided",
+      "Applies | margin: 0 | a line 3 | unless",
+      "May win | margin-inline-start: 1px | #site a line 4",
+      "Depends on the text’s direction and writing mode.",
+    ].join(" | ")
+  )
+}
+
+test "the best certain declaration applies unless an undecided one beats it" {
+  lines: List<Text> = [
+    `.nav-link { color: blue }`,
+    `a:focus { color: black }`,
+    `.nav-link:hover { color: red }`,
+    `@media print { .active { color: gray } a { color: tan } }`,
+  ]
+
+  tab = open_sheet(lines)
+  expect shown(tab)
+    == [
+      "color undecided",
+      "Applies | color: blue | .nav-link line 1 | unless",
+      "May win | color: black | a:focus line 2 | Depends on :focus.",
+      "May win | color: red | .nav-link:hover line 3 | Depends on :hover.",
+      "May win | color: gray | .active line 4 | Depends on @media print.",
+      "Loses | color: tan | a line 4 | Loses on classes, 1 to 0: 0-1-0 against 0-0-1.",
+    ].join(" | ")
+
+  set_sheet(tab, lines + [`#site a { color: green }`])
+  outright = shown(tab)
+  expect winners(tab) == ["color: green"] and reasons(tab).size == 5
+  set_sheet(tab, lines + [`#site a { color: green }`, `#site a::before { color: pink }`])
+  expect shown(tab) == outright
+
+  set_sheet(tab, lines[1..2])
+  expect shown(tab)
+    .starts_with("color undecided | Nothing is sure to set it, but these may: | May win")
+}
+
+test "a nested rule has the score of its heaviest parent" {
+  rival = `.navbar a.nav-link.active { color: blue }`
+  tab = open_sheet([`.navbar, #other { .active { color: red } }`, rival])
+  expect shown(tab).starts_with("color | Wins | color: red | .active in .navbar, #other line 1")
+  expect reasons(tab) == ["Loses on IDs, 1 to 0: 1-1-0 against 0-3-1."]
+  set_sheet(tab, [`.navbar { .active { color: red } }`, rival])
+  expect winners(tab) == ["color: blue"]
+  expect reasons(tab) == ["Loses on classes, 3 to 2: 0-3-1 against 0-2-0."]
+}
+
+test "what's left out is listed and the rest is read, also after a reload and from a link" {
+  set_time_limit(120s)
+  tab = open_sheet([
+    `@import "x.css";`,
+    `a..b { color: red !important }`,
+    `@keyframes k { to { color: pink } }`,
+    `a { content: "}"; COLOR: blue ! IMPORTANT }`,
+    `#site a { color: green }`,
+  ])
+
+  tab.click("Copy link")
+  (_, fragment) = (tab.copied() else "").cut('#')
+  before = shown(tab)
+  expect before
+    == [
+      "color",
+      "Wins | color: blue !important | a line 4",
+      "Loses | color: green | #site a line 5 | Loses to !important.",
+      "content",
+      `Wins | content: "}" | a line 4`,
+    ].join(" | ")
+  expect tab.texts(css(".left-out .origin")) == ["line 1", "line 2"]
+
+  tab.reload()
+  for other in [tab, open_tab("/#{fragment else ""}", browser: "friend")] {
+    pick(other, link)
+    expect shown(other) == before and other.texts(css(".left-out .origin")) == ["line 1", "line 2"]
+  }
+}
+
+test "the page says when yours plays no part" {
+  tab = open_sheet([`@scope (nav) { a { top: 0 } }`], selector: `a { top: 0 }`)
+  expect tab.texts(css(".about-yours"))
+    == ["Yours is at line 1. That part of the sheet was left out."]
+  expect tab.is_visible("Nothing that was read sets a property on it.")
+  tab.type("Selector", `b { top: 0 }`)
+  expect tab.has_text(css(".about-yours"), "It sets nothing on this element.")
+}
+
+test "a long list of losers is cut short, but never of yours" {
+  lines = List.filled_by(20, number => "a \{ top: {number} }") + [`#site a { top: auto }`]
+  tab = open_sheet(lines, selector: `a { top: 15 }`)
+  expect tab.texts(css("[data-role=loser] .declaration"))[7..] == ["top: 7", "top: 15"]
+  tab.click("Show more of the 20 that lose")
+  expect reasons(tab).size == 20
+}
