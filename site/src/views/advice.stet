@@ -79,6 +79,9 @@ pub view Rivals(tree: Document, at: Size) {
           if mine != span_of(yours) or theirs != span_of(rival) {
             <small>"A list counts as the heaviest of its selectors that match."</small>
           }
+          <small>
+            "This contest is only about specificity. To see which declaration wins, paste the rival into Style sheet."
+          </small>
         }
       </p>
     </div>

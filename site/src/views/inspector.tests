@@ -56,6 +56,7 @@ test "a rival only competes for an element that it matches" {
   pick(tab, "<a>")
   tab.type("Rival", "#top a")
   expect tab.has_text(css(".advice"), "The rival wins on IDs, 1 to 0.")
+  expect tab.has_text(css(".advice"), "This contest is only about specificity.")
   tab.type("Rival", "#top a:hover")
   expect tab.has_text(css(".advice"), "is undecided here.")
   tab.type("Rival", "#top a::after")
