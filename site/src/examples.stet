@@ -95,4 +95,42 @@ pub const all: List<Example> = [
       <div class="card"><a href="/gift">Gift card</a></div>
       """,
   },
+  Example {
+    title: "It matches, and still loses",
+    selector: `#site .nav-link { color: red; padding: 0; font-weight: 400; cursor: help }`,
+    subject: "a.nav-link.active",
+    markup: """
+      <style>.active \{ border-color: green }</style>
+      <nav id="site" class="navbar">
+        <a class="nav-link active" href="/" style="padding-top: 2px">Home</a>
+        <a class="nav-link" href="/teas">Teas</a>
+      </nav>
+      """,
+    sheet: """
+      @import "fonts.css";
+
+      @layer theme \{
+        #site a.active \{ cursor: default }
+      }
+
+      #site .nav-link \{
+        color: red;
+        padding: 0;
+        font-weight: 400;
+        cursor: help;
+      }
+
+      .nav-link \{
+        color: white !important;
+        border-color: gray;
+      }
+
+      #site \{
+        & a.active:hover \{ font-weight: 700 }
+        @media print \{
+          .active \{ font-weight: 600 }
+        }
+      }
+      """,
+  },
 ]

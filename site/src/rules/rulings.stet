@@ -31,11 +31,6 @@ pub fn title(cascade: Cascade, row: Row) -> (Text, Text) {
   ("part of {name}", row.longhands.join(", "))
 }
 
-// The selector, and those of the rules that it's nested in.
-pub fn selector_of(cascade: Cascade, entry: Entry) -> Text {
-  cascade.holds[entry.hold].rule.written.join(" in ")
-}
-
 // Where a declaration is from, as in "line 3, @layer base".
 pub fn origin(cascade: Cascade, entry: Entry) -> Text {
   layer = cascade.holds[entry.hold].rule.layer

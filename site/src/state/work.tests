@@ -19,7 +19,7 @@ test "each example opens on the element that it's about" {
 
   expect headings == [
     "td.price out at step 4", "<p> out at step 1", "<h2> out at step 3", "a.deep matches",
-    "button.button.large.pay matches", "<a> undecided",
+    "button.button.large.pay matches", "<a> undecided", "a.nav-link.active matches",
   ]
   expect not tab.is_visible("Undo")
 }

@@ -12,7 +12,8 @@ h2 code { font-size: 1.05rem; }
 
 .property { display: grid; grid-template-columns: minmax(0, 1fr); gap: 0.3rem; }
 .property button { justify-self: start; }
-h3 { margin: 0; font-size: 0.95rem; }
+h3 { margin: 0; }
+h3 code { font-size: 0.95rem; font-weight: 700; }
 .unless { padding-inline: 0.5rem; color: var(--warning); font-weight: 600; }
 
 .contender {

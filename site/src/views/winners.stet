@@ -41,7 +41,7 @@ view LeftOut() {
   if omissions.is_empty() { return }
 
   <div class="left-out" role="status">
-    <b>"Left out, so it could change what wins"</b>
+    <b>"Left out of the contest"</b>
     <ul>
       for index, omission in omissions[..min(@shown, omissions.size)] key index {
         <li>
@@ -124,8 +124,6 @@ table Role | label: Str {
 }
 
 view Contender(outcome: Cascade, entry: Entry, role: Role, remark: Str = "") {
-  selector = rulings.selector_of(outcome, entry)
-
   <div class="contender" data-role={role.name}>
     <b class="role-label">{role.label}</b>
     <div>
@@ -134,7 +132,10 @@ view Contender(outcome: Cascade, entry: Entry, role: Role, remark: Str = "") {
         if entry.is_yours { " "<span class="badge primary">"yours"</span> }
       </p>
       <p class="from">
-        if not selector.is_empty() { <code>{shortened(selector)}</code>" " }
+        for depth, selector in outcome.holds[entry.hold].rule.written key depth {
+          if depth > 0 { "nested in " }
+          <code>{shortened(selector)}</code>" "
+        }
         <span class="origin">{rulings.origin(outcome, entry)}</span>
       </p>
       if not remark.is_empty() { <p class="why">{remark}</p> }

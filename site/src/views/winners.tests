@@ -171,7 +171,8 @@ test "the best certain declaration applies unless an undecided one beats it" {
 test "a nested rule has the score of its heaviest parent" {
   rival = `.navbar a.nav-link.active { color: blue }`
   tab = open_sheet([`.navbar, #other { .active { color: red } }`, rival])
-  expect shown(tab).starts_with("color | Wins | color: red | .active in .navbar, #other line 1")
+  expect shown(tab)
+    .starts_with("color | Wins | color: red | .active nested in .navbar, #other line 1")
   expect reasons(tab) == ["Loses on IDs, 1 to 0: 1-1-0 against 0-3-1."]
   set_sheet(tab, [`.navbar { .active { color: red } }`, rival])
   expect winners(tab) == ["color: blue"]
@@ -223,4 +224,23 @@ test "a long list of losers is cut short, but never of yours" {
   expect tab.texts(css("[data-role=loser] .declaration"))[7..] == ["top: 7", "top: 15"]
   tab.click("Show more of the 20 that lose")
   expect reasons(tab).size == 20
+}
+
+test "the example shows several ways to lose, and fits a phone" {
+  tab = open_tab("/")
+  tab.resize(360, 740)
+  tab.click("Examples")
+  tab.click("It matches, and still loses")
+  expect reasons(tab) == [
+    "Loses to !important.",
+    "Loses to the style attribute. It loses only padding-top.",
+    "Loses on its layer: rules outside a layer beat those inside it.",
+    "Loses to the later declaration.",
+  ]
+  expect tab.count(css("[data-role=threat]")) == 2 and tab.count(css(".left-out li")) == 1
+
+  long = "x".repeat(90)
+  set_sheet(tab, ["@import '{long}'; @layer {long} \{ a, .{long} \{ --{long}: {long} } }"])
+  expect not tab.overflows_horizontally(css("html"))
+    and not tab.overflows_horizontally(css("#winners"))
 }
