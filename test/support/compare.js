@@ -7,30 +7,10 @@ import {
 } from "./cases.js";
 import { livePage } from "./live_page.js";
 import { isRefused, standings } from "./oracle.js";
+import { all, failures, paste, pause, type } from "./page.js";
+import { trySheets } from "./sheets.js";
 
-const frame = document.querySelector("iframe");
-const all = query => [...frame.contentDocument.querySelectorAll(query)];
-const pause = () => scheduler.postTask(() => {});
-const failures = [];
 const seen = { matches: 0, rejected: 0, undecided: 0, dropped: 0, contests: 0, escapes: 0 };
-
-async function type(query, text) {
-  const [field] = all(query);
-  field.value = text;
-  field.dispatchEvent(new InputEvent("input", { bubbles: true }));
-  await pause();
-}
-
-async function openTab(label) {
-  all("[role=tab]").find(tab => tab.textContent === label).click();
-  await pause();
-}
-
-async function paste(text) {
-  await openTab("Edit markup");
-  await type("#markup", text);
-  await openTab("Elements");
-}
 
 // Returns the page that the browser makes of the markup, and checks that the tree shows the same.
 async function setMarkup(text) {
@@ -221,11 +201,11 @@ async function tryTrees() {
   for (const text of [...shadowHosts, ...strayMarks]) await setMarkup(text);
 }
 
-const suites = { "#selectors": trySelectors, "#samples": trySamples, "#trees": tryTrees };
+const suites = { "#selectors": trySelectors, "#samples": trySamples, "#trees": tryTrees, "#sheets": trySheets };
 
 async function run() {
   while (all(".element").length === 0) await pause();
-  await suites[location.hash]();
+  await suites[location.hash](seen);
 }
 
 await run().catch(error => failures.push(error.stack));
