@@ -46,6 +46,14 @@ pub fn Element.has_in_namespace(self, name: Str) -> Bool {
 
 pub fn Element.classes(self) -> List<Text> { words_of(@attribute("class") else "") }
 
+// A sheet asks this of each rule, so the classes are only split if the name is somewhere among
+// them.
+pub fn Element.has_class(self, name: Str) -> Bool {
+  @attributes.get("class") is some(classes)
+    and classes.contains(name)
+    and words_of(classes).has(name)
+}
+
 // Splits text at the five characters that HTML counts as spaces.
 pub fn words_of(text: Str) -> List<Text> {
   var words = List<Text>()
@@ -200,20 +208,17 @@ pub fn Document.follow_all(self, link: Link, origins: [Size]) -> List<Size> {
     every earlier in 0..later { result[earlier] != to }
   }
 
+  if link == :same { return Set.of(origins).keys() }
+
   var seen = Set<Size>(), found = List<Size>()
   for origin in origins {
-    invariant every to: Size { seen.has(to) == found.has(to) }
-
-    spec before = found
-    relatives = @follow(link, origin)
-    for number, relative in relatives {
-      invariant every to: Size {
-        found.has(to) == (before.has(to) or relatives[..number].has(to))
-      }
-
-      if seen.has(relative) { continue }
-      seen.add(relative)
-      found.push(relative)
+    // All that lies beyond a relative that's been seen has been seen too.
+    var at = origin
+    while @nodes[at].neighbor(link) is some(next) and not seen.has(next) {
+      seen.add(next)
+      found.push(next)
+      if link is :parent | :previous { break }
+      at = next
     }
   }
 

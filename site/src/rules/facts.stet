@@ -24,7 +24,7 @@ pub fn holds(document: Document, fact: Fact, at: Size) -> Bool {
       element.tag == name
     }
     :id(name) => element.attribute("id") == name
-    :class(name) => element.classes().has(name)
+    :class(name) => element.has_class(name)
     :attribute(wanted) => has_attribute(element, wanted)
     :position(wanted) => wanted.formula.picks(1 + passed_over(document, at, wanted).size)
     :only_child => peers(document, at, of_type: false).size == 1

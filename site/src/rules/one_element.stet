@@ -5,6 +5,7 @@ import ./document { Document }
 import ./facts
 import ./matching { match_in_rule }
 import ./meaning { reaches }
+import ./position { Position }
 import ./refusal { may_be_dropped, may_be_refused }
 import ./selector { Link, Selector, Step }
 import ./verdict { Verdict }
@@ -76,17 +77,28 @@ pub fn passing(document: Document, step: Step, slant: Slant, candidates: [Size])
       candidates.filter(at => not ruled_out.has(at))
     }
     :undecided(_) => if slant == :lenient { candidates } else { [] }
-
-    // This is rare, and depends on every sibling anyway.
-    :position_among(_) => {
-      verdicts = matching.test_each(document, step)
-      candidates.filter(at => if slant == :lenient {
-        verdicts[at] != :no
-      } else {
-        verdicts[at] == :yes
-      })
+    :position_among(position) => {
+      listed = chosen(document, step.arguments, false, slant, candidates)
+      candidates.filter(
+        at => listed.has(at) and has_place(document, step.arguments, position, slant, at)
+      )
     }
   }
+}
+
+// A place is in doubt if a sibling on the way to it may or may not count.
+fn has_place(
+  document: Document,
+  choices: [Selector],
+  position: Position,
+  slant: Slant,
+  at: Size,
+) -> Bool {
+  passed = facts.passed_over(document, at, position)
+  sure = chosen(document, choices, false, :strict, passed)
+  possible = chosen(document, choices, false, :lenient, passed)
+  if passed.any(other => possible.has(other) != sure.has(other)) { return slant == :lenient }
+  position.formula.picks(1 + passed.count(other => sure.has(other)))
 }
 
 // Those of `candidates` that match one of the choices in a pair of brackets.
