@@ -1,7 +1,14 @@
 // Well-known ways for a rule not to apply.
 
 // `subject` names the element that the rule's author had in mind.
-pub data Example { key title: Text, selector: Text, rival: Text = "", subject: Text, markup: Text, sheet: Text = "" }
+pub data Example {
+  key title: Text,
+  selector: Text,
+  rival: Text = "",
+  subject: Text,
+  markup: Text,
+  sheet: Text = "",
+}
 
 pub const all: List<Example> = [
   Example {

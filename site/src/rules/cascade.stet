@@ -11,22 +11,24 @@ import ./syntax
 
 // A declaration that may apply. `hold` is the index of its rule's, and `lost` has the longhands in
 // which it's a loser.
-pub data Entry {
-  setting: Setting,
-  hold: Size,
-  is_yours: Bool,
-  longhands: List<Text>,
-  lost: List<Text> = [],
-}
+pub data Entry { setting: Setting, hold: Size, is_yours: Bool, lost: List<Text> = [] }
+
+pub fn Entry.longhands(self) -> List<Text> { longhands_of(@setting.declaration.property) }
 
 // An entry in one contest. One that isn't direct sets a property that could stand for this one.
 pub data Entrant { entry: Size, is_direct: Bool }
 
 // Longhands share a row if they have the same entrants, which are in the order of the contest's
-// bids.
-pub data Row { longhands: List<Text>, entrants: List<Entrant>, contest: Contest }
+// bids. `setters` are the properties that set them.
+pub data Row {
+  longhands: List<Text>,
+  setters: List<Text>,
+  entrants: List<Entrant>,
+  contest: Contest,
+}
 
-pub data Cascade { holds: List<Hold>, entries: List<Entry>, rows: List<Row> }
+// `at` is the element. It comes first, so that two elements' outcomes are quick to tell apart.
+pub data Cascade { at: Size, holds: List<Hold>, entries: List<Entry>, rows: List<Row> }
 
 // The `style` attribute competes as a rule with no selector.
 pub fn read_attribute(element: Element) -> (Hold, List<Omission>) {
@@ -36,12 +38,18 @@ pub fn read_attribute(element: Element) -> (Hold, List<Omission>) {
   (Hold { rule, is_certain: true, span: Span.exactly(Specificity {}) }, omissions)
 }
 
-pub fn settle(take holds: List<Hold>, yours: Yours) -> Cascade {
+pub fn settle(at: Size, take holds: List<Hold>, yours: Yours) -> Cascade {
   var entries = entries_of(holds, yours)
+  var by_property = Map<Text, List<Size>>()
+  for index, entry in entries {
+    by_property.get_or_insert(entry.setting.declaration.property, []).push(index)
+  }
+
   var rows = List<Row>()
-  for entrants, longhands in group(entries) {
+  for field, longhands in fields_of(by_property.keys()) {
+    entrants = entrants_of(field, by_property)
     bids = entrants.map(entrant => bid_of(holds, entries[entrant.entry], entrant.is_direct))
-    row = Row { longhands, entrants, contest: Contest(bids) }
+    row = Row { longhands, setters: field.direct, entrants, contest: Contest(bids) }
     for loss in row.contest.losses {
       loser = entrants[loss.index]
       if loser.is_direct { entries[loser.entry].lost.extend(longhands) }
@@ -51,47 +59,51 @@ pub fn settle(take holds: List<Hold>, yours: Yours) -> Cascade {
   }
 
   rows.sort_by(row => rank(row, entries))
-  Cascade { holds, entries, rows }
+  Cascade { at, holds, entries, rows }
 }
 
 fn entries_of(holds: [Hold], yours: Yours) -> List<Entry> {
   var entries = List<Entry>()
   for index, hold in holds {
     is_yours = yours.has(hold.rule)
-    for setting in hold.rule.settings {
-      longhands = longhands_of(setting.declaration.property)
-      entries.push(Entry { setting, hold: index, is_yours, longhands })
-    }
+    for setting in hold.rule.settings { entries.push(Entry { setting, hold: index, is_yours }) }
   }
 
   entries.sort_by(entry => (entry.setting.place.source == :attribute, entry.setting.order))
   entries
 }
 
-// Gives each list of entrants the longhands that they compete for.
-fn group(entries: [Entry]) -> Map<List<Entrant>, List<Text>> {
-  var setters = Map<Text, List<Size>>()
-  for index, entry in entries {
-    for longhand in entry.longhands { setters.get_or_insert(longhand, []).push(index) }
+// The properties that set a longhand, and those that set one that it could stand for.
+data Field { direct: List<Text>, indirect: List<Text> }
+
+// Gives each field the longhands that it competes for.
+fn fields_of(properties: [Text]) -> Map<Field, List<Text>> {
+  var setters = Map<Text, List<Text>>()
+  for property in properties {
+    for longhand in longhands_of(property) { setters.get_or_insert(longhand, []).push(property) }
   }
 
-  var groups = Map<List<Entrant>, List<Text>>()
+  var fields = Map<Field, List<Text>>()
   for longhand, named in setters {
-    var direct = Set.of(named), indirect = Set<Size>()
-    if is_set_by_all(longhand) {
-      for index in setters.get("all") else [] { direct.add(index) }
-    }
-
-    for other in counterparts_of(longhand) {
-      for index in setters.get(other) else [] { indirect.add(index) }
-    }
-
-    entrants = (direct.keys() + indirect.keys()).sorted()
-      .map(entry => Entrant { entry, is_direct: direct.has(entry) })
-    groups.get_or_insert(entrants, []).push(longhand)
+    is_reset = longhand != "all" and setters.has("all") and is_set_by_all(longhand)
+    direct = if is_reset { named + ["all"] } else { named }
+    indirect = counterparts_of(longhand).flat_map(other => setters.get(other) else [])
+    field = Field { direct, indirect: Set.of(indirect).keys().sorted() }
+    fields.get_or_insert(field, []).push(longhand)
   }
 
-  groups
+  fields
+}
+
+fn entrants_of(field: Field, by_property: Map<Text, List<Size>>) -> List<Entrant> {
+  var entrants = List<Entrant>()
+  for number, property in field.direct + field.indirect {
+    is_direct = number < field.direct.size
+    for entry in by_property[property] { entrants.push(Entrant { entry, is_direct }) }
+  }
+
+  entrants.sort_by(entrant => entrant.entry)
+  entrants
 }
 
 fn bid_of(holds: [Hold], entry: Entry, is_direct: Bool) -> Bid {

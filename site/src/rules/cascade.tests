@@ -10,12 +10,12 @@ fn ruling(text: Str, selector: Str = "", style: Str = "") -> List<Text> {
   mine = yours.find(rules, selector)
   added = if mine.added is some(rule) { holds_on(document, [rule], 1) } else { [] }
   attribute = read_attribute(document.element(1)).0
-  found = settle(holds_on(document, rules.rules, 1) + added + [attribute], mine)
+  found = settle(1, holds_on(document, rules.rules, 1) + added + [attribute], mine)
   found.rows.flat_map(row => lines_of(found, row))
 }
 
 fn lines_of(found: Cascade, row: Row) -> List<Text> {
-  var lines: List<Text> = ["# {rulings.title(found, row).0}"]
+  var lines: List<Text> = ["# {rulings.title(row).0}"]
   if row.contest.best is some(best) { lines.push(value_at(found, row, best)) }
   for threat in row.contest.threats {
     lines.push("{value_at(found, row, threat)}? {rulings.dependence(found, row, threat)}")

@@ -5,8 +5,8 @@ import ./tokens { spaces }
 const name_bytes = ascii_set_where(byte => byte is 'a'..='z' | 'A'..='Z' | '0'..='9' | '_' | '-')
 const comma = ascii_set(",")
 
-// A stretch of text that ends at `end`. It's spoiled if a bracket, a string or an address in it isn't
-// closed properly, and so may have swallowed what came next.
+// A stretch of text that ends at `end`. It's spoiled if a bracket, a string or an address in it
+// isn't closed properly, and so may have swallowed what came next.
 pub data Run { end: Size, is_spoiled: Bool = false }
 
 // Runs up to the first of `stops` that's outside all brackets, or else to the end.

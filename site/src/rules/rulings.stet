@@ -3,6 +3,7 @@ import ./cascade { Cascade, Entry, Row }
 import ./contest { Bid, Ground, Loss }
 import ./english { listed }
 import ./layers
+import ./properties { longhands_of }
 import ./remarks { column_name }
 import ./selector { Column }
 import ./yours { Yours }
@@ -15,27 +16,35 @@ pub fn entry_at(cascade: Cascade, row: Row, index: Size) -> read Entry {
 }
 
 // Returns a heading, and the longhands if it doesn't already say which they are.
-pub fn title(cascade: Cascade, row: Row) -> (Text, Text) {
+pub fn title(row: Row) -> (Text, Text) {
   if row.longhands == ["all"] { return ("all", "Whatever else it sets") }
   if row.longhands is [only] { return (only, "") }
 
-  setters = row.entrants.filter(entrant => entrant.is_direct).map(entrant => entrant.entry)
-  narrowest = setters.min_by(index => {
-    longhands = cascade.entries[index].longhands
-    (longhands == ["all"], longhands.size)
-  }) else panic("something sets each longhand")
-  entry = cascade.entries[narrowest]
-  name = entry.setting.declaration.property
-  if entry.longhands.size == row.longhands.size { return (name, "") }
+  name = row.setters.min_by(setter => (setter == "all", longhands_of(setter).size))
+    else panic("something sets each longhand")
+  if longhands_of(name).size == row.longhands.size { return (name, "") }
   if row.longhands.size <= most_names { return (row.longhands.join(", "), "") }
   ("part of {name}", row.longhands.join(", "))
 }
 
-// Where a declaration is from, as in "line 3, @layer base".
-pub fn origin(cascade: Cascade, entry: Entry) -> Text {
-  layer = cascade.holds[entry.hold].rule.layer
+// `selectors` has the rule's own, and then those of the rules around it. `origin` is where it's
+// from, as in "line 3, @layer base".
+pub data Card { declaration: Text, selectors: List<Text>, origin: Text, is_yours: Bool }
+
+pub fn card_at(cascade: Cascade, row: Row, index: Size) -> Card {
+  entry = entry_at(cascade, row, index)
+  rule = cascade.holds[entry.hold].rule
   place = entry.setting.place.label()
-  if layer.is_empty() { place } else { "{place}, @layer {layers.label(layer)}" }
+  Card {
+    declaration: entry.setting.declaration.text(),
+    selectors: rule.written,
+    origin: if rule.layer.is_empty() {
+      place
+    } else {
+      "{place}, @layer {layers.label(rule.layer)}"
+    },
+    is_yours: entry.is_yours,
+  }
 }
 
 pub fn dependence(cascade: Cascade, row: Row, threat: Size) -> Text {
@@ -57,10 +66,12 @@ pub fn reason(cascade: Cascade, row: Row, loss: Loss) -> Text {
   (winner, loser) = (row.contest.bids[best], row.contest.bids[loss.index])
   entrant = row.entrants[loss.index]
   words = why(loss.grounds, winner, loser)
-  if not entrant.is_direct { return "{words} That’s if it stands for the same property at all." }
+  if not entrant.is_direct {
+    return "{words} That’s if it stands for the same property at all."
+  }
 
   entry = cascade.entries[entrant.entry]
-  if entry.longhands.all(longhand => entry.lost.has(longhand)) { return words }
+  if entry.longhands().all(longhand => entry.lost.has(longhand)) { return words }
   "{words} It loses only {listed(entry.lost)}."
 }
 

@@ -10,22 +10,28 @@ import ./sample
 
 pub var text = ""
 
-live in_sample = if sample.tree is some(tree) { embedded.find(tree, sample.text) } else { Embedded {} }
+live in_sample = if sample.tree is some(tree) {
+  embedded.find(tree, sample.text)
+} else {
+  Embedded {}
+}
+
 live sheets = sheet.read([Input { source: :field, text: @text }] + @in_sample.inputs)
 pub live yours = your_rule.find(@sheets, bench.text)
 
 // These are kept apart from yours, so that typing in Selector doesn't match the sheets again.
 live sheet_holds = holds_on_picked(@sheets.rules)
 
-live attribute: (Hold, List<Omission>)? = if sample.tree is some(tree) and sample.picked is some(at) {
+live attribute: (Hold, List<Omission>)? = if sample.tree is some(tree)
+    and sample.picked is some(at) {
   read_attribute(tree.element(at))
 } else {
   none
 }
 
-pub live outcome: Cascade? = if @attribute is some((inline, _)) {
+pub live outcome: Cascade? = if sample.picked is some(at) and @attribute is some((inline, _)) {
   added = if @yours.added is some(rule) { holds_on_picked([rule]) } else { [] }
-  settle(@sheet_holds + added + [inline], @yours)
+  settle(at, @sheet_holds + added + [inline], @yours)
 } else {
   none
 }
@@ -34,7 +40,11 @@ pub live omissions: List<Omission> =
   @yours.omissions + @sheets.omissions + @in_sample.omissions + (@attribute?.1 else [])
 
 fn holds_on_picked(rules: [Rule]) -> List<Hold> {
-  if sample.tree is some(tree) and sample.picked is some(at) { holds_on(tree, rules, at) } else { [] }
+  if sample.tree is some(tree) and sample.picked is some(at) {
+    holds_on(tree, rules, at)
+  } else {
+    []
+  }
 }
 
 pub fn set_text(source: Str) { @text = source }

@@ -1,25 +1,24 @@
 // Shows which declaration wins each property of the picked element, and why the others lose.
-import ../rules/cascade { Cascade, Entry, Row }
 import ../rules/labels { name_of, shortened }
-import ../rules/rulings { entry_at }
+import ../rules/rulings { Card, card_at, entry_at }
 import ../state/sample
 import ../state/styles
 
 // A long list is drawn this many at a time, so that a large sheet doesn't slow the page.
-const rows_at_a_time = 40
-const items_at_a_time = 8
+const rows_at_a_time = 30
+const items_at_a_time = 6
 
 pub view Winners() {
   <section class="panel" id="winners" aria-label="Which declaration wins">
-    if sample.tree is some(tree) and sample.picked is some(at) and styles.outcome is some(outcome) {
+    if sample.tree is some(tree) and styles.outcome is some(outcome) {
       <header>
-        <h2>"What wins on "<code>{name_of(tree.element(at))}</code></h2>
+        <h2>"What wins on "<code>{name_of(tree.element(outcome.at))}</code></h2>
         if rulings.about_yours(outcome, styles.yours) is some(words) {
           <p class="about-yours">{words}</p>
         }
       </header>
       <LeftOut/>
-      <Properties outcome={outcome} key={at}/>
+      <Properties names={outcome.rows.map(row => row.longhands[0])} key={outcome.at}/>
     } else {
       <header>
         <h2>"What wins"</h2>
@@ -54,24 +53,25 @@ view LeftOut() {
   </div>
 }
 
-view Properties(outcome: Cascade) {
+view Properties(names: [Text]) {
   var shown = rows_at_a_time
 
-  if outcome.rows.is_empty() {
+  if names.is_empty() {
     <p class="nothing">"Nothing that was read sets a property on it."</p>
   }
-  for row in outcome.rows[..min(@shown, outcome.rows.size)] key row.longhands[0] {
-    <Property outcome={outcome} row={row}/>
-  }
-  <More shown={edit @shown} total={outcome.rows.size} noun="properties"/>
+  for index, name in names[..min(@shown, names.size)] key name { <Property index={index}/> }
+  <More shown={edit @shown} total={names.size} noun="properties"/>
 }
 
-view Property(outcome: Cascade, row: Row) {
+// The outcome isn't a parameter, since each row would compare all of it with the last one.
+view Property(index: Size) {
   var threats_shown = items_at_a_time
   var losers_shown = items_at_a_time
 
+  outcome = styles.outcome else return
+  row = outcome.rows.get(index) else return
   contest = row.contest
-  (heading, longhands) = rulings.title(outcome, row)
+  (heading, longhands) = rulings.title(row)
 
   <article class="property">
     <h3>
@@ -81,8 +81,7 @@ view Property(outcome: Cascade, row: Row) {
     if not longhands.is_empty() { <small class="longhands">{longhands}</small> }
     if contest.best is some(best) {
       <Contender
-        outcome={outcome}
-        entry={entry_at(outcome, row, best)}
+        card={card_at(outcome, row, best)}
         role={if contest.winner() == best { :winner } else { :favorite }}
       />
     }
@@ -95,8 +94,7 @@ view Property(outcome: Cascade, row: Row) {
         if number < @threats_shown or entry_at(outcome, row, threat).is_yours
         key number {
       <Contender
-        outcome={outcome}
-        entry={entry_at(outcome, row, threat)}
+        card={card_at(outcome, row, threat)}
         role={:threat}
         remark={rulings.dependence(outcome, row, threat)}
       />
@@ -106,8 +104,7 @@ view Property(outcome: Cascade, row: Row) {
         if number < @losers_shown or entry_at(outcome, row, loss.index).is_yours
         key number {
       <Contender
-        outcome={outcome}
-        entry={entry_at(outcome, row, loss.index)}
+        card={card_at(outcome, row, loss.index)}
         role={:loser}
         remark={rulings.reason(outcome, row, loss)}
       />
@@ -123,20 +120,20 @@ table Role | label: Str {
   loser    | "Loses"
 }
 
-view Contender(outcome: Cascade, entry: Entry, role: Role, remark: Str = "") {
+view Contender(card: Card, role: Role, remark: Str = "") {
   <div class="contender" data-role={role.name}>
     <b class="role-label">{role.label}</b>
     <div>
       <p>
-        <code class="declaration">{shortened(entry.setting.declaration.text())}</code>
-        if entry.is_yours { " "<span class="badge primary">"yours"</span> }
+        <code class="declaration">{shortened(card.declaration)}</code>
+        if card.is_yours { " "<span class="badge primary">"yours"</span> }
       </p>
       <p class="from">
-        for depth, selector in outcome.holds[entry.hold].rule.written key depth {
+        for depth, selector in card.selectors key depth {
           if depth > 0 { "nested in " }
           <code>{shortened(selector)}</code>" "
         }
-        <span class="origin">{rulings.origin(outcome, entry)}</span>
+        <span class="origin">{card.origin}</span>
       </p>
       if not remark.is_empty() { <p class="why">{remark}</p> }
     </div>

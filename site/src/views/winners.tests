@@ -221,7 +221,7 @@ test "the page says when yours plays no part" {
 test "a long list of losers is cut short, but never of yours" {
   lines = List.filled_by(20, number => "a \{ top: {number} }") + [`#site a { top: auto }`]
   tab = open_sheet(lines, selector: `a { top: 15 }`)
-  expect tab.texts(css("[data-role=loser] .declaration"))[7..] == ["top: 7", "top: 15"]
+  expect tab.texts(css("[data-role=loser] .declaration"))[5..] == ["top: 5", "top: 15"]
   tab.click("Show more of the 20 that lose")
   expect reasons(tab).size == 20
 }
