@@ -9,6 +9,7 @@ import { livePage } from "./live_page.js";
 import { isRefused, standings } from "./oracle.js";
 import { all, failures, paste, pause, type } from "./page.js";
 import { trySheets } from "./sheets.js";
+import { trySpeed } from "./speed.js";
 
 const seen = { matches: 0, rejected: 0, undecided: 0, dropped: 0, contests: 0, escapes: 0 };
 
@@ -201,7 +202,9 @@ async function tryTrees() {
   for (const text of [...shadowHosts, ...strayMarks]) await setMarkup(text);
 }
 
-const suites = { "#selectors": trySelectors, "#samples": trySamples, "#trees": tryTrees, "#sheets": trySheets };
+const suites = {
+  "#selectors": trySelectors, "#samples": trySamples, "#trees": tryTrees, "#sheets": trySheets, "#speed": trySpeed,
+};
 
 async function run() {
   while (all(".element").length === 0) await pause();
