@@ -100,3 +100,62 @@ pub proof fn fewer_steps_select_more(document: Document, steps: [Step], taken: S
     }
   }
 }
+
+// What passes the strict reading passes in this world, and what passes here passes the lenient one.
+pub spec fn brackets(
+  document: Document,
+  steps: [Step],
+  is_relative: Bool,
+  world: World,
+  at: Size,
+) -> Bool {
+  if meaning.selects(document, steps, is_relative, world, at) {
+    selects(document, steps, is_relative, :lenient, at)
+  } else {
+    not selects(document, steps, is_relative, :strict, at)
+  }
+}
+
+pub proof fn readings_bracket_the_truth(
+  document: Document,
+  steps: [Step],
+  is_relative: Bool,
+  world: World,
+  at: Size,
+) {
+  claim brackets(document, steps, is_relative, world, at)
+
+  if steps.is_empty() { return }
+  prove every other in 0..document.nodes.size {
+    brackets(document, steps[1..], is_relative, world, other)
+  } by {
+    readings_bracket_the_truth(document, steps[1..], is_relative, world, other)
+  }
+
+  prove every other in 0..document.nodes.size {
+    brackets_a_test(document, steps[0], world, other)
+  } by {
+    readings_bracket_a_test(document, steps[0], world, other)
+  }
+}
+
+spec fn brackets_a_test(document: Document, step: Step, world: World, at: Size) -> Bool {
+  if meaning.passes(document, step, world, at) {
+    passes(document, step, :lenient, at)
+  } else {
+    not passes(document, step, :strict, at)
+  }
+}
+
+proof fn readings_bracket_a_test(document: Document, step: Step, world: World, at: Size) {
+  require at < document.nodes.size
+  claim brackets_a_test(document, step, world, at)
+
+  prove every choice in step.arguments {
+    every other: Size {
+      brackets(document, choice.steps, step.test == :has, world, other)
+    }
+  } by {
+    readings_bracket_the_truth(document, choice.steps, step.test == :has, world, other)
+  }
+}

@@ -211,10 +211,40 @@ pub fn Document.follow_all(self, link: Link, origins: [Size]) -> List<Size> {
   if link == :same { return Set.of(origins).keys() }
 
   var seen = Set<Size>(), found = List<Size>()
-  for origin in origins {
+  spec goes_on = link is :ancestor | :earlier
+  for number, origin in origins {
+    invariant every to: Size { seen.has(to) == found.has(to) }
+    invariant every to: Size {
+      found.has(to) == any from in origins[..number] { @leads(link, from, to) }
+    }
+
     // All that lies beyond a relative that's been seen has been seen too.
+    invariant every near: Size {
+      every far: Size {
+        if goes_on and found.has(near) and @leads(link, near, far) { found.has(far) }
+      }
+    }
+
+    spec before = found
     var at = origin
     while @nodes[at].neighbor(link) is some(next) and not seen.has(next) {
+      invariant every to: Size { seen.has(to) == found.has(to) }
+      invariant every to: Size {
+        (found.has(to) or @leads(link, at, to)) == (before.has(to) or @leads(link, origin, to))
+      }
+
+      invariant every to: Size {
+        if to < at { found.has(to) == before.has(to) }
+      }
+
+      invariant every near: Size {
+        every far: Size {
+          if goes_on and found.has(near) and @leads(link, near, far) {
+            found.has(far) or @leads(link, at, far)
+          }
+        }
+      }
+
       seen.add(next)
       found.push(next)
       if link is :parent | :previous { break }
@@ -236,6 +266,15 @@ pub fn Document.followers(self, link: Link, targets: [Size]) -> List<Size> {
   var is_marked = List.filled(@nodes.size, false), found = List<Size>()
   for target in targets { is_marked[target] = true }
   for at, node in @nodes {
+    invariant is_marked.size == @nodes.size
+    invariant every other, mark in is_marked {
+      mark == (targets.has(other) or (link is :ancestor | :earlier and found.has(other)))
+    }
+
+    invariant every from: Size {
+      found.has(from) == (from < at and any to in targets { @leads(link, from, to) })
+    }
+
     if node.neighbor(link) is some(next) and is_marked[next] {
       found.push(at)
       if link is :ancestor | :earlier { is_marked[at] = true }

@@ -2,7 +2,7 @@
 import ./document { Document }
 import ./facts
 import ./meaning { World, applies }
-import ./one_element { passing, relatives, selected, verdict_on }
+import ./one_element { are_elements, passing, relatives, selected, verdict_on }
 import ./remarks
 import ./selector { Selector, Step }
 import ./sheet { Rule }
@@ -41,17 +41,55 @@ fn hold_on(document: Document, rule: Rule, at: Size) -> Hold? {
     }
   }
 
-  var is_matched = false, possible = List<Selector>()
-  for index, selector in rule.selectors {
-    if selector.styles_a_part() { continue }
-    verdict = verdict_on(document, rule.selectors, index, at)
-    if verdict != :no { possible.push(selector) }
-    if verdict == :yes { is_matched = true }
+  // Whichever of its selectors match, the heaviest has a score in the span.
+  claim every world: World {
+    every index, selector in rule.selectors {
+      if result is some(hold) and styles(document, rule, index, world, at) {
+        is_low_enough = any other, choice in rule.selectors {
+          styles(document, rule, other, world, at)
+            and not outweighs(hold.span.least, span_of(choice).least)
+        }
+
+        is_low_enough and every actual: Specificity {
+          if span_of(selector).reaches(actual) { hold.span.reaches(actual) }
+        }
+      }
+    }
   }
 
-  if possible.is_empty() { return none }
+  var is_matched = false, possible = List<Selector>(), lightest: Specificity? = none
+  for index, selector in rule.selectors {
+    invariant every world: World {
+      every earlier, choice in rule.selectors {
+        if earlier < index and styles(document, rule, earlier, world, at) {
+          lightest is some(least) and not outweighs(least, span_of(choice).least)
+        }
+      }
+    }
+
+    invariant not is_matched or any earlier, choice in rule.selectors {
+      not outweighs(Specificity {}, span_of(choice).least)
+        and every world: World { styles(document, rule, earlier, world, at) }
+    }
+
+    if selector.styles_a_part() { continue }
+    verdict = verdict_on(document, rule.selectors, index, at)
+    if verdict == :no { continue }
+    if verdict == :yes { is_matched = true }
+    possible.push(selector)
+    score = span_of(selector).least
+    if not (lightest is some(least) and compare(score, least) is :wins(_)) { lightest = score }
+  }
+
+  // If the rule applies at all, it scores no less than the lightest selector that might match.
+  floor = try lightest
   var span = span_of_rule(document, rule.selectors, at)
-  if not is_matched { span.least = lightest(possible) }
+  if not is_matched { span.least = floor }
+  prove not is_matched or any index, choice in rule.selectors {
+    not outweighs(span.least, span_of(choice).least)
+      and every world: World { styles(document, rule, index, world, at) }
+  }
+
   parts = if is_matched and span.is_exact() { [] } else { open_parts(document, possible, at) }
   Hold {
     rule,
@@ -61,27 +99,17 @@ fn hold_on(document: Document, rule: Rule, at: Size) -> Hold? {
   }
 }
 
-// If the rule applies at all, one of these selectors matches.
-fn lightest(selectors: [Selector]) -> Specificity {
-  require not selectors.is_empty()
-  claim every selector in selectors { not outweighs(result, span_of(selector).least) }
-
-  var least = span_of(selectors[0]).least
-  for selector in selectors {
-    score = span_of(selector).least
-    if compare(score, least) is :loses(_) { least = score }
-  }
-
-  least
-}
-
 fn open_parts(document: Document, selectors: [Selector], at: Size) -> List<Text> {
+  require at < document.nodes.size
+
   selectors.flat_map(selector => parts_met(document, selector.steps, false, [at]))
     + remarks.risks(selectors)
 }
 
 // The undecided parts on the routes from `starts` that might get to the end, as they're written.
 fn parts_met(document: Document, steps: [Step], is_relative: Bool, starts: [Size]) -> List<Text> {
+  proved require are_elements(document, starts)
+
   var parts = List<Text>(), reached: List<Size> = starts
   for index, step in steps {
     tried = relatives(document, step.link, is_relative, reached)
@@ -96,6 +124,8 @@ fn parts_met(document: Document, steps: [Step], is_relative: Bool, starts: [Size
 
 // `reached` has the elements that may pass the step.
 fn parts_in(document: Document, step: Step, reached: [Size]) -> List<Text> {
+  proved require are_elements(document, reached)
+
   if reached.is_empty() { return [] }
   asked = match step.test {
     :undecided(_) => return [step.source]

@@ -29,12 +29,18 @@ pub spec fn fits(layer: [Tier], places: Map<Size, Size>) -> Bool {
   }
 }
 
+pub spec fn are_sure(layer: [Tier]) -> Bool {
+  every tier in layer { tier.first == tier.surest }
+}
+
 pub fn is_later(a: [Tier], b: [Tier]) -> Verdict {
   claim every places: Map<Size, Size> {
     if fits(a, places) and fits(b, places) and result != :undecided {
       comes_later(a, b, places) == (result == :yes)
     }
   }
+
+  claim if are_sure(a) and are_sure(b) { result != :undecided }
 
   if b.is_empty() { return :no }
   if a.is_empty() { return :yes }

@@ -4,7 +4,7 @@ import ./bounds { Slant }
 import ./document { Document }
 import ./facts
 import ./matching { match_in_rule }
-import ./meaning { reaches }
+import ./meaning { World, agrees, applies, reaches }
 import ./position { Position }
 import ./refusal { may_be_dropped, may_be_refused }
 import ./selector { Link, Selector, Step }
@@ -12,9 +12,16 @@ import ./verdict { Verdict }
 
 pub fn verdict_on(document: Document, selectors: [Selector], index: Size, at: Size) -> Verdict {
   require at < document.nodes.size
-  claim result == match_in_rule(document, selectors, index)[at]
+  claim if match_in_rule(document, selectors, index) returns verdicts { result == verdicts[at] }
+  claim every world: World {
+    agrees(result, applies(document, selectors, index, world, at))
+  }
 
   steps = selectors[index].steps
+  prove every world: World { bounds.brackets(document, steps, false, world, at) } by {
+    bounds.readings_bracket_the_truth(document, steps, false, world, at)
+  }
+
   if not selected(document, steps, false, :lenient, [at]).has(at) { return :no }
   is_sure =
     not may_be_dropped(selectors) and selected(document, steps, false, :strict, [at]).has(at)
@@ -49,8 +56,24 @@ pub fn selected(
     passing(document, step, slant, selected(document, steps[1..], is_relative, slant, reached))
   }
 
+  prove every at: Size {
+    ends.has(at)
+      == (reached.has(at)
+        and bounds.passes(document, step, slant, at)
+        and bounds.selects(document, steps[1..], is_relative, slant, at))
+  }
+
+  prove every at in starts {
+    bounds.selects(document, steps, is_relative, slant, at)
+      == any end in ends { reaches(document, step.link, is_relative, at, end) }
+  }
+
   if ends.is_empty() or step.link == :same { return ends }
-  if starts.size == 1 { return starts }
+  if starts is [only] {
+    prove reaches(document, step.link, is_relative, only, ends[0])
+    return starts
+  }
+
   origins = Set.of(relatives(document, step.link, not is_relative, ends))
   starts.filter(at => origins.has(at))
 }
@@ -94,6 +117,20 @@ fn has_place(
   slant: Slant,
   at: Size,
 ) -> Bool {
+  spec siblings = facts.passed_over(document, at, position)
+  spec is_in_doubt = any other in siblings {
+    bounds.any_selects(document, choices, false, :lenient, other)
+      != bounds.any_selects(document, choices, false, :strict, other)
+  }
+
+  claim if is_in_doubt {
+    result == (slant == :lenient)
+  } else {
+    result == position.formula.picks(
+      1 + siblings.count(other => bounds.any_selects(document, choices, false, :strict, other))
+    )
+  }
+
   passed = facts.passed_over(document, at, position)
   sure = chosen(document, choices, false, :strict, passed)
   possible = chosen(document, choices, false, :lenient, passed)
