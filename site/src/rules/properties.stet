@@ -77,15 +77,17 @@ const prefixed = words_of("""
   animation-duration animation-fill-mode animation-iteration-count animation-name
   animation-play-state animation-timing-function app-region appearance backface-visibility
   background-clip background-origin background-size border-bottom-left-radius
-  border-bottom-right-radius border-radius border-top-left-radius border-top-right-radius box-shadow
-  box-sizing clip-path column-count column-gap column-rule column-rule-color column-rule-style
-  column-rule-width column-span column-width columns filter flex flex-basis flex-direction flex-flow
-  flex-grow flex-shrink flex-wrap font-feature-settings hyphenate-character justify-content mask
-  mask-clip mask-composite mask-image mask-origin mask-position mask-repeat mask-size opacity order
-  perspective perspective-origin print-color-adjust shape-image-threshold shape-margin shape-outside
-  text-emphasis text-emphasis-color text-emphasis-position text-emphasis-style text-size-adjust
-  transform transform-origin transform-style transition transition-delay transition-duration
-  transition-property transition-timing-function user-select
+  border-bottom-right-radius border-image border-radius border-top-left-radius
+  border-top-right-radius box-decoration-break box-shadow box-sizing clip-path column-count
+  column-gap column-rule column-rule-color column-rule-style column-rule-width column-span
+  column-width columns filter flex flex-basis flex-direction flex-flow flex-grow flex-shrink
+  flex-wrap font-feature-settings hyphenate-character justify-content line-break mask mask-clip
+  mask-composite mask-image mask-origin mask-position mask-repeat mask-size opacity order
+  perspective perspective-origin print-color-adjust ruby-position shape-image-threshold shape-margin
+  shape-outside text-emphasis text-emphasis-color text-emphasis-position text-emphasis-style
+  text-orientation text-size-adjust transform transform-origin transform-style transition
+  transition-delay transition-duration transition-property transition-timing-function user-select
+  writing-mode
   """)
 
 const sides = words_of("top right bottom left")

@@ -1,13 +1,14 @@
 fn longhands(property: Str) -> Text { longhands_of(property).join(" ") }
 
 test longhands {
-  "color"        => "color"
-  "--margin"     => "--margin"
-  "margin"       => "margin-top margin-right margin-bottom margin-left"
-  "border-left"  => "border-left-width border-left-style border-left-color"
-  "inset-inline" => "inset-inline-start inset-inline-end"
-  "-webkit-flex" => "flex-grow flex-shrink flex-basis"
-  "grid-gap"     => "row-gap column-gap"
+  "color"              => "color"
+  "--margin"           => "--margin"
+  "margin"             => "margin-top margin-right margin-bottom margin-left"
+  "border-left"        => "border-left-width border-left-style border-left-color"
+  "inset-inline"       => "inset-inline-start inset-inline-end"
+  "-webkit-flex"       => "flex-grow flex-shrink flex-basis"
+  "-webkit-line-break" => "line-break"
+  "grid-gap"           => "row-gap column-gap"
 }
 
 test "a shorthand also sets what it can only reset" {
