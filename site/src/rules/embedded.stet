@@ -13,16 +13,14 @@ pub fn find(document: Document, markup: Str) -> Embedded {
   var found = Embedded {}, number = 0, first_title: Text? = none
   for node in document.nodes {
     element = node.element
-    if is_linked_sheet(element) {
-      found.omissions.push(omission(element, Place { source: :markup }, "Nothing is loaded."))
-    } else if is_style(element) {
+    if is_style(element) {
       number += 1
       if (element.attribute("type") else "").lower_ascii() is not "" | "text/css" {
         reason = "A browser doesn’t read that type as CSS."
         found.omissions.push(omission(element, Place { source: :style(number) }, reason))
         continue
       }
-    } else {
+    } else if not is_linked_sheet(element) {
       continue
     }
 
@@ -38,7 +36,7 @@ pub fn find(document: Document, markup: Str) -> Embedded {
     }
   }
 
-  found.omissions.append(outside_the_tree(markup))
+  found.omissions.append(unread_tags(markup))
   found
 }
 
@@ -59,27 +57,33 @@ fn omission(element: Element, place: Place, reason: Str) -> Omission {
   Omission { place, excerpt: shortened("<{element.tag}{attributes.join("")}>"), reason }
 }
 
-// The tree has nothing from inside a template, a shadow root or a <noscript>.
-fn outside_the_tree(markup: Str) -> List<Omission> {
+// The linked sheets, and any <style> in a template, a shadow root or a <noscript>. The tree has no
+// lines, and nothing from inside those.
+fn unread_tags(markup: Str) -> List<Omission> {
   lower = markup.lower_ascii()
-  if not lower.contains("<template") and not lower.contains("<noscript") { return [] }
+  if not ["<link", "<template", "<noscript"].any(tag => lower.contains(tag)) { return [] }
 
   lines = LineIndex(markup)
   var omissions = List<Omission>(), is_in_noscript = false, start: Int = 0
   for piece in frame.all_pieces(markup) {
-    (tokens, holder) = match piece.token {
-      :text(text) if is_in_noscript => (html.tokens(text), "<noscript>")
-      :start(_) if piece.is_in_template => (List.filled(1, piece.token), "<template>")
-      else => (List<html.Token>(), "")
+    tokens: List<html.Token> = if is_in_noscript and piece.token is :text(text) {
+      html.tokens(text)
+    } else {
+      [piece.token]
     }
 
     for token in tokens {
       :start(tag) = token else continue
       element = Branch(tag).element
-      if is_style(element) or is_linked_sheet(element) {
-        place = Place { source: :markup, line: lines.line_at(start) }
-        omissions.push(omission(element, place, "It’s inside a {holder}."))
+      reason = match is_style(element) {
+        _ if is_linked_sheet(element) => "Nothing is loaded."
+        true if piece.is_in_template => "It’s inside a <template>."
+        true if is_in_noscript => "It’s inside a <noscript>."
+        else => continue
       }
+
+      place = Place { source: :markup, line: lines.line_at(start) }
+      omissions.push(omission(element, place, reason))
     }
 
     is_in_noscript = piece.token is :start(tag) and tag.name == "noscript" and not tag.foreign

@@ -19,13 +19,16 @@ test "a sheet that's linked, or in another language, is noticed" {
     `<p><link rel=icon></link><link rel="StyleSheet x" href=a.css></link><style type=text/less></style></p>`
   )
   expect found.inputs.is_empty()
-  expect found.omissions.map(it => "{it.place.label()}: {it.excerpt}")
-    == [`the markup: <link rel="StyleSheet x" href="a.css">`, `<style> 1: <style type="text/less">`]
+  expect found.omissions.map(it => "{it.place.label()}: {it.excerpt}") == [
+    `<style> 1: <style type="text/less">`,
+    `line 1 of the markup: <link rel="StyleSheet x" href="a.css">`,
+  ]
 }
 
 test "so is one that's no part of the tree" {
-  markup = "<style></style><template>\n<style></style></template>\n<noscript><link rel=stylesheet></noscript>"
-  expect outside_the_tree(markup).map(it => "{it.place.label()}: {it.reason}") == [
+  markup =
+    "<style></style><template>\n<style></style></template>\n<noscript><style></style></noscript>"
+  expect unread_tags(markup).map(it => "{it.place.label()}: {it.reason}") == [
     "line 2 of the markup: It’s inside a <template>.",
     "line 3 of the markup: It’s inside a <noscript>.",
   ]

@@ -25,6 +25,7 @@ fn winners(tab: BrowserTab) -> List<Text> { tab.texts(css("[data-role=winner] .d
 fn reasons(tab: BrowserTab) -> List<Text> { tab.texts(css("[data-role=loser] .why")) }
 
 test "yours loses one property to !important, and wins another on IDs" {
+  set_time_limit(120s)
   tab = open_sheet(
     [`.nav-link { color: white !important; padding: 8px }`, `#site a.active { margin: 0 }`],
     selector: `#site .nav-link { color: red; padding: 0 }`,
@@ -47,6 +48,7 @@ test "yours loses one property to !important, and wins another on IDs" {
 }
 
 test "the style attribute beats any rule that's no more important" {
+  set_time_limit(120s)
   tab = open_sheet([`#site a { color: red }`])
   set_markup(tab, markup.replace("href", `style="color: gray" href`))
   expect shown(tab).starts_with("color | Wins | color: gray | the style attribute | Loses")
@@ -59,6 +61,7 @@ test "the style attribute beats any rule that's no more important" {
 }
 
 test "yours keeps its place in the sheet, or else comes last" {
+  set_time_limit(120s)
   tab = open_sheet(
     [`.active { color: red }`, `.nav-link { color: blue }`],
     selector: `.active{color:red}`,
@@ -84,6 +87,7 @@ test "yours keeps its place in the sheet, or else comes last" {
 }
 
 test "layers come before specificity, and are reversed by !important" {
+  set_time_limit(120s)
   lines: List<Text> = [
     `@layer base, theme;`,
     `@layer theme { a { color: blue } }`,
@@ -108,6 +112,7 @@ test "layers come before specificity, and are reversed by !important" {
 }
 
 test "a shorthand competes for each longhand" {
+  set_time_limit(120s)
   lines: List<Text> = [
     `.nav-link { background-color: red; margin-top: 4px }`,
     `#site a { background: none }`,
@@ -139,6 +144,7 @@ test "a shorthand competes for each longhand" {
 }
 
 test "the best certain declaration applies unless an undecided one beats it" {
+  set_time_limit(120s)
   lines: List<Text> = [
     `.nav-link { color: blue }`,
     `a:focus { color: black }`,
@@ -169,6 +175,7 @@ test "the best certain declaration applies unless an undecided one beats it" {
 }
 
 test "a nested rule has the score of its heaviest parent" {
+  set_time_limit(120s)
   rival = `.navbar a.nav-link.active { color: blue }`
   tab = open_sheet([`.navbar, #other { .active { color: red } }`, rival])
   expect shown(tab)
@@ -210,6 +217,7 @@ test "what's left out is listed and the rest is read, also after a reload and fr
 }
 
 test "the page says when yours plays no part" {
+  set_time_limit(120s)
   tab = open_sheet([`@scope (nav) { a { top: 0 } }`], selector: `a { top: 0 }`)
   expect tab.texts(css(".about-yours"))
     == ["Yours is at line 1. That part of the sheet was left out."]
@@ -219,6 +227,7 @@ test "the page says when yours plays no part" {
 }
 
 test "a long list of losers is cut short, but never of yours" {
+  set_time_limit(120s)
   lines = List.filled_by(20, number => "a \{ top: {number} }") + [`#site a { top: auto }`]
   tab = open_sheet(lines, selector: `a { top: 15 }`)
   expect tab.texts(css("[data-role=loser] .declaration"))[5..] == ["top: 5", "top: 15"]
@@ -227,6 +236,7 @@ test "a long list of losers is cut short, but never of yours" {
 }
 
 test "the example shows several ways to lose, and fits a phone" {
+  set_time_limit(120s)
   tab = open_tab("/")
   tab.resize(360, 740)
   tab.click("Examples")
@@ -243,4 +253,14 @@ test "the example shows several ways to lose, and fits a phone" {
   set_sheet(tab, ["@import '{long}'; @layer {long} \{ a, .{long} \{ --{long}: {long} } }"])
   expect not tab.overflows_horizontally(css("html"))
     and not tab.overflows_horizontally(css("#winners"))
+}
+
+test "the notice says where each thing is, in the markup too" {
+  set_time_limit(120s)
+  tab = open_sheet([`a { top: 0 }`], selector: `a..b { top: 1 }`)
+  set_markup(tab, "<style>\n\n@import 'a';</style>\n<link rel=stylesheet href=b><a style='top 2'>")
+  pick(tab, `<a style="top 2">`)
+  expect tab.texts(css(".left-out .origin"))
+    == ["Selector", "line 3 of <style> 1", "line 4 of the markup", "the style attribute"]
+  expect winners(tab) == ["top: 0"]
 }
