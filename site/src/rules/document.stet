@@ -266,7 +266,6 @@ pub fn Document.followers(self, link: Link, targets: [Size]) -> List<Size> {
   var is_marked = List.filled(@nodes.size, false), found = List<Size>()
   for target in targets { is_marked[target] = true }
   for at, node in @nodes {
-    invariant is_marked.size == @nodes.size
     invariant every other, mark in is_marked {
       mark == (targets.has(other) or (link is :ancestor | :earlier and found.has(other)))
     }

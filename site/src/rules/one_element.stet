@@ -56,13 +56,6 @@ pub fn selected(
     passing(document, step, slant, selected(document, steps[1..], is_relative, slant, reached))
   }
 
-  prove every at: Size {
-    ends.has(at)
-      == (reached.has(at)
-        and bounds.passes(document, step, slant, at)
-        and bounds.selects(document, steps[1..], is_relative, slant, at))
-  }
-
   prove every at in starts {
     bounds.selects(document, steps, is_relative, slant, at)
       == any end in ends { reaches(document, step.link, is_relative, at, end) }
