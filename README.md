@@ -1,6 +1,6 @@
 # Selector Taken Apart
 
-A web page for finding out why a style rule doesn't apply. It breaks a CSS selector into steps, reads it in English, counts its specificity, and shows the step at which each element of some sample markup stops matching. It has no server, and sends nothing anywhere.
+A web page for finding out why a style rule doesn't apply. It breaks a CSS selector into steps, reads it in English, counts its specificity, and shows the step at which each element of some sample markup stops matching. Given a whole style sheet, it shows which declaration wins each property of an element, and why the others lose. It has no server, and sends nothing anywhere.
 
 It's written in Stet, whose pages are experimental. It has only been tried in Chromium.
 
@@ -15,7 +15,7 @@ It's written in Stet, whose pages are experimental. It has only been tried in Ch
 2. If you like, paste some HTML under **Edit markup**.
 3. Move through the steps from right to left: click a part, press ← and →, or **Play the steps**.
 4. Click an element to see the test that it failed, and every relative that was tried. If the cause is one common slip, such as a stray `>` or a misspelled class, the page offers the repair.
-5. If it matches and still has no effect, paste the other rule as the **Rival**.
+5. If it matches and still has no effect, paste your whole **Style sheet**. **What wins** shows what beats you on the picked element, and why. To compare just two scores, paste the other rule as the **Rival**.
 
 Your work outlasts a reload, and goes when the tab is closed. **Copy link** puts all of it in a link. Whenever it's replaced by an example, a link or **Undo**, an **Undo** stays until you dismiss it or reload.
 
@@ -42,25 +42,39 @@ Your work outlasts a reload, and goes when the tab is closed. **Copy link** puts
 - the step that's blamed is the first whose verdict is no, and an element that's out never comes back;
 - the words beside an element are "matches" just for a yes after the last step, "undecided" just for an undecided, and "out at step N" for the step that's blamed. The final tally counts only the yeses as matches, and a repair's verdict is the matcher's own for the repaired text.
 
+**A declaration is only called the winner if it's certain.** Among the declarations in a property's contest, it's proved that:
+
+- the winner is sure to apply, and beats each of the others whatever their open scores and the order of their layers turn out to be;
+- every other one is given as a loser or as one that may win;
+- a loser loses to the best certain one however those turn out, on the ground that's given. If an open score can change the ground, several are given, and the true one is among them. Where no score or layer is open, there's just the one, and whatever loses to the best certain one is called a loser.
+
+It's also proved that a sheet's selector gets the same verdict as it would in Selector, that no rule that might style the element is passed over, and that a rule is only relied on if it has no condition and is sure to match. Its score lies in the span that it's given, if each selector's own span is right. Sorting declarations into contests, choosing the best certain one, and putting a ground into words are only tested. A wrong choice of the best would leave the property undecided, and couldn't name a wrong winner.
+
+**No pasted rule is left out in silence.** That's only tested.
+
 **A long value keeps both its ends.** It's proved that shortening a value keeps the characters in its first 120 bytes and its last 60. That the inspector shows them is only tested.
 
-**Where the proofs stop.** [meaning.stet](site/src/rules/meaning.stet) and [bounds.stet](site/src/rules/bounds.stet) define what the matcher is proved against. The proofs start from a parsed selector and a tree, end at the values that the views draw, and cover the calls that return.
+**Where the proofs stop.** [meaning.stet](site/src/rules/meaning.stet) and [bounds.stet](site/src/rules/bounds.stet) define what the matcher is proved against, and [precedence.stet](site/src/rules/precedence.stet) does so for the contests. The proofs start from a parsed selector or rule and a tree, end at the values that the views draw, and cover the calls that return.
 
 **Only tested:**
 
 - parsing, including which parts count as undecided, and which of those browsers are known to accept;
 - turning markup into the tree;
+- reading the sheets, with their nesting, their conditions and the places that each layer may have;
+- which longhands a property sets or could stand for, finding your rule in the sheets, and naming what a declaration depends on;
 - noticing the rules and the parts of tables that are left out, and tracing a mistake to a class;
 - the single tests, such as whether an element has a class, is disabled or is a custom element, which the proofs take on trust;
 - the rest of the English, including the advice on repairs, rivals and the list's other selectors;
 - finding the repairs, what the page remembers, and all that's drawn.
 
-[Three scripts](test) check the built page against Chromium. They compare the verdicts and blamed steps of about 1,200 selectors, the trees of about 2,000 samples with those of a live page, and the winners of over 200 contests. They also check that no wrong verdict is shown for over 1,000 lists that Chromium drops, or for as many selectors with a stray token or a huge number.
+[Four scripts](test) check the built page against Chromium. They compare the verdicts and blamed steps of about 1,200 selectors, the trees of about 2,000 samples with those of a live page, and the winners of over 200 contests. They also check that no wrong verdict is shown for over 1,000 lists that Chromium drops, or for as many selectors with a stray token or a huge number. For 300 generated sheets, they compare the winners with Chromium's in each way that the doubts can turn out, and they check the longhands of every shorthand that it knows.
+
+A fifth script times a sheet of about 250 KB and 2,500 rules, on 1,000 elements. On the machine that it was written on, pasting takes about a second, and a key in Selector 20 to 60 ms. Picking takes 50 to 110 ms, or up to 200 ms if every rule reaches the element, or hundreds of them search its 1,000 siblings. A key in a sheet of that size takes about a third of a second.
 
 ## What it decides
 
 - **Decided:** tags, IDs, classes, attributes, the four combinators, the brackets above, the `nth`, `first`, `last` and `only` families, `:root`, `:empty`, `:any-link`, `:disabled` and `:enabled`.
-- **Undecided, and named as such:** states such as `:hover` and `:checked`, pseudo-elements and whatever follows one, namespaces, `&`, the attribute flag `s`, a formula with a number beyond about a billion, and every other pseudo-class. An element that fails some other step is still rejected.
+- **Undecided, and named as such:** states such as `:hover` and `:checked`, pseudo-elements and whatever follows one, namespaces, `&` in Selector or Rival, the attribute flag `s`, a formula with a number beyond about a billion, and every other pseudo-class. An element that fails some other step is still rejected.
 - **Undecided on a custom element:** `:disabled` and `:enabled`, since a script could make it a form control. The inspector says so, and they never put the rule at risk of being dropped. A custom element is one with a hyphen in its tag's name. So both stay decided on `<button is="x-button">`, as on any button, since no script can change whether that's a control.
 - **May be refused:** unknown names, names that some browsers lack, such as `:playing`, the flag `s`, a namespace's prefix, whatever follows a pseudo-element, and any undecided part with brackets, except for one name in `:lang()`, `:dir()`, `:state()`, `::part()` or `::highlight()`. Outside `:is()` and `:where()`, such a part leaves its whole list undecided at best, and every tab warns of it.
 - The sample is taken to be a whole page in standards mode, and the tree is the one that a browser with scripting on would build, before any script runs. Nothing in it is run or loaded. The browser's own parser reads it, so it gains `<html>`, `<body>` or `<tbody>` as a real page would. The one exception is that a scrap that starts with a row, a column or a cell gets a table around it. That parser only hands over the body's contents, so [frame.stet](site/src/rules/frame.stet) rebuilds the rest.
@@ -83,16 +97,19 @@ Your work outlasts a reload, and goes when the tab is closed. **Copy link** puts
 - **The first of these to differ decides,** and is the reason given: `!important`, the `style` attribute, the layer, specificity, and which comes later. A later layer beats an earlier one, and rules outside a layer beat both. Among important declarations that's reversed.
 - **A shorthand competes for each longhand that it sets.** `all` sets everything but `direction`, `unicode-bidi` and custom properties. An old name, such as `word-wrap` or `-webkit-transform`, competes as the property that Chromium takes it for.
 - **In a sheet, `&` is decided.** It stands for `:is()` of the enclosing rule's selectors, or for the root if there's no such rule.
-- **A declaration is undecided** if its rule is, or if it's under `@media`, `@supports`, `@container` or a `<style>`'s `media`. So is a logical property against a physical one that it could stand for, and the other way round. If one could beat the best certain declaration, that one only applies "unless". One that would lose anyway is an ordinary loser.
+- **A declaration is undecided** if its rule is, or if it's under `@media`, `@supports`, `@container` or a `<style>`'s `media`. So is a logical property against a physical one that it could stand for, and the other way round. If one could beat the best certain declaration, that one only applies "unless". One that would lose to it anyway is an ordinary loser.
+- **These are undecided too,** since otherwise a wrong winner could be named: the order of two layers, if one is first mentioned under a condition or by a late `@import`; every rule in a sheet that has a default `@namespace`; a `<style>` whose `title` makes it an alternative; and a rule that's nested in one that a browser may drop. A list such as `a, #top a:hover` is sure to apply, but its score is open, so it may win or lose.
 - **Nothing is loaded.** A notice beside the winners lists each `@import` and linked sheet, each rule with a mistake in its selector, and any other at-rule that holds style rules, with where it is. The rest is still read.
+- **The notice also lists** a declaration that can't be read, an unmatched bracket, quote or comment, and a `<style>` that isn't CSS or is inside a `<template>` or a `<noscript>`. So that no paste can hang the page, it also leaves out and lists a block that's nested over 64 deep, and a selector that grows by over 100 KB or to over 32 levels of brackets when `&` is written out.
+- **Properties** with the same contestants share a row. Yours come first, and the rest go by name. A declaration's line is its own, and a `<style>`'s lines count from its tag. After 30 rows, or 6 entries in a list, the rest are shown on request, but your own declarations aren't hidden from a row.
 
 ## The code
 
-In site/src, rules/ has the parser, the matcher and the wording, with no vars or views. state/ has what the page remembers, and views/ draws it. markup.stet reads the sample. The parser that it borrows has scripting off and attaches no shadow roots, so it swaps some tags for [stand-ins](site/src/rules/stand_ins.stet) to learn what a live page would do.
+In site/src, rules/ has the parser, the matcher, the cascade and the wording, with no vars or views. A sheet goes through syntax.stet, sheet.stet, holds.stet, cascade.stet and rulings.stet, in that order. state/ has what the page remembers, and views/ draws it. markup.stet reads the sample. The parser that it borrows has scripting off and attaches no shadow roots, so it swaps some tags for [stand-ins](site/src/rules/stand_ins.stet) to learn what a live page would do.
 
 It uses Stet's look, tree_view, code_view, tabs, menus, toasts, shortcuts and icons. It leaves out:
 
-- data_table, since a score is three figures, with no rows to sort or filter;
-- panes, since the two panels grow with their contents, and stack on a phone;
+- data_table, since a score is three figures, with no rows to sort or filter, and the winners are a list of lists in a fixed order;
+- panes, since the panels grow with their contents, and stack on a phone;
 - code_view's field for the selectors, which are one line each and shouldn't take over Tab and Enter;
 - tooltips, since every explanation is written on the page.
