@@ -239,7 +239,7 @@ fn Sheet.enter_at_rule(
     return Scope { ..scope, conditions: scope.conditions + [heading] }
   }
 
-  if items.is_empty() or only_describes(rule.name, items) { return none }
+  if items.is_empty() or only_describes(rule, items) { return none }
   reason = if rule.name == "layer" {
     bad_layer_words
   } else {
@@ -283,19 +283,22 @@ fn mention_imported_layer(
   }
 }
 
-// A brace that's missing can leave style rules inside @keyframes or @font-face.
-fn only_describes(name: Str, items: [Item]) -> Bool {
-  if descriptions.has(name) { return not items.any(may_hold_a_rule) }
-  name.ends_with("keyframes") and items.all(item => match item.kind {
+// A brace that's missing can leave style rules inside @keyframes or @font-face, or make a selector
+// part of an at-rule's heading.
+fn only_describes(rule: AtRule, items: [Item]) -> Bool {
+  if rule.name == "font-face" and not rule.prelude.is_empty() { return false }
+  if descriptions.has(rule.name) { return not items.any(may_hold_a_rule) }
+  rule.name.ends_with("keyframes") and items.all(item => match item.kind {
     :rule(selector, inner) => is_keyframe(selector) and not inner.any(may_hold_a_rule)
-    else => not may_hold_a_rule(item)
+    else => false
   })
 }
 
 fn may_hold_a_rule(item: Item) -> Bool {
   match item.kind {
     :declaration(_) | :unreadable(_, :malformed) => false
-    :at_rule(rule) => rule.items is some(inner) and inner.any(may_hold_a_rule)
+    :at_rule(rule) =>
+      rule.items is some(inner) and (not rule.prelude.is_empty() or inner.any(may_hold_a_rule))
     else => true
   }
 }

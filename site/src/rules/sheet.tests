@@ -55,16 +55,19 @@ test "a default namespace leaves its sheet undecided, and a prefix doesn't" {
 }
 
 test left_out {
-  `@import "x.css"; a..b { i..j { } }`             => `@import "x.css" | a..b`
+  `@import "x.css"; a..b { i..j { } }`                => `@import "x.css" | a..b`
   `@scope (a) { b { top: 0 } } a { @starting-style { top: 0 } }` => "@scope (a) | @starting-style"
-  `@media print { a { &-b { top: 0 } } }`          => "&-b"
-  `@layer a, b { i { top: 0 } } @layer a b;`       => "@layer a, b | @layer a b"
-  `@charset "x" a { top: 0 }`                      => `@charset "x" a`
-  `a { top 0 } b`                                  => "top 0 | b"
+  `@media print { a { &-b { top: 0 } } }`             => "&-b"
+  `@layer a, b { i { top: 0 } } @layer a b;`          => "@layer a, b | @layer a b"
+  `@charset "x" a { top: 0 }`                         => `@charset "x" a`
+  `a { top 0 } b`                                     => "top 0 | b"
   `@charset "x"; @font-face { src: url(a) } @page { @top-left { a: b } }` => ""
-  `@-webkit-keyframes k { FROM, 5.5% { top: 0 } }` => ""
-  `@keyframes k { to { top: 0 } a { top: 0 }`      => "@keyframes k"
-  `@font-face { src: url(a); a { top: 0 }`         => "@font-face"
+  `@-webkit-keyframes k { FROM, 5.5% { top: 0 } }`    => ""
+  `@keyframes k { to { top: 0 } a { top: 0 }`         => "@keyframes k"
+  `@font-face { src: url(a); a { top: 0 }`            => "@font-face"
+  `@keyframes k { @x a { top: 0 }`                    => "@keyframes k"
+  `@font-face { @x a { top: 0 }`                      => "@font-face"
+  `@keyframes k a { top: 0 } @font-face b { top: 0 }` => "@keyframes k a | @font-face b"
 }
 
 // Whether the layer y comes after x, when something else may mention it first.
