@@ -100,7 +100,7 @@ A fifth script times a sheet of about 250 KB and 2,500 rules, on 1,000 elements.
 - **A declaration is undecided** if its rule is, or if it's under `@media`, `@supports`, `@container` or a `<style>`'s `media`. So is a logical property against a physical one that it could stand for, and the other way round. If one could beat the best certain declaration, that one only applies "unless". One that would lose to it anyway is an ordinary loser.
 - **These are undecided too,** since otherwise a wrong winner could be named: the order of two layers, if one is first mentioned under a condition or by a late `@import`; every rule in a sheet that has a default `@namespace`; a `<style>` whose `title` makes it an alternative; and a rule that's nested in one that a browser may drop. A list such as `a, #top a:hover` is sure to apply, but its score is open, so it may win or lose.
 - **Nothing is loaded.** A notice beside the winners lists each `@import` and linked sheet, each rule with a mistake in its selector, and any other at-rule that holds style rules, with where it is. The rest is still read.
-- **The notice also lists** a declaration that can't be read, an unmatched bracket, quote or comment, and a `<style>` that isn't CSS or is inside a `<template>` or a `<noscript>`. So that no paste can hang the page, it also leaves out and lists a block that's nested over 64 deep, and a selector that grows by over 100 KB or to over 32 levels of brackets when `&` is written out.
+- **The notice also lists** a declaration that can't be read, a rule that a custom property takes into its value, an unmatched bracket, quote or comment, and a `<style>` that isn't CSS or is inside a `<template>` or a `<noscript>`. So that no paste can hang the page, it also leaves out and lists a block that's nested over 64 deep, and a selector that grows by over 100 KB or to over 32 levels of brackets when `&` is written out.
 - **Properties** with the same contestants share a row. Yours come first, and the rest go by name. A declaration's line is its own, and a `<style>`'s lines count from its tag. After 30 rows, or 6 entries in a list, the rest are shown on request, but your own declarations aren't hidden from a row.
 
 ## The code

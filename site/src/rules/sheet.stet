@@ -125,8 +125,17 @@ fn Sheet.add(edit self, items: [Item], file: File, scope: Scope, edit register: 
   for item in items {
     place = file.place(item)
     match item.kind {
-      :declaration(declaration) =>
+      :declaration(declaration) => {
         settings.push(Setting { declaration, order: file.start + item.start, place })
+        if declaration.may_hide_a_rule() {
+          @omit(
+            scope,
+            place,
+            declaration.value,
+            "It’s read as the value of {declaration.property}.",
+          )
+        }
+      }
       :rule(selector, inner) => {
         id = file.start + item.start
         within = @enter_rule(id, selector, place, scope)
@@ -296,7 +305,8 @@ fn only_describes(rule: AtRule, items: [Item]) -> Bool {
 
 fn may_hold_a_rule(item: Item) -> Bool {
   match item.kind {
-    :declaration(_) | :unreadable(_, :malformed) => false
+    :declaration(declaration) => declaration.may_hide_a_rule()
+    :unreadable(_, :malformed) => false
     :at_rule(rule) =>
       rule.items is some(inner) and (not rule.prelude.is_empty() or inner.any(may_hold_a_rule))
     else => true

@@ -55,6 +55,7 @@ test "a default namespace leaves its sheet undecided, and a prefix doesn't" {
 }
 
 test left_out {
+  `a { --x: 1 b { top: 0 } } i { --y: { top: 0 }; --z: "{" }` => "1 b \{ top: 0 }"
   `@import "x.css"; a..b { i..j { } }`                => `@import "x.css" | a..b`
   `@scope (a) { b { top: 0 } } a { @starting-style { top: 0 } }` => "@scope (a) | @starting-style"
   `@media print { a { &-b { top: 0 } } }`             => "&-b"
@@ -114,6 +115,7 @@ const scraps: List<Text> = [
   "to \{",
   "a \{",
   "top: 0",
+  "--x:",
   "\n",
 ]
 

@@ -37,6 +37,13 @@ pub fn Declaration.text(self) -> Text {
   "{@property}: {@value}{if @is_important { " !important" } else { "" }}"
 }
 
+// With no semicolon after it, a custom property takes the next rules into its value. A value that's
+// just one block is meant to be one.
+pub fn Declaration.may_hide_a_rule(self) -> Bool {
+  brace = run_until(@value, 0, block_start).end
+  brace < @value.size and (brace > 0 or run_until(@value, 1, block_end).end + 1 < @value.size)
+}
+
 pub fn read_sheet(text: Str) -> List<Item> {
   var at: Size = text.size - (text.strip_prefix("\u{feff}") else text).size
   read_items(text, edit at, Context { depth: 0, has_declarations: false })
