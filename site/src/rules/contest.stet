@@ -53,6 +53,11 @@ pub fn Contest.new(take bids: List<Bid>) -> Contest {
     }
   }
 
+  claim every loss in result.losses {
+    result.best is some(best)
+      and loss.grounds == sure_grounds(result.bids[best], result.bids[loss.index])
+  }
+
   best = best_certain(bids)
   var threats = List<Size>(), losses = List<Loss>()
   for index, bid in bids {
