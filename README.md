@@ -4,11 +4,6 @@ A web page for finding out why a style rule doesn't apply. It breaks a CSS selec
 
 It's written in Stet, whose pages are experimental. It has only been tried in Chromium.
 
-## Open questions
-
-- **Is a nested rule "the same rule" as yours, if only its text is the same?** It's taken to be, since that's what an author who copies one out of his sheet has. So `.title { … }` in Selector is found inside `.card { … }`, and then only styles a title in a card. If the sheet has several copies, each is yours.
-- **Should a logical property be taken to be in horizontal text?** It isn't, since the writing mode may be inherited. So `margin-inline-start` leaves `margin-top` undecided, as well as `margin-left`.
-
 ## Using it
 
 1. Paste a selector, a list of them or a whole rule. Or pick one of the **Examples**.
@@ -94,14 +89,25 @@ A fifth script times a sheet of about 250 KB and 2,500 rules, on 1,000 elements.
 
 - **What takes part:** the rules in **Style sheet**, then those of the sample's `<style>` elements in order, and the picked element's `style` attribute. Rival doesn't, and nor does a selector that styles a pseudo-element. Names and values aren't checked, and inherited styles and the browser's own aren't counted.
 - **Yours** is a whole rule in Selector. If the sheets have the same rule, apart from comments, a last semicolon and white space that changes nothing, that one is yours and keeps its place. Otherwise yours comes last, and the page says so.
+- **A nested rule is the same as yours if its text is,** since that's what an author who copies one out of his sheet has. So `.title { … }` in Selector is found inside `.card { … }`, and then only styles a title in a card. If the sheet has several copies, each is yours.
 - **The first of these to differ decides,** and is the reason given: `!important`, the `style` attribute, the layer, specificity, and which comes later. A later layer beats an earlier one, and rules outside a layer beat both. Among important declarations that's reversed.
 - **A shorthand competes for each longhand that it sets.** `all` sets everything but `direction`, `unicode-bidi` and custom properties. An old name, such as `word-wrap` or `-webkit-transform`, competes as the property that Chromium takes it for.
 - **In a sheet, `&` is decided.** It stands for `:is()` of the enclosing rule's selectors, or for the root if there's no such rule.
-- **A declaration is undecided** if its rule is, or if it's under `@media`, `@supports`, `@container` or a `<style>`'s `media`. So is a logical property against a physical one that it could stand for, and the other way round. If one could beat the best certain declaration, that one only applies "unless". One that would lose to it anyway is an ordinary loser.
-- **These are undecided too,** since otherwise a wrong winner could be named: the order of two layers, if one is first mentioned under a condition or by a late `@import`; every rule in a sheet that has a default `@namespace`; a `<style>` whose `title` makes it an alternative; and a rule that's nested in one that a browser may drop. A list such as `a, #top a:hover` is sure to apply, but its score is open, so it may win or lose.
+- **A declaration is undecided** if its rule is, or if it's under `@supports` or `@container`, or under an `@media` or a `<style>`'s `media` that the screen's width doesn't settle. So is a logical property against a physical one that it could stand for, and the other way round. If one could beat the best certain declaration, that one only applies "unless". One that would lose to it anyway is an ordinary loser.
+- **A logical property isn't taken to be in horizontal text,** since the writing mode may be inherited. So `margin-inline-start` leaves `margin-top` undecided, as well as `margin-left`.
+- **These are undecided too,** since otherwise a wrong winner could be named: the order of two layers, if one is first mentioned under an undecided condition or by a late `@import`; every rule in a sheet that has a default `@namespace`; a `<style>` whose `title` makes it an alternative; and a rule that's nested in one that a browser may drop. A list such as `a, #top a:hover` is sure to apply, but its score is open, so it may win or lose.
 - **Nothing is loaded.** A notice beside the winners lists each `@import` and linked sheet, each rule with a mistake in its selector, and any other at-rule that holds style rules, with where it is. The rest is still read.
 - **The notice also lists** a declaration that can't be read, a rule that a custom property takes into its value, an unmatched bracket, quote or comment, and a `<style>` that isn't CSS or is inside a `<template>` or a `<noscript>`. So that no paste can hang the page, it also leaves out and lists a block that's nested over 64 deep, and a selector that grows by over 100 KB or to over 32 levels of brackets when `&` is written out.
 - **Properties** with the same contestants share a row. Yours come first, and the rest go by name. A declaration's line is its own, and a `<style>`'s lines count from its tag. After 30 rows, or 6 entries in a list, the rest are shown on request, but your own declarations aren't hidden from a row.
+
+## At a given screen width
+
+- **Screen width** takes a whole number of CSS pixels from 1 to 100,000, in digits only. Anything else counts as empty, and the page says so. With no width, every `@media` and every `<style>`'s `media` is undecided, even `screen`. Old links and the examples have no width.
+- **With a width, the sample is on a screen that wide.** `screen` and `all` hold, and `print` and every other medium fail. `min-width`, `max-width` and `width`, with its ranges, are compared with the width. An `em` or a `rem` is 16 pixels. `and`, `or`, `not`, `only` and commas are read as in a browser.
+- **The rest of a query stays undecided:** every other feature, such as `hover` or `height`, every other unit, `calc()`, unmatched brackets or quotes, and what's in over 32 levels of brackets. The width still settles a query if they can't matter, so `(min-width: 768px) and (hover)` fails at 767. It settles nothing about `@container`, `@supports` or an `@import`.
+- **A query that a browser can't read fails,** such as `screen and`, or one that mixes `and` with `or`. The others in its list still count. A malformed test of the width, such as `(min-width: 768)` with no unit, doesn't hold, and nor does its `not`.
+- **A declaration whose conditions all hold competes like any other.** One with a condition that fails never wins, never makes another lose, and leaves nothing undecided. If its selector could style the element, it's listed under its property after the losers, with each condition that fails. That goes for yours too, and for a property that nothing else sets.
+- **The order of the layers follows the width.** A layer's mention counts if its conditions hold, and doesn't if one fails.
 
 ## The code
 
