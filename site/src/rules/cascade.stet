@@ -3,6 +3,7 @@ import ./contest { Bid, Contest }
 import ./document { Element }
 import ./holds { Hold }
 import ./properties { counterparts_of, is_set_by_all, longhands_of }
+import ./screen { Screen }
 import ./sheet { Omission, Place, Rule, Setting, own_settings }
 import ./spans { Span }
 import ./specificity { Specificity }
@@ -28,7 +29,13 @@ pub data Row {
 }
 
 // `at` is the element. It comes first, so that two elements' outcomes are quick to tell apart.
-pub data Cascade { at: Size, holds: List<Hold>, entries: List<Entry>, rows: List<Row> }
+pub data Cascade {
+  at: Size,
+  screen: Screen,
+  holds: List<Hold>,
+  entries: List<Entry>,
+  rows: List<Row>,
+}
 
 // The `style` attribute competes as a rule with no selector.
 pub fn read_attribute(element: Element) -> (Hold, List<Omission>) {
@@ -38,7 +45,7 @@ pub fn read_attribute(element: Element) -> (Hold, List<Omission>) {
   (Hold { rule, is_certain: true, span: Span.exactly(Specificity {}) }, omissions)
 }
 
-pub fn settle(at: Size, take holds: List<Hold>, yours: Yours) -> Cascade {
+pub fn settle(at: Size, take holds: List<Hold>, yours: Yours, screen: Screen) -> Cascade {
   var entries = entries_of(holds, yours)
   var by_property = Map<Text, List<Size>>()
   for index, entry in entries {
@@ -48,7 +55,7 @@ pub fn settle(at: Size, take holds: List<Hold>, yours: Yours) -> Cascade {
   var rows = List<Row>()
   for field, longhands in fields_of(by_property.keys()) {
     entrants = entrants_of(field, by_property)
-    bids = entrants.map(entrant => bid_of(holds, entries[entrant.entry], entrant.is_direct))
+    bids = entrants.map(entrant => bid_of(holds, entries[entrant.entry], entrant.is_direct, screen))
     row = Row { longhands, setters: field.direct, entrants, contest: Contest(bids) }
     for loss in row.contest.losses {
       loser = entrants[loss.index]
@@ -59,7 +66,7 @@ pub fn settle(at: Size, take holds: List<Hold>, yours: Yours) -> Cascade {
   }
 
   rows.sort_by(row => rank(row, entries))
-  Cascade { at, holds, entries, rows }
+  Cascade { at, screen, holds, entries, rows }
 }
 
 fn entries_of(holds: [Hold], yours: Yours) -> List<Entry> {
@@ -106,13 +113,13 @@ fn entrants_of(field: Field, by_property: Map<Text, List<Size>>) -> List<Entrant
   entrants
 }
 
-fn bid_of(holds: [Hold], entry: Entry, is_direct: Bool) -> Bid {
+fn bid_of(holds: [Hold], entry: Entry, is_direct: Bool, screen: Screen) -> Bid {
   hold = holds[entry.hold]
   Bid {
     is_certain: hold.is_certain and is_direct,
     is_important: entry.setting.declaration.is_important,
     is_attribute: entry.setting.place.source == :attribute,
-    layer: hold.rule.layer,
+    layer: screen.layer(hold.rule.layer),
     span: hold.span,
     rule: hold.rule.id,
     order: entry.setting.order,

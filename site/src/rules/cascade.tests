@@ -10,7 +10,7 @@ fn ruling(text: Str, selector: Str = "", style: Str = "") -> List<Text> {
   mine = yours.find(rules, selector)
   added = if mine.added is some(rule) { holds_on(document, [rule], 1) } else { [] }
   attribute = read_attribute(document.element(1)).0
-  found = settle(1, holds_on(document, rules.rules, 1) + added + [attribute], mine)
+  found = settle(1, holds_on(document, rules.rules, 1) + added + [attribute], mine, Screen(rules))
   found.rows.flat_map(row => lines_of(found, row))
 }
 

@@ -35,14 +35,11 @@ pub fn card_at(cascade: Cascade, row: Row, index: Size) -> Card {
   entry = entry_at(cascade, row, index)
   rule = cascade.holds[entry.hold].rule
   place = entry.setting.place.label()
+  layer = cascade.screen.layer(rule.layer)
   Card {
     declaration: entry.setting.declaration.text(),
     selectors: rule.written,
-    origin: if rule.layer.is_empty() {
-      place
-    } else {
-      "{place}, @layer {layers.label(rule.layer)}"
-    },
+    origin: if layer.is_empty() { place } else { "{place}, @layer {layers.label(layer)}" },
     is_yours: entry.is_yours,
   }
 }

@@ -3,7 +3,7 @@ import scan { LineIndex }
 import ./components { split_at_commas, tidied }
 import ./document { words_of }
 import ./labels { shortened }
-import ./layers { Register, Tier }
+import ./layers
 import ./nesting
 import ./refusal { may_be_dropped }
 import ./remarks
@@ -41,15 +41,20 @@ pub data Input { source: Source, text: Text, conditions: List<Text> = [] }
 pub data Setting { declaration: Declaration, order: Int, place: Place }
 
 // An at-rule inside a rule makes another Rule with the same `id`, which is the rule's offset.
-// `written` has its selector as it's written, and then those of the rules around it.
+// `written` has its selector as it's written, and then those of the rules around it. `layer` is the
+// index of the naming whose block it's in.
 pub data Rule {
   id: Int,
   written: List<Text>,
   selectors: List<Selector>,
   conditions: List<Text> = [],
-  layer: List<Tier> = [],
+  layer: Size? = none,
   settings: List<Setting> = [],
 }
+
+// A mention of a layer, which only counts if `conditions` hold. `outer` is the index of the naming
+// whose block it's in.
+pub data Naming { outer: Size?, names: List<Text>, conditions: List<Text> }
 
 pub data Omission { place: Place, excerpt: Text, reason: Text }
 
@@ -69,19 +74,20 @@ pub fn outline_of(selector: Str) -> Text { tidied(selector).replace(" ", "") }
 // `size` is beyond every offset.
 pub data Sheet {
   rules: List<Rule> = [],
+  namings: List<Naming> = [],
   originals: List<Original> = [],
   omissions: List<Omission> = [],
   size: Int = 0,
 }
 
 pub fn read(inputs: [Input]) -> Sheet {
-  var sheet = Sheet {}, register = Register()
+  var sheet = Sheet {}
   for input in inputs {
     items = syntax.read_sheet(input.text)
     file = File { source: input.source, lines: LineIndex(input.text), start: sheet.size }
     conditions = input.conditions + default_namespaces(items)
     scope = Scope { conditions, layer_conditions: input.conditions }
-    sheet.add(items, file, scope, edit register)
+    sheet.add(items, file, scope)
     sheet.size += input.text.size
   }
 
@@ -107,7 +113,7 @@ fn File.place(self, item: Item) -> Place {
 data Scope {
   rule: Rule? = none,
   conditions: List<Text> = [],
-  layer: List<Tier> = [],
+  layer: Size? = none,
   layer_conditions: List<Text> = [],
   is_left_out: Bool = false,
 }
@@ -120,7 +126,7 @@ fn Scope.given(self, conditions: [Text]) -> Scope {
   }
 }
 
-fn Sheet.add(edit self, items: [Item], file: File, scope: Scope, edit register: Register) {
+fn Sheet.add(edit self, items: [Item], file: File, scope: Scope) {
   var settings = List<Setting>(), is_at_the_top = true
   for item in items {
     place = file.place(item)
@@ -148,14 +154,14 @@ fn Sheet.add(edit self, items: [Item], file: File, scope: Scope, edit register: 
           is_left_out: within.is_left_out,
         })
 
-        @add(inner, file, within, edit register)
+        @add(inner, file, within)
       }
       :at_rule(rule) if rule.name == "import" => {
         @omit(scope, place, rule.heading(), "Nothing is loaded.")
-        mention_imported_layer(rule, is_at_the_top, scope, edit register)
+        @mention_imported_layer(rule, is_at_the_top, scope)
       }
-      :at_rule(rule) => if @enter_at_rule(rule, place, scope, edit register) is some(within) {
-        @add(rule.items else [], file, within, edit register)
+      :at_rule(rule) => if @enter_at_rule(rule, place, scope) is some(within) {
+        @add(rule.items else [], file, within)
       }
       :unreadable(text, flaw) => @omit(scope, place, text.trim(), flaw_words(flaw))
     }
@@ -219,26 +225,20 @@ fn Sheet.enter_rule(edit self, id: Int, text: Str, place: Place, scope: Scope) -
 }
 
 // Returns none if it has no block that could hold a style rule.
-fn Sheet.enter_at_rule(
-  edit self,
-  rule: AtRule,
-  place: Place,
-  scope: Scope,
-  edit register: Register,
-) -> Scope? {
+fn Sheet.enter_at_rule(edit self, rule: AtRule, place: Place, scope: Scope) -> Scope? {
   heading = rule.heading()
   names = if rule.name == "layer" { layer_names(rule) } else { none }
   if rule.items is none {
     // Chromium ignores a list of layers inside a style rule, and the standard allows it.
     conditions = scope.layer_conditions + if scope.rule is none { [] } else { [heading] }
-    for dotted in names else [] { _ = register.mention(scope.layer, dotted, conditions) }
+    for dotted in names else [] { _ = @mention(scope, dotted, conditions) }
     if rule.name == "layer" and names is none { @omit(scope, place, heading, bad_layer_words) }
     return none
   }
 
   items = try rule.items
   if names is some([dotted]) {
-    return Scope { ..scope, layer: register.mention(scope.layer, dotted, scope.layer_conditions) }
+    return Scope { ..scope, layer: @mention(scope, dotted, scope.layer_conditions) }
   }
 
   if rule.name is "media" | "supports" { return scope.given([heading]) }
@@ -259,6 +259,11 @@ fn Sheet.enter_at_rule(
   Scope { ..scope.given([heading]), is_left_out: true }
 }
 
+fn Sheet.mention(edit self, scope: Scope, names: [Text], conditions: [Text]) -> Size {
+  @namings.push(Naming { outer: scope.layer, names, conditions })
+  @namings.size - 1
+}
+
 const bad_layer_words = "It doesn’t name its layer as a browser requires."
 
 fn layer_names(rule: AtRule) -> List<List<Text>>? {
@@ -269,12 +274,7 @@ fn layer_names(rule: AtRule) -> List<List<Text>>? {
 // An @import takes its layer's place in the order, loaded or not. But it may have conditions of its
 // own, and a browser ignores one that comes late, unless it was pasted from the top of another
 // file.
-fn mention_imported_layer(
-  rule: AtRule,
-  is_at_the_top: Bool,
-  scope: Scope,
-  edit register: Register,
-) {
+fn Sheet.mention_imported_layer(edit self, rule: AtRule, is_at_the_top: Bool, scope: Scope) {
   var at: Size = 0
   while at < rule.prelude.size {
     end = components.token_at(rule.prelude, at).end
@@ -284,7 +284,7 @@ fn mention_imported_layer(
         and layers.read_names(name) is some([dotted]) {
       is_sure = is_at_the_top and scope.rule is none and tidied(rest).is_empty()
       conditions = scope.layer_conditions + if is_sure { [] } else { [rule.heading()] }
-      _ = register.mention(scope.layer, dotted, conditions)
+      _ = @mention(scope, dotted, conditions)
       return
     }
 

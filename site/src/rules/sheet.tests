@@ -1,3 +1,4 @@
+import ./screen { Screen }
 import ./verdict { Verdict }
 
 fn sheet_of(lines: [Text]) -> Sheet { read([Input { source: :field, text: lines.join("\n") }]) }
@@ -6,7 +7,8 @@ fn sheet_of(lines: [Text]) -> Sheet { read([Input { source: :field, text: lines.
 fn listing(sheet: Sheet) -> List<Text> {
   var lines = List<(Int, Text)>()
   for rule in sheet.rules {
-    layer: List<Text> = if rule.layer.is_empty() { [] } else { [layers.label(rule.layer)] }
+    tiers = Screen(sheet).layer(rule.layer)
+    layer: List<Text> = if tiers.is_empty() { [] } else { [layers.label(tiers)] }
     around = [rule.selectors.map(selector => selector.source).join(", ")] + layer + rule.conditions
     for setting in rule.settings {
       words = "{setting.place.label()}: {around.join(" / ")} / {setting.declaration.text()}"
@@ -73,8 +75,9 @@ test left_out {
 
 // Whether the layer y comes after x, when something else may mention it first.
 fn is_y_later(opening: Str) -> Verdict {
-  rules = sheet_of([opening, `@layer x { a { top: 0 } } @layer y { a { top: 0 } }`]).rules
-  layers.is_later(rules[1].layer, rules[0].layer)
+  sheet = sheet_of([opening, `@layer x { a { top: 0 } } @layer y { a { top: 0 } }`])
+  screen = Screen(sheet)
+  layers.is_later(screen.layer(sheet.rules[1].layer), screen.layer(sheet.rules[0].layer))
 }
 
 test is_y_later {

@@ -3,6 +3,7 @@ import extra/code_view
 import ../rules/cascade { Cascade, read_attribute, settle }
 import ../rules/embedded { Embedded }
 import ../rules/holds { Hold, holds_on }
+import ../rules/screen { Screen }
 import ../rules/sheet { Input, Omission, Rule }
 import ../rules/yours as your_rule
 import ./bench
@@ -17,6 +18,7 @@ live in_sample = if sample.tree is some(tree) {
 }
 
 live sheets = sheet.read([Input { source: :field, text: @text }] + @in_sample.inputs)
+live screen = Screen(@sheets)
 pub live yours = your_rule.find(@sheets, bench.text)
 
 // These are kept apart from yours, so that typing in Selector doesn't match the sheets again.
@@ -31,7 +33,7 @@ live attribute: (Hold, List<Omission>)? = if sample.tree is some(tree)
 
 pub live outcome: Cascade? = if sample.picked is some(at) and @attribute is some((inline, _)) {
   added = if @yours.added is some(rule) { holds_on_picked([rule]) } else { [] }
-  settle(at, @sheet_holds + added + [inline], @yours)
+  settle(at, @sheet_holds + added + [inline], @yours, @screen)
 } else {
   none
 }
