@@ -10,8 +10,8 @@ import ./specificity { Specificity }
 import ./yours { Yours }
 import ./syntax
 
-// A declaration that may apply. `hold` is the index of its rule's, and `lost` has the longhands in
-// which it's a loser.
+// A declaration whose selector may style the element. `hold` is the index of its rule's, and `lost`
+// has the longhands in which it's a loser.
 pub data Entry { setting: Setting, hold: Size, is_yours: Bool, lost: List<Text> = [] }
 
 pub fn Entry.longhands(self) -> List<Text> { longhands_of(@setting.declaration.property) }
@@ -20,12 +20,14 @@ pub fn Entry.longhands(self) -> List<Text> { longhands_of(@setting.declaration.p
 pub data Entrant { entry: Size, is_direct: Bool }
 
 // Longhands share a row if they have the same entrants, which are in the order of the contest's
-// bids. `setters` are the properties that set them.
+// bids. `setters` are the properties that set them. `ruled_out` has the entries that would set
+// them, but for a condition that fails.
 pub data Row {
   longhands: List<Text>,
   setters: List<Text>,
   entrants: List<Entrant>,
   contest: Contest,
+  ruled_out: List<Size>,
 }
 
 // `at` is the element. It comes first, so that two elements' outcomes are quick to tell apart.
@@ -42,7 +44,7 @@ pub fn read_attribute(element: Element) -> (Hold, List<Omission>) {
   items = syntax.read_declarations(element.attribute("style") else "")
   (settings, omissions) = own_settings(items, Place { source: :attribute }, 0)
   rule = Rule { id: -1, written: [], selectors: [], settings }
-  (Hold { rule, is_certain: true, span: Span.exactly(Specificity {}) }, omissions)
+  (Hold { rule, is_matched: true, span: Span.exactly(Specificity {}) }, omissions)
 }
 
 pub fn settle(at: Size, take holds: List<Hold>, yours: Yours, screen: Screen) -> Cascade {
@@ -52,13 +54,14 @@ pub fn settle(at: Size, take holds: List<Hold>, yours: Yours, screen: Screen) ->
     by_property.get_or_insert(entry.setting.declaration.property, []).push(index)
   }
 
+  competing = entries
+    .filter(entry => not is_ruled_out(holds, entry, screen))
+    .map(entry => entry.setting.declaration.property)
   var rows = List<Row>()
-  for field, longhands in fields_of(by_property.keys()) {
-    entrants = entrants_of(field, by_property)
-    bids = entrants.map(entrant => bid_of(holds, entries[entrant.entry], entrant.is_direct, screen))
-    row = Row { longhands, setters: field.direct, entrants, contest: Contest(bids) }
+  for field, longhands in fields_of(by_property.keys(), Set.of(competing)) {
+    row = row_of(field, longhands, entrants_of(field, by_property), holds, entries, screen)
     for loss in row.contest.losses {
-      loser = entrants[loss.index]
+      loser = row.entrants[loss.index]
       if loser.is_direct { entries[loser.entry].lost.extend(longhands) }
     }
 
@@ -83,8 +86,9 @@ fn entries_of(holds: [Hold], yours: Yours) -> List<Entry> {
 // The properties that set a longhand, and those that set one that it could stand for.
 data Field { direct: List<Text>, indirect: List<Text> }
 
-// Gives each field the longhands that it competes for.
-fn fields_of(properties: [Text]) -> Map<Field, List<Text>> {
+// Gives each field the longhands that it competes for. A property that isn't `competing` is only
+// there to be listed, so it neither stands for another nor lets another stand for it.
+fn fields_of(properties: [Text], competing: Set<Text>) -> Map<Field, List<Text>> {
   var setters = Map<Text, List<Text>>()
   for property in properties {
     for longhand in longhands_of(property) { setters.get_or_insert(longhand, []).push(property) }
@@ -94,7 +98,9 @@ fn fields_of(properties: [Text]) -> Map<Field, List<Text>> {
   for longhand, named in setters {
     is_reset = longhand != "all" and setters.has("all") and is_set_by_all(longhand)
     direct = if is_reset { named + ["all"] } else { named }
-    indirect = counterparts_of(longhand).flat_map(other => setters.get(other) else [])
+    others = if named.any(name => competing.has(name)) { counterparts_of(longhand) } else { [] }
+    indirect =
+      others.flat_map(other => setters.get(other) else []).filter(name => competing.has(name))
     field = Field { direct, indirect: Set.of(indirect).keys().sorted() }
     fields.get_or_insert(field, []).push(longhand)
   }
@@ -113,10 +119,35 @@ fn entrants_of(field: Field, by_property: Map<Text, List<Size>>) -> List<Entrant
   entrants
 }
 
+fn row_of(
+  field: Field,
+  longhands: [Text],
+  candidates: [Entrant],
+  holds: [Hold],
+  entries: [Entry],
+  screen: Screen,
+) -> Row {
+  entrants = candidates.filter(it => not is_ruled_out(holds, entries[it.entry], screen))
+  bids = entrants.map(it => bid_of(holds, entries[it.entry], it.is_direct, screen))
+  ruled_out = candidates
+    .filter(it => it.is_direct and is_ruled_out(holds, entries[it.entry], screen))
+    .map(it => it.entry)
+  Row { longhands, setters: field.direct, entrants, contest: Contest(bids), ruled_out }
+}
+
+fn is_ruled_out(holds: [Hold], entry: Entry, screen: Screen) -> Bool {
+  screen.rules_out(holds[entry.hold].rule.conditions)
+}
+
 fn bid_of(holds: [Hold], entry: Entry, is_direct: Bool, screen: Screen) -> Bid {
+  // A rule is relied on just if it's sure to match, and each of its conditions holds.
+  spec owner = holds[entry.hold]
+  spec is_met = every condition in owner.rule.conditions { screen.verdict(condition) == :yes }
+  claim result.is_certain == (is_direct and owner.is_matched and is_met)
+
   hold = holds[entry.hold]
   Bid {
-    is_certain: hold.is_certain and is_direct,
+    is_certain: hold.is_matched and screen.meets(hold.rule.conditions) and is_direct,
     is_important: entry.setting.declaration.is_important,
     is_attribute: entry.setting.place.source == :attribute,
     layer: screen.layer(hold.rule.layer),
@@ -128,7 +159,8 @@ fn bid_of(holds: [Hold], entry: Entry, is_direct: Bool, screen: Screen) -> Bid {
 
 // Your properties come first, as you wrote them. The rest go by name, with custom ones last.
 fn rank(row: Row, entries: [Entry]) -> (Int, Bool, Text) {
-  yours = row.entrants.first_where(entrant => entrant.is_direct and entries[entrant.entry].is_yours)
+  direct = row.entrants.filter(entrant => entrant.is_direct).map(entrant => entrant.entry)
+  yours = (direct + row.ruled_out).filter(entry => entries[entry].is_yours).min()
   name = row.longhands[0]
-  (yours?.entry else entries.size, name.starts_with("--"), name)
+  (yours else entries.size, name.starts_with("--"), name)
 }

@@ -1,16 +1,21 @@
 import ./holds { holds_on }
+import ./media { Width }
 import ./rulings { entry_at }
 import ./samples { document_of }
 import ./sheet { Input }
 
-// Each row's title, and then its best, its threats and its losers.
-fn ruling(text: Str, selector: Str = "", style: Str = "") -> List<Text> {
+fn cascade_of(text: Str, selector: Str = "", style: Str = "", width: Width? = none) -> Cascade {
   document = document_of(`<nav id="site"><a class="x y" style="` + style + `"></a></nav>`)
   rules = sheet.read([Input { source: :field, text }])
   mine = yours.find(rules, selector)
   added = if mine.added is some(rule) { holds_on(document, [rule], 1) } else { [] }
   attribute = read_attribute(document.element(1)).0
-  found = settle(1, holds_on(document, rules.rules, 1) + added + [attribute], mine, Screen(rules))
+  settle(1, holds_on(document, rules.rules, 1) + added + [attribute], mine, Screen(rules, width))
+}
+
+// Each row's title, and then its best, its threats, its losers and what's ruled out.
+fn ruling(text: Str, selector: Str = "", style: Str = "", width: Width? = none) -> List<Text> {
+  found = cascade_of(text, selector, style, width)
   found.rows.flat_map(row => lines_of(found, row))
 }
 
@@ -23,6 +28,11 @@ fn lines_of(found: Cascade, row: Row) -> List<Text> {
 
   for loss in row.contest.losses {
     lines.push("{value_at(found, row, loss.index)}: {rulings.reason(found, row, loss)}")
+  }
+
+  for index in row.ruled_out {
+    entry = found.entries[index]
+    lines.push("({entry.setting.declaration.value}) {rulings.failure(found, entry)}")
   }
 
   lines
@@ -102,4 +112,129 @@ test "& is only undecided in a rule that's not in the sheet" {
 test "the later of two in the attribute wins" {
   expect ruling(`#site a { top: 1 }`, style: "top: 2; top: 3")
     == ["# top", "3", "1: Loses to the style attribute.", "2: Loses to the later declaration."]
+}
+
+test "with no width, every media query is undecided" {
+  medium = each("print", "screen", "all", "(min-width: 0)")
+  expect ruling("@media {medium} \{ a \{ top: 1 } }") == ["# top", "1? Depends on @media {medium}."]
+}
+
+test "what's ruled out comes after the losers, with just the conditions that fail" {
+  text = """
+    @media screen \{ @media print \{ @supports (x) \{ @media (width < 5px) \{
+      a:hover \{ top: 1 !important } b \{ top: 2 }
+    } } } }
+    a \{ top: 3; @media all \{ top: 4 } }
+    """
+  expect ruling(text, width: 5) == [
+    "# top",
+    "4",
+    "3: Loses to the later declaration.",
+    "(1) At this width, @media print and @media (width < 5px) fail.",
+  ]
+}
+
+test "a condition that holds is no longer a doubt, and the others still are" {
+  text = """
+    @media screen \{ a:hover \{ top: 1 } @container (width > 9px) \{ a \{ top: 2 } } }
+    @media (width > 1px) and (hover) \{ a \{ top: 3 } }
+    """
+  expect ruling(text, width: 5) == [
+    "# top",
+    "1? Depends on :hover.",
+    "2? Depends on @container (width > 9px).",
+    "3? Depends on @media (width > 1px) and (hover).",
+  ]
+}
+
+test "the width settles whether a layer's mention counts" {
+  opening = each("@layer b;", "@layer b \{ }", "@layer b.c \{ i \{ top: 0 } }")
+  text =
+    "@media (width > 5px) \{ {opening} } " + `@layer a { a { top: 1 } } @layer b { a { top: 2 } }`
+  loses = "Loses on its layer: a later layer beats an earlier one."
+  expect ruling(text, width: 5) == ["# top", "2", "1: {loses}"]
+  expect ruling(text, width: 6) == ["# top", "1", "2: {loses}"]
+  expect ruling("@media screen \{ {text.replace("(width > 5px)", "(hover)")} }", width: 5)
+    == ["# top", "2", "1? Depends on the order of the layers, which @media (hover) can change."]
+}
+
+test "a shorthand that's ruled out is listed under each longhand, and takes none from another" {
+  out = "At this width, @media print fails."
+  expect ruling(`a { row-gap: 1; @media print { gap: 2 } }`, width: 5)
+    == ["# column-gap", "(2) {out}", "# row-gap", "1", "(2) {out}"]
+  expect ruling(`a { top: 1; @media print { all: 2 } }`, width: 5)
+    == ["# all", "(2) {out}", "# top", "1", "(2) {out}"]
+  expect ruling(`a { all: 1; @media print { top: 2 } }`, width: 5)
+    == ["# all", "1", "# top", "1", "(2) {out}"]
+}
+
+test "a logical property that's ruled out leaves nothing undecided" {
+  out = "(2) At this width, @media print fails."
+  expect ruling(`a { margin: 1; @media print { margin-inline-start: 2 } }`, width: 5)
+    == ["# margin-inline-start", out, "# margin", "1"]
+}
+
+test "your properties come first even if they're ruled out" {
+  expect ruling(`a { color: 1 } @media print { a { top: 2 } }`, selector: `a { top: 2 }`, width: 5)
+    == ["# top", "(2) At this width, @media print fails.", "# color", "1"]
+}
+
+table Wrapper  | heading: Str {
+  holding      | "@media (width: 5px)"
+  failing      | "@media (width > 5px)"
+  unsure       | "@media (hover)"
+  first_layer  | "@layer p"
+  second_layer | "@layer q"
+}
+
+type Property = top | inset | inset_block_start | all
+type Subject = a | x | hovered
+
+// A block that's nested over 64 deep is left out, with a notice.
+type Wrappers = List<Wrapper> where it.size < 64
+data Piece { wrappers: Wrappers, subject: Subject, property: Property, is_important: Bool }
+
+fn rule_of(piece: Piece, value: Int) -> Text {
+  selector = ["a", ".x", "a:hover"][Int(piece.subject)]
+  flag = if piece.is_important { " !important" } else { "" }
+  "{selector} \{ {piece.property.name.replace("_", "-")}: {value}{flag} }"
+}
+
+fn wrapped(rule: Str, wrappers: [Wrapper]) -> Text {
+  opening = wrappers.map(wrapper => "{wrapper.heading} \{ ").join("")
+  "{opening}{rule}{" }".repeat(wrappers.size)}\n"
+}
+
+// A loser's list of what else it lost may come in another order, so its grounds stand in for it.
+fn contest_for(found: Cascade, longhand: Str) -> List<Text> {
+  row = found.rows.first_where(it => it.longhands.has(longhand)) else return []
+  lines_of(found, row)[1..].filter(line => not line.contains("Loses") and not line.starts_with("("))
+    + row.contest.losses.map(
+      loss => "{value_at(found, row, loss.index)}: {loss.grounds.map(it => Text(it.name)).join(" ")}"
+    )
+}
+
+test "a width does just what deleting the blocks that fail and unwrapping those that hold would" (
+  pieces: List<Piece>,
+) {
+  var whole = "", edited = "", failed = Set<Text>()
+  for value, piece in pieces {
+    rule = rule_of(piece, value)
+    whole.add(wrapped(rule, piece.wrappers))
+    kept = piece.wrappers.filter(wrapper => wrapper != :holding)
+    if kept.find(:failing) is some(at) {
+      edited.add(wrapped("", kept[..at]))
+      failed.add("{value}")
+    } else {
+      edited.add(wrapped(rule, kept))
+    }
+  }
+
+  (found, plain) = (cascade_of(whole, width: 5), cascade_of(edited))
+  for longhand in plain.rows.flat_map(row => row.longhands) {
+    expect contest_for(found, longhand) == contest_for(plain, longhand)
+  }
+
+  listed = found.rows.flat_map(row => row.ruled_out)
+  expect Set.of(listed.map(index => found.entries[index].setting.declaration.value)) == failed
 }

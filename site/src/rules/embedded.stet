@@ -25,14 +25,17 @@ pub fn find(document: Document, markup: Str) -> Embedded {
     }
 
     // Sheets with different titles are alternatives, of which the first is the default.
-    var conditions = condition(element, "media")
+    var conditions = List<Text>()
     if element.attribute("title") is some(title) and not title.is_empty() {
       first_title = first_title else title
-      if first_title != title { conditions.append(condition(element, "title")) }
+      if first_title != title and value_of(element, "title") is some(name) {
+        conditions.push("<style title=\"{name}\">")
+      }
     }
 
     if is_style(element) {
-      found.inputs.push(Input { source: :style(number), text: element.text, conditions })
+      media = value_of(element, "media")
+      found.inputs.push(Input { source: :style(number), text: element.text, media, conditions })
     }
   }
 
@@ -47,9 +50,9 @@ fn is_linked_sheet(element: Element) -> Bool {
     and words_of((element.attribute("rel") else "").lower_ascii()).has("stylesheet")
 }
 
-fn condition(element: Element, name: Str) -> List<Text> {
+fn value_of(element: Element, name: Str) -> Text? {
   value = (element.attribute(name) else "").trim()
-  if value.is_empty() { [] } else { ["<style {name}=\"{value}\">"] }
+  if value.is_empty() { none } else { value }
 }
 
 fn omission(element: Element, place: Place, reason: Str) -> Omission {

@@ -9,7 +9,7 @@ test "the <style> elements come in order, with what each depends on" {
     """)
   expect found.inputs == [
     Input { source: :style(1), text: "a" },
-    Input { source: :style(2), text: "b", conditions: [`<style media="print">`] },
+    Input { source: :style(2), text: "b", media: "print" },
     Input { source: :style(3), text: "c", conditions: [`<style title="b">`] },
   ]
 }

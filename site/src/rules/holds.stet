@@ -9,9 +9,9 @@ import ./sheet { Rule }
 import ./spans { Span, span_of, span_of_rule }
 import ./specificity { Specificity, compare, outweighs }
 
-// `span` has the scores that the rule may have if it applies. `doubts` names the conditions and the
-// parts that leave it uncertain, or its score open.
-pub data Hold { rule: Rule, is_certain: Bool, span: Span, doubts: List<Text> = [] }
+// This leaves the rule's conditions aside. `span` has the scores that it may have if it applies.
+// `doubts` names the parts that leave the match uncertain, or its score open.
+pub data Hold { rule: Rule, is_matched: Bool, span: Span, doubts: List<Text> = [] }
 
 pub fn holds_on(document: Document, rules: [Rule], at: Size) -> List<Hold> {
   rules.filter_map(rule => hold_on(document, rule, at))
@@ -28,15 +28,15 @@ spec fn styles(document: Document, rule: Rule, index: Size, world: World, at: Si
 fn hold_on(document: Document, rule: Rule, at: Size) -> Hold? {
   require at < document.nodes.size
 
-  // No rule that might apply is passed over, and none is relied on unless it's sure to.
+  // No rule that might apply is passed over, and none counts as matched unless it's sure to be.
   claim every world: World {
     every index in 0..rule.selectors.size {
       if styles(document, rule, index, world, at) { result is not none }
     }
   }
 
-  claim if result is some(hold) and hold.is_certain {
-    rule.conditions.is_empty() and any index in 0..rule.selectors.size {
+  claim if result is some(hold) and hold.is_matched {
+    any index in 0..rule.selectors.size {
       every world: World { styles(document, rule, index, world, at) }
     }
   }
@@ -91,12 +91,7 @@ fn hold_on(document: Document, rule: Rule, at: Size) -> Hold? {
   }
 
   parts = if is_matched and span.is_exact() { [] } else { open_parts(document, possible, at) }
-  Hold {
-    rule,
-    is_certain: is_matched and rule.conditions.is_empty(),
-    span,
-    doubts: Set.of(rule.conditions + parts).keys(),
-  }
+  Hold { rule, is_matched, span, doubts: Set.of(parts).keys() }
 }
 
 fn open_parts(document: Document, selectors: [Selector], at: Size) -> List<Text> {

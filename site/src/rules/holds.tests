@@ -6,7 +6,9 @@ fn hold(selector: Str) -> Text {
   document = document_of(`<nav id="n"><x-y></x-y><a class="x"><b></b></a></nav>`)
   rules = sheet.read([Input { source: :field, text: "{selector} \{ top: 0 }" }]).rules
   [found] = holds_on(document, rules, 2) else return "none"
-  "{if found.is_certain { "sure" } else { "unsure" }} {found.span.label()} [{found.doubts.join(" ")}]"
+  is_sure = found.is_matched and found.rule.conditions.is_empty()
+  doubts = Set.of(found.rule.conditions + found.doubts).keys()
+  "{if is_sure { "sure" } else { "unsure" }} {found.span.label()} [{doubts.join(" ")}]"
 }
 
 test hold {

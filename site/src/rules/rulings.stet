@@ -32,7 +32,10 @@ pub fn title(row: Row) -> (Text, Text) {
 pub data Card { declaration: Text, selectors: List<Text>, origin: Text, is_yours: Bool }
 
 pub fn card_at(cascade: Cascade, row: Row, index: Size) -> Card {
-  entry = entry_at(cascade, row, index)
+  card_of(cascade, entry_at(cascade, row, index))
+}
+
+pub fn card_of(cascade: Cascade, entry: Entry) -> Card {
   rule = cascade.holds[entry.hold].rule
   place = entry.setting.place.label()
   layer = cascade.screen.layer(rule.layer)
@@ -45,7 +48,8 @@ pub fn card_at(cascade: Cascade, row: Row, index: Size) -> Card {
 }
 
 pub fn dependence(cascade: Cascade, row: Row, threat: Size) -> Text {
-  var doubts = cascade.holds[entry_at(cascade, row, threat).hold].doubts
+  hold = cascade.holds[entry_at(cascade, row, threat).hold]
+  var doubts = Set.of(cascade.screen.those(hold.rule.conditions, :undecided) + hold.doubts).keys()
   if row.contest.best is some(best) {
     (mine, theirs) = (row.contest.bids[threat], row.contest.bids[best])
     conditions = Set.of(layers.order_doubts(mine.layer, theirs.layer)).keys()
@@ -56,6 +60,12 @@ pub fn dependence(cascade: Cascade, row: Row, threat: Size) -> Text {
 
   if not row.entrants[threat].is_direct { doubts.push("the text’s direction and writing mode") }
   "Depends on {listed(doubts)}."
+}
+
+// Names the conditions that rule an entry out.
+pub fn failure(cascade: Cascade, entry: Entry) -> Text {
+  failed = Set.of(cascade.screen.those(cascade.holds[entry.hold].rule.conditions, :no)).keys()
+  "At this width, {listed(failed)} {if failed.size == 1 { "fails" } else { "fail" }}."
 }
 
 pub fn reason(cascade: Cascade, row: Row, loss: Loss) -> Text {

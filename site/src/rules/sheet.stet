@@ -34,8 +34,8 @@ pub fn Place.label(self) -> Text {
   }
 }
 
-// One style sheet, of which nothing applies unless `conditions` hold.
-pub data Input { source: Source, text: Text, conditions: List<Text> = [] }
+// One style sheet, of which nothing applies unless its `media` and its `conditions` hold.
+pub data Input { source: Source, text: Text, media: Text? = none, conditions: List<Text> = [] }
 
 // A declaration, with its offset in all the sheets together.
 pub data Setting { declaration: Declaration, order: Int, place: Place }
@@ -71,10 +71,11 @@ pub data Original {
 // Selectors can only be the same if their outlines are, which is quick to find out.
 pub fn outline_of(selector: Str) -> Text { tidied(selector).replace(" ", "") }
 
-// `size` is beyond every offset.
+// `queries` has the media queries in each condition that has any. `size` is beyond every offset.
 pub data Sheet {
   rules: List<Rule> = [],
   namings: List<Naming> = [],
+  queries: Map<Text, Text> = Map(),
   originals: List<Original> = [],
   omissions: List<Omission> = [],
   size: Int = 0,
@@ -85,8 +86,14 @@ pub fn read(inputs: [Input]) -> Sheet {
   for input in inputs {
     items = syntax.read_sheet(input.text)
     file = File { source: input.source, lines: LineIndex(input.text), start: sheet.size }
-    conditions = input.conditions + default_namespaces(items)
-    scope = Scope { conditions, layer_conditions: input.conditions }
+    var outer = input.conditions
+    if input.media is some(media) {
+      condition = "<style media=\"{media}\">"
+      sheet.queries[condition] = media
+      outer.insert(0, condition)
+    }
+
+    scope = Scope { conditions: outer + default_namespaces(items), layer_conditions: outer }
     sheet.add(items, file, scope)
     sheet.size += input.text.size
   }
@@ -241,6 +248,7 @@ fn Sheet.enter_at_rule(edit self, rule: AtRule, place: Place, scope: Scope) -> S
     return Scope { ..scope, layer: @mention(scope, dotted, scope.layer_conditions) }
   }
 
+  if rule.name == "media" { @queries[heading] = rule.prelude }
   if rule.name is "media" | "supports" { return scope.given([heading]) }
 
   // A layer has the same place for every element, so a container's size doesn't change it.

@@ -7,7 +7,7 @@ fn sheet_of(lines: [Text]) -> Sheet { read([Input { source: :field, text: lines.
 fn listing(sheet: Sheet) -> List<Text> {
   var lines = List<(Int, Text)>()
   for rule in sheet.rules {
-    tiers = Screen(sheet).layer(rule.layer)
+    tiers = Screen(sheet, none).layer(rule.layer)
     layer: List<Text> = if tiers.is_empty() { [] } else { [layers.label(tiers)] }
     around = [rule.selectors.map(selector => selector.source).join(", ")] + layer + rule.conditions
     for setting in rule.settings {
@@ -32,7 +32,8 @@ test "each declaration knows its line, its layer and its conditions" {
     Input {
       source: :style(1),
       text: `@layer x.y { @container (a) { b { top: 4 } } }`,
-      conditions: ["m"],
+      media: "m",
+      conditions: ["t"],
     },
   ])
 
@@ -41,7 +42,7 @@ test "each declaration knows its line, its layer and its conditions" {
     "line 2: :is(a, b) i / x / top: 1",
     "line 3: a, b / x / @media print / top: 2",
     "line 4: a, b / x / top: 3",
-    "line 1 of <style> 1: b / x.y / m / @container (a) / top: 4",
+    `line 1 of <style> 1: b / x.y / <style media="m"> / t / @container (a) / top: 4`,
   ]
 }
 
@@ -76,7 +77,7 @@ test left_out {
 // Whether the layer y comes after x, when something else may mention it first.
 fn is_y_later(opening: Str) -> Verdict {
   sheet = sheet_of([opening, `@layer x { a { top: 0 } } @layer y { a { top: 0 } }`])
-  screen = Screen(sheet)
+  screen = Screen(sheet, none)
   layers.is_later(screen.layer(sheet.rules[1].layer), screen.layer(sheet.rules[0].layer))
 }
 

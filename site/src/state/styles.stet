@@ -18,7 +18,7 @@ live in_sample = if sample.tree is some(tree) {
 }
 
 live sheets = sheet.read([Input { source: :field, text: @text }] + @in_sample.inputs)
-live screen = Screen(@sheets)
+live screen = Screen(@sheets, none)
 pub live yours = your_rule.find(@sheets, bench.text)
 
 // These are kept apart from yours, so that typing in Selector doesn't match the sheets again.
