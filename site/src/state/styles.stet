@@ -3,6 +3,7 @@ import extra/code_view
 import ../rules/cascade { Cascade, read_attribute, settle }
 import ../rules/embedded { Embedded }
 import ../rules/holds { Hold, holds_on }
+import ../rules/media { Width, read_width }
 import ../rules/screen { Screen }
 import ../rules/sheet { Input, Omission, Rule }
 import ../rules/yours as your_rule
@@ -10,6 +11,9 @@ import ./bench
 import ./sample
 
 pub var text = ""
+pub var width_text = ""
+
+pub live width: Width? = read_width(@width_text)
 
 live in_sample = if sample.tree is some(tree) {
   embedded.find(tree, sample.text)
@@ -18,10 +22,11 @@ live in_sample = if sample.tree is some(tree) {
 }
 
 live sheets = sheet.read([Input { source: :field, text: @text }] + @in_sample.inputs)
-live screen = Screen(@sheets, none)
+live screen = Screen(@sheets, @width)
 pub live yours = your_rule.find(@sheets, bench.text)
 
-// These are kept apart from yours, so that typing in Selector doesn't match the sheets again.
+// These are kept apart from yours and the screen, so that typing in Selector or Screen width doesn't
+// match the sheets again.
 live sheet_holds = holds_on_picked(@sheets.rules)
 
 live attribute: (Hold, List<Omission>)? = if sample.tree is some(tree)
@@ -50,6 +55,8 @@ fn holds_on_picked(rules: [Rule]) -> List<Hold> {
 }
 
 pub fn set_text(source: Str) { @text = source }
+
+pub fn set_width(typed: Str) { @width_text = typed }
 
 // The editor is here because only a var's own file can tie a field to it.
 pub view Editor() {

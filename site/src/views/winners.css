@@ -6,6 +6,10 @@ h2 code { font-size: 1.05rem; }
 .caveat, .origin, .from { color: var(--muted-foreground); font-size: 0.85rem; }
 .panel > button { margin: 0 clamp(0.7rem, 2vw, 1.1rem) 0.7rem; }
 
+.screen { display: flex; flex-wrap: wrap; align-items: center; gap: 0.4rem 0.6rem; margin-top: 0.6rem; }
+.screen .input { width: 7rem; }
+.screen p { flex: 1 1 14rem; font-size: 0.9rem; }
+
 .left-out { background: var(--warning-soft); }
 .left-out ul { margin: 0.25rem 0 0; padding-inline-start: 1.1rem; }
 .left-out small { display: block; color: inherit; }
@@ -14,6 +18,7 @@ h2 code { font-size: 1.05rem; }
 .property button { justify-self: start; }
 h3 { margin: 0; }
 h3 code { font-size: 0.95rem; font-weight: 700; }
+.unset { padding-inline: 0.5rem; }
 .unless { padding-inline: 0.5rem; color: var(--warning); font-weight: 600; }
 
 .contender {
@@ -29,9 +34,10 @@ h3 code { font-size: 0.95rem; font-weight: 700; }
 [data-role="favorite"] { --tone: var(--primary-text); --tone-soft: var(--selected); }
 [data-role="threat"] { --tone: var(--warning); --tone-soft: var(--warning-soft); }
 [data-role="loser"] { --tone: var(--destructive); --tone-soft: transparent; }
+[data-role="ruled_out"] { --tone: var(--muted-foreground); --tone-soft: transparent; }
 
 .role-label { color: var(--tone); font-size: 0.78rem; }
 .declaration { font-weight: 700; }
-[data-role="loser"] .declaration { font-weight: 400; }
+[data-role="loser"] .declaration, [data-role="ruled_out"] .declaration { font-weight: 400; }
 .from code { margin-inline-end: 0.25rem; color: var(--foreground); }
 .why { font-size: 0.9rem; }

@@ -1,6 +1,6 @@
 // Shows which declaration wins each property of the picked element, and why the others lose.
 import ../rules/labels { name_of, shortened }
-import ../rules/rulings { Card, card_at, entry_at }
+import ../rules/rulings { Card, card_at, card_of, entry_at }
 import ../state/sample
 import ../state/styles
 
@@ -10,26 +10,55 @@ const items_at_a_time = 6
 
 pub view Winners() {
   <section class="panel" id="winners" aria-label="Which declaration wins">
-    if sample.tree is some(tree) and styles.outcome is some(outcome) {
-      <header>
+    <header>
+      if sample.tree is some(tree) and styles.outcome is some(outcome) {
         <h2>"What wins on "<code>{name_of(tree.element(outcome.at))}</code></h2>
         if rulings.about_yours(outcome, styles.yours) is some(words) {
           <p class="about-yours">{words}</p>
         }
-      </header>
-      <LeftOut/>
-      <Properties names={outcome.rows.map(row => row.longhands[0])} key={outcome.at}/>
-    } else {
-      <header>
+      } else {
         <h2>"What wins"</h2>
         <p>"Click an element to see which declaration wins each of its properties."</p>
-      </header>
-      <LeftOut/>
+      }
+      <ScreenWidth/>
+    </header>
+    <LeftOut/>
+    if styles.outcome is some(outcome) {
+      <Properties names={outcome.rows.map(row => row.longhands[0])} key={outcome.at}/>
     }
     <p class="caveat">
       "Values aren’t checked. Inherited styles and the browser’s own aren’t counted."
     </p>
   </section>
+}
+
+view ScreenWidth() {
+  is_refused = styles.width is none and not styles.width_text.is_blank()
+
+  <div class="screen">
+    <label for="width">"Screen width"</label>
+    <span class="input">
+      <input
+        id="width"
+        inputmode="numeric"
+        autocomplete="off"
+        aria-describedby="about-width"
+        aria-invalid={is_refused}
+        value={styles.width_text}
+        on.input={styles.set_width(value)}
+      />
+      <span>"px"</span>
+    </span>
+    <p id="about-width" role="status" class.notice={is_refused}>
+      if styles.width is some(width) {
+        "The sample is taken to be on a screen {width.with_noun("pixel", "pixels")} wide."
+      } else if is_refused {
+        "The screen’s width isn’t being used. It has to be a whole number from 1 to 100,000, in digits only."
+      } else {
+        "Give one in CSS pixels to settle @media."
+      }
+    </p>
+  </div>
 }
 
 view LeftOut() {
@@ -67,6 +96,7 @@ view Properties(names: [Text]) {
 view Property(index: Size) {
   var threats_shown = items_at_a_time
   var losers_shown = items_at_a_time
+  var ruled_out_shown = items_at_a_time
 
   outcome = styles.outcome else return
   row = outcome.rows.get(index) else return
@@ -76,9 +106,12 @@ view Property(index: Size) {
   <article class="property">
     <h3>
       <code>{heading}</code>
-      if contest.winner() is none { " "<span class="badge warning">"undecided"</span> }
+      if not contest.threats.is_empty() { " "<span class="badge warning">"undecided"</span> }
     </h3>
     if not longhands.is_empty() { <small class="longhands">{longhands}</small> }
+    if contest.bids.is_empty() {
+      <p class="unset">"No declaration of it applies at this width."</p>
+    }
     if contest.best is some(best) {
       <Contender
         card={card_at(outcome, row, best)}
@@ -110,14 +143,25 @@ view Property(index: Size) {
       />
     }
     <More shown={edit @losers_shown} total={contest.losses.size} noun="that lose"/>
+    for number, at in row.ruled_out
+        if number < @ruled_out_shown or outcome.entries[at].is_yours
+        key number {
+      <Contender
+        card={card_of(outcome, outcome.entries[at])}
+        role={:ruled_out}
+        remark={rulings.failure(outcome, outcome.entries[at])}
+      />
+    }
+    <More shown={edit @ruled_out_shown} total={row.ruled_out.size} noun="that don’t apply"/>
   </article>
 }
 
-table Role | label: Str {
-  winner   | "Wins"
-  favorite | "Applies"
-  threat   | "May win"
-  loser    | "Loses"
+table Role  | label: Str {
+  winner    | "Wins"
+  favorite  | "Applies"
+  threat    | "May win"
+  loser     | "Loses"
+  ruled_out | "Doesn’t apply"
 }
 
 view Contender(card: Card, role: Role, remark: Str = "") {
