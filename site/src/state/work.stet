@@ -12,7 +12,7 @@ import ./sample
 import ./styles
 import ./tour
 
-data Work { selector: Text, rival: Text, markup: Text, sheet: Text = "" }
+data Work { selector: Text, rival: Text, markup: Text, sheet: Text = "", width: Text = "" }
 Work is Json
 
 // A link holds its work in the fragment, which a browser never sends to the host.
@@ -23,6 +23,7 @@ live current = Work {
   rival: bench.rival,
   markup: sample.text,
   sheet: styles.text,
+  width: styles.width_text,
 }
 
 // Each tab keeps its own work, so two can be compared side by side.
@@ -87,7 +88,7 @@ fn work_of(example: Example) -> Work {
 }
 
 fn Work.is_worth_keeping(self) -> Bool {
-  is_blank = @selector.is_blank() and @rival.is_blank() and @markup.is_blank() and @sheet.is_blank()
+  is_blank = [@selector, @rival, @markup, @sheet, @width].all(field => field.is_blank())
   not is_blank and not examples.all.any(example => work_of(example) == self)
 }
 
@@ -106,5 +107,6 @@ fn open(work: Work) {
   bench.choose(0)
   sample.set_text(work.markup)
   styles.set_text(work.sheet)
+  styles.set_width(work.width)
   tour.finish()
 }

@@ -133,3 +133,15 @@ test "a link from before there were sheets opens with an empty one" {
   tab.visit("/#{link_prefix}{codec.base64(`{"selector":"b","rival":"","markup":"<b>"}`)}")
   expect tab.value("Selector") == "b" and tab.value("Style sheet") == ""
 }
+
+test "a link from before there were widths opens with none" {
+  old_work = `{"selector":"b","rival":"","markup":"<b>","sheet":"b {}"}`
+  tab = open_tab("/")
+  tab.type("Screen width", "375")
+  tab.visit("/#{link_prefix}{codec.base64(old_work)}")
+  expect tab.value("Style sheet") == `b {}` and tab.value("Screen width") == ""
+
+  // The width was all that had been typed.
+  tab.click("Undo")
+  expect tab.value("Screen width") == "375"
+}

@@ -409,3 +409,23 @@ test "a long list of what doesn't apply is cut short, but never of yours, and fi
   tab.click("Show more of the 20 that don’t apply")
   expect failures(tab).size == 20 and not tab.overflows_horizontally(css("#winners"))
 }
+
+test "the width outlasts a reload, and goes with a link and with Undo" {
+  set_time_limit(120s)
+  tab = open_column(grid)
+  tab.type("Screen width", "768")
+  tab.click("Copy link")
+  (_, fragment) = (tab.copied() else "").cut('#')
+  tab.reload()
+  for other in [tab, open_tab("/#{fragment else ""}", browser: "friend")] {
+    pick(other, column)
+    expect other.value("Screen width") == "768" and winners(other) == ["width: 50%"]
+  }
+
+  tab.click("Examples")
+  tab.click("It matches, and still loses")
+  expect tab.value("Screen width") == "" and tab.count(css("[data-role=threat]")) == 2
+  tab.click("Undo")
+  pick(tab, column)
+  expect tab.value("Screen width") == "768" and winners(tab) == ["width: 50%"]
+}
