@@ -8,7 +8,7 @@ import {
 import { livePage } from "./live_page.js";
 import { isRefused, standings } from "./oracle.js";
 import { all, failures, paste, pause, type } from "./page.js";
-import { trySheets } from "./sheets.js";
+import { trySheets, tryWidths } from "./sheets.js";
 import { trySpeed } from "./speed.js";
 
 const seen = { matches: 0, rejected: 0, undecided: 0, dropped: 0, contests: 0, escapes: 0 };
@@ -204,6 +204,7 @@ async function tryTrees() {
 
 const suites = {
   "#selectors": trySelectors, "#samples": trySamples, "#trees": tryTrees, "#sheets": trySheets, "#speed": trySpeed,
+  "#widths": tryWidths,
 };
 
 async function run() {

@@ -21,3 +21,10 @@ export async function paste(text) {
   await type("#markup", text);
   await openTab("Elements");
 }
+
+// Gives the page and the frame that it's compared with the same width.
+export async function setWidth(stage, width) {
+  stage.defaultView.frameElement.width = width;
+  if (stage.defaultView.innerWidth !== width) failures.push(`The frame isn't ${width} wide.`);
+  await type("#width", width);
+}

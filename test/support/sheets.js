@@ -1,7 +1,8 @@
 // Compares the winners that the page names with those of the browser's own cascade.
 import { below, oneOf, several } from "./cases.js";
 import { livePage } from "./live_page.js";
-import { all, failures, paste, pause, type } from "./page.js";
+import { all, failures, paste, pause, setWidth, type } from "./page.js";
+import { tryQueries } from "./queries.js";
 
 const selectors = [
   "a", "a", "*", ".x", ".x", "#n a", "nav", "nav", "#n, b", "a, #z", "a.x, #n > a", ":where(#n) .x",
@@ -11,10 +12,15 @@ const nestedSelectors = ["&", "&", "& &", "&.x", "> a", "nav &", "nav > &, #z", 
 const doubtfulSelectors = ["a:hover", "a, #n:hover a", ".x, b:bogus", ":is(a, #n a:bogus)", "nav:hover"];
 const layers = ["@layer p", "@layer p", "@layer q", "@layer p.q", "@layer"];
 const conditions = ["@media (one)", "@supports (two)"];
+const breakpoints = ["print", "(min-width: 600px)", "(width < 600px)", "not screen and (width: 601px)"];
 const slips = ["a..b { order: 0 }", ";", "}", "top 0;", "/* } */", "content: '}';", "@x;", "@font-face { }"];
 
 // A declaration is known by its number, which no other has.
 let count = 0;
+
+// What's in Screen width. If it's empty, no breakpoints are used.
+let width = "";
+
 function declaration(hasDoubts) {
   const name = oneOf(["margin", "margin-top", "MARGIN-LEFT", ...(hasDoubts ? ["margin-block-start"] : [])]);
   return `${name}: ${(count += 1)}px${below(5) === 0 ? " !important" : ""};`;
@@ -26,7 +32,7 @@ function items(depth, isNested, hasDoubts) {
     if (isNested && (depth === 0 || kind < 5)) return declaration(hasDoubts);
     if (kind === 5) return below(2) ? oneOf(slips) : isNested ? "" : "@layer q, p;";
     if (kind > 8 && depth > 0) {
-      const heading = oneOf(hasDoubts && below(2) ? conditions : layers);
+      const heading = width && below(2) ? `@media ${oneOf(breakpoints)}` : oneOf(hasDoubts && below(2) ? conditions : layers);
       return `${heading} {\n${items(depth - 1, isNested, hasDoubts)}\n}`;
     }
 
@@ -55,6 +61,8 @@ function realWinners(sheet, markup, world) {
   return { "margin-top": parseInt(style.marginTop), "margin-left": parseInt(style.marginLeft) };
 }
 
+const competing = ".contender:not([data-role=ruled_out]) .declaration";
+
 async function showAll() {
   for (let more; ([more] = all("#winners button")).length > 0; await pause()) more.click();
 }
@@ -70,7 +78,7 @@ async function checkSheet(hasDoubts, seen) {
   count = 0;
   const sheet = items(3, false, hasDoubts) + items(2, false, hasDoubts);
   const inline = below(4) === 0 ? declaration(hasDoubts) : "";
-  const media = hasDoubts && below(3) === 0 ? " media='(one)'" : "";
+  const media = hasDoubts && below(3) === 0 ? " media='(one)'" : width && below(2) ? ` media='${oneOf(breakpoints)}'` : "";
   const markup = `<nav id=n><style${media}>${items(2, false, hasDoubts)}</style><a class=x style="${inline}">`;
   await type("#sheet", sheet);
   await paste(markup);
@@ -78,7 +86,7 @@ async function checkSheet(hasDoubts, seen) {
   await pause();
   await showAll();
 
-  const fail = words => failures.push(`${sheet}\n  on ${markup}\n  ${words}`);
+  const fail = words => failures.push(`${sheet}\n  on ${markup} ${width}\n  ${words}`);
   for (const longhand of ["margin-top", "margin-left"]) {
     const shown = shownFor(longhand);
     const [best = 0] = [...shown("winner"), ...shown("favorite")];
@@ -91,14 +99,15 @@ async function checkSheet(hasDoubts, seen) {
     if (possible.length > 1 && !hasDoubts) return fail(`${longhand} is left undecided`);
     if (shown("winner").length > 0) seen.winners += 1;
     if (shown("threat").length > 0) seen.undecided += 1;
+    if (shown("ruled_out").length > 0) seen.ruledOut += 1;
   }
 
   if (all(".why").some(it => it.textContent === "Depends on .")) return fail("a doubt isn't named");
 
-  // A declaration is listed just if it would apply by itself.
-  const listed = all(".declaration").map(it => Number(it.textContent.match(/\d+/)));
+  // A declaration competes just if it would apply by itself.
+  const listed = all(competing).map(it => Number(it.textContent.match(/\d+/)));
   for (let number = 1; number <= count; number += 1) {
-    const alone = text => text.replace(/(\d+)px/g, (whole, digits) => (Number(digits) === number ? whole : "none"));
+    const alone = text => text.replace(/(\d+)px(?!\))/g, (whole, digits) => (Number(digits) === number ? whole : "none"));
     const worlds = hasDoubts ? [0, 15] : [0];
     const applies = worlds.some(world => Object.values(realWinners(alone(sheet), alone(markup), world)).includes(number));
     if (applies && !listed.includes(number)) return fail(`${number} applies, but isn't listed`);
@@ -108,7 +117,7 @@ async function checkSheet(hasDoubts, seen) {
 
 // A physical property has no row if only a logical one sets it.
 function logicalNumbers() {
-  const texts = all(".declaration").map(it => it.textContent);
+  const texts = all(competing).map(it => it.textContent);
   return texts.filter(text => text.startsWith("margin-block")).map(text => Number(text.match(/\d+/)));
 }
 
@@ -132,14 +141,29 @@ async function checkShorthands(seen) {
   }
 }
 
-export async function trySheets(seen) {
-  Object.assign(seen, { winners: 0, shorthands: 0 });
+async function prepare(seen) {
+  Object.assign(seen, { winners: 0, shorthands: 0, ruledOut: 0 });
   stage.write("<!doctype html>");
   stage.close();
   await type("#selector", "");
+}
+
+export async function trySheets(seen) {
+  await prepare(seen);
   for (let round = 0; round < 300; round += 1) await checkSheet(round % 2 === 1, seen);
   await checkShorthands(seen);
   if (seen.winners < 300 || seen.undecided < 150 || seen.shorthands < 200) {
     failures.push(`Too little was compared: ${JSON.stringify(seen)}`);
   }
+}
+
+export async function tryWidths(seen) {
+  await prepare(seen);
+  for (let round = 0; round < 150; round += 1) {
+    width = oneOf([599, 600, 601]);
+    await setWidth(stage, width);
+    await checkSheet(round % 3 === 2, seen);
+  }
+  if (seen.ruledOut < 75) failures.push(`Too little was ruled out: ${JSON.stringify(seen)}`);
+  await tryQueries(stage, seen);
 }

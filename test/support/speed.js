@@ -2,7 +2,7 @@
 import { all, failures, paste, pause, type } from "./page.js";
 
 // In milliseconds. The limit for lag allows for the other scripts, which run alongside this one.
-const limits = { paste: 2000, pick: 300, type: 200 };
+const limits = { paste: 2000, pick: 300, type: 200, width: 500, noWidth: 500 };
 
 const times = (count, make) => Array.from({ length: count }, (_, at) => make(at));
 const card = at => `<li class="card card-${at}"><h2>A</h2><p class=text><a class="link on" href=/>B</a></p></li>`;
@@ -17,11 +17,12 @@ const shapes = [
 ];
 const body = at => `{\n  color: #${1000 + at};\n  margin: 0 ${at}px;\n  border: 1px solid red;\n  --size-${at}: 100%;\n}`;
 
-// In the last two, every rule reaches the picked element.
+// In all but the first, every rule reaches the picked element. In the last, each has its own query.
 const sheets = {
   varied: times(2500, at => `${shapes[at % shapes.length](at)} ${body(at)}`),
   nested: times(500, at => `@layer l${at % 9} { .card, .c-${at} { ${times(5, n => `& .x-${n}, > p a ${body(at)}`).join("")} } }`),
   matching: times(2500, at => `${["#list a", ".wrap .link", "a:hover", "li *"][at % 4]} ${body(at)}`),
+  responsive: times(2500, at => `@media screen and (min-width: ${at}px) { @layer l${at % 9} { .link { color: #${1000 + at}; margin: 0 ${at}px } } }`),
 };
 
 // From the action to the frame that shows it. The best time is the least disturbed by other work.
@@ -53,6 +54,8 @@ export async function trySpeed(seen) {
       paste: await timed(3, () => type("#sheet", text), () => type("#sheet", "")),
       pick: await timed(6, round => links().at(-1 - (round + 1) % 3).click()),
       type: await timed(7, round => type("#selector", rule.replace("0", round + 1))),
+      width: await timed(4, round => type("#width", 1200 + round)),
+      noWidth: await timed(3, () => type("#width", ""), () => type("#width", 1200)),
     };
 
     if (all(".property").length === 0) failures.push(`${name}: nothing is shown`);
