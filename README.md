@@ -104,7 +104,7 @@ A fifth script times a sheet of about 250 KB and 2,500 rules, on 1,000 elements.
 
 - **Screen width** takes a whole number of CSS pixels from 1 to 100,000, in digits only. Anything else counts as empty, and the page says so. With no width, every `@media` and every `<style>`'s `media` is undecided, even `screen`. Old links and the examples have no width.
 - **With a width, the sample is on a screen that wide.** `screen` and `all` hold, and `print` and every other medium fail. `min-width`, `max-width` and `width`, with its ranges, are compared with the width. An `em` or a `rem` is 16 pixels. `and`, `or`, `not`, `only` and commas are read as in a browser.
-- **The rest of a query stays undecided:** every other feature, such as `hover` or `height`, every other unit, `calc()`, unmatched brackets or quotes, and what's in over 32 levels of brackets. The width still settles a query if they can't matter, so `(min-width: 768px) and (hover)` fails at 767. It settles nothing about `@container`, `@supports` or an `@import`.
+- **The rest of a query stays undecided:** every other feature, such as `hover` or `height`, every other unit, `calc()`, unmatched brackets or quotes, and what's in over 16 levels of brackets. The width still settles a query if they can't matter, so `(min-width: 768px) and (hover)` fails at 767. It settles nothing about `@container`, `@supports` or an `@import`.
 - **A query that a browser can't read fails,** such as `screen and`, or one that mixes `and` with `or`. The others in its list still count. A malformed test of the width, such as `(min-width: 768)` with no unit, doesn't hold, and nor does its `not`.
 - **A declaration whose conditions all hold competes like any other.** One with a condition that fails never wins, never makes another lose, and leaves nothing undecided. If its selector could style the element, it's listed under its property after the losers, with each condition that fails. That goes for yours too, and for a property that nothing else sets.
 - **The order of the layers follows the width.** A layer's mention counts if its conditions hold, and doesn't if one fails.

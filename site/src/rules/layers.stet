@@ -66,7 +66,8 @@ pub fn order_doubts(a: [Tier], b: [Tier]) -> List<Text> {
   if a[0].first == b[0].first { order_doubts(a[1..], b[1..]) } else { a[0].doubts + b[0].doubts }
 }
 
-data Mention { number: Size, conditions: List<Text> }
+// `doubts` has the conditions on the mentions before it.
+data Mention { number: Size, conditions: List<Text>, doubts: List<Text> }
 
 // The mentions of each name, by the tier that it's in.
 pub type Register { mentions: Map<(Size?, Text), List<Mention>> = Map(), count: Size = 0 }
@@ -88,9 +89,17 @@ fn Register.tier(edit self, outer: Size?, name: Str, conditions: [Text]) -> Tier
   edit mentions = @mentions.get_or_insert((outer, name), [])
   sure = mentions.find_where(earlier => earlier.conditions.all(needed => conditions.has(needed)))
     else mentions.size
-  if sure == mentions.size { mentions.push(Mention { number, conditions }) }
-  doubts = Set.of(mentions[..sure].flat_map(earlier => earlier.conditions)).keys()
-  Tier { name, first: mentions[0].number, surest: mentions[sure].number, doubts }
+  if sure == mentions.size {
+    doubts = if mentions.last() is some(last) { last.doubts + last.conditions } else { [] }
+    mentions.push(Mention { number, conditions, doubts })
+  }
+
+  Tier {
+    name,
+    first: mentions[0].number,
+    surest: mentions[sure].number,
+    doubts: mentions[sure].doubts,
+  }
 }
 
 // Reads a list such as `a.b, c`. Returns none if it's malformed.

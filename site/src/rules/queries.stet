@@ -4,8 +4,8 @@ import ./components { run_until, split_at_commas, tidied }
 import ./media { Query, Relation }
 import ./tokens { read_name, skip_comments, skip_gap, starts_name }
 
-// This keeps a hostile query from overflowing the stack.
-const deepest_bracket = 32
+// This keeps a hostile query from overflowing the stack, or slowing the page.
+const deepest_bracket = 16
 const pixels_in_an_em = 16.0
 
 const digits = ascii_set("0123456789")

@@ -83,8 +83,8 @@ test "neither a malformed test nor its opposite holds" {
   }
 }
 
-test "brackets are read to a depth of 32, and any depth is safe" {
-  for (depth, verdicts) in [(32, "nyn"), (33, "???"), (5000, "???")] {
+test "brackets are read to a depth of 16, and any depth is safe" {
+  for (depth, verdicts) in [(16, "nyn"), (17, "???"), (5000, "???")] {
     expect around_768("{"(".repeat(depth)}width: 768px{")".repeat(depth)}") == verdicts
   }
 }

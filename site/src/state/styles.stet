@@ -25,8 +25,8 @@ live sheets = sheet.read([Input { source: :field, text: @text }] + @in_sample.in
 live screen = Screen(@sheets, @width)
 pub live yours = your_rule.find(@sheets, bench.text)
 
-// These are kept apart from yours and the screen, so that typing in Selector or Screen width doesn't
-// match the sheets again.
+// These are kept apart from yours and the screen, so that typing in Selector or Screen width
+// doesn't match the sheets again.
 live sheet_holds = holds_on_picked(@sheets.rules)
 
 live attribute: (Hold, List<Omission>)? = if sample.tree is some(tree)
