@@ -48,6 +48,9 @@ pub fn read_attribute(element: Element) -> (Hold, List<Omission>) {
 }
 
 pub fn settle(at: Size, take holds: List<Hold>, yours: Yours, screen: Screen) -> Cascade {
+  // What doesn't apply at the width is in no contest, so it can neither win nor make another lose.
+  claim every row in result.rows { is_fair(row, result.holds, result.entries, screen) }
+
   var entries = entries_of(holds, yours)
   var by_property = Map<Text, List<Size>>()
   for index, entry in entries {
@@ -58,9 +61,15 @@ pub fn settle(at: Size, take holds: List<Hold>, yours: Yours, screen: Screen) ->
     .filter(entry => not is_ruled_out(holds, entry, screen))
     .map(entry => entry.setting.declaration.property)
   var rows = List<Row>()
+  spec first = entries
   for field, longhands in fields_of(by_property.keys(), Set.of(competing)) {
+    invariant have_same_holds(entries, first)
+    invariant every earlier in rows { is_fair(earlier, holds, first, screen) }
+
     row = row_of(field, longhands, entrants_of(field, by_property), holds, entries, screen)
     for loss in row.contest.losses {
+      invariant have_same_holds(entries, first)
+
       loser = row.entrants[loss.index]
       if loser.is_direct { entries[loser.entry].lost.extend(longhands) }
     }
@@ -127,12 +136,41 @@ fn row_of(
   entries: [Entry],
   screen: Screen,
 ) -> Row {
+  // The contest is held among just those with no condition that fails, and the others are listed.
+  claim is_fair(result, holds, entries, screen)
+  claim every at in result.ruled_out { has_failed(holds, entries[at], screen) }
+  claim every it in candidates {
+    if has_failed(holds, entries[it.entry], screen) {
+      not it.is_direct or result.ruled_out.has(it.entry)
+    } else {
+      result.entrants.has(it)
+    }
+  }
+
+  claim result.contest.bids
+    == result.entrants.map(it => bid_of(holds, entries[it.entry], it.is_direct, screen))
+
   entrants = candidates.filter(it => not is_ruled_out(holds, entries[it.entry], screen))
   bids = entrants.map(it => bid_of(holds, entries[it.entry], it.is_direct, screen))
   ruled_out = candidates
     .filter(it => it.is_direct and is_ruled_out(holds, entries[it.entry], screen))
     .map(it => it.entry)
   Row { longhands, setters: field.direct, entrants, contest: Contest(bids), ruled_out }
+}
+
+spec fn has_failed(holds: [Hold], entry: Entry, screen: Screen) -> Bool {
+  holds.get(entry.hold) is some(hold)
+    and any condition in hold.rule.conditions { screen.verdict(condition) == :no }
+}
+
+spec fn is_fair(row: Row, holds: [Hold], entries: [Entry], screen: Screen) -> Bool {
+  row.contest.bids.size == row.entrants.size and every entrant in row.entrants {
+    entries.get(entrant.entry) is some(entry) and not has_failed(holds, entry, screen)
+  }
+}
+
+spec fn have_same_holds(these: [Entry], those: [Entry]) -> Bool {
+  these.size == those.size and every index, entry in these { entry.hold == those[index].hold }
 }
 
 fn is_ruled_out(holds: [Hold], entry: Entry, screen: Screen) -> Bool {

@@ -1,4 +1,5 @@
 // Says whether a media query holds on a screen of a given width.
+import ./media_meaning { answer_to, is_all_read }
 import ./verdict { Verdict, both, decided, either }
 
 // In CSS pixels.
@@ -21,6 +22,14 @@ pub type Query =
 
 // With `is_negated`, says whether the query's opposite holds.
 pub fn verdict_at(query: Query, width: Width, is_negated: Bool = false) -> Verdict {
+  // A yes or a no is what a browser would say, however the undecided parts turn out.
+  claim every answers: Map<Text, Bool> {
+    holds = answer_to(query, width, answers) == some(not is_negated)
+    result == :undecided or holds == (result == :yes)
+  }
+
+  claim if is_all_read(query) { result != :undecided }
+
   match query {
     :always(is_true) => decided(is_true != is_negated)
     :width(relation, pixels) => decided(is_related(F64(width), relation, pixels) != is_negated)
@@ -33,6 +42,18 @@ pub fn verdict_at(query: Query, width: Width, is_negated: Bool = false) -> Verdi
 }
 
 fn combined(parts: [Query], width: Width, is_negated: Bool, needs_all: Bool) -> Verdict {
+  claim every answers: Map<Text, Bool> {
+    holds = if needs_all {
+      every part in parts { answer_to(part, width, answers) == some(not is_negated) }
+    } else {
+      any part in parts { answer_to(part, width, answers) == some(not is_negated) }
+    }
+
+    result == :undecided or holds == (result == :yes)
+  }
+
+  claim if every part in parts { is_all_read(part) } { result != :undecided }
+
   var so_far = decided(needs_all)
   for part in parts {
     next = verdict_at(part, width, is_negated)

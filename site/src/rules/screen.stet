@@ -10,6 +10,16 @@ import ./verdict { Verdict }
 pub type Screen { verdicts: Map<Text, Verdict> = Map(), layers: List<List<Tier>> = [] }
 
 pub fn Screen.new(sheet: Sheet, width: Width?) -> Screen {
+  // Only a media query is ever settled, and only if there's a width.
+  claim every condition: Text {
+    result.verdict(condition)
+      == if width is some(pixels) and sheet.queries.get(condition) is some(text) {
+        verdict_at(queries.read(text), pixels)
+      } else {
+        :undecided
+      }
+  }
+
   var screen = Screen {}, register = Register()
   if width is some(pixels) {
     for condition, text in sheet.queries {
