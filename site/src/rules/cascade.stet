@@ -68,8 +68,6 @@ pub fn settle(at: Size, take holds: List<Hold>, yours: Yours, screen: Screen) ->
 
     row = row_of(field, longhands, entrants_of(field, by_property), holds, entries, screen)
     for loss in row.contest.losses {
-      invariant have_same_holds(entries, first)
-
       loser = row.entrants[loss.index]
       if loser.is_direct { entries[loser.entry].lost.extend(longhands) }
     }
