@@ -105,7 +105,7 @@ fn fields_of(properties: [Text], competing: Set<Text>) -> Map<Field, List<Text>>
   for longhand, named in setters {
     is_reset = longhand != "all" and setters.has("all") and is_set_by_all(longhand)
     direct = if is_reset { named + ["all"] } else { named }
-    others = if named.any(name => competing.has(name)) { counterparts_of(longhand) } else { [] }
+    others = if direct.any(name => competing.has(name)) { counterparts_of(longhand) } else { [] }
     indirect =
       others.flat_map(other => setters.get(other) else []).filter(name => competing.has(name))
     field = Field { direct, indirect: Set.of(indirect).keys().sorted() }

@@ -174,6 +174,15 @@ test "a logical property that's ruled out leaves nothing undecided" {
     == ["# margin-inline-start", out, "# margin", "1"]
 }
 
+test "all isn't sure to win what's ruled out, if a logical property could stand for that" {
+  expect ruling(`a { all: 1; inline-size: 2; @media print { width: 3 } }`, width: 5)[5..] == [
+    "# width",
+    "1",
+    "2? Depends on the text’s direction and writing mode.",
+    "(3) At this width, @media print fails.",
+  ]
+}
+
 test "your properties come first even if they're ruled out" {
   expect ruling(`a { color: 1 } @media print { a { top: 2 } }`, selector: `a { top: 2 }`, width: 5)
     == ["# top", "(2) At this width, @media print fails.", "# color", "1"]
