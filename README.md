@@ -1,6 +1,6 @@
 # Selector Taken Apart
 
-A web page for finding out why a style rule doesn't apply. It breaks a CSS selector into steps, reads it in English, counts its specificity, and shows the step at which each element of some sample markup stops matching. Given a whole style sheet, it shows which declaration wins each property of an element, and why the others lose. It has no server, and sends nothing anywhere.
+A web page for finding out why a style rule doesn't apply. It breaks a CSS selector into steps, reads it in English, counts its specificity, and shows the step at which each element of some sample markup stops matching. Given a whole style sheet, it shows which declaration wins each property of an element, and why the others lose, at any screen width. It has no server, and sends nothing anywhere.
 
 It's written in Stet, whose pages are experimental. It has only been tried in Chromium.
 
@@ -10,7 +10,7 @@ It's written in Stet, whose pages are experimental. It has only been tried in Ch
 2. If you like, paste some HTML under **Edit markup**.
 3. Move through the steps from right to left: click a part, press ← and →, or **Play the steps**.
 4. Click an element to see the test that it failed, and every relative that was tried. If the cause is one common slip, such as a stray `>` or a misspelled class, the page offers the repair.
-5. If it matches and still has no effect, paste your whole **Style sheet**. **What wins** shows what beats you on the picked element, and why. To compare just two scores, paste the other rule as the **Rival**.
+5. If it matches and still has no effect, paste your whole **Style sheet**. **What wins** shows what beats you on the picked element, and why. Give a **Screen width** to settle `@media`. To compare just two scores, paste the other rule as the **Rival**.
 
 Your work outlasts a reload, and goes when the tab is closed. **Copy link** puts all of it in a link. Whenever it's replaced by an example, a link or **Undo**, an **Undo** stays until you dismiss it or reload.
 
@@ -43,28 +43,36 @@ Your work outlasts a reload, and goes when the tab is closed. **Copy link** puts
 - every other one is given as a loser or as one that may win;
 - a loser loses to the best certain one however those turn out, on the ground that's given. If an open score can change the ground, several are given, and the true one is among them. Where no score or layer is open, there's just the one, and whatever loses to the best certain one is called a loser.
 
-It's also proved that a sheet's selector gets the same verdict as it would in Selector, that no rule that might style the element is passed over, and that a rule is only relied on if it has no condition and is sure to match. Its score lies in the span that it's given, if each selector's own span is right. Sorting declarations into contests, choosing the best certain one, and putting a ground into words are only tested. A wrong choice of the best would leave the property undecided, and couldn't name a wrong winner.
+It's also proved that a sheet's selector gets the same verdict as it would in Selector, that no rule that might style the element is passed over, and that a rule is only relied on if it's sure to match, and any conditions that it has are known to hold. Its score lies in the span that it's given, if each selector's own span is right. Sorting declarations into contests, choosing the best certain one, and putting a ground into words are only tested. A wrong choice of the best would leave the property undecided, and couldn't name a wrong winner.
+
+**What doesn't apply at the width never wins, and never makes another lose.** It's proved that:
+
+- once a media query is read, it's only said to hold or to fail if a browser would agree, however its undecided parts turn out. One with no such part is never undecided;
+- no other kind of condition is ever settled, and with no width, none is;
+- a declaration with a condition that fails is in no contest. Of those that are sorted under a property, just these are listed as not applying, and all the others compete.
+
+Reading the field and the queries is only tested, and so is leaving a failed mention out of the layers' order. So is the rule that **with no width, the answers are what they were before there was one.**
 
 **No pasted rule is left out in silence.** That's only tested.
 
 **A long value keeps both its ends.** It's proved that shortening a value keeps the characters in its first 120 bytes and its last 60. That the inspector shows them is only tested.
 
-**Where the proofs stop.** [meaning.stet](site/src/rules/meaning.stet) and [bounds.stet](site/src/rules/bounds.stet) define what the matcher is proved against, and [precedence.stet](site/src/rules/precedence.stet) does so for the contests. The proofs start from a parsed selector or rule and a tree, end at the values that the views draw, and cover the calls that return.
+**Where the proofs stop.** [meaning.stet](site/src/rules/meaning.stet) and [bounds.stet](site/src/rules/bounds.stet) define what the matcher is proved against, [precedence.stet](site/src/rules/precedence.stet) does so for the contests, and [media_meaning.stet](site/src/rules/media_meaning.stet) for media queries. The proofs start from a parsed selector, rule or query and a tree, end at the values that the views draw, and cover the calls that return.
 
 **Only tested:**
 
 - parsing, including which parts count as undecided, and which of those browsers are known to accept;
 - turning markup into the tree;
 - reading the sheets, with their nesting, their conditions and the places that each layer may have;
-- which longhands a property sets or could stand for, finding your rule in the sheets, and naming what a declaration depends on;
+- which longhands a property sets or could stand for, finding your rule in the sheets, and naming what a declaration depends on or fails;
 - noticing the rules and the parts of tables that are left out, and tracing a mistake to a class;
 - the single tests, such as whether an element has a class, is disabled or is a custom element, which the proofs take on trust;
 - the rest of the English, including the advice on repairs, rivals and the list's other selectors;
 - finding the repairs, what the page remembers, and all that's drawn.
 
-[Four scripts](test) check the built page against Chromium. They compare the verdicts and blamed steps of about 1,200 selectors, the trees of about 2,000 samples with those of a live page, and the winners of over 200 contests. They also check that no wrong verdict is shown for over 1,000 lists that Chromium drops, or for as many selectors with a stray token or a huge number. For 300 generated sheets, they compare the winners with Chromium's in each way that the doubts can turn out, and they check the longhands of every shorthand that it knows.
+[Five scripts](test) check the built page against Chromium. They compare the verdicts and blamed steps of about 1,200 selectors, the trees of about 2,000 samples with those of a live page, and the winners of over 200 contests. They also check that no wrong verdict is shown for over 1,000 lists that Chromium drops, or for as many selectors with a stray token or a huge number. For 300 generated sheets, they compare the winners with Chromium's in each way that the doubts can turn out, and they check the longhands of every shorthand that it knows. In a frame of the given width, they compare 150 more sheets, and 3,000 lists of media queries at three widths each.
 
-A fifth script times a sheet of about 250 KB and 2,500 rules, on 1,000 elements. On the machine that it was written on, pasting takes about a second, and a key in Selector 20 to 60 ms. Picking takes 50 to 110 ms, or up to 200 ms if every rule reaches the element, or hundreds of them search its 1,000 siblings. A key in a sheet of that size takes about a third of a second.
+A sixth script times a sheet of about 250 KB and 2,500 rules, on 1,000 elements. On the machine that it was written on, pasting takes about a second, and a key in Selector 20 to 60 ms. Picking takes 50 to 110 ms, or up to 200 ms if every rule reaches the element, or hundreds of them search its 1,000 siblings. A key in a sheet of that size takes about a third of a second. Changing the width takes about 30 ms, or about 100 ms if each rule has its own query.
 
 ## What it decides
 
@@ -103,19 +111,20 @@ A fifth script times a sheet of about 250 KB and 2,500 rules, on 1,000 elements.
 ## At a given screen width
 
 - **Screen width** takes a whole number of CSS pixels from 1 to 100,000, in digits only. Anything else counts as empty, and the page says so. With no width, every `@media` and every `<style>`'s `media` is undecided, even `screen`. Old links and the examples have no width.
-- **With a width, the sample is on a screen that wide.** `screen` and `all` hold, and `print` and every other medium fail. `min-width`, `max-width` and `width`, with its ranges, are compared with the width. An `em` or a `rem` is 16 pixels. `and`, `or`, `not`, `only` and commas are read as in a browser.
+- **With a width, the sample is on a screen that wide.** `screen` and `all` hold, and `print` and every other medium fail. `min-width`, `max-width` and `width`, with its ranges, are compared with the width exactly, so `(max-width: 767.99px)` fails at 768, though Chromium rounds in its favor. An `em` or a `rem` is 16 pixels. `and`, `or`, `not`, `only` and commas are read as in a browser.
 - **The rest of a query stays undecided:** every other feature, such as `hover` or `height`, every other unit, `calc()`, unmatched brackets or quotes, and what's in over 16 levels of brackets. The width still settles a query if they can't matter, so `(min-width: 768px) and (hover)` fails at 767. It settles nothing about `@container`, `@supports` or an `@import`.
 - **A query that a browser can't read fails,** such as `screen and`, or one that mixes `and` with `or`. The others in its list still count. A malformed test of the width, such as `(min-width: 768)` with no unit, doesn't hold, and nor does its `not`.
-- **A declaration whose conditions all hold competes like any other.** One with a condition that fails never wins, never makes another lose, and leaves nothing undecided. If its selector could style the element, it's listed under its property after the losers, with each condition that fails. That goes for yours too, and for a property that nothing else sets.
+- **A declaration whose conditions all hold competes like any other.** One with a condition that fails never wins, never makes another lose, and is never a doubt. If its selector could style the element, it's listed under its property after the losers, with each condition that fails. That goes for yours too, and for a property that nothing else sets.
 - **The order of the layers follows the width.** A layer's mention counts if its conditions hold, and doesn't if one fails.
 
 ## The code
 
-In site/src, rules/ has the parser, the matcher, the cascade and the wording, with no vars or views. A sheet goes through syntax.stet, sheet.stet, holds.stet, cascade.stet and rulings.stet, in that order. state/ has what the page remembers, and views/ draws it. markup.stet reads the sample. The parser that it borrows has scripting off and attaches no shadow roots, so it swaps some tags for [stand-ins](site/src/rules/stand_ins.stet) to learn what a live page would do.
+In site/src, rules/ has the parser, the matcher, the cascade and the wording, with no vars or views. A sheet goes through syntax.stet, sheet.stet, holds.stet, cascade.stet and rulings.stet, in that order. The width comes in at cascade.stet, by way of screen.stet, so changing it neither reads nor matches the sheets again. state/ has what the page remembers, and views/ draws it. markup.stet reads the sample. The parser that it borrows has scripting off and attaches no shadow roots, so it swaps some tags for [stand-ins](site/src/rules/stand_ins.stet) to learn what a live page would do.
 
 It uses Stet's look, tree_view, code_view, tabs, menus, toasts, shortcuts and icons. It leaves out:
 
 - data_table, since a score is three figures, with no rows to sort or filter, and the winners are a list of lists in a fixed order;
 - panes, since the panels grow with their contents, and stack on a phone;
 - code_view's field for the selectors, which are one line each and shouldn't take over Tab and Enter;
-- tooltips, since every explanation is written on the page.
+- tooltips, since every explanation is written on the page;
+- css_syntax's `evaluate_media`, since it doesn't read `or`.
