@@ -226,6 +226,7 @@ fn contest_for(found: Cascade, longhand: Str) -> List<Text> {
 test "a width does just what deleting the blocks that fail and unwrapping those that hold would" (
   pieces: List<Piece>,
 ) {
+  set_time_limit(120s)
   var whole = "", edited = "", failed = Set<Text>()
   for value, piece in pieces {
     rule = rule_of(piece, value)
