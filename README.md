@@ -21,13 +21,19 @@ Your work outlasts a reload, and goes when the tab is closed. **Copy link** puts
 
 ## The rules that it keeps
 
-**Specificity is compared column by column.** It's proved that the first column to differ decides and is the one that's named, that no number of classes or types outweighs an ID, and that points never carry into another column. The choice that's picked from a pair of brackets is outweighed by no other. Which points each part earns, and collecting them, are only tested.
+**Specificity is compared column by column.** It's proved that the first column to differ decides and is the one that's named, that no number of classes or types outweighs an ID, and that points never carry into another column. Of the selectors in a pair of brackets, as in `:is(a, #b)`, the most specific is the one that counts. Which points each part earns, and collecting them, are only tested.
 
-**A winner is only named if it's certain.** A score is left open by `&`, by an unknown part with brackets, and by a choice that `:is()` may skip, so a contest is between two spans of scores. It's proved that a win, a loss or a tie is only announced if it holds for every score in both spans, and that the winner is called undecided just when a span is open and neither lies wholly above the other. The scoreboard compares single selectors, and says so if either side is a list. The inspector compares whole rules, where a list counts as the heaviest of its selectors that match. It's proved that a list's span overlooks no selector that might style the element, and relies on none that might not. Working out one selector's span is only tested, and so is a list's span being no wider than it has to be.
+**Yours or the rival is only said to win if that's certain.** A score can be open, which means that only its range is known. That happens with `&`, an unknown part with brackets, or a choice that `:is()` may skip. It's proved that:
 
-**A descendant step tries every ancestor.** It's proved that the step reaches all of an element's ancestors and nothing else, and rejects the element only if every one of them fails. The same holds for `~` and earlier siblings. The inspector's trail has each such relative once, with its verdict, and ends at the step that's blamed.
+- a win, a loss or a tie is only announced if it holds for every score in both ranges;
+- the winner is called undecided just when a score is open and the ranges overlap;
+- a list's range allows for every selector in it that might style the element, and relies only on those that are sure to.
 
-**The tree agrees with itself.** It's proved that an element's children and previous sibling are just those that the parents imply, in order. So `+`, `~` and the `nth` tests see the same siblings. It's also proved which siblings a place is counted past, and that a formula such as `3n-1` picks just its places. That there's only one root is checked at run time, as each element is added.
+Working out one selector's range is only tested, and so is keeping a list's range no wider than it has to be. The Specificity panel compares single selectors, and says so if either side is a list. The inspector compares whole rules, where a list counts as the most specific of its selectors that match.
+
+**A descendant step tries every ancestor.** It's proved that the step reaches all of an element's ancestors and nothing else, and rejects the element only if every one of them fails. The same holds for `~` and earlier siblings. The inspector lists each relative that was tried once, with its verdict, and stops at the step that rejected the element.
+
+**`+`, `~` and the `nth` tests see the same siblings.** It's proved that an element's children and previous sibling agree with each element's parent, and are in order. It's also proved that an `nth` test counts the right siblings, and that a formula such as `3n-1` picks just its places. That there's only one root is checked at run time, as each element is added.
 
 **An undecided part is never treated as matching.** A verdict is yes, no or undecided. An undecided part may turn out true or false of each element. Unless browsers are known to accept it, it may also be refused, which drops the whole rule, or just its own choice in `:is()` or `:where()`. It's proved that:
 
@@ -35,29 +41,38 @@ Your work outlasts a reload, and goes when the tab is closed. **Copy link** puts
 - an element is rejected just when it fails with every doubt settled in its favor, and matches just when it passes with every doubt settled against it. So one that fails some other step is still rejected. Each doubt is settled by itself, so `:hover:not(:hover)` stays undecided. So does any place that's counted past an undecided sibling, even `:nth-child(9 of :hover)` on a second child;
 - a rule with no undecided part leaves nothing undecided. `:disabled` and `:enabled` only count as such parts on a custom element, and never as ones that may be refused;
 - the step that's blamed is the first whose verdict is no, and an element that's out never comes back;
-- the words beside an element are "matches" just for a yes after the last step, "undecided" just for an undecided, and "out at step N" for the step that's blamed. The final tally counts only the yeses as matches, and a repair's verdict is the matcher's own for the repaired text.
+- the words beside an element follow its verdict: "matches" for a yes after the last step, "undecided", or "out at step N" for the step that's blamed. The final tally counts only the yeses as matches;
+- a repair promises just the verdict that the repaired selector gets.
 
-**A declaration is only called the winner if it's certain.** Among the declarations in a property's contest, it's proved that:
+**A declaration is only called the winner if it's certain to beat the others that were read.** A real page can still differ. Values aren't checked, so a browser may throw the winner away, and a rule that's listed as left out may beat it.
 
-- the winner is sure to apply, and beats each of the others whatever their open scores and the order of their layers turn out to be;
-- every other one is given as a loser or as one that may win;
-- a loser loses to the best certain one however those turn out, on the ground that's given. If an open score can change the ground, several are given, and the true one is among them. Where no score or layer is open, there's just the one, and whatever loses to the best certain one is called a loser.
+The declarations that set one property make a contest. A declaration is certain if its selector is sure to match and its conditions, such as `@media`, are known to hold. It's proved that:
 
-It's also proved that a sheet's selector gets the same verdict as it would in Selector, that no rule that might style the element is passed over, and that a rule is only relied on if it's sure to match, and any conditions that it has are known to hold. Its score lies in the span that it's given, if each selector's own span is right. Sorting declarations into contests, choosing the best certain one, and putting a ground into words are only tested. A wrong choice of the best would leave the property undecided, and couldn't name a wrong winner.
+- a sheet's selector gets the same verdict as it would in Selector, once any `&` is written out. A rule that was read is only passed over if it can't style the element, and its score is in the range that it's given, if each selector's own range is right;
+- the winner is certain, and beats each of the others however open scores and an open order of layers turn out;
+- one certain declaration leads the contest, if there is any, and every other is given as a loser or as one that may win;
+- a loser always loses to the leader, for the reason that's given. If an open score can change the reason, several are given, and the true one is among them;
+- where no score or layer is open, whatever loses to the leader is called a loser, for just one reason.
+
+Sorting declarations into contests, choosing the leader, and putting a reason into words are only tested. A wrong leader would leave the property undecided, and couldn't be called the winner.
 
 **What doesn't apply at the width never wins, and never makes another lose.** It's proved that:
 
-- once a media query is read, it's only said to hold or to fail if a browser would agree, however its undecided parts turn out. One with no such part is never undecided;
-- no other kind of condition is ever settled, and with no width, none is;
-- a declaration with a condition that fails is in no contest. Of those that are sorted under a property, just these are listed as not applying, and all the others compete.
+- a media query, as it was read, is only said to hold or to fail if that's so however its undecided parts turn out. One with no such part is never undecided. Widths are compared exactly, so Chromium can disagree about a breakpoint such as `767.99px`;
+- with no width, no condition is settled;
+- a declaration with a condition that fails is in no contest. Of those that were sorted under a property, just these are listed as not applying, and all the others compete.
 
-Reading the field and the queries is only tested, and so is leaving a failed mention out of the layers' order. So is the rule that **with no width, the answers are what they were before there was one.**
+Reading the field and the queries is only tested. So are these rules:
+
+- the width settles only `@media` and a `<style>`'s `media`;
+- a `@layer` under a condition that fails doesn't change the layers' order;
+- **with no width, the answers are what they were before the field was added.**
 
 **No pasted rule is left out in silence.** That's only tested.
 
 **A long value keeps both its ends.** It's proved that shortening a value keeps the characters in its first 120 bytes and its last 60. That the inspector shows them is only tested.
 
-**Where the proofs stop.** [meaning.stet](site/src/rules/meaning.stet) and [bounds.stet](site/src/rules/bounds.stet) define what the matcher is proved against, [precedence.stet](site/src/rules/precedence.stet) does so for the contests, and [media_meaning.stet](site/src/rules/media_meaning.stet) for media queries. The proofs start from a parsed selector, rule or query and a tree, end at the values that the views draw, and cover the calls that return.
+**Where the proofs stop.** They start once a selector, a rule, a query or the markup has been read, so a mistake in reading can still give a wrong answer. They end at the verdicts and the contests' outcomes, before those are drawn. They don't rule out a crash or a hang. [meaning.stet](site/src/rules/meaning.stet) and [bounds.stet](site/src/rules/bounds.stet) define what the matcher is proved against, [precedence.stet](site/src/rules/precedence.stet) does so for the contests, and [media_meaning.stet](site/src/rules/media_meaning.stet) for media queries.
 
 **Only tested:**
 
@@ -68,7 +83,7 @@ Reading the field and the queries is only tested, and so is leaving a failed men
 - noticing the rules and the parts of tables that are left out, and tracing a mistake to a class;
 - the single tests, such as whether an element has a class, is disabled or is a custom element, which the proofs take on trust;
 - the rest of the English, including the advice on repairs, rivals and the list's other selectors;
-- finding the repairs, what the page remembers, and all that's drawn.
+- finding the repairs, what the page remembers, and all that's drawn, including which declaration is shown beside "Wins" or "Loses".
 
 [Five scripts](test) check the built page against Chromium. They compare the verdicts and blamed steps of about 1,200 selectors, the trees of about 2,000 samples with those of a live page, and the winners of over 200 contests. They also check that no wrong verdict is shown for over 1,000 lists that Chromium drops, or for as many selectors with a stray token or a huge number. For 300 generated sheets, they compare the winners with Chromium's in each way that the doubts can turn out, and they check the longhands of every shorthand that it knows. In a frame of the given width, they compare 150 more sheets, and 3,000 lists of media queries at three widths each.
 
