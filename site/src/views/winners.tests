@@ -429,3 +429,53 @@ test "the width outlasts a reload, and goes with a link and with Undo" {
   pick(tab, column)
   expect tab.value("Screen width") == "768" and winners(tab) == ["width: 50%"]
 }
+
+const blue = `.col { color: blue }`
+const red = `.col { color: red }`
+const only_blue = "color | Wins | color: blue | .col line 1"
+
+fn about_yours(tab: BrowserTab) -> Text { tab.texts(css(".about-yours")).join("") }
+
+test "yours is in no contest if a slip has swallowed it" {
+  set_time_limit(120s)
+  tab = open_column(["{blue};", red], selector: red)
+  expect shown(tab) == only_blue
+  expect about_yours(tab) == "Yours is at line 2, but a slip on line 1 has swallowed it."
+  set_sheet(tab, [blue, "\u{feff}{red}"])
+  expect shown(tab) == only_blue
+  expect about_yours(tab) == "Yours is at line 2, but a slip on line 2 has swallowed it."
+}
+
+test "each common slip is named when it has swallowed yours" {
+  set_time_limit(120s)
+  tab = open_column([], selector: red)
+  for slip in [
+    `// note`,
+    `}`,
+    `/* note`,
+    `@import "a.css"`,
+    `.a { content: 'x }`,
+    `.a { color: rgb(0,0,0 }`,
+  ] {
+    set_sheet(tab, [blue, slip, red])
+    expect shown(tab) == only_blue
+    expect about_yours(tab)
+      .starts_with("Yours is at line 3, but a slip on line 2 has swallowed it.")
+  }
+}
+
+test "a comment or a longer selector isn't a swallowed copy, and a sound copy still competes" {
+  set_time_limit(120s)
+  comes_last = "Yours isn’t in the style sheets, so it’s taken to come last."
+  tab = open_column([blue, "/* {red} */"], selector: red)
+  expect about_yours(tab) == comes_last and winners(tab) == ["color: red"]
+  set_sheet(tab, [blue, "// note", ".nav {red}"])
+  expect about_yours(tab) == comes_last and winners(tab) == ["color: red"]
+
+  set_sheet(tab, ["{blue};", red, red])
+  expect shown(tab).starts_with("color | Wins | color: red yours | .col line 3 | Loses")
+  expect about_yours(tab) == "Yours is at line 3."
+  set_sheet(tab, ["\u{feff}{red}", blue])
+  expect winners(tab) == ["color: blue"] and reasons(tab) == ["Loses to the later declaration."]
+  expect about_yours(tab) == "Yours is at line 1."
+}
