@@ -248,3 +248,68 @@ test "a width does just what deleting the blocks that fail and unwrapping those 
   listed = found.rows.flat_map(row => row.ruled_out)
   expect Set.of(listed.map(index => found.entries[index].setting.declaration.value)) == failed
 }
+
+// The slips, and the sound things that can come between one and a rule.
+const interludes: List<Text> = [
+  ";",
+  "}",
+  ",",
+  ")",
+  "<style>",
+  "\u{feff}",
+  "// note",
+  "// it's .x; (or, a,",
+  "/* note",
+  "/* a long\n * note about\n other things",
+  `@import "a.css"`,
+  "@import url(a.css) print",
+  `@charset "x"`,
+  "@layer p,\n q",
+  "@media print",
+  `.a { content: 'x }`,
+  `.a { color: rgb(0,0,0 }`,
+  `.a { background: url(a.png }`,
+  `.a { top: 0`,
+  `.a { top: 0;`,
+  `:root { --gap: 4px`,
+  `[title="x" { top: 0 }`,
+  `@font-face { src: url(a);`,
+  `@keyframes k { to { top: 0 }`,
+  "/* closed */",
+  "@layer p \{",
+  "nav \{",
+]
+
+type Layout = spread | minified | commented
+type Stretch = interlude(u8) | rule(subject: Subject, layout: Layout)
+
+fn laid_out(subject: Subject, layout: Layout, value: Int) -> Text {
+  selector = ["nav > a", ".x", "b,\n.y"][Int(subject)]
+  match layout {
+    :spread => "{selector}\n\{\n  top: {value};\n  color: rgb(0, 0, {value});\n}"
+    :minified => "{selector}\{top:{value};content:'}'}"
+    :commented => "{selector} /* a */ \{ top: {value} /* b */ }"
+  }
+}
+
+test "putting one of the sheet's own rules in Selector changes no contest" (
+  stretches: List<Stretch>,
+) {
+  set_time_limit(120s)
+  var lines = List<Text>(), rules = List<Text>()
+  for value, stretch in stretches {
+    match stretch {
+      :interlude(pick) => lines.push(interludes[Int(pick) % interludes.size])
+      :rule(subject, layout) => {
+        rules.push(laid_out(subject, layout, value))
+        lines.push(laid_out(subject, layout, value))
+      }
+    }
+  }
+
+  text = lines.join("\n")
+  without = ruling(text).sorted()
+  for rule in rules {
+    expect ruling(text, selector: rule.replace("\n", " ")).sorted() == without
+  }
+}
