@@ -70,6 +70,8 @@ Reading the field and the queries is only tested. So are these rules:
 
 **No pasted rule is left out in silence.** That's only tested.
 
+**Putting one of the sheet's own rules in Selector never changes which declaration wins, whatever slip comes before it.** That's only tested, on generated sheets.
+
 **A long value keeps both its ends.** It's proved that shortening a value keeps the characters in its first 120 bytes and its last 60. That the inspector shows them is only tested.
 
 **Where the proofs stop.** They start once a selector, a rule, a query or the markup has been read, so a mistake in reading can still give a wrong answer. They end at the verdicts and the contests' outcomes, before those are drawn. They don't rule out a crash or a hang. [meaning.stet](site/src/rules/meaning.stet) and [bounds.stet](site/src/rules/bounds.stet) define what the matcher is proved against, [precedence.stet](site/src/rules/precedence.stet) does so for the contests, and [media_meaning.stet](site/src/rules/media_meaning.stet) for media queries.
@@ -113,6 +115,8 @@ A sixth script times a sheet of about 250 KB and 2,500 rules, on 1,000 elements.
 - **What takes part:** the rules in **Style sheet**, then those of the sample's `<style>` elements in order, and the picked element's `style` attribute. Rival doesn't, and nor does a selector that styles a pseudo-element. Names and values aren't checked, and inherited styles and the browser's own aren't counted.
 - **Yours** is a whole rule in Selector. If the sheets have the same rule, apart from comments, a last semicolon and white space that changes nothing, that one is yours and keeps its place. Otherwise yours comes last, and the page says so.
 - **A nested rule is the same as yours if its text is,** since that's what an author who copies one out of his sheet has. So `.title { … }` in Selector is found inside `.card { … }`, and then only styles a title in a card. If the sheet has several copies, each is yours.
+- **A slip can swallow yours,** as a stray `;` or `}`, a `//` line, a missing semicolon, an unclosed comment, quote or bracket, or a byte order mark in mid-sheet does. Unless there's a sound copy too, the page gives the line of yours and that of the slip, and the winners are as with Selector empty. A rule in a closed comment isn't in the sheets, but a comment counts as unclosed up to any `/*` inside it.
+- **Where a slip ends is a guess.** If what's just before your selector reads as the start of a longer one, as `.nav` or `h1,` does, that rule isn't yours. Plain words on the slip's line, or on a line of their own, are taken as part of the slip.
 - **The first of these to differ decides,** and is the reason given: `!important`, the `style` attribute, the layer, specificity, and which comes later. A later layer beats an earlier one, and rules outside a layer beat both. Among important declarations that's reversed.
 - **A shorthand competes for each longhand that it sets.** `all` sets everything but `direction`, `unicode-bidi` and custom properties. An old name, such as `word-wrap` or `-webkit-transform`, competes as the property that Chromium takes it for.
 - **In a sheet, `&` is decided.** It stands for `:is()` of the enclosing rule's selectors, or for the root if there's no such rule.
@@ -134,7 +138,7 @@ A sixth script times a sheet of about 250 KB and 2,500 rules, on 1,000 elements.
 
 ## The code
 
-In site/src, rules/ has the parser, the matcher, the cascade and the wording, with no vars or views. A sheet goes through syntax.stet, sheet.stet, holds.stet, cascade.stet and rulings.stet, in that order. The width comes in at cascade.stet, by way of screen.stet, so changing it neither reads nor matches the sheets again. state/ has what the page remembers, and views/ draws it. markup.stet reads the sample. The parser that it borrows has scripting off and attaches no shadow roots, so it swaps some tags for [stand-ins](site/src/rules/stand_ins.stet) to learn what a live page would do.
+In site/src, rules/ has the parser, the matcher, the cascade and the wording, with no vars or views. A sheet goes through syntax.stet, sheet.stet, holds.stet, cascade.stet and rulings.stet, in that order. yours.stet finds your rule among those, or else by its letters, with sightings.stet and swallowed.stet. The width comes in at cascade.stet, by way of screen.stet, so changing it neither reads nor matches the sheets again. state/ has what the page remembers, and views/ draws it. markup.stet reads the sample. The parser that it borrows has scripting off and attaches no shadow roots, so it swaps some tags for [stand-ins](site/src/rules/stand_ins.stet) to learn what a live page would do.
 
 It uses Stet's look, tree_view, code_view, tabs, menus, toasts, shortcuts and icons. It leaves out:
 

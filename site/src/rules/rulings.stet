@@ -125,6 +125,10 @@ fn layer_rule(winner: Bid, loser: Bid) -> Str {
 
 // Says where your rule stands, if Selector holds one.
 pub fn about_yours(cascade: Cascade, yours: Yours) -> Text? {
+  if yours.swallowed is some(found) {
+    return "Yours is at {found.place.label()}, but a slip on {found.slip.label()} has swallowed it."
+  }
+
   if yours.added is none and yours.copies.is_empty() { return none }
   places = Set.of(yours.copies.map(original => original.place.label())).keys()
   place: Text = if yours.added is not none {

@@ -8,6 +8,7 @@ import ./nesting
 import ./refusal { may_be_dropped }
 import ./remarks
 import ./selector { Selector }
+import ./sightings { Index }
 import ./syntax { AtRule, Declaration, Flaw, Item, split_name }
 
 // The blocks of these describe something other than an element's style.
@@ -71,12 +72,20 @@ pub data Original {
 // Selectors can only be the same if their outlines are, which is quick to find out.
 pub fn outline_of(selector: Str) -> Text { tidied(selector).replace(" ", "") }
 
+// One sheet as it's written, in which to look for a rule that wasn't read as one.
+pub data Manuscript { source: Source, text: Text, items: List<Item>, index: Index }
+
+pub fn Manuscript.place(self, at: Size) -> Place {
+  Place { source: @source, line: LineIndex(@text).line_at(at) }
+}
+
 // `queries` has the media queries in each condition that has any. `size` is beyond every offset.
 pub data Sheet {
   rules: List<Rule> = [],
   namings: List<Naming> = [],
   queries: Map<Text, Text> = Map(),
   originals: List<Original> = [],
+  manuscripts: List<Manuscript> = [],
   omissions: List<Omission> = [],
   size: Int = 0,
 }
@@ -95,6 +104,13 @@ pub fn read(inputs: [Input]) -> Sheet {
 
     scope = Scope { conditions: outer + default_namespaces(items), layer_conditions: outer }
     sheet.add(items, file, scope)
+    sheet.manuscripts.push(Manuscript {
+      source: input.source,
+      text: input.text,
+      items,
+      index: Index(input.text),
+    })
+
     sheet.size += input.text.size
   }
 

@@ -1,18 +1,30 @@
 // Finds the place of the rule in Selector among the sheets' rules.
-import ./components { is_gap, tidied, token_at }
+import ./components { is_gap, run_until, tidied, token_at }
 import ./labels { shortened }
 import ./nesting
 import ./parser { parse }
 import ./selector { Selector }
 import ./sheet { Omission, Original, Place, Rule, Sheet, mistake_words, outline_of, own_settings }
+import ./swallowed { slip_before }
 import ./syntax { Item, Kind }
 
 // White space changes nothing on either side of these.
 const separators = ascii_set(",/*:;!<>=[]\{}\"'")
 
-// `copies` are the sheets' rules that are the same as yours. If there are none, it's `added` to the
-// end. If Selector has no whole rule, it's neither.
-pub data Yours { copies: List<Original> = [], added: Rule? = none, omissions: List<Omission> = [] }
+const block_end = ascii_set("}")
+
+// `copies` are the sheets' rules that are the same as yours. If none of them takes part, it may be
+// `swallowed` instead. If it's nowhere in the sheets, it's `added` to the end. If Selector has no
+// whole rule, it's none of these.
+pub data Yours {
+  copies: List<Original> = [],
+  swallowed: Swallowed? = none,
+  added: Rule? = none,
+  omissions: List<Omission> = [],
+}
+
+// Where a rule is written that a browser doesn't read as one, and where the slip before it is.
+pub data Swallowed { place: Place, slip: Place }
 
 pub fn Yours.has(self, rule: Rule) -> Bool {
   @added?.id == rule.id or @copies.any(original => original.id == rule.id)
@@ -26,7 +38,9 @@ pub fn find(sheet: Sheet, text: Str) -> Yours {
     return Yours { omissions: [Omission { place, excerpt, reason: mistake_words(error.message) }] }
   }
 
-  some(:rule(selector, items)) = syntax.read_sheet(text).first()?.kind else return Yours {}
+  read = syntax.read_sheet(text)
+  first = read.first() else return Yours {}
+  :rule(selector, items) = first.kind else return Yours {}
   outline = outline_of(selector)
   copies = sheet.originals.filter(
     other => other.outline == outline
@@ -34,10 +48,30 @@ pub fn find(sheet: Sheet, text: Str) -> Yours {
       and select_alike(other.selector, selector)
   )
 
+  if copies.all(original => original.is_left_out) {
+    end = run_until(text, first.start + selector.size + 1, block_end).end
+    swallowed = find_swallowed(sheet, text[first.start..end], first.kind)
+    if swallowed is not none { return Yours { swallowed } }
+  }
+
   if not copies.is_empty() { return Yours { copies } }
   (settings, omissions) = own_settings(items, place, sheet.size)
   added = Rule { id: sheet.size, written: [tidied(selector)], selectors, settings }
   Yours { added, omissions }
+}
+
+// `unfinished` is the rule's text, without its last brace.
+fn find_swallowed(sheet: Sheet, unfinished: Str, rule: Kind) -> Swallowed? {
+  for written in sheet.manuscripts {
+    for found in written.index.find(unfinished) {
+      [item] = syntax.read_sheet(written.text[found.start..found.end]) else continue
+      if not is_same(item.kind, rule) { continue }
+      slip = slip_before(written.text, written.items, written.index, found.start) else continue
+      return Swallowed { place: written.place(found.start), slip: written.place(slip) }
+    }
+  }
+
+  none
 }
 
 fn are_same(these: [Item], those: [Item]) -> Bool {

@@ -1,0 +1,111 @@
+// Says which slip keeps a browser from reading a rule that's written in a sheet.
+import ./components { run_until, token_at }
+import ./nesting
+import ./parser { parse }
+import ./refusal { may_be_dropped }
+import ./sightings { Index }
+import ./syntax { Item }
+import ./tokens { continues_name }
+
+const byte_order_mark = "\u{feff}"
+const block_start = ascii_set("\{")
+const parenthesis_end = ascii_set(")")
+const bracket_end = ascii_set("]")
+const piece_ends = ascii_set("\{};\n")
+const selector_marks = ascii_set(".#[:,>+~&")
+
+// Returns the slip's offset, for a rule that's written at `at`. It's none if a browser reads the
+// rule, or if that's only the end of a longer selector's rule, or was never meant as a rule.
+pub fn slip_before(text: Str, items: [Item], index: Index, at: Size) -> Size? {
+  if not ends_before_a_rule(index.plain[..at]) { return none }
+  comment = index.open_comments.first_where(open => open.start < at < open.end)
+  comment?.start else slip_among(text, items, at)
+}
+
+// `outer` is a slip that has spoiled the block that the items are in.
+fn slip_among(text: Str, items: [Item], at: Size, outer: Size? = none) -> Size? {
+  count = items.partition_point(item => item.start <= at)
+  item = try items[..count].last()
+  if item.start == at { return outer }
+
+  is_in_block =
+    item.kind is :rule(_, _) | :at_rule(_) and run_until(text, item.start, block_start).end < at
+  is_slip = match item.kind {
+    :rule(head, inner) if is_in_block =>
+      return slip_among(text, inner, at, if starts_as_a_slip(head) { item.start } else { outer })
+    :at_rule(rule) if is_in_block => {
+      spoiler = if rule.name == "import" { item.start } else { outer }
+      return slip_among(text, rule.items else [], at, spoiler)
+    }
+    :rule(_, _) => not could_start_a_selector(text[item.start..at])
+    :declaration(declaration) => declaration.may_hide_a_rule()
+    :at_rule(_) | :unreadable(_, _) => true
+  }
+
+  if not is_slip { return none }
+  first_left_open(text[..at], item.start) else item.start
+}
+
+// Finds a quote, an address or a bracket other than a brace.
+fn first_left_open(text: Str, start: Size) -> Size? {
+  var at = start
+  while at < text.size {
+    token = token_at(text, at)
+    end = match text[at] {
+      '(' => run_until(text, token.end, parenthesis_end).end + 1
+      '[' => run_until(text, token.end, bracket_end).end + 1
+      else => token.end
+    }
+
+    if token.is_spoiled or end > text.size { return at }
+    at = end
+  }
+
+  none
+}
+
+// Whether a selector starts right after `lead`, as it does after `// note` and a line break, but
+// not after `.nav`. Only the end of the last line that isn't blank is looked at.
+fn ends_before_a_rule(lead: [u8]) -> Bool {
+  written = lead.trim_end()
+  gap = lead[written.size..]
+  start = written.find_last_where(byte => piece_ends.has(byte)).map(end => end + 1) else 0
+  last = written[start..].utf8_lossy()
+  piece = (last.cut_last_text(byte_order_mark).1 else last).trim()
+  if piece.is_empty() { return true }
+
+  if gap.has('\n') {
+    (above, line) = written.cut_last('\n')
+    return (line else above).contains("//") or starts_as_a_slip(piece) or not carries_on(piece)
+  }
+
+  // With no gap, it's inside a name or a string, unless the quote is the end of an @import.
+  is_joined = gap.is_empty() and match piece[piece.size - 1] {
+    '"' | '\'' => not piece.starts_with("@")
+    '.' | '#' | ':' => true
+    end => continues_name(Char(end))
+  }
+
+  starts_as_a_slip(piece) and not is_joined and not carries_on(piece.cut_last(' ').1 else piece)
+}
+
+// No selector starts with stray punctuation, a comment's mark, an at-rule or a declaration.
+fn starts_as_a_slip(text: Str) -> Bool {
+  word = text.cut(' ').0
+  word.bytes.first() is some(';' | '}' | ')' | ']' | ',' | '<' | '/' | '@')
+    or word.starts_with("*/")
+    or word.starts_with(byte_order_mark)
+    or word.ends_with(":")
+}
+
+// Plain words would make a selector too, but beside a slip they're likelier to be part of that.
+fn carries_on(piece: Str) -> Bool {
+  piece.bytes.find_in(selector_marks) is not none
+    and ((piece.size > 1 and piece.ends_with(",")) or could_start_a_selector(piece))
+}
+
+// A browser takes a byte order mark as part of a name, which no element has.
+fn could_start_a_selector(text: Str) -> Bool {
+  selectors = parse(nesting.spelled_out("{text} a")) catch _ { return false }
+  not may_be_dropped(selectors) and not text.contains(byte_order_mark)
+}
