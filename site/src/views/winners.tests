@@ -479,3 +479,41 @@ test "a comment or a longer selector isn't a swallowed copy, and a sound copy st
   expect winners(tab) == ["color: blue"] and reasons(tab) == ["Loses to the later declaration."]
   expect about_yours(tab) == "Yours is at line 1."
 }
+
+fn left_out(tab: BrowserTab) -> List<Text> { tab.texts(css(".left-out li")) }
+
+fn still_read(tab: BrowserTab) -> List<Text> { tab.texts(css(".still-read li")) }
+
+test "a declaration with a stray colon or ! is dropped, with a notice" {
+  set_time_limit(120s)
+  tab = open_column([blue, ".col \{ color: red", "background: tan; top: 0 }"])
+  expect shown(tab) == "{only_blue} | top | Wins | top: 0 | .col line 3"
+  expect tab.texts(css(".left-out .origin")) == ["line 2"]
+  expect tab.has_text(css(".left-out"), "a semicolon is probably missing")
+
+  set_sheet(tab, [blue])
+  tab.type("Selector", `.col { color: red !importnat }`)
+  expect shown(tab) == only_blue and tab.texts(css(".left-out .origin")) == ["Selector"]
+  expect tab.has_text(css(".left-out"), "misspelled")
+
+  tab.type("Selector", "")
+  set_markup(tab, `<div class="col" style="color: red background: tan">Tea</div>`)
+  expect shown(tab) == only_blue and tab.texts(css(".left-out .origin")) == ["the style attribute"]
+}
+
+test "a stray colon or ! gets a notice even where a browser keeps the declaration" {
+  set_time_limit(120s)
+  tab = open_column([`.col { --gap: 4px color: red; top: var(--x) left: 0 }`])
+  expect tab.texts(css(".property h3")) == ["top", "--gap"]
+  expect winners(tab) == ["top: var(--x) left: 0", "--gap: 4px color: red"]
+  expect tab.texts(css(".still-read code")) == ["--gap: 4px color: red", "top: var(--x) left: 0"]
+  expect left_out(tab).is_empty()
+
+  set_sheet(tab, [`.col { --a: 1 !importnat; top: var(--x) !importnat; left: 0 }`])
+  expect tab.texts(css(".property h3")) == ["left"] and still_read(tab).is_empty()
+  expect tab.texts(css(".left-out code")) == ["--a: 1 !importnat", "top: var(--x) !importnat"]
+
+  set_sheet(tab, [`.col { content: "a: b!"; background: url(data:x); color: red ! IMPORTANT }`])
+  expect winners(tab) == ["background: url(data:x)", "color: red !important", `content: "a: b!"`]
+  expect left_out(tab).is_empty() and still_read(tab).is_empty()
+}
