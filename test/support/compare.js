@@ -10,6 +10,7 @@ import { isRefused, standings } from "./oracle.js";
 import { all, failures, paste, pause, type } from "./page.js";
 import { trySheets, tryWidths } from "./sheets.js";
 import { trySpeed } from "./speed.js";
+import { tryValues } from "./values.js";
 
 const seen = { matches: 0, rejected: 0, undecided: 0, dropped: 0, contests: 0, escapes: 0 };
 
@@ -204,7 +205,7 @@ async function tryTrees() {
 
 const suites = {
   "#selectors": trySelectors, "#samples": trySamples, "#trees": tryTrees, "#sheets": trySheets, "#speed": trySpeed,
-  "#widths": tryWidths,
+  "#widths": tryWidths, "#values": tryValues,
 };
 
 async function run() {

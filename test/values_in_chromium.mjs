@@ -1,0 +1,4 @@
+#!/usr/bin/env node
+import { runSuite } from "./support/chromium.mjs";
+
+await runSuite("values");
