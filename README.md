@@ -44,7 +44,7 @@ Working out one selector's range is only tested, and so is keeping a list's rang
 - the words beside an element follow its verdict: "matches" for a yes after the last step, "undecided", or "out at step N" for the step that's blamed. The final tally counts only the yeses as matches;
 - a repair promises just the verdict that the repaired selector gets.
 
-**A declaration is only called the winner if it's certain to beat the others that were read.** A real page can still differ. Values aren't checked, so a browser may throw the winner away, and a rule that's listed as left out may beat it.
+**A declaration is only called the winner if it's certain to beat the others that were read.** A real page can still differ. Values are only checked for a stray colon or `!`, so a browser may throw the winner away, and a rule that's listed as left out may beat it.
 
 The declarations that set one property make a contest. A declaration is certain if its selector is sure to match and its conditions, such as `@media`, are known to hold. It's proved that:
 
@@ -72,6 +72,8 @@ Reading the field and the queries is only tested. So are these rules:
 
 **Putting one of the sheet's own rules in Selector never changes which declaration wins, whatever slip comes before it.** That's only tested, on generated sheets.
 
+**A declaration that a browser drops for a stray colon or `!` never wins, and never makes another lose.** That's only tested, against Chromium.
+
 **A long value keeps both its ends.** It's proved that shortening a value keeps the characters in its first 120 bytes and its last 60. That the inspector shows them is only tested.
 
 **Where the proofs stop.** They start once a selector, a rule, a query or the markup has been read, so a mistake in reading can still give a wrong answer. They end at the verdicts and the contests' outcomes, before those are drawn. They don't rule out a crash or a hang. [meaning.stet](site/src/rules/meaning.stet) and [bounds.stet](site/src/rules/bounds.stet) define what the matcher is proved against, [precedence.stet](site/src/rules/precedence.stet) does so for the contests, and [media_meaning.stet](site/src/rules/media_meaning.stet) for media queries.
@@ -87,9 +89,9 @@ Reading the field and the queries is only tested. So are these rules:
 - the rest of the English, including the advice on repairs, rivals and the list's other selectors;
 - finding the repairs, what the page remembers, and all that's drawn, including which declaration is shown beside "Wins" or "Loses".
 
-[Five scripts](test) check the built page against Chromium. They compare the verdicts and blamed steps of about 1,200 selectors, the trees of about 2,000 samples with those of a live page, and the winners of over 200 contests. They also check that no wrong verdict is shown for over 1,000 lists that Chromium drops, or for as many selectors with a stray token or a huge number. For 300 generated sheets, they compare the winners with Chromium's in each way that the doubts can turn out, and they check the longhands of every shorthand that it knows. In a frame of the given width, they compare 150 more sheets, and 3,000 lists of media queries at three widths each.
+[Six scripts](test) check the built page against Chromium. They compare the verdicts and blamed steps of about 1,200 selectors, the trees of about 2,000 samples with those of a live page, and the winners of over 200 contests. They also check that no wrong verdict is shown for over 1,000 lists that Chromium drops, or for as many selectors with a stray token or a huge number. For 300 generated sheets, they compare the winners with Chromium's in each way that the doubts can turn out, and they check the longhands of every shorthand that it knows. In a frame of the given width, they compare 150 more sheets, and 3,000 lists of media queries at three widths each. They compare 600 values with stray or harmless colons and `!`s with what Chromium keeps.
 
-A sixth script times a sheet of about 250 KB and 2,500 rules, on 1,000 elements. On the machine that it was written on, pasting takes about a second, and a key in Selector 20 to 60 ms. Picking takes 50 to 110 ms, or up to 200 ms if every rule reaches the element, or hundreds of them search its 1,000 siblings. A key in a sheet of that size takes about a third of a second. Changing the width takes about 30 ms, or about 100 ms if each rule has its own query.
+Another script times a sheet of about 250 KB and 2,500 rules, on 1,000 elements. On the machine that it was written on, pasting takes about a second, and a key in Selector 20 to 60 ms. Picking takes 50 to 110 ms, or up to 200 ms if every rule reaches the element, or hundreds of them search its 1,000 siblings. A key in a sheet of that size takes about a third of a second. Changing the width takes about 30 ms, or about 100 ms if each rule has its own query.
 
 ## What it decides
 
@@ -112,7 +114,8 @@ A sixth script times a sheet of about 250 KB and 2,500 rules, on 1,000 elements.
 
 ## Which declaration wins
 
-- **What takes part:** the rules in **Style sheet**, then those of the sample's `<style>` elements in order, and the picked element's `style` attribute. Rival doesn't, and nor does a selector that styles a pseudo-element. Names and values aren't checked, and inherited styles and the browser's own aren't counted.
+- **What takes part:** the rules in **Style sheet**, then those of the sample's `<style>` elements in order, and the picked element's `style` attribute. Rival doesn't, and nor does a selector that styles a pseudo-element. Names aren't checked, nor are values beyond their colons and `!`s, and inherited styles and the browser's own aren't counted.
+- **A colon in a value gets a notice, and so does a `!` that doesn't begin a last `!important`,** unless it's in a string, a comment, brackets or an escape. The notice gives the line where the declaration starts, and the likely slip. The declaration only competes if a browser keeps it, as it keeps a colon in a custom property, or beside `var()`, `env()`, `attr()`, `if()` or a custom function. That goes for yours and for `style` attributes too.
 - **Yours** is a whole rule in Selector. If the sheets have the same rule, apart from comments, a last semicolon and white space that changes nothing, that one is yours and keeps its place. Otherwise yours comes last, and the page says so.
 - **A nested rule is the same as yours if its text is,** since that's what an author who copies one out of his sheet has. So `.title { … }` in Selector is found inside `.card { … }`, and then only styles a title in a card. If the sheet has several copies, each is yours.
 - **A slip can swallow yours,** as a stray `;` or `}`, a `//` line, a missing semicolon, an unclosed comment, quote or bracket, or a byte order mark in mid-sheet does. Unless there's a sound copy too, the page gives the line of yours and that of the slip, and the winners are as with Selector empty. A rule in a closed comment isn't in the sheets, but a comment counts as unclosed up to any `/*` inside it.

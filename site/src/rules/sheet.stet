@@ -57,7 +57,8 @@ pub data Rule {
 // whose block it's in.
 pub data Naming { outer: Size?, names: List<Text>, conditions: List<Text> }
 
-pub data Omission { place: Place, excerpt: Text, reason: Text }
+// A notice of something that's left out, or else of a likely slip in what `is_read` all the same.
+pub data Omission { place: Place, excerpt: Text, reason: Text, is_read: Bool = false }
 
 // A style rule as it's written, whether or not it takes part.
 pub data Original {
@@ -156,6 +157,7 @@ fn Sheet.add(edit self, items: [Item], file: File, scope: Scope) {
     match item.kind {
       :declaration(declaration) => {
         settings.push(Setting { declaration, order: file.start + item.start, place })
+        if not scope.is_left_out { @omissions.append(slips_in(declaration, place)) }
         if declaration.may_hide_a_rule() {
           @omit(
             scope,
@@ -212,6 +214,7 @@ pub fn own_settings(items: [Item], place: Place, start: Int) -> (List<Setting>, 
     (text, reason) = match item.kind {
       :declaration(declaration) => {
         settings.push(Setting { declaration, order: start + item.start, place })
+        omissions.append(slips_in(declaration, place))
         continue
       }
       :rule(selector, _) => (tidied(selector), "A nested rule is only read in a style sheet.")
@@ -225,10 +228,20 @@ pub fn own_settings(items: [Item], place: Place, start: Int) -> (List<Setting>, 
   (settings, omissions)
 }
 
+fn slips_in(declaration: Declaration, place: Place) -> List<Omission> {
+  flaw = declaration.flaw else return []
+  reason = "{flaw_words(flaw)} A browser takes all of it as the value of {declaration.property}."
+  [Omission { place, excerpt: shortened(declaration.text()), reason, is_read: true }]
+}
+
 table flaw_words(flaw: Flaw) -> Str {
-  :unclosed  => "A bracket, a quote or a comment in it is unmatched, and may swallow what follows."
-  :malformed => "It’s neither a declaration nor a whole rule."
-  :too_deep  => "It’s nested too deeply for this page."
+  :unclosed        => "A bracket, a quote or a comment in it is unmatched, and may swallow what follows."
+  :malformed       => "It’s neither a declaration nor a whole rule."
+  :too_deep        => "It’s nested too deeply for this page."
+  :stray_colon     => "Its value has a colon, so a semicolon is probably missing."
+  :doubled_colon   => "Its value starts with a colon, which is probably one too many."
+  :stray_bang      => "Its value has a ! that doesn’t begin !important, which may be misspelled."
+  :early_important => "Something follows !important, so a semicolon is probably missing."
 }
 
 pub fn mistake_words(message: Str) -> Text { "Its selector has a mistake. {message}" }
@@ -330,10 +343,11 @@ fn only_describes(rule: AtRule, items: [Item]) -> Bool {
 fn may_hold_a_rule(item: Item) -> Bool {
   match item.kind {
     :declaration(declaration) => declaration.may_hide_a_rule()
+    :unreadable(_, :unclosed | :too_deep) | :rule(_, _) => true
     :unreadable(_, :malformed) => false
+    :unreadable(text, _) => text.has('{')
     :at_rule(rule) =>
       rule.items is some(inner) and (not rule.prelude.is_empty() or inner.any(may_hold_a_rule))
-    else => true
   }
 }
 

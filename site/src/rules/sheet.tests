@@ -20,7 +20,10 @@ fn listing(sheet: Sheet) -> List<Text> {
 }
 
 fn left_out(text: Str) -> Text {
-  sheet_of([text]).omissions.map(found => found.excerpt).join(" | ")
+  sheet_of([text]).omissions
+    .filter(found => not found.is_read)
+    .map(found => found.excerpt)
+    .join(" | ")
 }
 
 test "each declaration knows its line, its layer and its conditions" {
@@ -66,6 +69,8 @@ test left_out {
   `@charset "x" a { top: 0 }`                         => `@charset "x" a`
   `a { top 0 } b`                                     => "top 0 | b"
   `@charset "x"; @font-face { src: url(a) } @page { @top-left { a: b } }` => ""
+  `@font-face { a: b src: c } @keyframes k { to { filter: progid:a } }` => ""
+  `@font-face { --a: ! b { top: 0 } }`                => "@font-face"
   `@-webkit-keyframes k { FROM, 5.5% { top: 0 } }`    => ""
   `@keyframes k { to { top: 0 } a { top: 0 }`         => "@keyframes k"
   `@font-face { src: url(a); a { top: 0 }`            => "@font-face"
@@ -120,11 +125,12 @@ const scraps: List<Text> = [
   "a \{",
   "top: 0",
   "--x:",
+  "!",
   "\n",
 ]
 
 test "whatever comes before a rule, it's read or there's a notice" (picks: List<u8>) {
   sheet = sheet_of([picks.map(pick => scraps[Int(pick) % scraps.size]).join(""), `.it { left: 0 }`])
   is_read = sheet.rules.any(rule => rule.settings.any(it => it.declaration.property == "left"))
-  expect is_read or not sheet.omissions.is_empty()
+  expect is_read or sheet.omissions.any(found => not found.is_read)
 }

@@ -12,6 +12,7 @@ const braces = ascii_set("\{}")
 const statement_ends = ascii_set("\{;")
 const value_ends = ascii_set(";}")
 const item_ends = ascii_set("\{;}")
+const value_marks = ascii_set(":!")
 
 // `start` is an offset in the sheet.
 pub data Item { start: Size, kind: Kind }
@@ -23,10 +24,19 @@ pub type Kind =
   | at_rule(AtRule)
   | unreadable(text: Text, flaw: Flaw)
 
-pub type Flaw = unclosed | malformed | too_deep
+// The last four are marks that don't belong in a value.
+pub type Flaw =
+  | unclosed
+  | malformed
+  | too_deep
+  | stray_colon
+  | doubled_colon
+  | stray_bang
+  | early_important
 
-// A property's name is in lower case, unless it's a custom one.
-pub data Declaration { property: Text, value: Text, is_important: Bool }
+// A property's name is in lower case, unless it's a custom one. `flaw` is one that a browser lets
+// pass.
+pub data Declaration { property: Text, value: Text, is_important: Bool, flaw: Flaw? = none }
 
 // `items` is none if it ends with a semicolon.
 pub data AtRule { name: Text, prelude: Text, items: List<Item>? }
@@ -101,10 +111,7 @@ fn read_item(text: Str, edit at: Size, context: Context) -> Kind {
     if text.bytes.get(at) == ';' { at += 1 }
     if run.is_spoiled { return :unreadable(head, :unclosed) }
     if is_at_rule and at_rule_of(head) is some(rule) { return :at_rule(rule) }
-    if context.has_declarations and declaration_of(head) is some(found) {
-      return :declaration(found)
-    }
-
+    if context.has_declarations and declaration_of(head) is some(found) { return found }
     return :unreadable(head, :malformed)
   }
 
@@ -152,16 +159,78 @@ fn at_rule_of(head: Str) -> AtRule? {
   AtRule { name: name.lower_ascii(), prelude, items: none }
 }
 
-fn declaration_of(head: Str) -> Declaration? {
+// It's unreadable if a browser drops it for a stray mark.
+fn declaration_of(head: Str) -> Kind? {
   (name, rest) = try split_name(head)
   written = tidied(try rest.strip_prefix(":"))
-  (before, flag) = written.cut_last('!')
-  is_important = flag is some(word)
-    and not before.ends_with("\\")
-    and split_name(word.trim()) is some((spelled, ""))
-    and spelled.equals_no_case_ascii("important")
-  value = if is_important { before.trim() } else { written }
-  if name.starts_with("--") { return Declaration { property: name, value, is_important } }
-  if value.is_empty() { return none }
-  Declaration { property: name.lower_ascii(), value, is_important }
+  var marks = marks_in(written)
+  is_important = marks.last() is some(at) and after_important(written[at..]) == ""
+  flag = if is_important { marks.pop() } else { none }
+  value = written[..flag else written.size].trim_end()
+  is_custom = name.starts_with("--")
+  if value.is_empty() and not is_custom { return none }
+
+  property = if is_custom { name } else { name.lower_ascii() }
+  declaration = Declaration { property, value, is_important }
+  if marks.is_empty() { return :declaration(declaration) }
+
+  flaw = likely_slip(value, marks)
+
+  // The ! in the start of an HTML comment is no token of its own.
+  has_bang =
+    marks.any(at => value[at] == '!' and not value.bytes[max(at - 1, 0)..].starts_with("<!--"))
+  if has_bang or not (is_custom or has_substitution(value)) {
+    return :unreadable(declaration.text(), flaw)
+  }
+
+  :declaration(Declaration { ..declaration, flaw })
+}
+
+// The offset of each colon and ! that's outside all strings, brackets and escapes.
+fn marks_in(value: Str) -> List<Size> {
+  var marks = List<Size>(), at = 0
+  while value.bytes[at..].find_in(value_marks) is not none {
+    mark = run_until(value, at, value_marks).end
+    if mark == value.size { break }
+    marks.push(mark)
+    at = mark + 1
+  }
+
+  marks
+}
+
+// Returns none unless the text starts with !important.
+fn after_important(text: Str) -> Str? {
+  (word, rest) = try split_name((try text.strip_prefix("!")).trim_start())
+  if word.equals_no_case_ascii("important") { rest } else { none }
+}
+
+fn likely_slip(value: Str, marks: [Size]) -> Flaw {
+  if marks.first_where(at => value[at] == '!') is some(at) {
+    return if after_important(value[at..]) is none { :stray_bang } else { :early_important }
+  }
+
+  if marks[0] == 0 { :doubled_colon } else { :stray_colon }
+}
+
+// A browser can't check a value until var() and its like are replaced, so it keeps it until then.
+fn has_substitution(value: Str) -> Bool {
+  var at = 0
+  while at < value.size {
+    end = token_at(value, at).end
+    if value.bytes.get(end) == '('
+        and (at == 0 or value[at - 1] is not '#' | '@')
+        and split_name(value[at..end]) is some((name, _)) {
+      is_variable =
+        name.equals_no_case_ascii("var") and value[end + 1..].trim_start().starts_with("--")
+      is_own_function = name.starts_with("--") and name.size > 2
+      if is_variable or is_own_function or name.lower_ascii() is "attr" | "env" | "if" {
+        return true
+      }
+    }
+
+    at = end
+  }
+
+  false
 }

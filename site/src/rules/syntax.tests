@@ -39,6 +39,13 @@ test "whatever is left open is reported, since it may swallow rules" {
   expect sheet(each(`a {} /* b {}`, `a {} @media (print { b {} }`)) == "a [] | unclosed"
 }
 
+test "a stray mark in a value is put down to its likeliest slip" {
+  expect sheet(`a { top: 0 left: 0; top:: 0; top: 0 !important left: 0; top: é!improtant }`)
+    == "a [stray_colon | doubled_colon | early_important | stray_bang]"
+  expect sheet(`a { top: var(x) left: 0; top: ; top: !important; --a: !important }`)
+    == "a [stray_colon | malformed | malformed | --a:  !important]"
+}
+
 test "a block that's too deep is passed over, and the rest is read" {
   found = sheet("a \{".repeat(5000) + "}".repeat(5000) + "b \{}")
   expect found.contains("[too_deep]") and found.ends_with("| b []")

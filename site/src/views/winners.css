@@ -1,6 +1,6 @@
 .panel { overflow: hidden; }
 p { margin: 0; overflow-wrap: anywhere; }
-header, .property, .caveat, .nothing, .left-out { padding: 0.7rem clamp(0.7rem, 2vw, 1.1rem); }
+header, .property, .caveat, .nothing, .left-out, .still-read { padding: 0.7rem clamp(0.7rem, 2vw, 1.1rem); }
 .property, .caveat, .nothing { border-top: 1px solid var(--border); }
 h2 code { font-size: 1.05rem; }
 .caveat, .origin, .from { color: var(--muted-foreground); font-size: 0.85rem; }
@@ -10,9 +10,9 @@ h2 code { font-size: 1.05rem; }
 .screen .input { width: 7rem; }
 .screen p { flex: 1 1 14rem; font-size: 0.9rem; }
 
-.left-out { background: var(--warning-soft); }
-.left-out ul { margin: 0.25rem 0 0; padding-inline-start: 1.1rem; }
-.left-out small { display: block; color: inherit; }
+.left-out, .still-read { background: var(--warning-soft); }
+:is(.left-out, .still-read) ul { margin: 0.25rem 0 0; padding-inline-start: 1.1rem; }
+:is(.left-out, .still-read) small { display: block; color: inherit; }
 
 .property { display: grid; grid-template-columns: minmax(0, 1fr); gap: 0.3rem; }
 .property button { justify-self: start; }

@@ -22,7 +22,8 @@ pub view Winners() {
       }
       <ScreenWidth/>
     </header>
-    <LeftOut/>
+    <Notices are_read={false}/>
+    <Notices are_read={true}/>
     if styles.outcome is some(outcome) {
       <Properties names={outcome.rows.map(row => row.longhands[0])} key={outcome.at}/>
     }
@@ -61,15 +62,17 @@ view ScreenWidth() {
   </div>
 }
 
-view LeftOut() {
+view Notices(are_read: Bool) {
   var shown = items_at_a_time
 
-  omissions = styles.omissions
+  omissions = styles.omissions.filter(omission => omission.is_read == are_read)
 
   if omissions.is_empty() { return }
 
-  <div class="left-out" role="status">
-    <b>"Left out of the contest"</b>
+  <div class={if are_read { "still-read" } else { "left-out" }} role="status">
+    <b>
+      if are_read { "Still read, but likely a slip" } else { "Left out of the contest" }
+    </b>
     <ul>
       for index, omission in omissions[..min(@shown, omissions.size)] key index {
         <li>
@@ -78,7 +81,11 @@ view LeftOut() {
         </li>
       }
     </ul>
-    <More shown={edit @shown} total={omissions.size} noun="left out"/>
+    <More
+      shown={edit @shown}
+      total={omissions.size}
+      noun={if are_read { "likely slips" } else { "left out" }}
+    />
   </div>
 }
 
