@@ -517,3 +517,20 @@ test "a stray colon or ! gets a notice even where a browser keeps the declaratio
   expect winners(tab) == ["background: url(data:x)", "color: red !important", `content: "a: b!"`]
   expect left_out(tab).is_empty() and still_read(tab).is_empty()
 }
+
+test "a brace that's never closed gets a notice, and yours is said to be inside it" {
+  set_time_limit(120s)
+  tab = open_column([blue, ".nav \{ margin: 0;", red])
+  expect shown(tab) == only_blue and tab.texts(css(".still-read .origin")) == ["line 2"]
+  expect tab.texts(css(".still-read code")) == [".nav \{"]
+
+  tab.type("Selector", red)
+  expect shown(tab) == only_blue
+  expect about_yours(tab)
+    == "Yours is at line 3. It sets nothing on this element. It’s inside the block whose \{ on line 2 is never closed."
+
+  set_sheet(tab, [blue, ".col \{ color: red"])
+  expect winners(tab) == ["color: red"] and about_yours(tab) == "Yours is at line 2."
+  tab.type("Selector", "")
+  expect winners(tab) == ["color: red"] and tab.texts(css(".still-read .origin")) == ["line 2"]
+}
