@@ -134,3 +134,58 @@ test "whatever comes before a rule, it's read or there's a notice" (picks: List<
   is_read = sheet.rules.any(rule => rule.settings.any(it => it.declaration.property == "left"))
   expect is_read or sheet.omissions.any(found => not found.is_read)
 }
+
+// Each opens one block, with its brace on its last line.
+const openers: List<Text> = [
+  "a \{",
+  "a,\nb\n\{ top: 0;",
+  "a..b \{",
+  "@media print \{",
+  "@layer \{",
+  "@scope (a) \{",
+  "@font-face \{",
+  "@keyframes k \{",
+  "@import 'a' \{",
+  "--a: \{",
+]
+
+const balanced: List<Text> = [
+  `b { top: 0 }`,
+  `/* { */`,
+  `/* } */`,
+  `[a="{"] { content: '}' }`,
+  `.a\{ { b: url({) }`,
+]
+
+type Line = opener(u8) | closer | other(u8)
+
+test "each brace that's open at the end of a sheet has a notice, and no other does" (
+  first: List<Line>,
+  second: List<Line>,
+) {
+  var inputs = List<Input>(), wanted = List<Place>()
+  for (source, drawn) in [(Source.field, first), (Source.style(1), second)] {
+    var text = "", open = List<Place>()
+    for line in drawn {
+      match line {
+        :opener(pick) => {
+          text.add(openers[Int(pick) % openers.size])
+          open.push(Place { source, line: text.count("\n") + 1 })
+        }
+        :closer => {
+          text.add("}")
+          _ = open.pop()
+        }
+        :other(pick) => text.add(balanced[Int(pick) % balanced.size])
+      }
+
+      text.add("\n")
+    }
+
+    inputs.push(Input { source, text })
+    wanted.append(open)
+  }
+
+  notices = read(inputs).omissions.filter(found => found.reason.contains("never closed"))
+  expect notices.map(found => found.place) == wanted
+}
