@@ -128,6 +128,7 @@ Another script times a sheet of about 250 KB and 2,500 rules, on 1,000 elements.
 - **These are undecided too,** since otherwise a wrong winner could be named: the order of two layers, if one is first mentioned under an undecided condition or by a late `@import`; every rule in a sheet that has a default `@namespace`; a `<style>` whose `title` makes it an alternative; and a rule that's nested in one that a browser may drop. A list such as `a, #top a:hover` is sure to apply, but its score is open, so it may win or lose.
 - **Nothing is loaded.** A notice beside the winners lists each `@import` and linked sheet, each rule with a mistake in its selector, and any other at-rule that holds style rules, with where it is. The rest is still read.
 - **The notice also lists** a declaration that can't be read, a rule that a custom property takes into its value, an unmatched bracket, quote or comment, and a `<style>` that isn't CSS or is inside a `<template>` or a `<noscript>`. So that no paste can hang the page, it also leaves out and lists a block that's nested over 64 deep, and a selector that grows by over 100 KB or to over 32 levels of brackets when `&` is written out.
+- **Each `{` that's still open where a sheet ends gets a notice,** with its line. What follows it is still read, as nested in it, so no winner changes. If yours is inside one, the page says so beside yours, and names the innermost.
 - **Properties** with the same contestants share a row. Yours come first, and the rest go by name. A declaration's line is its own, and a `<style>`'s lines count from its tag. After 30 rows, or 6 entries in a list, the rest are shown on request, but your own declarations aren't hidden from a row.
 
 ## At a given screen width

@@ -313,3 +313,21 @@ test "putting one of the sheet's own rules in Selector changes no contest" (
     expect ruling(text, selector: rule.replace("\n", " ")).sorted() == without
   }
 }
+
+fn about(text: Str) -> Text {
+  rule = `a { top: 0 }`
+  whole = text.replace("%", rule)
+  mine = yours.find(sheet.read([Input { source: :field, text: whole }]), rule)
+  rulings.about_yours(cascade_of(whole, selector: rule), mine) else ""
+}
+
+test "yours is placed in the innermost brace that's never closed, whatever else is said of it" {
+  inside = "inside the block whose \{ on line 2 is never closed."
+  expect about("@layer p \{\nnav \{\n@layer q \{\n% }") == "Yours is at line 4. It’s {inside}"
+  expect about("%\nb \{\n%") == "Yours is at line 1 and line 3. The one at line 3 is {inside}"
+  expect about("\n@font-face \{\n%")
+    == "Yours is at line 3. That part of the sheet was left out. It’s {inside}"
+  expect about("\nb \{ top: 0\n%")
+    == "Yours is at line 3, but a slip on line 2 has swallowed it. It’s {inside}"
+  expect about(each("%\nb \{", "nav \{ % }\nb \{")) == "Yours is at line 1."
+}

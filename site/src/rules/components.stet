@@ -4,6 +4,8 @@ import ./tokens { spaces }
 
 const name_bytes = ascii_set_where(byte => byte is 'a'..='z' | 'A'..='Z' | '0'..='9' | '_' | '-')
 const comma = ascii_set(",")
+const piece_ends = ascii_set("\{};\n")
+const nothing = ascii_set("")
 
 // A stretch of text that ends at `end`. It's spoiled if a bracket, a string or an address in it
 // isn't closed properly, and so may have swallowed what came next.
@@ -11,15 +13,25 @@ pub data Run { end: Size, is_spoiled: Bool = false }
 
 // Runs up to the first of `stops` that's outside all brackets, or else to the end.
 pub fn run_until(text: Str, start: Size, stops: AsciiSet) -> Run {
-  var at = start, closers = List<u8>(), is_spoiled = false
-  while at < text.size and not (closers.is_empty() and stops.has(text[at])) {
+  var open = List<Size>()
+  follow_brackets(text, start, stops, edit open)
+}
+
+// The offset of each { from `start` on that's still open where the text ends.
+pub fn open_braces(text: Str, start: Size) -> List<Size> {
+  var open = List<Size>()
+  _ = follow_brackets(text, start, nothing, edit open)
+  open.filter(at => text[at] == '{')
+}
+
+fn follow_brackets(text: Str, start: Size, stops: AsciiSet, edit open: List<Size>) -> Run {
+  var at = start, is_spoiled = false
+  while at < text.size and not (open.is_empty() and stops.has(text[at])) {
     byte = text[at]
-    match byte {
-      '(' => closers.push(')')
-      '[' => closers.push(']')
-      '{' => closers.push('}')
-      ')' | ']' | '}' => if closers.last() == byte { _ = closers.pop() } else { is_spoiled = true }
-      else => {}
+    if byte is '(' | '[' | '{' { open.push(at) }
+    if byte is ')' | ']' | '}' {
+      is_pair = open.last() is some(last) and (text[last], byte) is ('(', ')') | ('[', ']') | ('{', '}')
+      if is_pair { _ = open.pop() } else { is_spoiled = true }
     }
 
     token = token_at(text, at)
@@ -27,7 +39,7 @@ pub fn run_until(text: Str, start: Size, stops: AsciiSet) -> Run {
     at = token.end
   }
 
-  Run { end: at, is_spoiled: is_spoiled or not closers.is_empty() }
+  Run { end: at, is_spoiled: is_spoiled or not open.is_empty() }
 }
 
 // A token is a comment, a string, a name, an address with no quotes, or else one character.
@@ -99,6 +111,13 @@ pub fn split_at_commas(text: Str) -> List<Text> {
   }
 
   parts
+}
+
+// What follows any brace or semicolon on the last line that isn't blank, even one in a string.
+pub fn last_piece(text: [u8]) -> Text {
+  written = text.trim_end()
+  start = written.find_last_where(byte => piece_ends.has(byte)).map(end => end + 1) else 0
+  written[start..].utf8_lossy()
 }
 
 // Puts one space for each run of comments and white space, and none at either end.

@@ -125,6 +125,13 @@ fn layer_rule(winner: Bid, loser: Bid) -> Str {
 
 // Says where your rule stands, if Selector holds one.
 pub fn about_yours(cascade: Cascade, yours: Yours) -> Text? {
+  words = try standing_of(cascade, yours)
+  enclosed = yours.enclosed else return words
+  subject = if yours.copies.size > 1 { "The one at {enclosed.place.label()} is" } else { "It’s" }
+  "{words} {subject} inside the block whose \{ on {enclosed.brace.label()} is never closed."
+}
+
+fn standing_of(cascade: Cascade, yours: Yours) -> Text? {
   if yours.swallowed is some(found) {
     return "Yours is at {found.place.label()}, but a slip on {found.slip.label()} has swallowed it."
   }

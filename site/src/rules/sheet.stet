@@ -1,6 +1,6 @@
 // Gathers the rules of all the style sheets in order, and notes each thing that's left out.
 import scan { LineIndex }
-import ./components { split_at_commas, tidied }
+import ./components { last_piece, open_braces, split_at_commas, tidied }
 import ./document { words_of }
 import ./labels { shortened }
 import ./layers
@@ -73,12 +73,16 @@ pub data Original {
 // Selectors can only be the same if their outlines are, which is quick to find out.
 pub fn outline_of(selector: Str) -> Text { tidied(selector).replace(" ", "") }
 
-// One sheet as it's written, in which to look for a rule that wasn't read as one.
-pub data Manuscript { source: Source, text: Text, items: List<Item>, index: Index }
+// One sheet as it's written, in which to look for a rule that wasn't read as one. `start` is its
+// offset in all the sheets together.
+pub data Manuscript { source: Source, start: Int, text: Text, items: List<Item>, index: Index }
 
 pub fn Manuscript.place(self, at: Size) -> Place {
   Place { source: @source, line: LineIndex(@text).line_at(at) }
 }
+
+// A { that's still open where its sheet ends, with its offset in all the sheets together.
+pub data OpenBrace { offset: Int, place: Place }
 
 // `queries` has the media queries in each condition that has any. `size` is beyond every offset.
 pub data Sheet {
@@ -87,8 +91,16 @@ pub data Sheet {
   queries: Map<Text, Text> = Map(),
   originals: List<Original> = [],
   manuscripts: List<Manuscript> = [],
+  open_braces: List<OpenBrace> = [],
   omissions: List<Omission> = [],
   size: Int = 0,
+}
+
+// Finds the innermost brace that's never closed, around an offset in the sheet `source`.
+pub fn Sheet.open_brace_around(self, offset: Int, source: Source) -> Place? {
+  count = @open_braces.partition_point(brace => brace.offset < offset)
+  place = (try @open_braces[..count].last()).place
+  if place.source == source { place } else { none }
 }
 
 pub fn read(inputs: [Input]) -> Sheet {
@@ -105,8 +117,10 @@ pub fn read(inputs: [Input]) -> Sheet {
 
     scope = Scope { conditions: outer + default_namespaces(items), layer_conditions: outer }
     sheet.add(items, file, scope)
+    if items.last() is some(last) { sheet.note_open_braces(input.text, last.start, file) }
     sheet.manuscripts.push(Manuscript {
       source: input.source,
+      start: file.start,
       text: input.text,
       items,
       index: Index(input.text),
@@ -129,8 +143,17 @@ fn default_namespaces(items: [Item]) -> List<Text> {
 
 data File { source: Source, lines: LineIndex, start: Int }
 
-fn File.place(self, item: Item) -> Place {
-  Place { source: @source, line: @lines.line_at(item.start) }
+fn File.place(self, at: Size) -> Place { Place { source: @source, line: @lines.line_at(at) } }
+
+// Only a sheet's last item can run to its end, and that's the one at `start`.
+fn Sheet.note_open_braces(edit self, text: Str, start: Size, file: File) {
+  for at in open_braces(text, start) {
+    place = file.place(at)
+    @open_braces.push(OpenBrace { offset: file.start + at, place })
+    excerpt = shortened(tidied("{last_piece(text.bytes[..at])} \{"))
+    reason = "This \{ is never closed, so all that follows it in its sheet is inside it."
+    @omissions.push(Omission { place, excerpt, reason, is_read: true })
+  }
 }
 
 // All that's around a block. `layer_conditions` are those on which a mention of a layer counts.
@@ -153,7 +176,7 @@ fn Scope.given(self, conditions: [Text]) -> Scope {
 fn Sheet.add(edit self, items: [Item], file: File, scope: Scope) {
   var settings = List<Setting>(), is_at_the_top = true
   for item in items {
-    place = file.place(item)
+    place = file.place(item.start)
     match item.kind {
       :declaration(declaration) => {
         settings.push(Setting { declaration, order: file.start + item.start, place })

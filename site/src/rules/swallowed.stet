@@ -1,5 +1,5 @@
 // Says which slip keeps a browser from reading a rule that's written in a sheet.
-import ./components { run_until, token_at }
+import ./components { last_piece, run_until, token_at }
 import ./nesting
 import ./parser { parse }
 import ./refusal { may_be_dropped }
@@ -11,7 +11,6 @@ const byte_order_mark = "\u{feff}"
 const block_start = ascii_set("\{")
 const parenthesis_end = ascii_set(")")
 const bracket_end = ascii_set("]")
-const piece_ends = ascii_set("\{};\n")
 const selector_marks = ascii_set(".#[:,>+~&")
 
 // Returns the slip's offset, for a rule that's written at `at`. It's none if a browser reads the
@@ -69,8 +68,7 @@ fn first_left_open(text: Str, start: Size) -> Size? {
 fn ends_before_a_rule(lead: [u8]) -> Bool {
   written = lead.trim_end()
   gap = lead[written.size..]
-  start = written.find_last_where(byte => piece_ends.has(byte)).map(end => end + 1) else 0
-  last = written[start..].utf8_lossy()
+  last = last_piece(written)
   piece = (last.cut_last_text(byte_order_mark).1 else last).trim()
   if piece.is_empty() { return true }
 

@@ -15,16 +15,20 @@ const block_end = ascii_set("}")
 
 // `copies` are the sheets' rules that are the same as yours. If none of them takes part, it may be
 // `swallowed` instead. If it's nowhere in the sheets, it's `added` to the end. If Selector has no
-// whole rule, it's none of these.
+// whole rule, it's none of these. `enclosed` is the first of them that's inside a brace that's
+// never closed.
 pub data Yours {
   copies: List<Original> = [],
   swallowed: Swallowed? = none,
   added: Rule? = none,
+  enclosed: Enclosed? = none,
   omissions: List<Omission> = [],
 }
 
 // Where a rule is written that a browser doesn't read as one, and where the slip before it is.
-pub data Swallowed { place: Place, slip: Place }
+pub data Swallowed { offset: Int, place: Place, slip: Place }
+
+pub data Enclosed { place: Place, brace: Place }
 
 pub fn Yours.has(self, rule: Rule) -> Bool {
   @added?.id == rule.id or @copies.any(original => original.id == rule.id)
@@ -50,11 +54,16 @@ pub fn find(sheet: Sheet, text: Str) -> Yours {
 
   if copies.all(original => original.is_left_out) {
     end = run_until(text, first.start + selector.size + 1, block_end).end
-    swallowed = find_swallowed(sheet, text[first.start..end], first.kind)
-    if swallowed is not none { return Yours { swallowed } }
+    if find_swallowed(sheet, text[first.start..end], first.kind) is some(swallowed) {
+      return Yours { swallowed, enclosed: enclosure(sheet, swallowed.offset, swallowed.place) }
+    }
   }
 
-  if not copies.is_empty() { return Yours { copies } }
+  if not copies.is_empty() {
+    enclosed = copies.filter_map(original => enclosure(sheet, original.id, original.place))
+    return Yours { copies, enclosed: enclosed.first() }
+  }
+
   (settings, omissions) = own_settings(items, place, sheet.size)
   added = Rule { id: sheet.size, written: [tidied(selector)], selectors, settings }
   Yours { added, omissions }
@@ -67,11 +76,19 @@ fn find_swallowed(sheet: Sheet, unfinished: Str, rule: Kind) -> Swallowed? {
       [item] = syntax.read_sheet(written.text[found.start..found.end]) else continue
       if not is_same(item.kind, rule) { continue }
       slip = slip_before(written.text, written.items, written.index, found.start) else continue
-      return Swallowed { place: written.place(found.start), slip: written.place(slip) }
+      return Swallowed {
+        offset: written.start + found.start,
+        place: written.place(found.start),
+        slip: written.place(slip),
+      }
     }
   }
 
   none
+}
+
+fn enclosure(sheet: Sheet, offset: Int, place: Place) -> Enclosed? {
+  Enclosed { place, brace: try sheet.open_brace_around(offset, place.source) }
 }
 
 fn are_same(these: [Item], those: [Item]) -> Bool {

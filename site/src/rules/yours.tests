@@ -100,3 +100,13 @@ test "a slip in a <style> swallows nothing in another sheet" {
   expect found?.place.label() == "line 3 of <style> 1"
   expect found?.slip.label() == "line 2 of <style> 1"
 }
+
+test "a brace that's open in one sheet encloses nothing in the next" {
+  inputs: List<Input> = [
+    Input { source: :field, text: "a \{" },
+    Input { source: :style(1), text: red },
+  ]
+
+  yours = find(sheet.read(inputs), red)
+  expect yours.copies.size == 1 and yours.enclosed is none
+}
