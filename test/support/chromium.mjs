@@ -15,7 +15,13 @@ const harness = `<!doctype html><meta charset="utf-8">
   <script type="module" src="/support/compare.js"></script>`;
 
 // Runs one of the suites in compare.js, and exits with its result.
-export async function runSuite(suite) {
+export function runSuite(suite) {
+  return runInChromium(`/harness.html#${suite}`, ({ posted }) => posted);
+}
+
+// Opens the path `start`, and exits with the report that `test` gives. That gets the site's origin, a promise
+// of what's posted to /report, and the pipes of the DevTools protocol.
+export async function runInChromium(start, test) {
   const chromium = [CHROME_PATH, "chromium", "chromium-browser", "google-chrome"]
     .find(name => name && spawnSync(name, ["--version"]).status === 0);
   if (!chromium) {
@@ -23,18 +29,20 @@ export async function runSuite(suite) {
     process.exit(0);
   }
 
-  const report = Promise.withResolvers();
+  const [report, post] = [Promise.withResolvers(), Promise.withResolvers()];
   const server = createServer(async (request, response) => {
     const path = request.url === "/" ? "/index.html" : request.url;
-    if (path === "/report") report.resolve(await json(request));
+    if (path === "/report") post.resolve(await json(request));
     response.setHeader("content-type", types[extname(path)] ?? "text/plain");
     if (path === "/harness.html") return response.end(harness);
+    if (path === "/other.html") return response.end("<!doctype html>Another page");
 
     const file = join(path.startsWith("/support/") ? "test" : SITE, path);
     if (existsSync(file)) response.end(readFileSync(file));
     else response.writeHead(404).end();
   }).listen(0, "127.0.0.1");
   await once(server, "listening");
+  const origin = `http://127.0.0.1:${server.address().port}`;
 
   // Chromium can't start its sandbox as root, and it only loads this project's own files.
   const profile = mkdtempSync(join(tmpdir(), "selector-"));
@@ -42,8 +50,9 @@ export async function runSuite(suite) {
     "--headless",
     ...(process.getuid?.() === 0 ? ["--no-sandbox"] : []),
     `--user-data-dir=${profile}`,
-    `http://127.0.0.1:${server.address().port}/harness.html#${suite}`,
-  ], { stdio: ["ignore", "ignore", "pipe"] });
+    "--remote-debugging-pipe",
+    origin + start,
+  ], { stdio: ["ignore", "ignore", "pipe", "pipe", "pipe"] });
 
   // Its helpers can go on writing to the profile after it exits. The pipe only closes when they've
   // gone.
@@ -51,6 +60,9 @@ export async function runSuite(suite) {
   const exited = once(browser, "close");
   exited.then(() => report.resolve({ failures: ["Chromium stopped early."] }));
   setTimeout(() => report.resolve({ failures: ["No report came in time."] }), 240_000);
+  test({ origin, posted: post.promise, pipes: browser.stdio.slice(3) })
+    .then(report.resolve, error => report.resolve({ failures: [error.stack] }));
+  browser.stdio[4].resume();
 
   const { summary = "", failures } = await report.promise;
   browser.kill();
