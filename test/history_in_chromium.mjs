@@ -1,5 +1,6 @@
 #!/usr/bin/env node
 // Checks that a reload keeps the work that's on the screen, however the tab came to show it.
+import { oneOf, several } from "./support/chance.js";
 import { runInChromium } from "./support/chromium.mjs";
 import { attachTab } from "./support/tab.mjs";
 
@@ -30,5 +31,33 @@ await runInChromium("/other.html", async ({ origin, pipes }) => {
   await tab.reload();
   await expectShown(".mine | .mine{top:0}", "A reload after going back twice");
 
-  return { failures };
+  let count = 0;
+  const isOnThePage = () => tab.run(() => location.pathname === "/");
+  const steps = {
+    type: async () => (await isOnThePage()) && type(oneOf(["#selector", "#sheet"]), `.typed-${(count += 1)}`),
+    link: () => openLink(`.linked-${(count += 1)}`),
+    leave: () => tab.visit(`${origin}/other.html`),
+    leaveTheSite: () => tab.visit(`${origin.replace("127.0.0.1", "localhost")}/other.html`),
+    open: () => tab.visit(`${origin}/?${(count += 1)}`),
+    back: () => tab.go(-1),
+    forward: () => tab.go(1),
+  };
+
+  // Each outing goes somewhere new, and then wanders through the history.
+  let reloads = 0;
+  for (let round = 0; round < 30; round += 1) {
+    const outing = [
+      ...several(2, 4, () => oneOf(["type", "link", "link", "leave", "leaveTheSite", "open"])),
+      ...several(1, 3, () => oneOf(["back", "back", "back", "forward"])),
+    ];
+    for (const name of outing) await steps[name]();
+    if (!(await isOnThePage())) continue;
+    const before = await shown();
+    await tab.reload();
+    await expectShown(before, `A reload after ${outing.join(", ")}`);
+    reloads += 1;
+  }
+
+  if (reloads < 15) failures.push(`Only ${reloads} reloads were tried.`);
+  return { summary: `${reloads} reloads`, failures };
 });

@@ -1,8 +1,5 @@
-// Makes selectors and untidy markup. The seed is fixed, so every run tries the same ones.
-let seed = 1;
-export const below = limit => (seed = (seed * 48271) % 2147483647) % limit;
-export const oneOf = choices => choices[below(choices.length)];
-export const several = (least, most, make) => Array.from({ length: least + below(most - least + 1) }, make);
+// Makes selectors and untidy markup.
+import { below, oneOf, several } from "./chance.js";
 
 const tags = "div div p a li ul b fieldset legend input button table td svg style".split(" ");
 const attributes = [

@@ -31,7 +31,8 @@ export async function runInChromium(start, test) {
 
   const [report, post] = [Promise.withResolvers(), Promise.withResolvers()];
   const server = createServer(async (request, response) => {
-    const path = request.url === "/" ? "/index.html" : request.url;
+    const [asked] = request.url.split("?");
+    const path = asked === "/" ? "/index.html" : asked;
     if (path === "/report") post.resolve(await json(request));
     response.setHeader("content-type", types[extname(path)] ?? "text/plain");
     if (path === "/harness.html") return response.end(harness);

@@ -1,5 +1,5 @@
 // Compares what the page makes of media queries with what the browser does in a frame that wide.
-import { below, oneOf, several } from "./cases.js";
+import { below, oneOf, several } from "./chance.js";
 import { all, failures, paste, pause, setWidth, type } from "./page.js";
 
 const lengths = ["600px", "600PX", "599.98px", "600.5px", "37.5em", "37.5rem", "6e2px", "+601px", "0", "-1px", "600"];

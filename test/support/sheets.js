@@ -1,5 +1,5 @@
 // Compares the winners that the page names with those of the browser's own cascade.
-import { below, oneOf, several } from "./cases.js";
+import { below, oneOf, several } from "./chance.js";
 import { livePage } from "./live_page.js";
 import { all, failures, paste, pause, setWidth, type } from "./page.js";
 import { tryQueries } from "./queries.js";

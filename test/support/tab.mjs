@@ -31,11 +31,13 @@ export async function attachTab([commands, replies]) {
     return (await send("Runtime.evaluate", { expression, awaitPromise: true, returnByValue: true }))?.result.value;
   }
 
-  // A page that's cached comes back as it was, so each is marked as it leaves.
+  // A page may stay or come back from the cache, so it's marked until it's arrived at again.
   async function navigate(method, params) {
     await run(() => {
       window.hasLeft = true;
-      addEventListener("pageshow", () => setTimeout(() => (window.hasLeft = false)), { once: true });
+      for (const name of ["pageshow", "popstate"]) {
+        addEventListener(name, () => setTimeout(() => (window.hasLeft = false)), { once: true });
+      }
     });
     await send(method, params);
     await until(() => run(() => !window.hasLeft && document.readyState === "complete" &&

@@ -1,5 +1,5 @@
 // Compares what the page makes of a value's colons and exclamation marks with what the browser keeps.
-import { below, oneOf, several } from "./cases.js";
+import { below, oneOf, several } from "./chance.js";
 import { all, failures, paste, pause, type } from "./page.js";
 
 const strays = [
