@@ -74,6 +74,8 @@ Reading the field and the queries is only tested. So are these rules:
 
 **A declaration that a browser drops for a stray colon or `!` never wins, and never makes another lose.** That's only tested, against Chromium.
 
+**A reload keeps the work that's on the screen,** also after Back or Forward, unless the page has warned that it couldn't save. That's only tested.
+
 **A long value keeps both its ends.** It's proved that shortening a value keeps the characters in its first 120 bytes and its last 60. That the inspector shows them is only tested.
 
 **Where the proofs stop.** They start once a selector, a rule, a query or the markup has been read, so a mistake in reading can still give a wrong answer. They end at the verdicts and the contests' outcomes, before those are drawn. They don't rule out a crash or a hang. [meaning.stet](site/src/rules/meaning.stet) and [bounds.stet](site/src/rules/bounds.stet) define what the matcher is proved against, [precedence.stet](site/src/rules/precedence.stet) does so for the contests, and [media_meaning.stet](site/src/rules/media_meaning.stet) for media queries.
@@ -91,7 +93,7 @@ Reading the field and the queries is only tested. So are these rules:
 
 [Six scripts](test) check the built page against Chromium. They compare the verdicts and blamed steps of about 1,200 selectors, the trees of about 2,000 samples with those of a live page, and the winners of over 200 contests. They also check that no wrong verdict is shown for over 1,000 lists that Chromium drops, or for as many selectors with a stray token or a huge number. For 300 generated sheets, they compare the winners with Chromium's in each way that the doubts can turn out, and they check the longhands of every shorthand that it knows. In a frame of the given width, they compare 150 more sheets, and 3,000 lists of media queries at three widths each. They compare 600 values with stray or harmless colons and `!`s with what Chromium keeps.
 
-Another script times a sheet of about 250 KB and 2,500 rules, on 1,000 elements. On the machine that it was written on, pasting takes about a second, and a key in Selector 20 to 60 ms. Picking takes 50 to 110 ms, or up to 200 ms if every rule reaches the element, or hundreds of them search its 1,000 siblings. A key in a sheet of that size takes about a third of a second. Changing the width takes about 30 ms, or about 100 ms if each rule has its own query.
+One more wanders through a real tab's history, and reloads. The last times a sheet of about 250 KB and 2,500 rules, on 1,000 elements. On the machine that it was written on, pasting takes about a second, and a key in Selector 20 to 60 ms. Picking takes 50 to 110 ms, or up to 200 ms if every rule reaches the element, or hundreds of them search its 1,000 siblings. A key in a sheet of that size takes about a third of a second. Changing the width takes about 30 ms, or about 100 ms if each rule has its own query.
 
 ## What it decides
 
@@ -111,6 +113,7 @@ Another script times a sheet of about 250 KB and 2,500 rules, on 1,000 elements.
 - If a mistake lies inside one of the sample's classes, written without some or all of its escapes, the advice is that whole name escaped, such as `.w-1\.5`. It's still a mistake, with no verdicts.
 - In Selector and Rival, only the first rule is read, without the rules nested in it. If either also holds a later or a nested rule, a notice beside that field says so, and says which selectors were read. An at-rule counts, and so does a later selector with no block. Braces in a string, a comment or a property's value aren't a rule.
 - Undo doesn't outlast a reload. Only the work that's in the fields does.
+- A tab saves one piece of work, which is the last that it showed. Back only shows an earlier one while the browser still has that page in memory.
 
 ## Which declaration wins
 

@@ -30,7 +30,8 @@ fn follow_brackets(text: Str, start: Size, stops: AsciiSet, edit open: List<Size
     byte = text[at]
     if byte is '(' | '[' | '{' { open.push(at) }
     if byte is ')' | ']' | '}' {
-      is_pair = open.last() is some(last) and (text[last], byte) is ('(', ')') | ('[', ']') | ('{', '}')
+      is_pair =
+        open.last() is some(last) and (text[last], byte) is ('(', ')') | ('[', ']') | ('{', '}')
       if is_pair { _ = open.pop() } else { is_spoiled = true }
     }
 

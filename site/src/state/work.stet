@@ -31,6 +31,9 @@ live saved = storage.slot<Work?>("work", none, area: :tab)
 
 task keep {
   if @saved.value is some(work) { open(work) } else { open_example(examples.all[0]) }
+
+  // Back can restore this page as it was, after another visit in this tab has saved other work.
+  window.on_pageshow(event => if event.persisted { @saved.set(@current) })
   loop {
     kept = copy @current
     await until @current != kept
