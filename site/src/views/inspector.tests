@@ -121,3 +121,30 @@ test "a long address shows how it ends" {
     expect tab.has_text(css(place), "aaa.pdf?download=1”")
   }
 }
+
+test "the white space that made a test fail is plain to see" {
+  set_time_limit(120s)
+  tab = open_with(`[class="btn primary"]`, "<a>")
+  pick(tab, "<a>")
+  for (gap, seen) in [
+    ("  ", "‹2 spaces›"),
+    ("\t", "‹tab›"),
+    ("\n", "‹line break›"),
+    ("\u{a0}", "‹no-break space›"),
+  ] {
+    set_markup(tab, "<a class=\"btn{gap}primary\">Go</a>")
+    expect tab.texts(css("#inspector h2 span")) == ["out at step 1"]
+    expect tab.has_text(css(".summary:not(.instead)"), "class set to “btn primary”.")
+    for place in [".instead", ".attempt"] {
+      expect tab.has_text(css(place), "has class set to “btn{seen}primary”")
+    }
+  }
+
+  tab.type("Selector", `[class="btn  primary"]`)
+  set_markup(tab, `<a class="btn primary">Go</a>`)
+  expect tab.texts(css(".summary")) == [
+    "That step needs an element that has the attribute class set to “btn‹2 spaces›primary”.",
+    "But a.btn.primary has class set to “btn primary”.",
+  ]
+  expect tab.texts(css("#inspector .test")) == [`[class="btn‹2 spaces›primary"]`]
+}
