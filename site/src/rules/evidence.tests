@@ -1,6 +1,8 @@
+import ./document { words_of }
 import ./matching { test_each }
 import ./parser { parse }
 import ./samples { document_of }
+import ./reading
 
 // Returns what a selector's last part finds in the first <p>.
 fn found_by(text: Str) -> Text {
@@ -33,4 +35,40 @@ test "brackets are explained by what's in them" {
   expect found_by(":has(b, + p)") == "has a match for “+ p”"
   expect found_by(":has(b, > i)") == "has no match for “b” or “> i”"
   expect found_by(":not(:hover)") == "may or may not pass"
+}
+
+const characters: List<Text> = ["a", "b", " ", " ", "\t", "\n", "\r", "\u{c}", "\u{a0}"]
+
+// A longer value would be shortened.
+type Picks = List<u8> where it.size <= 40
+
+fn value_of(picks: [u8]) -> Text {
+  picks.map(pick => characters[Int(pick) % characters.size]).join("")
+}
+
+// What a reader can make out, once a browser has drawn the words.
+fn as_drawn(words: Str) -> Text { words_of(words.replace("\u{a0}", " ")).join(" ") }
+
+// Each way in which the inspector quotes a value, whether it's the selector's or the element's.
+fn quotations(value: Str) -> List<Text> {
+  var sample = Document()
+  attributes = Map.of(["id", "title"], name => (Text(name), Text(value)))
+  at = sample.add(Element { tag: "p", attributes }, none)
+  escaped = value.char_list().map(char => "\\{Int(char).hex(6)}").join("")
+  needs = ["[title='{escaped}']", "[title^='{escaped}']", "#a{escaped}", ".a{escaped}"].map(
+    text => reading.need(parse(text)[0].steps)
+  )
+  found = ["[title=x]", "#x"].map(text => finding(sample, parse(text)[0].steps[0], at, :no))
+  (needs + found).map(words => as_drawn(words))
+}
+
+test "two values look alike only if they are" (before: Picks, one: u8, other: u8, after: Picks) {
+  start = value_of(before)
+  end = value_of(after)
+  first = start + value_of([one]) + end
+  for second in [start + value_of([other]) + end, start + end] {
+    for index, words in quotations(first) {
+      expect (words == quotations(second)[index]) == (first == second)
+    }
+  }
 }
