@@ -101,6 +101,7 @@ One more wanders through a real tab's history, and reloads. The last times a she
 - **Undecided, and named as such:** states such as `:hover` and `:checked`, pseudo-elements and whatever follows one, namespaces, `&` in Selector or Rival, the attribute flag `s`, a formula with a number beyond about a billion, and every other pseudo-class. An element that fails some other step is still rejected.
 - **Undecided on a custom element:** `:disabled` and `:enabled`, since a script could make it a form control. The inspector says so, and they never put the rule at risk of being dropped. A custom element is one with a hyphen in its tag's name. So both stay decided on `<button is="x-button">`, as on any button, since no script can change whether that's a control.
 - **May be refused:** unknown names, names that some browsers lack, such as `:playing`, the flag `s`, a namespace's prefix, whatever follows a pseudo-element, and any undecided part with brackets, except for one name in `:lang()`, `:dir()`, `:state()`, `::part()` or `::highlight()`. Outside `:is()` and `:where()`, such a part leaves its whole list undecided at best, and every tab warns of it.
+- Where the inspector or a reading quotes a value, white space other than a single space is named, as in “btn‹2 spaces›primary”, ‹tab›, ‹line break› or ‹no-break space›. The inspector also says if there's some in the part of a long value that's cut out.
 - The sample is taken to be a whole page in standards mode, and the tree is the one that a browser with scripting on would build, before any script runs. Nothing in it is run or loaded. The browser's own parser reads it, so it gains `<html>`, `<body>` or `<tbody>` as a real page would. The one exception is that a scrap that starts with a row, a column or a cell gets a table around it. That parser only hands over the body's contents, so [frame.stet](site/src/rules/frame.stet) rebuilds the rest.
 - All that's inside a `<noscript>` is text, in the head or the body.
 - A `<template shadowrootmode>` that a browser turns into a shadow root is no part of the tree. Every other template stays, such as a host's second, or one in a `<ul>`.

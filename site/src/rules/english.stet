@@ -1,4 +1,5 @@
 // Small pieces of English grammar.
+import ./white_space { marked }
 
 // Joins "a", "b" and "c" as "a, b and c".
 pub fn listed(items: [Text], last_word: Str = "and") -> Text {
@@ -6,7 +7,7 @@ pub fn listed(items: [Text], last_word: Str = "and") -> Text {
   "{items[..items.size - 1].join(", ")} {last_word} {items[items.size - 1]}"
 }
 
-pub fn quoted(text: Str) -> Text { "“{text}”" }
+pub fn quoted(text: Str) -> Text { "“{marked(text)}”" }
 
 pub fn ordinal(number: Int) -> Text {
   ending = match number % 10 {

@@ -8,6 +8,7 @@ import ./position { Position }
 import ./selector { Fact, Selector, Step }
 import ./verdict { Verdict }
 import ./walk { Walk }
+import ./white_space { marked_selector, missing_mark }
 
 // `verdict` is the element's answer to the step's test.
 pub fn finding(document: Document, step: Step, at: Size, verdict: Verdict) -> Text {
@@ -20,17 +21,19 @@ pub fn finding(document: Document, step: Step, at: Size, verdict: Verdict) -> Te
       "matches {matched_choices(document, step, at)}, which is ruled out"
     :any_of | :weightless | :none_of => about_failed_choices(document, step, at)
     :has if has_passed => "has a match for {matched_choices(document, step, at)}"
-    :has => "has no match for {listed(step.arguments.map(choice => quoted(choice.source)), last_word: "or")}"
+    :has => "has no match for {listed(step.arguments.map(choice => quoted_selector(choice.source)), last_word: "or")}"
     :position_among(position) => about_place_among(document, step, position, at)
     :undecided(_) => panic("an undecided part has no other verdict")
   }
 }
 
+fn quoted_selector(source: Str) -> Text { quoted(marked_selector(source)) }
+
 fn matched_choices(document: Document, step: Step, at: Size) -> Text {
   matched = step.arguments.filter(
     choice => match_any(document, [choice], is_relative: step.test == :has)[at] == :yes
   )
-  listed(matched.map(choice => quoted(choice.source)))
+  listed(matched.map(choice => quoted_selector(choice.source)))
 }
 
 fn about_failed_choices(document: Document, step: Step, at: Size) -> Text {
@@ -49,7 +52,7 @@ fn about_failed_choice(document: Document, choice: Selector, at: Size) -> Text {
   step = choice.steps[index]
   is_about_itself = choice.steps[..index + 1].all(taken => taken.link == :same)
   if is_about_itself { return finding(document, step, at, :no) }
-  "fails {quoted(choice.source)} at {quoted(step.source)}"
+  "fails {quoted_selector(choice.source)} at {quoted_selector(step.source)}"
 }
 
 fn about_place_among(document: Document, step: Step, position: Position, at: Size) -> Text {
@@ -110,7 +113,9 @@ fn about_attribute(element: Element, name: Str) -> Text {
   }
 
   value = element.attribute(name) else return "has no {name} attribute"
-  "has {name} set to {quoted(shortened(value))}"
+  shown = quoted(shortened(value))
+  hidden = missing_mark(value, shown) else return "has {name} set to {shown}"
+  "has {name} set to {shown}, with {hidden} in the part that’s cut out"
 }
 
 fn siblings(document: Document, at: Size, of_type: Bool) -> Text {

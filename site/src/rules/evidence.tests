@@ -37,6 +37,18 @@ test "brackets are explained by what's in them" {
   expect found_by(":not(:hover)") == "may or may not pass"
 }
 
+test "white space is marked in a selector's values, but not between its parts" {
+  expect found_by(":has(b  >\t[a='b  c'], .d\u{a0})")
+    == "has no match for “b > [a='b‹2 spaces›c']” or “.d‹no-break space›”"
+}
+
+test "white space isn't lost in the middle of a long value" {
+  long = "a".repeat(200)
+  element = Element { tag: "p", attributes: Map.of([long], it => (Text("title"), "{it}\n\n{it}")) }
+  expect about_attribute(element, "title")
+    .ends_with("aa”, with ‹2 line breaks› in the part that’s cut out")
+}
+
 const characters: List<Text> = ["a", "b", " ", " ", "\t", "\n", "\r", "\u{c}", "\u{a0}"]
 
 // A longer value would be shortened.

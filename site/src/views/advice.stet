@@ -6,6 +6,7 @@ import ../rules/remarks
 import ../rules/repairs
 import ../rules/spans { span_of, span_of_rule }
 import ../rules/walk { Walk }
+import ../rules/white_space { marked_selector }
 import ../state/bench
 
 pub view Repairs(tree: Document, walk: Walk, at: Size) {
@@ -15,7 +16,7 @@ pub view Repairs(tree: Document, walk: Walk, at: Size) {
     <div class="advice">
       <Icon name={icons.wrench}/>
       <p>
-        <code>{repair.source}</code>
+        <code>{marked_selector(repair.source)}</code>
         if repair.verdict == :yes { " would match it." } else { " would leave it undecided." }
         <small>{repair.reason}</small>
       </p>
@@ -39,7 +40,7 @@ pub view OtherSelectors(tree: Document, at: Size) {
     <div class="advice">
       <Icon name={icons.list}/>
       <p>
-        <code>{other.source}</code>
+        <code>{marked_selector(other.source)}</code>
         if verdict == :yes {
           ", in the same list, does match it."
         } else {
@@ -67,7 +68,7 @@ pub view Rivals(tree: Document, at: Size) {
     <div class="advice">
       <Icon name={icons.scale}/>
       <p>
-        "The rival "<code>{rival.source}</code>
+        "The rival "<code>{marked_selector(rival.source)}</code>
         match verdict {
           _ if styles_a_part => " styles a pseudo-element, so it doesn’t compete with yours."
           :yes => " matches it too."

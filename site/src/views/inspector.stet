@@ -8,6 +8,7 @@ import ../rules/selector { Step }
 import ../rules/specificity { column_of }
 import ../rules/verdict { Verdict }
 import ../rules/walk { Leg, Walk }
+import ../rules/white_space { marked_selector }
 import ../state/sample
 import ../state/tour
 import ./advice { OtherSelectors, Repairs, Rivals }
@@ -75,7 +76,9 @@ view Stage(tree: Document, step: Step, number: Size, leg: Leg) {
 
   <li class.fatal={leg.is_dead_end()}>
     <span class="number">{number}</span>
-    <code class="test" data-column={column_of(step.test)?.name else "none"}>{step.source}</code>
+    <code class="test" data-column={column_of(step.test)?.name else "none"}>
+      {marked_selector(step.source)}
+    </code>
     <div class="attempts">
       if step.link != :same {
         <p class="search">{labels.search(tree, step.link, leg)}</p>
