@@ -4,7 +4,7 @@ import ./nesting
 import ./parser { parse }
 import ./refusal { may_be_dropped }
 import ./sightings { Index }
-import ./syntax { Item }
+import ./syntax { AtRule, Item }
 import ./tokens { continues_name }
 
 const byte_order_mark = "\u{feff}"
@@ -13,36 +13,61 @@ const parenthesis_end = ascii_set(")")
 const bracket_end = ascii_set("]")
 const selector_marks = ascii_set(".#[:,>+~&")
 
-// Returns the slip's offset, for a rule that's written at `at`. It's none if a browser reads the
-// rule, or if that's only the end of a longer selector's rule, or was never meant as a rule.
-pub fn slip_before(text: Str, items: [Item], index: Index, at: Size) -> Size? {
-  if not ends_before_a_rule(index.plain[..at]) { return none }
-  comment = index.open_comments.first_where(open => open.start < at < open.end)
-  comment?.start else slip_among(text, items, at)
+// The offsets of a rule and of the slip that has swallowed it.
+pub data Mishap { rule: Size, slip: Size }
+
+// `starts` are the places where a rule is written, in order. One is passed over if a browser reads
+// it, or if it's only the end of a longer selector's rule, or was never meant as a rule.
+pub fn find_mishap(text: Str, items: [Item], index: Index, starts: [Size]) -> Mishap? {
+  whole = starts.filter(at => ends_before_a_rule(index.plain[..at]))
+  for comment in index.open_comments {
+    if between(whole, comment.start, comment.end).first() is some(rule) {
+      return Mishap { rule, slip: comment.start }
+    }
+  }
+
+  mishap_among(text, items, whole, none)
+}
+
+fn between(offsets: [Size], start: Size, end: Size) -> [Size] {
+  offsets[offsets.partition_point(at => at < start)..offsets.partition_point(at => at < end)]
 }
 
 // `outer` is a slip that has spoiled the block that the items are in.
-fn slip_among(text: Str, items: [Item], at: Size, outer: Size? = none) -> Size? {
-  count = items.partition_point(item => item.start <= at)
-  item = try items[..count].last()
-  if item.start == at { return outer }
-
-  is_in_block =
-    item.kind is :rule(_, _) | :at_rule(_) and run_until(text, item.start, block_start).end < at
-  is_slip = match item.kind {
-    :rule(head, inner) if is_in_block =>
-      return slip_among(text, inner, at, if starts_as_a_slip(head) { item.start } else { outer })
-    :at_rule(rule) if is_in_block => {
-      spoiler = if rule.name == "import" { item.start } else { outer }
-      return slip_among(text, rule.items else [], at, spoiler)
+fn mishap_among(text: Str, items: [Item], starts: [Size], outer: Size?) -> Mishap? {
+  for number, item in items {
+    inside = between(starts, item.start, items.get(number + 1)?.start else text.size)
+    if not inside.is_empty() and mishap_in(text, item, inside, outer) is some(found) {
+      return found
     }
-    :rule(_, _) => not could_start_a_selector(text[item.start..at])
-    :declaration(declaration) => declaration.may_hide_a_rule()
-    :at_rule(_) | :unreadable(_, _) => true
   }
 
-  if not is_slip { return none }
-  first_left_open(text[..at], item.start) else item.start
+  none
+}
+
+fn mishap_in(text: Str, item: Item, starts: [Size], outer: Size?) -> Mishap? {
+  if starts[0] == item.start and outer is some(slip) { return Mishap { rule: item.start, slip } }
+
+  brace = run_until(text, item.start, block_start).end
+  in_head = between(starts, item.start + 1, max(brace, item.start + 1))
+  swallowed = match item.kind {
+    :rule(_, _) => in_head.first_where(at => not could_start_a_selector(text[item.start..at]))
+    :at_rule(rule) if rule.items is not none => in_head.first()
+    :declaration(declaration) if not declaration.may_hide_a_rule() => none
+    else => starts.first()
+  }
+
+  if swallowed is some(rule) {
+    return Mishap { rule, slip: first_left_open(text[..rule], item.start) else item.start }
+  }
+
+  match item.kind {
+    :rule(head, inner) =>
+      mishap_among(text, inner, starts, if starts_as_a_slip(head) { item.start } else { outer })
+    :at_rule(AtRule { name, items: some(inner), .. }) =>
+      mishap_among(text, inner, starts, if name == "import" { item.start } else { outer })
+    else => none
+  }
 }
 
 // Finds a quote, an address or a bracket other than a brace.

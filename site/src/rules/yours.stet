@@ -5,7 +5,7 @@ import ./nesting
 import ./parser { parse }
 import ./selector { Selector }
 import ./sheet { Omission, Original, Place, Rule, Sheet, mistake_words, outline_of, own_settings }
-import ./swallowed { slip_before }
+import ./swallowed { find_mishap }
 import ./syntax { Item, Kind }
 
 // White space changes nothing on either side of these.
@@ -72,15 +72,16 @@ pub fn find(sheet: Sheet, text: Str) -> Yours {
 // `unfinished` is the rule's text, without its last brace.
 fn find_swallowed(sheet: Sheet, unfinished: Str, rule: Kind) -> Swallowed? {
   for written in sheet.manuscripts {
-    for found in written.index.find(unfinished) {
-      [item] = syntax.read_sheet(written.text[found.start..found.end]) else continue
-      if not is_same(item.kind, rule) { continue }
-      slip = slip_before(written.text, written.items, written.index, found.start) else continue
-      return Swallowed {
-        offset: written.start + found.start,
-        place: written.place(found.start),
-        slip: written.place(slip),
-      }
+    starts = written.index.find(unfinished).filter_map(found => {
+      [item] = syntax.read_sheet(written.text[found.start..found.end]) else return none
+      if is_same(item.kind, rule) { found.start } else { none }
+    })
+
+    mishap = find_mishap(written.text, written.items, written.index, starts) else continue
+    return Swallowed {
+      offset: written.start + mishap.rule,
+      place: written.place(mishap.rule),
+      slip: written.place(mishap.slip),
     }
   }
 

@@ -110,3 +110,8 @@ test "a brace that's open in one sheet encloses nothing in the next" {
   yours = find(sheet.read(inputs), red)
   expect yours.copies.size == 1 and yours.enclosed is none
 }
+
+test "thousands of copies in one long rule are looked at in one pass" {
+  expect swallowed_at("a \{ content: '{";%".repeat(5000)}' }") == "missing"
+  expect swallowed_at("{"a,".repeat(10_000)}a..b \{ {"%".repeat(5000)} }") == "read"
+}
