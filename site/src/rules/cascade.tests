@@ -260,6 +260,7 @@ const interludes: List<Text> = [
   "// note",
   "// it's .x; (or, a,",
   "/* note",
+  "/* note; see .x",
   "/* a long\n * note about\n other things",
   `@import "a.css"`,
   "@import url(a.css) print",

@@ -99,7 +99,8 @@ fn ends_before_a_rule(lead: [u8]) -> Bool {
 
   if gap.has('\n') {
     (above, line) = written.cut_last('\n')
-    return (line else above).contains("//") or starts_as_a_slip(piece) or not carries_on(piece)
+    has_comment = ["//", "/*"].any(mark => (line else above).contains(mark))
+    return has_comment or starts_as_a_slip(piece) or not carries_on(piece)
   }
 
   // With no gap, it's inside a name or a string, unless the quote is the end of an @import.

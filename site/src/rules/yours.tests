@@ -58,6 +58,7 @@ test swallowed_at {
   "a \{ content: 'a'\n'b }\n%"              => "line 3 by line 2"
   "a,\nb[c \{}\n%"                          => "line 3 by line 2"
   "a \{}\n/* note\nb \{}\n%\n/* other */"   => "line 4 by line 2"
+  "/* note; see .a\n%"                      => "line 2 by line 1"
   "// %"                                    => "line 1 by line 1"
   "/* note %"                               => "line 1 by line 1"
   "@import'a'%"                             => "line 1 by line 1"
