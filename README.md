@@ -12,7 +12,7 @@ It's written in Stet, whose pages are experimental. It has only been tried in Ch
 4. Click an element to see the test that it failed, and every relative that was tried. If the cause is one common slip, such as a stray `>` or a misspelled class, the page offers the repair.
 5. If it matches and still has no effect, paste your whole **Style sheet**. **What wins** shows what beats you on the picked element, and why. Give a **Screen width** to settle `@media`. To compare just two scores, paste the other rule as the **Rival**.
 
-Your work outlasts a reload, and goes when the tab is closed. **Copy link** puts all of it in a link. Whenever it's replaced by an example, a link or **Undo**, an **Undo** stays until you dismiss it or reload.
+Your work outlasts a reload, and goes when the tab is closed. **Copy link** puts all of it in a link, which has no limit but the browser's. Chromium won't open one of over 2 MB. Whenever it's replaced by an example, a link or **Undo**, an **Undo** stays until you dismiss it or reload.
 
     stet run --watch                   # serves the page, and needs Node 22.15 or later
     stet prove --thorough              # proves the claims
@@ -20,6 +20,8 @@ Your work outlasts a reload, and goes when the tab is closed. **Copy link** puts
     stet release                       # writes the site to site/dist
 
 ## The rules that it keeps
+
+These rules, and those in the sections after them, hold apart from the [known bugs](#known-bugs).
 
 **Specificity is compared column by column.** It's proved that the first column to differ decides and is the one that's named, that no number of classes or types outweighs an ID, and that points never carry into another column. Of the selectors in a pair of brackets, as in `:is(a, #b)`, the most specific is the one that counts. Which points each part earns, and collecting them, are only tested.
 
@@ -44,7 +46,7 @@ Working out one selector's range is only tested, and so is keeping a list's rang
 - the words beside an element follow its verdict: "matches" for a yes after the last step, "undecided", or "out at step N" for the step that's blamed. The final tally counts only the yeses as matches;
 - a repair promises just the verdict that the repaired selector gets.
 
-**A declaration is only called the winner if it's certain to beat the others that were read.** A real page can still differ. Values are only checked for a stray colon or `!`, so a browser may throw the winner away, and a rule that's listed as left out may beat it.
+**A declaration is only called the winner if it's certain to beat the others that were read.** A real page can still differ. Values are only checked for a stray colon or `!`, so a browser may throw the winner away, an animation may override it, and a rule that's listed as left out may beat it. Such a rule doesn't unsettle the winner.
 
 The declarations that set one property make a contest. A declaration is certain if its selector is sure to match and its conditions, such as `@media`, are known to hold. It's proved that:
 
@@ -66,11 +68,11 @@ Reading the field and the queries is only tested. So are these rules:
 
 - the width settles only `@media` and a `<style>`'s `media`;
 - a `@layer` under a condition that fails doesn't change the layers' order;
-- **with no width, the answers are what they were before the field was added.**
+- **with no width, the answers are what they'd be without the field.**
 
-**No pasted rule is left out in silence.** That's only tested.
+**No pasted rule is left out in silence,** except for two rare typos among the known bugs. That's only tested.
 
-**Putting one of the sheet's own rules in Selector never changes which declaration wins, whatever slip comes before it.** That's only tested, on generated sheets.
+**Putting one of the sheet's own rules in Selector never changes which declaration wins, whatever slip comes before it.** That's only tested, on generated sheets. It takes a rule that has no unclosed brace, bracket or quote of its own, and whose selector can be told from the slip.
 
 **A declaration that a browser drops for a stray colon or `!` never wins, and never makes another lose.** That's only tested, against Chromium.
 
@@ -84,7 +86,7 @@ Reading the field and the queries is only tested. So are these rules:
 
 - parsing, including which parts count as undecided, and which of those browsers are known to accept;
 - turning markup into the tree;
-- reading the sheets, with their nesting, their conditions and the places that each layer may have;
+- reading the sheets, with their slips, their nesting, their conditions and the places that each layer may have;
 - which longhands a property sets or could stand for, finding your rule in the sheets, and naming what a declaration depends on or fails;
 - noticing the rules and the parts of tables that are left out, and tracing a mistake to a class;
 - the single tests, such as whether an element has a class, is disabled or is a custom element, which the proofs take on trust;
@@ -93,12 +95,12 @@ Reading the field and the queries is only tested. So are these rules:
 
 [Six scripts](test) check the built page against Chromium. They compare the verdicts and blamed steps of about 1,200 selectors, the trees of about 2,000 samples with those of a live page, and the winners of over 200 contests. They also check that no wrong verdict is shown for over 1,000 lists that Chromium drops, or for as many selectors with a stray token or a huge number. For 300 generated sheets, they compare the winners with Chromium's in each way that the doubts can turn out, and they check the longhands of every shorthand that it knows. In a frame of the given width, they compare 150 more sheets, and 3,000 lists of media queries at three widths each. They compare 600 values with stray or harmless colons and `!`s with what Chromium keeps.
 
-One more wanders through a real tab's history, and reloads. The last times a sheet of about 250 KB and 2,500 rules, on 1,000 elements. On the machine that it was written on, pasting takes about a second, and a key in Selector 20 to 60 ms. Picking takes 50 to 110 ms, or up to 200 ms if every rule reaches the element, or hundreds of them search its 1,000 siblings. A key in a sheet of that size takes about a third of a second. Changing the width takes about 30 ms, or about 100 ms if each rule has its own query.
+One more wanders through a real tab's history, and reloads. The last times a sheet of about 250 KB and 2,500 rules, on 1,000 elements. On the machine that it was written on, pasting takes about a second, and a key in Selector 20 to 60 ms. Picking takes 50 to 110 ms, or up to 200 ms if every rule reaches the element, or hundreds of them search its 1,000 siblings. A key in a sheet of that size takes about a third of a second. Changing the width takes about 30 ms, or about 100 ms if each rule has its own query, but seconds if thousands of queries each name layers.
 
 ## What it decides
 
 - **Decided:** tags, IDs, classes, attributes, the four combinators, the brackets above, the `nth`, `first`, `last` and `only` families, `:root`, `:empty`, `:any-link`, `:disabled` and `:enabled`.
-- **Undecided, and named as such:** states such as `:hover` and `:checked`, pseudo-elements and whatever follows one, namespaces, `&` in Selector or Rival, the attribute flag `s`, a formula with a number beyond about a billion, and every other pseudo-class. An element that fails some other step is still rejected.
+- **Undecided, and named as such:** states such as `:hover` and `:checked`, pseudo-elements and whatever follows one, namespaces, `&` in Selector or Rival, the attribute flag `s`, a formula with a number beyond about a billion, and every other pseudo-class, including `:host`. An element that fails some other step is still rejected.
 - **Undecided on a custom element:** `:disabled` and `:enabled`, since a script could make it a form control. The inspector says so, and they never put the rule at risk of being dropped. A custom element is one with a hyphen in its tag's name. So both stay decided on `<button is="x-button">`, as on any button, since no script can change whether that's a control.
 - **May be refused:** unknown names, names that some browsers lack, such as `:playing`, the flag `s`, a namespace's prefix, whatever follows a pseudo-element, and any undecided part with brackets, except for one name in `:lang()`, `:dir()`, `:state()`, `::part()` or `::highlight()`. Outside `:is()` and `:where()`, such a part leaves its whole list undecided at best, and every tab warns of it.
 - Where the inspector or a reading quotes a value, white space other than a single space is named, as in “btn‹2 spaces›primary”, ‹tab›, ‹line break› or ‹no-break space›. The inspector also says if there's some in the part of a long value that's cut out.
@@ -118,17 +120,17 @@ One more wanders through a real tab's history, and reloads. The last times a she
 
 ## Which declaration wins
 
-- **What takes part:** the rules in **Style sheet**, then those of the sample's `<style>` elements in order, and the picked element's `style` attribute. Rival doesn't, and nor does a selector that styles a pseudo-element. Names aren't checked, nor are values beyond their colons and `!`s, and inherited styles and the browser's own aren't counted.
+- **What takes part:** the rules in **Style sheet**, then those of the sample's `<style>` elements in order, and the picked element's `style` attribute. Rival doesn't, and nor does a selector that styles a pseudo-element. Names aren't checked, nor are values beyond their colons and `!`s, and animations, inherited styles and the browser's own aren't counted. So `color` after a no-break space is a property of its own.
 - **A colon in a value gets a notice, and so does a `!` that doesn't begin a last `!important`,** unless it's in a string, a comment, brackets or an escape. The notice gives the line where the declaration starts, and the likely slip. The declaration only competes if a browser keeps it, as it keeps a colon in a custom property, or beside `var()`, `env()`, `attr()`, `if()` or a custom function. That goes for yours and for `style` attributes too.
-- **Yours** is a whole rule in Selector. If the sheets have the same rule, apart from comments, a last semicolon and white space that changes nothing, that one is yours and keeps its place. Otherwise yours comes last, and the page says so.
-- **A nested rule is the same as yours if its text is,** since that's what an author who copies one out of his sheet has. So `.title { … }` in Selector is found inside `.card { … }`, and then only styles a title in a card. If the sheet has several copies, each is yours.
+- **Yours** is a whole rule in Selector. If the sheets have the same rule, apart from comments, a last semicolon and white space that changes nothing outside `url()`, that one is yours and keeps its place. Otherwise yours comes last, and the page says so. Part of a rule isn't yours, such as some of its declarations, or one selector from its list.
+- **A nested rule is the same as yours if its text is,** unless it starts with a combinator. That text is what an author who copies one out of his sheet has. So `.title { … }` in Selector is found inside `.card { … }`, and then only styles a title in a card. If the sheet has several copies, each is yours.
 - **A slip can swallow yours,** as a stray `;` or `}`, a `//` line, a missing semicolon, an unclosed comment, quote or bracket, or a byte order mark in mid-sheet does. Unless there's a sound copy too, the page gives the line of yours and that of the slip, and the winners are as with Selector empty. A rule in a closed comment isn't in the sheets, but a comment counts as unclosed up to any `/*` inside it.
 - **Where a slip ends is a guess.** If what's just before your selector reads as the start of a longer one, as `.nav` or `h1,` does, that rule isn't yours. Plain words on the slip's line, or on a line of their own, are taken as part of the slip.
 - **The first of these to differ decides,** and is the reason given: `!important`, the `style` attribute, the layer, specificity, and which comes later. A later layer beats an earlier one, and rules outside a layer beat both. Among important declarations that's reversed.
-- **A shorthand competes for each longhand that it sets.** `all` sets everything but `direction`, `unicode-bidi` and custom properties. An old name, such as `word-wrap` or `-webkit-transform`, competes as the property that Chromium takes it for.
+- **A shorthand competes for each longhand that it sets.** `all` sets everything but `direction`, `unicode-bidi` and custom properties. An old name, such as `word-wrap` or `-webkit-transform`, competes as the property that Chromium takes it for, though an `-epub-` name doesn't.
 - **In a sheet, `&` is decided.** It stands for `:is()` of the enclosing rule's selectors, or for the root if there's no such rule.
 - **A declaration is undecided** if its rule is, or if it's under `@supports` or `@container`, or under an `@media` or a `<style>`'s `media` that the screen's width doesn't settle. So is a logical property against a physical one that it could stand for, and the other way round. If one could beat the best certain declaration, that one only applies "unless". One that would lose to it anyway is an ordinary loser.
-- **A logical property isn't taken to be in horizontal text,** since the writing mode may be inherited. So `margin-inline-start` leaves `margin-top` undecided, as well as `margin-left`.
+- **A logical property isn't taken to be in horizontal text,** since the writing mode may be inherited. So `margin-inline-start` leaves `margin-top` undecided, as well as `margin-left`. It's undecided even against a shorthand that sets all four sides, such as `margin: 0`.
 - **These are undecided too,** since otherwise a wrong winner could be named: the order of two layers, if one is first mentioned under an undecided condition or by a late `@import`; every rule in a sheet that has a default `@namespace`; a `<style>` whose `title` makes it an alternative; and a rule that's nested in one that a browser may drop. A list such as `a, #top a:hover` is sure to apply, but its score is open, so it may win or lose.
 - **Nothing is loaded.** A notice beside the winners lists each `@import` and linked sheet, each rule with a mistake in its selector, and any other at-rule that holds style rules, with where it is. The rest is still read.
 - **The notice also lists** a declaration that can't be read, a rule that a custom property takes into its value, an unmatched bracket, quote or comment, and a `<style>` that isn't CSS or is inside a `<template>` or a `<noscript>`. So that no paste can hang the page, it also leaves out and lists a block that's nested over 64 deep, and a selector that grows by over 100 KB or to over 32 levels of brackets when `&` is written out.
@@ -143,6 +145,24 @@ One more wanders through a real tab's history, and reloads. The last times a she
 - **A query that a browser can't read fails,** such as `screen and`, or one that mixes `and` with `or`. The others in its list still count. A malformed test of the width, such as `(min-width: 768)` with no unit, doesn't hold, and nor does its `not`.
 - **A declaration whose conditions all hold competes like any other.** One with a condition that fails never wins, never makes another lose, and is never a doubt. If its selector could style the element, it's listed under its property after the losers, with each condition that fails. That goes for yours too, and for a property that nothing else sets.
 - **The order of the layers follows the width.** A layer's mention counts if its conditions hold, and doesn't if one fails.
+
+## Known bugs
+
+[REVIEWS.md](REVIEWS.md) has an input for each. These can name the wrong winner:
+
+- an `@import` that a browser ignores still orders the layers, if it has no address, or follows a `@layer` statement that follows another `@import`;
+- in a `style` attribute, a declaration after braces or `<!--` competes, as in `{{ extra }} color: red`;
+- yours isn't found if just one copy has spaces inside `url()`;
+- a nested rule that starts with a combinator, such as `> .col`, isn't found as yours, and following the advice to write its parent's selector first makes it come last;
+- a link to an alternate sheet can make the wrong titled `<style>` the default, and a `<style title=" ">` isn't taken as an alternative;
+- a rule is left out with no notice if it's run into `@page` or `@property`, or if it's nested and has its only `&` in an unknown part, as in `:is(:matches(&), .col)`;
+- the rule after `@ @charset 'a';` competes, `@media (min-width: 1px) or url(a)` can hold, and an `-epub-` name isn't taken for the property that it stands for.
+
+These leave the winners alone:
+
+- changing the width takes seconds if thousands of different queries each name layers;
+- if yours isn't in the sheets and a browser may drop it, its doubt can read "Depends on .";
+- a selector with just its opening brace, such as `.col {`, is said to be missing from the sheets.
 
 ## The code
 
