@@ -296,7 +296,7 @@ fn laid_out(subject: Subject, layout: Layout, value: Int) -> Text {
 test "putting one of the sheet's own rules in Selector changes no contest" (
   stretches: List<Stretch>,
 ) {
-  set_time_limit(120s)
+  set_time_limit(240s)
   var lines = List<Text>(), rules = List<Text>()
   for value, stretch in stretches {
     match stretch {

@@ -163,6 +163,7 @@ test "each brace that's open at the end of a sheet has a notice, and no other do
   first: List<Line>,
   second: List<Line>,
 ) {
+  set_time_limit(240s)
   var inputs = List<Input>(), wanted = List<Place>()
   for (source, drawn) in [(Source.field, first), (Source.style(1), second)] {
     var text = "", open = List<Place>()

@@ -19,7 +19,11 @@ data Run { char: Char, count: Size }
 fn runs_in(value: Str) -> List<Run> {
   var runs = List<Run>()
   for char in value.chars {
-    if runs.last()?.char == char { runs[runs.size - 1].count += 1 } else { runs.push(Run { char, count: 1 }) }
+    if runs.last()?.char == char {
+      runs[runs.size - 1].count += 1
+    } else {
+      runs.push(Run { char, count: 1 })
+    }
   }
 
   runs

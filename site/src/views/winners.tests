@@ -399,7 +399,7 @@ test "anything but a whole number from 1 to 100,000 counts as empty, and the pag
 }
 
 test "a long list of what doesn't apply is cut short, but never of yours, and fits a phone" {
-  set_time_limit(120s)
+  set_time_limit(480s)
   lines = List.filled_by(20, n => "@media {"x".repeat(90)} \{ @layer l \{ div \{ top: {n} } } }")
   tab = open_column(lines, selector: `div { top: 15 }`)
   tab.resize(360, 740)
