@@ -534,3 +534,121 @@ test "a brace that's never closed gets a notice, and yours is said to be inside 
   tab.type("Selector", "")
   expect winners(tab) == ["color: red"] and tab.texts(css(".still-read .origin")) == ["line 2"]
 }
+
+test "the places of four copies of yours are named, and any others are marked all the same" {
+  tab = open_column(List.filled(4, Text(red)), selector: red)
+  expect about_yours(tab) == "Yours is at line 1, line 2, line 3 and line 4."
+  set_sheet(tab, List.filled(5, Text(red)))
+  expect about_yours(tab) == "Yours is at line 1, line 2, line 3, line 4 and elsewhere."
+  expect tab.texts(css("[data-role=winner] .origin")) == ["line 5"]
+  expect tab.texts(css(".contender .badge")) == List.filled(5, Text("yours"))
+}
+
+test "what's nested in yours is left out if yours is in no sheet" {
+  tab = open_column(
+    [],
+    selector: `.col { color: red; b { top: 0 } @media print { top: 1px } left: 0 }`,
+  )
+  expect winners(tab) == ["color: red", "left: 0"]
+  expect tab.texts(css(".property h3")) == ["color", "left"]
+  expect tab.texts(css(".left-out li > *")) == [
+    "b",
+    "Selector",
+    "A nested rule is only read in a style sheet.",
+    "@media print",
+    "Selector",
+    "An at-rule is only read in a style sheet.",
+  ]
+}
+
+test "each thing that's left out has its own reason" {
+  tab = open_column([
+    blue,
+    `.col { color:: red }`,
+    `.col { color: red !important top: 0 }`,
+    `.col { --a: 1 .b { top: 0 } }`,
+    `@layer a b { .col { color: red } }`,
+  ])
+
+  expect shown(tab) == only_blue + ` | --a | Wins | --a: 1 .b { top: 0 } | .col line 4`
+  expect tab.texts(css(".left-out .origin")) == ["line 2", "line 3", "line 4", "line 5"]
+  expect tab.texts(css(".left-out small")) == [
+    "Its value starts with a colon, which is probably one too many.",
+    "Something follows !important, so a semicolon is probably missing.",
+    "It’s read as the value of --a.",
+    "It doesn’t name its layer as a browser requires.",
+  ]
+}
+
+test "a quote that's never closed in Selector gets a notice there, and another among the winners" {
+  unclosed = `.col { content: "x } p { top: 0 }`
+  tab = open_column([], selector: unclosed)
+  expect tab.texts(css(".blueprint .notice"))
+    == ["Only .col was read. This field also holds a later or a nested rule, which was left out."]
+  expect tab.count(css(".property")) == 0
+  expect tab.texts(css(".left-out li > *")) == [
+    `content: "x } p { top: 0 }`,
+    "Selector",
+    "A bracket, a quote or a comment in it is unmatched, and may swallow what follows.",
+  ]
+
+  tab.type("Selector", unclosed + `" }`)
+  expect tab.count(css(".blueprint .notice")) == 0 and left_out(tab).is_empty()
+  expect winners(tab) == [`content: "x } p { top: 0 }"`]
+}
+
+test "long lists of what could win and of properties are cut short, but never of yours" {
+  lines = List.filled_by(8, number => ".col:hover \{ top: {number + 1}px }")
+  tab = open_column(lines, selector: lines[7])
+  threats = css("[data-role=threat] .declaration")
+  expect tab.texts(threats) == [1, 2, 3, 4, 5, 6, 8].map(pixels => "top: {pixels}px")
+  tab.click("Show more of the 8 that could win")
+  expect tab.texts(threats) == [1, 2, 3, 4, 5, 6, 7, 8].map(pixels => "top: {pixels}px")
+
+  tab.type("Selector", "")
+  set_sheet(tab, [".col \{ {List.filled_by(31, number => "--p{number}: 0;").join(" ")} }"])
+  expect tab.count(css(".property")) == 30
+  tab.click("Show more of the 31 properties")
+  expect tab.count(css(".property")) == 31
+}
+
+test "each long list of notices is cut short by itself" {
+  imports = List.filled_by(7, number => "@import \"{number + 1}.css\";")
+  tab = open_column(imports + List.filled(7, Text("@layer \{")) + [blue])
+  expect winners(tab) == ["color: blue"]
+  expect tab.texts(css(".contender .origin"))[0].starts_with("line 15, @layer")
+  expect tab.texts(css(".left-out :is(b, .origin, button)"))
+    == ["Left out of the contest"]
+      + [1, 2, 3, 4, 5, 6].map(line => "line {line}")
+      + ["Show more of the 7 left out"]
+  expect tab.texts(css(".still-read :is(b, .origin, button)"))
+    == ["Still read, but likely a slip"]
+      + [8, 9, 10, 11, 12, 13].map(line => "line {line}")
+      + ["Show more of the 7 likely slips"]
+
+  tab.click("Show more of the 7 left out")
+  expect left_out(tab).size == 7 and still_read(tab).size == 6
+}
+
+test "a slip in a <style> can swallow yours too" {
+  tab = open_column([blue], selector: red, before: "<style>\n// note\n{red}\n</style>")
+  expect shown(tab) == only_blue
+  expect about_yours(tab)
+    == "Yours is at line 3 of <style> 1, but a slip on line 2 of <style> 1 has swallowed it."
+}
+
+test "a doubt about a custom element is traced both in the inspector and among the winners" {
+  tab = open_with("p:is(:disabled ~ *)", "<x-a></x-a><x-b></x-b><p>Tea</p>")
+  set_sheet(tab, [`p { color: blue }`, `:disabled ~ p { color: red }`])
+  pick(tab, "<p>")
+  expect tab.texts(css("#inspector h2")) == ["<p> undecided"]
+  expect tab.texts(css("#inspector .reason")) == [
+    "A script could make the custom element <x-b> or <x-a> a form control, so :disabled and :enabled are undecided on it.",
+  ]
+  expect shown(tab)
+    == [
+      "color undecided",
+      "Applies | color: blue | p line 1 | unless",
+      "May win | color: red | :disabled ~ p line 2 | Depends on :disabled.",
+    ].join(" | ")
+}
