@@ -15,3 +15,10 @@ pub fn set_markup(tab: BrowserTab, markup: Str) {
 }
 
 pub fn pick(tab: BrowserTab, start_tag: Str) { tab.click(css(".start-tag code", text: start_tag)) }
+
+// Presses Copy link, and opens that link in another browser.
+pub fn open_copied_link(tab: BrowserTab) -> BrowserTab {
+  tab.click("Copy link")
+  (_, fragment) = (tab.copied() else "").cut('#')
+  open_tab("/#{fragment else ""}", browser: "friend")
+}

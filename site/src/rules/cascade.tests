@@ -188,6 +188,19 @@ test "your properties come first even if they're ruled out" {
     == ["# top", "(2) At this width, @media print fails.", "# color", "1"]
 }
 
+test "a sheet or a rule that's only half typed makes nothing panic" {
+  text = """
+    @import "a.css" layer(p); @layer p, q; /* note */ @keyframes k \{ to \{ top: 0 } }
+    @media only screen and (400px <= width < 50em), not print \{ @layer q \{
+      #site, b \{ .x:hover \{ content: "}"; --a: url(b) ! IMPORTANT; @media (hover) \{ top: 1 } } }
+    } }
+    """
+  rule = `.x:hover { content: "}"; --a: url(b) ! IMPORTANT; @media (hover) { top: 1 } }`
+  for end in 0..text.size { _ = ruling(text[..end], selector: rule, width: 500) }
+  for end in 0..rule.size { _ = ruling(text, selector: rule[..end], width: 500) }
+  expect ruling(text, selector: rule, width: 500)[..2] == ["# content", `"}"? Depends on :hover.`]
+}
+
 table Wrapper  | heading: Str {
   holding      | "@media (width: 5px)"
   failing      | "@media (width > 5px)"

@@ -1,5 +1,5 @@
 import test_tabs { css, open_tab, wait }
-import ../visits { open_with, set_markup }
+import ../visits { open_copied_link, open_with, set_markup }
 
 with test_tabs
 
@@ -78,10 +78,8 @@ test "whatever replaces the work, all of it can be brought back later" {
 test "a link opens the same work elsewhere, and doesn't undo later edits" {
   tab = open_with(".thé", `<b class="thé">`)
   tab.type("Rival", "#x")
-  tab.click("Copy link")
-  (_, fragment) = (tab.copied() else "").cut('#')
 
-  friend = open_tab("/#{fragment else ""}", browser: "friend")
+  friend = open_copied_link(tab)
   friend.reload()
   expect friend.value("Selector") == ".thé" and friend.texts(css(".tally")) == ["1 of 4 matches"]
   friend.type("Selector", "i")
@@ -115,10 +113,7 @@ test "the sheet outlasts a reload, and goes with a link and with Undo" {
   tab.type("Style sheet", text)
   tab.reload()
   expect tab.value("Style sheet") == text
-
-  tab.click("Copy link")
-  (_, fragment) = (tab.copied() else "").cut('#')
-  expect open_tab("/#{fragment else ""}", browser: "friend").value("Style sheet") == text
+  expect open_copied_link(tab).value("Style sheet") == text
 
   tab.click("Examples")
   tab.click("One space too many")

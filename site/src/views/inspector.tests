@@ -1,5 +1,6 @@
 import test_tabs { css, role }
 import ../visits { open_with, pick, set_markup }
+import ./winners_steps { open_sheet, shown }
 
 with test_tabs
 
@@ -110,6 +111,25 @@ test "only a script could say whether a custom element is disabled" {
 
   tab.type("Selector", "input:disabled")
   expect tab.texts(css(".standing"))[3..] == ["out at step 2", "matches", "out at step 1"]
+}
+
+test "a doubt about a custom element is traced both in the inspector and among the winners" {
+  tab = open_sheet(
+    [`p { color: blue }`, `:disabled ~ p { color: red }`],
+    selector: "p:is(:disabled ~ *)",
+    markup: "<x-a></x-a><x-b></x-b><p>Tea</p>",
+  )
+
+  expect tab.texts(css("#inspector h2")) == ["<p> undecided"]
+  expect tab.texts(css("#inspector .reason")) == [
+    "A script could make the custom element <x-b> or <x-a> a form control, so :disabled and :enabled are undecided on it.",
+  ]
+  expect shown(tab)
+    == [
+      "color undecided",
+      "Applies | color: blue | p line 1 | unless",
+      "May win | color: red | :disabled ~ p line 2 | Depends on :disabled.",
+    ].join(" | ")
 }
 
 test "a long address shows how it ends" {
