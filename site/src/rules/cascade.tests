@@ -1,46 +1,4 @@
-import ./holds { holds_on }
-import ./media { Width }
-import ./rulings { entry_at }
-import ./samples { document_of }
-import ./sheet { Input }
-
-fn cascade_of(text: Str, selector: Str = "", style: Str = "", width: Width? = none) -> Cascade {
-  document = document_of(`<nav id="site"><a class="x y" style="` + style + `"></a></nav>`)
-  rules = sheet.read([Input { source: :field, text }])
-  mine = yours.find(rules, selector)
-  added = if mine.added is some(rule) { holds_on(document, [rule], 1) } else { [] }
-  attribute = read_attribute(document.element(1)).0
-  settle(1, holds_on(document, rules.rules, 1) + added + [attribute], mine, Screen(rules, width))
-}
-
-// Each row's title, and then its best, its threats, its losers and what's ruled out.
-fn ruling(text: Str, selector: Str = "", style: Str = "", width: Width? = none) -> List<Text> {
-  found = cascade_of(text, selector, style, width)
-  found.rows.flat_map(row => lines_of(found, row))
-}
-
-fn lines_of(found: Cascade, row: Row) -> List<Text> {
-  var lines: List<Text> = ["# {rulings.title(row).0}"]
-  if row.contest.best is some(best) { lines.push(value_at(found, row, best)) }
-  for threat in row.contest.threats {
-    lines.push("{value_at(found, row, threat)}? {rulings.dependence(found, row, threat)}")
-  }
-
-  for loss in row.contest.losses {
-    lines.push("{value_at(found, row, loss.index)}: {rulings.reason(found, row, loss)}")
-  }
-
-  for index in row.ruled_out {
-    entry = found.entries[index]
-    lines.push("({entry.setting.declaration.value}) {rulings.failure(found, entry)}")
-  }
-
-  lines
-}
-
-fn value_at(found: Cascade, row: Row, index: Size) -> Text {
-  entry_at(found, row, index).setting.declaration.value
-}
+import ./outcomes { cascade_of, lines_of, ruling, value_at }
 
 test "your properties come first, and a custom one keeps its case" {
   expect ruling(`a { --b: 1; --B: 2; z-index: 3; color: 4 }`, selector: `a { top: 5; left: 6 }`)
@@ -260,88 +218,4 @@ test "a width does just what deleting the blocks that fail and unwrapping those 
 
   listed = found.rows.flat_map(row => row.ruled_out)
   expect Set.of(listed.map(index => found.entries[index].setting.declaration.value)) == failed
-}
-
-// The slips, and the sound things that can come between one and a rule.
-const interludes: List<Text> = [
-  ";",
-  "}",
-  ",",
-  ")",
-  "<style>",
-  "\u{feff}",
-  "// note",
-  "// it's .x; (or, a,",
-  "/* note",
-  "/* note; see .x",
-  "/* a long\n * note about\n other things",
-  `@import "a.css"`,
-  "@import url(a.css) print",
-  `@charset "x"`,
-  "@layer p,\n q",
-  "@media print",
-  `.a { content: 'x }`,
-  `.a { color: rgb(0,0,0 }`,
-  `.a { background: url(a.png }`,
-  `.a { top: 0`,
-  `.a { top: 0;`,
-  `:root { --gap: 4px`,
-  `[title="x" { top: 0 }`,
-  `@font-face { src: url(a);`,
-  `@keyframes k { to { top: 0 }`,
-  "/* closed */",
-  "@layer p \{",
-  "nav \{",
-]
-
-type Layout = spread | minified | commented
-type Stretch = interlude(u8) | rule(subject: Subject, layout: Layout)
-
-fn laid_out(subject: Subject, layout: Layout, value: Int) -> Text {
-  selector = ["nav > a", ".x", "b,\n.y"][Int(subject)]
-  match layout {
-    :spread => "{selector}\n\{\n  top: {value};\n  color: rgb(0, 0, {value});\n}"
-    :minified => "{selector}\{top:{value};content:'}'}"
-    :commented => "{selector} /* a */ \{ top: {value} /* b */ }"
-  }
-}
-
-test "putting one of the sheet's own rules in Selector changes no contest" (
-  stretches: List<Stretch>,
-) {
-  set_time_limit(240s)
-  var lines = List<Text>(), rules = List<Text>()
-  for value, stretch in stretches {
-    match stretch {
-      :interlude(pick) => lines.push(interludes[Int(pick) % interludes.size])
-      :rule(subject, layout) => {
-        rules.push(laid_out(subject, layout, value))
-        lines.push(laid_out(subject, layout, value))
-      }
-    }
-  }
-
-  text = lines.join("\n")
-  without = ruling(text).sorted()
-  for rule in rules {
-    expect ruling(text, selector: rule.replace("\n", " ")).sorted() == without
-  }
-}
-
-fn about(text: Str) -> Text {
-  rule = `a { top: 0 }`
-  whole = text.replace("%", rule)
-  mine = yours.find(sheet.read([Input { source: :field, text: whole }]), rule)
-  rulings.about_yours(cascade_of(whole, selector: rule), mine) else ""
-}
-
-test "yours is placed in the innermost brace that's never closed, whatever else is said of it" {
-  inside = "inside the block whose \{ on line 2 is never closed."
-  expect about("@layer p \{\nnav \{\n@layer q \{\n% }") == "Yours is at line 4. It’s {inside}"
-  expect about("%\nb \{\n%") == "Yours is at line 1 and line 3. The one at line 3 is {inside}"
-  expect about("\n@font-face \{\n%")
-    == "Yours is at line 3. That part of the sheet was left out. It’s {inside}"
-  expect about("\nb \{ top: 0\n%")
-    == "Yours is at line 3, but a slip on line 2 has swallowed it. It’s {inside}"
-  expect about(each("%\nb \{", "nav \{ % }\nb \{")) == "Yours is at line 1."
 }

@@ -1,10 +1,9 @@
-import ./samples { document_of }
-import ./sheet { Input }
+import ./samples { document_of, sheet_of }
 
 // The rule's hold on the <a>.
 fn hold(selector: Str) -> Text {
   document = document_of(`<nav id="n"><x-y></x-y><a class="x"><b></b></a></nav>`)
-  rules = sheet.read([Input { source: :field, text: "{selector} \{ top: 0 }" }]).rules
+  rules = sheet_of("{selector} \{ top: 0 }").rules
   [found] = holds_on(document, rules, 2) else return "none"
   is_sure = found.is_matched and found.rule.conditions.is_empty()
   doubts = Set.of(found.rule.conditions + found.doubts).keys()

@@ -1,6 +1,7 @@
-// Builds documents for the tests of the rules, which run without a browser.
+// Builds documents and sheets for the tests of the rules, which run without a browser.
 import html
 import ./document { Document, Element }
+import ./sheet { Input, Sheet }
 
 // Every tag has to be closed, and nothing is added around the markup.
 pub fn document_of(markup: Str) -> Document {
@@ -19,4 +20,11 @@ pub fn document_of(markup: Str) -> Document {
   }
 
   document
+}
+
+// `text` is what's in Style sheet, and `style` is in the sample's first <style>.
+pub fn sheet_of(text: Str, style: Text? = none) -> Sheet {
+  var inputs: List<Input> = [Input { source: :field, text }]
+  if style is some(inside) { inputs.push(Input { source: :style(1), text: inside }) }
+  sheet.read(inputs)
 }

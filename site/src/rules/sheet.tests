@@ -1,7 +1,6 @@
+import ./samples { sheet_of }
 import ./screen { Screen }
 import ./verdict { Verdict }
-
-fn sheet_of(lines: [Text]) -> Sheet { read([Input { source: :field, text: lines.join("\n") }]) }
 
 // A line for each declaration, in order.
 fn listing(sheet: Sheet) -> List<Text> {
@@ -20,7 +19,7 @@ fn listing(sheet: Sheet) -> List<Text> {
 }
 
 fn left_out(text: Str) -> Text {
-  sheet_of([text]).omissions
+  sheet_of(text).omissions
     .filter(found => not found.is_read)
     .map(found => found.excerpt)
     .join(" | ")
@@ -50,14 +49,13 @@ test "each declaration knows its line, its layer and its conditions" {
 }
 
 test "a nested rule is at risk with the rule around it" {
-  expect listing(sheet_of([`a, :bogus { b { top: 0 } }`]))
+  expect listing(sheet_of(`a, :bogus { b { top: 0 } }`))
     == ["line 1: :is(a, :bogus) b / :bogus / top: 0"]
 }
 
 test "a default namespace leaves its sheet undecided, and a prefix doesn't" {
-  expect sheet_of([`@namespace url(x);`, `a { top: 0 }`]).rules[0].conditions
-    == ["@namespace url(x)"]
-  expect sheet_of([`@namespace p url(x);`, `a { top: 0 }`]).rules[0].conditions.is_empty()
+  expect sheet_of(`@namespace url(x); a { top: 0 }`).rules[0].conditions == ["@namespace url(x)"]
+  expect sheet_of(`@namespace p url(x); a { top: 0 }`).rules[0].conditions.is_empty()
 }
 
 test left_out {
@@ -81,7 +79,7 @@ test left_out {
 
 // Whether the layer y comes after x, when something else may mention it first.
 fn is_y_later(opening: Str) -> Verdict {
-  sheet = sheet_of([opening, `@layer x { a { top: 0 } } @layer y { a { top: 0 } }`])
+  sheet = sheet_of("{opening}\n" + `@layer x { a { top: 0 } } @layer y { a { top: 0 } }`)
   screen = Screen(sheet, none)
   layers.is_later(screen.layer(sheet.rules[1].layer), screen.layer(sheet.rules[0].layer))
 }
@@ -130,7 +128,8 @@ const scraps: List<Text> = [
 ]
 
 test "whatever comes before a rule, it's read or there's a notice" (picks: List<u8>) {
-  sheet = sheet_of([picks.map(pick => scraps[Int(pick) % scraps.size]).join(""), `.it { left: 0 }`])
+  before = picks.map(pick => scraps[Int(pick) % scraps.size]).join("")
+  sheet = sheet_of("{before}\n.it \{ left: 0 }")
   is_read = sheet.rules.any(rule => rule.settings.any(it => it.declaration.property == "left"))
   expect is_read or sheet.omissions.any(found => not found.is_read)
 }
@@ -164,7 +163,7 @@ test "each brace that's open at the end of a sheet has a notice, and no other do
   second: List<Line>,
 ) {
   set_time_limit(240s)
-  var inputs = List<Input>(), wanted = List<Place>()
+  var texts = List<Text>(), wanted = List<Place>()
   for (source, drawn) in [(Source.field, first), (Source.style(1), second)] {
     var text = "", open = List<Place>()
     for line in drawn {
@@ -183,10 +182,11 @@ test "each brace that's open at the end of a sheet has a notice, and no other do
       text.add("\n")
     }
 
-    inputs.push(Input { source, text })
+    texts.push(text)
     wanted.append(open)
   }
 
-  notices = read(inputs).omissions.filter(found => found.reason.contains("never closed"))
+  notices = sheet_of(texts[0], style: texts[1]).omissions
+    .filter(found => found.reason.contains("never closed"))
   expect notices.map(found => found.place) == wanted
 }

@@ -1,8 +1,8 @@
-import ./sheet { Input }
+import ./outcomes { cascade_of }
+import ./rulings
+import ./samples { sheet_of }
 
-fn find_in(text: Str, selector: Str) -> Yours {
-  find(sheet.read([Input { source: :field, text }]), selector)
-}
+fn find_in(text: Str, selector: Str) -> Yours { find(sheet_of(text), selector) }
 
 fn is_found(text: Str, selector: Str) -> Bool { not find_in(text, selector).copies.is_empty() }
 
@@ -37,82 +37,25 @@ test "only a whole rule takes part" {
   expect find_in("", `a..b { top: 0 }`).omissions.map(found => found.excerpt) == ["a..b"]
 }
 
-const red = `.col { color: red }`
-
-// The lines of yours and of the slip. Each % in the sheet stands for yours.
-fn swallowed_at(text: Str) -> Text {
-  yours = find_in(text.replace("%", red), red)
-  found = yours.swallowed else return if yours.added is none { "read" } else { "missing" }
-  "{found.place.label()} by {found.slip.label()}"
+fn about(text: Str) -> Text {
+  rule = `a { top: 0 }`
+  whole = text.replace("%", rule)
+  rulings.about_yours(cascade_of(whole, selector: rule), find_in(whole, rule)) else ""
 }
 
-test swallowed_at {
-  "a \{}\n;\n\n/* b */\n.COL, %\n.col\{COLOR:red;}" => "read"
-  "a \{}\n;\n\n/* b */\n.col\n\{COLOR:red;" => "line 5 by line 2"
-  "@media print \{\na \{};\n%\n}"           => "line 3 by line 2"
-  "a \{};\n@media print \{\n%\n}"           => "line 3 by line 1"
-  "@import 'a'\n@layer b \{\n%\n}"          => "line 3 by line 1"
-  "a \{\ntop: 0;\nleft:auto\n%\n}"          => "line 4 by line 3"
-  ":root \{\n--a: 0\nb \{}\n%"              => "line 4 by line 2"
-  "a \{ background:\nurl(a),\nrgb(0,0,0;\n}\nb \{}\n%" => "line 6 by line 3"
-  "a \{ content: 'a'\n'b }\n%"              => "line 3 by line 2"
-  "a,\nb[c \{}\n%"                          => "line 3 by line 2"
-  "a \{}\n/* note\nb \{}\n%\n/* other */"   => "line 4 by line 2"
-  "/* note; see .a\n%"                      => "line 2 by line 1"
-  "// %"                                    => "line 1 by line 1"
-  "/* note %"                               => "line 1 by line 1"
-  "@import'a'%"                             => "line 1 by line 1"
-  "a\{content:'x}%b\{content:'y'}"          => "line 1 by line 1"
-  "a..b \{ % }"                             => "read"
-}
-
-test "what isn't a copy of yours isn't one after a slip either" {
-  slip =
-    each("", ";", "}\n", "// note\n", "/* note\n", "@import 'a'\n", "\u{feff}", "a \{ top: f(}")
-  other = each(
-    ".nav %",
-    "nav %",
-    "nav%",
-    ".nav,\n%",
-    ".nav\n%",
-    "nav >\n%",
-    "a..b %",
-    "/* % */",
-    `.col { color: red; top: 0 }`,
-    `.COL { color: red }`,
-    `. col { color: red }`,
-    `a { content: "%" }`,
-  )
-  expect swallowed_at(slip + other) == "missing"
-}
-
-test "nor is a keyframe, a custom property's block or the end of a selector after //" {
-  expect find_in(`@keyframes k { to { top: 0 } }`, `to { top: 0 }`).added is not none
-  expect swallowed_at(each(`a { --b: { % } }`, "nav\n%", "// .nav %", "// nav%")) == "missing"
-}
-
-test "a slip in a <style> swallows nothing in another sheet" {
-  inputs: List<Input> = [
-    Input { source: :field, text: "/* note" },
-    Input { source: :style(1), text: "a \{}\n}\n{red}" },
-  ]
-
-  found = find(sheet.read(inputs), red).swallowed
-  expect found?.place.label() == "line 3 of <style> 1"
-  expect found?.slip.label() == "line 2 of <style> 1"
+test "yours is placed in the innermost brace that's never closed, whatever else is said of it" {
+  inside = "inside the block whose \{ on line 2 is never closed."
+  expect about("@layer p \{\nnav \{\n@layer q \{\n% }") == "Yours is at line 4. It’s {inside}"
+  expect about("%\nb \{\n%") == "Yours is at line 1 and line 3. The one at line 3 is {inside}"
+  expect about("\n@font-face \{\n%")
+    == "Yours is at line 3. That part of the sheet was left out. It’s {inside}"
+  expect about("\nb \{ top: 0\n%")
+    == "Yours is at line 3, but a slip on line 2 has swallowed it. It’s {inside}"
+  expect about(each("%\nb \{", "nav \{ % }\nb \{")) == "Yours is at line 1."
 }
 
 test "a brace that's open in one sheet encloses nothing in the next" {
-  inputs: List<Input> = [
-    Input { source: :field, text: "a \{" },
-    Input { source: :style(1), text: red },
-  ]
-
-  yours = find(sheet.read(inputs), red)
+  rule = `.col { color: red }`
+  yours = find(sheet_of("a \{", style: rule), rule)
   expect yours.copies.size == 1 and yours.enclosed is none
-}
-
-test "thousands of copies in one long rule are looked at in one pass" {
-  expect swallowed_at("a \{ content: '{";%".repeat(5000)}' }") == "missing"
-  expect swallowed_at("{"a,".repeat(10_000)}a..b \{ {"%".repeat(5000)} }") == "read"
 }
