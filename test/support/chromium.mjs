@@ -1,5 +1,4 @@
-// Opens the built page in Chromium, where compare.js checks its verdicts against the
-// browser's own selector engine.
+// Serves the built page, starts Chromium on it, and exits with the result of one script's checks.
 import { spawn, spawnSync } from "node:child_process";
 import { existsSync, mkdtempSync, readFileSync, rmSync, writeFileSync } from "node:fs";
 import { createServer } from "node:http";
@@ -12,9 +11,9 @@ const { CHROME_PATH, SITE, SKIP_FILE } = process.env;
 const types = { ".html": "text/html", ".js": "text/javascript", ".css": "text/css" };
 const harness = `<!doctype html><meta charset="utf-8">
   <iframe src="/" width="1280" height="2000"></iframe>
-  <script type="module" src="/support/compare.js"></script>`;
+  <script type="module" src="/support/harness.js"></script>`;
 
-// Runs one of the suites in compare.js, and exits with its result.
+// Runs one of the files in suites/ beside the page, and exits with its result.
 export function runSuite(suite) {
   return runInChromium(`/harness.html#${suite}`, ({ posted }) => posted);
 }

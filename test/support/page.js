@@ -1,8 +1,9 @@
 // Drives the built page, which is in the harness's first frame.
+import { failures } from "./report.js";
+
 const frame = document.querySelector("iframe");
 export const all = query => [...frame.contentDocument.querySelectorAll(query)];
 export const pause = () => scheduler.postTask(() => {});
-export const failures = [];
 
 export async function type(query, text) {
   const [field] = all(query);

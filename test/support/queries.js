@@ -1,6 +1,7 @@
 // Compares what the page makes of media queries with what the browser does in a frame that wide.
 import { below, oneOf, several } from "./chance.js";
-import { all, failures, paste, pause, setWidth, type } from "./page.js";
+import { all, paste, pause, setWidth, type } from "./page.js";
+import { count, expectAtLeast, failures } from "./report.js";
 
 const lengths = ["600px", "600PX", "599.98px", "600.5px", "37.5em", "37.5rem", "6e2px", "+601px", "0", "-1px", "600"];
 const signs = ["<", "<=", "=", ">=", ">"];
@@ -45,8 +46,7 @@ function list(hasDoubts) {
   return tokens.map(token => token + gap()).join("");
 }
 
-export async function tryQueries(stage, seen) {
-  const roles = Object.assign((seen.queries = {}), { winner: 0, ruled_out: 0, threat: 0 });
+export async function checkQueries(stage) {
   await paste("<a>");
   all(".element").at(-1).click();
   await pause();
@@ -63,7 +63,7 @@ export async function tryQueries(stage, seen) {
         const name = row.querySelector("h3 code").textContent;
         const { role } = row.querySelector("[data-role]").dataset;
         const real = style.getPropertyValue(name) === "on" ? "winner" : "ruled_out";
-        roles[role] += 1;
+        count(`${role} queries`);
         if (role !== real && !(hasDoubts && role === "threat")) {
           failures.push(`${lists[name.slice(3)]}\n  is shown as ${role} at ${width}, and not ${real}`);
         }
@@ -71,7 +71,5 @@ export async function tryQueries(stage, seen) {
     }
   }
 
-  if (roles.winner < 2000 || roles.ruled_out < 2000 || roles.threat < 500) {
-    failures.push(`Too few queries were compared: ${JSON.stringify(roles)}`);
-  }
+  expectAtLeast({ "winner queries": 2000, "ruled_out queries": 2000, "threat queries": 500 });
 }

@@ -1,8 +1,7 @@
 // Compares the winners that the page names with those of the browser's own cascade.
 import { below, oneOf, several } from "./chance.js";
-import { livePage } from "./live_page.js";
-import { all, failures, paste, pause, setWidth, type } from "./page.js";
-import { tryQueries } from "./queries.js";
+import { all, paste, pause, setWidth, type } from "./page.js";
+import { count, failures } from "./report.js";
 
 const selectors = [
   "a", "a", "*", ".x", ".x", "#n a", "nav", "nav", "#n, b", "a, #z", "a.x, #n > a", ":where(#n) .x",
@@ -16,14 +15,14 @@ const breakpoints = ["print", "(min-width: 600px)", "(width < 600px)", "not scre
 const slips = ["a..b { order: 0 }", ";", "}", "top 0;", "/* } */", "content: '}';", "@x;", "@font-face { }"];
 
 // A declaration is known by its number, which no other has.
-let count = 0;
+let lastNumber = 0;
 
 // What's in Screen width. If it's empty, no breakpoints are used.
 let width = "";
 
 function declaration(hasDoubts) {
   const name = oneOf(["margin", "margin-top", "MARGIN-LEFT", ...(hasDoubts ? ["margin-block-start"] : [])]);
-  return `${name}: ${(count += 1)}px${below(5) === 0 ? " !important" : ""};`;
+  return `${name}: ${(lastNumber += 1)}px${below(5) === 0 ? " !important" : ""};`;
 }
 
 function items(depth, isNested, hasDoubts) {
@@ -51,7 +50,14 @@ function settle(text, world) {
     .replaceAll(":bogus", choose(3, ":bogus", ":nth-child(n)"));
 }
 
-const stage = document.body.appendChild(document.createElement("iframe")).contentDocument;
+export const stage = document.body.appendChild(document.createElement("iframe")).contentDocument;
+stage.write("<!doctype html>");
+stage.close();
+
+export async function useWidth(pixels) {
+  width = pixels;
+  await setWidth(stage, width);
+}
 
 // The numbers of the declarations that win the top and the left, or 0.
 function realWinners(sheet, markup, world) {
@@ -74,8 +80,8 @@ function shownFor(longhand) {
     .map(it => Number(it.textContent.match(/\d+/)));
 }
 
-async function checkSheet(hasDoubts, seen) {
-  count = 0;
+export async function checkSheet(hasDoubts) {
+  lastNumber = 0;
   const sheet = items(3, false, hasDoubts) + items(2, false, hasDoubts);
   const inline = below(4) === 0 ? declaration(hasDoubts) : "";
   const media = hasDoubts && below(3) === 0 ? " media='(one)'" : width && below(2) ? ` media='${oneOf(breakpoints)}'` : "";
@@ -97,16 +103,16 @@ async function checkSheet(hasDoubts, seen) {
     }
 
     if (possible.length > 1 && !hasDoubts) return fail(`${longhand} is left undecided`);
-    if (shown("winner").length > 0) seen.winners += 1;
-    if (shown("threat").length > 0) seen.undecided += 1;
-    if (shown("ruled_out").length > 0) seen.ruledOut += 1;
+    if (shown("winner").length > 0) count("winners");
+    if (shown("threat").length > 0) count("undecided");
+    if (shown("ruled_out").length > 0) count("ruledOut");
   }
 
   if (all(".why").some(it => it.textContent === "Depends on .")) return fail("a doubt isn't named");
 
   // A declaration competes just if it would apply by itself.
   const listed = all(competing).map(it => Number(it.textContent.match(/\d+/)));
-  for (let number = 1; number <= count; number += 1) {
+  for (let number = 1; number <= lastNumber; number += 1) {
     const alone = text => text.replace(/(\d+)px(?!\))/g, (whole, digits) => (Number(digits) === number ? whole : "none"));
     const worlds = hasDoubts ? [0, 15] : [0];
     const applies = worlds.some(world => Object.values(realWinners(alone(sheet), alone(markup), world)).includes(number));
@@ -119,51 +125,4 @@ async function checkSheet(hasDoubts, seen) {
 function logicalNumbers() {
   const texts = all(competing).map(it => it.textContent);
   return texts.filter(text => text.startsWith("margin-block")).map(text => Number(text.match(/\d+/)));
-}
-
-// Followed by the longhands that the browser expands it to, a name has to lose each, and win nothing.
-async function checkShorthands(seen) {
-  await paste("<a>");
-  all(".element").at(-1).click();
-  const { style } = livePage("<a>").body;
-  const names = [];
-  for (const key in style) names.push(key.replace(/^webkit/, "Webkit").replace(/[A-Z]/g, "-$&").toLowerCase());
-  for (const name of names) {
-    style.cssText = `${name}: inherit`;
-    const longhands = [...style];
-    if (longhands.length === 0 || longhands[0] === name) continue;
-    await type("#sheet", `a { ${name}: inherit; ${longhands.map(it => `${it}: unset`).join("; ")} }`);
-    const [winners, losers] = ["winner", "loser"].map(role => all(`[data-role=${role}] .declaration`));
-    if (winners.length !== longhands.length || losers.length !== longhands.length) {
-      failures.push(`${name} isn't taken to set just ${longhands}`);
-    }
-    seen.shorthands += 1;
-  }
-}
-
-async function prepare(seen) {
-  Object.assign(seen, { winners: 0, shorthands: 0, ruledOut: 0 });
-  stage.write("<!doctype html>");
-  stage.close();
-  await type("#selector", "");
-}
-
-export async function trySheets(seen) {
-  await prepare(seen);
-  for (let round = 0; round < 300; round += 1) await checkSheet(round % 2 === 1, seen);
-  await checkShorthands(seen);
-  if (seen.winners < 300 || seen.undecided < 150 || seen.shorthands < 200) {
-    failures.push(`Too little was compared: ${JSON.stringify(seen)}`);
-  }
-}
-
-export async function tryWidths(seen) {
-  await prepare(seen);
-  for (let round = 0; round < 150; round += 1) {
-    width = oneOf([599, 600, 601]);
-    await setWidth(stage, width);
-    await checkSheet(round % 3 === 2, seen);
-  }
-  if (seen.ruledOut < 75) failures.push(`Too little was ruled out: ${JSON.stringify(seen)}`);
-  await tryQueries(stage, seen);
 }

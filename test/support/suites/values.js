@@ -1,6 +1,7 @@
 // Compares what the page makes of a value's colons and exclamation marks with what the browser keeps.
-import { below, oneOf, several } from "./chance.js";
-import { all, failures, paste, pause, type } from "./page.js";
+import { below, oneOf, several } from "../chance.js";
+import { all, paste, pause, type } from "../page.js";
+import { count, expectAtLeast, failures } from "../report.js";
 
 const strays = [
   " left: 0", "\nleft:0", ":", " !importnat", "!", " !important 1px", "!important left: 0", " !important !",
@@ -29,7 +30,7 @@ const homes = [
   declaration => ({ style: declaration.replaceAll('"', "&quot;") }),
 ];
 
-async function checkValue(seen) {
+async function checkValue() {
   const property = oneOf(["top", "top", "--a"]);
   const pieces = several(1, 3, () => oneOf(oneOf([strays, harmless, substitutions])));
   const declaration = `${property}: 1px${pieces.join("")}${oneOf(endings)}`;
@@ -45,16 +46,15 @@ async function checkValue(seen) {
   const { isKept, isImportant } = parsed(property, declaration);
   const wins = isKept || !hasStray;
   const winner = all("[data-role=winner] .declaration")[0].textContent;
-  const count = query => all(query).length;
-  const shown = [winner !== `${property}: auto`, count("[data-role=loser]"), count(".left-out li"), count(".still-read li")];
+  const number = query => all(query).length;
+  const shown = [winner !== `${property}: auto`, number("[data-role=loser]"), number(".left-out li"), number(".still-read li")];
   const wanted = [wins, Number(wins), Number(!wins), Number(wins && hasStray)];
   if (`${shown}` !== `${wanted}`) failures.push(`${declaration}\n  shows ${shown}\n  wants ${wanted}`);
   if (isKept && winner.endsWith(" !important") !== isImportant) failures.push(`${declaration}\n  wins as ${winner}`);
-  if (hasStray) seen[isKept ? "kept" : "dropped"] += 1;
+  if (hasStray) count(isKept ? "kept" : "dropped");
 }
 
-export async function tryValues(seen) {
-  seen.kept = 0;
-  for (let round = 0; round < 600; round += 1) await checkValue(seen);
-  if (seen.kept < 50 || seen.dropped < 150) failures.push(`Too little was compared: ${JSON.stringify(seen)}`);
+export async function run() {
+  for (let round = 0; round < 600; round += 1) await checkValue();
+  expectAtLeast({ kept: 50, dropped: 150 });
 }

@@ -1,5 +1,6 @@
 // Times the page with a sheet of 250 KB and 2,500 rules, on 1,000 elements.
-import { all, failures, paste, pause, type } from "./page.js";
+import { all, paste, pause, type } from "../page.js";
+import { failures, seen } from "../report.js";
 
 // In milliseconds. The limit for lag allows for the other scripts, which run alongside this one.
 const limits = { paste: 2000, pick: 300, type: 200, width: 500, noWidth: 500 };
@@ -39,7 +40,7 @@ async function timed(count, act, prepare = () => {}) {
   return Math.min(...taken);
 }
 
-export async function trySpeed(seen) {
+export async function run() {
   const rule = ".card a.link { color: red; padding: 0 }";
   await type("#selector", rule);
   await paste(markup);
