@@ -1,9 +1,10 @@
 // Reads a scrap of HTML with the browser's own parser, so that it's repaired just as it would be on
 // a real page. The result is plain data: nothing in it is drawn, loaded or run.
 import browser
-import ./rules/document { Document, Element, Namespace, words_of }
+import ./rules/document { Document, Element, Namespace }
 import ./rules/frame { Branch, Piece, pieces_of, start_tags }
 import ./rules/noscript
+import ./rules/plain_text { byte_order_mark, words_of }
 import ./rules/shadow
 import ./rules/stand_ins { Swap, kept, lookalikes }
 
@@ -19,8 +20,7 @@ pub fn read(scrap: Str) -> Sample? {
   surroundings: Text = if table_parts.has((try tags.first()).name) { "<table>" } else { "" }
 
   // A real page loses its byte order mark before it's parsed.
-  (page, lost_parts) =
-    page_of(surroundings + (scrap.strip_prefix(frame.byte_order_mark) else scrap))
+  (page, lost_parts) = page_of(surroundings + (scrap.strip_prefix(byte_order_mark) else scrap))
   var tree = Document()
   add(edit tree, page, none, Set.of(tags.map(tag => tag.name)))
   Sample { tree, lost_parts }

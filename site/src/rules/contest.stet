@@ -117,7 +117,7 @@ pub fn sure_grounds(a: Bid, b: Bid) -> List<Ground> {
   // Where nothing is open, a win is never missed, and has just its one ground.
   claim every turnout: Turnout {
     (ground, is_won) = first_difference(a, b, turnout)
-    if is_settled(a) and is_settled(b) and fits(a, turnout) and fits(b, turnout) {
+    if has_exact_rank(a) and has_exact_rank(b) and fits(a, turnout) and fits(b, turnout) {
       if is_won { result == [ground] } else { result.is_empty() }
     }
   }
@@ -139,7 +139,7 @@ pub fn sure_grounds(a: Bid, b: Bid) -> List<Ground> {
   }
 }
 
-pub spec fn is_settled(bid: Bid) -> Bool {
+pub spec fn has_exact_rank(bid: Bid) -> Bool {
   bid.span.most == bid.span.least and every tier in bid.layer { tier.first == tier.surest }
 }
 

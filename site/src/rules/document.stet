@@ -1,6 +1,6 @@
 // The sample's elements, in the order that they're written. Each is known by its index.
+import ./plain_text { words_of }
 import ./selector { Link }
-import ./tokens { spaces }
 
 // In SVG and MathML, HTML's parser puts these attributes in a namespace.
 const namespaced_attributes = words_of("""
@@ -52,19 +52,6 @@ pub fn Element.has_class(self, name: Str) -> Bool {
   @attributes.get("class") is some(classes)
     and classes.contains(name)
     and words_of(classes).has(name)
-}
-
-// Splits text at the five characters that HTML counts as spaces.
-pub fn words_of(text: Str) -> List<Text> {
-  var words = List<Text>()
-  var start = text.bytes.skip(0, spaces)
-  while start < text.size {
-    end = start + (text.bytes[start..].find_in(spaces) else text.size - start)
-    words.push(text[start..end])
-    start = text.bytes.skip(end, spaces)
-  }
-
-  words
 }
 
 // An element, with its place in the tree. `previous` is the sibling just before it.

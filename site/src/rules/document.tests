@@ -10,7 +10,3 @@ test "each link leads to its own relatives, with the nearest first" {
   expect sample.follow(:earlier, 3).is_empty() and sample.follow(:ancestor, 0).is_empty()
   expect sample.family(5) == [3, 5, 6] and sample.family(0) == [0]
 }
-
-test "classes are split at any of HTML's spaces, and not at a no-break space" {
-  expect words_of(" a\tb\n c\u{a0}d ") == ["a", "b", "c\u{a0}d"]
-}

@@ -1,10 +1,10 @@
 // Finds the style sheets that the sample holds or links to.
 import html
 import scan { LineIndex }
-import ./document { Document, Element, words_of }
+import ./document { Document, Element }
 import ./frame { Branch }
-import ./labels { shortened }
 import ./sheet { Input, Omission, Place }
+import ./plain_text { shortened, words_of }
 
 pub data Embedded { inputs: List<Input> = [], omissions: List<Omission> = [] }
 

@@ -2,13 +2,13 @@
 import ./document { Document, Element }
 import ./english { a_tag, listed, ordinal, quoted }
 import ./facts
-import ./labels { shortened }
 import ./matching { match_any }
 import ./position { Position }
 import ./selector { Fact, Selector, Step }
 import ./verdict { Verdict }
 import ./walk { Walk }
 import ./white_space { marked_selector, missing_mark }
+import ./plain_text { shortened }
 
 // `verdict` is the element's answer to the step's test.
 pub fn finding(document: Document, step: Step, at: Size, verdict: Verdict) -> Text {

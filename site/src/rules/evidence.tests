@@ -1,6 +1,6 @@
-import ./document { words_of }
 import ./matching { test_each }
 import ./parser { parse }
+import ./plain_text { words_of }
 import ./samples { document_of }
 import ./reading
 

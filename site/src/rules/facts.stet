@@ -1,5 +1,6 @@
 // Answers the tests that markup alone can decide.
-import ./document { Document, Element, is_ascending, words_of }
+import ./document { Document, Element, is_ascending }
+import ./plain_text { words_of }
 import ./position { Position }
 import ./selector { Attribute, Fact }
 

@@ -3,10 +3,9 @@
 import html { Tag, Token }
 import html/scan
 import ./document { Element }
+import ./plain_text { byte_order_mark }
 import ./stand_ins { Swap, lookalikes }
 import ./tokens { spaces }
-
-pub const byte_order_mark = "\u{feff}"
 
 // A token, and the offset at which it ends.
 pub data Piece { token: Token, end: Int, is_in_template: Bool }
@@ -112,15 +111,15 @@ pub fn Branch.new(tag: Tag) -> Branch {
 }
 
 // Where the parser has got to. The standard calls these insertion modes.
-type Place = before_head | in_head | after_head | in_body
+type Mode = before_head | in_head | after_head | in_body
 
 // `is_in_raw_text` is true between the tags of an element such as <title>.
-type Reader { head: Branch, place: Place = :before_head, is_in_raw_text: Bool = false }
+type Reader { head: Branch, mode: Mode = :before_head, is_in_raw_text: Bool = false }
 
 pub fn head_of(pieces: [Piece]) -> Branch {
   var reader = Reader { head: Branch(Tag { name: "head" }) }
   for piece in pieces {
-    if reader.place == :in_body { break }
+    if reader.mode == :in_body { break }
     match piece.token {
       :start(tag) => reader.start(tag)
       :end(name) => reader.end(name)
@@ -134,17 +133,17 @@ pub fn head_of(pieces: [Piece]) -> Branch {
 
 fn Reader.start(edit self, tag: Tag) {
   if tag.name == "html" { return }
-  if @place == :before_head {
-    @place = :in_head
+  if @mode == :before_head {
+    @mode = :in_head
     if tag.name == "head" { @head = Branch(tag) }
   }
 
   match tag.name {
     "head" => {}
-    "noscript" if @place == :in_head => @head.children.push(Branch(tag))
+    "noscript" if @mode == :in_head => @head.children.push(Branch(tag))
     "base" | "basefont" | "bgsound" | "link" | "meta" | "noframes" | "script" | "style" | "template"
       | "title" => @head.children.push(Branch(tag))
-    else => @place = :in_body
+    else => @mode = :in_body
   }
 
   @is_in_raw_text = tag.name is "noframes" | "noscript" | "script" | "style" | "title"
@@ -153,8 +152,8 @@ fn Reader.start(edit self, tag: Tag) {
 fn Reader.end(edit self, name: Str) {
   @is_in_raw_text = false
   match name {
-    "head" => @place = :after_head
-    "body" | "br" | "html" => @place = :in_body
+    "head" => @mode = :after_head
+    "body" | "br" | "html" => @mode = :in_body
     else => {}
   }
 }
@@ -166,6 +165,6 @@ fn Reader.add_text(edit self, text: Str) {
   }
 
   blank = text.bytes.skip(0, spaces)
-  if @place == :in_head { @head.element.text.add(text[..blank]) }
-  if blank < text.size { @place = :in_body }
+  if @mode == :in_head { @head.element.text.add(text[..blank]) }
+  if blank < text.size { @mode = :in_body }
 }

@@ -5,6 +5,7 @@ import ./meaning { World, applies }
 import ./reading
 import ./selector { Link }
 import ./walk { Leg, Walk, rejection_is_final }
+import ./plain_text { shortened }
 
 // `tone` chooses the colors.
 pub data Standing { tone: Text, words: Text }
@@ -132,13 +133,4 @@ pub fn name_of(element: Element) -> Text {
   shown = if classes.size > 3 { "{classes[..3].join("")}…" } else { classes.join("") }
   if id.is_empty() and shown.is_empty() { return "<{element.tag}>" }
   shortened("{element.tag}{id}{shown}")
-}
-
-// An attribute can be as long as a whole picture.
-pub fn shortened(text: Str) -> Text {
-  // A test can fail on either end of a value, so neither may be lost.
-  claim result.starts_with(text.first_bytes(120)) and result.ends_with(text.last_bytes(60))
-  claim result.size <= 180 + "…".size
-
-  if text.size <= 180 { text } else { "{text.first_bytes(120)}…{text.last_bytes(60)}" }
 }

@@ -32,7 +32,7 @@ pub spec fn is_sound(document: Document, step: Step, results: [Verdict]) -> Bool
   results.size == document.nodes.size and are_right and are_exact and are_decided
 }
 
-pub spec fn is_settled(verdicts: [Verdict]) -> Bool {
+pub spec fn has_no_undecided(verdicts: [Verdict]) -> Bool {
   every verdict in verdicts { verdict != :undecided }
 }
 
@@ -84,7 +84,7 @@ pub fn match_in_rule(document: Document, selectors: [Selector], index: Size) -> 
     }
   }
 
-  claim if are_decidable_in(document, selectors) { is_settled(result) }
+  claim if are_decidable_in(document, selectors) { has_no_undecided(result) }
 
   steps = selectors[index].steps
   best = ceiling(may_be_dropped(selectors))
@@ -110,7 +110,7 @@ pub fn match_any(
     }
   }
 
-  claim if are_decidable_in(document, selectors) { is_settled(result) }
+  claim if are_decidable_in(document, selectors) { has_no_undecided(result) }
 
   var best = List.filled(document.nodes.size, Verdict.no)
   for selector in selectors {
@@ -160,7 +160,7 @@ pub fn take_steps(
     }
   }
 
-  claim if every step in steps { is_decidable_in(document, step) } { is_settled(result) }
+  claim if every step in steps { is_decidable_in(document, step) } { has_no_undecided(result) }
 
   var onward = List.filled(document.nodes.size, Verdict.yes)
   for index, step in reverse steps {

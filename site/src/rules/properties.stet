@@ -1,5 +1,5 @@
 // Which longhands each property sets, and which of them a logical one could stand for.
-import ./document { words_of }
+import ./plain_text { words_of }
 
 // Each line has a shorthand or an old name, and then what it sets, which may be other shorthands. A
 // leading * stands for the name itself.

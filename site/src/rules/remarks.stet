@@ -79,7 +79,7 @@ pub table column_name(column: Column) -> Str {
 }
 
 // Says which of two rules prevails on an element that both match, and why.
-pub fn contest(yours: Span, rival: Span) -> Text {
+pub fn on_rival(yours: Span, rival: Span) -> Text {
   // Whatever the two scores turn out to be, nobody is told the wrong outcome.
   claim every mine: Specificity {
     every theirs: Specificity {
@@ -94,7 +94,7 @@ pub fn contest(yours: Span, rival: Span) -> Text {
       or yours.always_beats(rival)
       or rival.always_beats(yours))
 
-  if yours.is_exact() and rival.is_exact() { return exact_contest(yours.least, rival.least) }
+  if yours.is_exact() and rival.is_exact() { return on_exact_rival(yours.least, rival.least) }
   scores = "Yours scores {yours.label()}, and the rival {rival.label()}."
   if yours.always_beats(rival) { return "Yours wins in any case. {scores}" }
   if rival.always_beats(yours) { return "The rival wins in any case. {scores}" }
@@ -107,7 +107,7 @@ spec fn tells(words: Str, yours: Specificity, rival: Specificity) -> Bool {
     and words.starts_with("It’s a tie") == (yours == rival)
 }
 
-fn exact_contest(yours: Specificity, rival: Specificity) -> Text {
+fn on_exact_rival(yours: Specificity, rival: Specificity) -> Text {
   match compare(yours, rival) {
     :wins(column) => "Yours wins {margin(column, yours, rival)}"
     :loses(column) => "The rival wins {margin(column, rival, yours)}"

@@ -6,7 +6,7 @@ test "only a part that may be refused is said to put the rule at risk" {
     == ["svg|a", ":lang()", ":playing", ":hovr", "[a=b s]"]
 }
 
-test "a contest names the winner, the column and both counts" {
+test "the remark on a rival names the winner, the column and both counts" {
   low = Specificity { ids: 1, classes: 2, types: 3 }
   for (high, words) in [
     (Specificity { ids: 2 }, "on IDs, 2 to 1. No number of classes outweighs an ID."),
@@ -16,15 +16,15 @@ test "a contest names the winner, the column and both counts" {
     ),
     (Specificity { ..low, types: 5 }, "on types, 5 to 3. The IDs and the classes are level."),
   ] {
-    expect contest(Span.exactly(high), Span.exactly(low)) == "Yours wins {words}"
-    expect contest(Span.exactly(low), Span.exactly(high)) == "The rival wins {words}"
+    expect on_rival(Span.exactly(high), Span.exactly(low)) == "Yours wins {words}"
+    expect on_rival(Span.exactly(low), Span.exactly(high)) == "The rival wins {words}"
   }
 }
 
-test "an open score still decides a contest if all of it is on one side" {
+test "an open score still beats a rival if all of it is on one side" {
   open = Span { least: Specificity { classes: 1 }, most: none }
-  expect contest(open, Span.exactly(Specificity { types: 2 }))
+  expect on_rival(open, Span.exactly(Specificity { types: 2 }))
     == "Yours wins in any case. Yours scores at least 0-1-0, and the rival 0-0-2."
-  expect contest(Span.exactly(open.least), open)
+  expect on_rival(Span.exactly(open.least), open)
     == "The winner is undecided. Yours scores 0-1-0, and the rival at least 0-1-0."
 }

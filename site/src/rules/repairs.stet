@@ -2,7 +2,7 @@
 import ./document { Document }
 import ./matching { match_in_rule }
 import ./parser { parse }
-import ./slips { Edit }
+import ./repair_guesses { Edit }
 import ./verdict { Verdict }
 import ./walk { Walk }
 
@@ -42,12 +42,12 @@ fn guesses(document: Document, text: Str, walk: Walk, at: Size) -> List<Edit> {
   failed = walk.rejection(at, walk.steps.size) else return []
   attempts = walk.trail(at, failed + 1)[failed].attempts
   var edits = attempts.flat_map(
-    attempt => slips.within(text, walk.steps[failed], document.element(attempt.at))
+    attempt => repair_guesses.within(text, walk.steps[failed], document.element(attempt.at))
   )
 
   // An earlier combinator may have led the search astray, so all of them are suspects.
   for index in reverse 1..=failed {
-    edits.append(slips.between(walk.steps[index], walk.steps[index - 1]))
+    edits.append(repair_guesses.between(walk.steps[index], walk.steps[index - 1]))
   }
 
   edits

@@ -1,6 +1,7 @@
 // Which templates a real page turns into shadow roots. The parser that the browser lends keeps all.
-import ./document { Element, words_of }
+import ./document { Element }
 import ./frame { Branch, Piece }
+import ./plain_text { words_of }
 import ./stand_ins { Swap, lookalikes, mark_of }
 
 const built_in_hosts = words_of(

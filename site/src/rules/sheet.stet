@@ -1,8 +1,6 @@
 // Gathers the rules of all the style sheets in order, and notes each thing that's left out.
 import scan { LineIndex }
 import ./components { last_piece, open_braces, split_at_commas, tidied }
-import ./document { words_of }
-import ./labels { shortened }
 import ./layers
 import ./nesting
 import ./refusal { may_be_dropped }
@@ -10,6 +8,7 @@ import ./remarks
 import ./selector { Selector }
 import ./sightings { Index }
 import ./syntax { AtRule, Declaration, Flaw, Item, split_name }
+import ./plain_text { shortened, words_of }
 
 // The blocks of these describe something other than an element's style.
 const descriptions = words_of("""

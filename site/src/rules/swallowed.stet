@@ -2,12 +2,12 @@
 import ./components { last_piece, run_until, token_at }
 import ./nesting
 import ./parser { parse }
+import ./plain_text { byte_order_mark }
 import ./refusal { may_be_dropped }
 import ./sightings { Index }
 import ./syntax { AtRule, Item }
 import ./tokens { continues_name }
 
-const byte_order_mark = "\u{feff}"
 const block_start = ascii_set("\{")
 const parenthesis_end = ascii_set(")")
 const bracket_end = ascii_set("]")

@@ -1,6 +1,7 @@
 // Splits a style sheet into its rules and declarations, without asking what any of them means.
 import scan
 import ./components { run_until, starts_comment, tidied, token_at }
+import ./plain_text { byte_order_mark }
 import ./tokens { read_name, skip_gap, spaces, starts_name }
 
 // This keeps a hostile sheet from overflowing the stack.
@@ -55,7 +56,7 @@ pub fn Declaration.may_hide_a_rule(self) -> Bool {
 }
 
 pub fn read_sheet(text: Str) -> List<Item> {
-  var at: Size = text.size - (text.strip_prefix("\u{feff}") else text).size
+  var at: Size = text.size - (text.strip_prefix(byte_order_mark) else text).size
   read_items(text, edit at, Context { depth: 0, has_declarations: false })
 }
 

@@ -1,7 +1,7 @@
 // Takes a selector's steps one at a time, to find where each element drops out.
 import ./bounds { passes_the_decidable }
 import ./document { Document }
-import ./matching { is_settled, is_sound, take_steps, test_steps }
+import ./matching { has_no_undecided, is_sound, take_steps, test_steps }
 import ./meaning { World, agrees, applies, are_decidable, is_decidable_in, is_dropped, selects }
 import ./refusal { may_be_dropped }
 import ./selector { Selector, Step }
@@ -42,7 +42,7 @@ pub fn Walk.new(document: Document, selectors: [Selector], index: Size = 0) -> W
 
   // Nothing is undecided before an undecided part is reached, unless the whole rule is in doubt.
   claim every taken, stage in result.stages {
-    is_settled(stage)
+    has_no_undecided(stage)
       or (taken == result.steps.size and result.is_at_risk)
       or any step in result.steps[..taken] { not is_decidable_in(document, step) }
   }

@@ -14,22 +14,22 @@ table name_of(char: Char) -> Str? {
 }
 
 // One character, `count` times in a row.
-data Run { char: Char, count: Size }
+data Streak { char: Char, count: Size }
 
-fn runs_in(value: Str) -> List<Run> {
-  var runs = List<Run>()
+fn streaks_in(value: Str) -> List<Streak> {
+  var streaks = List<Streak>()
   for char in value.chars {
-    if runs.last()?.char == char {
-      runs[runs.size - 1].count += 1
+    if streaks.last()?.char == char {
+      streaks[streaks.size - 1].count += 1
     } else {
-      runs.push(Run { char, count: 1 })
+      streaks.push(Streak { char, count: 1 })
     }
   }
 
-  runs
+  streaks
 }
 
-fn Run.mark(self) -> Text? {
+fn Streak.mark(self) -> Text? {
   name = try name_of(@char)
   if @count > 1 { return "‹{@count} {name}s›" }
   if @char == ' ' { none } else { "‹{name}›" }
@@ -37,12 +37,14 @@ fn Run.mark(self) -> Text? {
 
 // Writes "a  b" as "a‹2 spaces›b".
 pub fn marked(value: Str) -> Text {
-  runs_in(value).map(run => run.mark() else "{run.char}".repeat(run.count)).join("")
+  streaks_in(value).map(streak => streak.mark() else "{streak.char}".repeat(streak.count)).join("")
 }
 
 // The first mark that `value` needs, and that `shown` doesn't have.
 pub fn missing_mark(value: Str, shown: Str) -> Text? {
-  runs_in(value).filter_map(run => run.mark()).first_where(mark => not shown.contains(mark))
+  streaks_in(value)
+    .filter_map(streak => streak.mark())
+    .first_where(mark => not shown.contains(mark))
 }
 
 // Marks only the strings and names in a selector, since a gap between those is worth one space.

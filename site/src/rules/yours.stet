@@ -1,12 +1,12 @@
 // Finds the place of the rule in Selector among the sheets' rules.
 import ./components { is_gap, run_until, tidied, token_at }
-import ./labels { shortened }
 import ./nesting
 import ./parser { parse }
 import ./selector { Selector }
 import ./sheet { Omission, Original, Place, Rule, Sheet, mistake_words, outline_of, own_settings }
 import ./swallowed { find_mishap }
 import ./syntax { Item, Kind }
+import ./plain_text { shortened }
 
 // White space changes nothing on either side of these.
 const separators = ascii_set(",/*:;!<>=[]\{}\"'")

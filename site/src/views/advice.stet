@@ -76,7 +76,7 @@ pub view Rivals(tree: Document, at: Size) {
           :undecided => " is undecided here. If it does match:"
         }
         if verdict != :no and not styles_a_part {
-          <small>{remarks.contest(mine, theirs)}</small>
+          <small>{remarks.on_rival(mine, theirs)}</small>
           if mine != span_of(yours) or theirs != span_of(rival) {
             <small>"A list counts as the heaviest of its selectors that match."</small>
           }

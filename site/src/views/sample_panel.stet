@@ -8,6 +8,7 @@ import ../rules/walk { Walk }
 import ../state/sample
 import ../state/tour
 import ./notices { LostParts }
+import ../rules/plain_text { shortened }
 
 // A longer track would leave no room for the element's tag.
 const longest_track = 16
@@ -118,7 +119,7 @@ view StartTag(element: Element) {
       <span data-column="types">"<{element.tag}"</span>
       for name, value in element.attributes {
         <span data-column={if name == "id" { "ids" } else { "classes" }}>
-          if value.is_empty() { " {name}" } else { " {name}=\"{labels.shortened(value)}\"" }
+          if value.is_empty() { " {name}" } else { " {name}=\"{shortened(value)}\"" }
         </span>
       }
       <span data-column="types">">"</span>
@@ -126,7 +127,7 @@ view StartTag(element: Element) {
     if element.is_implied {
       <i>"added by the browser"</i>
     } else {
-      <small>{labels.shortened(element.text.trim())}</small>
+      <small>{shortened(element.text.trim())}</small>
     }
   </span>
 }

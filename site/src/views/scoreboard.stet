@@ -62,7 +62,7 @@ view Contest(yours: Selector, rival: Selector, is_named: Bool) {
 
   if is_named { <code>{rival.source}</code> }
   <Score selector={rival} deciding={deciding}/>
-  <p class="outcome">{remarks.contest(mine, theirs)}</p>
+  <p class="outcome">{remarks.on_rival(mine, theirs)}</p>
 }
 
 // A list counts as the heaviest of its selectors that match, which needn't be either of these.

@@ -1,8 +1,9 @@
 // Shows which declaration wins each property of the picked element, and why the others lose.
-import ../rules/labels { name_of, shortened }
+import ../rules/labels { name_of }
 import ../rules/rulings { Card, card_at, card_of, entry_at }
 import ../state/sample
 import ../state/styles
+import ../rules/plain_text { shortened }
 
 // A long list is drawn this many at a time, so that a large sheet doesn't slow the page.
 const rows_at_a_time = 30

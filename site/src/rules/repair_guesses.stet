@@ -1,4 +1,4 @@
-// Guesses at the slip behind a failed step. A guess may be wrong, so repairs.stet tries each one.
+// Guesses at a repair for a failed step. A guess may be wrong, so repairs.stet tries each one.
 import ./document { Element }
 import ./english { quoted }
 import ./selector { Step }
