@@ -1,6 +1,13 @@
 // Finds the punctuation in a style sheet, passing over any that's in a string, a comment, an escape
-// or brackets. It recovers from a mistake just where a browser does.
+// or brackets. It recovers from a mistake just where a browser does, since a sheet's winners depend
+// on that. Two readers have reasons not to, which they give: unread.stet, and `skip_arguments` in
+// parser_pseudo.stet. components.tests has the three side by side.
 import ./tokens { spaces }
+
+pub const block_start = ascii_set("\{")
+pub const block_end = ascii_set("}")
+pub const parenthesis_end = ascii_set(")")
+pub const bracket_end = ascii_set("]")
 
 const name_bytes = ascii_set_where(byte => byte is 'a'..='z' | 'A'..='Z' | '0'..='9' | '_' | '-')
 const comma = ascii_set(",")
@@ -16,6 +23,9 @@ pub fn run_until(text: Str, start: Size, stops: AsciiSet) -> Run {
   var open = List<Size>()
   follow_brackets(text, start, stops, edit open)
 }
+
+// Whether any bracket, string, comment or address in the text isn't closed properly.
+pub fn is_unmatched(text: Str) -> Bool { run_until(text, 0, nothing).is_spoiled }
 
 // The offset of each { from `start` on that's still open where the text ends.
 pub fn open_braces(text: Str, start: Size) -> List<Size> {
@@ -52,13 +62,11 @@ pub fn token_at(text: Str, at: Size) -> Run {
   }
 
   if text[at] is '"' | '\'' { return string_at(text, at) }
-  end = name_end(text, at)
-  if end == at + 3 and text.bytes.get(end) == '(' and text[at..end].equals_no_case_ascii("url") {
-    start = text.bytes.skip(end + 1, spaces)
-    if text.bytes.get(start) is not some('"' | '\'') { return address_at(text, start) }
+  if address_start(text, at) is some(start) {
+    return closed_address(text, start) else Run { end: text.size, is_spoiled: true }
   }
 
-  Run { end: max(end, at + 1) }
+  Run { end: max(name_end(text, at), at + 1) }
 }
 
 pub fn starts_comment(text: Str, at: Size) -> Bool {
@@ -76,7 +84,8 @@ fn name_end(text: Str, start: Size) -> Size {
   at
 }
 
-// A line break ends a string that was left open.
+// A line break ends a string that was left open. This only finds the end, so unlike `read_string`
+// in tokens.stet it decodes no escape, and doesn't let one such as \41 take a line break with it.
 fn string_at(text: Str, start: Size) -> Run {
   var at = start + 1
   while text.bytes.get(at) is some(byte) and byte is not '\n' | '\r' | '\u{c}' {
@@ -87,7 +96,18 @@ fn string_at(text: Str, start: Size) -> Run {
   Run { end: min(at, text.size), is_spoiled: true }
 }
 
-fn address_at(text: Str, start: Size) -> Run {
+// Returns none unless `url(` is at `at`, with no quote after it.
+pub fn address_start(text: Str, at: Size) -> Size? {
+  if text.bytes.get(at + 3) != '(' or not text.bytes[at..at + 3].equals_no_case_ascii("url") {
+    return none
+  }
+
+  start = text.bytes.skip(at + 4, spaces)
+  if text.bytes.get(start) is some('"' | '\'') { none } else { start }
+}
+
+// An address runs to the next ), whatever is in it. Returns none if that never comes.
+pub fn closed_address(text: Str, start: Size) -> Run? {
   var at = start, is_spoiled = false
   while text.bytes.get(at) is some(byte) {
     if byte == ')' { return Run { end: at + 1, is_spoiled } }
@@ -100,7 +120,7 @@ fn address_at(text: Str, start: Size) -> Run {
     }
   }
 
-  Run { end: text.size, is_spoiled: true }
+  none
 }
 
 pub fn split_at_commas(text: Str) -> List<Text> {

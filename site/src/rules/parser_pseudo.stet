@@ -85,18 +85,19 @@ fn brackets_of(rest: Str) -> pseudo.Brackets {
 // A few undecided parts hold selectors, which count toward specificity. The rest are passed over.
 fn read_undecided(edit input: Scanner, name: Str, context: Context) -> List<Selector> {
   if name is "host" | "host-context" | "slotted" { return read_list(edit input, context) }
+  skip_arguments(edit input)
+  []
+}
 
+// This stops before the ) that ends them. A selector's mistakes are reported and not recovered
+// from, so unlike `run_until` it fails at an unclosed quote. And since it can't know what an
+// unknown part allows, it only pairs round brackets, and makes nothing special of a comment or of
+// `url(`.
+fn skip_arguments(edit input: Scanner) {
   var depth = 0
   while input.peek() is some(char) and (char != ')' or depth > 0) {
-    if read_string(edit input) is not none { continue }
-    _ = input.next()
-    match char {
-      '(' => depth += 1
-      ')' => depth -= 1
-      '\\' => _ = input.next()
-      else => {}
-    }
+    if char == '(' { depth += 1 }
+    if char == ')' { depth -= 1 }
+    tokens.skip_literal(edit input)
   }
-
-  []
 }

@@ -1,16 +1,14 @@
 // Reads a list of media queries, such as `print, screen and (400px <= width < 50em)`.
 import scan { Scanner }
-import ./components { run_until, split_at_commas, tidied }
+import ./components { is_unmatched, parenthesis_end, run_until, split_at_commas, tidied }
 import ./media { Query, Relation }
-import ./tokens { read_name, skip_comments, skip_gap, starts_name }
+import ./tokens { eat_bytes, read_name, skip_comments, skip_gap, starts_name }
 
 // This keeps a hostile query from overflowing the stack, or slowing the page.
 const deepest_bracket = 16
 const pixels_in_an_em = 16.0
 
 const digits = ascii_set("0123456789")
-const closer = ascii_set(")")
-const nothing = ascii_set("")
 
 // A `group` has what's between a pair of brackets, and a `call` is a name with brackets. A `number`
 // has no unit, and isn't 0.
@@ -30,7 +28,7 @@ pub fn read(text: Str) -> Query {
 }
 
 fn read_query(text: Str) -> Query {
-  if run_until(text, 0, nothing).is_spoiled { return :undecided(text) }
+  if is_unmatched(text) { return :undecided(text) }
   parts = tokens_of(text)
   found = match parts {
     [:word("not"), :word(_), ..] => read_medium(parts[1..]).map(query => Query.opposite(query))
@@ -167,16 +165,10 @@ fn read_word(edit input: Scanner) -> Text? {
 }
 
 fn read_to_closer(edit input: Scanner) -> Text {
-  size = run_until(input.rest, 0, closer).end
+  size = run_until(input.rest, 0, parenthesis_end).end
   inside = eat_bytes(edit input, size)
   _ = input.eat(")")
   inside
-}
-
-fn eat_bytes(edit input: Scanner, size: Size) -> Text {
-  eaten = Text(input.rest[..size])
-  _ = input.eat(eaten)
-  eaten
 }
 
 // The size of the number that the text starts with, as in `-1.5e3`, or else 0.

@@ -1,5 +1,5 @@
 // Says which slip keeps a browser from reading a rule that's written in a sheet.
-import ./components { last_piece, run_until, token_at }
+import ./components { block_start, bracket_end, last_piece, parenthesis_end, run_until, token_at }
 import ./nesting
 import ./parser { parse }
 import ./plain_text { byte_order_mark }
@@ -8,9 +8,6 @@ import ./sightings { Index }
 import ./syntax { AtRule, Item }
 import ./tokens { continues_name }
 
-const block_start = ascii_set("\{")
-const parenthesis_end = ascii_set(")")
-const bracket_end = ascii_set("]")
 const selector_marks = ascii_set(".#[:,>+~&")
 
 // The offsets of a rule and of the slip that has swallowed it.

@@ -1,14 +1,12 @@
 // Splits a style sheet into its rules and declarations, without asking what any of them means.
 import scan
-import ./components { run_until, starts_comment, tidied, token_at }
+import ./components { block_end, block_start, run_until, starts_comment, tidied, token_at }
 import ./plain_text { byte_order_mark }
 import ./tokens { read_name, skip_gap, spaces, starts_name }
 
 // This keeps a hostile sheet from overflowing the stack.
 const deepest_block = 64
 
-const block_start = ascii_set("\{")
-const block_end = ascii_set("}")
 const braces = ascii_set("\{}")
 const statement_ends = ascii_set("\{;")
 const value_ends = ascii_set(";}")

@@ -85,6 +85,17 @@ pub fn read_string(edit input: Scanner) -> Text? {
   fail input.error_at(start, "This quote is never closed.")
 }
 
+// Passes over a string, an escape or else one character. It fails at a quote that's never closed.
+pub fn skip_literal(edit input: Scanner) {
+  if read_string(edit input) is none and input.next() == '\\' { _ = input.next() }
+}
+
+pub fn eat_bytes(edit input: Scanner, size: Size) -> Text {
+  eaten = Text(input.rest[..size])
+  _ = input.eat(eaten)
+  eaten
+}
+
 // Writes a name as a selector has to spell it, so "md:flex" becomes `md\:flex`.
 pub fn escape_name(name: Str) -> Text {
   var text = ""

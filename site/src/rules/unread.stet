@@ -1,7 +1,11 @@
 // Looks through the rest of a paste, of which the parser only reads the first rule's selectors.
+//
+// In a sheet, whatever is left open swallows the rules after it. But this is asked whether the
+// author pasted another rule, so unlike components.stet it lets no such slip hide one.
 import scan { Scanner }
+import ./components { address_start, closed_address }
 import ./selector { Selector }
-import ./tokens { continues_name, read_string, skip_gap, spaces }
+import ./tokens { continues_name, eat_bytes, skip_gap, skip_literal }
 
 // Whether there's a later or a nested rule. `selectors` are what the parser made of `text`.
 pub fn has_other_rule(text: Str, selectors: [Selector]) -> Bool {
@@ -20,7 +24,8 @@ pub fn has_other_rule(text: Str, selectors: [Selector]) -> Bool {
 }
 
 // Returns false if it turns out to be a rule. A value only has braces inside other brackets, unless
-// it's that of a custom property.
+// it's that of a custom property. So that an open bracket hides nothing, any kind of bracket closes
+// it, and a semicolon ends an ordinary value even inside it.
 fn skip_declaration(edit input: Scanner) -> Bool {
   is_custom = input.rest.starts_with("--")
   var depth = 0
@@ -41,31 +46,19 @@ fn skip_declaration(edit input: Scanner) -> Bool {
   true
 }
 
-// A field loses its line breaks, which would have ended an unclosed string. So such a quote is
-// passed over by itself, and can't hide the rules after it.
+// A string or an address is only a token if it's closed. A field loses the line breaks that would
+// have ended an open string, so such a quote is passed over by itself.
 fn skip_token(edit input: Scanner) {
-  var ahead = input
-  if (read_string(edit ahead) catch _ { none }) is not none {
-    input = ahead
-    return
-  }
-
-  word = input.eat_chars_while(continues_name).lower_ascii()
-  if word.is_empty() and input.next() == '\\' { _ = input.next() }
-  if word == "url" { skip_bare_address(edit input) }
-}
-
-// Without quotes, the address in `url(…)` is all one token.
-fn skip_bare_address(edit input: Scanner) {
-  var ahead = input
-  if not ahead.eat("(") { return }
-  ahead.skip_while(spaces)
-  if ahead.peek() is some('"' | '\'') { return }
-  while ahead.next() is some(char) {
-    if char == '\\' { _ = ahead.next() }
-    if char == ')' {
-      input = ahead
+  if address_start(input.rest, 0) is some(start)
+      and closed_address(input.rest, start) is some(address) {
+    _ = eat_bytes(edit input, address.end)
+  } else if input.eat_chars_while(continues_name).is_empty() {
+    var ahead = input
+    skip_literal(edit ahead) catch _ {
+      _ = input.next()
       return
     }
+
+    input = ahead
   }
 }

@@ -1,5 +1,5 @@
 // Finds the place of the rule in Selector among the sheets' rules.
-import ./components { is_gap, run_until, tidied, token_at }
+import ./components { block_end, is_gap, run_until, tidied, token_at }
 import ./nesting
 import ./parser { parse }
 import ./selector { Selector }
@@ -10,8 +10,6 @@ import ./plain_text { shortened }
 
 // White space changes nothing on either side of these.
 const separators = ascii_set(",/*:;!<>=[]\{}\"'")
-
-const block_end = ascii_set("}")
 
 // `copies` are the sheets' rules that are the same as yours. If none of them takes part, it may be
 // `swallowed` instead. If it's nowhere in the sheets, it's `added` to the end. If Selector has no
