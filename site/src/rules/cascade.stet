@@ -2,9 +2,11 @@
 import ./contest { Bid, Contest }
 import ./document { Element }
 import ./holds { Hold }
+import ./notices { Notice }
+import ./place { Locator }
 import ./properties { counterparts_of, is_set_by_all, longhands_of }
 import ./screen { Screen }
-import ./sheet { Omission, Place, Rule, Setting, own_settings }
+import ./sheet { Rule, Setting, settings_in }
 import ./spans { Span }
 import ./specificity { Specificity }
 import ./yours { Yours }
@@ -40,11 +42,12 @@ pub data Cascade {
 }
 
 // The `style` attribute competes as a rule with no selector.
-pub fn read_attribute(element: Element) -> (Hold, List<Omission>) {
+pub fn read_attribute(element: Element) -> (Hold, List<Notice>) {
   items = syntax.read_declarations(element.attribute("style") else "")
-  (settings, omissions) = own_settings(items, Place { source: :attribute }, 0)
-  rule = Rule { id: -1, written: [], selectors: [], settings }
-  (Hold { rule, is_matched: true, span: Span.exactly(Specificity {}) }, omissions)
+  locator = Locator { source: :attribute }
+  rule = Rule { id: -1, written: [], selectors: [], settings: settings_in(items, locator) }
+  hold = Hold { rule, is_matched: true, span: Span.exactly(Specificity {}) }
+  (hold, notices.outside_a_sheet(items, locator))
 }
 
 pub fn settle(at: Size, take holds: List<Hold>, yours: Yours, screen: Screen) -> Cascade {

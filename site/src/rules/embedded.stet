@@ -3,10 +3,12 @@ import html
 import scan { LineIndex }
 import ./document { Document, Element }
 import ./frame { Branch }
-import ./sheet { Input, Omission, Place }
-import ./plain_text { shortened, words_of }
+import ./notices { Notice }
+import ./place { Place }
+import ./sheet { Input }
+import ./plain_text { words_of }
 
-pub data Embedded { inputs: List<Input> = [], omissions: List<Omission> = [] }
+pub data Embedded { inputs: List<Input> = [], notices: List<Notice> = [] }
 
 // `markup` is the text that the document was made from.
 pub fn find(document: Document, markup: Str) -> Embedded {
@@ -17,7 +19,7 @@ pub fn find(document: Document, markup: Str) -> Embedded {
       number += 1
       if (element.attribute("type") else "").lower_ascii() is not "" | "text/css" {
         reason = "A browser doesn’t read that type as CSS."
-        found.omissions.push(omission(element, Place { source: :style(number) }, reason))
+        found.notices.push(left_out(element, Place { source: :style(number) }, reason))
         continue
       }
     } else if not is_linked_sheet(element) {
@@ -39,7 +41,7 @@ pub fn find(document: Document, markup: Str) -> Embedded {
     }
   }
 
-  found.omissions.append(unread_tags(markup))
+  found.notices.append(unread_tags(markup))
   found
 }
 
@@ -55,19 +57,19 @@ fn value_of(element: Element, name: Str) -> Text? {
   if value.is_empty() { none } else { value }
 }
 
-fn omission(element: Element, place: Place, reason: Str) -> Omission {
+fn left_out(element: Element, place: Place, reason: Str) -> Notice {
   attributes = element.attributes.map((name, value) => " {name}=\"{value}\"")
-  Omission { place, excerpt: shortened("<{element.tag}{attributes.join("")}>"), reason }
+  notices.left_out(place, "<{element.tag}{attributes.join("")}>", reason)
 }
 
 // The linked sheets, and any <style> in a template, a shadow root or a <noscript>. The tree has no
 // lines, and nothing from inside those.
-fn unread_tags(markup: Str) -> List<Omission> {
+fn unread_tags(markup: Str) -> List<Notice> {
   lower = markup.lower_ascii()
   if not ["<link", "<template", "<noscript"].any(tag => lower.contains(tag)) { return [] }
 
   lines = LineIndex(markup)
-  var omissions = List<Omission>(), is_in_noscript = false, start: Int = 0
+  var found = List<Notice>(), is_in_noscript = false, start: Int = 0
   for piece in frame.all_pieces(markup) {
     tokens: List<html.Token> = if is_in_noscript and piece.token is :text(text) {
       html.tokens(text)
@@ -86,12 +88,12 @@ fn unread_tags(markup: Str) -> List<Omission> {
       }
 
       place = Place { source: :markup, line: lines.line_at(start) }
-      omissions.push(omission(element, place, reason))
+      found.push(left_out(element, place, reason))
     }
 
     is_in_noscript = piece.token is :start(tag) and tag.name == "noscript" and not tag.foreign
     start = piece.end
   }
 
-  omissions
+  found
 }

@@ -19,7 +19,7 @@ test "a sheet that's linked, or in another language, is noticed" {
     `<p><link rel=icon></link><link rel="StyleSheet x" href=a.css></link><style type=text/less></style></p>`
   )
   expect found.inputs.is_empty()
-  expect found.omissions.map(it => "{it.place.label()}: {it.excerpt}") == [
+  expect found.notices.map(it => "{it.place.label()}: {it.excerpt}") == [
     `<style> 1: <style type="text/less">`,
     `line 1 of the markup: <link rel="StyleSheet x" href="a.css">`,
   ]

@@ -1,14 +1,16 @@
 // Gathers the rules of all the style sheets in order, and notes each thing that's left out.
 import scan { LineIndex }
-import ./components { last_piece, open_braces, split_at_commas, tidied }
+import ./components { open_braces, split_at_commas, tidied }
 import ./layers
 import ./nesting
+import ./notices { Notice }
+import ./place { Locator, Place, Source }
 import ./refusal { may_be_dropped }
 import ./remarks
 import ./selector { Selector }
 import ./sightings { Index }
-import ./syntax { AtRule, Declaration, Flaw, Item, split_name }
-import ./plain_text { shortened, words_of }
+import ./syntax { AtRule, Declaration, Item, split_name }
+import ./plain_text { words_of }
 
 // The blocks of these describe something other than an element's style.
 const descriptions = words_of("""
@@ -16,29 +18,19 @@ const descriptions = words_of("""
   position-try property view-transition viewport -ms-viewport
   """)
 
-// `style` is one of the sample's <style> elements, counting from 1.
-pub type Source = field | style(number: Int) | markup | attribute | selector
-
-pub data Place { source: Source, line: Int? = none }
-
-pub fn Place.label(self) -> Text {
-  match (@source, @line) {
-    (:field, some(line)) => "line {line}"
-    (:style(number), some(line)) => "line {line} of <style> {number}"
-    (:markup, some(line)) => "line {line} of the markup"
-    (:field, none) => "Style sheet"
-    (:style(number), none) => "<style> {number}"
-    (:markup, none) => "the markup"
-    (:attribute, _) => "the style attribute"
-    (:selector, _) => "Selector"
-  }
-}
-
 // One style sheet, of which nothing applies unless its `media` and its `conditions` hold.
 pub data Input { source: Source, text: Text, media: Text? = none, conditions: List<Text> = [] }
 
 // A declaration, with its offset in all the sheets together.
 pub data Setting { declaration: Declaration, order: Int, place: Place }
+
+// A block's own declarations, without those of the rules nested in it.
+pub fn settings_in(items: [Item], locator: Locator) -> List<Setting> {
+  items.filter_map(item => {
+    :declaration(declaration) = item.kind else return none
+    Setting { declaration, order: locator.start + item.start, place: locator.place(item.start) }
+  })
+}
 
 // An at-rule inside a rule makes another Rule with the same `id`, which is the rule's offset.
 // `written` has its selector as it's written, and then those of the rules around it. `layer` is the
@@ -55,9 +47,6 @@ pub data Rule {
 // A mention of a layer, which only counts if `conditions` hold. `outer` is the index of the naming
 // whose block it's in.
 pub data Naming { outer: Size?, names: List<Text>, conditions: List<Text> }
-
-// A notice of something that's left out, or else of a likely slip in what `is_read` all the same.
-pub data Omission { place: Place, excerpt: Text, reason: Text, is_read: Bool = false }
 
 // A style rule as it's written, whether or not it takes part.
 pub data Original {
@@ -91,7 +80,7 @@ pub data Sheet {
   originals: List<Original> = [],
   manuscripts: List<Manuscript> = [],
   open_braces: List<OpenBrace> = [],
-  omissions: List<Omission> = [],
+  notices: List<Notice> = [],
   size: Int = 0,
 }
 
@@ -106,7 +95,7 @@ pub fn read(inputs: [Input]) -> Sheet {
   var sheet = Sheet {}
   for input in inputs {
     items = syntax.read_sheet(input.text)
-    file = File { source: input.source, lines: LineIndex(input.text), start: sheet.size }
+    locator = Locator { source: input.source, lines: LineIndex(input.text), start: sheet.size }
     var outer = input.conditions
     if input.media is some(media) {
       condition = "<style media=\"{media}\">"
@@ -115,11 +104,11 @@ pub fn read(inputs: [Input]) -> Sheet {
     }
 
     scope = Scope { conditions: outer + default_namespaces(items), layer_conditions: outer }
-    sheet.add(items, file, scope)
-    if items.last() is some(last) { sheet.note_open_braces(input.text, last.start, file) }
+    sheet.add_block(items, locator, scope)
+    if items.last() is some(last) { sheet.note_open_braces(input.text, last.start, locator) }
     sheet.manuscripts.push(Manuscript {
       source: input.source,
-      start: file.start,
+      start: locator.start,
       text: input.text,
       items,
       index: Index(input.text),
@@ -140,18 +129,12 @@ fn default_namespaces(items: [Item]) -> List<Text> {
   })
 }
 
-data File { source: Source, lines: LineIndex, start: Int }
-
-fn File.place(self, at: Size) -> Place { Place { source: @source, line: @lines.line_at(at) } }
-
 // Only a sheet's last item can run to its end, and that's the one at `start`.
-fn Sheet.note_open_braces(edit self, text: Str, start: Size, file: File) {
+fn Sheet.note_open_braces(edit self, text: Str, start: Size, locator: Locator) {
   for at in open_braces(text, start) {
-    place = file.place(at)
-    @open_braces.push(OpenBrace { offset: file.start + at, place })
-    excerpt = shortened(tidied("{last_piece(text.bytes[..at])} \{"))
-    reason = "This \{ is never closed, so all that follows it in its sheet is inside it."
-    @omissions.push(Omission { place, excerpt, reason, is_read: true })
+    place = locator.place(at)
+    @open_braces.push(OpenBrace { offset: locator.start + at, place })
+    @notices.push(notices.of_open_brace(place, text.bytes[..at]))
   }
 }
 
@@ -172,107 +155,70 @@ fn Scope.given(self, conditions: [Text]) -> Scope {
   }
 }
 
-fn Sheet.add(edit self, items: [Item], file: File, scope: Scope) {
-  var settings = List<Setting>(), is_at_the_top = true
+fn Sheet.add_block(edit self, items: [Item], locator: Locator, scope: Scope) {
+  var is_at_the_top = true
   for item in items {
-    place = file.place(item.start)
+    @note(scope, notices.of_flaw(item, locator))
     match item.kind {
-      :declaration(declaration) => {
-        settings.push(Setting { declaration, order: file.start + item.start, place })
-        if not scope.is_left_out { @omissions.append(slips_in(declaration, place)) }
-        if declaration.may_hide_a_rule() {
-          @omit(
-            scope,
-            place,
-            declaration.value,
-            "It’s read as the value of {declaration.property}.",
-          )
-        }
-      }
-      :rule(selector, inner) => {
-        id = file.start + item.start
-        within = @enter_rule(id, selector, place, scope)
-        @originals.push(Original {
-          id,
-          place,
-          selector,
-          outline: outline_of(selector),
-          items: inner,
-          is_left_out: within.is_left_out,
-        })
-
-        @add(inner, file, within)
-      }
+      :declaration(declaration) if declaration.may_hide_a_rule() =>
+        @note(scope, notices.of_hidden_rule(locator.place(item.start), declaration))
+      :rule(selector, inner) => @add_rule(item.start, selector, inner, locator, scope)
       :at_rule(rule) if rule.name == "import" => {
-        @omit(scope, place, rule.heading(), "Nothing is loaded.")
+        @note(
+          scope,
+          notices.left_out(locator.place(item.start), rule.heading(), "Nothing is loaded."),
+        )
         @mention_imported_layer(rule, is_at_the_top, scope)
       }
-      :at_rule(rule) => if @enter_at_rule(rule, place, scope) is some(within) {
-        @add(rule.items else [], file, within)
+      :at_rule(rule) => if @enter_at_rule(rule, locator.place(item.start), scope) is some(within) {
+        @add_block(rule.items else [], locator, within)
       }
-      :unreadable(text, flaw) => @omit(scope, place, text.trim(), flaw_words(flaw))
+      else => {}
     }
 
     is_at_the_top = is_at_the_top
       and item.kind is :at_rule(AtRule { name: "charset" | "import" | "layer", items: none, .. })
   }
 
-  if scope.rule is some(rule) and not scope.is_left_out and not settings.is_empty() {
+  if scope.rule is some(rule) and not scope.is_left_out {
+    settings = settings_in(items, locator)
+    if settings.is_empty() { return }
     @rules.push(Rule { ..rule, conditions: scope.conditions, layer: scope.layer, settings })
   }
 }
 
 // What's inside something that was left out needs no notice of its own.
-fn Sheet.omit(edit self, scope: Scope, place: Place, text: Str, reason: Str) {
-  if not scope.is_left_out {
-    @omissions.push(Omission { place, excerpt: shortened(text), reason })
-  }
+fn Sheet.note(edit self, scope: Scope, take notice: Notice?) {
+  if notice is some(found) and not scope.is_left_out { @notices.push(found) }
 }
 
-// Reads a block that's in no sheet, and so has no nested rules. `start` is added to each offset.
-pub fn own_settings(items: [Item], place: Place, start: Int) -> (List<Setting>, List<Omission>) {
-  var settings = List<Setting>(), omissions = List<Omission>()
-  for item in items {
-    (text, reason) = match item.kind {
-      :declaration(declaration) => {
-        settings.push(Setting { declaration, order: start + item.start, place })
-        omissions.append(slips_in(declaration, place))
-        continue
-      }
-      :rule(selector, _) => (tidied(selector), "A nested rule is only read in a style sheet.")
-      :at_rule(rule) => (rule.heading(), "An at-rule is only read in a style sheet.")
-      :unreadable(written, flaw) => (Text(written.trim()), flaw_words(flaw))
-    }
+fn Sheet.add_rule(
+  edit self,
+  at: Size,
+  selector: Str,
+  items: [Item],
+  locator: Locator,
+  scope: Scope,
+) {
+  (id, place) = (locator.start + at, locator.place(at))
+  within = @enter_rule(id, selector, place, scope)
+  @originals.push(Original {
+    id,
+    place,
+    selector,
+    outline: outline_of(selector),
+    items,
+    is_left_out: within.is_left_out,
+  })
 
-    omissions.push(Omission { place, excerpt: shortened(text), reason })
-  }
-
-  (settings, omissions)
+  @add_block(items, locator, within)
 }
-
-fn slips_in(declaration: Declaration, place: Place) -> List<Omission> {
-  flaw = declaration.flaw else return []
-  reason = "{flaw_words(flaw)} A browser takes all of it as the value of {declaration.property}."
-  [Omission { place, excerpt: shortened(declaration.text()), reason, is_read: true }]
-}
-
-table flaw_words(flaw: Flaw) -> Str {
-  :unclosed        => "A bracket, a quote or a comment in it is unmatched, and may swallow what follows."
-  :malformed       => "It’s neither a declaration nor a whole rule."
-  :too_deep        => "It’s nested too deeply for this page."
-  :stray_colon     => "Its value has a colon, so a semicolon is probably missing."
-  :doubled_colon   => "Its value starts with a colon, which is probably one too many."
-  :stray_bang      => "Its value has a ! that doesn’t begin !important, which may be misspelled."
-  :early_important => "Something follows !important, so a semicolon is probably missing."
-}
-
-pub fn mistake_words(message: Str) -> Text { "Its selector has a mistake. {message}" }
 
 fn Sheet.enter_rule(edit self, id: Int, text: Str, place: Place, scope: Scope) -> Scope {
   if scope.is_left_out { return scope }
   written = tidied(text)
   selectors = nesting.resolve(text, scope.rule?.selectors) catch error {
-    @omit(scope, place, written, mistake_words(error.message))
+    @note(scope, notices.of_mistake(place, text, error.message))
     return Scope { ..scope.given([written]), is_left_out: true }
   }
 
@@ -290,7 +236,10 @@ fn Sheet.enter_at_rule(edit self, rule: AtRule, place: Place, scope: Scope) -> S
     // Chromium ignores a list of layers inside a style rule, and the standard allows it.
     conditions = scope.layer_conditions + if scope.rule is none { [] } else { [heading] }
     for dotted in names else [] { _ = @mention(scope, dotted, conditions) }
-    if rule.name == "layer" and names is none { @omit(scope, place, heading, bad_layer_words) }
+    if rule.name == "layer" and names is none {
+      @note(scope, notices.left_out(place, heading, bad_layer_words))
+    }
+
     return none
   }
 
@@ -314,7 +263,7 @@ fn Sheet.enter_at_rule(edit self, rule: AtRule, place: Place, scope: Scope) -> S
     "This page doesn’t read what’s inside it."
   }
 
-  @omit(scope, place, heading, reason)
+  @note(scope, notices.left_out(place, heading, reason))
   Scope { ..scope.given([heading]), is_left_out: true }
 }
 

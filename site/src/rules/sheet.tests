@@ -19,8 +19,8 @@ fn listing(sheet: Sheet) -> List<Text> {
 }
 
 fn left_out(text: Str) -> Text {
-  sheet_of(text).omissions
-    .filter(found => not found.is_read)
+  sheet_of(text).notices
+    .filter(found => found.fate == :left_out)
     .map(found => found.excerpt)
     .join(" | ")
 }
@@ -131,7 +131,7 @@ test "whatever comes before a rule, it's read or there's a notice" (picks: List<
   before = picks.map(pick => scraps[Int(pick) % scraps.size]).join("")
   sheet = sheet_of("{before}\n.it \{ left: 0 }")
   is_read = sheet.rules.any(rule => rule.settings.any(it => it.declaration.property == "left"))
-  expect is_read or sheet.omissions.any(found => not found.is_read)
+  expect is_read or sheet.notices.any(found => found.fate == :left_out)
 }
 
 // Each opens one block, with its brace on its last line.
@@ -186,7 +186,7 @@ test "each brace that's open at the end of a sheet has a notice, and no other do
     wanted.append(open)
   }
 
-  notices = sheet_of(texts[0], style: texts[1]).omissions
-    .filter(found => found.reason.contains("never closed"))
-  expect notices.map(found => found.place) == wanted
+  found =
+    sheet_of(texts[0], style: texts[1]).notices.filter(it => it.reason.contains("never closed"))
+  expect found.map(it => it.place) == wanted
 }

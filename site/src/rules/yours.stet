@@ -1,12 +1,13 @@
 // Finds the place of the rule in Selector among the sheets' rules.
 import ./components { block_end, is_gap, run_until, tidied, token_at }
 import ./nesting
+import ./notices { Notice }
 import ./parser { parse }
+import ./place { Locator, Place }
 import ./selector { Selector }
-import ./sheet { Omission, Original, Place, Rule, Sheet, mistake_words, outline_of, own_settings }
+import ./sheet { Original, Rule, Sheet, outline_of, settings_in }
 import ./swallowed { find_mishap }
 import ./syntax { Item, Kind }
-import ./plain_text { shortened }
 
 // White space changes nothing on either side of these.
 const separators = ascii_set(",/*:;!<>=[]\{}\"'")
@@ -20,7 +21,7 @@ pub data Yours {
   swallowed: Swallowed? = none,
   added: Rule? = none,
   enclosed: Enclosed? = none,
-  omissions: List<Omission> = [],
+  notices: List<Notice> = [],
 }
 
 // Where a rule is written that a browser doesn't read as one, and where the slip before it is.
@@ -33,11 +34,10 @@ pub fn Yours.has(self, rule: Rule) -> Bool {
 }
 
 pub fn find(sheet: Sheet, text: Str) -> Yours {
-  place = Place { source: :selector }
+  locator = Locator { source: :selector, start: sheet.size }
   selectors = parse(text) catch error {
     if not text.has('{') { return Yours {} }
-    excerpt = shortened(tidied(text.cut('{').0))
-    return Yours { omissions: [Omission { place, excerpt, reason: mistake_words(error.message) }] }
+    return Yours { notices: [notices.of_mistake(locator.place(0), text.cut('{').0, error.message)] }
   }
 
   read = syntax.read_sheet(text)
@@ -62,9 +62,9 @@ pub fn find(sheet: Sheet, text: Str) -> Yours {
     return Yours { copies, enclosed: enclosed.first() }
   }
 
-  (settings, omissions) = own_settings(items, place, sheet.size)
+  settings = settings_in(items, locator)
   added = Rule { id: sheet.size, written: [tidied(selector)], selectors, settings }
-  Yours { added, omissions }
+  Yours { added, notices: notices.outside_a_sheet(items, locator) }
 }
 
 // `unfinished` is the rule's text, without its last brace.

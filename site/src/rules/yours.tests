@@ -29,12 +29,12 @@ test "a rule that's in no sheet comes after all of them, without the rules neste
   yours = find_in(text, `a { top: 1; b { top: 2 } left: 3 } i { top: 4 }`)
   settings = yours.added?.settings else []
   expect settings.map(setting => setting.declaration.text()) == ["top: 1", "left: 3"]
-  expect settings[0].order > text.size and yours.omissions.map(found => found.excerpt) == ["b"]
+  expect settings[0].order > text.size and yours.notices.map(found => found.excerpt) == ["b"]
 }
 
 test "only a whole rule takes part" {
   expect find_in(`a { }`, each("", "a", "a..b")) == Yours {}
-  expect find_in("", `a..b { top: 0 }`).omissions.map(found => found.excerpt) == ["a..b"]
+  expect find_in("", `a..b { top: 0 }`).notices.map(found => found.excerpt) == ["a..b"]
 }
 
 fn about(text: Str) -> Text {

@@ -4,8 +4,9 @@ import ../rules/cascade { Cascade, read_attribute, settle }
 import ../rules/embedded { Embedded }
 import ../rules/holds { Hold, holds_on }
 import ../rules/media { Width, read_width }
+import ../rules/notices { Notice }
 import ../rules/screen { Screen }
-import ../rules/sheet { Input, Omission, Rule }
+import ../rules/sheet { Input, Rule }
 import ../rules/yours as your_rule
 import ./bench
 import ./sample
@@ -29,8 +30,7 @@ pub live yours = your_rule.find(@sheets, bench.text)
 // doesn't match the sheets again.
 live sheet_holds = holds_on_picked(@sheets.rules)
 
-live attribute: (Hold, List<Omission>)? = if sample.tree is some(tree)
-    and sample.picked is some(at) {
+live attribute: (Hold, List<Notice>)? = if sample.tree is some(tree) and sample.picked is some(at) {
   read_attribute(tree.element(at))
 } else {
   none
@@ -43,8 +43,8 @@ pub live outcome: Cascade? = if sample.picked is some(at) and @attribute is some
   none
 }
 
-pub live omissions: List<Omission> =
-  @yours.omissions + @sheets.omissions + @in_sample.omissions + (@attribute?.1 else [])
+pub live notices: List<Notice> =
+  @yours.notices + @sheets.notices + @in_sample.notices + (@attribute?.1 else [])
 
 fn holds_on_picked(rules: [Rule]) -> List<Hold> {
   if sample.tree is some(tree) and sample.picked is some(at) {

@@ -1,5 +1,6 @@
 // Shows which declaration wins each property of the picked element, and why the others lose.
 import ../rules/labels { name_of }
+import ../rules/notices { Fate }
 import ../rules/rulings { Card, card_at, card_of, entry_at }
 import ../state/sample
 import ../state/styles
@@ -23,8 +24,7 @@ pub view Winners() {
       }
       <ScreenWidth/>
     </header>
-    <Notices are_read={false}/>
-    <Notices are_read={true}/>
+    for fate in Fate.all { <Notices fate={fate}/> }
     if styles.outcome is some(outcome) {
       <Properties names={outcome.rows.map(row => row.longhands[0])} key={outcome.at}/>
     }
@@ -63,30 +63,24 @@ view ScreenWidth() {
   </div>
 }
 
-view Notices(are_read: Bool) {
+view Notices(fate: Fate) {
   var shown = items_at_a_time
 
-  omissions = styles.omissions.filter(omission => omission.is_read == are_read)
+  listed = styles.notices.filter(notice => notice.fate == fate)
 
-  if omissions.is_empty() { return }
+  if listed.is_empty() { return }
 
-  <div class={if are_read { "still-read" } else { "left-out" }} role="status">
-    <b>
-      if are_read { "Still read, but likely a slip" } else { "Left out of the contest" }
-    </b>
+  <div class={fate.class_name} role="status">
+    <b>{fate.heading}</b>
     <ul>
-      for index, omission in omissions[..min(@shown, omissions.size)] key index {
+      for index, notice in listed[..min(@shown, listed.size)] key index {
         <li>
-          <code>{omission.excerpt}</code>" "<span class="origin">{omission.place.label()}</span>
-          <small>{omission.reason}</small>
+          <code>{notice.excerpt}</code>" "<span class="origin">{notice.place.label()}</span>
+          <small>{notice.reason}</small>
         </li>
       }
     </ul>
-    <More
-      shown={edit @shown}
-      total={omissions.size}
-      noun={if are_read { "likely slips" } else { "left out" }}
-    />
+    <More shown={edit @shown} total={listed.size} noun={fate.noun}/>
   </div>
 }
 
