@@ -1,7 +1,8 @@
 // Gathers the rules of all the style sheets in order, and notes each thing that's left out.
 import scan { LineIndex }
-import ./components { open_braces, split_at_commas, tidied }
-import ./layers
+import ./at_rules
+import ./components { open_braces, tidied }
+import ./namings { Naming, Site }
 import ./nesting
 import ./notices { Notice }
 import ./place { Locator, Place, Source }
@@ -9,14 +10,7 @@ import ./refusal { may_be_dropped }
 import ./remarks
 import ./selector { Selector }
 import ./sightings { Index }
-import ./syntax { AtRule, Declaration, Item, split_name }
-import ./plain_text { words_of }
-
-// The blocks of these describe something other than an element's style.
-const descriptions = words_of("""
-  color-profile counter-style font-face font-feature-values font-palette-values function page
-  position-try property view-transition viewport -ms-viewport
-  """)
+import ./syntax { AtRule, Declaration, Item }
 
 // One style sheet, of which nothing applies unless its `media` and its `conditions` hold.
 pub data Input { source: Source, text: Text, media: Text? = none, conditions: List<Text> = [] }
@@ -43,10 +37,6 @@ pub data Rule {
   layer: Size? = none,
   settings: List<Setting> = [],
 }
-
-// A mention of a layer, which only counts if `conditions` hold. `outer` is the index of the naming
-// whose block it's in.
-pub data Naming { outer: Size?, names: List<Text>, conditions: List<Text> }
 
 // A style rule as it's written, whether or not it takes part.
 pub data Original {
@@ -103,7 +93,11 @@ pub fn read(inputs: [Input]) -> Sheet {
       outer.insert(0, condition)
     }
 
-    scope = Scope { conditions: outer + default_namespaces(items), layer_conditions: outer }
+    scope = Scope {
+      conditions: outer + at_rules.default_namespaces(items),
+      layer_conditions: outer,
+    }
+
     sheet.add_block(items, locator, scope)
     if items.last() is some(last) { sheet.note_open_braces(input.text, last.start, locator) }
     sheet.manuscripts.push(Manuscript {
@@ -118,15 +112,6 @@ pub fn read(inputs: [Input]) -> Sheet {
   }
 
   sheet
-}
-
-// A default namespace changes what every selector in its sheet matches.
-fn default_namespaces(items: [Item]) -> List<Text> {
-  items.filter_map(item => {
-    :at_rule(rule) = item.kind else return none
-    has_prefix = split_name(rule.prelude) is some((_, rest)) and not rest.starts_with("(")
-    if rule.name == "namespace" and not has_prefix { rule.heading() } else { none }
-  })
 }
 
 // Only a sheet's last item can run to its end, and that's the one at `start`.
@@ -147,6 +132,11 @@ data Scope {
   is_left_out: Bool = false,
 }
 
+fn Scope.site(self, follows_only_a_preamble: Bool) -> Site {
+  if @rule is not none { return :in_a_style_rule }
+  if follows_only_a_preamble { :at_the_top } else { :further_down }
+}
+
 fn Scope.given(self, conditions: [Text]) -> Scope {
   Scope {
     ..self,
@@ -156,28 +146,17 @@ fn Scope.given(self, conditions: [Text]) -> Scope {
 }
 
 fn Sheet.add_block(edit self, items: [Item], locator: Locator, scope: Scope) {
-  var is_at_the_top = true
-  for item in items {
+  preamble = at_rules.preamble_size(items)
+  for number, item in items {
     @note(scope, notices.of_flaw(item, locator))
     match item.kind {
+      :rule(selector, inner) => @add_rule(item.start, selector, inner, locator, scope)
+      :at_rule(rule) =>
+        @add_at_rule(item.start, rule, scope.site(number <= preamble), locator, scope)
       :declaration(declaration) if declaration.may_hide_a_rule() =>
         @note(scope, notices.of_hidden_rule(locator.place(item.start), declaration))
-      :rule(selector, inner) => @add_rule(item.start, selector, inner, locator, scope)
-      :at_rule(rule) if rule.name == "import" => {
-        @note(
-          scope,
-          notices.left_out(locator.place(item.start), rule.heading(), "Nothing is loaded."),
-        )
-        @mention_imported_layer(rule, is_at_the_top, scope)
-      }
-      :at_rule(rule) => if @enter_at_rule(rule, locator.place(item.start), scope) is some(within) {
-        @add_block(rule.items else [], locator, within)
-      }
       else => {}
     }
-
-    is_at_the_top = is_at_the_top
-      and item.kind is :at_rule(AtRule { name: "charset" | "import" | "layer", items: none, .. })
   }
 
   if scope.rule is some(rule) and not scope.is_left_out {
@@ -185,11 +164,6 @@ fn Sheet.add_block(edit self, items: [Item], locator: Locator, scope: Scope) {
     if settings.is_empty() { return }
     @rules.push(Rule { ..rule, conditions: scope.conditions, layer: scope.layer, settings })
   }
-}
-
-// What's inside something that was left out needs no notice of its own.
-fn Sheet.note(edit self, scope: Scope, take notice: Notice?) {
-  if notice is some(found) and not scope.is_left_out { @notices.push(found) }
 }
 
 fn Sheet.add_rule(
@@ -228,102 +202,41 @@ fn Sheet.enter_rule(edit self, id: Int, text: Str, place: Place, scope: Scope) -
   Scope { ..scope.given(risks), rule }
 }
 
-// Returns none if it has no block that could hold a style rule.
-fn Sheet.enter_at_rule(edit self, rule: AtRule, place: Place, scope: Scope) -> Scope? {
-  heading = rule.heading()
-  names = if rule.name == "layer" { layer_names(rule) } else { none }
-  if rule.items is none {
-    // Chromium ignores a list of layers inside a style rule, and the standard allows it.
-    conditions = scope.layer_conditions + if scope.rule is none { [] } else { [heading] }
-    for dotted in names else [] { _ = @mention(scope, dotted, conditions) }
-    if rule.name == "layer" and names is none {
-      @note(scope, notices.left_out(place, heading, bad_layer_words))
-    }
-
-    return none
-  }
-
-  items = try rule.items
-  if names is some([dotted]) {
-    return Scope { ..scope, layer: @mention(scope, dotted, scope.layer_conditions) }
-  }
-
-  if rule.name == "media" { @queries[heading] = rule.prelude }
-  if rule.name is "media" | "supports" { return scope.given([heading]) }
-
-  // A layer has the same place for every element, so a container's size doesn't change it.
-  if rule.name == "container" {
-    return Scope { ..scope, conditions: scope.conditions + [heading] }
-  }
-
-  if items.is_empty() or only_describes(rule, items) { return none }
-  reason = if rule.name == "layer" {
-    bad_layer_words
-  } else {
-    "This page doesn’t read what’s inside it."
-  }
-
-  @note(scope, notices.left_out(place, heading, reason))
-  Scope { ..scope.given([heading]), is_left_out: true }
-}
-
-fn Sheet.mention(edit self, scope: Scope, names: [Text], conditions: [Text]) -> Size {
-  @namings.push(Naming { outer: scope.layer, names, conditions })
-  @namings.size - 1
-}
-
-const bad_layer_words = "It doesn’t name its layer as a browser requires."
-
-fn layer_names(rule: AtRule) -> List<List<Text>>? {
-  if rule.prelude.is_empty() and rule.items is not none { return [[""]] }
-  layers.read_names(rule.prelude)
-}
-
-// An @import takes its layer's place in the order, loaded or not. But it may have conditions of its
-// own, and a browser ignores one that comes late, unless it was pasted from the top of another
-// file.
-fn Sheet.mention_imported_layer(edit self, rule: AtRule, is_at_the_top: Bool, scope: Scope) {
-  var at: Size = 0
-  while at < rule.prelude.size {
-    end = components.token_at(rule.prelude, at).end
-    if rule.prelude[at..end].equals_no_case_ascii("layer")
-        and rule.prelude[end..].strip_prefix("(") is some(inside)
-        and inside.cut(')') is (name, some(rest))
-        and layers.read_names(name) is some([dotted]) {
-      is_sure = is_at_the_top and scope.rule is none and tidied(rest).is_empty()
-      conditions = scope.layer_conditions + if is_sure { [] } else { [rule.heading()] }
-      _ = @mention(scope, dotted, conditions)
+fn Sheet.add_at_rule(
+  edit self,
+  at: Size,
+  rule: AtRule,
+  site: Site,
+  locator: Locator,
+  scope: Scope,
+) {
+  (effect, heading) = (at_rules.effect_of(rule), rule.heading())
+  @namings.append(namings.made_by(rule, effect, site, scope.layer, scope.layer_conditions))
+  within = match effect {
+    :lists_layers(_) | :harmless => return
+    :imports => {
+      @note(scope, notices.left_out(locator.place(at), heading, "Nothing is loaded."))
       return
     }
+    :opens_a_layer(_) => Scope { ..scope, layer: @namings.size - 1 }
+    :tests_the_medium => {
+      @queries[heading] = rule.prelude
+      scope.given([heading])
+    }
+    :tests_support => scope.given([heading])
 
-    at = end
+    // A layer has the same place for every element, so a container's size doesn't change it.
+    :tests_a_container => Scope { ..scope, conditions: scope.conditions + [heading] }
+    :left_out(reason) => {
+      @note(scope, notices.left_out(locator.place(at), heading, reason))
+      Scope { ..scope.given([heading]), is_left_out: true }
+    }
   }
+
+  if rule.items is some(items) { @add_block(items, locator, within) }
 }
 
-// A brace that's missing can leave style rules inside @keyframes or @font-face, or make a selector
-// part of an at-rule's heading.
-fn only_describes(rule: AtRule, items: [Item]) -> Bool {
-  if rule.name == "font-face" and not rule.prelude.is_empty() { return false }
-  if descriptions.has(rule.name) { return not items.any(may_hold_a_rule) }
-  rule.name.ends_with("keyframes") and items.all(item => match item.kind {
-    :rule(selector, inner) => is_keyframe(selector) and not inner.any(may_hold_a_rule)
-    else => false
-  })
-}
-
-fn may_hold_a_rule(item: Item) -> Bool {
-  match item.kind {
-    :declaration(declaration) => declaration.may_hide_a_rule()
-    :unreadable(_, :unclosed | :too_deep) | :rule(_, _) => true
-    :unreadable(_, :malformed) => false
-    :unreadable(text, _) => text.has('{')
-    :at_rule(rule) =>
-      rule.items is some(inner) and (not rule.prelude.is_empty() or inner.any(may_hold_a_rule))
-  }
-}
-
-fn is_keyframe(selector: Str) -> Bool {
-  split_at_commas(selector)
-    .map(part => tidied(part).lower_ascii())
-    .all(part => part is "from" | "to" or part.ends_with("%"))
+// What's inside something that was left out needs no notice of its own.
+fn Sheet.note(edit self, scope: Scope, take notice: Notice?) {
+  if notice is some(found) and not scope.is_left_out { @notices.push(found) }
 }
