@@ -11,7 +11,7 @@ pub fn cascade_of(text: Str, selector: Str = "", style: Str = "", width: Width? 
   document = document_of(`<nav id="site"><a class="x y" style="` + style + `"></a></nav>`)
   rules = sheet_of(text)
   mine = yours.find(rules, selector)
-  added = if mine.added is some(rule) { holds_on(document, [rule], 1) } else { [] }
+  added = if mine is :added(rule, _) { holds_on(document, [rule], 1) } else { [] }
   attribute = read_attribute(document.element(1)).0
   settle(1, holds_on(document, rules.rules, 1) + added + [attribute], mine, Screen(rules, width))
 }

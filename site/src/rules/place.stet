@@ -1,5 +1,4 @@
 // Says where something is written.
-import scan { LineIndex }
 
 // `style` is one of the sample's <style> elements, counting from 1.
 pub type Source = field | style(number: Int) | markup | attribute | selector
@@ -20,9 +19,10 @@ pub fn Place.label(self) -> Text {
 }
 
 // Gives the places of the offsets in one text. `start` is that text's own offset, in all the sheets
-// together. Only a sheet has `lines`.
-pub data Locator { source: Source, start: Int = 0, lines: LineIndex? = none }
+// together. Only a sheet has `line_breaks`, which outlast its text as a scan.LineIndex can't.
+pub data Locator { source: Source, start: Int = 0, line_breaks: List<Int>? = none }
 
 pub fn Locator.place(self, at: Size) -> Place {
-  Place { source: @source, line: @lines?.line_at(at) }
+  line = @line_breaks.map(breaks => 1 + breaks.partition_point(offset => offset < at))
+  Place { source: @source, line }
 }

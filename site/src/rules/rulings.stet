@@ -6,6 +6,8 @@ import ./layers
 import ./properties { longhands_of }
 import ./remarks { column_name }
 import ./selector { Column }
+import ./swallowed { Swallowed }
+import ./written { Spot }
 import ./yours { Yours }
 
 // More names than this make too long a heading.
@@ -125,31 +127,38 @@ fn layer_rule(winner: Bid, loser: Bid) -> Str {
 
 // Says where your rule stands, if Selector holds one.
 pub fn about_yours(cascade: Cascade, yours: Yours) -> Text? {
-  words = try standing_of(cascade, yours)
-  enclosed = yours.enclosed else return words
-  subject = if yours.copies.size > 1 { "The one at {enclosed.place.label()} is" } else { "It’s" }
-  "{words} {subject} inside the block whose \{ on {enclosed.brace.label()} is never closed."
+  if_idle = if cascade.entries.any(entry => entry.is_yours) {
+    ""
+  } else {
+    " It sets nothing on this element."
+  }
+
+  match yours {
+    :no_rule(_) => none
+    :copies(copies) => {
+      spots = copies.map(found => found.spot)
+      is_left_out = copies.all(found => found.is_left_out)
+      effect = if is_left_out { " That part of the sheet was left out." } else { if_idle }
+      "Yours is at {places_of(spots)}.{effect}{open_brace_around(spots)}"
+    }
+    :swallowed(Swallowed { rule, slip }) => "Yours is at {rule.place.label()}, but a slip on {slip.label()} has swallowed it.{open_brace_around([rule])}"
+    :added(_, _) => "Yours isn’t in the style sheets, so it’s taken to come last.{if_idle}"
+  }
 }
 
-fn standing_of(cascade: Cascade, yours: Yours) -> Text? {
-  if yours.swallowed is some(found) {
-    return "Yours is at {found.place.label()}, but a slip on {found.slip.label()} has swallowed it."
+fn places_of(spots: [Spot]) -> Text {
+  places = Set.of(spots.map(spot => spot.place.label())).keys()
+  if places.size <= most_names { return listed(places) }
+  "{places[..most_names].join(", ")} and elsewhere"
+}
+
+// A further sentence about the first of them that's inside a brace that's never closed, if any is.
+fn open_brace_around(spots: [Spot]) -> Text {
+  for spot in spots {
+    brace = spot.open_brace else continue
+    subject = if spots.size > 1 { "The one at {spot.place.label()} is" } else { "It’s" }
+    return " {subject} inside the block whose \{ on {brace.label()} is never closed."
   }
 
-  if yours.added is none and yours.copies.is_empty() { return none }
-  places = Set.of(yours.copies.map(original => original.place.label())).keys()
-  place: Text = if yours.added is not none {
-    "Yours isn’t in the style sheets, so it’s taken to come last."
-  } else if places.size > most_names {
-    "Yours is at {places[..most_names].join(", ")} and elsewhere."
-  } else {
-    "Yours is at {listed(places)}."
-  }
-
-  if cascade.entries.any(entry => entry.is_yours) { return place }
-  if yours.added is none and yours.copies.all(original => original.is_left_out) {
-    return "{place} That part of the sheet was left out."
-  }
-
-  "{place} It sets nothing on this element."
+  ""
 }

@@ -1,16 +1,16 @@
 // Gathers the rules of all the style sheets in order, and notes each thing that's left out.
-import scan { LineIndex }
 import ./at_rules
-import ./components { open_braces, tidied }
+import ./components { tidied }
 import ./namings { Naming, Site }
 import ./nesting
 import ./notices { Notice }
 import ./place { Locator, Place, Source }
 import ./refusal { may_be_dropped }
 import ./remarks
+import ./sameness { outline_of }
 import ./selector { Selector }
-import ./sightings { Index }
 import ./syntax { AtRule, Declaration, Item }
+import ./written { WrittenRule, WrittenSheet }
 
 // One style sheet, of which nothing applies unless its `media` and its `conditions` hold.
 pub data Input { source: Source, text: Text, media: Text? = none, conditions: List<Text> = [] }
@@ -38,89 +38,40 @@ pub data Rule {
   settings: List<Setting> = [],
 }
 
-// A style rule as it's written, whether or not it takes part.
-pub data Original {
-  id: Int,
-  place: Place,
-  selector: Text,
-  outline: Text,
-  items: List<Item>,
-  is_left_out: Bool,
-}
-
-// Selectors can only be the same if their outlines are, which is quick to find out.
-pub fn outline_of(selector: Str) -> Text { tidied(selector).replace(" ", "") }
-
-// One sheet as it's written, in which to look for a rule that wasn't read as one. `start` is its
-// offset in all the sheets together.
-pub data Manuscript { source: Source, start: Int, text: Text, items: List<Item>, index: Index }
-
-pub fn Manuscript.place(self, at: Size) -> Place {
-  Place { source: @source, line: LineIndex(@text).line_at(at) }
-}
-
-// A { that's still open where its sheet ends, with its offset in all the sheets together.
-pub data OpenBrace { offset: Int, place: Place }
-
 // `queries` has the media queries in each condition that has any. `size` is beyond every offset.
 pub data Sheet {
   rules: List<Rule> = [],
   namings: List<Naming> = [],
   queries: Map<Text, Text> = Map(),
-  originals: List<Original> = [],
-  manuscripts: List<Manuscript> = [],
-  open_braces: List<OpenBrace> = [],
   notices: List<Notice> = [],
+  written_rules: List<WrittenRule> = [],
+  written_sheets: List<WrittenSheet> = [],
   size: Int = 0,
-}
-
-// Finds the innermost brace that's never closed, around an offset in the sheet `source`.
-pub fn Sheet.open_brace_around(self, offset: Int, source: Source) -> Place? {
-  count = @open_braces.partition_point(brace => brace.offset < offset)
-  place = (try @open_braces[..count].last()).place
-  if place.source == source { place } else { none }
 }
 
 pub fn read(inputs: [Input]) -> Sheet {
   var sheet = Sheet {}
-  for input in inputs {
-    items = syntax.read_sheet(input.text)
-    locator = Locator { source: input.source, lines: LineIndex(input.text), start: sheet.size }
-    var outer = input.conditions
-    if input.media is some(media) {
-      condition = "<style media=\"{media}\">"
-      sheet.queries[condition] = media
-      outer.insert(0, condition)
-    }
-
-    scope = Scope {
-      conditions: outer + at_rules.default_namespaces(items),
-      layer_conditions: outer,
-    }
-
-    sheet.add_block(items, locator, scope)
-    if items.last() is some(last) { sheet.note_open_braces(input.text, last.start, locator) }
-    sheet.manuscripts.push(Manuscript {
-      source: input.source,
-      start: locator.start,
-      text: input.text,
-      items,
-      index: Index(input.text),
-    })
-
-    sheet.size += input.text.size
-  }
-
+  for input in inputs { sheet.add_input(input) }
   sheet
 }
 
-// Only a sheet's last item can run to its end, and that's the one at `start`.
-fn Sheet.note_open_braces(edit self, text: Str, start: Size, locator: Locator) {
-  for at in open_braces(text, start) {
-    place = locator.place(at)
-    @open_braces.push(OpenBrace { offset: locator.start + at, place })
-    @notices.push(notices.of_open_brace(place, text.bytes[..at]))
+fn Sheet.add_input(edit self, input: Input) {
+  var outer = input.conditions
+  if input.media is some(media) {
+    condition = "<style media=\"{media}\">"
+    @queries[condition] = media
+    outer.insert(0, condition)
   }
+
+  written = WrittenSheet(input.source, input.text, @size)
+  conditions = outer + at_rules.default_namespaces(written.items)
+  @add_block(written.items, written.locator, Scope { conditions, layer_conditions: outer })
+  for at in written.open_braces {
+    @notices.push(notices.of_open_brace(written.locator.place(at), input.text.bytes[..at]))
+  }
+
+  @written_sheets.push(written)
+  @size += input.text.size
 }
 
 // All that's around a block. `layer_conditions` are those on which a mention of a layer counts.
@@ -174,11 +125,10 @@ fn Sheet.add_rule(
   locator: Locator,
   scope: Scope,
 ) {
-  (id, place) = (locator.start + at, locator.place(at))
-  within = @enter_rule(id, selector, place, scope)
-  @originals.push(Original {
-    id,
-    place,
+  within = @enter_rule(locator.start + at, selector, locator.place(at), scope)
+  @written_rules.push(WrittenRule {
+    sheet_index: @written_sheets.size,
+    start: at,
     selector,
     outline: outline_of(selector),
     items,

@@ -2,28 +2,39 @@
 import ./components { block_start, bracket_end, last_piece, parenthesis_end, run_until, token_at }
 import ./nesting
 import ./parser { parse }
+import ./place { Place }
 import ./plain_text { byte_order_mark }
 import ./refusal { may_be_dropped }
-import ./sightings { Index }
-import ./syntax { AtRule, Item }
+import ./sameness { is_same }
+import ./syntax { AtRule, Item, Kind }
 import ./tokens { continues_name }
+import ./written { Spot, WrittenSheet }
 
 const selector_marks = ascii_set(".#[:,>+~&")
 
-// The offsets of a rule and of the slip that has swallowed it.
-pub data Mishap { rule: Size, slip: Size }
+// Where a rule is written that a browser doesn't read as one, and where the slip before it is.
+pub data Swallowed { rule: Spot, slip: Place }
 
-// `starts` are the places where a rule is written, in order. One is passed over if a browser reads
-// it, or if it's only the end of a longer selector's rule, or was never meant as a rule.
-pub fn find_mishap(text: Str, items: [Item], index: Index, starts: [Size]) -> Mishap? {
-  whole = starts.filter(at => ends_before_a_rule(index.plain[..at]))
-  for comment in index.open_comments {
-    if between(whole, comment.start, comment.end).first() is some(rule) {
-      return Mishap { rule, slip: comment.start }
+fn Swallowed.new(sheet: WrittenSheet, rule: Size, slip: Size) -> Swallowed {
+  Swallowed { rule: sheet.spot(rule), slip: sheet.locator.place(slip) }
+}
+
+// `unfinished` is the rule's text, without its last brace.
+pub fn find(sheet: WrittenSheet, unfinished: Str, rule: Kind) -> Swallowed? {
+  starts = sheet.letters.find(unfinished).filter_map(found => {
+    [item] = syntax.read_sheet(sheet.text[found.start..found.end]) else return none
+    is_a_copy =
+      is_same(item.kind, rule) and ends_before_a_rule(sheet.letters.uncommented[..found.start])
+    if is_a_copy { found.start } else { none }
+  })
+
+  for comment in sheet.letters.open_comments {
+    if between(starts, comment.start, comment.end).first() is some(at) {
+      return Swallowed(sheet, at, comment.start)
     }
   }
 
-  mishap_among(text, items, whole, none)
+  mishap_among(sheet, sheet.items, starts, none)
 }
 
 fn between(offsets: [Size], start: Size, end: Size) -> [Size] {
@@ -31,10 +42,10 @@ fn between(offsets: [Size], start: Size, end: Size) -> [Size] {
 }
 
 // `outer` is a slip that has spoiled the block that the items are in.
-fn mishap_among(text: Str, items: [Item], starts: [Size], outer: Size?) -> Mishap? {
+fn mishap_among(sheet: WrittenSheet, items: [Item], starts: [Size], outer: Size?) -> Swallowed? {
   for number, item in items {
-    inside = between(starts, item.start, items.get(number + 1)?.start else text.size)
-    if not inside.is_empty() and mishap_in(text, item, inside, outer) is some(found) {
+    inside = between(starts, item.start, items.get(number + 1)?.start else sheet.text.size)
+    if not inside.is_empty() and mishap_in(sheet, item, inside, outer) is some(found) {
       return found
     }
   }
@@ -42,9 +53,10 @@ fn mishap_among(text: Str, items: [Item], starts: [Size], outer: Size?) -> Misha
   none
 }
 
-fn mishap_in(text: Str, item: Item, starts: [Size], outer: Size?) -> Mishap? {
-  if starts[0] == item.start and outer is some(slip) { return Mishap { rule: item.start, slip } }
+fn mishap_in(sheet: WrittenSheet, item: Item, starts: [Size], outer: Size?) -> Swallowed? {
+  if starts[0] == item.start and outer is some(slip) { return Swallowed(sheet, item.start, slip) }
 
+  text = sheet.text
   brace = run_until(text, item.start, block_start).end
   in_head = between(starts, item.start + 1, max(brace, item.start + 1))
   swallowed = match item.kind {
@@ -55,14 +67,14 @@ fn mishap_in(text: Str, item: Item, starts: [Size], outer: Size?) -> Mishap? {
   }
 
   if swallowed is some(rule) {
-    return Mishap { rule, slip: first_left_open(text[..rule], item.start) else item.start }
+    return Swallowed(sheet, rule, first_left_open(text[..rule], item.start) else item.start)
   }
 
   match item.kind {
     :rule(head, inner) =>
-      mishap_among(text, inner, starts, if starts_as_a_slip(head) { item.start } else { outer })
+      mishap_among(sheet, inner, starts, if starts_as_a_slip(head) { item.start } else { outer })
     :at_rule(AtRule { name, items: some(inner), .. }) =>
-      mishap_among(text, inner, starts, if name == "import" { item.start } else { outer })
+      mishap_among(sheet, inner, starts, if name == "import" { item.start } else { outer })
     else => none
   }
 }

@@ -5,10 +5,13 @@ import ./yours
 const red = `.col { color: red }`
 
 // The lines of yours and of the slip. Each % in the sheet stands for yours.
-fn swallowed_at(text: Str) -> Text {
-  mine = yours.find(sheet_of(text.replace("%", red)), red)
-  found = mine.swallowed else return if mine.added is none { "read" } else { "missing" }
-  "{found.place.label()} by {found.slip.label()}"
+fn swallowed_at(text: Str, style: Text? = none) -> Text {
+  match yours.find(sheet_of(text.replace("%", red), style), red) {
+    :swallowed(found) => "{found.rule.place.label()} by {found.slip.label()}"
+    :copies(_) => "read"
+    :added(_, _) => "missing"
+    :no_rule(_) => "no rule"
+  }
 }
 
 test swallowed_at {
@@ -52,14 +55,13 @@ test "what isn't a copy of yours isn't one after a slip either" {
 }
 
 test "nor is a keyframe, a custom property's block or the end of a selector after //" {
-  expect yours.find(sheet_of(`@keyframes k { to { top: 0 } }`), `to { top: 0 }`).added is not none
+  expect yours.find(sheet_of(`@keyframes k { to { top: 0 } }`), `to { top: 0 }`) is :added(_, _)
   expect swallowed_at(each(`a { --b: { % } }`, "nav\n%", "// .nav %", "// nav%")) == "missing"
 }
 
 test "a slip in a <style> swallows nothing in another sheet" {
-  found = yours.find(sheet_of("/* note", style: "a \{}\n}\n{red}"), red).swallowed
-  expect found?.place.label() == "line 3 of <style> 1"
-  expect found?.slip.label() == "line 2 of <style> 1"
+  expect swallowed_at("/* note", style: "a \{}\n}\n{red}")
+    == "line 3 of <style> 1 by line 2 of <style> 1"
 }
 
 test "thousands of copies in one long rule are looked at in one pass" {

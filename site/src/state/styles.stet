@@ -37,14 +37,14 @@ live attribute: (Hold, List<Notice>)? = if sample.tree is some(tree) and sample.
 }
 
 pub live outcome: Cascade? = if sample.picked is some(at) and @attribute is some((inline, _)) {
-  added = if @yours.added is some(rule) { holds_on_picked([rule]) } else { [] }
+  added = if @yours is :added(rule, _) { holds_on_picked([rule]) } else { [] }
   settle(at, @sheet_holds + added + [inline], @yours, @screen)
 } else {
   none
 }
 
 pub live notices: List<Notice> =
-  @yours.notices + @sheets.notices + @in_sample.notices + (@attribute?.1 else [])
+  @yours.notices() + @sheets.notices + @in_sample.notices + (@attribute?.1 else [])
 
 fn holds_on_picked(rules: [Rule]) -> List<Hold> {
   if sample.tree is some(tree) and sample.picked is some(at) {

@@ -7,21 +7,21 @@ const fillers = ascii_set(" \t\n\r\u{c};")
 
 pub data Stretch { start: Size, end: Size }
 
-// `plain` is the text with spaces over its closed comments. `letters` is that with no fillers and
-// in lower case, and `offsets` has the place of each. `open_comments` have what a comment took in
-// for want of its own end.
-pub data Index {
-  plain: List<u8>,
-  letters: List<u8> = [],
+// `uncommented` is the text with spaces over its closed comments. `bytes` is that with no fillers
+// and in lower case, and `offsets` has the place of each. `open_comments` have what a comment took
+// in for want of its own end.
+pub data Letters {
+  uncommented: List<u8>,
+  bytes: List<u8> = [],
   offsets: List<Size> = [],
   open_comments: List<Stretch> = [],
 }
 
-pub fn Index.new(text: Str) -> Index {
-  var index = Index { plain: text.bytes }, at = 0, spoiled_end = 0
+pub fn Letters.new(text: Str) -> Letters {
+  var letters = Letters { uncommented: text.bytes }, at = 0, spoiled_end = 0
   while at < text.size {
     if starts_comment(text, at) {
-      at = index.blank_comment(text, at)
+      at = letters.blank_comment(text, at)
     } else if at < spoiled_end {
       at += 1
     } else {
@@ -32,19 +32,19 @@ pub fn Index.new(text: Str) -> Index {
   }
 
   // The end of a sheet closes its last rule.
-  index.plain.push('}')
-  for offset, byte in index.plain {
+  letters.uncommented.push('}')
+  for offset, byte in letters.uncommented {
     if fillers.has(byte) { continue }
-    index.letters.push(byte)
-    index.offsets.push(offset)
+    letters.bytes.push(byte)
+    letters.offsets.push(offset)
   }
 
-  index.letters = index.letters.lower_ascii()
-  index
+  letters.bytes = letters.bytes.lower_ascii()
+  letters
 }
 
 // Returns where a browser ends the comment. If another starts inside it, that end is the other's.
-fn Index.blank_comment(edit self, text: Str, start: Size) -> Size {
+fn Letters.blank_comment(edit self, text: Str, start: Size) -> Size {
   token = token_at(text, start)
   closed_from = if token.is_spoiled {
     token.end
@@ -55,13 +55,13 @@ fn Index.blank_comment(edit self, text: Str, start: Size) -> Size {
   }
 
   if start < closed_from { @open_comments.push(Stretch { start, end: closed_from }) }
-  @plain[closed_from..token.end].fill(' ')
+  @uncommented[closed_from..token.end].fill(' ')
   token.end
 }
 
 // `unfinished` is a rule without its last brace.
-pub fn Index.find(self, unfinished: Str) -> List<Stretch> {
-  wanted = Index(unfinished).letters
-  @letters.find_all_bytes(wanted)
+pub fn Letters.find(self, unfinished: Str) -> List<Stretch> {
+  wanted = Letters(unfinished).bytes
+  @bytes.find_all_bytes(wanted)
     .map(at => Stretch { start: @offsets[at], end: @offsets[at + wanted.size - 1] })
 }
