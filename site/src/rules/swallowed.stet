@@ -1,16 +1,10 @@
 // Says which slip keeps a browser from reading a rule that's written in a sheet.
-import ./components { block_start, bracket_end, last_piece, parenthesis_end, run_until, token_at }
-import ./nesting
-import ./parser { parse }
+import ./components { block_start, bracket_end, parenthesis_end, run_until, token_at }
+import ./leads { could_start_a_selector, lead_in, starts_as_a_slip }
 import ./place { Place }
-import ./plain_text { byte_order_mark }
-import ./refusal { may_be_dropped }
 import ./sameness { is_same }
 import ./syntax { AtRule, Item, Kind }
-import ./tokens { continues_name }
 import ./written { Spot, WrittenSheet }
-
-const selector_marks = ascii_set(".#[:,>+~&")
 
 // Where a rule is written that a browser doesn't read as one, and where the slip before it is.
 pub data Swallowed { rule: Spot, slip: Place }
@@ -21,65 +15,103 @@ fn Swallowed.new(sheet: WrittenSheet, rule: Size, slip: Size) -> Swallowed {
 
 // `unfinished` is the rule's text, without its last brace.
 pub fn find(sheet: WrittenSheet, unfinished: Str, rule: Kind) -> Swallowed? {
-  starts = sheet.letters.find(unfinished).filter_map(found => {
+  starts = starts_of(sheet, unfinished, rule)
+  by_a_comment(sheet, starts) else by_an_item(sheet, sheet.items, starts, none)
+}
+
+// The offset of each copy in order, whether or not a browser reads it as a rule.
+fn starts_of(sheet: WrittenSheet, unfinished: Str, rule: Kind) -> List<Size> {
+  sheet.letters.find(unfinished).filter_map(found => {
     [item] = syntax.read_sheet(sheet.text[found.start..found.end]) else return none
-    is_a_copy =
-      is_same(item.kind, rule) and ends_before_a_rule(sheet.letters.uncommented[..found.start])
-    if is_a_copy { found.start } else { none }
+    if not is_same(item.kind, rule) { return none }
+    lead = lead_in(sheet.letters.uncommented[..found.start])
+    if lead.ends_before_the_rule { found.start } else { none }
   })
+}
 
+fn by_a_comment(sheet: WrittenSheet, starts: [Size]) -> Swallowed? {
   for comment in sheet.letters.open_comments {
-    if between(starts, comment.start, comment.end).first() is some(at) {
-      return Swallowed(sheet, at, comment.start)
-    }
-  }
-
-  mishap_among(sheet, sheet.items, starts, none)
-}
-
-fn between(offsets: [Size], start: Size, end: Size) -> [Size] {
-  offsets[offsets.partition_point(at => at < start)..offsets.partition_point(at => at < end)]
-}
-
-// `outer` is a slip that has spoiled the block that the items are in.
-fn mishap_among(sheet: WrittenSheet, items: [Item], starts: [Size], outer: Size?) -> Swallowed? {
-  for number, item in items {
-    inside = between(starts, item.start, items.get(number + 1)?.start else sheet.text.size)
-    if not inside.is_empty() and mishap_in(sheet, item, inside, outer) is some(found) {
-      return found
+    if between(starts, comment.start, comment.end).first() is some(rule) {
+      return Swallowed(sheet, rule, comment.start)
     }
   }
 
   none
 }
 
-fn mishap_in(sheet: WrittenSheet, item: Item, starts: [Size], outer: Size?) -> Swallowed? {
-  if starts[0] == item.start and outer is some(slip) { return Swallowed(sheet, item.start, slip) }
+// `outer_slip` is one that has spoiled the whole block that the items are in.
+fn by_an_item(sheet: WrittenSheet, items: [Item], starts: [Size], outer_slip: Size?) -> Swallowed? {
+  for number, item in items {
+    inside = between(starts, item.start, items.get(number + 1)?.start else sheet.text.size)
+    first = inside.first() else continue
 
-  text = sheet.text
-  brace = run_until(text, item.start, block_start).end
-  in_head = between(starts, item.start + 1, max(brace, item.start + 1))
-  swallowed = match item.kind {
-    :rule(_, _) => in_head.first_where(at => not could_start_a_selector(text[item.start..at]))
-    :at_rule(rule) if rule.items is not none => in_head.first()
-    :declaration(declaration) if not declaration.may_hide_a_rule() => none
-    else => starts.first()
+    // The copy is this item, which would be sound in another block.
+    if first == item.start and outer_slip is some(slip) { return Swallowed(sheet, first, slip) }
+
+    // The copy is part of this item, which has run on into it.
+    if taken_into(item, sheet.text, inside) is some(rule) {
+      return Swallowed(sheet, rule, first_left_open(sheet.text[..rule], item.start) else item.start)
+    }
+
+    // The copy may be in this item's block.
+    slip = if spoils_its_block(item) { item.start } else { outer_slip }
+    if by_an_item(sheet, block_of(item), inside, slip) is some(found) { return found }
   }
 
-  if swallowed is some(rule) {
-    return Swallowed(sheet, rule, first_left_open(text[..rule], item.start) else item.start)
-  }
+  none
+}
 
+// The first of `starts` that was meant as a rule, and is read as some of the item's own text. In
+// the examples, % is the rule.
+fn taken_into(item: Item, text: Str, starts: [Size]) -> Size? {
   match item.kind {
-    :rule(head, inner) =>
-      mishap_among(sheet, inner, starts, if starts_as_a_slip(head) { item.start } else { outer })
-    :at_rule(AtRule { name, items: some(inner), .. }) =>
-      mishap_among(sheet, inner, starts, if name == "import" { item.start } else { outer })
-    else => none
+    // `; %` has it in its selector, but `.nav %` is just another rule.
+    :rule(_, _) => in_head(item, text, starts)
+      .first_where(at => not could_start_a_selector(text[item.start..at]))
+
+    // `@media print %` has it in its heading, and `@import "a" (% ;` has no block to put it in.
+    :at_rule(rule) => if rule.items is none {
+      starts.first()
+    } else {
+      in_head(item, text, starts).first()
+    }
+
+    // `--a: 0 %` has it in its value, but `--a: { % }` and `content: "%"` are meant to.
+    :declaration(declaration) => if declaration.may_hide_a_rule() { starts.first() } else { none }
+
+    // `top: rgb(0 } %`
+    :unreadable(_, _) => starts.first()
   }
 }
 
-// Finds a quote, an address or a bracket other than a brace.
+// Those of `starts` that are after the item's own start, and before its brace.
+fn in_head(item: Item, text: Str, starts: [Size]) -> [Size] {
+  brace = run_until(text, item.start, block_start).end
+  between(starts, item.start + 1, max(brace, item.start + 1))
+}
+
+fn block_of(item: Item) -> [Item] {
+  match item.kind {
+    :rule(_, items) | :at_rule(AtRule { items: some(items), .. }) => items
+    else => []
+  }
+}
+
+// `; @media print { % }` and `@import "a" @layer b { % }` each lose a whole block to a slip.
+fn spoils_its_block(item: Item) -> Bool {
+  match item.kind {
+    :rule(head, _) => starts_as_a_slip(head)
+    :at_rule(rule) => rule.name == "import"
+    else => false
+  }
+}
+
+fn between(offsets: [Size], start: Size, end: Size) -> [Size] {
+  offsets[offsets.partition_point(at => at < start)..offsets.partition_point(at => at < end)]
+}
+
+// Finds a quote, an address or a bracket other than a brace, which is likelier to be the slip than
+// the item's start is.
 fn first_left_open(text: Str, start: Size) -> Size? {
   var at = start
   while at < text.size {
@@ -95,50 +127,4 @@ fn first_left_open(text: Str, start: Size) -> Size? {
   }
 
   none
-}
-
-// Whether a selector starts right after `lead`, as it does after `// note` and a line break, but
-// not after `.nav`. Only the end of the last line that isn't blank is looked at.
-fn ends_before_a_rule(lead: [u8]) -> Bool {
-  written = lead.trim_end()
-  gap = lead[written.size..]
-  last = last_piece(written)
-  piece = (last.cut_last_text(byte_order_mark).1 else last).trim()
-  if piece.is_empty() { return true }
-
-  if gap.has('\n') {
-    (above, line) = written.cut_last('\n')
-    has_comment = ["//", "/*"].any(mark => (line else above).contains(mark))
-    return has_comment or starts_as_a_slip(piece) or not carries_on(piece)
-  }
-
-  // With no gap, it's inside a name or a string, unless the quote is the end of an @import.
-  is_joined = gap.is_empty() and match piece[piece.size - 1] {
-    '"' | '\'' => not piece.starts_with("@")
-    '.' | '#' | ':' => true
-    end => continues_name(Char(end))
-  }
-
-  starts_as_a_slip(piece) and not is_joined and not carries_on(piece.cut_last(' ').1 else piece)
-}
-
-// No selector starts with stray punctuation, a comment's mark, an at-rule or a declaration.
-fn starts_as_a_slip(text: Str) -> Bool {
-  word = text.cut(' ').0
-  word.bytes.first() is some(';' | '}' | ')' | ']' | ',' | '<' | '/' | '@')
-    or word.starts_with("*/")
-    or word.starts_with(byte_order_mark)
-    or word.ends_with(":")
-}
-
-// Plain words would make a selector too, but beside a slip they're likelier to be part of that.
-fn carries_on(piece: Str) -> Bool {
-  piece.bytes.find_in(selector_marks) is not none
-    and ((piece.size > 1 and piece.ends_with(",")) or could_start_a_selector(piece))
-}
-
-// A browser takes a byte order mark as part of a name, which no element has.
-fn could_start_a_selector(text: Str) -> Bool {
-  selectors = parse(nesting.spelled_out("{text} a")) catch _ { return false }
-  not may_be_dropped(selectors) and not text.contains(byte_order_mark)
 }
