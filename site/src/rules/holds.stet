@@ -1,13 +1,13 @@
 // Says how firm a hold each rule has on one element.
 import ./document { Document }
-import ./facts
 import ./meaning { World, applies }
-import ./one_element { are_elements, passing, relatives, selected, verdict_on }
+import ./one_element { verdict_on }
 import ./remarks
-import ./selector { Selector, Step }
+import ./selector { Selector }
 import ./sheet { Rule }
 import ./spans { Span, span_of, span_of_rule }
 import ./specificity { Specificity, compare, outweighs }
+import ./tracing { causes_along }
 
 // This leaves the rule's conditions aside. `span` has the scores that it may have if it applies.
 // `doubts` names the parts that leave the match uncertain, or its score open.
@@ -94,44 +94,13 @@ fn hold_on(document: Document, rule: Rule, at: Size) -> Hold? {
   Hold { rule, is_matched, span, doubts: Set.of(parts).keys() }
 }
 
+// The undecided parts that the element meets, in the order that they're written, and then those
+// that put the whole rule at risk.
 fn open_parts(document: Document, selectors: [Selector], at: Size) -> List<Text> {
   require at < document.nodes.size
 
-  selectors.flat_map(selector => parts_met(document, selector.steps, false, [at]))
-    + remarks.risks(selectors)
-}
-
-// The undecided parts on the routes from `starts` that might get to the end, as they're written.
-fn parts_met(document: Document, steps: [Step], is_relative: Bool, starts: [Size]) -> List<Text> {
-  proved require are_elements(document, starts)
-
-  var parts = List<Text>(), reached: List<Size> = starts
-  for index, step in steps {
-    tried = relatives(document, step.link, is_relative, reached)
-    onward = selected(document, steps[index + 1..], is_relative, :lenient, tried)
-    reached = passing(document, step, :lenient, onward)
-    found = parts_in(document, step, reached)
-    parts = if is_relative { parts + found } else { found + parts }
-  }
-
-  parts
-}
-
-// `reached` has the elements that may pass the step.
-fn parts_in(document: Document, step: Step, reached: [Size]) -> List<Text> {
-  proved require are_elements(document, reached)
-
-  if reached.is_empty() { return [] }
-  asked = match step.test {
-    :undecided(_) => return [step.source]
-    :fact(fact) if reached.any(at => facts.needs_a_script(document, fact, at)) =>
-      return [step.source]
-    :position_among(position) => {
-      siblings = reached.flat_map(at => facts.passed_over(document, at, position))
-      Set.of(siblings + reached).keys()
-    }
-    else => Set.of(reached).keys()
-  }
-
-  step.arguments.flat_map(choice => parts_met(document, choice.steps, step.test == :has, asked))
+  var causes =
+    selectors.flat_map(selector => causes_along(document, selector, false, :possible, [at]))
+  causes.sort_by(cause => cause.start)
+  causes.map(cause => cause.source) + remarks.risks(selectors)
 }

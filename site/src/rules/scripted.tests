@@ -1,3 +1,4 @@
+import ./matching { test_each }
 import ./parser { parse }
 import ./samples { document_of }
 
@@ -8,7 +9,7 @@ fn blamed(text: Str) -> Text {
   )
   step = parse(text)[0].steps[0]
   expect test_each(sample, step)[2] == :undecided
-  causes(sample, step, [2]).map(at => sample.element(at).tag).join(" ")
+  culprits(sample, step, [2]).map(at => sample.element(at).tag).join(" ")
 }
 
 test blamed {
