@@ -260,3 +260,28 @@ fn raise(edit best: List<Verdict>, places: [Size], verdict: Verdict) {
 
   for at in places { best[at] = either(best[at], verdict) }
 }
+
+// The claims about `bounds.selects`, with `is_sound`, already say all that this one does.
+pub proof fn lenient_passes_the_decidable(
+  document: Document,
+  steps: [Step],
+  results: [List<Verdict>],
+  world: World,
+  at: Size,
+) {
+  require results.size == steps.size
+  require every index, step in steps { is_sound(document, step, results[index]) }
+  claim if bounds.selects(document, steps, false, :lenient, at) {
+    passes_the_decidable(document, steps, world, at)
+  }
+
+  if steps.is_empty() { return }
+  prove is_sound(document, steps[0], results[0])
+  prove every other in 0..document.nodes.size {
+    if bounds.selects(document, steps[1..], false, :lenient, other) {
+      passes_the_decidable(document, steps[1..], world, other)
+    }
+  } by {
+    lenient_passes_the_decidable(document, steps[1..], results[1..], world, other)
+  }
+}
