@@ -2,7 +2,7 @@
 // so would let everything be left undecided. None of this runs.
 import ./document { Document }
 import ./facts
-import ./meaning { World, awaits_a_script, is_decidable_on, is_refused, reaches }
+import ./meaning { World, awaits_a_script, is_refused, reaches }
 import ./selector { Selector, Step }
 import ./verdict { Verdict }
 
@@ -64,23 +64,6 @@ pub spec fn passes(document: Document, step: Step, slant: Slant, at: Size) -> Bo
           1 + passed.count(other => any_selects(document, step.arguments, false, :strict, other))
         )
     }
-  }
-}
-
-// Whether some route gets through all the steps that have no undecided part, ignoring the tests of
-// the others.
-pub spec fn passes_the_decidable(
-  document: Document,
-  steps: [Step],
-  world: World,
-  at: Size,
-) -> Bool {
-  if steps.is_empty() { return true }
-  any other in 0..document.nodes.size {
-    document.leads(steps[0].link, at, other)
-      and (not is_decidable_on(document, steps[0], other)
-        or meaning.passes(document, steps[0], world, other))
-      and passes_the_decidable(document, steps[1..], world, other)
   }
 }
 

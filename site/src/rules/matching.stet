@@ -1,6 +1,6 @@
 // Matches a selector against every element at once. Each list of verdicts here has one for each
 // element, so nothing is ever tried twice, however many routes lead to it.
-import ./bounds { Slant, clears, passes_the_decidable }
+import ./bounds { Slant, clears }
 import ./document { Document }
 import ./facts
 import ./meaning {
@@ -147,16 +147,10 @@ pub fn take_steps(
     }
   }
 
+  // The verdict is exact, so an undecided part never shelters an element that fails another step.
   claim every slant: Slant {
     every at, verdict in result {
       clears(verdict, slant) == bounds.selects(document, steps, is_relative, slant, at)
-    }
-  }
-
-  // An undecided part never shelters an element that fails some other step.
-  claim every world: World {
-    every at, verdict in result {
-      is_relative or verdict == :no or passes_the_decidable(document, steps, world, at)
     }
   }
 
@@ -174,13 +168,6 @@ pub fn take_steps(
     invariant every slant: Slant {
       every at, verdict in onward {
         clears(verdict, slant) == bounds.selects(document, steps[index..], is_relative, slant, at)
-      }
-    }
-
-    // Whatever hasn't been rejected has a route through the decidable steps that remain.
-    invariant every world: World {
-      every at, verdict in onward {
-        is_relative or verdict == :no or passes_the_decidable(document, steps[index..], world, at)
       }
     }
 
@@ -259,29 +246,4 @@ fn raise(edit best: List<Verdict>, places: [Size], verdict: Verdict) {
   }
 
   for at in places { best[at] = either(best[at], verdict) }
-}
-
-// The claims about `bounds.selects`, with `is_sound`, already say all that this one does.
-pub proof fn lenient_passes_the_decidable(
-  document: Document,
-  steps: [Step],
-  results: [List<Verdict>],
-  world: World,
-  at: Size,
-) {
-  require results.size == steps.size
-  require every index, step in steps { is_sound(document, step, results[index]) }
-  claim if bounds.selects(document, steps, false, :lenient, at) {
-    passes_the_decidable(document, steps, world, at)
-  }
-
-  if steps.is_empty() { return }
-  prove is_sound(document, steps[0], results[0])
-  prove every other in 0..document.nodes.size {
-    if bounds.selects(document, steps[1..], false, :lenient, other) {
-      passes_the_decidable(document, steps[1..], world, other)
-    }
-  } by {
-    lenient_passes_the_decidable(document, steps[1..], results[1..], world, other)
-  }
 }

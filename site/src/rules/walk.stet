@@ -1,5 +1,5 @@
 // Takes a selector's steps one at a time, to find where each element drops out.
-import ./bounds { passes_the_decidable }
+import ./bounds
 import ./document { Document }
 import ./matching { has_no_undecided, is_sound, take_steps, test_steps }
 import ./meaning { World, agrees, applies, are_decidable, is_decidable_in, is_dropped, selects }
@@ -66,13 +66,7 @@ spec fn is_right(document: Document, steps: [Step], stage: [Verdict]) -> Bool {
     every at, verdict in stage { agrees(verdict, selects(document, steps, false, world, at)) }
   }
 
-  rejects_failures = every world: World {
-    every at, verdict in stage {
-      verdict == :no or passes_the_decidable(document, steps, world, at)
-    }
-  }
-
-  stage.size == document.nodes.size and never_lies and rejects_failures
+  stage.size == document.nodes.size and never_lies
 }
 
 spec fn is_exact(document: Document, steps: [Step], is_at_risk: Bool, stage: [Verdict]) -> Bool {
