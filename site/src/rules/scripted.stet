@@ -15,5 +15,5 @@ pub fn reason(document: Document, step: Step, open: [Size]) -> Text? {
 fn culprits(document: Document, step: Step, open: [Size]) -> List<Size> {
   require open.all(at => at < document.nodes.size)
 
-  causes_in(document, step, :undecided, open).flat_map(cause => cause.custom_elements)
+  causes_in(document, step, :undecided, open).flat_map(cause => cause.tried_on)
 }

@@ -18,8 +18,8 @@ pub type Routes =
   | undecided
 
 // An undecided part, with its `source` and `start` as in its Step. If it's only undecided for want
-// of a script, `custom_elements` has those that it was tried on.
-pub data Cause { source: Text, start: Size, custom_elements: List<Size> = [] }
+// of a script, `tried_on` has its suspects. On undecided routes, those are all custom elements.
+pub data Cause { source: Text, start: Size, tried_on: List<Size> = [] }
 
 // The causes on the routes from `starts`, in the order that they're met.
 pub fn causes_along(
@@ -63,9 +63,8 @@ pub fn causes_in(document: Document, step: Step, routes: Routes, suspects: [Size
   if suspects.is_empty() { return [] }
   if step.test is :undecided(_) { return [Cause { source: step.source, start: step.start }] }
   if step.test is :fact(fact) {
-    custom_elements = suspects.filter(at => facts.needs_a_script(document, fact, at))
-    if custom_elements.is_empty() { return [] }
-    return [Cause { source: step.source, start: step.start, custom_elements }]
+    if not suspects.any(at => facts.needs_a_script(document, fact, at)) { return [] }
+    return [Cause { source: step.source, start: step.start, tried_on: suspects }]
   }
 
   var asked = asked_about(document, step, suspects)
