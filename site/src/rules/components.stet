@@ -84,8 +84,9 @@ fn name_end(text: Str, start: Size) -> Size {
   at
 }
 
-// A line break ends a string that was left open. This only finds the end, so unlike `read_string`
-// in tokens.stet it decodes no escape, and doesn't let one such as \41 take a line break with it.
+// A line break ends a string that was left open. This only finds the end, so it decodes no escape.
+// That has it miss one thing that `read_string` and a browser do, which is to let an escape such as
+// \41 take the line break after it.
 fn string_at(text: Str, start: Size) -> Run {
   var at = start + 1
   while text.bytes.get(at) is some(byte) and byte is not '\n' | '\r' | '\u{c}' {

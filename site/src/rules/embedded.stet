@@ -81,7 +81,7 @@ fn unread_tags(markup: Str) -> List<Notice> {
       :start(tag) = token else continue
       element = Branch(tag).element
       reason = match is_style(element) {
-        _ if is_linked_sheet(element) => "Nothing is loaded."
+        _ if is_linked_sheet(element) => notices.not_loaded
         true if piece.is_in_template => "It’s inside a <template>."
         true if is_in_noscript => "It’s inside a <noscript>."
         else => continue

@@ -54,6 +54,9 @@ pub fn outside_a_sheet(items: [Item], locator: Locator) -> List<Notice> {
   })
 }
 
+// The reason for an @import or a linked sheet.
+pub const not_loaded = "Nothing is loaded."
+
 pub fn of_mistake(place: Place, selector: Str, message: Str) -> Notice {
   left_out(place, tidied(selector), "Its selector has a mistake. {message}")
 }

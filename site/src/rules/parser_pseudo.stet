@@ -90,9 +90,8 @@ fn read_undecided(edit input: Scanner, name: Str, context: Context) -> List<Sele
 }
 
 // This stops before the ) that ends them. A selector's mistakes are reported and not recovered
-// from, so unlike `run_until` it fails at an unclosed quote. And since it can't know what an
-// unknown part allows, it only pairs round brackets, and makes nothing special of a comment or of
-// `url(`.
+// from, so unlike `run_until` it fails at an unclosed quote. It also only pairs round brackets, and
+// knows no comment or `url(`. That's just for simplicity, and such a part is never decided anyway.
 fn skip_arguments(edit input: Scanner) {
   var depth = 0
   while input.peek() is some(char) and (char != ')' or depth > 0) {

@@ -165,7 +165,7 @@ fn Sheet.add_at_rule(
   within = match effect {
     :lists_layers(_) | :harmless => return
     :imports => {
-      @note(scope, notices.left_out(locator.place(at), heading, "Nothing is loaded."))
+      @note(scope, notices.left_out(locator.place(at), heading, notices.not_loaded))
       return
     }
     :opens_a_layer(_) => Scope { ..scope, layer: @namings.size - 1 }
