@@ -1,4 +1,5 @@
 import test_tabs { css, open_tab, role }
+import ./views/winners_steps { about_yours, open_sheet, reasons, winners }
 import ./visits
 
 with test_tabs
@@ -96,4 +97,25 @@ test "a mistake inside one of the sample's classes is answered with that class, 
     tab.type("Rival", ".{name}")
     expect tab.texts(css(".rival .mistake p")) == [advice]
   }
+}
+
+test "the README's example runs as it's shown" {
+  tab = open_sheet(
+    [`.menu > a { color: red }`, `#site a { color: blue }`],
+    selector: `.menu > a { color: red }`,
+    markup: `<nav id="site" class="menu"><p><a href="/">Home</a></p></nav>`,
+  )
+
+  expect tab.texts(css("#inspector :is(h2, .summary)")) == [
+    "<a> out at step 2",
+    "That step needs a parent that has the class “menu”.",
+    "But <p> has no classes.",
+  ]
+  expect winners(tab) == ["color: blue"]
+  expect about_yours(tab) == "Yours is at line 1. It sets nothing on this element."
+
+  tab.click("Use .menu a")
+  expect tab.value("Selector") == `.menu a { color: red }`
+  expect tab.texts(css("#inspector h2")) == ["<a> matches"] and winners(tab) == ["color: blue"]
+  expect reasons(tab) == ["Loses on IDs, 1 to 0: 1-0-1 against 0-1-1."]
 }
