@@ -92,6 +92,7 @@ pub fn summary(walk: Walk, at: Size, taken: Size) -> Text {
 
   if walk.rejection(at, taken) is some(index) {
     words = "That step needs {reading.need(walk.steps[..index + 1])}."
+    prove not words.starts_with("N")
     prove not words.starts_with("No step has rejected it")
     return words
   }
